@@ -1,0 +1,70 @@
+// One channel: a line along the middle of the water, from its lower end to its upper end, and a
+// width. A position on it is the number of meters `along` that line from the lower end.
+import ./geo { Point, Segment, whole_meters }
+
+// Half of the earth's circumference is more than any width or margin can mean.
+pub type Meters = Int where 0 <= it <= 20_000_000
+
+type Stretch { segment: Segment, start: F64 }
+
+pub type Channel {
+  pub readonly name: Text,
+  pub readonly width: Meters,
+  pub readonly length: Size,
+  stretches: List<Stretch>,
+}
+
+// Each segment starts where the one before it ends.
+pub fn Channel.new(name: Str, width: Meters, segments: [Segment]) -> Channel {
+  var stretches = List<Stretch>(), start = 0.0
+  for segment in segments {
+    stretches.push(Stretch { segment, start })
+    start += segment.length
+  }
+
+  Channel { name, width, length: whole_meters(start), stretches }
+}
+
+// How far from the middle line a point may be, and still count as on this channel.
+pub fn Channel.reach(self, margin: Meters) -> Size { @width / 2 + margin }
+
+// Where a channel passes a point.
+pub data Approach {
+  along: Size,
+  distance: Size,  // from the point to the middle line
+  outside: Size,   // how far the point is beyond the banks or the ends, or 0 if it's on the water
+}
+
+fn Channel.approach(self, index: Size, point: Point) -> Approach {
+  stretch = @stretches[index]
+  projection = stretch.segment.project(point)
+  is_below = index == 0 and projection.beyond < 0.0
+  is_above = index == @stretches.size - 1 and projection.beyond > 0.0
+  past_end = if is_below or is_above { whole_meters(projection.beyond.abs()) } else { 0 }
+  distance = whole_meters(projection.distance)
+  Approach {
+    along: whole_meters(stretch.start + projection.along),
+    distance,
+    outside: max(distance - @width / 2, past_end),
+  }
+}
+
+// Returns each time that the channel passes within reach of the point, nearest first. There's more
+// than one only where it loops back, as at the neck of a meander.
+pub fn Channel.approaches(self, point: Point, margin: Meters) -> List<Approach> {
+  reach = @reach(margin)
+  var near = List<Approach>()
+  for index in 0..@stretches.size {
+    approach = @approach(index, point)
+    if approach.distance <= reach { near.push(approach) }
+  }
+
+  near.sort_by(approach => approach.distance)
+  var passes = List<Approach>()
+  for approach in near {
+    is_new_pass = passes.all(pass => (pass.along - approach.along).abs() > 2 * reach)
+    if is_new_pass { passes.push(approach) }
+  }
+
+  passes
+}

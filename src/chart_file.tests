@@ -1,0 +1,32 @@
+const line = "point 0 0\npoint 0 1\n"
+
+// Returns the line and the problem for which the chart is refused.
+fn refusal(text: Str) -> (Int, Problem)? {
+  _ = parse(text) catch e { return (e.line, e.problem) }
+  none
+}
+
+test "a chart may have comments, indents, commas, CR LF and a byte-order mark" {
+  chart = parse("\u{feff}# A note\r\n\r\nchannel  Rio \t Solimões\r\n  point 0, 0\r\n  point 0, 1")
+  [channel] = chart.channels else panic("there's one channel")
+  expect channel.name == "Rio Solimões" and channel.width == 500 and channel.length == 111_195
+}
+
+test "mistakes in a channel are refused, with their line" {
+  expect refusal("# nothing") == (1, :no_channels)
+  expect refusal(line) == (1, :outside_channel)
+  expect refusal("channel A\ndepth 3") == (2, :unknown_word)
+  expect refusal(each("channel", "channel A\u{1b}[2J")) == (1, :bad_name)
+  expect refusal("channel A\n{line}channel A\n{line}") == (4, :name_taken)
+  expect refusal("channel A\nwidth 1\nwidth 1") == (3, :said_twice)
+  expect refusal("channel A\nkm 1\nkm 1") == (3, :said_twice)
+  expect refusal("channel A\npoint 0 0\npoint 0 0") == (3, :repeated_point)
+  expect refusal("channel A\npoint 0 0\nchannel B\n{line}") == (1, :too_few_points)
+}
+
+test "numbers out of range are refused" {
+  bad = each("", "-1", "1e99", "nan", "9223372036854775807", "1 km")
+  expect refusal("channel A\nwidth {bad}") == (2, :bad_width)
+  expect refusal("channel A\nkm {bad}") == (2, :bad_km)
+  expect refusal("channel A\npoint {bad}") == (2, :bad_place)
+}

@@ -1,0 +1,28 @@
+// Helpers for tests. Their rivers are drawn on a grid of kilometers east and north of where the
+// equator meets the prime meridian, so that distances can be worked out by hand.
+import ./chart_file
+import ./charts { Chart, Spot }
+import ./geo { Place }
+
+const km_per_degree = 111.19508
+
+pub fn place(east: F64, north: F64) -> Place {
+  Place.from_degrees(north / km_per_degree, east / km_per_degree) else panic("it's on the earth")
+}
+
+// A latitude and a longitude, as they're written in a chart or a fix.
+pub fn degrees(east: F64, north: F64) -> Text {
+  "{(north / km_per_degree).to_fixed(7)} {(east / km_per_degree).to_fixed(7)}"
+}
+
+pub fn points(corners: [(F64, F64)]) -> Text {
+  corners.map(((east, north)) => "point {degrees(east, north)}").join("\n")
+}
+
+pub fn chart_of(text: Str) -> Chart {
+  chart_file.parse(text) catch e { panic("line {e.line}: {e.problem.message}") }
+}
+
+pub fn spot(chart: Chart, name: Str, along: Size) -> Spot {
+  Spot { channel: chart.find_channel(name) else panic("no such channel"), along }
+}
