@@ -1,0 +1,30 @@
+// The lines of output. Each has the same columns, between tabs, with a dash for what isn't known.
+import time
+import ./charts { Chart, Spot }
+import ./fixes { Fix }
+
+const column_count = 4
+
+fn row(take columns: List<Text>) -> Text {
+  columns.grow_to(column_count, "-")
+  columns.join("\t")
+}
+
+fn local_time(moment: Moment, fix: Fix) -> Text {
+  time.Timestamp.of(moment).format_with_offset(fix.utc_offset)
+}
+
+fn kilometers(meters: Int) -> Text { (F64(meters) / 1000.0).to_fixed(2) }
+
+pub fn unreadable() -> Text { row(["-", "unreadable"]) }
+
+pub fn off_chart(fix: Fix) -> Text { row([local_time(fix.time, fix), "off-chart"]) }
+
+pub fn placed(chart: Chart, fix: Fix, spot: Spot) -> Text {
+  row([
+    local_time(fix.time, fix),
+    "ok",
+    chart.channels[spot.channel].name,
+    kilometers(chart.river_distance(spot)),
+  ])
+}
