@@ -1,22 +1,29 @@
 // Reads a chart from its text, whose format is in README.md.
 import ./channels { Channel, Meters }
-import ./charts { Chart }
+import ./charts { Chart, Spot }
 import ./geo { Place, Point, Segment }
 
 const default_width = 500
 
-pub table Problem | message: Str {
-  no_channels     | "the chart has no channels"
-  outside_channel | "this has to come after a `channel` line"
-  unknown_word    | "expected channel, width, km or point"
-  bad_name        | "expected a name, with no control characters"
-  name_taken      | "another channel has this name"
-  said_twice      | "the channel already has one of these"
-  bad_width       | "expected a width in whole meters"
-  bad_km          | "expected a river kilometer from 0 to 20,000"
-  bad_place       | "expected a latitude and a longitude in decimal degrees"
-  repeated_point  | "this is within a meter of the point before it, or of its antipode"
-  too_few_points  | "a channel needs at least two points"
+// How far beyond a channel's banks something may be drawn, and still be attached to it.
+const drawing_margin = 500
+
+pub table Problem  | message: Str {
+  no_channels      | "the chart has no channels"
+  outside_channel  | "this has to come after a `channel` line"
+  unknown_word     | "expected channel, width, km, flows-into, flows-from or point"
+  bad_name         | "expected a name, with no control characters"
+  name_taken       | "another channel has this name"
+  said_twice       | "the channel already has one of these"
+  bad_width        | "expected a width in whole meters"
+  bad_km           | "expected a river kilometer from 0 to 20,000"
+  bad_place        | "expected a latitude and a longitude in decimal degrees"
+  repeated_point   | "this is within a meter of the point before it, or of its antipode"
+  too_few_points   | "a channel needs at least two points"
+  unknown_channel  | "no channel above this one has that name"
+  lower_end_astray | "this channel's first point, its lower end, isn't at that channel"
+  upper_end_astray | "this channel's last point, its upper end, isn't at that channel"
+  runs_backward    | "this channel's points have to be listed from downstream to upstream"
 }
 
 pub data ChartError { line: Int, problem: Problem }
@@ -64,11 +71,16 @@ fn parse_km(words: [Str]) -> Meters? {
 type Draft {
   width: Meters? = none,
   lower_end: Meters? = none,
+  flows_into: Statement? = none,
+  flows_from: Statement? = none,
+  first_point: Point? = none,
   last_point: Point? = none,
   segments: List<Segment> = [],
 }
 
 fn Draft.read(edit self, statement: Statement) {
+  from statement
+
   match statement.keyword {
     "width" => {
       if @width is not none { fail statement.error(:said_twice) }
@@ -78,16 +90,35 @@ fn Draft.read(edit self, statement: Statement) {
       if @lower_end is not none { fail statement.error(:said_twice) }
       @lower_end = some(parse_km(statement.rest) else fail statement.error(:bad_km))
     }
+    "flows-into" => {
+      if @flows_into is not none { fail statement.error(:said_twice) }
+      @flows_into = copy statement
+    }
+    "flows-from" => {
+      if @flows_from is not none { fail statement.error(:said_twice) }
+      @flows_from = copy statement
+    }
     "point" => {
       point = parse_point(statement.rest) else fail statement.error(:bad_place)
       if @last_point is some(last) {
         @segments.push(Segment.between(last, point) else fail statement.error(:repeated_point))
       }
 
+      @first_point = @first_point else point
       @last_point = point
     }
     else => fail statement.error(:unknown_word)
   }
+}
+
+// Returns the spot at which an end meets the channel that the statement names, if there's one.
+fn meeting(chart: Chart, wanted: Statement?, end: Point, astray: Problem) -> Spot? {
+  statement = try wanted
+  name = parse_name(statement.rest) else fail statement.error(:bad_name)
+  id = chart.find_channel(name) else fail statement.error(:unknown_channel)
+  passes = chart.channels[id].approaches(end, drawing_margin)
+  nearest = passes.first() else fail statement.error(astray)
+  Spot { channel: id, along: nearest.along }
 }
 
 fn add_channel(edit chart: Chart, heading: Statement, body: [Statement]) {
@@ -97,10 +128,25 @@ fn add_channel(edit chart: Chart, heading: Statement, body: [Statement]) {
 
   var draft = Draft {}
   for statement in body { draft.read(statement) }
+  (some(first), some(last)) =
+    (draft.first_point, draft.last_point) else fail heading.error(:too_few_points)
+
   if draft.segments.is_empty() { fail heading.error(:too_few_points) }
 
+  mouth = meeting(chart, draft.flows_into, first, :lower_end_astray)
+  head = meeting(chart, draft.flows_from, last, :upper_end_astray)
+  if mouth is some(low) and head is some(high) and low.channel == high.channel {
+    if high.along < low.along { fail heading.error(:runs_backward) }
+  }
+
   channel = Channel(name, draft.width else default_width, draft.segments)
-  _ = chart.add_channel(channel, draft.lower_end else 0)
+  length = channel.length
+  lower_end = draft.lower_end else mouth.map(spot => chart.river_distance(spot)) else 0
+  id = chart.add_channel(channel, lower_end)
+  if mouth is some(spot) { chart.add_junction(Spot { channel: id, along: 0 }, spot) }
+  if head is some(spot) {
+    chart.add_junction(Spot { channel: id, along: length }, spot)
+  }
 }
 
 pub fn parse(text: Str) -> Chart {

@@ -30,3 +30,24 @@ test "numbers out of range are refused" {
   expect refusal("channel A\nkm {bad}") == (2, :bad_km)
   expect refusal("channel A\npoint {bad}") == (2, :bad_place)
 }
+
+test "a channel has to reach the ones that it's said to join" {
+  start = "channel A\n{line}channel B\n"
+  expect refusal("{start}flows-into {each("B", "C")}\n{line}") == (5, :unknown_channel)
+  expect refusal("{start}flows-into A\npoint 1 0\npoint 0 0") == (5, :lower_end_astray)
+  expect refusal("{start}flows-from A\npoint 0 0\npoint 1 0") == (5, :upper_end_astray)
+  expect refusal("{start}flows-into A\nflows-into A") == (6, :said_twice)
+  expect refusal("{start}flows-from A\nflows-from A") == (6, :said_twice)
+}
+
+test "a channel around an island can't be drawn backward" {
+  start = "channel A\n{line}channel B\nflows-into A\nflows-from A\n"
+  expect refusal("{start}point 0 0.2\npoint 0.1 0.5\npoint 0 0.8") is none
+  expect refusal("{start}point 0 0.8\npoint 0.1 0.5\npoint 0 0.2") == (4, :runs_backward)
+}
+
+test "a tributary may count its own kilometers" {
+  chart = parse("channel A\n{line}channel B\nflows-into A\nkm 0\npoint 0 0.5\npoint 1 0.5")
+  channel = chart.find_channel("B") else panic("it was drawn")
+  expect chart.river_distance(Spot { channel, along: 7 }) == 7
+}

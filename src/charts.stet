@@ -1,4 +1,4 @@
-// The network of channels.
+// The network of channels, and the junctions that connect them.
 import ./channels { Channel, Meters }
 import ./geo { Point }
 
@@ -7,9 +7,13 @@ pub type ChannelId = index of Chart.channels
 // A position on the network. All of the water abreast of it, from bank to bank, is the same spot.
 pub data Spot { channel: ChannelId, along: Size }
 
+pub type Direction = upstream | downstream
+
 pub type Chart {
   pub readonly channels: List<Channel> = [],
-  lower_ends: Map<ChannelId, Size> = Map(),  // the river distance at which each channel starts
+  lower_ends: Map<ChannelId, Size> = Map(),       // the river distance at which each channel starts
+  junctions: Map<ChannelId, List<Size>> = Map(),  // how far along each channel they are, in order
+  crossings: Map<Spot, List<Spot>> = Map(),       // the other sides of the junctions at each spot
 }
 
 pub fn Chart.new() -> Chart { Chart {} }
@@ -21,12 +25,36 @@ pub fn Chart.add_channel(edit self, take channel: Channel, lower_end: Size) -> C
   id
 }
 
+// Connects two channels. The two spots count as one place, so crossing takes no distance.
+pub fn Chart.add_junction(edit self, one: Spot, other: Spot) {
+  for (here, there) in [(one, other), (other, one)] {
+    @crossings.get_or_insert(here, []).push(there)
+    edit alongs = @junctions.get_or_insert(here.channel, [])
+    if not alongs.has(here.along) {
+      alongs.insert(alongs.partition_point(along => along < here.along), here.along)
+    }
+  }
+}
+
+pub fn Chart.crossings_from(self, spot: Spot) -> [Spot] { @crossings.get(spot) else [] }
+
+// Returns the nearest junction on the spot's channel that's strictly ahead of it.
+pub fn Chart.next_junction(self, spot: Spot, direction: Direction) -> Spot? {
+  alongs = try @junctions.get(spot.channel)
+  index = match direction {
+    :upstream => alongs.partition_point(along => along <= spot.along)
+    :downstream => alongs.partition_point(along => along < spot.along) - 1
+  }
+
+  Spot { ..spot, along: try alongs.get(index) }
+}
+
 pub fn Chart.find_channel(self, name: Str) -> ChannelId? {
   ChannelId.at(@channels, try @channels.find_where(channel => channel.name == name))
 }
 
 // The spot's river kilometer, in meters.
-pub fn Chart.river_distance(self, spot: Spot) -> Int {
+pub fn Chart.river_distance(self, spot: Spot) -> Size {
   (@lower_ends.get(spot.channel) else panic("every channel has a lower end")) + spot.along
 }
 

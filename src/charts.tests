@@ -1,4 +1,4 @@
-import ./samples { chart_of, place, points, spot }
+import ./samples { chart_of, place, points, river, spot }
 
 // It runs 10 km east, turns, and comes back 1 km further north.
 fn hairpin() -> Chart {
@@ -33,4 +33,27 @@ test "the chart ends at the margin beyond the banks" {
 test "a point past a channel's end is outside its water" {
   expect near(hairpin(), -0.15, 0.0) == [(0, 150)]
   expect near(hairpin(), -0.15, 1.0) == [(21_000, 150)]
+}
+
+test "a branch carries on from the kilometer at which it joins" {
+  chart = river()
+  expect chart.river_distance(spot(chart, "Arm", 5000)) == 115_000
+  expect chart.river_distance(spot(chart, "Creek", 5000)) == 145_000
+  expect chart.river_distance(spot(chart, "Lake", 5000)) == 5000
+}
+
+test "a junction can be crossed both ways" {
+  chart = river()
+  expect chart.crossings_from(spot(chart, "Main", 26_000)) == [spot(chart, "Arm", 18_000)]
+  expect chart.crossings_from(spot(chart, "Arm", 18_000)) == [spot(chart, "Main", 26_000)]
+  expect chart.crossings_from(spot(chart, "Lake", 0)).is_empty()
+}
+
+test "the next junction is strictly ahead" {
+  chart = river()
+  fork = spot(chart, "Main", 26_000)
+  expect chart.next_junction(fork, :upstream) == spot(chart, "Main", 40_000)
+  expect chart.next_junction(fork, :downstream) == spot(chart, "Main", 10_000)
+  expect chart.next_junction(spot(chart, "Main", 40_000), :upstream) is none
+  expect chart.next_junction(spot(chart, "Main", 10_000), :downstream) is none
 }

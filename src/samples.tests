@@ -26,3 +26,33 @@ pub fn chart_of(text: Str) -> Chart {
 pub fn spot(chart: Chart, name: Str, along: Size) -> Spot {
   Spot { channel: chart.find_channel(name) else panic("no such channel"), along }
 }
+
+// Upstream is to the east. Lake passes close to Main, but isn't connected to anything.
+//
+//              Arm                      | Creek
+//          .-----------.                |
+//         /             \               |
+//   0 ---10-------------26-------------40-------------60  Main
+//                                          -------  Lake
+pub fn river_text() -> Text {
+  """
+    channel Main
+    width 400
+    km 100
+    {points([(0.0, 0.0), (60.0, 0.0)])}
+    channel Arm
+    width 200
+    flows-into Main
+    flows-from Main
+    {points([(10.0, 0.0), (14.0, 3.0), (22.0, 3.0), (26.0, 0.0)])}
+    channel Creek
+    width 200
+    flows-into Main
+    {points([(40.0, 0.2), (40.0, 20.2)])}
+    channel Lake
+    width 200
+    {points([(45.0, -1.0), (55.0, -1.0)])}
+    """
+}
+
+pub fn river() -> Chart { chart_of(river_text()) }
