@@ -7,32 +7,29 @@ import system
 import ./channels { Meters }
 import ./chart_file { ChartError }
 import ./charts { Chart }
-import ./fixes { Fix }
+import ./fixes
 import ./report
+import ./steps { Position, Rules, Speed }
 
 // Rewrites a boat's position fixes as river kilometers. A fix is a line such as
 // "2027-01-07T06:00:00-04:00 -3.1450 -60.0270". They're read from FIXES, or from standard input.
 data Options {
   chart: cli.File,
   fixes: cli.FileOrDash?,
-  margin: Meters = 500,  // how far beyond a channel's banks a fix is still on the chart
+  margin: Meters = 500,   // how far beyond a channel's banks a fix is still on the chart
+  top_speed: Speed = 80,  // the fastest that the boat can go, in km/h
 }
 
 Options is cli.Cli {
-  chart as "CHART", fixes as "FIXES", margin as "--margin METERS"
+  chart as "CHART", fixes as "FIXES", margin as "--margin METERS", top_speed as "--top-speed KMH"
 }
 
 fn complain(message: Str) { io.print_error("riverkm: {system.unquoted_line(message)}") }
 
-fn describe(chart: Chart, reading: Fix?, margin: Meters) -> Text {
-  fix = reading else return report.unreadable()
-  candidates = chart.candidates(fix.place.point(), margin)
-  nearest = candidates.min_by(candidate => candidate.outside) else return report.off_chart(fix)
-  report.placed(chart, fix, nearest.spot)
-}
-
 // Returns the exit code.
 fn filter(chart: Chart, options: Options) -> u8 {
+  rules = Rules { margin: options.margin, top_speed: options.top_speed }
+  var last: Position? = none
   var line_number = 0, exit_code: u8 = 0
   io.reader_or_stdin(options.fixes?.path()).each_line(line => {
     line_number += 1
@@ -43,7 +40,10 @@ fn filter(chart: Chart, options: Options) -> u8 {
       exit_code = 1
     }
 
-    Console.print(describe(chart, reading, options.margin))
+    choices = steps.choices(chart, rules, last, steps.sight(chart, rules, reading))
+    best = choices.min_by(choice => choice.cost) else panic("there's always a choice")
+    last = best.step.after()
+    Console.print(report.line(chart, best.step))
   }) catch e {
     complain("{e}")
     return 2

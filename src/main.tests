@@ -61,6 +61,14 @@ test "--margin says where the chart ends" with scenarios {
   })
 }
 
+test "--top-speed says how far the boat can get" with scenarios {
+  input = fix(0, 1.0, 0.0) + fix(1, 1.3, 0.0) + fix(10, 21.0, 0.0)
+  with_tool(() => {
+    expect run_command("chart", input: input).stdout.lines()[2].contains("\tno-route\t")
+    expect run_command("chart --top-speed 130", input: input).stdout.lines()[2].contains("\tok\t")
+  })
+}
+
 test "fixes come from a file or from standard input" with scenarios {
   with_tool(() => {
     expect run_command("chart fixes") == run_command("chart -", input: fix(0, 1.0, 0.0))

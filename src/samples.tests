@@ -2,12 +2,17 @@
 // equator meets the prime meridian, so that distances can be worked out by hand.
 import ./chart_file
 import ./charts { Chart, Spot }
+import ./fixes { Fix }
 import ./geo { Place }
 
 const km_per_degree = 111.19508
 
 pub fn place(east: F64, north: F64) -> Place {
   Place.from_degrees(north / km_per_degree, east / km_per_degree) else panic("it's on the earth")
+}
+
+pub fn fix_at(time: Duration, east: F64, north: F64) -> Fix {
+  Fix { time: Moment.epoch() + time, utc_offset: 0, place: place(east, north) }
 }
 
 // A latitude and a longitude, as they're written in a chart or a fix.

@@ -1,0 +1,92 @@
+// The ways in which one fix can carry on a voyage, and how unlikely each of them is.
+import ./channels { Meters }
+import ./charts { Candidate, Chart, Spot }
+import ./fixes { Fix }
+import ./geo { whole_meters }
+import ./routes { Route }
+
+pub type Speed = Int where 1 <= it <= 1000  // in kilometers an hour
+pub data Rules { margin: Meters, top_speed: Speed }
+
+// A fix, and the spot at which it's been placed.
+pub data Position { fix: Fix, spot: Spot }
+
+pub type Outcome =
+  | unreadable
+  | off_chart(Fix)
+  | no_route(Fix)       // It's near a channel, but not one that the boat could have got to.
+  | placed(Fix, Route)  // The route leads from the boat's last position to its new one.
+
+// `before` is the last position that the boat had before this fix, however long ago.
+pub data Step { before: Position?, outcome: Outcome }
+
+pub fn Step.after(self) -> Position? {
+  if @outcome is :placed(fix, route) { Position { fix, spot: route.end() } } else { @before }
+}
+
+// The longest route that the boat could have taken between two positions. Either fix may be as
+// far from its spot as its channel's reach, so that much is allowed on top of the boat's speed.
+// The limit is the same whichever came first, so one wrong time can't strand the boat.
+pub fn allowance(chart: Chart, rules: Rules, from: Position, to: Position) -> Int {
+  traveled = (to.fix.time - from.fix.time).ms().abs() * rules.top_speed / 3600
+  traveled
+    + chart.channels[from.spot.channel].reach(rules.margin)
+    + chart.channels[to.spot.channel].reach(rules.margin)
+}
+
+// Costs are on the scale of meters outside a channel's banks. Each has a ceiling, so that one wild
+// fix can't outweigh several good ones.
+const max_misfit_cost = 300
+const max_detour_cost = 200
+const crossing_cost = 40       // keeps the boat in its channel while it's in the water of two
+pub const no_route_cost = 600  // more than any placed fix costs
+
+pub data Choice { step: Step, cost: Int }
+
+// A route is less likely the longer it is than the straight line between its fixes.
+fn route_cost(from: Position, fix: Fix, route: Route) -> Int {
+  straight = whole_meters(from.fix.place.point().distance_to(fix.place.point()))
+  detour = ((route.length() - straight) / 5).clamp(0, max_detour_cost)
+  if route.end().channel == from.spot.channel { detour } else { detour + crossing_cost }
+}
+
+// Returns none if the boat couldn't have got there.
+fn move_to(chart: Chart, rules: Rules, before: Position?, to: Position) -> Choice? {
+  from = before else {
+    outcome = Outcome.placed(to.fix, Route { stops: [to.spot] })
+    return Choice { step: Step { before, outcome }, cost: 0 }
+  }
+
+  route = try routes.between(chart, from.spot, to.spot, allowance(chart, rules, from, to))
+  cost = route_cost(from, to.fix, route)
+  Choice { step: Step { before, outcome: :placed(to.fix, route) }, cost }
+}
+
+// A line of input, with the spots that are near it. Its fix is none if it couldn't be read.
+pub data Sighting { fix: Fix?, candidates: List<Candidate> }
+
+pub fn sight(chart: Chart, rules: Rules, reading: Fix?) -> Sighting {
+  fix = reading else return Sighting { fix: none, candidates: [] }
+  Sighting { fix, candidates: chart.candidates(fix.place.point(), rules.margin) }
+}
+
+fn unplaced(before: Position?, outcome: Outcome, cost: Int) -> Choice {
+  Choice { step: Step { before, outcome }, cost }
+}
+
+// Returns every step that could follow the position. There's always at least one.
+pub fn choices(chart: Chart, rules: Rules, before: Position?, sighting: Sighting) -> List<Choice> {
+  fix = sighting.fix else return [unplaced(before, :unreadable, 0)]
+  best_fit = sighting.candidates.min_by(candidate => candidate.outside)
+    else return [unplaced(before, :off_chart(fix), 0)]
+
+  var found = List<Choice>()
+  for candidate in sighting.candidates {
+    move = move_to(chart, rules, before, Position { fix, spot: candidate.spot }) else continue
+    misfit = min(candidate.outside - best_fit.outside, max_misfit_cost)
+    found.push(Choice { step: move.step, cost: move.cost + misfit })
+  }
+
+  if found.is_empty() { found.push(unplaced(before, :no_route(fix), no_route_cost)) }
+  found
+}
