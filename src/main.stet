@@ -8,8 +8,9 @@ import ./channels { Meters }
 import ./chart_file { ChartError }
 import ./charts { Chart }
 import ./fixes
+import ./matching { Decision, Matcher }
 import ./report
-import ./steps { Position, Rules, Speed }
+import ./steps { Rules, Speed }
 
 // Rewrites a boat's position fixes as river kilometers. A fix is a line such as
 // "2027-01-07T06:00:00-04:00 -3.1450 -60.0270". They're read from FIXES, or from standard input.
@@ -18,19 +19,27 @@ data Options {
   fixes: cli.FileOrDash?,
   margin: Meters = 500,   // how far beyond a channel's banks a fix is still on the chart
   top_speed: Speed = 80,  // the fastest that the boat can go, in km/h
+  hold: Size = 8,         // the most fixes to hold while the channel isn't clear
 }
 
 Options is cli.Cli {
-  chart as "CHART", fixes as "FIXES", margin as "--margin METERS", top_speed as "--top-speed KMH"
+  chart as "CHART",
+  fixes as "FIXES",
+  margin as "--margin METERS",
+  top_speed as "--top-speed KMH",
+  hold as "--hold FIXES"
 }
 
 fn complain(message: Str) { io.print_error("riverkm: {system.unquoted_line(message)}") }
 
+fn print_lines(chart: Chart, decisions: [Decision]) {
+  for decision in decisions { Console.print(report.line(chart, decision)) }
+}
+
 // Returns the exit code.
-fn filter(chart: Chart, options: Options) -> u8 {
+fn filter(take chart: Chart, options: Options) -> u8 {
   rules = Rules { margin: options.margin, top_speed: options.top_speed }
-  var last: Position? = none
-  var line_number = 0, exit_code: u8 = 0
+  var matcher = Matcher(chart, rules, options.hold), line_number = 0, exit_code: u8 = 0
   io.reader_or_stdin(options.fixes?.path()).each_line(line => {
     line_number += 1
     if fixes.is_remark(line) { return }
@@ -40,15 +49,16 @@ fn filter(chart: Chart, options: Options) -> u8 {
       exit_code = 1
     }
 
-    choices = steps.choices(chart, rules, last, steps.sight(chart, rules, reading))
-    best = choices.min_by(choice => choice.cost) else panic("there's always a choice")
-    last = best.step.after()
-    Console.print(report.line(chart, best.step))
+    decisions = matcher.add(reading)
+    print_lines(matcher.chart, decisions)
   }) catch e {
     complain("{e}")
-    return 2
+    exit_code = 2
   }
 
+  // The fixes that were read get their lines, however the input ended.
+  decisions = matcher.finish()
+  print_lines(matcher.chart, decisions)
   exit_code
 }
 

@@ -100,6 +100,14 @@ test "lines are written while the input is still open" with scenarios {
   })
 }
 
+test "--hold 0 holds nothing, not even the first fix" with scenarios {
+  with_tool(() => {
+    process = start_command("chart --hold 0")
+    process.type_text(fix(0, 1.0, 0.0))
+    expect becomes_true(1s, () => process.stdout().lines().size == 1)
+  })
+}
+
 test "a reader that goes away ends the tool with 141" with scenarios {
   with_tool(() => {
     process = start_command("chart fixes")

@@ -2,7 +2,7 @@
 import time
 import ./charts { Chart, Spot }
 import ./fixes { Fix }
-import ./steps { Step }
+import ./matching { Decision }
 
 const column_count = 4
 
@@ -17,20 +17,20 @@ fn local_time(moment: Moment, fix: Fix) -> Text {
 
 fn kilometers(meters: Int) -> Text { (F64(meters) / 1000.0).to_fixed(2) }
 
-fn placed(chart: Chart, fix: Fix, spot: Spot) -> Text {
+fn placed(chart: Chart, fix: Fix, spot: Spot, is_guess: Bool) -> Text {
   row([
     local_time(fix.time, fix),
-    "ok",
+    if is_guess { "guess" } else { "ok" },
     chart.channels[spot.channel].name,
     kilometers(chart.river_distance(spot)),
   ])
 }
 
-pub fn line(chart: Chart, step: Step) -> Text {
-  match step.outcome {
+pub fn line(chart: Chart, decision: Decision) -> Text {
+  match decision.step.outcome {
     :unreadable => row(["-", "unreadable"])
     :off_chart(fix) => row([local_time(fix.time, fix), "off-chart"])
     :no_route(fix) => row([local_time(fix.time, fix), "no-route"])
-    :placed(fix, route) => placed(chart, fix, route.end())
+    :placed(fix, route) => placed(chart, fix, route.end(), decision.is_guess)
   }
 }

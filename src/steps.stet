@@ -87,6 +87,10 @@ pub fn choices(chart: Chart, rules: Rules, before: Position?, sighting: Sighting
     found.push(Choice { step: move.step, cost: move.cost + misfit })
   }
 
-  if found.is_empty() { found.push(unplaced(before, :no_route(fix), no_route_cost)) }
+  // A receiver's first fix is often stale, so until the boat is placed, any fix may be wrong.
+  if found.is_empty() or before is none {
+    found.push(unplaced(before, :no_route(fix), no_route_cost))
+  }
+
   found
 }

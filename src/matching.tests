@@ -1,0 +1,66 @@
+import ./samples { fix_at, river }
+
+const rules = Rules { margin: 500, top_speed: 60 }
+
+fn describe(chart: Chart, decision: Decision) -> Text {
+  match decision.step.outcome {
+    :placed(_, route) => {
+      "{chart.channels[route.end().channel].name}{if decision.is_guess { "?" } else { "" }}"
+    }
+    :no_route(_) => "no-route"
+    :off_chart(_) => "off-chart"
+    :unreadable => "unreadable"
+  }
+}
+
+// Sends a fix each minute, and returns what each one released, and then what the end did. A guess
+// has a question mark.
+fn releases(places: [(F64, F64)], max_held: Size = 8) -> List<Text> {
+  var matcher = Matcher(river(), rules, max_held), batches = List<List<Decision>>()
+  for minute, (east, north) in places {
+    batches.push(matcher.add(fix_at(1m * minute, east, north)))
+  }
+
+  batches.push(matcher.finish())
+  batches.map(batch => batch.map(decision => describe(matcher.chart, decision)).join(" "))
+}
+
+test "in open water, only the very first fix waits" {
+  expect releases([(1.0, 0.0), (1.3, 0.0), (1.6, 0.0), (1.9, 3.0), (2.2, 0.0)])
+    == ["", "Main Main", "Main", "off-chart", "Main", ""]
+  expect releases([(1.0, 0.0)]) == ["", "Main"]
+  expect releases([]) == [""]
+}
+
+test "fixes are held at a fork until the channel is clear" {
+  expect releases([(9.0, 0.0), (9.2, 0.0), (10.3, 0.2), (10.7, 0.5), (11.3, 1.0), (12.0, 1.5)])
+    == ["", "Main Main", "", "", "Arm Arm Arm", "Arm", ""]
+}
+
+test "a wild fix at a fork doesn't send the boat up the wrong side of the island" {
+  expect releases([(9.0, 0.0), (9.2, 0.0), (10.3, 0.0), (10.9, 0.68), (11.5, 0.0), (12.0, 0.0)])
+      .join(" ")
+      .words()
+      .list()
+    == ["Main", "Main", "Main", "Main", "Main", "Main"]
+}
+
+test "a boat that stays at a fork gets guesses, and isn't kept waiting" {
+  expect releases(List.filled(4, (10.1, 0.075)), max_held: 2)
+    == ["", "", "Main? Main? Main?", "", "Main?"]
+}
+
+test "a wrong guess stands, and the boat isn't placed again until it could have gone around" {
+  up_the_arm = [(10.0, 0.0), (10.1, 0.075), (12.0, 1.5), (12.4, 1.8), (12.8, 2.1)]
+  expect releases(up_the_arm, max_held: 0) == ["Main?", "Main?", "no-route", "Arm", "Arm", ""]
+}
+
+test "a stale first fix doesn't strand the boat" {
+  places = [(50.0, -1.0), (1.0, 0.0), (1.3, 0.0), (1.6, 0.0), (1.9, 0.0)]
+  expect releases(places) == ["", "", "", "no-route Main Main Main", "Main", ""]
+}
+
+test "a trip off the chart doesn't lead to a channel that isn't connected" {
+  expect releases([(48.0, 0.0), (48.1, 0.0), (48.0, -3.0), (48.0, -1.0)])
+    == ["", "Main Main", "off-chart", "no-route", ""]
+}
