@@ -9,6 +9,7 @@ import ./chart_file { ChartError }
 import ./charts { Chart }
 import ./fixes
 import ./matching { Decision, Matcher }
+import ./progress { Progress }
 import ./report
 import ./steps { Rules, Speed }
 
@@ -32,14 +33,18 @@ Options is cli.Cli {
 
 fn complain(message: Str) { io.print_error("riverkm: {system.unquoted_line(message)}") }
 
-fn print_lines(chart: Chart, decisions: [Decision]) {
-  for decision in decisions { Console.print(report.line(chart, decision)) }
+fn print_lines(chart: Chart, edit progress: Progress, decisions: [Decision]) {
+  for decision in decisions {
+    progress.follow(chart, decision.step)
+    Console.print(report.line(chart, progress, decision))
+  }
 }
 
 // Returns the exit code.
 fn filter(take chart: Chart, options: Options) -> u8 {
   rules = Rules { margin: options.margin, top_speed: options.top_speed }
-  var matcher = Matcher(chart, rules, options.hold), line_number = 0, exit_code: u8 = 0
+  var matcher = Matcher(chart, rules, options.hold), progress = Progress()
+  var line_number = 0, exit_code: u8 = 0
   io.reader_or_stdin(options.fixes?.path()).each_line(line => {
     line_number += 1
     if fixes.is_remark(line) { return }
@@ -50,7 +55,7 @@ fn filter(take chart: Chart, options: Options) -> u8 {
     }
 
     decisions = matcher.add(reading)
-    print_lines(matcher.chart, decisions)
+    print_lines(matcher.chart, edit progress, decisions)
   }) catch e {
     complain("{e}")
     exit_code = 2
@@ -58,7 +63,7 @@ fn filter(take chart: Chart, options: Options) -> u8 {
 
   // The fixes that were read get their lines, however the input ended.
   decisions = matcher.finish()
-  print_lines(matcher.chart, decisions)
+  print_lines(matcher.chart, edit progress, decisions)
   exit_code
 }
 

@@ -17,6 +17,21 @@ pub fn Route.length(self) -> Int {
   total
 }
 
+// Returns the climb of each part of the route that goes one way, so the signs alternate.
+pub fn Route.runs(self) -> List<Int> {
+  var runs = List<Int>()
+  for index in 1..@stops.size {
+    leg = climb(@stops[index - 1], @stops[index])
+    if runs.last() is some(run) and run.sign() == leg.sign() {
+      runs[runs.size - 1] += leg
+    } else if leg != 0 {
+      runs.push(leg)
+    }
+  }
+
+  runs
+}
+
 type Visit { spot: Spot, distance: Int, came_from: Spot? }
 
 fn is_nearer(a: Visit, b: Visit) -> Bool { a.distance < b.distance }

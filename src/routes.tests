@@ -7,7 +7,7 @@ test "a route goes around an island, and not across it" {
   (from, to) = (spot(chart, "Main", 16_000), spot(chart, "Arm", 7000))
   route = between(chart, from, to, 13_000) else panic("there's a way by the island's foot")
   expect route.stops == [from, spot(chart, "Main", 10_000), spot(chart, "Arm", 0), to]
-  expect route.length() == 13_000
+  expect route.length() == 13_000 and route.runs() == [-6000, 7000]
   expect between(chart, from, to, 12_999) is none
 }
 

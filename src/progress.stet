@@ -1,0 +1,83 @@
+// Which way the boat is going, judged over strides that are long enough to outweigh a fix's jitter.
+import ./charts { Chart, Direction }
+import ./fixes { Fix }
+import ./geo { whole_meters }
+import ./routes { Route }
+import ./steps { Step }
+
+const min_stride = 100
+const min_stride_time = 30s
+
+// The boat has stopped if it takes this long to move `min_stride`, which is 1.2 km/h.
+const stop_time = 5m
+
+// The stride that the boat is making.
+type Stride {
+  start: Moment,
+  climb: Int = 0,  // meters upstream so far, which are negative going downstream
+  last_move: Fix,  // the last time that the boat was seen to have moved, in any direction
+}
+
+fn Stride.new(fix: Fix) -> Stride { Stride { start: fix.time, last_move: fix } }
+
+pub type Progress {
+  pub readonly heading: Direction? = none,  // It's kept while the boat is stopped.
+  pub readonly is_stopped: Bool = false,
+  stride: Stride? = none,
+}
+
+pub fn Progress.new() -> Progress { Progress {} }
+
+fn direction_of(climb: Int) -> Direction {
+  if climb > 0 { :upstream } else { :downstream }
+}
+
+// Returns the new direction if the route turns at a junction, as from down one river to up another.
+// A shorter last run may only mean that the boat cut the corner.
+fn turn_on(chart: Chart, route: Route) -> Direction? {
+  [_, .., last] = route.runs() else return none
+  corner = chart.channels[route.end().channel].width / 2 + min_stride
+  if last.abs() > corner { direction_of(last) } else { none }
+}
+
+// Returns the stride to carry on with, which is a new one if this fix ends it.
+fn Progress.judge(edit self, stride: Stride, fix: Fix) -> Stride {
+  // Movement is measured over the ground, since a fix can stay at one spot as the boat rounds the
+  // outside of a bend, and can jump between two as it lies still on the inside.
+  moved = whole_meters(stride.last_move.place.point().distance_to(fix.place.point()))
+  waited = fix.time - stride.last_move.time
+  if moved < min_stride and waited < stop_time { return stride }
+
+  has_climbed = moved >= min_stride and stride.climb.abs() >= min_stride
+  if moved < min_stride or waited > stop_time * max(moved, stride.climb.abs()) / min_stride {
+    if has_climbed { @heading = direction_of(stride.climb) }
+    @is_stopped = true
+    return Stride(fix)
+  }
+
+  if not has_climbed or fix.time - stride.start < min_stride_time {
+    return Stride { ..stride, last_move: fix }
+  }
+
+  @heading = direction_of(stride.climb)
+  @is_stopped = false
+  Stride(fix)
+}
+
+pub fn Progress.follow(edit self, chart: Chart, step: Step) {
+  :placed(fix, route) = step.outcome else return
+  previous = replace(edit @stride, Stride(fix))
+  (some(stride), some(before)) = (previous, step.before) else return
+
+  // A clock that has gone back says nothing about the boat, so the stride starts again.
+  if fix.time < before.fix.time { return }
+
+  if turn_on(chart, route) is some(direction) {
+    @heading = direction
+    @is_stopped = false
+    return
+  }
+
+  next = @judge(Stride { ..stride, climb: stride.climb + route.runs().sum() }, fix)
+  @stride = next
+}
