@@ -1,6 +1,6 @@
 // Reads a chart from its text, whose format is in README.md.
 import ./channels { Channel, Meters }
-import ./charts { Chart, Spot }
+import ./charts { ChannelId, Chart, Spot }
 import ./geo { Place, Point, Segment }
 
 const default_width = 500
@@ -11,7 +11,7 @@ const drawing_margin = 500
 pub table Problem  | message: Str {
   no_channels      | "the chart has no channels"
   outside_channel  | "this has to come after a `channel` line"
-  unknown_word     | "expected channel, width, km, flows-into, flows-from or point"
+  unknown_word     | "expected channel, width, km, flows-into, flows-from, point or landing"
   bad_name         | "expected a name, with no control characters"
   name_taken       | "another channel has this name"
   said_twice       | "the channel already has one of these"
@@ -24,6 +24,7 @@ pub table Problem  | message: Str {
   lower_end_astray | "this channel's first point, its lower end, isn't at that channel"
   upper_end_astray | "this channel's last point, its upper end, isn't at that channel"
   runs_backward    | "this channel's points have to be listed from downstream to upstream"
+  landing_astray   | "this landing isn't on the bank of its channel"
 }
 
 pub data ChartError { line: Int, problem: Problem }
@@ -76,6 +77,7 @@ type Draft {
   first_point: Point? = none,
   last_point: Point? = none,
   segments: List<Segment> = [],
+  landings: List<Statement> = [],
 }
 
 fn Draft.read(edit self, statement: Statement) {
@@ -107,8 +109,15 @@ fn Draft.read(edit self, statement: Statement) {
       @first_point = @first_point else point
       @last_point = point
     }
+    "landing" => @landings.push(copy statement)
     else => fail statement.error(:unknown_word)
   }
+}
+
+// Returns the channel's nearest spot, unless the point is too far from it.
+fn attach(chart: Chart, channel: ChannelId, point: Point) -> Spot? {
+  passes = chart.channels[channel].approaches(point, drawing_margin)
+  Spot { channel, along: (try passes.first()).along }
 }
 
 // Returns the spot at which an end meets the channel that the statement names, if there's one.
@@ -116,9 +125,14 @@ fn meeting(chart: Chart, wanted: Statement?, end: Point, astray: Problem) -> Spo
   statement = try wanted
   name = parse_name(statement.rest) else fail statement.error(:bad_name)
   id = chart.find_channel(name) else fail statement.error(:unknown_channel)
-  passes = chart.channels[id].approaches(end, drawing_margin)
-  nearest = passes.first() else fail statement.error(astray)
-  Spot { channel: id, along: nearest.along }
+  some(attach(chart, id, end) else fail statement.error(astray))
+}
+
+fn add_landing(edit chart: Chart, channel: ChannelId, statement: Statement) {
+  point = parse_point(statement.rest.first_items(2)) else fail statement.error(:bad_place)
+  name = parse_name(statement.rest[2..]) else fail statement.error(:bad_name)
+  spot = attach(chart, channel, point) else fail statement.error(:landing_astray)
+  chart.add_landing(name, spot)
 }
 
 fn add_channel(edit chart: Chart, heading: Statement, body: [Statement]) {
@@ -147,6 +161,8 @@ fn add_channel(edit chart: Chart, heading: Statement, body: [Statement]) {
   if head is some(spot) {
     chart.add_junction(Spot { channel: id, along: length }, spot)
   }
+
+  for statement in draft.landings { add_landing(edit chart, id, statement) }
 }
 
 pub fn parse(text: Str) -> Chart {

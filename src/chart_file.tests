@@ -51,3 +51,10 @@ test "a tributary may count its own kilometers" {
   channel = chart.find_channel("B") else panic("it was drawn")
   expect chart.river_distance(Spot { channel, along: 7 }) == 7
 }
+
+test "a landing needs a name, and a place on its channel's bank" {
+  expect refusal("channel A\nlanding 0.005 0.5 São José\n{line}") is none
+  expect refusal("channel A\n{line}landing {each("", "0", "Town 0 0")}") == (4, :bad_place)
+  expect refusal("channel A\n{line}landing 0 0") == (4, :bad_name)
+  expect refusal("channel A\n{line}landing 0.01 0.5 Inland") == (4, :landing_astray)
+}

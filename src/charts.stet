@@ -1,4 +1,4 @@
-// The network of channels, and the junctions that connect them.
+// The network of channels, the junctions that connect them and the landings on their banks.
 import ./channels { Channel, Meters }
 import ./geo { Point }
 
@@ -9,11 +9,14 @@ pub data Spot { channel: ChannelId, along: Size }
 
 pub type Direction = upstream | downstream
 
+pub data Landing { name: Text, along: Size }
+
 pub type Chart {
   pub readonly channels: List<Channel> = [],
   lower_ends: Map<ChannelId, Size> = Map(),       // the river distance at which each channel starts
   junctions: Map<ChannelId, List<Size>> = Map(),  // how far along each channel they are, in order
   crossings: Map<Spot, List<Spot>> = Map(),       // the other sides of the junctions at each spot
+  landings: Map<ChannelId, List<Landing>> = Map(),
 }
 
 pub fn Chart.new() -> Chart { Chart {} }
@@ -48,6 +51,12 @@ pub fn Chart.next_junction(self, spot: Spot, direction: Direction) -> Spot? {
 
   Spot { ..spot, along: try alongs.get(index) }
 }
+
+pub fn Chart.add_landing(edit self, name: Str, spot: Spot) {
+  @landings.get_or_insert(spot.channel, []).push(Landing { name, along: spot.along })
+}
+
+pub fn Chart.landings_on(self, channel: ChannelId) -> [Landing] { @landings.get(channel) else [] }
 
 pub fn Chart.find_channel(self, name: Str) -> ChannelId? {
   ChannelId.at(@channels, try @channels.find_where(channel => channel.name == name))

@@ -1,10 +1,6 @@
 // These tests run the real main on a simulated machine.
 import server/scenarios { CommandResult, becomes_true, run_command, start_command }
-import ./samples { degrees, points }
-
-fn chart_text() -> Text {
-  "channel Main\nwidth 400\nkm 100\n{points([(0.0, 0.0), (60.0, 0.0)])}"
-}
+import ./samples { degrees, river_text }
 
 // A line of input, at some minutes past six.
 fn fix(minute: Int, east: F64, north: F64) -> Text {
@@ -17,7 +13,7 @@ fn output(lines: [Str]) -> Text {
 }
 
 fn with_tool(scene: fn()) {
-  files = [("chart", chart_text()), ("bad", "channel A\nwidth x"), ("fixes", fix(0, 1.0, 0.0))]
+  files = [("chart", river_text()), ("bad", "channel A\nwidth x"), ("fixes", fix(0, 1.0, 0.0))]
   scenarios.run(
     main,
     autostart: false,
@@ -31,9 +27,9 @@ test "each fix gets a line, and remarks get none" with scenarios {
   with_tool(() => {
     expect run_command("chart", input: input) == CommandResult {
       stdout: output([
-        "T06:00:00-04:00|ok|Main|101.00|-",
-        "T06:03:00-04:00|off-chart|-|-|-",
-        "T06:06:00-04:00|ok|Main|103.00|upstream",
+        "T06:00:00-04:00|ok|Main|101.00|-|-|-",
+        "T06:03:00-04:00|off-chart|-|-|-|-|-",
+        "T06:06:00-04:00|ok|Main|103.00|upstream|Middle Town|27.00",
       ]),
     }
   })
@@ -45,9 +41,9 @@ test "an unreadable fix keeps its place in the output, and the run carries on" w
       == CommandResult {
         exit_code: 1,
         stdout: output([
-          "T06:00:00-04:00|ok|Main|101.00|-",
-          "-|unreadable|-|-|-",
-          "T06:03:00-04:00|ok|Main|102.00|upstream",
+          "T06:00:00-04:00|ok|Main|101.00|-|-|-",
+          "-|unreadable|-|-|-|-|-",
+          "T06:03:00-04:00|ok|Main|102.00|upstream|Middle Town|28.00",
         ]),
         stderr: "riverkm: line 3: expected an RFC 3339 time, a latitude and a longitude\n",
       }

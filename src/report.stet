@@ -2,10 +2,11 @@
 import time
 import ./charts { Chart, Spot }
 import ./fixes { Fix }
+import ./landings
 import ./matching { Decision }
 import ./progress { Progress }
 
-const column_count = 5
+const column_count = 7
 
 fn row(take columns: List<Text>) -> Text {
   columns.grow_to(column_count, "-")
@@ -22,14 +23,22 @@ fn motion(progress: Progress) -> Str {
   if progress.is_stopped { "stopped" } else { progress.heading?.name else "-" }
 }
 
+// The columns about the next landing, as many of them as are known.
+fn outlook(chart: Chart, progress: Progress, spot: Spot) -> List<Text> {
+  direction = progress.heading else return []
+  landing = landings.next(chart, spot, direction) else return []
+  [landing.name, kilometers(landing.distance)]
+}
+
 fn placed(chart: Chart, progress: Progress, fix: Fix, spot: Spot, is_guess: Bool) -> Text {
-  row([
+  position: List<Text> = [
     local_time(fix.time, fix),
     if is_guess { "guess" } else { "ok" },
     chart.channels[spot.channel].name,
     kilometers(chart.river_distance(spot)),
     motion(progress),
-  ])
+  ]
+  row(position + outlook(chart, progress, spot))
 }
 
 // `progress` has to include this decision's step.

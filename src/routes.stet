@@ -49,7 +49,7 @@ fn retrace(came_from: Map<Spot, Spot?>, end: Spot) -> Route {
 
 // Returns the shortest route to a goal that's at most `limit` long, by Dijkstra's algorithm.
 // `onward` lists the spots that are one leg from a spot.
-fn shortest(
+pub fn shortest(
   from: Spot,
   limit: Int,
   onward: fn(Spot) -> List<Spot>,

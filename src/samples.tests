@@ -45,11 +45,15 @@ pub fn river_text() -> Text {
     width 400
     km 100
     {points([(0.0, 0.0), (60.0, 0.0)])}
+    landing {degrees(58.0, 0.2)} Top
+    landing {degrees(0.5, 0.2)} Port
+    landing {degrees(30.0, -0.2)} Middle Town
     channel Arm
     width 200
     flows-into Main
     flows-from Main
     {points([(10.0, 0.0), (14.0, 3.0), (22.0, 3.0), (26.0, 0.0)])}
+    landing {degrees(18.0, 3.1)} Island
     channel Creek
     width 200
     flows-into Main
