@@ -27,9 +27,9 @@ test "each fix gets a line, and remarks get none" with scenarios {
   with_tool(() => {
     expect run_command("chart", input: input) == CommandResult {
       stdout: output([
-        "T06:00:00-04:00|ok|Main|101.00|-|-|-",
-        "T06:03:00-04:00|off-chart|-|-|-|-|-",
-        "T06:06:00-04:00|ok|Main|103.00|upstream|Middle Town|27.00",
+        "T06:00:00-04:00|ok|Main|101.00|-|-|-|-",
+        "T06:03:00-04:00|off-chart|-|-|-|-|-|-",
+        "T06:06:00-04:00|ok|Main|103.00|upstream|Middle Town|27.00|T07:27:00-04:00",
       ]),
     }
   })
@@ -41,9 +41,9 @@ test "an unreadable fix keeps its place in the output, and the run carries on" w
       == CommandResult {
         exit_code: 1,
         stdout: output([
-          "T06:00:00-04:00|ok|Main|101.00|-|-|-",
-          "-|unreadable|-|-|-|-|-",
-          "T06:03:00-04:00|ok|Main|102.00|upstream|Middle Town|28.00",
+          "T06:00:00-04:00|ok|Main|101.00|-|-|-|-",
+          "-|unreadable|-|-|-|-|-|-",
+          "T06:03:00-04:00|ok|Main|102.00|upstream|Middle Town|28.00|T07:27:00-04:00",
         ]),
         stderr: "riverkm: line 3: expected an RFC 3339 time, a latitude and a longitude\n",
       }

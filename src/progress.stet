@@ -1,7 +1,9 @@
-// Which way the boat is going, judged over strides that are long enough to outweigh a fix's jitter.
+// Which way the boat is going and how fast, judged over strides that are long enough to outweigh a
+// fix's jitter.
 import ./charts { Chart, Direction }
 import ./fixes { Fix }
 import ./geo { whole_meters }
+import ./pace { Pace, Sample }
 import ./routes { Route }
 import ./steps { Step }
 
@@ -24,6 +26,8 @@ pub type Progress {
   pub readonly heading: Direction? = none,  // It's kept while the boat is stopped.
   pub readonly is_stopped: Bool = false,
   stride: Stride? = none,
+  upstream: Pace = Pace(),
+  downstream: Pace = Pace(),
 }
 
 pub fn Progress.new() -> Progress { Progress {} }
@@ -59,7 +63,14 @@ fn Progress.judge(edit self, stride: Stride, fix: Fix) -> Stride {
     return Stride { ..stride, last_move: fix }
   }
 
-  @heading = direction_of(stride.climb)
+  // A stride in which the boat set off or turned around doesn't show its speed under way.
+  direction = direction_of(stride.climb)
+  if not @is_stopped and (@heading else direction) == direction {
+    edit pace = if direction == :upstream { @upstream } else { @downstream }
+    pace.record(Sample { meters: stride.climb.abs(), time: fix.time - stride.start })
+  }
+
+  @heading = direction
   @is_stopped = false
   Stride(fix)
 }
@@ -80,4 +91,13 @@ pub fn Progress.follow(edit self, chart: Chart, step: Step) {
 
   next = @judge(Stride { ..stride, climb: stride.climb + route.runs().sum() }, fix)
   @stride = next
+}
+
+// Estimates when the boat will be this much further on. Nobody knows when a stopped one will leave.
+pub fn Progress.arrival(self, now: Moment, distance: Size) -> Moment? {
+  if @is_stopped { return none }
+  match try @heading {
+    :upstream => @upstream.arrival(now, distance)
+    :downstream => @downstream.arrival(now, distance)
+  }
 }

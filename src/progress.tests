@@ -68,3 +68,32 @@ test "a bend in a wide river neither stops a moving boat nor moves a moored one"
   inside = [(9.0, 0.99), (9.0, 1.01), (9.0, 0.99), (9.0, 1.01)]
   expect motions(trip(3m, inside), chart) == "--ss"
 }
+
+// The minutes that 12 km would take, as estimated after each fix.
+fn estimates(fixes: [Fix]) -> Text {
+  sail(river(), fixes)
+    .map(progress => {
+      arrival = progress.arrival(Moment.epoch(), 12_000) else return "-"
+      "{arrival.seconds() / 60}"
+    })
+    .join(" ")
+}
+
+test "upstream and downstream have paces of their own" {
+  there_and_back = on_main([30.0, 31.0, 32.0, 29.0, 26.5, 23.5, 24.0, 25.0])
+  expect estimates(trip(5m, there_and_back)) == "- 60 60 - 24 22 60 60"
+}
+
+test "time at a landing doesn't slow the pace" {
+  expect estimates(trip(5m, on_main([1.0, 2.0, 2.0, 2.0, 2.3, 3.3]))) == "- 60 - - 60 60"
+}
+
+test "fixes with the same time don't make the boat infinitely fast" {
+  expect estimates(trip(0s, on_main([1.0, 1.5, 2.0]))) == "- - -"
+}
+
+test "one fix from the far future doesn't spoil the pace" {
+  fixes = [(0, 1.0), (5, 2.0), (50_000_000, 3.0), (15, 4.0), (20, 5.0), (25, 6.0)]
+  expect estimates(fixes.map(((minute, east)) => fix_at(1m * minute, east, 0.0)))
+    == "- 60 - - 60 60"
+}

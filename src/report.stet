@@ -6,7 +6,7 @@ import ./landings
 import ./matching { Decision }
 import ./progress { Progress }
 
-const column_count = 7
+const column_count = 8
 
 fn row(take columns: List<Text>) -> Text {
   columns.grow_to(column_count, "-")
@@ -24,10 +24,11 @@ fn motion(progress: Progress) -> Str {
 }
 
 // The columns about the next landing, as many of them as are known.
-fn outlook(chart: Chart, progress: Progress, spot: Spot) -> List<Text> {
+fn outlook(chart: Chart, progress: Progress, fix: Fix, spot: Spot) -> List<Text> {
   direction = progress.heading else return []
   landing = landings.next(chart, spot, direction) else return []
-  [landing.name, kilometers(landing.distance)]
+  arrival = progress.arrival(fix.time, landing.distance).map(moment => local_time(moment, fix))
+  [landing.name, kilometers(landing.distance), arrival else "-"]
 }
 
 fn placed(chart: Chart, progress: Progress, fix: Fix, spot: Spot, is_guess: Bool) -> Text {
@@ -38,7 +39,7 @@ fn placed(chart: Chart, progress: Progress, fix: Fix, spot: Spot, is_guess: Bool
     kilometers(chart.river_distance(spot)),
     motion(progress),
   ]
-  row(position + outlook(chart, progress, spot))
+  row(position + outlook(chart, progress, fix, spot))
 }
 
 // `progress` has to include this decision's step.

@@ -1,0 +1,30 @@
+// The boat's recent speed in one direction, and the arrival times that follow from it.
+import time
+
+// "Recent" is measured in time spent traveling in that direction, so a pace is still there when
+// the boat next turns that way.
+const window = 30m
+
+pub data Sample { meters: Size, time: Duration } where meters > 0 and time > 0s
+
+pub type Pace { samples: List<Sample> = [] }
+
+pub fn Pace.new() -> Pace { Pace {} }
+
+fn Pace.total_ms(self) -> Int { @samples.sum(sample => sample.time.ms()) }
+
+// Keeps the latest samples that fit in the window, and always the very latest. So one that spans
+// a night with the receiver off counts only until the next.
+pub fn Pace.record(edit self, sample: Sample) {
+  @samples.push(sample)
+  while @samples.size > 1 and @total_ms() > window.ms() { _ = @samples.remove(0) }
+}
+
+// Returns when the boat would have covered the distance, rounded up to a whole minute. It's none
+// if there's no pace yet, or if that's after the year 9999, which can't be written.
+pub fn Pace.arrival(self, now: Moment, distance: Size) -> Moment? {
+  if @samples.is_empty() { return none }
+  ms = try @total_ms().mul_div(distance, @samples.sum(sample => sample.meters), :half_even)
+  arrival = (now + Duration.from_ms(ms)).round_up(1m)
+  if arrival.ms() > time.max_millis { none } else { arrival }
+}
