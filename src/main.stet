@@ -3,6 +3,7 @@
 // Reads the chart, and then writes a line for each position fix as it arrives.
 import cli
 import io
+import sockets
 import system
 import ./channels { Meters }
 import ./chart_file { ChartError }
@@ -57,7 +58,7 @@ fn filter(take chart: Chart, options: Options) -> u8 {
     decisions = matcher.add(reading)
     print_lines(matcher.chart, edit progress, decisions)
   }) catch e {
-    complain("{e}")
+    if e.reason is not :canceled { complain("{e}") }
     exit_code = 2
   }
 
@@ -78,5 +79,9 @@ fn main() -> u8 {
     return 2
   }
 
-  filter(chart, options)
+  // Ctrl-C is the usual way to end a live feed, so it only cancels the reading.
+  (exit_code, received) =
+    sockets.until_signal([:int, :term, :hup], 5s, () => filter(chart, options))
+  if received is some(signal) { Signals.exit_with_signal(signal) }
+  exit_code
 }

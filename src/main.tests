@@ -104,6 +104,18 @@ test "--hold 0 holds nothing, not even the first fix" with scenarios {
   })
 }
 
+test "fixes that are being held get their lines after Ctrl-C" with scenarios {
+  with_tool(() => {
+    process = start_command("chart")
+    process.type_text(fix(0, 8.0, 0.0) + fix(3, 9.0, 0.0) + fix(6, 10.1, 0.075))
+    expect becomes_true(1s, () => process.stdout().lines().size == 2)
+    process.signal(:int)
+    expect process.wait_for_exit(1s) == 130
+    expect process.stdout().lines().size == 3 and process.stderr() == ""
+    expect process.stdout().lines()[2].contains("\tguess\tMain\t110.10\t")
+  })
+}
+
 test "a reader that goes away ends the tool with 141" with scenarios {
   with_tool(() => {
     process = start_command("chart fixes")
