@@ -32,20 +32,18 @@ pub fn Channel.reach(self, margin: Meters) -> Size { @width / 2 + margin }
 pub data Approach {
   along: Size,
   distance: Size,  // from the point to the middle line
-  outside: Size,   // how far the point is beyond the banks or the ends, or 0 if it's on the water
+  outside: Size,   // how far the point is beyond the banks, or 0 if it's on the water
 }
 
-fn Channel.approach(self, index: Size, point: Point) -> Approach {
-  stretch = @stretches[index]
+// The water reaches half a width past each end too. So the pool at a confluence belongs to all of
+// its rivers, and a boat that cuts across it isn't put on one that it never goes up.
+fn Channel.approach(self, stretch: Stretch, point: Point) -> Approach {
   projection = stretch.segment.project(point)
-  is_below = index == 0 and projection.beyond < 0.0
-  is_above = index == @stretches.size - 1 and projection.beyond > 0.0
-  past_end = if is_below or is_above { whole_meters(projection.beyond.abs()) } else { 0 }
   distance = whole_meters(projection.distance)
   Approach {
     along: whole_meters(stretch.start + projection.along),
     distance,
-    outside: max(distance - @width / 2, past_end),
+    outside: max(distance - @width / 2, 0),
   }
 }
 
@@ -54,8 +52,8 @@ fn Channel.approach(self, index: Size, point: Point) -> Approach {
 pub fn Channel.approaches(self, point: Point, margin: Meters) -> List<Approach> {
   reach = @reach(margin)
   var near = List<Approach>()
-  for index in 0..@stretches.size {
-    approach = @approach(index, point)
+  for stretch in @stretches {
+    approach = @approach(stretch, point)
     if approach.distance <= reach { near.push(approach) }
   }
 

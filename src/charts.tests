@@ -30,9 +30,9 @@ test "the chart ends at the margin beyond the banks" {
   expect near(hairpin(), 2.0, -0.701).is_empty()
 }
 
-test "a point past a channel's end is outside its water" {
-  expect near(hairpin(), -0.15, 0.0) == [(0, 150)]
-  expect near(hairpin(), -0.15, 1.0) == [(21_000, 150)]
+test "the water reaches half a width past each end" {
+  expect near(hairpin(), -0.15, 0.0) == [(0, 0)]
+  expect near(hairpin(), -0.35, 1.0) == [(21_000, 150)]
 }
 
 test "a branch carries on from the kilometer at which it joins" {

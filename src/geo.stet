@@ -55,13 +55,12 @@ fn Segment.point_at(self, along: F64) -> Point {
 pub data Projection {
   along: F64,     // from the segment's start to its nearest part
   distance: F64,  // from the point to that part
-  beyond: F64,    // how far the point is past the end, or if negative, short of the start
 }
 
 pub fn Segment.project(self, point: Point) -> Projection {
   abeam = point.vector.dot(@heading).atan2(point.vector.dot(@start.vector)) * earth_radius
   along = abeam.clamp(0.0, @length)
-  Projection { along, distance: point.distance_to(@point_at(along)), beyond: abeam - along }
+  Projection { along, distance: point.distance_to(@point_at(along)) }
 }
 
 pub fn whole_meters(length: F64) -> Size {

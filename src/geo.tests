@@ -20,13 +20,12 @@ test "a point is projected onto a segment, or onto its nearer end" {
   segment = Segment.between(at(0.0, 0.0), at(0.0, 1.0)) else panic("the ends are apart")
   beside = segment.project(at(0.01, 0.25))
   expect whole_meters(beside.along) == 27_799 and whole_meters(beside.distance) == 1112
-  expect beside.beyond == 0.0
 
   past = segment.project(at(0.0, 1.01))
-  expect whole_meters(past.along) == 111_195 and whole_meters(past.beyond) == 1112
+  expect whole_meters(past.along) == 111_195 and whole_meters(past.distance) == 1112
 
   short = segment.project(at(0.0, -0.01))
-  expect short.along == 0.0 and whole_meters(-short.beyond) == 1112
+  expect short.along == 0.0 and whole_meters(short.distance) == 1112
 }
 
 test "no segment joins a point to itself or to its opposite" {

@@ -1,4 +1,4 @@
-import ./samples { fix_at, river }
+import ./samples { chart_of, fix_at, points, river }
 
 const rules = Rules { margin: 500, top_speed: 60 }
 
@@ -63,4 +63,27 @@ test "a stale first fix doesn't strand the boat" {
 test "a trip off the chart doesn't lead to a channel that isn't connected" {
   expect releases([(48.0, 0.0), (48.1, 0.0), (48.0, -3.0), (48.0, -1.0)])
     == ["", "Main Main", "off-chart", "no-route", ""]
+}
+
+test "a boat that cuts across a confluence isn't put on the river that it passes" {
+  chart = chart_of("""
+    channel Trunk
+    width 3000
+    {points([(-10.0, 10.0), (0.0, 0.0)])}
+    channel Taken
+    width 3000
+    flows-into Trunk
+    {points([(0.0, 0.0), (10.0, 10.0)])}
+    channel Passed
+    width 3000
+    flows-into Trunk
+    {points([(0.0, 0.0), (0.0, -10.0)])}
+    """)
+  var matcher = Matcher(chart, rules, 8)
+  for tick in 0..120 {
+    east = F64(tick) * 0.05 - 3.0
+    for decision in matcher.add(fix_at(10s * tick, east, east.abs() - 0.8)) {
+      expect describe(chart, decision).trim_suffix("?") is "Trunk" | "Taken"
+    }
+  }
 }
