@@ -7,6 +7,8 @@ pub type Meters = Int where 0 <= it <= 20_000_000
 
 type Stretch { segment: Segment, start: F64 }
 
+fn Stretch.end(self) -> F64 { @start + @segment.length }
+
 pub type Channel {
   pub readonly name: Text,
   pub readonly width: Meters,
@@ -47,16 +49,30 @@ fn Channel.approach(self, stretch: Stretch, point: Point) -> Approach {
   }
 }
 
+// Returns the approach of every stretch that's within reach. A channel that's some distance out of
+// reach has to run at least that far to come within it, so most stretches are skipped.
+fn Channel.approaches_within(self, point: Point, reach: Size) -> List<Approach> {
+  var near = List<Approach>(), rest = @stretches[..]
+  while rest.first() is some(stretch) {
+    out_of_reach = stretch.segment.start.chord_to(point) - F64(reach + 1)  // 1 covers rounding
+    clear_until = stretch.start + out_of_reach
+    if stretch.end() >= clear_until {
+      approach = @approach(stretch, point)
+      if approach.distance <= reach { near.push(approach) }
+    }
+
+    rest = rest[1..]
+    rest = rest[rest.partition_point(later => later.end() < clear_until)..]
+  }
+
+  near
+}
+
 // Returns each time that the channel passes within reach of the point, nearest first. There's more
 // than one only where it loops back, as at the neck of a meander.
 pub fn Channel.approaches(self, point: Point, margin: Meters) -> List<Approach> {
   reach = @reach(margin)
-  var near = List<Approach>()
-  for stretch in @stretches {
-    approach = @approach(stretch, point)
-    if approach.distance <= reach { near.push(approach) }
-  }
-
+  var near = @approaches_within(point, reach)
   near.sort_by(approach => approach.distance)
   var passes = List<Approach>()
   for approach in near {

@@ -34,8 +34,13 @@ pub fn Point.distance_to(self, other: Point) -> F64 {
   @vector.cross(other.vector).length().atan2(@vector.dot(other.vector)) * earth_radius
 }
 
+// The distance through the earth, which is quick to work out and never more than `distance_to`.
+pub fn Point.chord_to(self, other: Point) -> F64 {
+  (@vector - other.vector).length() * earth_radius
+}
+
 // The shortest line between two points.
-pub type Segment { start: Point, heading: Vec3<F64>, pub readonly length: F64 }
+pub type Segment { pub readonly start: Point, heading: Vec3<F64>, pub readonly length: F64 }
 
 // Returns none if the ends are within a meter of each other, or of being opposite each other,
 // since such a segment has no clear heading.

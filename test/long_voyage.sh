@@ -1,0 +1,31 @@
+#!/bin/sh
+# Runs the built program, $PROGRAM, at the size of the whole Amazon: a chart of 3,300 km with
+# 30,000 points, 600 islands and 600 landings, and a fix every second for a week.
+set -eu
+
+awk 'BEGIN {
+  print "channel Main\nwidth 1000"
+  for (i = 0; i <= 30000; i++) printf "point 0 %.3f\n", i / 1000
+  for (i = 0; i < 600; i++) printf "landing 0.004 %.3f Town %d\n", i / 20 + 0.045, i
+  for (i = 0; i < 600; i++) {
+    printf "channel Arm %d\nwidth 200\nflows-into Main\nflows-from Main\n", i
+    printf "point -0.004 %.3f\npoint -0.02 %.3f\n", i / 20 + 0.01, i / 20 + 0.02
+    printf "point -0.004 %.3f\n", i / 20 + 0.03
+  }
+}' > chart
+
+awk 'BEGIN {
+  for (s = 0; s < 604800; s++) {
+    printf "2027-01-%02dT%02d:%02d:%02dZ", 1 + s / 86400, s / 3600 % 24, s / 60 % 60, s % 60
+    printf " %.6f %.6f\n", 0.002 * sin(s / 300), s * 0.000045
+  }
+}' > fixes
+
+"$PROGRAM" chart fixes > out
+
+cut -d ' ' -f 1 fixes > times
+cut -f 1 out | cmp - times
+[ "$(cut -f 3 out | sort -u)" = Main ]
+
+printf '2027-01-07T23:59:59Z\tok\tMain\t3026.28\tupstream\tTown 544\t3.23\t2027-01-08T00:11:00Z\n' > last
+tail -n 1 out | diff last -
