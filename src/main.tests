@@ -123,3 +123,18 @@ test "a reader that goes away ends the tool with 141" with scenarios {
     expect process.wait_for_exit(1m) == 141
   })
 }
+
+const example_chart: [u8] = embed "../examples/manaus.chart"
+const example_fixes: [u8] = embed "../examples/trip.fixes"
+const example_output: [u8] = embed "../examples/trip.out"
+
+test "the example trip gives the example output" with scenarios {
+  scenarios.run(
+    main,
+    autostart: false,
+    files: [("chart", example_chart), ("trip", example_fixes)],
+    () => {
+      expect run_command("chart trip") == CommandResult { stdout: example_output.utf8_lossy() }
+    },
+  )
+}
