@@ -23,6 +23,8 @@ pub fn Pace.record(edit self, sample: Sample) {
 // Returns when the boat would have covered the distance, rounded up to a whole minute. It's none
 // if there's no pace yet, or if that's after the year 9999, which can't be written.
 pub fn Pace.arrival(self, now: Moment, distance: Size) -> Moment? {
+  claim if result is some(arrival) { arrival >= now }
+
   if @samples.is_empty() { return none }
   ms = try @total_ms().mul_div(distance, @samples.sum(sample => sample.meters), :half_even)
   arrival = (now + Duration.from_ms(ms)).round_up(1m)

@@ -76,6 +76,10 @@ fn Progress.judge(edit self, stride: Stride, fix: Fix) -> Stride {
 }
 
 pub fn Progress.follow(edit self, chart: Chart, step: Step) {
+  // Only travel in a direction changes that direction's pace.
+  claim if @heading != :upstream or @is_stopped { @upstream == old @upstream }
+  claim if @heading != :downstream or @is_stopped { @downstream == old @downstream }
+
   :placed(fix, route) = step.outcome else return
   previous = replace(edit @stride, Stride(fix))
   (some(stride), some(before)) = (previous, step.before) else return
@@ -95,9 +99,24 @@ pub fn Progress.follow(edit self, chart: Chart, step: Step) {
 
 // Estimates when the boat will be this much further on. Nobody knows when a stopped one will leave.
 pub fn Progress.arrival(self, now: Moment, distance: Size) -> Moment? {
+  claim if result is some(arrival) { arrival >= now }
+
   if @is_stopped { return none }
   match try @heading {
     :upstream => @upstream.arrival(now, distance)
     :downstream => @downstream.arrival(now, distance)
+  }
+}
+
+// An estimate doesn't depend on the pace in the other direction.
+pub proof fn other_pace_is_ignored(progress: Progress, other: Pace, now: Moment, distance: Size) {
+  claim if progress.heading == :upstream {
+    Progress { ..progress, downstream: other }.arrival(now, distance)
+      == progress.arrival(now, distance)
+  }
+
+  claim if progress.heading == :downstream {
+    Progress { ..progress, upstream: other }.arrival(now, distance)
+      == progress.arrival(now, distance)
   }
 }
