@@ -39,6 +39,10 @@ pub fn Chart.add_junction(edit self, one: Spot, other: Spot) {
   }
 }
 
+pub spec fn Chart.has_junction(self, one: Spot, other: Spot) -> Bool {
+  @crossings.get(one) is some(others) and others.has(other)
+}
+
 pub fn Chart.crossings_from(self, spot: Spot) -> [Spot] { @crossings.get(spot) else [] }
 
 // Returns the nearest junction on the spot's channel that's strictly ahead of it.

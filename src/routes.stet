@@ -11,9 +11,36 @@ fn climb(from: Spot, to: Spot) -> Int {
   if from.channel == to.channel { to.along - from.along } else { 0 }
 }
 
+// The meters of channel that a list of stops passes over.
+pub spec fn water_along(stops: [Spot]) -> Int {
+  [.., from, to] = stops else return 0
+  leg = if from.channel == to.channel {
+    max(to.along - from.along, from.along - to.along)
+  } else {
+    0
+  }
+
+  water_along(stops[..stops.size - 1]) + leg
+}
+
+// The route starts at the spot, and changes channel only at the chart's junctions.
+pub spec fn is_charted(chart: Chart, from: Spot, route: Route) -> Bool {
+  route.stops[0] == from and every index in 1..route.stops.size {
+    route.stops[index - 1].channel == route.stops[index].channel
+      or chart.has_junction(route.stops[index - 1], route.stops[index])
+  }
+}
+
 pub fn Route.length(self) -> Int {
+  claim result == water_along(@stops)
+
   var total = 0
-  for index in 1..@stops.size { total += climb(@stops[index - 1], @stops[index]).abs() }
+  for index in 1..@stops.size {
+    invariant total == water_along(@stops[..index])
+
+    total += climb(@stops[index - 1], @stops[index]).abs()
+  }
+
   total
 }
 
@@ -74,11 +101,30 @@ pub fn shortest(
 // Returns a route that's at most `limit` long, if there is one. Between two spots on one channel,
 // it keeps to that channel if it can, since nothing suggests that the boat took a shortcut.
 pub fn between(chart: Chart, from: Spot, to: Spot, limit: Int) -> Route? {
-  if from.channel == to.channel and climb(from, to).abs() <= limit {
-    return Route { stops: [from, to] }
+  claim if result is some(route) {
+    is_charted(chart, from, route) and route.end() == to and water_along(route.stops) <= limit
   }
 
-  shortest(from, limit, spot => ways_toward(chart, spot, to), spot => spot == to)
+  direct = Route { stops: [from, to] }
+  if from.channel == to.channel and direct.length() <= limit { return direct }
+
+  route = try shortest(from, limit, spot => ways_toward(chart, spot, to), spot => spot == to)
+  if not (follows_chart(chart, from, route) and route.end() == to and route.length() <= limit) {
+    panic("the search found a route that isn't on the chart")
+  }
+
+  route
+}
+
+fn follows_chart(chart: Chart, from: Spot, route: Route) -> Bool {
+  claim result == is_charted(chart, from, route)
+
+  for index in 1..route.stops.size {
+    (here, there) = (route.stops[index - 1], route.stops[index])
+    if here.channel != there.channel and not chart.crossings_from(here).has(there) { return false }
+  }
+
+  route.stops[0] == from
 }
 
 fn ways_toward(chart: Chart, spot: Spot, goal: Spot) -> List<Spot> {

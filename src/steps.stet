@@ -24,6 +24,27 @@ pub fn Step.after(self) -> Position? {
   if @outcome is :placed(fix, route) { Position { fix, spot: route.end() } } else { @before }
 }
 
+pub spec fn Step.reading(self) -> Fix? {
+  match @outcome {
+    :unreadable => none
+    :off_chart(fix) | :no_route(fix) | :placed(fix, _) => fix
+  }
+}
+
+spec fn half_width(chart: Chart, spot: Spot) -> Int {
+  if chart.channels.get(Int(spot.channel)) is some(channel) { channel.width / 2 } else { 0 }
+}
+
+// If the step moves the boat, it does so over charted water. Apart from half of each channel's
+// width and the margin at each end, that's no more than the top speed covers in the time.
+pub spec fn is_no_hop(chart: Chart, rules: Rules, step: Step) -> Bool {
+  (some(from), :placed(fix, route)) = (step.before, step.outcome) else return true
+  leeway = half_width(chart, from.spot) + half_width(chart, route.end()) + 2 * rules.margin
+  routes.is_charted(chart, from.spot, route)
+    and (routes.water_along(route.stops) - leeway) * 3600
+      <= (fix.time - from.fix.time).ms().abs() * rules.top_speed
+}
+
 // The longest route that the boat could have taken between two positions. Either fix may be as
 // far from its spot as its channel's reach, so that much is allowed on top of the boat's speed.
 // The limit is the same whichever came first, so one wrong time can't strand the boat.
@@ -52,6 +73,12 @@ fn route_cost(from: Position, fix: Fix, route: Route) -> Int {
 
 // Returns none if the boat couldn't have got there.
 fn move_to(chart: Chart, rules: Rules, before: Position?, to: Position) -> Choice? {
+  claim if result is some(move) {
+    move.step.before == before and move.step.outcome is :placed(fix, _) and fix == to.fix
+  }
+
+  claim if result is some(move) { is_no_hop(chart, rules, move.step) }
+
   from = before else {
     outcome = Outcome.placed(to.fix, Route { stops: [to.spot] })
     return Choice { step: Step { before, outcome }, cost: 0 }
@@ -76,6 +103,13 @@ fn unplaced(before: Position?, outcome: Outcome, cost: Int) -> Choice {
 
 // Returns every step that could follow the position. There's always at least one.
 pub fn choices(chart: Chart, rules: Rules, before: Position?, sighting: Sighting) -> List<Choice> {
+  claim not result.is_empty()
+  claim every choice in result {
+    choice.step.before == before
+      and choice.step.reading() == sighting.fix
+      and is_no_hop(chart, rules, choice.step)
+  }
+
   fix = sighting.fix else return [unplaced(before, :unreadable, 0)]
   best_fit = sighting.candidates.min_by(candidate => candidate.outside)
     else return [unplaced(before, :off_chart(fix), 0)]
