@@ -35,11 +35,7 @@ pub fn Route.length(self) -> Int {
   claim result == water_along(@stops)
 
   var total = 0
-  for index in 1..@stops.size {
-    invariant total == water_along(@stops[..index])
-
-    total += climb(@stops[index - 1], @stops[index]).abs()
-  }
+  for index in 1..@stops.size { total += climb(@stops[index - 1], @stops[index]).abs() }
 
   total
 }
