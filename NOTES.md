@@ -16,3 +16,24 @@
 5. A fix that's far from every channel is called off the chart, and no other fix is.
 6. A fast run downstream never changes my arrival time upstream, nor the other way around.
 7. The distance to the next landing is by water, and I'm never told that I'll arrive in the past.
+
+## Other rules
+- Kilometers are true distances along each channel. So where a side channel comes back to the main
+  one at an island's head, the kilometer steps by the difference in their lengths.
+- In water that two channels share, the boat stays on the one that it's on. A channel's water reaches
+  half its width past each end, so the kilometer may pause while the boat crosses a confluence.
+- The very first fix waits for a second, since receivers often start with a stale position. If the
+  next few contradict it, it's marked `no-route`.
+- After a wrong guess, fixes may be marked `no-route` until the boat could have gone around by water.
+- A fix that's dated before the one before it is still placed, but changes no direction or pace.
+- The direction is known once the boat has gone 100 m along the river, over at least 30 seconds, or
+  has clearly turned at a junction. It has stopped if it makes less than 1.2 km/h for five minutes.
+- The next landing is the next one ahead on the boat's own channel. If there's none, it's the nearest
+  by any branch ahead, again keeping to a channel that has one. The boat's plans aren't known, so that
+  may be on a branch that it won't take.
+- A landing is still the next one, at 0.00 km, until the boat is 200 m past it.
+- A pace covers up to the last 30 minutes of travel in its direction, or the latest gap between fixes
+  if that's longer. It leaves out stops, setting off and turning around.
+- There's no arrival time while the boat is stopped, or before it has a pace in that direction. A
+  stopped boat keeps the next landing of the way that it was going.
+- Arrival times are rounded up to the minute. All times are written with their fix's offset from UTC.
