@@ -21,6 +21,12 @@ pub type Outcome =
 pub data Step { before: Position?, outcome: Outcome }
 
 pub fn Step.after(self) -> Position? {
+  // Only a placed fix moves the boat, so no other kind can be a way to start again elsewhere.
+  claim if @outcome is not :placed(_, _) { result == @before }
+  claim if @outcome is :placed(fix, route) {
+    result is some(position) and position.fix == fix and route.stops.last() == position.spot
+  }
+
   if @outcome is :placed(fix, route) { Position { fix, spot: route.end() } } else { @before }
 }
 
