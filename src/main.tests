@@ -9,7 +9,8 @@ fn fix(minute: Int, east: F64, north: F64) -> Text {
 
 // Output is written here with a bar for each tab, and T for the date.
 fn output(lines: [Str]) -> Text {
-  lines.map(line => "{line.replace("|", "\t").replace("T0", "2027-01-07T0")}\n").join("")
+  text = lines.map(line => "{line.replace("|", "\t")}\n").join("")
+  text.replace("T0", "2027-01-07T0").replace("T1", "2027-01-07T1")
 }
 
 fn with_tool(scene: fn()) {
@@ -137,4 +138,116 @@ test "the example trip gives the example output" with scenarios {
       expect run_command("chart trip") == CommandResult { stdout: example_output.utf8_lossy() }
     },
   )
+}
+
+const solimoes = """
+  channel Solimões
+  width 1000
+  point 0 0
+  point 0 1
+  landing 0 0.0505 Anori
+  landing 0 0.301 Codajás
+  landing 0 0.603 Coari
+  """
+
+// Each row has a fix's time and longitude, and the last five columns of its line.
+fn expect_log(rows: [(Str, Str, Str)]) {
+  input = rows.map(((at, east, _)) => "2027-01-07T{at}:00-04:00 0 {east}\n").join("")
+  lines = rows.map(((at, _, columns)) => "T{at}:00-04:00|ok|Solimões|{columns}")
+  scenarios.run(main, autostart: false, files: [("chart", solimoes.bytes)], () => {
+    expect run_command("chart", input: input) == CommandResult { stdout: output(lines) }
+  })
+}
+
+test "a call at a landing doesn't make the next arrival late" with scenarios {
+  expect_log([
+    ("06:00", "0.16", "17.79|-|-|-|-"),
+    ("06:30", "0.22", "24.46|upstream|Codajás|9.01|T07:11:00-04:00"),
+    ("07:00", "0.28", "31.14|upstream|Codajás|2.33|T07:11:00-04:00"),
+    ("07:30", "0.301", "33.47|upstream|Codajás|0.00|T07:30:00-04:00"),
+    ("08:00", "0.301", "33.47|stopped|Codajás|0.00|-"),
+    ("08:30", "0.33", "36.69|upstream|Coari|30.36|T10:47:00-04:00"),
+    ("09:00", "0.39", "43.37|upstream|Coari|23.68|T10:47:00-04:00"),
+  ])
+}
+
+test "a stop brings back all of the earlier pace, and later travel adds to it" with scenarios {
+  expect_log([
+    ("06:00", "0.2", "22.24|-|-|-|-"),
+    ("06:10", "0.217", "24.13|upstream|Codajás|9.34|T07:00:00-04:00"),
+    ("06:20", "0.241", "26.80|upstream|Codajás|6.67|T06:50:00-04:00"),
+    ("06:30", "0.268", "29.80|upstream|Codajás|3.67|T06:45:00-04:00"),
+    ("06:40", "0.297", "33.02|upstream|Codajás|0.45|T06:42:00-04:00"),
+    ("06:50", "0.301", "33.47|upstream|Codajás|0.00|T06:50:00-04:00"),
+    ("07:00", "0.301", "33.47|stopped|Codajás|0.00|-"),
+    ("07:10", "0.301", "33.47|stopped|Codajás|0.00|-"),
+    ("07:20", "0.312", "34.69|upstream|Coari|32.36|T09:10:00-04:00"),
+    ("07:30", "0.333", "37.03|upstream|Coari|30.02|T09:16:00-04:00"),
+    ("07:40", "0.355", "39.47|upstream|Coari|27.58|T09:24:00-04:00"),
+    ("07:50", "0.376", "41.81|upstream|Coari|25.24|T09:37:00-04:00"),
+  ])
+}
+
+test "a call on the way downstream doesn't make the next arrival late" with scenarios {
+  expect_log([
+    ("06:00", "0.42", "46.70|-|-|-|-"),
+    ("06:10", "0.383", "42.59|downstream|Codajás|9.12|T06:33:00-04:00"),
+    ("06:20", "0.346", "38.47|downstream|Codajás|5.00|T06:33:00-04:00"),
+    ("06:30", "0.309", "34.36|downstream|Codajás|0.89|T06:33:00-04:00"),
+    ("06:40", "0.301", "33.47|downstream|Codajás|0.00|T06:40:00-04:00"),
+    ("06:50", "0.301", "33.47|stopped|Codajás|0.00|-"),
+    ("07:00", "0.285", "31.69|downstream|Anori|26.08|T08:04:00-04:00"),
+    ("07:10", "0.248", "27.58|downstream|Anori|21.96|T08:04:00-04:00"),
+  ])
+}
+
+test "a stop after the very first stretch leaves no pace" with scenarios {
+  expect_log([
+    ("06:00", "0.28", "31.14|-|-|-|-"),
+    ("06:30", "0.301", "33.47|upstream|Codajás|0.00|T06:30:00-04:00"),
+    ("07:00", "0.301", "33.47|stopped|Codajás|0.00|-"),
+    ("07:30", "0.33", "36.69|upstream|Coari|30.36|-"),
+    ("08:00", "0.39", "43.37|upstream|Coari|23.68|T09:47:00-04:00"),
+  ])
+}
+
+test "a stop just after setting off takes nothing more away" with scenarios {
+  expect_log([
+    ("06:00", "0.12", "13.34|-|-|-|-"),
+    ("06:30", "0.19", "21.13|upstream|Codajás|12.34|T07:18:00-04:00"),
+    ("07:00", "0.25", "27.80|upstream|Codajás|5.67|T07:26:00-04:00"),
+    ("07:30", "0.27", "30.02|upstream|Codajás|3.45|T08:17:00-04:00"),
+    ("08:00", "0.27", "30.02|stopped|Codajás|3.45|-"),
+    ("08:30", "0.301", "33.47|upstream|Codajás|0.00|T08:30:00-04:00"),
+    ("09:00", "0.301", "33.47|stopped|Codajás|0.00|-"),
+    ("09:30", "0.33", "36.69|upstream|Coari|30.36|T11:47:00-04:00"),
+  ])
+}
+
+test "a call that's too short to show as stopped counts as slow travel" with scenarios {
+  expect_log([
+    ("06:00", "0.16", "17.79|-|-|-|-"),
+    ("06:30", "0.22", "24.46|upstream|Codajás|9.01|T07:11:00-04:00"),
+    ("07:00", "0.28", "31.14|upstream|Codajás|2.33|T07:11:00-04:00"),
+    ("07:30", "0.301", "33.47|upstream|Codajás|0.00|T07:30:00-04:00"),
+    ("08:00", "0.33", "36.69|upstream|Coari|30.36|T12:43:00-04:00"),
+    ("08:30", "0.39", "43.37|upstream|Coari|23.68|T10:17:00-04:00"),
+  ])
+}
+
+test "a stop never changes the pace in the other direction" with scenarios {
+  expect_log([
+    ("06:00", "0.16", "17.79|-|-|-|-"),
+    ("06:30", "0.22", "24.46|upstream|Codajás|9.01|T07:11:00-04:00"),
+    ("07:00", "0.28", "31.14|upstream|Codajás|2.33|T07:11:00-04:00"),
+    ("07:30", "0.301", "33.47|upstream|Codajás|0.00|T07:30:00-04:00"),
+    ("08:00", "0.301", "33.47|stopped|Codajás|0.00|-"),
+    ("08:30", "0.25", "27.80|downstream|Anori|22.18|-"),
+    ("09:00", "0.14", "15.57|downstream|Anori|9.95|T09:25:00-04:00"),
+    ("09:30", "0.0505", "5.62|downstream|Anori|0.00|T09:30:00-04:00"),
+    ("10:00", "0.0505", "5.62|stopped|Anori|0.00|-"),
+    ("10:30", "0.08", "8.90|upstream|Codajás|24.57|T12:21:00-04:00"),
+    ("11:00", "0.08", "8.90|stopped|Codajás|24.57|-"),
+    ("11:30", "0.06", "6.67|downstream|Anori|1.06|T11:33:00-04:00"),
+  ])
 }
