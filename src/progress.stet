@@ -120,3 +120,20 @@ pub proof fn other_pace_is_ignored(progress: Progress, other: Pace, now: Moment,
       == progress.arrival(now, distance)
   }
 }
+
+// If one step changes a pace or sets the boat going another way, and the next shows it stopped,
+// then both paces are exactly what they were before the two. This is only here to be proved.
+pub fn stop_leaves_no_trace(before: Progress, chart: Chart, travel: Step, stop: Step) -> Bool {
+  claim result
+
+  var now = before
+  now.follow(chart, travel)
+  has_traveled = not now.is_stopped
+    and (before.is_stopped or now.heading != before.heading or not now.has_paces_of(before))
+  now.follow(chart, stop)
+  not (has_traveled and now.is_stopped) or now.has_paces_of(before)
+}
+
+fn Progress.has_paces_of(self, other: Progress) -> Bool {
+  @upstream == other.upstream and @downstream == other.downstream
+}

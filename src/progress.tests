@@ -70,8 +70,8 @@ test "a bend in a wide river neither stops a moving boat nor moves a moored one"
 }
 
 // The minutes that 12 km would take, as estimated after each fix.
-fn estimates(fixes: [Fix]) -> Text {
-  sail(river(), fixes)
+fn estimates(fixes: [Fix], chart: Chart = river()) -> Text {
+  sail(chart, fixes)
     .map(progress => {
       arrival = progress.arrival(Moment.epoch(), 12_000) else return "-"
       "{arrival.seconds() / 60}"
@@ -96,4 +96,102 @@ test "one fix from the far future doesn't spoil the pace" {
   fixes = [(0, 1.0), (5, 2.0), (50_000_000, 3.0), (15, 4.0), (20, 5.0), (25, 6.0)]
   expect estimates(fixes.map(((minute, east)) => fix_at(1m * minute, east, 0.0)))
     == "- 60 - - 60 60"
+}
+
+// A river with no forks, whose middle is further from its ends than a drawn voyage can go.
+fn long_river() -> Chart {
+  chart_of("channel Long\n{points([(-4000.0, 0.0), (4000.0, 0.0)])}")
+}
+
+fn fix_on_long_river(time: Duration, meters: Int) -> Fix { fix_at(time, F64(meters) / 1000.0, 0.0) }
+
+// A steady boat's time is counted in ticks, and it sends a fix at every tenth.
+table Tracker  | tick: Duration {
+  half_hourly  | 3m
+  ten_minutes  | 1m
+  four_minutes | 24s
+  one_minute   | 6s
+  frequent     | 1s
+}
+
+type Ticks = Int where 0 <= it <= 120
+data Leg { direction: Direction, under_way: Ticks, extra_at_landing: Ticks }
+
+test "no call slows a steady boat's arrivals, whenever it ties up and leaves" (
+  tracker: Tracker,
+  legs: List<Leg>,
+) {
+  // The meters a second in each tick.
+  var speeds = List<Int>()
+  shortest_call = 5m + tracker.tick * 20
+  for leg in legs.first_items(8) {
+    speeds.grow_by(leg.under_way, if leg.direction == :upstream { 4 } else { -8 })
+    speeds.grow_by(shortest_call.ms().ceil_div(tracker.tick.ms()) + leg.extra_at_landing, 0)
+  }
+
+  fixes = List.filled_by(speeds.size / 10, index => {
+    fix_on_long_river(
+      tracker.tick * index * 10,
+      speeds[..index * 10].sum() * tracker.tick.seconds(),
+    )
+  })
+
+  for index, estimate in estimates(fixes, long_river()).words().list() {
+    so_far = speeds[..index * 10]
+    speed = so_far.last() else continue
+    if speed == 0 { continue }
+    is_long_under_way = so_far.last_items(100).count(earlier => earlier == speed) == 100
+    if estimate != "-" or is_long_under_way { expect estimate == "{200 / speed.abs()}" }
+  }
+}
+
+// A boat that only drifts has stopped.
+table Gait   | meters_a_minute: Int {
+  still      | 0
+  fast_up    | 300
+  slow_up    | 40
+  drift_up   | 15
+  fast_down  | -500
+  slow_down  | -70
+  drift_down | -15
+}
+
+type Minutes = Int where 5 <= it <= 40
+data Stretch { gait: Gait, minutes: Minutes }
+
+fn Stretch.climb(self) -> Int { @gait.meters_a_minute * @minutes }
+
+// It's 1 for upstream, -1 for downstream and 0 for a stop.
+fn Stretch.way(self) -> Int {
+  if @gait.meters_a_minute.abs() < 20 { 0 } else { @climb().sign() }
+}
+
+// The slow model of `estimates`, for the end of a voyage. It picks what counts from the whole log.
+fn modeled_estimate(log: [Stretch]) -> Text {
+  way = log.last()?.way() else 0
+  var minutes = 0, meters = 0
+  for index, stretch in reverse log {
+    was_under_way = index == 0 or log[index - 1].way() == way
+    ran_into_stop = log.get(index + 1)?.way() == 0
+    if way == 0 or stretch.way() != way or not was_under_way or ran_into_stop { continue }
+    if minutes > 0 and minutes + stretch.minutes > 30 { break }
+    minutes += stretch.minutes
+    meters += stretch.climb().abs()
+  }
+
+  if minutes == 0 { "-" } else { "{(12_000 * minutes).ceil_div(meters)}" }
+}
+
+test "with fixes minutes apart, the estimates agree with the model" (drawn: List<Stretch>) {
+  log = drawn.first_items(100)
+  fixes = List.filled_by(log.size + 1, index => {
+    done = log[..index]
+    fix_on_long_river(
+      1m * done.sum(stretch => stretch.minutes),
+      done.sum(stretch => stretch.climb()),
+    )
+  })
+
+  modeled = List.filled_by(log.size + 1, index => modeled_estimate(log[..index]))
+  expect estimates(fixes, long_river()) == modeled.join(" ")
 }
