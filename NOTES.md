@@ -14,8 +14,10 @@
 3. A channel that has been written is never taken back. Later lines carry on from it.
 4. I never wait more than a few fixes for a line.
 5. A fix that's far from every channel is called off the chart, and no other fix is.
-6. A fast run downstream never changes my arrival time upstream, nor the other way around.
+6. Travel in one direction, or a stop that ends it, never changes my pace in the other.
 7. The distance to the next landing is by water, and I'm never told that I'll arrive in the past.
+8. Once the boat has shown as stopped, neither the stop nor the stretch that ran into it slows my
+   later arrival times.
 
 ## Other rules
 - Kilometers are true distances along each channel. So where a side channel comes back to the main
@@ -34,6 +36,13 @@
 - A landing is still the next one, at 0.00 km, until the boat is 200 m past it.
 - A pace covers up to the last 30 minutes of travel in its direction, or the latest gap between fixes
   if that's longer. It leaves out stops, setting off and turning around.
+- A stretch of travel ends at the first fix that's 100 m along the river and 30 seconds from its
+  start. So with fixes minutes apart, it's the gap between two of them.
+- When the boat turns to `stopped`, the last stretch no longer counts, and that direction's pace is
+  exactly what it was before it, which may be none. Nothing is taken away if that stretch was setting
+  off or turning around, or for staying stopped.
+- The gap that first shows as `stopped` is part of the stop, even if the boat drifted back in it. The
+  stretch before it is the one that's taken away. A fix that's dated far ahead shows as a stop too.
 - There's no arrival time while the boat is stopped, or before it has a pace in that direction. A
   stopped boat keeps the next landing of the way that it was going.
 - Arrival times are rounded up to the minute. All times are written with their fix's offset from UTC.

@@ -34,6 +34,13 @@ direction, next landing, kilometers to it by water, and arrival time. A dash mea
 The direction is `upstream`, `downstream` or `stopped`. Near a fork, fixes are held until the channel
 is clear. Any that are still held at the end of the input, or at Ctrl-C, are written then.
 
+An arrival time comes from the boat's recent pace in that direction. The fixes can't show just when it
+tied up, so once it shows as `stopped`, the stretch that ran into the stop no longer counts. If that
+leaves no pace, the arrival is a dash until there is one. **A call that's too short to show as
+`stopped` still counts as slow travel,** and makes the next arrivals late. A call is sure to show if
+the boat lies still for five minutes plus two gaps between fixes, which is 65 minutes with a fix
+every 30.
+
 | Option | Default | Meaning |
 |-|-|-|
 | `--hold FIXES` | 8 | The most fixes to hold. With a fix every few seconds, raise it to get fewer guesses. |
@@ -71,12 +78,16 @@ These are proved of the code that decides the channel, for any chart and any fix
   is made on every call.
 
 And of the estimates:
-- Only travel upstream changes the upstream pace, an estimate upstream ignores the downstream pace,
-  and the same holds the other way around.
+- Only travel upstream, or the stop that ends it, changes the upstream pace. An estimate upstream
+  ignores the downstream pace, and the same holds the other way around. Staying stopped changes neither.
+- If a fix leaves the boat under way with a new pace or direction, or sets it off, and the very next
+  one shows it stopped, then both paces are exactly what they were before those two fixes. A stop
+  that takes more fixes to show is only tested.
 - An estimated arrival is never before the fix that it's made at.
 
 The rest is only tested: reading charts and fixes, printing one line for each decision, the geometry,
 which fixes are off the chart, that a route is found if there is one, that the channel chosen is the
-right one, the direction, the next landing and how good the estimates are. The tests include noisy and
-wild voyages, and a week of fixes, one a second, on a chart as long as the Amazon. The voyages are all
-made up, and it hasn't been tried on a real boat's log.
+right one, the direction, when the boat has stopped, the next landing and how good the estimates are.
+The tests include noisy and wild voyages, calls that begin and end anywhere between fixes, and a week
+of fixes, one a second, on a chart as long as the Amazon. The voyages are all made up, and it hasn't
+been tried on a real boat's log.

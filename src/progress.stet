@@ -28,9 +28,22 @@ pub type Progress {
   stride: Stride? = none,
   upstream: Pace = Pace(),
   downstream: Pace = Pace(),
+
+  // The heading's pace as it was before the last stride, if that counted. It's kept whole, since
+  // the stride may have pushed older samples out.
+  earlier_pace: Pace? = none,
 }
+  claim if @is_stopped { @earlier_pace is none }
 
 pub fn Progress.new() -> Progress { Progress {} }
+
+fn Progress.pace(self, direction: Direction) -> edit Pace {
+  if direction == :upstream { @upstream } else { @downstream }
+}
+
+spec fn Progress.is_going(self, direction: Direction) -> Bool {
+  @heading == direction and not @is_stopped
+}
 
 fn direction_of(climb: Int) -> Direction {
   if climb > 0 { :upstream } else { :downstream }
@@ -54,6 +67,11 @@ fn Progress.judge(edit self, stride: Stride, fix: Fix) -> Stride {
 
   has_climbed = moved >= min_stride and stride.climb.abs() >= min_stride
   if moved < min_stride or waited > stop_time * max(moved, stride.climb.abs()) / min_stride {
+    // The boat may have tied up at any time in the last stride, so that no longer counts.
+    if @earlier_pace.take() is some(earlier) and @heading is some(heading) {
+      @pace(heading) = earlier
+    }
+
     if has_climbed { @heading = direction_of(stride.climb) }
     @is_stopped = true
     return Stride(fix)
@@ -66,8 +84,10 @@ fn Progress.judge(edit self, stride: Stride, fix: Fix) -> Stride {
   // A stride in which the boat set off or turned around doesn't show its speed under way.
   direction = direction_of(stride.climb)
   if not @is_stopped and (@heading else direction) == direction {
-    edit pace = if direction == :upstream { @upstream } else { @downstream }
-    pace.record(Sample { meters: stride.climb.abs(), time: fix.time - stride.start })
+    @earlier_pace = @pace(direction)
+    @pace(direction).record(Sample { meters: stride.climb.abs(), time: fix.time - stride.start })
+  } else {
+    @earlier_pace = none
   }
 
   @heading = direction
@@ -76,9 +96,12 @@ fn Progress.judge(edit self, stride: Stride, fix: Fix) -> Stride {
 }
 
 pub fn Progress.follow(edit self, chart: Chart, step: Step) {
-  // Only travel in a direction changes that direction's pace.
-  claim if @heading != :upstream or @is_stopped { @upstream == old @upstream }
-  claim if @heading != :downstream or @is_stopped { @downstream == old @downstream }
+  // Only travel in a direction, or the stop that ends it, changes that direction's pace.
+  claim every direction: Direction {
+    @pace(direction) == (old self).pace(direction)
+      or @is_going(direction)
+      or (@is_stopped and (old self).is_going(direction))
+  }
 
   :placed(fix, route) = step.outcome else return
   previous = replace(edit @stride, Stride(fix))
@@ -90,6 +113,7 @@ pub fn Progress.follow(edit self, chart: Chart, step: Step) {
   if turn_on(chart, route) is some(direction) {
     @heading = direction
     @is_stopped = false
+    @earlier_pace = none
     return
   }
 

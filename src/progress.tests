@@ -85,7 +85,31 @@ test "upstream and downstream have paces of their own" {
 }
 
 test "time at a landing doesn't slow the pace" {
-  expect estimates(trip(5m, on_main([1.0, 2.0, 2.0, 2.0, 2.3, 3.3]))) == "- 60 - - 60 60"
+  expect estimates(trip(5m, on_main([1.0, 2.0, 2.0, 2.0, 2.3, 3.3]))) == "- 60 - - - 60"
+  expect estimates(trip(5m, on_main([0.0, 1.0, 2.0, 2.0, 2.0, 2.3, 3.3]))) == "- 60 60 - - 60 60"
+}
+
+test "a stop just after turning around takes nothing away" {
+  fixes = trip(5m, on_main([30.0, 31.0, 33.0, 32.0, 32.0, 33.0, 32.0]))
+  expect estimates(fixes) == "- 60 40 - - 40 -"
+}
+
+test "a stop just after a turn at a junction takes nothing away" {
+  down_the_creek = [(40.0, 19.0), (40.0, 13.0), (40.0, 1.0)]
+  fixes = trip(30m, down_the_creek + [(42.0, 0.0), (42.0, 0.0), (44.0, 0.0), (41.0, 0.0)])
+  expect estimates(fixes) == "- 60 30 - - - 30"
+}
+
+test "a boat that drifts back as it stops loses a stretch only from the way that it came" {
+  fixes = trip(30m, on_main([42.0, 30.0, 31.0, 37.0, 38.0, 37.7, 39.0, 35.0]))
+  expect motions(fixes) == "-duuusud"
+  expect estimates(fixes) == "- 30 - 60 360 - 60 30"
+}
+
+test "a stop takes back its stretch past a fix that's off the chart or dated earlier" {
+  odd = each(fix_at(75m, 8.0, 9.0), fix_at(50m, 8.0, 0.0))
+  fixes = trip(30m, on_main([1.0, 7.0, 8.0])) + [odd, fix_at(90m, 8.0, 0.0), fix_at(2h, 9.0, 0.0)]
+  expect estimates(fixes) == "- 60 360 360 - 60"
 }
 
 test "fixes with the same time don't make the boat infinitely fast" {
@@ -94,8 +118,12 @@ test "fixes with the same time don't make the boat infinitely fast" {
 
 test "one fix from the far future doesn't spoil the pace" {
   fixes = [(0, 1.0), (5, 2.0), (50_000_000, 3.0), (15, 4.0), (20, 5.0), (25, 6.0)]
-  expect estimates(fixes.map(((minute, east)) => fix_at(1m * minute, east, 0.0)))
-    == "- 60 - - 60 60"
+  expect estimates(fixes.map(((minute, east)) => fix_at(1m * minute, east, 0.0))) == "- 60 - - - 60"
+
+  // It shows as a stop, so it costs one stretch and no more.
+  longer = [(0, 1.0), (5, 2.0), (10, 3.0), (50_000_000, 4.0), (20, 5.0), (25, 6.0)]
+  expect estimates(longer.map(((minute, east)) => fix_at(1m * minute, east, 0.0)))
+    == "- 60 60 - - 60"
 }
 
 // A river with no forks, whose middle is further from its ends than a drawn voyage can go.
