@@ -1,11 +1,11 @@
 # Notes
 
 ## Open questions
-- May a boat that left the chart come back on a channel that has no connection to the one it left?
-  SPEC.md says that it never hops, so it may not. Those fixes are marked `no-route` until the
-  program is started again, or the missing channel is drawn.
-- What if the channel still isn't clear after "a few" fixes? The likeliest one is written, and the
-  line is marked `guess`. Like any other line, it's never withdrawn.
+- Should a fix that arrives out of order be left out of the stretches altogether? Today the next
+  stretch starts from it, and so goes over some time again. Next to a stop, that can put time at the
+  landing back in the pace, against rule 8: with the 07:00 and 07:30 fixes swapped, an arrival of
+  11:17 was given as 12:23. Leaving such fixes out would change the direction column too, and trips
+  with no stop, so it's the owner's choice.
 
 ## Rules that must always hold
 1. Every fix that I send gets exactly one line, in the order that I sent them.
@@ -26,8 +26,13 @@
   half its width past each end, so the kilometer may pause while the boat crosses a confluence.
 - The very first fix waits for a second, since receivers often start with a stale position. If the
   next few contradict it, it's marked `no-route`.
+- A boat that leaves the chart and comes back on unconnected water is `no-route`, until the program is
+  started again or the missing channel is drawn.
+- If the channel still isn't clear after the hold, the likeliest one is written as a `guess`, which
+  stands like any other line.
 - After a wrong guess, fixes may be marked `no-route` until the boat could have gone around by water.
 - A fix that's dated before the one before it is still placed, but changes no direction or pace.
+  The next stretch starts from it.
 - The direction is known once the boat has gone 100 m along the river, over at least 30 seconds, or
   has clearly turned at a junction. It has stopped if it makes less than 1.2 km/h for five minutes.
 - The next landing is the next one ahead on the boat's own channel. If there's none, it's the nearest

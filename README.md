@@ -39,7 +39,7 @@ tied up, so once it shows as `stopped`, the stretch that ran into the stop no lo
 leaves no pace, the arrival is a dash until there is one. **A call that's too short to show as
 `stopped` still counts as slow travel,** and makes the next arrivals late. A call is sure to show if
 the boat lies still for five minutes plus two gaps between fixes, which is 65 minutes with a fix
-every 30.
+every 30. Fixes that arrive out of order next to a stop can also leave some of it in the pace.
 
 | Option | Default | Meaning |
 |-|-|-|
