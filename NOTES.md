@@ -38,7 +38,8 @@
 - The next landing is the next one ahead on the boat's own channel. If there's none, it's the nearest
   by any branch ahead, again keeping to a channel that has one. The boat's plans aren't known, so that
   may be on a branch that it won't take.
-- A landing is still the next one, at 0.00 km, until the boat is 200 m past it.
+- A landing on the boat's channel is still the next one, at 0.00 km, until the boat is 200 m past it,
+  or is nearer to another.
 - A pace covers up to the last 30 minutes of travel in its direction, or the latest gap between fixes
   if that's longer. It leaves out stops, setting off and turning around.
 - A stretch of travel ends at the first fix that's 100 m along the river and 30 seconds from its

@@ -1,4 +1,4 @@
-import ./samples { chart_of, degrees, points, river, spot }
+import ./samples { Node, chart_of, degrees, network, node_spot, points, river, spot }
 
 fn ahead(chart: Chart, channel: Str, along: Size, direction: Direction) -> (Text, Int)? {
   landing = try next(chart, spot(chart, channel, along), direction)
@@ -48,4 +48,74 @@ test "where a river splits, the nearest landing on either branch is next" {
     landing {degrees(10.0, -4.0)} Near
     """)
   expect ahead(chart, "Trunk", 2000, :upstream) == ("Near", 12_000)
+}
+
+test "of two landings that are alongside, the nearer is next" {
+  var chart = river()
+  chart.add_landing("Fuel Dock", spot(chart, "Main", 30_250))
+  expect ahead(chart, "Main", 30_100, :upstream) == ("Middle Town", 0)
+  expect ahead(chart, "Main", 30_150, :upstream) == ("Fuel Dock", 100)
+}
+
+// The slow model of `next`, in which a boat moves a node at a time. `way` is 1 or -1.
+data Model { junctions: List<(Node, Node)>, landings: List<Node>, spacing: Size, way: Int }
+
+// The landings on the node's channel, each with the meters by which it's ahead.
+fn Model.leads(self, node: Int) -> List<(Int, Int)> {
+  @landings
+    .filter(landing => landing / 6 == node / 6)
+    .map(landing => (Int(landing), (landing - node) * @way * @spacing))
+}
+
+// The meters to each node, for a boat that turns off only where its channel has no landing ahead.
+fn Model.distances(self, from: Int) -> List<Int?> {
+  var distances = List<Int?>.filled(24, none), pending: List<(Int, Int)> = [(from, 0)]
+  while pending.pop() is some((node, distance)) {
+    if distances[node] is some(known) and known <= distance { continue }
+    distances[node] = distance
+    if 0 <= node % 6 + @way < 6 { pending.push((node + @way, distance + @spacing)) }
+    if @leads(node).any(((_, meters)) => meters >= 0) { continue }
+    for (a, b) in @junctions {
+      if a == node { pending.push((b, distance)) }
+      if b == node { pending.push((a, distance)) }
+    }
+  }
+
+  distances
+}
+
+// Every right answer. There's more than one only in a tie.
+fn Model.answers(self, from: Int) -> List<NextLanding> {
+  var found = @leads(from).filter(((_, meters)) => meters >= -200)
+  if found.is_empty() {
+    distances = @distances(from)
+    found = @landings.filter_map(landing => (Int(landing), try distances[landing]))
+  }
+
+  found
+    .filter(((_, meters)) => found.all(((_, other)) => meters.abs() <= other.abs()))
+    .map(((landing, meters)) => NextLanding { name: "{landing}", distance: max(meters, 0) })
+}
+
+test "on any network, the next landing matches a plain model" (
+  drawn: List<(Node, Node)>,
+  sites: (Node, Node, Node?, Node?, Node?),
+) {
+  junctions = drawn.filter(((a, b)) => a / 6 != b / 6)  // A channel can't join itself.
+
+  // With only a few landings, most searches have to leave their channel.
+  landings = [some(sites.0), some(sites.1), sites.2, sites.3, sites.4].filter_map(site => site)
+  spacing = each(100, 201)
+  var chart = network(junctions, spacing)
+  for node in landings { chart.add_landing("{node}", node_spot(chart, node, spacing)) }
+
+  for (direction, way) in [(Direction.upstream, 1), (Direction.downstream, -1)] {
+    model = Model { junctions, landings, spacing, way }
+    for from in 0..24 {
+      match next(chart, node_spot(chart, from, spacing), direction) {
+        some(landing) => expect model.answers(from).has(landing)
+        none => expect model.answers(from).is_empty()
+      }
+    }
+  }
 }

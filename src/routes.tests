@@ -1,6 +1,4 @@
-import ./channels { Channel }
-import ./charts { ChannelId }
-import ./samples { river, spot }
+import ./samples { Node, network, node_spot, river, spot }
 
 test "a route goes around an island, and not across it" {
   chart = river()
@@ -23,13 +21,7 @@ test "a route keeps to its channel, unless only a shortcut is short enough" {
   expect between(chart, foot, head, 17_999)?.length() == 16_000
 }
 
-// Small networks have four channels, each with six spots that are a meter apart.
-type Node = Int where 0 <= it < 24
 type Limit = Int where 0 <= it <= 12
-
-fn spot_of(chart: Chart, node: Int) -> Spot {
-  Spot { channel: ChannelId.at(chart.channels, node / 6), along: node % 6 }
-}
 
 // The distances between all nodes, by the Floyd-Warshall algorithm. 1000 means that there's no way.
 fn all_distances(junctions: [(Node, Node)]) -> List<List<Int>> {
@@ -55,12 +47,9 @@ fn all_distances(junctions: [(Node, Node)]) -> List<List<Int>> {
 
 test "routes match a plain model" (drawn: List<(Node, Node)>, from: Node, limit: Limit) {
   junctions = drawn.filter(((a, b)) => a / 6 != b / 6)  // A channel can't join itself.
-  var chart = Chart()
-  for name in ["A", "B", "C", "D"] { _ = chart.add_channel(Channel(name, 1, []), 0) }
-  for (a, b) in junctions { chart.add_junction(spot_of(chart, a), spot_of(chart, b)) }
-
+  chart = network(junctions, 1)
   for to, distance in all_distances(junctions)[from] {
-    found = between(chart, spot_of(chart, from), spot_of(chart, to), limit)
+    found = between(chart, node_spot(chart, from, 1), node_spot(chart, to, 1), limit)
     expect (found is not none) == (distance <= limit)
     if found is some(route) and from / 6 != to / 6 { expect route.length() == distance }
   }

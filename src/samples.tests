@@ -1,7 +1,8 @@
 // Helpers for tests. Their rivers are drawn on a grid of kilometers east and north of where the
 // equator meets the prime meridian, so that distances can be worked out by hand.
+import ./channels { Channel }
 import ./chart_file
-import ./charts { Chart, Spot }
+import ./charts { ChannelId, Chart, Spot }
 import ./fixes { Fix }
 import ./geo { Place }
 
@@ -65,3 +66,20 @@ pub fn river_text() -> Text {
 }
 
 pub fn river() -> Chart { chart_of(river_text()) }
+
+// Small networks have four channels, each with six evenly spaced spots.
+pub type Node = Int where 0 <= it < 24
+
+pub fn node_spot(chart: Chart, node: Int, spacing: Size) -> Spot {
+  Spot { channel: ChannelId.at(chart.channels, node / 6), along: node % 6 * spacing }
+}
+
+pub fn network(junctions: [(Node, Node)], spacing: Size) -> Chart {
+  var chart = Chart()
+  for name in ["A", "B", "C", "D"] { _ = chart.add_channel(Channel(name, 1, []), 0) }
+  for (a, b) in junctions {
+    chart.add_junction(node_spot(chart, a, spacing), node_spot(chart, b, spacing))
+  }
+
+  chart
+}
