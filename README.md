@@ -74,8 +74,7 @@ These are proved of the code that decides the channel, for any chart and any fix
 - A decision is never withdrawn. Each one carries on from the last position that was decided.
 - The boat never hops. Each position is joined to the one before by a route that changes channel only
   at the chart's junctions. That route is no longer than the top speed allows, plus the margin and
-  half of the channel's width at each end. This rests on a check of the route search's answer, which
-  is made on every call.
+  half of the channel's width at each end.
 
 And of the estimates:
 - Only travel upstream, or the stop that ends it, changes the upstream pace. An estimate upstream

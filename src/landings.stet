@@ -1,6 +1,6 @@
 // Finds the landing that the boat will come to next.
 import ./charts { Chart, Direction, Landing, Spot }
-import ./routes
+import ./search
 
 // A boat this close is at the landing, even if its fix is past it. Otherwise the next landing
 // would flicker while the boat is moored.
@@ -47,12 +47,13 @@ pub fn next(chart: Chart, from: Spot, direction: Direction) -> NextLanding? {
     return NextLanding { name: landing.name, distance: max(lead(from, direction, landing), 0) }
   }
 
-  route = try routes.shortest(
+  found = search.shortest(
     from,
     Int.max_value(),
     spot => ways_on(chart, spot, direction),
     spot => landing_at(chart, spot) is not none,
   )
+  route = try found.route
   landing = landing_at(chart, route.end()) else panic("the route ends at a landing")
   NextLanding { name: landing.name, distance: route.length() }
 }
