@@ -1,6 +1,8 @@
 // Ways over the water from one spot to another.
 import ./charts { Chart, Direction, Spot }
-import ./search
+import ./search { Settled, is_settled_within }
+
+part proofs/routes
 
 // From each stop to the next, a route either follows a channel or crosses a junction.
 pub data Route { stops: List<Spot> } where stops.size > 0
@@ -30,6 +32,15 @@ pub spec fn is_charted(chart: Chart, from: Spot, route: Route) -> Bool {
   route.stops[0] == from and every index in 1..route.stops.size {
     route.stops[index - 1].channel == route.stops[index].channel
       or chart.has_junction(route.stops[index - 1], route.stops[index])
+  }
+}
+
+// Some route on the chart joins the two spots, and is at most `limit` long.
+pub spec fn is_within(chart: Chart, from: Spot, to: Spot, limit: Int) -> Bool {
+  any route: Route {
+    is_charted(chart, from, route)
+      and route.stops.last() == to
+      and water_along(route.stops) <= limit
   }
 }
 
@@ -64,15 +75,23 @@ pub fn between(chart: Chart, from: Spot, to: Spot, limit: Int) -> Route? {
     is_charted(chart, from, route) and route.end() == to and water_along(route.stops) <= limit
   }
 
+  // No route on the chart is missed, whichever way it goes.
+  claim if result is none { not is_within(chart, from, to, limit) }
+
   direct = Route { stops: [from, to] }
   if from.channel == to.channel and direct.length() <= limit { return direct }
 
   found = search.shortest(from, limit, spot => ways_toward(chart, spot, to), spot => spot == to)
+  prove if found.route is none { is_exhausted(chart, found.settled, to, limit) }
+  proof if found.route is none { no_route_is_missed(chart, found.settled, from, to, limit) }
   found.route
 }
 
 fn ways_toward(chart: Chart, spot: Spot, goal: Spot) -> List<Spot> {
   claim every way in result { way.channel == spot.channel or chart.has_junction(spot, way) }
+  claim every way: Spot {
+    if is_way_toward(chart, spot, goal, way) { result.has(way) }
+  }
 
   var ways = Direction.all.filter_map(direction => chart.next_junction(spot, direction))
   ways.extend(chart.crossings_from(spot))

@@ -13,8 +13,11 @@ pub data Found { route: Route?, settled: ProofOnly<Settled> }
 
 fn is_nearer(a: Visit, b: Visit) -> Bool { a.distance < b.distance }
 
+// A claim can say that a call of this returned, which it can't say of a parameter.
+pub fn legs_from(onward: fn(Spot) -> List<Spot>, spot: Spot) -> List<Spot> { onward(spot) }
+
 pub spec fn is_leg(onward: fn(Spot) -> List<Spot>, from: Spot, to: Spot) -> Bool {
-  onward(from).has(to)
+  legs_from(onward, from) returns _ and legs_from(onward, from).has(to)
 }
 
 // The visit is the start, or is one leg on from a settled spot.
@@ -48,10 +51,12 @@ pub spec fn rules_out(
   is_goal: fn(Spot) -> Bool,
 ) -> Bool {
   (radius < 0 or is_settled_within(settled, from, 0)) and every spot, visit in settled {
-    not is_goal(spot) and every next in onward(spot) {
-      distance = visit.distance + water_between(spot, next)
-      distance > radius or is_settled_within(settled, next, distance)
-    }
+    not is_goal(spot)
+      and legs_from(onward, spot) returns _
+      and every next in legs_from(onward, spot) {
+        distance = visit.distance + water_between(spot, next)
+        distance > radius or is_settled_within(settled, next, distance)
+      }
   }
 }
 
@@ -126,9 +131,9 @@ pub fn shortest(
     }
 
     invariant is_seen_within(settled, frontier.items(), from, 0)
-    invariant every spot, _ in settled { not is_goal(spot) }
+    invariant every spot, _ in settled { not is_goal(spot) and legs_from(onward, spot) returns _ }
     invariant every spot, done in settled {
-      every next in onward(spot) {
+      every next in legs_from(onward, spot) {
         is_seen_within(settled, frontier.items(), next, done.distance + water_between(spot, next))
       }
     }
@@ -140,7 +145,7 @@ pub fn shortest(
     }
 
     settled[visit.spot] = visit
-    push_legs(edit frontier, visit, onward(visit.spot))
+    push_legs(edit frontier, visit, legs_from(onward, visit.spot))
   }
 
   Found { route: none, settled: proof_only(settled) }

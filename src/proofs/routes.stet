@@ -1,0 +1,120 @@
+// Why a search that stops at every junction misses no route, though a route may stop anywhere.
+part of routes
+
+spec fn is_way_toward(chart: Chart, spot: Spot, goal: Spot, way: Spot) -> Bool {
+  chart.has_junction(spot, way)
+    or (way == goal and spot.channel == goal.channel)
+    or chart.next_junction(spot, :upstream) == way
+    or chart.next_junction(spot, :downstream) == way
+}
+
+// The search has taken every way that's within the limit, and hasn't come to the goal.
+spec fn is_exhausted(chart: Chart, settled: Settled, goal: Spot, limit: Int) -> Bool {
+  not settled.has(goal) and every spot, visit in settled {
+    every way: Spot {
+      distance = visit.distance + water_between(spot, way)
+      if is_way_toward(chart, spot, goal, way) and distance <= limit {
+        is_settled_within(settled, way, distance)
+      }
+    }
+  }
+}
+
+// The spot is at most this far from the start, by way of a settled one on its own channel.
+spec fn is_covered(settled: Settled, spot: Spot, distance: Int) -> Bool {
+  any near, visit in settled {
+    near.channel == spot.channel and visit.distance + water_between(near, spot) <= distance
+  }
+}
+
+proof fn junction_is_settled(
+  chart: Chart,
+  settled: Settled,
+  goal: Spot,
+  limit: Int,
+  near: Spot,
+  junction: Spot,
+  distance: Int,
+) {
+  require is_exhausted(chart, settled, goal, limit), distance <= limit
+  require chart.is_junction(junction), near.channel == junction.channel
+  require is_settled_within(settled, near, distance - water_between(near, junction))
+  decreases water_between(near, junction)
+  claim is_settled_within(settled, junction, distance)
+
+  if near == junction { return }
+  direction = if near.along < junction.along { Direction.upstream } else { Direction.downstream }
+  if chart.next_junction(near, direction) is some(next) {
+    prove is_way_toward(chart, near, goal, next)
+    junction_is_settled(chart, settled, goal, limit, next, junction, distance)
+  }
+}
+
+proof fn leg_is_covered(
+  chart: Chart,
+  settled: Settled,
+  goal: Spot,
+  limit: Int,
+  here: Spot,
+  there: Spot,
+  distance: Int,
+) {
+  require is_exhausted(chart, settled, goal, limit), distance <= limit
+  require is_covered(settled, here, distance)
+  require here.channel == there.channel or chart.has_junction(here, there)
+  claim is_covered(settled, there, distance + water_between(here, there))
+
+  if here.channel == there.channel { return }
+  prove every near, visit in settled {
+    if near.channel == here.channel and visit.distance + water_between(near, here) <= distance {
+      is_settled_within(settled, here, distance)
+    }
+  } by {
+    junction_is_settled(chart, settled, goal, limit, near, here, distance)
+  }
+
+  prove is_way_toward(chart, here, goal, there)
+  prove is_settled_within(settled, there, distance)
+}
+
+proof fn route_is_covered(
+  chart: Chart,
+  settled: Settled,
+  from: Spot,
+  goal: Spot,
+  limit: Int,
+  route: Route,
+  count: Int,
+) {
+  require is_exhausted(chart, settled, goal, limit), is_settled_within(settled, from, 0)
+  require is_charted(chart, from, route), 1 <= count <= route.stops.size
+  require water_along(route.stops[..count]) <= limit
+  decreases count
+  claim is_covered(settled, route.stops[count - 1], water_along(route.stops[..count]))
+
+  if count == 1 { return }
+  (here, there) = (route.stops[count - 2], route.stops[count - 1])
+  distance = water_along(route.stops[..count - 1])
+  prove water_along(route.stops[..count]) == distance + water_between(here, there)
+  route_is_covered(chart, settled, from, goal, limit, route, count - 1)
+  leg_is_covered(chart, settled, goal, limit, here, there, distance)
+}
+
+proof fn no_route_is_missed(chart: Chart, settled: Settled, from: Spot, goal: Spot, limit: Int) {
+  require is_exhausted(chart, settled, goal, limit)
+  require limit < 0 or is_settled_within(settled, from, 0)
+  claim not is_within(chart, from, goal, limit)
+
+  prove every near, _ in settled {
+    if near.channel == goal.channel { is_way_toward(chart, near, goal, goal) }
+  }
+
+  prove not is_covered(settled, goal, limit)
+  prove every route: Route {
+    if is_charted(chart, from, route) and water_along(route.stops) <= limit {
+      route.stops.last() != goal
+    }
+  } by {
+    route_is_covered(chart, settled, from, goal, limit, route, route.stops.size)
+  }
+}
