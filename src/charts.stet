@@ -111,6 +111,13 @@ pub fn Chart.next_junction(self, spot: Spot, direction: Direction) -> Spot? {
 }
 
 pub fn Chart.add_landing(edit self, name: Str, spot: Spot) {
+  claim @landings_on(spot.channel).last() is some(added)
+    and added.name == name
+    and added.along == spot.along
+  claim every channel: ChannelId {
+    (old self).landings_on(channel).is_prefix_of(@landings_on(channel))
+  }
+
   @landings.get_or_insert(spot.channel, []).push(Landing { name, along: spot.along })
 }
 

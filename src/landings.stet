@@ -1,6 +1,9 @@
 // Finds the landing that the boat will come to next.
 import ./charts { Chart, Direction, Landing, Spot }
-import ./search
+import ./routes { Route, water_along, water_between }
+import ./search { Settled, is_settled_within }
+
+part proofs/landings
 
 // A boat this close is at the landing, even if its fix is past it. Otherwise the next landing
 // would flicker while the boat is moored.
@@ -18,6 +21,9 @@ fn lead(spot: Spot, direction: Direction, landing: Landing) -> Int {
 
 // Returns the nearest landing on the spot's channel, of those that are at most `behind` behind it.
 fn nearest(chart: Chart, spot: Spot, direction: Direction, behind: Size) -> read Landing? {
+  claim (result is not none) == has_landing_ahead(chart, spot, direction, behind)
+  claim if result is some(landing) { is_nearest(chart, spot, direction, behind, landing) }
+
   landing = try chart.landings_on(spot.channel).min_by(landing => {
     distance = lead(spot, direction, landing)
     (distance < -behind, distance.abs())
@@ -29,6 +35,19 @@ fn nearest(chart: Chart, spot: Spot, direction: Direction, behind: Size) -> read
 // The boat is taken to stay in a channel that has a landing ahead. From any other, it may take any
 // branch, but doesn't turn around.
 fn ways_on(chart: Chart, spot: Spot, direction: Direction) -> List<Spot> {
+  claim every way in result { is_onward(chart, direction, spot, way) }
+  claim every way: Spot {
+    if is_branching(chart, direction, spot, way) { result.has(way) }
+  }
+
+  claim if has_landing_ahead(chart, spot, direction, 0) {
+    result is [way]
+      and way.channel == spot.channel
+      and any landing in chart.landings_on(spot.channel) {
+        landing.along == way.along and is_nearest(chart, spot, direction, 0, landing)
+      }
+  }
+
   if nearest(chart, spot, direction, 0) is some(landing) {
     return [Spot { ..spot, along: landing.along }]
   }
@@ -39,10 +58,87 @@ fn ways_on(chart: Chart, spot: Spot, direction: Direction) -> List<Spot> {
 }
 
 fn landing_at(chart: Chart, spot: Spot) -> read Landing? {
+  claim (result is not none) == is_landing(chart, spot)
+
   chart.landings_on(spot.channel).first_where(landing => landing.along == spot.along)
 }
 
+// The spot's own channel has a landing ahead, or at most `behind` behind.
+spec fn has_landing_ahead(chart: Chart, spot: Spot, direction: Direction, behind: Int) -> Bool {
+  any landing in chart.landings_on(spot.channel) {
+    direction.gain(spot.along, landing.along) >= -behind
+  }
+}
+
+// The landing is one of those, and none of them is nearer.
+spec fn is_nearest(
+  chart: Chart,
+  spot: Spot,
+  direction: Direction,
+  behind: Int,
+  landing: Landing,
+) -> Bool {
+  direction.gain(spot.along, landing.along) >= -behind
+    and every other in chart.landings_on(spot.channel) {
+      direction.gain(spot.along, other.along) < -behind
+        or (landing.along - spot.along).abs() <= (other.along - spot.along).abs()
+    }
+}
+
+spec fn is_landing(chart: Chart, spot: Spot) -> Bool {
+  any landing in chart.landings_on(spot.channel) { landing.along == spot.along }
+}
+
+// The leg carries on along its channel, or turns off one that has no landing ahead.
+spec fn is_onward(chart: Chart, direction: Direction, from: Spot, to: Spot) -> Bool {
+  if from.channel == to.channel { return direction.gain(from.along, to.along) >= 0 }
+  chart.has_junction(from, to) and not has_landing_ahead(chart, from, direction, 0)
+}
+
+// The route goes by charted water from the spot to a landing, and never turns around.
+spec fn is_course(chart: Chart, from: Spot, direction: Direction, route: Route) -> Bool {
+  route.stops[0] == from and is_landing(chart, route.end()) and every index in 1..route.stops.size {
+    is_onward(chart, direction, route.stops[index - 1], route.stops[index])
+  }
+}
+
+spec fn has_course_within(chart: Chart, from: Spot, direction: Direction, limit: Int) -> Bool {
+  any route: Route {
+    is_course(chart, from, direction, route) and water_along(route.stops) <= limit
+  }
+}
+
 pub fn next(chart: Chart, from: Spot, direction: Direction) -> NextLanding? {
+  spec stays_in_channel = has_landing_ahead(chart, from, direction, 200)
+
+  // If the boat's own channel has landings that it isn't 200 m past, this is the nearest of them.
+  claim if stays_in_channel {
+    result is some(answer) and any landing in chart.landings_on(from.channel) {
+      is_nearest(chart, from, direction, 200, landing)
+        and answer.name == landing.name
+        and answer.distance == max(direction.gain(from.along, landing.along), 0)
+    }
+  }
+
+  // Otherwise the distance is the length of a course to the landing that's named.
+  claim if not stays_in_channel and result is some(answer) {
+    any route: Route {
+      is_course(chart, from, direction, route)
+        and water_along(route.stops) == answer.distance
+        and any landing in chart.landings_on(route.end().channel) {
+          landing.along == route.end().along and landing.name == answer.name
+        }
+    }
+  }
+
+  // No course is shorter, and there's only no answer if there's no course.
+  claim if not stays_in_channel {
+    match result {
+      some(answer) => not has_course_within(chart, from, direction, answer.distance - 1)
+      none => not has_course_within(chart, from, direction, Int.max_value())
+    }
+  }
+
   if nearest(chart, from, direction, alongside) is some(landing) {
     return NextLanding { name: landing.name, distance: max(lead(from, direction, landing), 0) }
   }
@@ -53,7 +149,28 @@ pub fn next(chart: Chart, from: Spot, direction: Direction) -> NextLanding? {
     spot => ways_on(chart, spot, direction),
     spot => landing_at(chart, spot) is not none,
   )
+  spec radius = if found.route is some(best) {
+    water_along(best.stops) - 1
+  } else {
+    Int.max_value()
+  }
+
+  prove every spot, _ in found.settled { not is_landing(chart, spot) }
+  prove every spot, visit in found.settled {
+    is_clear_for(chart, direction, spot, radius - visit.distance)
+  } by {
+    if has_landing_ahead(chart, spot, direction, 0) {
+      prove ways_on(chart, spot, direction) returns _
+      way = ways_on(chart, spot, direction)[0]
+      prove is_landing(chart, way)
+      prove visit.distance + water_between(spot, way) > radius
+    }
+  }
+
+  prove is_exhausted(chart, direction, found.settled, radius)
+  proof no_course_is_missed(chart, direction, found.settled, radius, from)
   route = try found.route
+  prove is_course(chart, from, direction, route)
   landing = landing_at(chart, route.end()) else panic("the route ends at a landing")
   NextLanding { name: landing.name, distance: route.length() }
 }

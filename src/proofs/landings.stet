@@ -1,0 +1,130 @@
+// Why a search that stops at every junction misses no course, though a course may stop anywhere.
+part of landings
+
+spec fn is_branching(chart: Chart, direction: Direction, spot: Spot, way: Spot) -> Bool {
+  not has_landing_ahead(chart, spot, direction, 0)
+    and (chart.has_junction(spot, way) or chart.next_junction(spot, direction) == way)
+}
+
+// Every landing that's ahead on the spot's channel is more than this far off.
+spec fn is_clear_for(chart: Chart, direction: Direction, spot: Spot, distance: Int) -> Bool {
+  every landing in chart.landings_on(spot.channel) {
+    not (0 <= direction.gain(spot.along, landing.along) <= distance)
+  }
+}
+
+// The search has taken every way that's within the radius, and hasn't come to a landing.
+spec fn is_exhausted(chart: Chart, direction: Direction, settled: Settled, radius: Int) -> Bool {
+  every spot, visit in settled {
+    is_clear_for(chart, direction, spot, radius - visit.distance) and every way: Spot {
+      distance = visit.distance + water_between(spot, way)
+      if is_branching(chart, direction, spot, way) and distance <= radius {
+        is_settled_within(settled, way, distance)
+      }
+    }
+  }
+}
+
+spec fn leads_to(direction: Direction, from: Spot, to: Spot, within: Int) -> Bool {
+  from.channel == to.channel and 0 <= direction.gain(from.along, to.along) <= within
+}
+
+// The spot is at most this far from the start, by way of a settled one on its own channel.
+spec fn is_covered(direction: Direction, settled: Settled, spot: Spot, distance: Int) -> Bool {
+  any near, visit in settled { leads_to(direction, near, spot, distance - visit.distance) }
+}
+
+proof fn junction_is_settled(
+  chart: Chart,
+  direction: Direction,
+  settled: Settled,
+  radius: Int,
+  near: Spot,
+  junction: Spot,
+  distance: Int,
+) {
+  require is_exhausted(chart, direction, settled, radius), distance <= radius
+  require chart.is_junction(junction), not has_landing_ahead(chart, junction, direction, 0)
+  require settled.get(near) is some(visit)
+    and leads_to(direction, near, junction, distance - visit.distance)
+  decreases water_between(near, junction)
+  claim is_settled_within(settled, junction, distance)
+
+  if near == junction { return }
+  prove not has_landing_ahead(chart, near, direction, 0)
+  if chart.next_junction(near, direction) is some(ahead) {
+    prove is_branching(chart, direction, near, ahead)
+    junction_is_settled(chart, direction, settled, radius, ahead, junction, distance)
+  }
+}
+
+proof fn leg_is_covered(
+  chart: Chart,
+  direction: Direction,
+  settled: Settled,
+  radius: Int,
+  here: Spot,
+  there: Spot,
+  distance: Int,
+) {
+  require is_exhausted(chart, direction, settled, radius), distance <= radius
+  require is_covered(direction, settled, here, distance), is_onward(chart, direction, here, there)
+  claim is_covered(direction, settled, there, distance + water_between(here, there))
+
+  if here.channel == there.channel { return }
+  prove every near, visit in settled {
+    if leads_to(direction, near, here, distance - visit.distance) {
+      is_settled_within(settled, here, distance)
+    }
+  } by {
+    junction_is_settled(chart, direction, settled, radius, near, here, distance)
+  }
+
+  prove is_branching(chart, direction, here, there)
+  prove is_settled_within(settled, there, distance)
+}
+
+proof fn course_is_covered(
+  chart: Chart,
+  direction: Direction,
+  settled: Settled,
+  radius: Int,
+  from: Spot,
+  route: Route,
+  count: Int,
+) {
+  require is_exhausted(chart, direction, settled, radius), is_settled_within(settled, from, 0)
+  require is_course(chart, from, direction, route), 1 <= count <= route.stops.size
+  require water_along(route.stops[..count]) <= radius
+  decreases count
+  claim is_covered(direction, settled, route.stops[count - 1], water_along(route.stops[..count]))
+
+  if count == 1 { return }
+  (here, there) = (route.stops[count - 2], route.stops[count - 1])
+  distance = water_along(route.stops[..count - 1])
+  prove water_along(route.stops[..count]) == distance + water_between(here, there)
+  course_is_covered(chart, direction, settled, radius, from, route, count - 1)
+  leg_is_covered(chart, direction, settled, radius, here, there, distance)
+}
+
+proof fn no_course_is_missed(
+  chart: Chart,
+  direction: Direction,
+  settled: Settled,
+  radius: Int,
+  from: Spot,
+) {
+  require is_exhausted(chart, direction, settled, radius)
+  require radius < 0 or is_settled_within(settled, from, 0)
+  claim not has_course_within(chart, from, direction, radius)
+
+  prove every spot: Spot {
+    if is_landing(chart, spot) { not is_covered(direction, settled, spot, radius) }
+  }
+
+  prove every route: Route {
+    if is_course(chart, from, direction, route) { water_along(route.stops) > radius }
+  } by {
+    course_is_covered(chart, direction, settled, radius, from, route, route.stops.size)
+  }
+}
