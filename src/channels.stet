@@ -37,9 +37,49 @@ pub data Approach {
   outside: Size,   // how far the point is beyond the banks, or 0 if it's on the water
 }
 
+// The approach is to the part of this stretch that's nearest to the point.
+spec fn Stretch.has_approach(self, point: Point, approach: Approach) -> Bool {
+  opaque
+
+  @segment.project(point) returns _
+    and is_rounded(@segment.project(point).distance, approach.distance)
+    and is_rounded(@start + @segment.project(point).along, approach.along)
+}
+
+spec fn is_rounded(length: F64, meters: Int) -> Bool {
+  whole_meters(length) returns _ and whole_meters(length) == meters
+}
+
+// One of the channel's stretches has this approach, at most `margin` beyond the banks.
+pub spec fn Channel.passes(self, point: Point, margin: Int, approach: Approach) -> Bool {
+  approach.outside == max(approach.distance - @width / 2, 0)
+    and approach.outside <= margin
+    and any stretch in @stretches { stretch.has_approach(point, approach) }
+}
+
+// What the proofs take from geometry, which is only tested. The stretches follow one another, and
+// a channel that's some distance out of reach has to run at least that far to come within it.
+pub spec fn Channel.obeys_geometry(self, point: Point, reach: Size) -> Bool {
+  every last in 0..@stretches.size {
+    every first in 0..=last {
+      (earlier, later) = (@stretches[first], @stretches[last])
+      out_of_reach = earlier.segment.start.chord_to(point) - F64(reach + 1)
+      earlier.end() <= later.end()
+        and (later.end() >= earlier.start + out_of_reach or later.is_beyond(point, reach))
+    }
+  }
+}
+
+spec fn Stretch.is_beyond(self, point: Point, reach: Int) -> Bool {
+  whole_meters(@segment.project(point).distance) > reach
+}
+
 // The water reaches half a width past each end too. So the pool at a confluence belongs to all of
 // its rivers, and a boat that cuts across it isn't put on one that it never goes up.
 fn Channel.approach(self, stretch: Stretch, point: Point) -> Approach {
+  claim stretch.has_approach(point, result)
+  claim result.outside == max(result.distance - @width / 2, 0)
+
   projection = stretch.segment.project(point)
   distance = whole_meters(projection.distance)
   Approach {
@@ -49,11 +89,34 @@ fn Channel.approach(self, stretch: Stretch, point: Point) -> Approach {
   }
 }
 
+spec fn Stretch.is_accounted_for(self, point: Point, reach: Int, near: [Approach]) -> Bool {
+  @is_beyond(point, reach) or any approach in near { @has_approach(point, approach) }
+}
+
 // Returns the approach of every stretch that's within reach. A channel that's some distance out of
 // reach has to run at least that far to come within it, so most stretches are skipped.
 fn Channel.approaches_within(self, point: Point, reach: Size) -> List<Approach> {
+  claim every approach in result {
+    approach.distance <= reach and @passes(point, reach, approach)
+  }
+
+  claim if @obeys_geometry(point, reach) {
+    every stretch in @stretches { stretch.is_accounted_for(point, reach, result) }
+  }
+
   var near = List<Approach>(), rest = @stretches[..]
   while rest.first() is some(stretch) {
+    spec done = @stretches.size - rest.size
+
+    invariant 0 <= done and identical(rest, @stretches[done..])
+    invariant every approach in near {
+      approach.distance <= reach and @passes(point, reach, approach)
+    }
+
+    invariant if @obeys_geometry(point, reach) {
+      every index in 0..done { @stretches[index].is_accounted_for(point, reach, near) }
+    }
+
     out_of_reach = stretch.segment.start.chord_to(point) - F64(reach + 1)  // 1 covers rounding
     clear_until = stretch.start + out_of_reach
     if stretch.end() >= clear_until {
@@ -68,14 +131,51 @@ fn Channel.approaches_within(self, point: Point, reach: Size) -> List<Approach> 
   near
 }
 
+spec fn Approach.stands_for(self, other: Approach, reach: Int) -> Bool {
+  @distance <= other.distance and (@along - other.along).abs() <= 2 * reach
+}
+
+// The nearest comes first, and no part of the channel is there twice.
+spec fn are_separate(passes: [Approach], reach: Int) -> Bool {
+  every later in 0..passes.size {
+    every earlier in 0..later {
+      passes[earlier].distance <= passes[later].distance
+        and (passes[earlier].along - passes[later].along).abs() > 2 * reach
+    }
+  }
+}
+
 // Returns each time that the channel passes within reach of the point, nearest first. There's more
 // than one only where it loops back, as at the neck of a meander.
 pub fn Channel.approaches(self, point: Point, margin: Meters) -> List<Approach> {
+  spec full_reach = @width / 2 + margin
+  claim every pass in result { @passes(point, margin, pass) }
+
+  // An approach is left out only for one that's as near, on the same part of the channel.
+  claim every approach: Approach {
+    if @obeys_geometry(point, full_reach) and @passes(point, margin, approach) {
+      any pass in result { pass.stands_for(approach, full_reach) }
+    }
+  }
+
+  claim are_separate(result, full_reach)
+
   reach = @reach(margin)
   var near = @approaches_within(point, reach)
+  prove every approach: Approach {
+    if @obeys_geometry(point, reach) and @passes(point, margin, approach) { near.has(approach) }
+  }
+
   near.sort_by(approach => approach.distance)
   var passes = List<Approach>()
-  for approach in near {
+  for index, approach in near {
+    invariant every pass in passes { near[..index].has(pass) }
+    invariant every seen in near[..index] {
+      any pass in passes { pass.stands_for(seen, reach) }
+    }
+
+    invariant are_separate(passes, reach)
+
     is_new_pass = passes.all(pass => (pass.along - approach.along).abs() > 2 * reach)
     if is_new_pass { passes.push(approach) }
   }

@@ -1,5 +1,5 @@
 // The network of channels, the junctions that connect them and the landings on their banks.
-import ./channels { Channel, Meters }
+import ./channels { Approach, Channel, Meters }
 import ./geo { Point }
 
 pub type ChannelId = index of Chart.channels
@@ -135,8 +135,51 @@ pub fn Chart.river_distance(self, spot: Spot) -> Size {
 // A spot at which a fix may have been taken, and how far the fix is outside that channel's water.
 pub data Candidate { spot: Spot, outside: Size }
 
+pub spec fn Chart.obeys_geometry(self, point: Point, margin: Meters) -> Bool {
+  every channel in @channels { channel.obeys_geometry(point, channel.width / 2 + margin) }
+}
+
+// The point is at most `margin` beyond the banks of some channel.
+pub spec fn Chart.covers(self, point: Point, margin: Meters) -> Bool {
+  any channel in @channels {
+    any approach: Approach { channel.passes(point, margin, approach) }
+  }
+}
+
+// The spot is where one of its channel's stretches comes nearest to the point, within the margin.
+pub spec fn Chart.is_abreast(self, point: Point, margin: Meters, spot: Spot) -> Bool {
+  @channels.get(Int(spot.channel)) is some(channel) and any approach: Approach {
+    channel.passes(point, margin, approach) and approach.along == spot.along
+  }
+}
+
+spec fn has_passes(
+  found: [Candidate],
+  id: Int,
+  channel: Channel,
+  point: Point,
+  margin: Meters,
+) -> Bool {
+  channel.approaches(point, margin) returns _ and every pass in channel.approaches(point, margin) {
+    any candidate in found {
+      Int(candidate.spot.channel) == id
+        and candidate.spot.along == pass.along
+        and candidate.outside == pass.outside
+    }
+  }
+}
+
 // Returns every spot that's within reach of the point. There are none if it's off the chart.
 pub fn Chart.candidates(self, point: Point, margin: Meters) -> List<Candidate> {
+  claim every candidate in result { @is_abreast(point, margin, candidate.spot) }
+  claim every candidate in result {
+    @channels.get(Int(candidate.spot.channel)) is some(channel)
+      and any pass in channel.approaches(point, margin) { pass.along == candidate.spot.along }
+  }
+
+  claim every id, channel in @channels { has_passes(result, id, channel, point, margin) }
+  claim if @obeys_geometry(point, margin) and @covers(point, margin) { not result.is_empty() }
+
   var found = List<Candidate>()
   for id: ChannelId, channel in @channels {
     for pass in channel.approaches(point, margin) {

@@ -57,3 +57,41 @@ test "the next junction is strictly ahead" {
   expect chart.next_junction(spot(chart, "Main", 40_000), :upstream) is none
   expect chart.next_junction(spot(chart, "Main", 10_000), :downstream) is none
 }
+
+type Coordinate = Int where -40 <= it <= 40  // in hundreds of meters
+
+// On a flat map, the meters to the nearest part of a line, and how far along the line that is.
+fn flat_approach(start: (F64, F64), end: (F64, F64), fix: (F64, F64)) -> (F64, F64) {
+  (east, north) = (end.0 - start.0, end.1 - start.1)
+  (x, y) = (fix.0 - start.0, fix.1 - start.1)
+  share = ((x * east + y * north) / (east * east + north * north)).clamp(0.0, 1.0)
+  ((x - share * east).hypot(y - share * north) * 1000.0, share * east.hypot(north) * 1000.0)
+}
+
+test "on any small chart, a fix's nearest spot is the one on a flat map" (
+  drawn: List<(Coordinate, Coordinate)>,
+  at: (Coordinate, Coordinate),
+) {
+  var corners = drawn.map(((east, north)) => (F64(east) / 10.0, F64(north) / 10.0))
+  corners.dedup()
+  if corners.size < 2 { return }
+  fix = (F64(at.0) / 10.0, F64(at.1) / 10.0)
+  var approaches = List<(F64, F64)>(), length = 0.0
+  for index in 1..corners.size {
+    (start, end) = (corners[index - 1], corners[index])
+    (distance, along) = flat_approach(start, end, fix)
+    approaches.push((distance, length + along))
+    length += flat_approach(start, end, end).1
+  }
+
+  chart = chart_of("channel Tangle\nwidth 400\n{points(corners)}")
+  point = place(fix.0, fix.1).point()
+  least = approaches.map(((distance, _)) => distance).min() else panic("there's a line")
+  ashore = max(least - 200.0, 0.0).round().to_int() else panic("it's small")
+  if ashore >= 2 { expect chart.candidates(point, ashore - 2).is_empty() }
+  best = chart.candidates(point, ashore + each(1, 500))[0]
+  expect (best.outside - ashore).abs() <= 1
+  expect approaches.any(((distance, along)) => {
+    distance <= least + 1.0 and along.is_near(F64(best.spot.along), 1.0)
+  })
+}
