@@ -19,6 +19,7 @@ spec fn is_chain(start: Position?, chain: [Step], end: Position?) -> Bool {
 }
 
 // The steps are one unbroken voyage with no hop, and there's one for each reading, in order.
+// Each has the status that its fix calls for.
 spec fn is_voyage(
   chart: Chart,
   rules: Rules,
@@ -28,7 +29,9 @@ spec fn is_voyage(
   end: Position?,
 ) -> Bool {
   voyage.size == readings.size and is_chain(start, voyage, end) and every index, step in voyage {
-    step.reading() == readings[index] and steps.is_no_hop(chart, rules, step)
+    step.reading() == readings[index]
+      and steps.is_no_hop(chart, rules, step)
+      and steps.fits_its_fix(chart, rules, step)
   }
 }
 
@@ -100,6 +103,7 @@ fn Matcher.decide_oldest(edit self) -> Decision {
   claim old @held == [result.step.reading()] + @held
   claim result.step.before == old @written and result.step.after() == @written
   claim steps.is_no_hop(@chart, @rules, result.step)
+  claim steps.fits_its_fix(@chart, @rules, result.step)
 
   step = @tracks[0].steps[0]
 

@@ -51,6 +51,50 @@ pub spec fn is_no_hop(chart: Chart, rules: Rules, step: Step) -> Bool {
       <= (fix.time - from.fix.time).ms().abs() * rules.top_speed
 }
 
+// Some route would have taken the boat to the spot by the time of the fix, with no hop.
+pub spec fn could_reach(chart: Chart, rules: Rules, from: Position, fix: Fix, spot: Spot) -> Bool {
+  opaque
+
+  any route: Route {
+    route.stops.last() == spot
+      and is_no_hop(chart, rules, Step { before: from, outcome: :placed(fix, route) })
+  }
+}
+
+// A fix is only placed at one of its candidates, and is off the chart just if it has none. Once the
+// boat has a position, a fix has no route only if the boat couldn't have reached any of them.
+spec fn fits(chart: Chart, rules: Rules, step: Step, candidates: [Candidate]) -> Bool {
+  match step.outcome {
+    :unreadable => true
+    :off_chart(_) => candidates.is_empty()
+    :placed(_, route) => any candidate in candidates { route.stops.last() == candidate.spot }
+    :no_route(fix) => not candidates.is_empty() and every candidate in candidates {
+      not (step.before is some(from) and could_reach(chart, rules, from, fix, candidate.spot))
+    }
+  }
+}
+
+pub spec fn fits_its_fix(chart: Chart, rules: Rules, step: Step) -> Bool {
+  opaque
+
+  fix = step.reading() else return true
+  chart.candidates(fix.place.point(), rules.margin) returns _
+    and fits(chart, rules, step, chart.candidates(fix.place.point(), rules.margin))
+}
+
+// A placed fix is abreast of its spot. A fix is off the chart just if no channel is within reach.
+// - That a channel within reach is never missed rests on `obeys_geometry`, which is only tested.
+pub proof fn status_follows_the_chart(chart: Chart, rules: Rules, step: Step, fix: Fix) {
+  require fits_its_fix(chart, rules, step), step.reading() == fix
+
+  spec point = fix.place.point()
+  claim if step.outcome is :placed(_, route) { chart.is_abreast(point, rules.margin, route.end()) }
+  claim if not chart.covers(point, rules.margin) { step.outcome is :off_chart(_) }
+  claim if chart.covers(point, rules.margin) and chart.obeys_geometry(point, rules.margin) {
+    step.outcome is not :off_chart(_)
+  }
+}
+
 // The longest route that the boat could have taken between two positions. Either fix may be as
 // far from its spot as its channel's reach, so that much is allowed on top of the boat's speed.
 // The limit is the same whichever came first, so one wrong time can't strand the boat.
@@ -84,6 +128,13 @@ fn move_to(chart: Chart, rules: Rules, before: Position?, to: Position) -> Choic
   }
 
   claim if result is some(move) { is_no_hop(chart, rules, move.step) }
+  claim if result is some(move) {
+    move.step.outcome is :placed(_, route) and route.stops.last() == to.spot
+  }
+
+  claim if result is none {
+    before is some(from) and not could_reach(chart, rules, from, to.fix, to.spot)
+  }
 
   from = before else {
     outcome = Outcome.placed(to.fix, Route { stops: [to.spot] })
@@ -98,13 +149,35 @@ fn move_to(chart: Chart, rules: Rules, before: Position?, to: Position) -> Choic
 // A line of input, with the spots that are near it. Its fix is none if it couldn't be read.
 pub data Sighting { fix: Fix?, candidates: List<Candidate> }
 
+pub spec fn Sighting.is_on(self, chart: Chart, rules: Rules) -> Bool {
+  fix = @fix else return @candidates.is_empty()
+  chart.candidates(fix.place.point(), rules.margin) returns _
+    and @candidates == chart.candidates(fix.place.point(), rules.margin)
+}
+
 pub fn sight(chart: Chart, rules: Rules, reading: Fix?) -> Sighting {
+  claim result.fix == reading and result.is_on(chart, rules)
+
   fix = reading else return Sighting { fix: none, candidates: [] }
   Sighting { fix, candidates: chart.candidates(fix.place.point(), rules.margin) }
 }
 
 fn unplaced(before: Position?, outcome: Outcome, cost: Int) -> Choice {
   Choice { step: Step { before, outcome }, cost }
+}
+
+// One of the choices places the fix at the spot, unless the boat couldn't have got there.
+pub spec fn is_offered(
+  chart: Chart,
+  rules: Rules,
+  before: Position?,
+  fix: Fix,
+  spot: Spot,
+  found: [Choice],
+) -> Bool {
+  (before is some(from) and not could_reach(chart, rules, from, fix, spot)) or any choice in found {
+    choice.step.outcome is :placed(_, route) and route.stops.last() == spot
+  }
 }
 
 // Returns every step that could follow the position. There's always at least one.
@@ -116,12 +189,27 @@ pub fn choices(chart: Chart, rules: Rules, before: Position?, sighting: Sighting
       and is_no_hop(chart, rules, choice.step)
   }
 
+  claim every choice in result { fits(chart, rules, choice.step, sighting.candidates) }
+  claim if sighting.is_on(chart, rules) {
+    every choice in result { fits_its_fix(chart, rules, choice.step) }
+  }
+
+  claim if sighting.fix is some(seen) {
+    every candidate in sighting.candidates {
+      is_offered(chart, rules, before, seen, candidate.spot, result)
+    }
+  }
+
   fix = sighting.fix else return [unplaced(before, :unreadable, 0)]
   best_fit = sighting.candidates.min_by(candidate => candidate.outside)
     else return [unplaced(before, :off_chart(fix), 0)]
 
   var found = List<Choice>()
-  for candidate in sighting.candidates {
+  for index, candidate in sighting.candidates {
+    invariant every tried in sighting.candidates[..index] {
+      is_offered(chart, rules, before, fix, tried.spot, found)
+    }
+
     move = move_to(chart, rules, before, Position { fix, spot: candidate.spot }) else continue
     misfit = min(candidate.outside - best_fit.outside, max_misfit_cost)
     found.push(Choice { step: move.step, cost: move.cost + misfit })
