@@ -2,7 +2,9 @@
 // the fixes that are being held, and releases a fix as soon as they all agree about it.
 import ./charts { Chart }
 import ./fixes { Fix }
-import ./steps { Position, Rules, Step }
+import ./steps { Choice, Position, Rules, Sighting, Step }
+
+part proofs/matching
 
 // An account is given up when it costs this much more than the best. That takes more than one fix.
 const beam = steps.no_route_cost + 100
@@ -46,7 +48,7 @@ pub type Matcher {
   pub readonly written: Position? = none,  // where the released steps have left the boat
   tracks: List<Track> = [Track { steps: [], end: none, cost: 0 }],  // the best comes first
 }
-  claim not @tracks.is_empty()
+  claim not @tracks.is_empty() and every track in @tracks { @tracks[0].cost <= track.cost }
   claim every track in @tracks {
     is_voyage(@chart, @rules, @written, @held, track.steps, track.end)
   }
@@ -58,14 +60,40 @@ pub fn Matcher.new(take chart: Chart, rules: Rules, max_held: Size) -> Matcher {
   Matcher { chart, rules, max_held }
 }
 
+spec fn Track.extends(self, shorter: Track, choice: Choice) -> Bool {
+  @steps == shorter.steps + [choice.step]
+    and @end == choice.step.after()
+    and @cost == shorter.cost + choice.cost
+}
+
+// The track is one of the matcher's, with one more step that the sighting allows.
+spec fn Matcher.leads_to(self, sighting: Sighting, longer: Track) -> Bool {
+  any track in @tracks {
+    steps.choices(@chart, @rules, track.end, sighting) returns _
+      and any choice in steps.choices(@chart, @rules, track.end, sighting) {
+        longer.extends(track, choice)
+      }
+  }
+}
+
+// Each step that the sighting allows after the track is in one of the longer ones.
+spec fn Matcher.has_tried(self, track: Track, sighting: Sighting, longer: [Track]) -> Bool {
+  steps.choices(@chart, @rules, track.end, sighting) returns _
+    and every choice in steps.choices(@chart, @rules, track.end, sighting) {
+      any next in longer { next.extends(track, choice) }
+    }
+}
+
 // Returns every way to carry on one of the tracks with this fix.
-fn Matcher.extended(self, reading: Fix?) -> List<Track> {
+fn Matcher.extended(self, sighting: Sighting) -> List<Track> {
+  proved require sighting.is_on(@chart, @rules)
+  claim every longer in result { @leads_to(sighting, longer) }
+  claim every track in @tracks { @has_tried(track, sighting, result) }
   claim not result.is_empty()
   claim every track in result {
-    is_voyage(@chart, @rules, @written, @held + [reading], track.steps, track.end)
+    is_voyage(@chart, @rules, @written, @held + [sighting.fix], track.steps, track.end)
   }
 
-  sighting = steps.sight(@chart, @rules, reading)
   var longer = List<Track>()
   for track in @tracks {
     for choice in steps.choices(@chart, @rules, track.end, sighting) {
@@ -80,20 +108,84 @@ fn Matcher.extended(self, reading: Fix?) -> List<Track> {
   longer
 }
 
+// `kept` has the best track to each position, for just those that are within the beam.
+spec fn are_likeliest(kept: [Track], tracks: [Track]) -> Bool {
+  not kept.is_empty()
+    and (every track in kept { tracks.has(track) and track.cost <= kept[0].cost + beam })
+    and (every later in 0..kept.size {
+      every earlier in 0..later { kept[earlier].end != kept[later].end }
+    })
+    and every track in tracks {
+      kept[0].cost <= track.cost
+        and (track.cost > kept[0].cost + beam
+          or any best in kept { best.end == track.end and best.cost <= track.cost })
+    }
+}
+
 // Keeps the likely tracks, best first. Of those that end in the same position, only the best can
 // ever win.
 fn prune(take tracks: List<Track>) -> List<Track> {
   require not tracks.is_empty()
   claim not result.is_empty() and every track in result { (old tracks).has(track) }
+  claim are_likeliest(result, old tracks)
 
   tracks.sort_by(track => track.cost)
   worst = tracks[0].cost + beam
   var kept = List<Track>()
-  for track in take tracks {
+  spec sorted = tracks
+  for index, track in take tracks {
+    invariant every best in kept { sorted[..index].has(best) }
+    invariant index == 0 or kept.first() == sorted[0]
+    invariant every seen in sorted[..index] {
+      seen.cost > worst or any best in kept { best.end == seen.end and best.cost <= seen.cost }
+    }
+
     if track.cost <= worst and kept.all(better => better.end != track.end) { kept.push(track) }
   }
 
   kept
+}
+
+// A track that has placed the boat differs from the best one in its first `count` steps.
+spec fn has_rival(tracks: [Track], count: Int) -> Bool {
+  any track in tracks {
+    track.end is not none
+      and any index in 0..count { track.steps.get(index) != tracks[0].steps.get(index) }
+  }
+}
+
+// The decisions are the best track's, and each is a guess just if that had a rival by then.
+spec fn are_chosen_from(decisions: [Decision], tracks: [Track]) -> Bool {
+  not tracks.is_empty() and every index, decision in decisions {
+    tracks[0].steps.get(index) == decision.step
+      and decision.is_guess == has_rival(tracks, index + 1)
+  }
+}
+
+spec fn Track.is_rest_of(self, whole: Track, count: Int) -> Bool {
+  0 <= count <= whole.steps.size
+    and @steps == whole.steps[count..]
+    and @end == whole.end
+    and @cost == whole.cost
+}
+
+spec fn Track.starts_like(self, other: Track, count: Int) -> Bool {
+  every index in 0..count { @steps.get(index) == other.steps.get(index) }
+}
+
+// `left` is the rest of those tracks whose first `count` steps are the best one's.
+spec fn are_left_of(left: [Track], tracks: [Track], count: Int) -> Bool {
+  not left.is_empty()
+    and not tracks.is_empty()
+    and left[0].is_rest_of(tracks[0], count)
+    and (every rest in left {
+      any track in tracks {
+        track.starts_like(tracks[0], count) and rest.is_rest_of(track, count)
+      }
+    })
+    and every track in tracks {
+      not track.starts_like(tracks[0], count) or any rest in left { rest.is_rest_of(track, count) }
+    }
 }
 
 // Makes the best track's oldest step final, and gives up every track that disagrees with it.
@@ -104,6 +196,8 @@ fn Matcher.decide_oldest(edit self) -> Decision {
   claim result.step.before == old @written and result.step.after() == @written
   claim steps.is_no_hop(@chart, @rules, result.step)
   claim steps.fits_its_fix(@chart, @rules, result.step)
+  claim result.step == (old @tracks)[0].steps[0] and result.is_guess == has_rival(old @tracks, 1)
+  claim are_left_of(@tracks, old @tracks, 1)
 
   step = @tracks[0].steps[0]
 
@@ -143,12 +237,24 @@ spec fn Matcher.has_released(
 
 // Releases the fixes that are clear, and as many more as it takes to hold at most `keep`.
 fn Matcher.release(edit self, keep: Size) -> List<Decision> {
-  claim @held.size <= keep
+  claim @held.size <= keep and not @is_oldest_clear()
+  claim are_chosen_from(result, old @tracks) and are_left_of(@tracks, old @tracks, result.size)
+  claim if old @held.size <= keep {
+    every decision in result { not decision.is_guess }
+  }
+
   claim @has_released(old self, old @held, result)
 
   var released = List<Decision>(), has_guessed = false
   while @held.size > keep or @is_oldest_clear() {
+    invariant are_chosen_from(released, old @tracks)
+    invariant are_left_of(@tracks, old @tracks, released.size)
+    invariant has_guessed == has_rival(old @tracks, released.size)
+    invariant @held.size <= old @held.size and (old @held.size > keep or not has_guessed)
+
+    spec left = @tracks
     decision = @decide_oldest()
+    proof one_more_is_decided(old @tracks, left, @tracks, released.size)
 
     // The fixes after a guess are clear only because the guess has removed their rivals.
     has_guessed = has_guessed or decision.is_guess
@@ -161,10 +267,17 @@ fn Matcher.release(edit self, keep: Size) -> List<Decision> {
 // Takes the next fix, or none for a line that couldn't be read. Returns the decisions that are now
 // final, oldest first.
 pub fn Matcher.add(edit self, reading: Fix?) -> List<Decision> {
-  claim @held.size <= @max_held
+  claim @held.size <= @max_held and not @is_oldest_clear()
   claim @has_released(old self, old @held + [reading], result)
+  claim are_chosen_from(result, prune((old self).extended(steps.sight(@chart, @rules, reading))))
 
-  @tracks = prune(@extended(reading))
+  // Nothing is guessed while there's room to wait.
+  claim if old @held.size < @max_held {
+    every decision in result { not decision.is_guess }
+  }
+
+  sighting = steps.sight(@chart, @rules, reading)
+  @tracks = prune(@extended(sighting))
   @held.push(reading)
   @release(@max_held)
 }
@@ -172,6 +285,7 @@ pub fn Matcher.add(edit self, reading: Fix?) -> List<Decision> {
 // Decides every fix that's still held.
 pub fn Matcher.finish(edit self) -> List<Decision> {
   claim @held.is_empty()
+  claim are_chosen_from(result, old @tracks)
   claim @has_released(old self, old @held, result)
 
   @release(0)

@@ -114,6 +114,14 @@ pub const no_route_cost = 600  // more than any placed fix costs
 
 pub data Choice { step: Step, cost: Int }
 
+pub spec fn Choice.has_fair_cost(self) -> Bool {
+  match @step.outcome {
+    :unreadable | :off_chart(_) => @cost == 0
+    :no_route(_) => @cost == no_route_cost
+    :placed(_, _) => 0 <= @cost < no_route_cost
+  }
+}
+
 // A route is less likely the longer it is than the straight line between its fixes.
 fn route_cost(from: Position, fix: Fix, route: Route) -> Int {
   straight = whole_meters(from.fix.place.point().distance_to(fix.place.point()))
@@ -189,6 +197,7 @@ pub fn choices(chart: Chart, rules: Rules, before: Position?, sighting: Sighting
       and is_no_hop(chart, rules, choice.step)
   }
 
+  claim every choice in result { choice.has_fair_cost() }
   claim every choice in result { fits(chart, rules, choice.step, sighting.candidates) }
   claim if sighting.is_on(chart, rules) {
     every choice in result { fits_its_fix(chart, rules, choice.step) }
