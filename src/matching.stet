@@ -84,11 +84,15 @@ spec fn Matcher.has_tried(self, track: Track, sighting: Sighting, longer: [Track
     }
 }
 
+spec fn Matcher.grows_into(self, sighting: Sighting, longer: [Track]) -> Bool {
+  (every track in longer { @leads_to(sighting, track) })
+    and every track in @tracks { @has_tried(track, sighting, longer) }
+}
+
 // Returns every way to carry on one of the tracks with this fix.
 fn Matcher.extended(self, sighting: Sighting) -> List<Track> {
   proved require sighting.is_on(@chart, @rules)
-  claim every longer in result { @leads_to(sighting, longer) }
-  claim every track in @tracks { @has_tried(track, sighting, result) }
+  claim @grows_into(sighting, result)
   claim not result.is_empty()
   claim every track in result {
     is_voyage(@chart, @rules, @written, @held + [sighting.fix], track.steps, track.end)
@@ -264,6 +268,17 @@ fn Matcher.release(edit self, keep: Size) -> List<Decision> {
   released
 }
 
+spec fn is_ambiguous(chart: Chart, rules: Rules, from: Position, sighting: Sighting) -> Bool {
+  fix = sighting.fix else return false
+  any one in sighting.candidates {
+    any other in sighting.candidates {
+      one.spot != other.spot
+        and steps.could_reach(chart, rules, from, fix, one.spot)
+        and steps.could_reach(chart, rules, from, fix, other.spot)
+    }
+  }
+}
+
 // Takes the next fix, or none for a line that couldn't be read. Returns the decisions that are now
 // final, oldest first.
 pub fn Matcher.add(edit self, reading: Fix?) -> List<Decision> {
@@ -276,8 +291,20 @@ pub fn Matcher.add(edit self, reading: Fix?) -> List<Decision> {
     every decision in result { not decision.is_guess }
   }
 
+  // With no fix waiting, this one is written at once, and not as a guess, unless it's abreast of
+  // two spots that the boat could have reached. Then it never is.
+  claim if (old @held).is_empty() and old @written is some(from) {
+    (result.size == 1 and not result[0].is_guess)
+      != is_ambiguous(@chart, @rules, from, steps.sight(@chart, @rules, reading))
+  }
+
   sighting = steps.sight(@chart, @rules, reading)
-  @tracks = prune(@extended(sighting))
+  longer = @extended(sighting)
+  proof if @held.is_empty() and @written is some(from) {
+    rivals_are_reachable_spots(self, from, sighting, longer, prune(longer))
+  }
+
+  @tracks = prune(longer)
   @held.push(reading)
   @release(@max_held)
 }

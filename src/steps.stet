@@ -197,6 +197,15 @@ pub fn choices(chart: Chart, rules: Rules, before: Position?, sighting: Sighting
       and is_no_hop(chart, rules, choice.step)
   }
 
+  claim every choice in result {
+    if before is some(from) and choice.step.outcome is :placed(seen, route) {
+      could_reach(chart, rules, from, seen, route.end())
+    }
+  }
+
+  claim result.size == 1
+    or before is none
+    or every choice in result { choice.step.outcome is :placed(_, _) }
   claim every choice in result { choice.has_fair_cost() }
   claim every choice in result { fits(chart, rules, choice.step, sighting.candidates) }
   claim if sighting.is_on(chart, rules) {
