@@ -1,6 +1,7 @@
 // Decides which channel the boat took, by the Viterbi algorithm. It keeps every likely account of
 // the fixes that are being held, and releases a fix as soon as they all agree about it.
 import ./charts { Chart }
+import ./evidence { Evidence }
 import ./fixes { Fix }
 import ./steps { Choice, Position, Rules, Sighting, Step }
 
@@ -47,15 +48,17 @@ pub type Matcher {
   pub readonly held: List<Fix?> = [],
   pub readonly written: Position? = none,  // where the released steps have left the boat
   tracks: List<Track> = [Track { steps: [], end: none, cost: 0 }],  // the best comes first
+  pub readonly evidence: ProofOnly<Evidence> = proof_only(Evidence {}),
 }
   claim not @tracks.is_empty() and every track in @tracks { @tracks[0].cost <= track.cost }
   claim every track in @tracks {
     is_voyage(@chart, @rules, @written, @held, track.steps, track.end)
   }
+  claim every track in @tracks { track.suits(@evidence, @tracks[0].cost) }
 
 pub fn Matcher.new(take chart: Chart, rules: Rules, max_held: Size) -> Matcher {
   claim identical(result.chart, old chart) and result.rules == rules and result.max_held == max_held
-  claim result.held.is_empty() and result.written is none
+  claim result.held.is_empty() and result.written is none and result.evidence == Evidence {}
 
   Matcher { chart, rules, max_held }
 }
@@ -226,7 +229,13 @@ spec fn Matcher.has_released(
   waiting: [Fix?],
   decisions: [Decision],
 ) -> Bool {
-  identical(self, Matcher { ..earlier, held: @held, written: @written, tracks: @tracks })
+  identical(self, Matcher {
+    ..earlier,
+    held: @held,
+    written: @written,
+    tracks: @tracks,
+    evidence: @evidence,
+  })
     and decisions.size <= waiting.size
     and @held == waiting[decisions.size..]
     and is_voyage(
@@ -239,6 +248,10 @@ spec fn Matcher.has_released(
     )
 }
 
+spec fn has_no_refusal(decisions: [Decision]) -> Bool {
+  every decision in decisions { decision.step.outcome is not :no_route(_) }
+}
+
 // Releases the fixes that are clear, and as many more as it takes to hold at most `keep`.
 fn Matcher.release(edit self, keep: Size) -> List<Decision> {
   claim @held.size <= keep and not @is_oldest_clear()
@@ -247,8 +260,10 @@ fn Matcher.release(edit self, keep: Size) -> List<Decision> {
     every decision in result { not decision.is_guess }
   }
 
-  claim @has_released(old self, old @held, result)
+  claim @has_released(old self, old @held, result) and @evidence == old @evidence
+  claim @evidence.is_disputed or has_no_refusal(result)
 
+  proof best_track_refuses_nothing(self)
   var released = List<Decision>(), has_guessed = false
   while @held.size > keep or @is_oldest_clear() {
     invariant are_chosen_from(released, old @tracks)
@@ -286,6 +301,10 @@ pub fn Matcher.add(edit self, reading: Fix?) -> List<Decision> {
   claim @has_released(old self, old @held + [reading], result)
   claim are_chosen_from(result, prune((old self).extended(steps.sight(@chart, @rules, reading))))
 
+  // While the fixes agree, none is marked `no-route`, not even the first.
+  claim @evidence == (old @evidence).after(@chart, @rules, steps.sight(@chart, @rules, reading))
+  claim @evidence.is_disputed or has_no_refusal(result)
+
   // Nothing is guessed while there's room to wait.
   claim if old @held.size < @max_held {
     every decision in result { not decision.is_guess }
@@ -304,6 +323,8 @@ pub fn Matcher.add(edit self, reading: Fix?) -> List<Decision> {
     rivals_are_reachable_spots(self, from, sighting, longer, prune(longer))
   }
 
+  proof kept_tracks_suit(self, sighting, longer, prune(longer))
+  @evidence = proof_only(@evidence.after(@chart, @rules, sighting))
   @tracks = prune(longer)
   @held.push(reading)
   @release(@max_held)
@@ -314,6 +335,10 @@ pub fn Matcher.finish(edit self) -> List<Decision> {
   claim @held.is_empty()
   claim are_chosen_from(result, old @tracks)
   claim @has_released(old self, old @held, result)
+  claim @evidence == old @evidence and (@evidence.is_disputed or has_no_refusal(result))
+
+  // However they disagree, some fix has been placed if any was on the chart.
+  claim if @evidence.latest is not none { @written is not none }
 
   @release(0)
 }

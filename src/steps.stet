@@ -206,6 +206,10 @@ pub fn choices(chart: Chart, rules: Rules, before: Position?, sighting: Sighting
   claim result.size == 1
     or before is none
     or every choice in result { choice.step.outcome is :placed(_, _) }
+  claim if before is none {
+    any choice in result { choice.cost == 0 }
+  }
+
   claim every choice in result { choice.has_fair_cost() }
   claim every choice in result { fits(chart, rules, choice.step, sighting.candidates) }
   claim if sighting.is_on(chart, rules) {
@@ -226,6 +230,10 @@ pub fn choices(chart: Chart, rules: Rules, before: Position?, sighting: Sighting
   for index, candidate in sighting.candidates {
     invariant every tried in sighting.candidates[..index] {
       is_offered(chart, rules, before, fix, tried.spot, found)
+    }
+
+    invariant if before is none and sighting.candidates[..index].has(best_fit) {
+      any choice in found { choice.cost == 0 }
     }
 
     move = move_to(chart, rules, before, Position { fix, spot: candidate.spot }) else continue

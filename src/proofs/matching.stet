@@ -57,3 +57,97 @@ proof fn rivals_are_reachable_spots(
     prove kept.size == 1 or kept[0].end == kept[1].end
   }
 }
+
+spec fn Track.refuses_nothing(self) -> Bool {
+  every step in @steps { step.outcome is not :no_route(_) }
+}
+
+spec fn Track.ends_at(self, sighting: Sighting) -> Bool {
+  @end is some(end)
+    and sighting.fix == end.fix
+    and any candidate in sighting.candidates { candidate.spot == end.spot }
+}
+
+// Once a fix is on the chart, a track that has placed none stays a whole refusal behind the best.
+// So while the fixes agree, it can't catch up, and the other tracks have placed every one.
+spec fn Track.suits(self, evidence: Evidence, best_cost: Int) -> Bool {
+  latest = evidence.latest else return @end is none and @refuses_nothing()
+  if @end is none { return @cost >= best_cost + steps.no_route_cost }
+  evidence.is_disputed or (@refuses_nothing() and @ends_at(latest))
+}
+
+proof fn best_track_refuses_nothing(matcher: Matcher) {
+  claim matcher.evidence.is_disputed or matcher.tracks[0].refuses_nothing()
+}
+
+proof fn kept_track_suits(
+  matcher: Matcher,
+  sighting: Sighting,
+  longer: [Track],
+  kept: [Track],
+  parent: Track,
+  choice: Choice,
+  track: Track,
+) {
+  require sighting.is_on(matcher.chart, matcher.rules)
+  require matcher.grows_into(sighting, longer), are_likeliest(kept, longer)
+  require matcher.tracks.has(parent), kept.has(track), track.extends(parent, choice)
+  require steps.choices(matcher.chart, matcher.rules, parent.end, sighting).has(choice)
+  claim track.suits(matcher.evidence.after(matcher.chart, matcher.rules, sighting), kept[0].cost)
+
+  best = matcher.tracks[0]
+  prove matcher.has_tried(best, sighting, longer) and matcher.has_tried(parent, sighting, longer)
+  prove parent.suits(matcher.evidence, best.cost) and best.suits(matcher.evidence, best.cost)
+  best_choices = steps.choices(matcher.chart, matcher.rules, best.end, sighting)
+  if sighting.candidates.is_empty() {
+    prove best_choices[0].cost == 0
+    prove kept[0].cost <= best.cost
+    prove track.end == parent.end
+      and track.cost == parent.cost
+      and choice.step.outcome is not :no_route(_)
+  } else if track.end is none {
+    prove any other in longer { other.cost == parent.cost }
+    prove track.cost == parent.cost + steps.no_route_cost
+  } else if matcher.evidence.latest is some(latest)
+      and sighting.fix is some(fix)
+      and not matcher.evidence.after(matcher.chart, matcher.rules, sighting).is_disputed {
+    prove best.ends_at(latest)
+    prove every to in sighting.candidates {
+      best.end is some(from) and steps.could_reach(matcher.chart, matcher.rules, from, fix, to.spot)
+    }
+
+    prove if parent.end is some(from) {
+      steps.could_reach(matcher.chart, matcher.rules, from, fix, sighting.candidates[0].spot)
+    }
+
+    prove choice.step.outcome is :placed(_, _) and track.ends_at(sighting)
+    prove any other in best_choices {
+      other.step.after() == track.end and other.cost < steps.no_route_cost
+    }
+
+    prove any other in longer {
+      other.end == track.end and other.cost < best.cost + steps.no_route_cost
+    }
+
+    prove track.cost < best.cost + steps.no_route_cost
+    prove parent.end is not none
+  }
+}
+
+proof fn kept_tracks_suit(matcher: Matcher, sighting: Sighting, longer: [Track], kept: [Track]) {
+  require sighting.is_on(matcher.chart, matcher.rules)
+  require matcher.grows_into(sighting, longer), are_likeliest(kept, longer)
+
+  spec next = matcher.evidence.after(matcher.chart, matcher.rules, sighting)
+  claim every track in kept { track.suits(next, kept[0].cost) }
+
+  prove every track in kept {
+    every parent in matcher.tracks {
+      every choice in steps.choices(matcher.chart, matcher.rules, parent.end, sighting) {
+        if track.extends(parent, choice) { track.suits(next, kept[0].cost) }
+      }
+    }
+  } by {
+    kept_track_suits(matcher, sighting, longer, kept, parent, choice, track)
+  }
+}
