@@ -13,9 +13,21 @@ pub fn Pace.new() -> Pace { Pace {} }
 
 fn Pace.total_ms(self) -> Int { @samples.sum(sample => sample.time.ms()) }
 
+// The newest sample is this one, and the rest are the latest of the earlier pace's.
+pub spec fn Pace.adds_to(self, earlier: Pace, meters: Int, elapsed: Duration) -> Bool {
+  newest = @samples.last() else return false
+  kept = @samples.size - 1
+  newest.meters == meters
+    and newest.time == elapsed
+    and kept <= earlier.samples.size
+    and @samples[..kept] == earlier.samples[earlier.samples.size - kept..]
+}
+
 // Keeps the latest samples that fit in the window, and always the very latest. So one that spans
 // a night with the receiver off counts only until the next.
 pub fn Pace.record(edit self, sample: Sample) {
+  claim @adds_to(old self, sample.meters, sample.time)
+
   @samples.push(sample)
   while @samples.size > 1 and @total_ms() > window.ms() { _ = @samples.remove(0) }
 }

@@ -4,7 +4,7 @@ import ./charts { Chart, Direction }
 import ./fixes { Fix }
 import ./geo { whole_meters }
 import ./pace { Pace, Sample }
-import ./routes { Route }
+import ./routes { Route, last_direction, net_climb, water_along }
 import ./steps { Step }
 
 const min_stride = 100
@@ -52,6 +52,11 @@ fn direction_of(climb: Int) -> Direction {
 // Returns the new direction if the route turns at a junction, as from down one river to up another.
 // A shorter last run may only mean that the boat cut the corner.
 fn turn_on(chart: Chart, route: Route) -> Direction? {
+  claim if result is not none {
+    result == last_direction(route.stops)
+      and net_climb(route.stops).abs() < water_along(route.stops)
+  }
+
   [_, .., last] = route.runs() else return none
   corner = chart.channels[route.end().channel].width / 2 + min_stride
   if last.abs() > corner { direction_of(last) } else { none }
@@ -95,7 +100,81 @@ fn Progress.judge(edit self, stride: Stride, fix: Fix) -> Stride {
   Stride(fix)
 }
 
+// What the boat has really done in a stride, going by its routes and its fixes.
+spec data Movement {
+  climb: Int,
+  time: Duration,
+  has_moved: Bool,   // It's 100 m over the ground from where it last moved.
+  waited: Duration,  // since it last moved
+  turn: Direction?,
+}
+
+// The stride up to the end of this step. It's none if the step isn't a later position.
+spec fn Progress.movement(self, chart: Chart, step: Step) -> Movement? {
+  (some(stride), some(before), :placed(fix, route)) =
+    (@stride, step.before, step.outcome) else return none
+  if fix.time < before.fix.time { return none }
+  Movement {
+    climb: stride.climb + net_climb(route.stops),
+    time: fix.time - stride.start,
+    has_moved: whole_meters(stride.last_move.place.point().distance_to(fix.place.point())) >= 100,
+    waited: fix.time - stride.last_move.time,
+    turn: turn_on(chart, route),
+  }
+}
+
+// It's a whole stretch of travel that way: 100 m along the river, over at least 30 seconds.
+spec fn Movement.is_stretch(self, direction: Direction) -> Bool {
+  @turn is none and @has_moved and direction.gain(0, @climb) >= 100 and @time >= 30s
+}
+
+spec fn Movement.shows(self, direction: Direction) -> Bool {
+  @turn == direction or @is_stretch(direction)
+}
+
+spec fn Movement.is_travel(self) -> Bool { @shows(:upstream) or @shows(:downstream) }
+
 pub fn Progress.follow(edit self, chart: Chart, step: Step) {
+  spec movement = (old self).movement(chart, step)
+
+  // A stride adds up the routes since the fix at which it started. Travel or a stop ends it.
+  claim if step.outcome is not :placed(_, _) { identical(self, old self) }
+  claim if step.outcome is :placed(fix, _) {
+    @stride is some(stride)
+      and (stride == Stride(fix)
+        or (movement is some(so_far)
+          and not so_far.is_travel()
+          and @is_stopped == old @is_stopped
+          and stride.climb == so_far.climb
+          and fix.time - stride.start == so_far.time
+          and stride.last_move
+            == if so_far.has_moved { some(fix) } else { (old @stride)?.last_move }))
+  }
+
+  claim if movement is some(so_far) and not so_far.is_travel() and not @is_stopped {
+    @stride?.climb == so_far.climb
+      and @stride?.start == (old @stride)?.start
+      and @heading == old @heading
+  }
+
+  // Under way, the heading is the way that the boat last traveled.
+  claim every direction: Direction {
+    if movement is some(made) and made.shows(direction) { @heading == direction }
+  }
+
+  // Under way, a pace takes in each stretch in its own direction, unless the boat set off or turned
+  // around in it. Nothing else changes it.
+  claim every direction: Direction {
+    was_under_way = not old @is_stopped and (old @heading is none or old @heading == direction)
+    @is_stopped
+      or if was_under_way and movement is some(made) and made.is_stretch(direction) {
+        @pace(direction)
+          .adds_to((old self).pace(direction), direction.gain(0, made.climb), made.time)
+      } else {
+        @pace(direction) == (old self).pace(direction)
+      }
+  }
+
   // Only travel in a direction, or the stop that ends it, changes that direction's pace.
   claim every direction: Direction {
     @pace(direction) == (old self).pace(direction)

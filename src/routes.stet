@@ -27,6 +27,20 @@ pub spec fn water_along(stops: [Spot]) -> Int {
   water_along(stops[..stops.size - 1]) + water_between(from, to)
 }
 
+// How much further upstream than downstream a list of stops goes.
+pub spec fn net_climb(stops: [Spot]) -> Int {
+  [.., from, to] = stops else return 0
+  leg = if from.channel == to.channel { to.along - from.along } else { 0 }
+  net_climb(stops[..stops.size - 1]) + leg
+}
+
+// The direction of the last leg that passes over any water.
+pub spec fn last_direction(stops: [Spot]) -> Direction? {
+  [.., from, to] = stops else return none
+  if water_between(from, to) == 0 { return last_direction(stops[..stops.size - 1]) }
+  if to.along > from.along { Direction.upstream } else { Direction.downstream }
+}
+
 // The route starts at the spot, and changes channel only at the chart's junctions.
 pub spec fn is_charted(chart: Chart, from: Spot, route: Route) -> Bool {
   route.stops[0] == from and every index in 1..route.stops.size {
@@ -53,10 +67,26 @@ pub fn Route.length(self) -> Int {
   total
 }
 
+spec fn are_runs_of(runs: [Int], stops: [Spot]) -> Bool {
+  last = runs.last() else return water_along(stops) == 0 and net_climb(stops) == 0
+  runs.sum() == net_climb(stops)
+    and last != 0
+    and last_direction(stops) == (if last > 0 { Direction.upstream } else { Direction.downstream })
+    and if runs.size == 1 {
+      net_climb(stops).abs() == water_along(stops)
+    } else {
+      net_climb(stops).abs() < water_along(stops)
+    }
+}
+
 // Returns the climb of each part of the route that goes one way, so the signs alternate.
 pub fn Route.runs(self) -> List<Int> {
+  claim are_runs_of(result, @stops)
+
   var runs = List<Int>()
   for index in 1..@stops.size {
+    invariant are_runs_of(runs, @stops[..index])
+
     leg = climb(@stops[index - 1], @stops[index])
     if runs.last() is some(run) and run.sign() == leg.sign() {
       runs[runs.size - 1] += leg
