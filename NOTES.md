@@ -42,6 +42,8 @@
   or is nearer to another.
 - A pace covers up to the last 30 minutes of travel in its direction, or the latest gap between fixes
   if that's longer. It leaves out stops, setting off and turning around.
+- A stretch is left out of the pace if the route between two of its fixes goes 100 m or more each way,
+  as at a junction. That holds even if it's too little to change the direction that's written.
 - A stretch of travel ends at the first fix that's 100 m along the river and 30 seconds from its
   start. So with fixes minutes apart, it's the gap between two of them.
 - When the boat turns to `stopped`, the last stretch no longer counts, and that direction's pace is

@@ -4,7 +4,7 @@ import ./charts { Chart, Direction }
 import ./fixes { Fix }
 import ./geo { whole_meters }
 import ./pace { Pace, Sample }
-import ./routes { Route, last_direction, net_climb, water_along }
+import ./routes { Route, last_direction, water_going }
 import ./steps { Step }
 
 const min_stride = 100
@@ -18,9 +18,20 @@ type Stride {
   start: Moment,
   climb: Int = 0,  // meters upstream so far, which are negative going downstream
   last_move: Fix,  // the last time that the boat was seen to have moved, in any direction
+  has_gone_both_ways: Bool = false,
 }
 
 fn Stride.new(fix: Fix) -> Stride { Stride { start: fix.time, last_move: fix } }
+
+fn Stride.extended(self, route: Route) -> Stride {
+  climb = route.runs().sum()
+  lesser_way = (route.length() - climb.abs()) / 2
+  Stride {
+    ..self,
+    climb: @climb + climb,
+    has_gone_both_ways: @has_gone_both_ways or lesser_way >= min_stride,
+  }
+}
 
 pub type Progress {
   pub readonly heading: Direction? = none,  // It's kept while the boat is stopped.
@@ -54,7 +65,8 @@ fn direction_of(climb: Int) -> Direction {
 fn turn_on(chart: Chart, route: Route) -> Direction? {
   claim if result is not none {
     result == last_direction(route.stops)
-      and net_climb(route.stops).abs() < water_along(route.stops)
+      and water_going(route.stops, :upstream) > 0
+      and water_going(route.stops, :downstream) > 0
   }
 
   [_, .., last] = route.runs() else return none
@@ -88,7 +100,7 @@ fn Progress.judge(edit self, stride: Stride, fix: Fix) -> Stride {
 
   // A stride in which the boat set off or turned around doesn't show its speed under way.
   direction = direction_of(stride.climb)
-  if not @is_stopped and (@heading else direction) == direction {
+  if not @is_stopped and (@heading else direction) == direction and not stride.has_gone_both_ways {
     @earlier_pace = @pace(direction)
     @pace(direction).record(Sample { meters: stride.climb.abs(), time: fix.time - stride.start })
   } else {
@@ -107,6 +119,7 @@ spec data Movement {
   has_moved: Bool,   // It's 100 m over the ground from where it last moved.
   waited: Duration,  // since it last moved
   turn: Direction?,
+  has_gone_both_ways: Bool,  // One of its routes has 100 m upstream, and 100 m downstream.
 }
 
 // The stride up to the end of this step. It's none if the step isn't a later position.
@@ -115,11 +128,16 @@ spec fn Progress.movement(self, chart: Chart, step: Step) -> Movement? {
     (@stride, step.before, step.outcome) else return none
   if fix.time < before.fix.time { return none }
   Movement {
-    climb: stride.climb + net_climb(route.stops),
+    climb: stride.climb
+      + water_going(route.stops, :upstream)
+      - water_going(route.stops, :downstream),
     time: fix.time - stride.start,
     has_moved: whole_meters(stride.last_move.place.point().distance_to(fix.place.point())) >= 100,
     waited: fix.time - stride.last_move.time,
     turn: turn_on(chart, route),
+    has_gone_both_ways: stride.has_gone_both_ways
+      or (water_going(route.stops, :upstream) >= 100
+        and water_going(route.stops, :downstream) >= 100),
   }
 }
 
@@ -146,6 +164,7 @@ pub fn Progress.follow(edit self, chart: Chart, step: Step) {
           and not so_far.is_travel()
           and @is_stopped == old @is_stopped
           and stride.climb == so_far.climb
+          and stride.has_gone_both_ways == so_far.has_gone_both_ways
           and fix.time - stride.start == so_far.time
           and stride.last_move
             == if so_far.has_moved { some(fix) } else { (old @stride)?.last_move }))
@@ -167,12 +186,25 @@ pub fn Progress.follow(edit self, chart: Chart, step: Step) {
   claim every direction: Direction {
     was_under_way = not old @is_stopped and (old @heading is none or old @heading == direction)
     @is_stopped
-      or if was_under_way and movement is some(made) and made.is_stretch(direction) {
-        @pace(direction)
-          .adds_to((old self).pace(direction), direction.gain(0, made.climb), made.time)
-      } else {
-        @pace(direction) == (old self).pace(direction)
-      }
+      or if was_under_way
+          and movement is some(made)
+          and made.is_stretch(direction)
+          and not made.has_gone_both_ways {
+            @pace(direction)
+              .adds_to((old self).pace(direction), direction.gain(0, made.climb), made.time)
+          } else {
+            @pace(direction) == (old self).pace(direction)
+          }
+  }
+
+  // A route with 100 m in one direction adds nothing to the pace in the other.
+  // - A stride that has got 100 m without ending is left out. It did that in under 30 seconds, or
+  //   without moving over the ground, so going back is taken for jitter, and is subtracted.
+  claim if step.outcome is :placed(_, route)
+      and not @is_stopped
+      and ((old @stride)?.climb else 0).abs() < 100 {
+    (water_going(route.stops, :upstream) < 100 or @downstream == old @downstream)
+      and (water_going(route.stops, :downstream) < 100 or @upstream == old @upstream)
   }
 
   // Only travel in a direction, or the stop that ends it, changes that direction's pace.
@@ -196,7 +228,7 @@ pub fn Progress.follow(edit self, chart: Chart, step: Step) {
     return
   }
 
-  next = @judge(Stride { ..stride, climb: stride.climb + route.runs().sum() }, fix)
+  next = @judge(stride.extended(route), fix)
   @stride = next
 }
 

@@ -84,6 +84,39 @@ test "upstream and downstream have paces of their own" {
   expect estimates(trip(5m, there_and_back)) == "- 60 60 - 24 22 60 60"
 }
 
+// A narrow creek joins a wide river at its bank. Upstream is to the east and the north.
+fn creek_and_wide_river() -> Chart {
+  chart_of("""
+    channel Wide
+    width 3000
+    {points([(0.0, 0.0), (60.0, 0.0)])}
+    channel Creek
+    width 100
+    flows-into Wide
+    {points([(30.0, 1.5), (30.0, 31.5)])}
+    """)
+}
+
+test "turning up a river never slows the pace downstream, however little of it one gap takes in" {
+  // The boat makes 6 km downstream or 3 km upstream between fixes. It turns up the river in the
+  // second gap, and later comes back down.
+  up = each(0.7, 1.0, 1.5, 1.7, 2.5)
+  creek = 6.0 - 2.0 * up
+  places = [
+    (30.0, 7.5 + creek),
+    (30.0, 1.5 + creek),
+    (30.0 + up, 1.0),
+    (33.0 + up, 1.0),
+    (27.0 + up, 1.0),
+  ]
+  expect estimates(trip(30m, places), creek_and_wide_river()).words().last() == "60"
+}
+
+test "a fix that jumps ahead for a few seconds doesn't change the pace" {
+  expect estimates(trip(10s, on_main([1.0, 1.35, 1.1, 1.15]))) == "- - - -"
+  expect estimates(trip(10s, on_main([1.0, 1.05, 1.4, 1.15]))) == "- - - 40"
+}
+
 test "time at a landing doesn't slow the pace" {
   expect estimates(trip(5m, on_main([1.0, 2.0, 2.0, 2.0, 2.3, 3.3]))) == "- 60 - - - 60"
   expect estimates(trip(5m, on_main([0.0, 1.0, 2.0, 2.0, 2.0, 2.3, 3.3]))) == "- 60 60 - - 60 60"

@@ -27,11 +27,13 @@ pub spec fn water_along(stops: [Spot]) -> Int {
   water_along(stops[..stops.size - 1]) + water_between(from, to)
 }
 
-// How much further upstream than downstream a list of stops goes.
-pub spec fn net_climb(stops: [Spot]) -> Int {
+// The meters of those that are passed over in one direction.
+pub spec fn water_going(stops: [Spot], direction: Direction) -> Int {
+  claim result >= 0
+
   [.., from, to] = stops else return 0
-  leg = if from.channel == to.channel { to.along - from.along } else { 0 }
-  net_climb(stops[..stops.size - 1]) + leg
+  leg = if from.channel == to.channel { max(direction.gain(from.along, to.along), 0) } else { 0 }
+  water_going(stops[..stops.size - 1], direction) + leg
 }
 
 // The direction of the last leg that passes over any water.
@@ -60,6 +62,7 @@ pub spec fn is_within(chart: Chart, from: Spot, to: Spot, limit: Int) -> Bool {
 
 pub fn Route.length(self) -> Int {
   claim result == water_along(@stops)
+  claim result == water_going(@stops, :upstream) + water_going(@stops, :downstream)
 
   var total = 0
   for index in 1..@stops.size { total += climb(@stops[index - 1], @stops[index]).abs() }
@@ -68,14 +71,14 @@ pub fn Route.length(self) -> Int {
 }
 
 spec fn are_runs_of(runs: [Int], stops: [Spot]) -> Bool {
-  last = runs.last() else return water_along(stops) == 0 and net_climb(stops) == 0
-  runs.sum() == net_climb(stops)
-    and last != 0
-    and last_direction(stops) == (if last > 0 { Direction.upstream } else { Direction.downstream })
-    and if runs.size == 1 {
-      net_climb(stops).abs() == water_along(stops)
+  (up, down) = (water_going(stops, :upstream), water_going(stops, :downstream))
+  last = runs.last() else return up == 0 and down == 0
+  runs.sum() == up - down
+    and (runs.size > 1) == (up > 0 and down > 0)
+    and if last > 0 {
+      up > 0 and last_direction(stops) == :upstream
     } else {
-      net_climb(stops).abs() < water_along(stops)
+      last < 0 and down > 0 and last_direction(stops) == :downstream
     }
 }
 
