@@ -43,8 +43,24 @@ pub type Progress {
   // The heading's pace as it was before the last stride, if that counted. It's kept whole, since
   // the stride may have pushed older samples out.
   earlier_pace: Pace? = none,
+
+  // Both paces as they were before the boat's latest travel, however many fixes ago that ended.
+  before_travel: ProofOnly<Paces> = proof_only(Paces { upstream: Pace(), downstream: Pace() }),
 }
   claim if @is_stopped { @earlier_pace is none }
+
+  // A stopped boat's paces have nothing of the stop, or of the stretch that ran into it.
+  claim if @is_stopped { @paces() == @before_travel }
+  claim match (@earlier_pace, @heading) {
+    (none, _) => @before_travel == @paces()
+    (some(upstream), some(:upstream)) => @before_travel == Paces { ..@paces(), upstream }
+    (some(downstream), some(:downstream)) => @before_travel == Paces { ..@paces(), downstream }
+    (some(_), none) => false
+  }
+
+spec data Paces { upstream: Pace, downstream: Pace }
+
+spec fn Progress.paces(self) -> Paces { Paces { upstream: @upstream, downstream: @downstream } }
 
 pub fn Progress.new() -> Progress { Progress {} }
 
@@ -100,6 +116,7 @@ fn Progress.judge(edit self, stride: Stride, fix: Fix) -> Stride {
 
   // A stride in which the boat set off or turned around doesn't show its speed under way.
   direction = direction_of(stride.climb)
+  @before_travel = proof_only(@paces())
   if not @is_stopped and (@heading else direction) == direction and not stride.has_gone_both_ways {
     @earlier_pace = @pace(direction)
     @pace(direction).record(Sample { meters: stride.climb.abs(), time: fix.time - stride.start })
@@ -116,7 +133,7 @@ fn Progress.judge(edit self, stride: Stride, fix: Fix) -> Stride {
 spec data Movement {
   climb: Int,
   time: Duration,
-  has_moved: Bool,   // It's 100 m over the ground from where it last moved.
+  moved: Int,        // meters over the ground from where it last moved
   waited: Duration,  // since it last moved
   turn: Direction?,
   has_gone_both_ways: Bool,  // One of its routes has 100 m upstream, and 100 m downstream.
@@ -132,7 +149,7 @@ spec fn Progress.movement(self, chart: Chart, step: Step) -> Movement? {
       + water_going(route.stops, :upstream)
       - water_going(route.stops, :downstream),
     time: fix.time - stride.start,
-    has_moved: whole_meters(stride.last_move.place.point().distance_to(fix.place.point())) >= 100,
+    moved: whole_meters(stride.last_move.place.point().distance_to(fix.place.point())),
     waited: fix.time - stride.last_move.time,
     turn: turn_on(chart, route),
     has_gone_both_ways: stride.has_gone_both_ways
@@ -143,7 +160,14 @@ spec fn Progress.movement(self, chart: Chart, step: Step) -> Movement? {
 
 // It's a whole stretch of travel that way: 100 m along the river, over at least 30 seconds.
 spec fn Movement.is_stretch(self, direction: Direction) -> Bool {
-  @turn is none and @has_moved and direction.gain(0, @climb) >= 100 and @time >= 30s
+  @turn is none and @moved >= 100 and direction.gain(0, @climb) >= 100 and @time >= 30s
+}
+
+// For five minutes or more, it has made under 100 m, or under 1.2 km/h.
+spec fn Movement.is_idle(self) -> Bool {
+  @turn is none
+    and @waited >= 5m
+    and (@moved < 100 or @waited > 5m * max(@moved, @climb.abs()) / 100)
 }
 
 spec fn Movement.shows(self, direction: Direction) -> Bool {
@@ -167,7 +191,7 @@ pub fn Progress.follow(edit self, chart: Chart, step: Step) {
           and stride.has_gone_both_ways == so_far.has_gone_both_ways
           and fix.time - stride.start == so_far.time
           and stride.last_move
-            == if so_far.has_moved { some(fix) } else { (old @stride)?.last_move }))
+            == if so_far.moved >= 100 { some(fix) } else { (old @stride)?.last_move }))
   }
 
   claim if movement is some(so_far) and not so_far.is_travel() and not @is_stopped {
@@ -207,6 +231,20 @@ pub fn Progress.follow(edit self, chart: Chart, step: Step) {
       and (water_going(route.stops, :downstream) < 100 or @upstream == old @upstream)
   }
 
+  // This is what a stop goes back to, by the claim on Progress.
+  claim @before_travel
+    == if not @is_stopped and movement is some(made) and made.is_travel() {
+      (old self).paces()
+    } else {
+      old @before_travel
+    }
+
+  // The boat shows as stopped from when it's seen to be idle until it has traveled again.
+  claim @is_stopped == match movement {
+    some(made) => made.is_idle() or (old @is_stopped and not made.is_travel())
+    none => old @is_stopped
+  }
+
   // Only travel in a direction, or the stop that ends it, changes that direction's pace.
   claim every direction: Direction {
     @pace(direction) == (old self).pace(direction)
@@ -222,6 +260,7 @@ pub fn Progress.follow(edit self, chart: Chart, step: Step) {
   if fix.time < before.fix.time { return }
 
   if turn_on(chart, route) is some(direction) {
+    @before_travel = proof_only(@paces())
     @heading = direction
     @is_stopped = false
     @earlier_pace = none
@@ -244,15 +283,10 @@ pub fn Progress.arrival(self, now: Moment, distance: Size) -> Moment? {
 }
 
 // An estimate doesn't depend on the pace in the other direction.
-pub proof fn other_pace_is_ignored(progress: Progress, other: Pace, now: Moment, distance: Size) {
-  claim if progress.heading == :upstream {
-    Progress { ..progress, downstream: other }.arrival(now, distance)
-      == progress.arrival(now, distance)
-  }
-
-  claim if progress.heading == :downstream {
-    Progress { ..progress, upstream: other }.arrival(now, distance)
-      == progress.arrival(now, distance)
+pub proof fn other_pace_is_ignored(one: Progress, other: Progress, now: Moment, distance: Size) {
+  require one.heading == other.heading, one.is_stopped == other.is_stopped
+  claim if one.heading is some(heading) and one.pace(heading) == other.pace(heading) {
+    one.arrival(now, distance) == other.arrival(now, distance)
   }
 }
 
