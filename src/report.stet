@@ -8,9 +8,9 @@ import ./progress { Progress }
 
 const column_count = 8
 
-fn row(take columns: List<Text>) -> Text {
-  columns.grow_to(column_count, "-")
-  columns.join("\t")
+fn row(take known: List<Text>) -> List<Text> {
+  known.grow_to(column_count, "-")
+  known
 }
 
 fn local_time(moment: Moment, fix: Fix) -> Text {
@@ -31,7 +31,7 @@ fn outlook(chart: Chart, progress: Progress, fix: Fix, spot: Spot) -> List<Text>
   [landing.name, kilometers(landing.distance), arrival else "-"]
 }
 
-fn placed(chart: Chart, progress: Progress, fix: Fix, spot: Spot, is_guess: Bool) -> Text {
+fn placed(chart: Chart, progress: Progress, fix: Fix, spot: Spot, is_guess: Bool) -> List<Text> {
   position: List<Text> = [
     local_time(fix.time, fix),
     if is_guess { "guess" } else { "ok" },
@@ -43,11 +43,56 @@ fn placed(chart: Chart, progress: Progress, fix: Fix, spot: Spot, is_guess: Bool
 }
 
 // `progress` has to include this decision's step.
-pub fn line(chart: Chart, progress: Progress, decision: Decision) -> Text {
+fn columns(chart: Chart, progress: Progress, decision: Decision) -> List<Text> {
+  claim result.size == 8
+  claim if decision.step.reading() is some(fix) {
+    result[0] == local_time(fix.time, fix)
+  } else {
+    result[0] == "-"
+  }
+
+  claim match decision.step.outcome {
+    :unreadable => result[1] == "unreadable" and are_dashes(result[2..])
+    :off_chart(_) => result[1] == "off-chart" and are_dashes(result[2..])
+    :no_route(_) => result[1] == "no-route" and are_dashes(result[2..])
+    :placed(_, _) => if decision.is_guess { result[1] == "guess" } else { result[1] == "ok" }
+  }
+
+  claim if decision.step.outcome is :placed(_, route) {
+    result[2] == chart.channels[route.end().channel].name
+      and result[3] == kilometers(chart.river_distance(route.end()))
+      and result[4] == motion(progress)
+  }
+
+  // The landing is the next one from this spot, and its arrival is estimated from this fix's time.
+  claim if decision.step.outcome is :placed(fix, route) {
+    if progress.heading is some(heading)
+        and landings.next(chart, route.end(), heading) is some(landing) {
+      result[5] == landing.name
+        and result[6] == kilometers(landing.distance)
+        and match progress.arrival(fix.time, landing.distance) {
+          some(arrival) => result[7] == local_time(arrival, fix)
+          none => result[7] == "-"
+        }
+    } else {
+      are_dashes(result[5..])
+    }
+  }
+
   match decision.step.outcome {
     :unreadable => row(["-", "unreadable"])
     :off_chart(fix) => row([local_time(fix.time, fix), "off-chart"])
     :no_route(fix) => row([local_time(fix.time, fix), "no-route"])
     :placed(fix, route) => placed(chart, progress, fix, route.end(), decision.is_guess)
   }
+}
+
+spec fn are_dashes(cells: [Text]) -> Bool {
+  every cell in cells { cell == "-" }
+}
+
+pub fn line(chart: Chart, progress: Progress, decision: Decision) -> Text {
+  claim result == columns(chart, progress, decision).join("\t")
+
+  columns(chart, progress, decision).join("\t")
 }
