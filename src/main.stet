@@ -8,10 +8,8 @@ import system
 import ./channels { Meters }
 import ./chart_file { ChartError }
 import ./charts { Chart }
-import ./fixes
-import ./matching { Decision, Matcher }
-import ./progress { Progress }
-import ./report
+import ./fixes { Fix }
+import ./logbook { Logbook }
 import ./steps { Rules, Speed }
 
 // Rewrites a boat's position fixes as river kilometers. A fix is a line such as
@@ -34,41 +32,79 @@ Options is cli.Cli {
 
 fn complain(message: Str) { io.print_error("riverkm: {system.unquoted_line(message)}") }
 
-fn print_lines(chart: Chart, edit progress: Progress, decisions: [Decision]) {
-  for decision in decisions {
-    progress.follow(chart, decision.step)
-    Console.print(report.line(chart, progress, decision))
-  }
+// What each line that has been read so far says, apart from the remarks.
+spec fn fixes_read() -> [Fix?] {
+  lines = io.Reader.read_line.calls.filter_map(call => try call.result)
+  lines.filter(line => not fixes.is_remark(line)).map(line => fixes.parse(line))
+}
+
+spec fn lines_printed() -> [Text] { Console.print.calls.map(call => call.args.t) }
+
+fn print_lines(lines: [Text]) {
+  claim lines_printed() == lines
+
+  for line in lines { Console.print(line) }
 }
 
 // Returns the exit code.
 fn filter(take chart: Chart, options: Options) -> u8 {
-  rules = Rules { margin: options.margin, top_speed: options.top_speed }
-  var matcher = Matcher(chart, rules, options.hold), progress = Progress()
-  var line_number = 0, exit_code: u8 = 0
-  io.reader_or_stdin(options.fixes?.path()).each_line(line => {
-    line_number += 1
-    if fixes.is_remark(line) { return }
-    reading = fixes.parse(line)
-    if reading is none {
-      complain("line {line_number}: expected an RFC 3339 time, a latitude and a longitude")
-      exit_code = 1
-    }
+  // Each fix that's read gets exactly one line, which is a logbook's, however the input ends.
+  claim lines_printed().size == fixes_read().size
+  claim any book: Logbook {
+    book.is_for(
+      old chart,
+      Rules { margin: options.margin, top_speed: options.top_speed },
+      options.hold,
+    )
+      and book.readings == fixes_read()
+      and book.lines() == lines_printed()
+  }
 
-    decisions = matcher.add(reading)
-    print_lines(matcher.chart, edit progress, decisions)
-  }) catch e {
+  // It reads until the input ends or fails, and has no other way to read or to print.
+  claim io.Reader.read_line returned none
+    or io.Reader.read_line failed _
+    or io.reader_or_stdin failed _
+  claim never uses Stdin except [io.reader_or_stdin, io.Reader.read_line]
+  claim never uses Stdout except [Console.print]
+
+  // It never waits for input with more than `hold` fixes unanswered.
+  claim before io.Reader.read_line(_, _) {
+    fixes_read().size <= lines_printed().size + options.hold
+  }
+
+  rules = Rules { margin: options.margin, top_speed: options.top_speed }
+  var logbook = Logbook(chart, rules, options.hold), line_number = 0, exit_code: u8 = 0
+  {
+    var input = io.reader_or_stdin(options.fixes?.path())
+    while input.read_line() is some(line) {
+      invariant logbook.is_for(old chart, rules, options.hold)
+      invariant logbook.readings == fixes_read() and logbook.lines() == lines_printed()
+      invariant logbook.readings.size <= logbook.lines().size + options.hold
+
+      line_number += 1
+      if fixes.is_remark(line) { continue }
+      reading = fixes.parse(line)
+      if reading is none {
+        complain("line {line_number}: expected an RFC 3339 time, a latitude and a longitude")
+        exit_code = 1
+      }
+
+      print_lines(logbook.add(reading))
+    }
+  } catch e {
     if e.reason is not :canceled { complain("{e}") }
     exit_code = 2
   }
 
   // The fixes that were read get their lines, however the input ended.
-  decisions = matcher.finish()
-  print_lines(matcher.chart, edit progress, decisions)
+  print_lines(logbook.finish())
   exit_code
 }
 
 fn main() -> u8 {
+  // Nothing else is printed, apart from the help.
+  claim never uses Stdout except [filter, cli.read, cli.report]
+
   options = cli.read<Options>("riverkm") catch e { return cli.report(e) }
   chart = chart_file.parse(io.read_text(options.chart.path())) catch e {
     match e {

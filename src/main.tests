@@ -51,6 +51,15 @@ test "an unreadable fix keeps its place in the output, and the run carries on" w
   })
 }
 
+test "a byte-order mark, CR LF and a last line with no ending lose no fix" with scenarios {
+  plain = fix(0, 1.0, 0.0) + fix(3, 2.0, 0.0) + fix(6, 3.0, 0.0)
+  odd = each("\u{feff}{plain}", plain.replace("\n", "\r\n"), "{plain.trim_end()}")
+  with_tool(() => {
+    expect run_command("chart", input: odd) == run_command("chart", input: plain)
+    expect run_command("chart", input: odd).stdout.lines().size == 3
+  })
+}
+
 test "--margin says where the chart ends" with scenarios {
   with_tool(() => {
     expect run_command("chart", input: fix(0, 1.0, 1.0)).stdout.contains("\toff-chart\t")

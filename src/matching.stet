@@ -23,7 +23,7 @@ spec fn is_chain(start: Position?, chain: [Step], end: Position?) -> Bool {
 
 // The steps are one unbroken voyage with no hop, and there's one for each reading, in order.
 // Each has the status that its fix calls for.
-spec fn is_voyage(
+pub spec fn is_voyage(
   chart: Chart,
   rules: Rules,
   start: Position?,
