@@ -28,14 +28,33 @@ pub spec fn Pace.adds_to(self, earlier: Pace, meters: Int, elapsed: Duration) ->
 pub fn Pace.record(edit self, sample: Sample) {
   claim @adds_to(old self, sample.meters, sample.time)
 
+  // It keeps as many as fit in 30 minutes.
+  claim @samples.size == 1 or @samples.sum(kept => kept.time.ms()) <= 1_800_000
+  claim if (old @samples).get(old @samples.size - @samples.size) is some(dropped) {
+    dropped.time.ms() + @samples.sum(kept => kept.time.ms()) > 1_800_000
+  }
+
   @samples.push(sample)
   while @samples.size > 1 and @total_ms() > window.ms() { _ = @samples.remove(0) }
+}
+
+// The arrival is the distance over the samples' speed, give or take a millisecond, and up to a
+// minute more. There's none only with no samples, or at the end of the calendar.
+pub spec fn Pace.predicts(self, now: Moment, distance: Int, arrival: Moment?) -> Bool {
+  meters = @samples.sum(sample => sample.meters)
+  if meters <= 0 { return arrival is none }
+  due = now.ms() + @samples.sum(sample => sample.time.ms()) * distance / meters
+  match arrival {
+    some(moment) => due <= moment.ms() <= due + 60_001
+    none => due + 60_001 > time.max_millis
+  }
 }
 
 // Returns when the boat would have covered the distance, rounded up to a whole minute. It's none
 // if there's no pace yet, or if that's after the year 9999, which can't be written.
 pub fn Pace.arrival(self, now: Moment, distance: Size) -> Moment? {
   claim if result is some(arrival) { arrival >= now }
+  claim @predicts(now, distance, result)
 
   if @samples.is_empty() { return none }
   ms = try @total_ms().mul_div(distance, @samples.sum(sample => sample.meters), :half_even)

@@ -274,6 +274,11 @@ pub fn Progress.follow(edit self, chart: Chart, step: Step) {
 // Estimates when the boat will be this much further on. Nobody knows when a stopped one will leave.
 pub fn Progress.arrival(self, now: Moment, distance: Size) -> Moment? {
   claim if result is some(arrival) { arrival >= now }
+  claim if @heading is some(heading) and not @is_stopped {
+    @pace(heading).predicts(now, distance, result)
+  } else {
+    result is none
+  }
 
   if @is_stopped { return none }
   match try @heading {
