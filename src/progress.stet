@@ -176,49 +176,47 @@ spec fn Movement.shows(self, direction: Direction) -> Bool {
 
 spec fn Movement.is_travel(self) -> Bool { @shows(:upstream) or @shows(:downstream) }
 
+spec fn Movement.is_one_way(self, direction: Direction) -> Bool {
+  @is_stretch(direction) and not @has_gone_both_ways
+}
+
+spec fn Stride.carries_on(self, earlier: Stride?, made: Movement, fix: Fix) -> Bool {
+  last_move = if made.moved >= 100 { some(fix) } else { earlier?.last_move }
+  @start == earlier?.start
+    and @climb == made.climb
+    and @has_gone_both_ways == made.has_gone_both_ways
+    and @last_move == last_move
+}
+
 pub fn Progress.follow(edit self, chart: Chart, step: Step) {
   spec movement = (old self).movement(chart, step)
 
   // A stride adds up the routes since the fix at which it started. Travel or a stop ends it.
-  claim if step.outcome is not :placed(_, _) { identical(self, old self) }
-  claim if step.outcome is :placed(fix, _) {
-    @stride is some(stride)
-      and (stride == Stride(fix)
-        or (movement is some(so_far)
-          and not so_far.is_travel()
-          and @is_stopped == old @is_stopped
-          and stride.climb == so_far.climb
-          and stride.has_gone_both_ways == so_far.has_gone_both_ways
-          and fix.time - stride.start == so_far.time
-          and stride.last_move
-            == if so_far.moved >= 100 { some(fix) } else { (old @stride)?.last_move }))
-  }
-
-  claim if movement is some(so_far) and not so_far.is_travel() and not @is_stopped {
-    @stride?.climb == so_far.climb
-      and @stride?.start == (old @stride)?.start
-      and @heading == old @heading
+  claim match (step.outcome, movement) {
+    (:placed(fix, _), some(made)) if not made.is_travel() and not made.is_idle() => {
+      @stride is some(stride) and stride.carries_on(old @stride, made, fix)
+    }
+    (:placed(fix, _), _) => @stride == Stride(fix)
+    else => identical(self, old self)
   }
 
   // Under way, the heading is the way that the boat last traveled.
-  claim every direction: Direction {
-    if movement is some(made) and made.shows(direction) { @heading == direction }
+  claim if movement is some(made) and made.is_travel() {
+    @heading is some(heading) and made.shows(heading)
+  } else {
+    @is_stopped or @heading == old @heading
   }
 
   // Under way, a pace takes in each stretch in its own direction, unless the boat set off or turned
   // around in it. Nothing else changes it.
-  claim every direction: Direction {
-    was_under_way = not old @is_stopped and (old @heading is none or old @heading == direction)
-    @is_stopped
-      or if was_under_way
-          and movement is some(made)
-          and made.is_stretch(direction)
-          and not made.has_gone_both_ways {
-            @pace(direction)
-              .adds_to((old self).pace(direction), direction.gain(0, made.climb), made.time)
-          } else {
-            @pace(direction) == (old self).pace(direction)
-          }
+  claim @is_stopped or every way: Direction {
+    (now, was) = (@pace(way), (old self).pace(way))
+    was_under_way = not old @is_stopped and (old @heading is none or old @heading == way)
+    if was_under_way and movement is some(made) and made.is_one_way(way) {
+      now.adds_to(was, way.gain(0, made.climb), made.time)
+    } else {
+      now == was
+    }
   }
 
   // A route with 100 m in one direction adds nothing to the pace in the other.
