@@ -6,6 +6,10 @@
   landing back in the pace, against rule 8: with the 07:00 and 07:30 fixes swapped, an arrival of
   11:17 was given as 12:23. Leaving such fixes out would change the direction column too, and trips
   with no stop, so it's the owner's choice.
+- Should the stretch that ran into a turn be taken back, as one that ran into a stop is? A boat that
+  goes up one channel for 20 minutes and back for 10, between two fixes, looks like one that went up
+  slowly. That goes against rule 6: its next arrival upstream, of 11:02, was given as 17:05. Taking it
+  back would also cost a good stretch whenever the boat turns near a fix, so today it counts.
 
 ## Rules that must always hold
 1. Every fix that I send gets exactly one line, in the order that I sent them.

@@ -69,24 +69,64 @@ landing, has to be within 500 m of the channel's banks. Draw a side channel from
 river and not from its middle, since that's where boats turn in.
 
 ## What's proved, and what's tested
-These are proved of the code that decides the channel, for any chart and any fixes:
-- Each fix gets exactly one decision, in order, and no more than `--hold` fixes are ever waiting.
-- A decision is never withdrawn. Each one carries on from the last position that was decided.
+The proofs are for any chart and any fixes. They don't rule out a panic, or a run that never ends.
+
+**Lines**
+- Each fix that's read gets exactly one line, in order, even if reading then fails or is interrupted.
+  The program never waits for input with more than `--hold` fixes unanswered.
+- A line is never withdrawn. Each one carries on from the last position that was written, and its
+  columns come from its own fix and position.
+- Only tested: reading options, charts and fixes, telling a fix from a comment, how times, numbers
+  and directions are spelled, that no name holds a tab or a line break, and that lines aren't left in
+  a buffer.
+
+**Positions**
+- A fix is only placed where a straight part of a channel comes nearest to it, within the margin.
+- A fix that's beyond the margin of every channel is `off-chart`, and no other fix is. That no other
+  is rests on one fact of geometry, which is only tested: a channel that's some distance out of reach
+  has to run at least that far to come within it.
 - The boat never hops. Each position is joined to the one before by a route that changes channel only
   at the chart's junctions. That route is no longer than the top speed allows, plus the margin and
   half of the channel's width at each end.
+- Once the boat has a position, a fix is `no-route` only if no such route leads to any of its spots.
+  A fix has a spot for each time that a channel passes it. By the same fact of geometry, those
+  include the nearest point of each channel that's within reach.
+- The first fixes may be given up as stale. But no fix is `no-route` while each one's spots could all
+  be reached from all those of the last fix on the chart. And if any fix is on the chart, one is placed.
+- Only tested: distances on the earth, and the kilometer at which each channel starts.
 
-And of the estimates:
-- Only travel upstream, or the stop that ends it, changes the upstream pace. An estimate upstream
-  ignores the downstream pace, and the same holds the other way around. Staying stopped changes neither.
-- If a fix leaves the boat under way with a new pace or direction, or sets it off, and the very next
-  one shows it stopped, then both paces are exactly what they were before those two fixes. A stop
-  that takes more fixes to show is only tested.
-- An estimated arrival is never before the fix that it's made at.
+**`ok` and `guess`**
+- The program keeps the best account of the held fixes for each place where the boat may be, unless
+  its score is far behind. A line is a `guess` just if, as it's released, one of those differs from
+  the best about that fix, or about an earlier one that's released with it.
+- Nothing is guessed until the hold is full or the input ends.
+- If the boat has a position and nothing is held, a fix that it could have reached at just one spot is
+  `ok` at once. One that it could have reached at two never is.
+- Only tested: that the scores favor the channel that the boat really took.
 
-The rest is only tested: reading charts and fixes, printing one line for each decision, the geometry,
-which fixes are off the chart, that a route is found if there is one, that the channel chosen is the
-right one, the direction, when the boat has stopped, the next landing and how good the estimates are.
-The tests include noisy and wild voyages, calls that begin and end anywhere between fixes, and a week
-of fixes, one a second, on a chart as long as the Amazon. The voyages are all made up, and it hasn't
-been tried on a real boat's log.
+**The next landing**
+- If the boat's own channel has landings that it isn't over 200 m past, the nearest of them is next.
+- Otherwise it's the nearest that can be reached without turning around, or leaving a channel that has
+  a landing ahead. There's only a dash if there's no such landing, or no direction yet.
+- The distance is the length of that way by water.
+
+**Direction, pace and arrival.** Here the boat's movement means the routes between its positions.
+- Under way, the direction is that of the boat's last stretch, or of its last turn at a junction.
+- A pace takes in just the stretches that went its own way, each with its meters and its time. It leaves
+  out those in which the boat set off or was seen to turn. An estimate ignores the other pace.
+- 100 m in one direction between two fixes adds nothing to the pace in the other. The exception is
+  jitter: if a stretch has already got 100 m without ending, going back is subtracted from it.
+- The boat shows as `stopped` just from when it has made under 1.2 km/h for five minutes until it has
+  traveled again. All that time, both paces are exactly what they were before its last stretch,
+  however many fixes the stop took to show. Only the direction that it was going loses anything.
+- An arrival is the distance over the pace, rounded up by at most a minute, and is never in the past.
+- The proofs can't see what the fixes don't show. **If the boat turns around on one channel between two
+  fixes, and still ends up further on, that counts as slow travel.** A fix that's out of order starts
+  a new stretch, which may go over the time of a stop again.
+- Only tested: how far past a junction makes a turn, how long a call has to be to show, and how good
+  the estimates are.
+
+The tests include noisy and wild voyages, plain models of the routes, the next landing, the geometry
+and the estimates, calls that begin and end anywhere between fixes, and a week of fixes, one a second,
+on a chart as long as the Amazon. The voyages are all made up, and it hasn't been tried on a real
+boat's log.
