@@ -69,7 +69,7 @@ landing, has to be within 500 m of the channel's banks. Draw a side channel from
 river and not from its middle, since that's where boats turn in.
 
 ## What's proved, and what's tested
-The proofs are for any chart and any fixes. They don't rule out a panic, or a run that never ends.
+The proofs are for any chart and any fixes. They don't rule out a panic, a kill or an endless run.
 
 **Lines**
 - Each fix that's read gets exactly one line, in order, even if reading then fails or is interrupted.
@@ -116,9 +116,10 @@ The proofs are for any chart and any fixes. They don't rule out a panic, or a ru
   out those in which the boat set off or was seen to turn. An estimate ignores the other pace.
 - 100 m in one direction between two fixes adds nothing to the pace in the other. The exception is
   jitter: if a stretch has already got 100 m without ending, going back is subtracted from it.
-- The boat shows as `stopped` just from when it has made under 1.2 km/h for five minutes until it has
-  traveled again. All that time, both paces are exactly what they were before its last stretch,
-  however many fixes the stop took to show. Only the direction that it was going loses anything.
+- The boat turns to `stopped` just if it has made under 1.2 km/h, over five minutes or more, since it
+  last moved 100 m. It stays so until it has traveled again.
+- While it's stopped, both paces are exactly what they were before its last stretch, however many
+  fixes the stop took to show. Only the direction that it was going loses anything.
 - An arrival is the distance over the pace, rounded up by at most a minute, and is never in the past.
 - The proofs can't see what the fixes don't show. **If the boat turns around on one channel between two
   fixes, and still ends up further on, that counts as slow travel.** A fix that's out of order starts

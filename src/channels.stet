@@ -109,9 +109,6 @@ fn Channel.approaches_within(self, point: Point, reach: Size) -> List<Approach> 
     spec done = @stretches.size - rest.size
 
     invariant 0 <= done and identical(rest, @stretches[done..])
-    invariant every approach in near {
-      approach.distance <= reach and @passes(point, reach, approach)
-    }
 
     invariant if @obeys_geometry(point, reach) {
       every index in 0..done { @stretches[index].is_accounted_for(point, reach, near) }
@@ -173,8 +170,6 @@ pub fn Channel.approaches(self, point: Point, margin: Meters) -> List<Approach> 
     invariant every seen in near[..index] {
       any pass in passes { pass.stands_for(seen, reach) }
     }
-
-    invariant are_separate(passes, reach)
 
     is_new_pass = passes.all(pass => (pass.along - approach.along).abs() > 2 * reach)
     if is_new_pass { passes.push(approach) }

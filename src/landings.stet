@@ -149,6 +149,8 @@ pub fn next(chart: Chart, from: Spot, direction: Direction) -> NextLanding? {
     spot => ways_on(chart, spot, direction),
     spot => landing_at(chart, spot) is not none,
   )
+
+  // No settled spot has a landing ahead within the radius, or the search would have ended there.
   spec radius = if found.route is some(best) {
     water_along(best.stops) - 1
   } else {
@@ -160,14 +162,11 @@ pub fn next(chart: Chart, from: Spot, direction: Direction) -> NextLanding? {
     is_clear_for(chart, direction, spot, radius - visit.distance)
   } by {
     if has_landing_ahead(chart, spot, direction, 0) {
-      prove ways_on(chart, spot, direction) returns _
       way = ways_on(chart, spot, direction)[0]
-      prove is_landing(chart, way)
       prove visit.distance + water_between(spot, way) > radius
     }
   }
 
-  prove is_exhausted(chart, direction, found.settled, radius)
   proof no_course_is_missed(chart, direction, found.settled, radius, from)
   route = try found.route
   prove is_course(chart, from, direction, route)

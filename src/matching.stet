@@ -263,11 +263,9 @@ fn Matcher.release(edit self, keep: Size) -> List<Decision> {
   claim @has_released(old self, old @held, result) and @evidence == old @evidence
   claim @evidence.is_disputed or has_no_refusal(result)
 
-  proof best_track_refuses_nothing(self)
   var released = List<Decision>(), has_guessed = false
   while @held.size > keep or @is_oldest_clear() {
     invariant are_chosen_from(released, old @tracks)
-    invariant are_left_of(@tracks, old @tracks, released.size)
     invariant has_guessed == has_rival(old @tracks, released.size)
     invariant @held.size <= old @held.size and (old @held.size > keep or not has_guessed)
 

@@ -88,8 +88,6 @@ pub fn Route.runs(self) -> List<Int> {
 
   var runs = List<Int>()
   for index in 1..@stops.size {
-    invariant are_runs_of(runs, @stops[..index])
-
     leg = climb(@stops[index - 1], @stops[index])
     if runs.last() is some(run) and run.sign() == leg.sign() {
       runs[runs.size - 1] += leg
@@ -115,7 +113,6 @@ pub fn between(chart: Chart, from: Spot, to: Spot, limit: Int) -> Route? {
   if from.channel == to.channel and direct.length() <= limit { return direct }
 
   found = search.shortest(from, limit, spot => ways_toward(chart, spot, to), spot => spot == to)
-  prove if found.route is none { is_exhausted(chart, found.settled, to, limit) }
   proof if found.route is none { no_route_is_missed(chart, found.settled, from, to, limit) }
   found.route
 }

@@ -51,9 +51,7 @@ proof fn junction_is_settled(
   claim is_settled_within(settled, junction, distance)
 
   if near == junction { return }
-  prove not has_landing_ahead(chart, near, direction, 0)
   if chart.next_junction(near, direction) is some(ahead) {
-    prove is_branching(chart, direction, near, ahead)
     junction_is_settled(chart, direction, settled, radius, ahead, junction, distance)
   }
 }
@@ -81,7 +79,6 @@ proof fn leg_is_covered(
   }
 
   prove is_branching(chart, direction, here, there)
-  prove is_settled_within(settled, there, distance)
 }
 
 proof fn course_is_covered(
@@ -102,7 +99,6 @@ proof fn course_is_covered(
   if count == 1 { return }
   (here, there) = (route.stops[count - 2], route.stops[count - 1])
   distance = water_along(route.stops[..count - 1])
-  prove water_along(route.stops[..count]) == distance + water_between(here, there)
   course_is_covered(chart, direction, settled, radius, from, route, count - 1)
   leg_is_covered(chart, direction, settled, radius, here, there, distance)
 }
@@ -117,10 +113,6 @@ proof fn no_course_is_missed(
   require is_exhausted(chart, direction, settled, radius)
   require radius < 0 or is_settled_within(settled, from, 0)
   claim not has_course_within(chart, from, direction, radius)
-
-  prove every spot: Spot {
-    if is_landing(chart, spot) { not is_covered(direction, settled, spot, radius) }
-  }
 
   prove every route: Route {
     if is_course(chart, from, direction, route) { water_along(route.stops) > radius }

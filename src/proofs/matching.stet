@@ -1,3 +1,4 @@
+// Why the matcher guesses only when it has a rival, and doesn't refuse fixes that agree.
 part of matching
 
 proof fn one_more_is_decided(tracks: [Track], left: [Track], fewer: [Track], count: Int) {
@@ -25,11 +26,6 @@ proof fn rivals_are_reachable_spots(
   prove every track in matcher.tracks { track.steps.is_empty() and track.end == from }
   prove matcher.has_tried(best, sighting, longer)
   choices = steps.choices(matcher.chart, matcher.rules, from, sighting)
-  prove every track in longer {
-    track.cost >= best.cost and any choice in choices {
-      track.steps == [choice.step] and track.end == choice.step.after()
-    }
-  }
 
   prove every track in kept {
     track.cost >= best.cost and any choice in choices {
@@ -47,15 +43,7 @@ proof fn rivals_are_reachable_spots(
   }
 
   prove spread == is_ambiguous(matcher.chart, matcher.rules, from, sighting)
-  if spread {
-    prove every track in kept { track.end is not none }
-    prove any track in kept { track.end != kept[0].end }
-    prove every track in kept {
-      track.end == kept[0].end or track.steps.get(0) != kept[0].steps.get(0)
-    }
-  } else {
-    prove kept.size == 1 or kept[0].end == kept[1].end
-  }
+  if not spread { prove kept.size == 1 or kept[0].end == kept[1].end }
 }
 
 spec fn Track.refuses_nothing(self) -> Bool {
@@ -74,10 +62,6 @@ spec fn Track.suits(self, evidence: Evidence, best_cost: Int) -> Bool {
   latest = evidence.latest else return @end is none and @refuses_nothing()
   if @end is none { return @cost >= best_cost + steps.no_route_cost }
   evidence.is_disputed or (@refuses_nothing() and @ends_at(latest))
-}
-
-proof fn best_track_refuses_nothing(matcher: Matcher) {
-  claim matcher.evidence.is_disputed or matcher.tracks[0].refuses_nothing()
 }
 
 proof fn kept_track_suits(
@@ -101,21 +85,11 @@ proof fn kept_track_suits(
   best_choices = steps.choices(matcher.chart, matcher.rules, best.end, sighting)
   if sighting.candidates.is_empty() {
     prove best_choices[0].cost == 0
-    prove kept[0].cost <= best.cost
-    prove track.end == parent.end
-      and track.cost == parent.cost
-      and choice.step.outcome is not :no_route(_)
   } else if track.end is none {
-    prove any other in longer { other.cost == parent.cost }
     prove track.cost == parent.cost + steps.no_route_cost
   } else if matcher.evidence.latest is some(latest)
       and sighting.fix is some(fix)
       and not matcher.evidence.after(matcher.chart, matcher.rules, sighting).is_disputed {
-    prove best.ends_at(latest)
-    prove every to in sighting.candidates {
-      best.end is some(from) and steps.could_reach(matcher.chart, matcher.rules, from, fix, to.spot)
-    }
-
     prove if parent.end is some(from) {
       steps.could_reach(matcher.chart, matcher.rules, from, fix, sighting.candidates[0].spot)
     }
@@ -125,10 +99,7 @@ proof fn kept_track_suits(
       other.step.after() == track.end and other.cost < steps.no_route_cost
     }
 
-    prove any other in longer {
-      other.end == track.end and other.cost < best.cost + steps.no_route_cost
-    }
-
+    // The best track gets to the same spot for less than a refusal, so this one has made none.
     prove track.cost < best.cost + steps.no_route_cost
     prove parent.end is not none
   }

@@ -45,7 +45,6 @@ proof fn junction_is_settled(
   if near == junction { return }
   direction = if near.along < junction.along { Direction.upstream } else { Direction.downstream }
   if chart.next_junction(near, direction) is some(next) {
-    prove is_way_toward(chart, near, goal, next)
     junction_is_settled(chart, settled, goal, limit, next, junction, distance)
   }
 }
@@ -72,9 +71,6 @@ proof fn leg_is_covered(
   } by {
     junction_is_settled(chart, settled, goal, limit, near, here, distance)
   }
-
-  prove is_way_toward(chart, here, goal, there)
-  prove is_settled_within(settled, there, distance)
 }
 
 proof fn route_is_covered(
@@ -95,7 +91,6 @@ proof fn route_is_covered(
   if count == 1 { return }
   (here, there) = (route.stops[count - 2], route.stops[count - 1])
   distance = water_along(route.stops[..count - 1])
-  prove water_along(route.stops[..count]) == distance + water_between(here, there)
   route_is_covered(chart, settled, from, goal, limit, route, count - 1)
   leg_is_covered(chart, settled, goal, limit, here, there, distance)
 }
@@ -105,10 +100,7 @@ proof fn no_route_is_missed(chart: Chart, settled: Settled, from: Spot, goal: Sp
   require limit < 0 or is_settled_within(settled, from, 0)
   claim not is_within(chart, from, goal, limit)
 
-  prove every near, _ in settled {
-    if near.channel == goal.channel { is_way_toward(chart, near, goal, goal) }
-  }
-
+  // The goal isn't covered, but the end of any route that's short enough is.
   prove not is_covered(settled, goal, limit)
   prove every route: Route {
     if is_charted(chart, from, route) and water_along(route.stops) <= limit {
