@@ -149,6 +149,23 @@ test "the example trip gives the example output" with scenarios {
   )
 }
 
+test "a boat that comes down the Solimões into the Amazonas isn't put on the Negro" with scenarios {
+  // It keeps to midstream, and sends a fix every 5 seconds.
+  var input = ""
+  for tick in -150..150 {
+    latitude = -3.13 + F64(tick) * 0.00014
+    longitude = -59.9 + F64(tick) * if tick < 0 { 0.00002 } else { 0.00014 }
+    input.add("{Moment.epoch() + 5s * tick} {latitude} {longitude}\n")
+  }
+
+  scenarios.run(main, autostart: false, files: [("chart", example_chart)], () => {
+    run = run_command("chart", input: input)
+    var names = run.stdout.lines().filter_map(line => line.split('\t').get(2))
+    names.dedup()
+    expect names == ["Solimões", "Amazonas"]
+  })
+}
+
 const solimoes = """
   channel Solimões
   width 1000
