@@ -87,3 +87,47 @@ test "a boat that cuts across a confluence isn't put on the river that it passes
     }
   }
 }
+
+type Width = Int where 100 <= it <= 4000
+type Angle = Int where 75 <= it <= 140  // in degrees, so no two rivers run side by side
+type Seconds = Int where 2 <= it <= 30
+
+// The place that's this many kilometers from the confluence.
+fn out_along(degrees: Int, km: F64) -> (F64, F64) {
+  angle = F64(degrees).to_radians()
+  (km * angle.cos(), km * angle.sin())
+}
+
+test "at any confluence, a boat in midstream is put on just the two rivers that it takes" (
+  widths: (Width, Width, Width),
+  angles: (Angle, Angle),
+  seconds: Seconds,
+) {
+  chart = chart_of("""
+    channel Trunk
+    width {widths.0}
+    {points([out_along(0, 9.0), (0.0, 0.0)])}
+    channel Left
+    width {widths.1}
+    flows-into Trunk
+    {points([(0.0, 0.0), out_along(angles.0, 9.0)])}
+    channel Right
+    width {widths.2}
+    flows-into Trunk
+    {points([(0.0, 0.0), out_along(-angles.1, 9.0)])}
+    """)
+  rivers: List<(Str, Int)> = [("Trunk", 0), ("Left", angles.0), ("Right", -angles.1)]
+  (first, interval) = (each(0..3), seconds * each(1, 20))
+  (from, to) = (rivers[first], rivers[(first + each(1, 2)) % 3])
+
+  var matcher = Matcher(chart, rules, 8), decisions = List<Decision>()
+  for elapsed in -1200..1200 by interval {
+    (east, north) = out_along(if elapsed < 0 { from.1 } else { to.1 }, F64(elapsed.abs()) * 0.005)
+    decisions.append(matcher.add(fix_at(1s * elapsed, east, north)))
+  }
+
+  decisions.append(matcher.finish())
+  var names = decisions.map(decision => describe(chart, decision).replace("?", ""))
+  names.dedup()
+  expect names.join(" ") == "{from.0} {to.0}"
+}
