@@ -28,6 +28,7 @@
   one at an island's head, the kilometer steps by the difference in their lengths.
 - In water that two channels share, the boat stays on the one that it's on. A channel's water reaches
   half its width past each end, so the kilometer may pause while the boat crosses a confluence.
+  It leaves that pool by a river that it's going along, rather than one whose end it's only passing.
 - The very first fix waits for a second, since receivers often start with a stale position. If the
   next few contradict it, it's marked `no-route`.
 - A boat that leaves the chart and comes back on unconnected water is `no-route`, until the program is

@@ -132,8 +132,12 @@ pub fn Chart.river_distance(self, spot: Spot) -> Size {
   (@lower_ends.get(spot.channel) else panic("every channel has a lower end")) + spot.along
 }
 
-// A spot at which a fix may have been taken, and how far the fix is outside that channel's water.
-pub data Candidate { spot: Spot, outside: Size }
+// A spot at which a fix may have been taken.
+pub data Candidate {
+  spot: Spot,
+  distance: Size,  // from the fix to the channel's middle line
+  outside: Size,   // how far the fix is outside the channel's water
+}
 
 pub spec fn Chart.obeys_geometry(self, point: Point, margin: Meters) -> Bool {
   every channel in @channels { channel.obeys_geometry(point, channel.width / 2 + margin) }
@@ -164,6 +168,7 @@ spec fn has_passes(
     any candidate in found {
       Int(candidate.spot.channel) == id
         and candidate.spot.along == pass.along
+        and candidate.distance == pass.distance
         and candidate.outside == pass.outside
     }
   }
@@ -183,7 +188,8 @@ pub fn Chart.candidates(self, point: Point, margin: Meters) -> List<Candidate> {
   var found = List<Candidate>()
   for id: ChannelId, channel in @channels {
     for pass in channel.approaches(point, margin) {
-      found.push(Candidate { spot: Spot { channel: id, along: pass.along }, outside: pass.outside })
+      spot = Spot { channel: id, along: pass.along }
+      found.push(Candidate { spot, distance: pass.distance, outside: pass.outside })
     }
   }
 

@@ -98,11 +98,8 @@ fn out_along(degrees: Int, km: F64) -> (F64, F64) {
   (km * angle.cos(), km * angle.sin())
 }
 
-test "at any confluence, a boat in midstream is put on just the two rivers that it takes" (
-  widths: (Width, Width, Width),
-  angles: (Angle, Angle),
-  seconds: Seconds,
-) {
+// Tries each way through a confluence, with frequent fixes and with rare ones.
+fn expect_two_rivers(widths: (Width, Width, Width), angles: (Angle, Angle), seconds: Seconds) {
   chart = chart_of("""
     channel Trunk
     width {widths.0}
@@ -130,4 +127,16 @@ test "at any confluence, a boat in midstream is put on just the two rivers that 
   var names = decisions.map(decision => describe(chart, decision).replace("?", ""))
   names.dedup()
   expect names.join(" ") == "{from.0} {to.0}"
+}
+
+test "at any confluence, a boat in midstream is put on just the two rivers that it takes" (
+  widths: (Width, Width, Width),
+  angles: (Angle, Angle),
+  seconds: Seconds,
+) {
+  expect_two_rivers(widths, angles, seconds)
+}
+
+test "a guess in the pool doesn't leave only the wrong river to go on by" {
+  expect_two_rivers((100, 1626, 1510), (79, 90), 2)
 }

@@ -109,7 +109,8 @@ pub fn allowance(chart: Chart, rules: Rules, from: Position, to: Position) -> In
 // fix can't outweigh several good ones.
 const max_misfit_cost = 300
 const max_detour_cost = 200
-const crossing_cost = 40       // keeps the boat in its channel while it's in the water of two
+const crossing_cost = 40  // keeps the boat in its channel while it's in the water of two
+const max_placed_cost = max_misfit_cost + max_detour_cost + crossing_cost
 pub const no_route_cost = 600  // more than any placed fix costs
 
 pub data Choice { step: Step, cost: Int }
@@ -127,6 +128,16 @@ fn route_cost(from: Position, fix: Fix, route: Route) -> Int {
   straight = whole_meters(from.fix.place.point().distance_to(fix.place.point()))
   detour = ((route.length() - straight) / 5).clamp(0, max_detour_cost)
   if route.end().channel == from.spot.channel { detour } else { detour + crossing_cost }
+}
+
+// The pool at a confluence is the water of all of its rivers, but a boat that enters one goes along
+// it. So this is how much further the fix is from a new channel's middle line than from its end.
+fn entry_cost(chart: Chart, before: Position?, candidate: Candidate) -> Int {
+  from = before else return 0
+  spot = candidate.spot
+  if spot.channel == from.spot.channel { return 0 }
+  from_end = min(spot.along, chart.channels[spot.channel].length - spot.along)
+  max(candidate.distance - from_end, 0)
 }
 
 // Returns none if the boat couldn't have got there.
@@ -238,7 +249,8 @@ pub fn choices(chart: Chart, rules: Rules, before: Position?, sighting: Sighting
 
     move = move_to(chart, rules, before, Position { fix, spot: candidate.spot }) else continue
     misfit = min(candidate.outside - best_fit.outside, max_misfit_cost)
-    found.push(Choice { step: move.step, cost: move.cost + misfit })
+    cost = move.cost + misfit + entry_cost(chart, before, candidate)
+    found.push(Choice { step: move.step, cost: min(cost, max_placed_cost) })
   }
 
   // A receiver's first fix is often stale, so until the boat is placed, any fix may be wrong.
