@@ -133,6 +133,31 @@ test "a stop just after a turn at a junction takes nothing away" {
   expect estimates(fixes) == "- 60 30 - - - 30"
 }
 
+// Arm leaves the bank of Main at a sharp angle. At 10.5 km east, 0.6 north is between their banks.
+fn sharp_fork() -> Chart {
+  chart_of("""
+    channel Main
+    width 1000
+    {points([(-30.0, 0.0), (30.0, 0.0)])}
+    channel Arm
+    width 200
+    flows-into Main
+    {points([(10.0, 0.5), (20.0, 6.8)])}
+    """)
+}
+
+test "a boat that swings at anchor by a fork stays stopped" {
+  at_anchor = List.filled(5, (10.5, 0.55)) + List.filled(5, (10.5, 0.64))
+  expect motions(trip(30m, on_main([3.0, 9.0]) + at_anchor), sharp_fork()) == "-uusssssssss"
+}
+
+test "a night in which the boat only shifts around a corner is a stop" {
+  down_the_creek = trip(30m, [(40.0, 13.5), (40.0, 7.5), (40.0, 1.5), (40.0, 0.5)])
+  fixes = down_the_creek + [fix_at(12h, 40.5, 0.0), fix_at(13h, 40.5, 0.0), fix_at(14h, 35.0, 0.0)]
+  expect estimates(fixes) == "- 60 60 360 - - 60"
+  expect motions(fixes) == "-dddssd"
+}
+
 test "a boat that drifts back as it stops loses a stretch only from the way that it came" {
   fixes = trip(30m, on_main([42.0, 30.0, 31.0, 37.0, 38.0, 37.7, 39.0, 35.0]))
   expect motions(fixes) == "-duuusud"
