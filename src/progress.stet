@@ -4,7 +4,7 @@ import ./charts { Chart, Direction }
 import ./fixes { Fix }
 import ./geo { whole_meters }
 import ./pace { Pace, Sample }
-import ./routes { Route, last_direction, water_going }
+import ./routes { Route, last_direction, water_along, water_going }
 import ./steps { Step }
 
 const min_stride = 100
@@ -135,6 +135,7 @@ spec data Movement {
   time: Duration,
   moved: Int,        // meters over the ground from where it last moved
   waited: Duration,  // since it last moved
+  water: Int,        // meters of its latest route
   turn: Direction?,
   has_gone_both_ways: Bool,  // One of its routes has 100 m upstream, and 100 m downstream.
 }
@@ -151,6 +152,7 @@ spec fn Progress.movement(self, chart: Chart, step: Step) -> Movement? {
     time: fix.time - stride.start,
     moved: whole_meters(stride.last_move.place.point().distance_to(fix.place.point())),
     waited: fix.time - stride.last_move.time,
+    water: water_along(route.stops),
     turn: turn_on(chart, route),
     has_gone_both_ways: stride.has_gone_both_ways
       or (water_going(route.stops, :upstream) >= 100
@@ -241,6 +243,16 @@ pub fn Progress.follow(edit self, chart: Chart, step: Step) {
   claim @is_stopped == match movement {
     some(made) => made.is_idle() or (old @is_stopped and not made.is_travel())
     none => old @is_stopped
+  }
+
+  // Whatever its route, a boat that lies still neither turns nor sets off, and one that makes under
+  // 1.2 km/h by every measure has stopped.
+  claim if movement is some(made) and made.moved < 100 {
+    @heading == old @heading and @is_stopped == (old @is_stopped or made.waited >= 5m)
+  }
+
+  claim if movement is some(made) and made.waited >= 5m {
+    @is_stopped or made.waited <= 5m * max(max(made.moved, made.climb.abs()), made.water) / 100
   }
 
   // Only travel in a direction, or the stop that ends it, changes that direction's pace.
