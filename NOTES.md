@@ -40,6 +40,7 @@
   The next stretch starts from it.
 - The direction is known once the boat has gone 100 m along the river, over at least 30 seconds, or
   has clearly turned at a junction. It has stopped if it makes less than 1.2 km/h for five minutes.
+  A turn at a junction takes 100 m over the ground too, and at least that speed by its route.
 - The next landing is the next one ahead on the boat's own channel. If there's none, it's the nearest
   by any branch ahead, again keeping to a channel that has one. The boat's plans aren't known, so that
   may be on a branch that it won't take.

@@ -33,6 +33,18 @@ fn Stride.extended(self, route: Route) -> Stride {
   }
 }
 
+// Movement is measured over the ground, since a fix can stay at one spot as the boat rounds the
+// outside of a bend, and can jump between two as it lies still on the inside, or by a fork.
+fn Stride.moved(self, fix: Fix) -> Size {
+  whole_meters(@last_move.place.point().distance_to(fix.place.point()))
+}
+
+// The boat has moved, and too fast for a stop, either over the ground or over this much water.
+fn Stride.is_under_way(self, fix: Fix, water: Int) -> Bool {
+  moved = @moved(fix)
+  moved >= min_stride and fix.time - @last_move.time <= stop_time * max(moved, water) / min_stride
+}
+
 pub type Progress {
   pub readonly heading: Direction? = none,  // It's kept while the boat is stopped.
   pub readonly is_stopped: Bool = false,
@@ -92,14 +104,11 @@ fn turn_on(chart: Chart, route: Route) -> Direction? {
 
 // Returns the stride to carry on with, which is a new one if this fix ends it.
 fn Progress.judge(edit self, stride: Stride, fix: Fix) -> Stride {
-  // Movement is measured over the ground, since a fix can stay at one spot as the boat rounds the
-  // outside of a bend, and can jump between two as it lies still on the inside.
-  moved = whole_meters(stride.last_move.place.point().distance_to(fix.place.point()))
-  waited = fix.time - stride.last_move.time
-  if moved < min_stride and waited < stop_time { return stride }
+  moved = stride.moved(fix)
+  if moved < min_stride and fix.time - stride.last_move.time < stop_time { return stride }
 
   has_climbed = moved >= min_stride and stride.climb.abs() >= min_stride
-  if moved < min_stride or waited > stop_time * max(moved, stride.climb.abs()) / min_stride {
+  if not stride.is_under_way(fix, stride.climb.abs()) {
     // The boat may have tied up at any time in the last stride, so that no longer counts.
     if @earlier_pace.take() is some(earlier) and @heading is some(heading) {
       @pace(heading) = earlier
@@ -145,15 +154,18 @@ spec fn Progress.movement(self, chart: Chart, step: Step) -> Movement? {
   (some(stride), some(before), :placed(fix, route)) =
     (@stride, step.before, step.outcome) else return none
   if fix.time < before.fix.time { return none }
+  moved = whole_meters(stride.last_move.place.point().distance_to(fix.place.point()))
+  (waited, water) = (fix.time - stride.last_move.time, water_along(route.stops))
+  could_turn = moved >= 100 and waited <= 5m * max(moved, water) / 100
   Movement {
     climb: stride.climb
       + water_going(route.stops, :upstream)
       - water_going(route.stops, :downstream),
     time: fix.time - stride.start,
-    moved: whole_meters(stride.last_move.place.point().distance_to(fix.place.point())),
-    waited: fix.time - stride.last_move.time,
-    water: water_along(route.stops),
-    turn: turn_on(chart, route),
+    moved,
+    waited,
+    water,
+    turn: if could_turn { turn_on(chart, route) } else { none },
     has_gone_both_ways: stride.has_gone_both_ways
       or (water_going(route.stops, :upstream) >= 100
         and water_going(route.stops, :downstream) >= 100),
@@ -246,13 +258,13 @@ pub fn Progress.follow(edit self, chart: Chart, step: Step) {
   }
 
   // Whatever its route, a boat that lies still neither turns nor sets off, and one that makes under
-  // 1.2 km/h by every measure has stopped.
+  // 1.2 km/h by every measure has stopped. That's a meter in three seconds.
   claim if movement is some(made) and made.moved < 100 {
     @heading == old @heading and @is_stopped == (old @is_stopped or made.waited >= 5m)
   }
 
   claim if movement is some(made) and made.waited >= 5m {
-    @is_stopped or made.waited <= 5m * max(max(made.moved, made.climb.abs()), made.water) / 100
+    @is_stopped or made.waited.ms() <= 3000 * max(max(made.moved, made.climb.abs()), made.water)
   }
 
   // Only travel in a direction, or the stop that ends it, changes that direction's pace.
@@ -269,7 +281,7 @@ pub fn Progress.follow(edit self, chart: Chart, step: Step) {
   // A clock that has gone back says nothing about the boat, so the stride starts again.
   if fix.time < before.fix.time { return }
 
-  if turn_on(chart, route) is some(direction) {
+  if turn_on(chart, route) is some(direction) and stride.is_under_way(fix, route.length()) {
     @before_travel = proof_only(@paces())
     @heading = direction
     @is_stopped = false
