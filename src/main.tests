@@ -277,3 +277,38 @@ test "a stop never changes the pace in the other direction" with scenarios {
     ("11:30", "0.06", "6.67|downstream|Anori|1.06|T11:33:00-04:00"),
   ])
 }
+
+test "a fix that's sent again during a call doesn't make the next arrival late" with scenarios {
+  expect_log([
+    ("06:00", "0.16", "17.79|-|-|-|-"),
+    ("06:30", "0.22", "24.46|upstream|Codajás|9.01|T07:11:00-04:00"),
+    ("07:30", "0.301", "33.47|upstream|Codajás|0.00|T07:30:00-04:00"),
+    ("08:00", "0.301", "33.47|stopped|Codajás|0.00|-"),
+    ("06:30", "0.22", "24.46|stopped|Codajás|9.01|-"),
+    ("08:30", "0.301", "33.47|stopped|Codajás|0.00|-"),
+    ("09:00", "0.33", "36.69|upstream|Coari|30.36|T11:17:00-04:00"),
+  ])
+}
+
+test "two fixes that are swapped before a call don't make the next arrival late" with scenarios {
+  expect_log([
+    ("06:00", "0.16", "17.79|-|-|-|-"),
+    ("06:30", "0.22", "24.46|upstream|Codajás|9.01|T07:11:00-04:00"),
+    ("07:30", "0.301", "33.47|upstream|Codajás|0.00|T07:30:00-04:00"),
+    ("07:00", "0.28", "31.14|upstream|Codajás|2.33|T07:16:00-04:00"),
+    ("08:00", "0.301", "33.47|stopped|Codajás|0.00|-"),
+    ("08:30", "0.301", "33.47|stopped|Codajás|0.00|-"),
+    ("09:00", "0.33", "36.69|upstream|Coari|30.36|T11:17:00-04:00"),
+  ])
+}
+
+test "a call that only late fixes show doesn't make the next arrival late" with scenarios {
+  expect_log([
+    ("06:00", "0.16", "17.79|-|-|-|-"),
+    ("06:30", "0.22", "24.46|upstream|Codajás|9.01|T07:11:00-04:00"),
+    ("08:30", "0.301", "33.47|upstream|Codajás|0.00|T08:30:00-04:00"),
+    ("07:30", "0.301", "33.47|upstream|Codajás|0.00|T07:30:00-04:00"),
+    ("08:00", "0.301", "33.47|stopped|Codajás|0.00|-"),
+    ("09:00", "0.33", "36.69|upstream|Coari|30.36|T11:17:00-04:00"),
+  ])
+}
