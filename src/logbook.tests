@@ -1,0 +1,79 @@
+import time
+import ./charts { Direction }
+import ./samples { chart_of, degrees, fix_at, points }
+
+// Returns the columns of each line, on a river whose two landings are beyond any drawn voyage.
+fn rows_for(fixes: [Fix]) -> List<List<Text>> {
+  chart = chart_of("""
+    channel Long
+    {points([(-500.0, 0.0), (500.0, 0.0)])}
+    landing {degrees(-500.0, 0.0)} Low
+    landing {degrees(500.0, 0.0)} High
+    """)
+  var logbook = Logbook(chart, Rules { margin: 500, top_speed: 60 }, 8)
+  lines = fixes.flat_map(fix => logbook.add(fix)) + logbook.finish()
+  lines.map(line => line.split('\t').map(column => "{column}"))
+}
+
+// The boat makes 200 m a minute upstream, and 500 downstream.
+fn has_true_arrival(row: [Text]) -> Bool {
+  (some(now), some(km), some(arrival)) =
+    (time.parse(row[0]), row[6].to_float(), time.parse(row[7])) else return false
+  minutes = km * if row[4] == "upstream" { 5.0 } else { 2.0 }
+  ((arrival - now).float_seconds() / 60.0).is_near(minutes, 1.0)
+}
+
+type Minutes = Int where 1 <= it <= 120
+type Count = Int where 1 <= it <= 12
+data Leg { direction: Direction, under_way: Minutes, extra_at_landing: Minutes }
+
+// After one of its fixes, the tracker sends some from earlier, which it may have sent before.
+data Backlog { after: u8, age: Minutes, count: Count }
+
+test "late fixes change no other line's direction, and spoil no arrival" (
+  legs: List<Leg>,
+  backlogs: List<Backlog>,
+) {
+  gap = each(2, 10, 30)
+  var speeds = List<Int>()
+  for leg in legs.first_items(4) {
+    speeds.grow_by(leg.under_way, if leg.direction == :upstream { 200 } else { -500 })
+    speeds.grow_by(5 + 2 * gap + leg.extra_at_landing, 0)
+  }
+
+  // The minute of each fix, and whether it's late.
+  var sent = List<(Int, Bool)>()
+  fix_count = speeds.size / gap
+  for index in 0..fix_count {
+    now = index * gap
+    sent.push((now, false))
+    for backlog in backlogs.filter(backlog => Int(backlog.after) % fix_count == index) {
+      start = max(now - backlog.age, 0)
+      for minute in start..min(start + backlog.count * gap, now) by gap {
+        sent.push((minute, true))
+      }
+    }
+  }
+
+  fixes = sent.map(((minute, is_late)) => {
+    (fix_at(1m * minute, F64(speeds[..minute].sum()) / 1000.0, 0.0), is_late)
+  })
+
+  in_order = rows_for(fixes.filter(fix => not fix.1).map(fix => fix.0))
+  rows = rows_for(fixes.map(fix => fix.0))
+  var has_late_stop = false
+  for index, (minute, is_late) in sent {
+    (row, plain) = (rows[index], in_order[minute / gap])
+    if is_late {
+      if row[4] == "stopped" and rows[index - 1][4] != "stopped" { has_late_stop = true }
+      continue
+    }
+
+    expect row[..7] == plain[..7]
+    if not has_late_stop { expect row[7] == plain[7] }
+
+    // A boat that has just tied up looks slow until it shows as stopped.
+    is_under_way = (speeds.get(minute - 1) else 0) != 0
+    if is_under_way and row[7] != "-" { expect has_true_arrival(row) }
+  }
+}
