@@ -1,11 +1,6 @@
 # Notes
 
 ## Open questions
-- Should a fix that arrives out of order be left out of the stretches altogether? Today the next
-  stretch starts from it, and so goes over some time again. Next to a stop, that can put time at the
-  landing back in the pace, against rule 8: with the 07:00 and 07:30 fixes swapped, an arrival of
-  11:17 was given as 12:23. Leaving such fixes out would change the direction column too, and trips
-  with no stop, so it's the owner's choice.
 - Should the stretch that ran into a turn be taken back, as one that ran into a stop is? A boat that
   goes up one channel for 20 minutes and back for 10, between two fixes, looks like one that went up
   slowly. That goes against rule 6: its next arrival upstream, of 11:02, was given as 17:05. Taking it
@@ -37,7 +32,10 @@
   stands like any other line.
 - After a wrong guess, fixes may be marked `no-route` until the boat could have gone around by water.
 - A fix that's dated before the one before it is still placed, but changes no direction or pace.
-  The next stretch starts from it.
+  Other late fixes carry on from it. The first that isn't late carries on from the last that wasn't,
+  unless the clock went back by over a week, or the boat couldn't have got there in the time.
+- The stretches on both sides of that last fix don't count if the late ones turned to `stopped`, or
+  ended 100 m nearer to the new one, as they do when a clock is set back.
 - The direction is known once the boat has gone 100 m along the river, over at least 30 seconds, or
   has clearly turned at a junction. It has stopped if it makes less than 1.2 km/h for five minutes.
   A turn at a junction takes 100 m over the ground too, and at least that speed by its route.

@@ -39,7 +39,10 @@ tied up, so once it shows as `stopped`, the stretch that ran into the stop no lo
 leaves no pace, the arrival is a dash until there is one. **A call that's too short to show as
 `stopped` still counts as slow travel,** and makes the next arrivals late. A call is sure to show if
 the boat lies still for five minutes plus two gaps between fixes, which is 65 minutes with a fix
-every 30. Fixes that arrive out of order next to a stop can also leave some of it in the pace.
+every 30.
+
+A fix that's up to a week late, or is sent again, gets its line. When the fixes catch up, the direction
+and the pace carry on from the last one that was on time.
 
 | Option | Default | Meaning |
 |-|-|-|
@@ -122,8 +125,12 @@ The proofs are for any chart and any fixes. They don't rule out a panic, a kill 
   fixes the stop took to show. Only the direction that it was going loses anything.
 - An arrival is the distance over the pace, rounded up by at most a minute, and is never in the past.
 - The proofs can't see what the fixes don't show. **If the boat turns around on one channel between two
-  fixes, and still ends up further on, that counts as slow travel.** A fix that's out of order starts
-  a new stretch, which may go over the time of a stop again.
+  fixes, and still ends up further on, that counts as slow travel.**
+- The fix that catches up after late ones carries on from the last that was on time, if the boat could
+  have, and if the clock went back by at most a week. The late ones add nothing to either pace from then
+  on, and take away at most the two stretches next to that fix. So a call that only late fixes show
+  still counts as slow travel if it was in an older stretch. Among the late fixes, one that goes back
+  again only starts a new stretch.
 - Only tested: how far past a junction makes a turn, how long a call has to be to show, and how good
   the estimates are.
 

@@ -2,16 +2,16 @@
 import ./charts { Chart }
 import ./fixes { Fix }
 import ./matching { Decision, Matcher }
-import ./progress { Progress }
 import ./report
 import ./steps { Rules }
+import ./timeline { Timeline }
 
 // A line, and what it was written from.
-spec data Entry { decision: Decision, progress: Progress, line: Text }
+spec data Entry { decision: Decision, timeline: Timeline, line: Text }
 
 pub type Logbook {
   pub readonly matcher: Matcher,
-  progress: Progress = Progress(),
+  timeline: Timeline = Timeline(),
   pub readonly readings: ProofOnly<List<Fix?>> = proof_only([]),
   entries: ProofOnly<List<Entry>> = proof_only([]),
 }
@@ -25,7 +25,7 @@ pub type Logbook {
     decisions_in(@entries).map(decision => decision.step),
     @matcher.written,
   )
-  claim are_written(@matcher.chart, Progress(), @entries, @progress)
+  claim are_written(@matcher.chart, @matcher.rules, Timeline(), @entries, @timeline)
 
 spec fn decisions_in(entries: [Entry]) -> [Decision] { entries.map(entry => entry.decision) }
 
@@ -35,24 +35,30 @@ pub spec fn Logbook.is_for(self, chart: Chart, rules: Rules, max_held: Int) -> B
   identical(@matcher.chart, chart) and @matcher.rules == rules and @matcher.max_held == max_held
 }
 
-// The entry's progress is the earlier one's with its step taken in, and its line reports them.
-spec fn Entry.comes_after(self, chart: Chart, earlier: Progress) -> Bool {
+// The entry's timeline is the earlier one's with its step taken in, and its line reports them.
+spec fn Entry.comes_after(self, chart: Chart, rules: Rules, earlier: Timeline) -> Bool {
   opaque
 
-  identical(@progress, followed(earlier, chart, @decision))
-    and @line == report.line(chart, @progress, @decision)
+  identical(@timeline, followed(earlier, chart, rules, @decision))
+    and @line == report.line(chart, @timeline.progress, @decision)
 }
 
-spec fn are_written(chart: Chart, start: Progress, entries: [Entry], end: Progress) -> Bool {
-  identical(end, entries.last()?.progress else start) and every index, entry in entries {
-    entry.comes_after(chart, if index == 0 { start } else { entries[index - 1].progress })
+spec fn are_written(
+  chart: Chart,
+  rules: Rules,
+  start: Timeline,
+  entries: [Entry],
+  end: Timeline,
+) -> Bool {
+  identical(end, entries.last()?.timeline else start) and every index, entry in entries {
+    entry.comes_after(chart, rules, if index == 0 { start } else { entries[index - 1].timeline })
   }
 }
 
 // A claim can't edit a value, so it calls this.
-fn followed(take progress: Progress, chart: Chart, decision: Decision) -> Progress {
-  progress.follow(chart, decision.step)
-  progress
+fn followed(take timeline: Timeline, chart: Chart, rules: Rules, decision: Decision) -> Timeline {
+  timeline.follow(chart, rules, decision.step)
+  timeline
 }
 
 pub fn Logbook.new(take chart: Chart, rules: Rules, max_held: Size) -> Logbook {
@@ -63,20 +69,21 @@ pub fn Logbook.new(take chart: Chart, rules: Rules, max_held: Size) -> Logbook {
 
 fn write_lines(
   chart: Chart,
-  edit progress: Progress,
+  rules: Rules,
+  edit timeline: Timeline,
   edit entries: ProofOnly<List<Entry>>,
   decisions: [Decision],
 ) -> List<Text> {
-  proved require are_written(chart, Progress(), entries, progress)
-  claim are_written(chart, Progress(), entries, progress)
+  proved require are_written(chart, rules, Timeline(), entries, timeline)
+  claim are_written(chart, rules, Timeline(), entries, timeline)
   claim decisions_in(entries) == decisions_in(old entries) + decisions
   claim entries.map(entry => entry.line) == (old entries).map(entry => entry.line) + result
 
   var lines = List<Text>()
   for decision in decisions {
-    progress.follow(chart, decision.step)
-    line = report.line(chart, progress, decision)
-    entries = proof_only(entries + [Entry { decision, progress, line }])
+    timeline.follow(chart, rules, decision.step)
+    line = report.line(chart, timeline.progress, decision)
+    entries = proof_only(entries + [Entry { decision, timeline, line }])
     lines.push(line)
   }
 
@@ -95,7 +102,7 @@ pub fn Logbook.add(edit self, reading: Fix?) -> List<Text> {
 
   decisions = @matcher.add(reading)
   @readings = proof_only(@readings + [reading])
-  write_lines(@matcher.chart, edit @progress, edit @entries, decisions)
+  write_lines(@matcher.chart, @matcher.rules, edit @timeline, edit @entries, decisions)
 }
 
 // Returns the lines of every fix that's still held.
@@ -108,5 +115,5 @@ pub fn Logbook.finish(edit self) -> List<Text> {
   }
 
   decisions = @matcher.finish()
-  write_lines(@matcher.chart, edit @progress, edit @entries, decisions)
+  write_lines(@matcher.chart, @matcher.rules, edit @timeline, edit @entries, decisions)
 }

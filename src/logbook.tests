@@ -61,19 +61,36 @@ test "late fixes change no other line's direction, and spoil no arrival" (
 
   in_order = rows_for(fixes.filter(fix => not fix.1).map(fix => fix.0))
   rows = rows_for(fixes.map(fix => fix.0))
-  var has_late_stop = false
+  var may_lose_stretches = false
   for index, (minute, is_late) in sent {
     (row, plain) = (rows[index], in_order[minute / gap])
     if is_late {
-      if row[4] == "stopped" and rows[index - 1][4] != "stopped" { has_late_stop = true }
+      if row[4] == "stopped" and rows[index - 1][4] != "stopped" { may_lose_stretches = true }
       continue
     }
 
+    // A boat that comes back toward a late fix looks like one whose clock was set back.
+    if sent.get(index - 1) is some((late, true)) {
+      from_late = speeds[late..minute].sum().abs()
+      if from_late < speeds[minute - gap..minute].sum().abs() { may_lose_stretches = true }
+    }
+
     expect row[..7] == plain[..7]
-    if not has_late_stop { expect row[7] == plain[7] }
+    if not may_lose_stretches { expect row[7] == plain[7] }
 
     // A boat that has just tied up looks slow until it shows as stopped.
     is_under_way = (speeds.get(minute - 1) else 0) != 0
     if is_under_way and row[7] != "-" { expect has_true_arrival(row) }
   }
+}
+
+test "a clock that's set back spoils no arrival when it catches up" (extra: Minutes) {
+  gap = each(1, 7, 30)
+  set_back = gap + 5 + extra  // Much less than this only looks like a faster boat.
+  fixes = List.filled_by(130, index => {
+    minute = index * gap
+    fix_at(1m * if index > 5 { minute - set_back } else { minute }, F64(minute) * 0.2 - 400.0, 0.0)
+  })
+
+  expect rows_for(fixes)[1..].all(row => has_true_arrival(row))
 }

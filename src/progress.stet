@@ -16,9 +16,9 @@ const stop_time = 5m
 // The stride that the boat is making.
 type Stride {
   start: Moment,
-  climb: Int = 0,  // meters upstream so far, which are negative going downstream
-  last_move: Fix,  // the last time that the boat was seen to have moved, in any direction
-  has_gone_both_ways: Bool = false,
+  climb: Int = 0,          // meters upstream so far, which are negative going downstream
+  last_move: Fix,          // the last time that the boat was seen to have moved, in any direction
+  is_mixed: Bool = false,  // It has gone both ways, or has been discounted.
 }
 
 fn Stride.new(fix: Fix) -> Stride { Stride { start: fix.time, last_move: fix } }
@@ -26,11 +26,7 @@ fn Stride.new(fix: Fix) -> Stride { Stride { start: fix.time, last_move: fix } }
 fn Stride.extended(self, route: Route) -> Stride {
   climb = route.runs().sum()
   lesser_way = (route.length() - climb.abs()) / 2
-  Stride {
-    ..self,
-    climb: @climb + climb,
-    has_gone_both_ways: @has_gone_both_ways or lesser_way >= min_stride,
-  }
+  Stride { ..self, climb: @climb + climb, is_mixed: @is_mixed or lesser_way >= min_stride }
 }
 
 // Movement is measured over the ground, since a fix can stay at one spot as the boat rounds the
@@ -102,6 +98,24 @@ fn turn_on(chart: Chart, route: Route) -> Direction? {
   if last.abs() > corner { direction_of(last) } else { none }
 }
 
+// The boat may have tied up at any time in the last stride, so that no longer counts.
+fn Progress.take_back_stride(edit self) {
+  if @earlier_pace.take() is some(earlier) and @heading is some(heading) {
+    @pace(heading) = earlier
+  }
+}
+
+// Leaves out the last stride and the one that the boat is making, for when later fixes suggest that
+// they hold part of a stop, or a wrong time.
+pub fn Progress.discount(edit self) {
+  claim @paces() == old @before_travel and @before_travel == old @before_travel
+  claim @heading == old @heading and @is_stopped == old @is_stopped
+  claim @stride == (old @stride).map(stride => Stride { ..stride, is_mixed: true })
+
+  @take_back_stride()
+  if edit @stride is some(stride) { stride.is_mixed = true }
+}
+
 // Returns the stride to carry on with, which is a new one if this fix ends it.
 fn Progress.judge(edit self, stride: Stride, fix: Fix) -> Stride {
   moved = stride.moved(fix)
@@ -109,11 +123,7 @@ fn Progress.judge(edit self, stride: Stride, fix: Fix) -> Stride {
 
   has_climbed = moved >= min_stride and stride.climb.abs() >= min_stride
   if not stride.is_under_way(fix, stride.climb.abs()) {
-    // The boat may have tied up at any time in the last stride, so that no longer counts.
-    if @earlier_pace.take() is some(earlier) and @heading is some(heading) {
-      @pace(heading) = earlier
-    }
-
+    @take_back_stride()
     if has_climbed { @heading = direction_of(stride.climb) }
     @is_stopped = true
     return Stride(fix)
@@ -126,7 +136,7 @@ fn Progress.judge(edit self, stride: Stride, fix: Fix) -> Stride {
   // A stride in which the boat set off or turned around doesn't show its speed under way.
   direction = direction_of(stride.climb)
   @before_travel = proof_only(@paces())
-  if not @is_stopped and (@heading else direction) == direction and not stride.has_gone_both_ways {
+  if not @is_stopped and (@heading else direction) == direction and not stride.is_mixed {
     @earlier_pace = @pace(direction)
     @pace(direction).record(Sample { meters: stride.climb.abs(), time: fix.time - stride.start })
   } else {
@@ -146,7 +156,7 @@ spec data Movement {
   waited: Duration,  // since it last moved
   water: Int,        // meters of its latest route
   turn: Direction?,
-  has_gone_both_ways: Bool,  // One of its routes has 100 m upstream, and 100 m downstream.
+  is_mixed: Bool,  // One of its routes has 100 m each way, or it has been discounted.
 }
 
 // The stride up to the end of this step. It's none if the step isn't a later position.
@@ -166,7 +176,7 @@ spec fn Progress.movement(self, chart: Chart, step: Step) -> Movement? {
     waited,
     water,
     turn: if could_turn { turn_on(chart, route) } else { none },
-    has_gone_both_ways: stride.has_gone_both_ways
+    is_mixed: stride.is_mixed
       or (water_going(route.stops, :upstream) >= 100
         and water_going(route.stops, :downstream) >= 100),
   }
@@ -191,14 +201,14 @@ spec fn Movement.shows(self, direction: Direction) -> Bool {
 spec fn Movement.is_travel(self) -> Bool { @shows(:upstream) or @shows(:downstream) }
 
 spec fn Movement.is_one_way(self, direction: Direction) -> Bool {
-  @is_stretch(direction) and not @has_gone_both_ways
+  @is_stretch(direction) and not @is_mixed
 }
 
 spec fn Stride.carries_on(self, earlier: Stride?, made: Movement, fix: Fix) -> Bool {
   last_move = if made.moved >= 100 { some(fix) } else { earlier?.last_move }
   @start == earlier?.start
     and @climb == made.climb
-    and @has_gone_both_ways == made.has_gone_both_ways
+    and @is_mixed == made.is_mixed
     and @last_move == last_move
 }
 
@@ -291,6 +301,17 @@ pub fn Progress.follow(edit self, chart: Chart, step: Step) {
 
   next = @judge(stride.extended(route), fix)
   @stride = next
+}
+
+// A claim can't edit a value, so it calls these.
+pub fn discounted(take progress: Progress) -> Progress {
+  progress.discount()
+  progress
+}
+
+pub fn followed(take progress: Progress, chart: Chart, step: Step) -> Progress {
+  progress.follow(chart, step)
+  progress
 }
 
 // Estimates when the boat will be this much further on. Nobody knows when a stopped one will leave.

@@ -1,14 +1,15 @@
 import ./matching { Matcher }
 import ./samples { chart_of, fix_at, points, river }
 import ./steps { Rules }
+import ./timeline { Timeline }
 
 // Returns the progress after each fix.
 fn sail(chart: Chart, fixes: [Fix]) -> List<Progress> {
-  var matcher = Matcher(chart, Rules { margin: 500, top_speed: 60 }, 8), progress = Progress()
+  var matcher = Matcher(chart, Rules { margin: 500, top_speed: 60 }, 8), timeline = Timeline()
   decisions = fixes.flat_map(fix => matcher.add(fix)) + matcher.finish()
   decisions.map(decision => {
-    progress.follow(chart, decision.step)
-    progress
+    timeline.follow(chart, matcher.rules, decision.step)
+    timeline.progress
   })
 }
 

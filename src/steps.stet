@@ -141,7 +141,7 @@ fn entry_cost(chart: Chart, before: Position?, candidate: Candidate) -> Int {
 }
 
 // Returns none if the boat couldn't have got there.
-fn move_to(chart: Chart, rules: Rules, before: Position?, to: Position) -> Choice? {
+pub fn move_to(chart: Chart, rules: Rules, before: Position?, to: Position) -> Choice? {
   claim if result is some(move) {
     move.step.before == before and move.step.outcome is :placed(fix, _) and fix == to.fix
   }

@@ -4,16 +4,16 @@ import random
 import time
 import ./fixes { Fix }
 import ./matching { Decision, Matcher }
-import ./progress { Progress }
 import ./report
 import ./samples { fix_at, river }
 import ./steps { Rules }
+import ./timeline { Timeline }
 
 // Returns the columns of each line, and checks that the lines keep up with the fixes.
 fn rows_for(readings: [Fix?], max_held: Size) -> List<List<Text>> {
   chart = river()
   var matcher = Matcher(chart, Rules { margin: 500, top_speed: 60 }, max_held)
-  var decisions = List<Decision>(), progress = Progress()
+  var decisions = List<Decision>(), timeline = Timeline()
   for index, reading in readings {
     decisions.append(matcher.add(reading))
     expect index + 1 - max_held <= decisions.size <= index + 1
@@ -22,8 +22,8 @@ fn rows_for(readings: [Fix?], max_held: Size) -> List<List<Text>> {
   decisions.append(matcher.finish())
   expect decisions.size == readings.size
   decisions.map(decision => {
-    progress.follow(chart, decision.step)
-    report.line(chart, progress, decision).split('\t').map(column => "{column}")
+    timeline.follow(chart, matcher.rules, decision.step)
+    report.line(chart, timeline.progress, decision).split('\t').map(column => "{column}")
   })
 }
 
