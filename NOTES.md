@@ -3,8 +3,19 @@
 ## Open questions
 - Should the stretch that ran into a turn be taken back, as one that ran into a stop is? A boat that
   goes up one channel for 20 minutes and back for 10, between two fixes, looks like one that went up
-  slowly. That goes against rule 6: its next arrival upstream, of 11:02, was given as 17:05. Taking it
-  back would also cost a good stretch whenever the boat turns near a fix, so today it counts.
+  slowly. That goes against rule 6: its next arrival upstream, of 11:02, was given as 17:05. But a boat
+  that really slowed down and then turned sends the same fixes, and taking its stretch back would let
+  travel downstream change the pace upstream, which rule 6 forbids too. Today it counts.
+- Should one wild fix along the river be refused? Each fix is allowed a width and two margins on top of
+  the top speed, which is looser than rule 2 sounds. On a river 3 km wide, one that's 3 km ahead is
+  `ok`, the next says `downstream`, and an arrival of 07:40 is given as 06:35. Telling would mean
+  holding every fix for the next, and not just those near forks. Today it's placed.
+- May a boat cross between two connected channels wherever their water overlaps? Today it has to go by
+  their junction. With a side channel drawn from the middle of a wide river, and a fix every 30
+  seconds, a boat in it was kept on the river for 17 minutes and was then `no-route` for 4. Rivers
+  that meet at a sharp angle do the same. A longer `--hold` avoided it in that case.
+- Should time spent crossing the river, or off the chart, be left out of the pace? Today it counts as
+  slow travel. After a crossing of 20 minutes, an arrival of 08:00 was given as 10:40.
 
 ## Rules that must always hold
 1. Every fix that I send gets exactly one line, in the order that I sent them.
@@ -25,7 +36,8 @@
   half its width past each end, so the kilometer may pause while the boat crosses a confluence.
   It leaves that pool by a river that it's going along, rather than one whose end it's only passing.
 - The very first fix waits for a second, since receivers often start with a stale position. If the
-  next few contradict it, it's marked `no-route`.
+  next few contradict it, it's marked `no-route`. If the hold runs out with no other on the chart, it
+  stands.
 - A boat that leaves the chart and comes back on unconnected water is `no-route`, until the program is
   started again or the missing channel is drawn.
 - If the channel still isn't clear after the hold, the likeliest one is written as a `guess`, which

@@ -25,7 +25,7 @@ direction, next landing, kilometers to it by water, and arrival time. A dash mea
 
 | Status | Meaning |
 |-|-|
-| `ok` | The boat is on this channel. |
+| `ok` | No other position is likely, given the lines already written. |
 | `guess` | This is the likeliest position, but the fix couldn't be held until it was clear. |
 | `off-chart` | The fix is far from every channel. |
 | `no-route` | It's near a channel, but not one that the boat could have reached by water in the time. |
@@ -39,7 +39,7 @@ tied up, so once it shows as `stopped`, the stretch that ran into the stop no lo
 leaves no pace, the arrival is a dash until there is one. **A call that's too short to show as
 `stopped` still counts as slow travel,** and makes the next arrivals late. A call is sure to show if
 the boat lies still for five minutes plus two gaps between fixes, which is 65 minutes with a fix
-every 30.
+every 30, as long as those fixes are placed and come in order.
 
 A fix that's up to a week late, or is sent again, gets its line. When the fixes catch up, the direction
 and the pace carry on from the last one that was on time.
@@ -50,8 +50,8 @@ and the pace carry on from the last one that was on time.
 | `--margin METERS` | 500 | How far beyond a channel's banks a fix is still on the chart. |
 | `--top-speed KMH` | 80 | The fastest that the boat can go. |
 
-It exits with 1 if a line was unreadable, and with 2 for a bad option, a bad chart or a file that it
-can't read.
+It exits with 1 if a line was unreadable, with 2 for a bad option, a bad chart or a file that it can't
+read, with 101 if it can't write its output, and with 141 if its reader goes away.
 
 ## Charts
 A chart is a text file, such as [examples/manaus.chart](examples/manaus.chart). Lines that start with
@@ -69,7 +69,8 @@ A chart is a text file, such as [examples/manaus.chart](examples/manaus.chart). 
 
 Channels are connected only where the chart says so, however close they come. A joining end, or a
 landing, has to be within 500 m of the channel's banks. Draw a side channel from the bank of a wide
-river and not from its middle, since that's where boats turn in.
+river and not from its middle, since that's where boats turn in. Where two channels share their water
+for longer than the hold, the boat may be kept on the wrong one, and then be `no-route` for a while.
 
 ## What's proved, and what's tested
 The proofs are for any chart and any fixes. They don't rule out a panic, a kill or an endless run.
@@ -90,18 +91,21 @@ The proofs are for any chart and any fixes. They don't rule out a panic, a kill 
   has to run at least that far to come within it.
 - The boat never hops. Each position is joined to the one before by a route that changes channel only
   at the chart's junctions. That route is no longer than the top speed allows, plus the margin and
-  half of the channel's width at each end.
+  half of the channel's width at each end. That much is allowed again at every fix, so with frequent
+  fixes the top speed limits little.
 - Once the boat has a position, a fix is `no-route` only if no such route leads to any of its spots.
-  A fix has a spot for each time that a channel passes it. By the same fact of geometry, those
-  include the nearest point of each channel that's within reach.
+  By the same fact of geometry, its spots include the nearest point of each channel that's within
+  reach. A point is left out only for one that's as near, and at most a width and two margins along.
 - The first fixes may be given up as stale. But no fix is `no-route` while each one's spots could all
   be reached from all those of the last fix on the chart. And if any fix is on the chart, one is placed.
-- Only tested: distances on the earth, and the kilometer at which each channel starts.
+- Only tested: distances on the earth, and the kilometer that a spot is given.
 
 **`ok` and `guess`**
 - The program keeps the best account of the held fixes for each place where the boat may be, unless
   its score is far behind. A line is a `guess` just if, as it's released, one of those differs from
   the best about that fix, or about an earlier one that's released with it.
+- A guess drops the accounts that disagree with it. So the next lines may be `ok` on the guessed
+  channel, though the boat is still in the water of two.
 - Nothing is guessed until the hold is full or the input ends.
 - If the boat has a position and nothing is held, a fix that it could have reached at just one spot is
   `ok` at once. One that it could have reached at two never is.
@@ -120,7 +124,8 @@ The proofs are for any chart and any fixes. They don't rule out a panic, a kill 
 - 100 m in one direction between two fixes adds nothing to the pace in the other. The exception is
   jitter: if a stretch has already got 100 m without ending, going back is subtracted from it.
 - The boat turns to `stopped` just if it has made under 1.2 km/h, over five minutes or more, since it
-  last moved 100 m. It stays so until it has traveled again.
+  last moved 100 m. It stays so until it has traveled again. Until it has moved 100 m over the ground,
+  it neither turns nor sets off, even if its fixes change channel.
 - While it's stopped, both paces are exactly what they were before its last stretch, however many
   fixes the stop took to show. Only the direction that it was going loses anything.
 - An arrival is the distance over the pace, rounded up by at most a minute, and is never in the past.
@@ -135,6 +140,6 @@ The proofs are for any chart and any fixes. They don't rule out a panic, a kill 
   the estimates are.
 
 The tests include noisy and wild voyages, plain models of the routes, the next landing, the geometry
-and the estimates, calls that begin and end anywhere between fixes, and a week of fixes, one a second,
-on a chart as long as the Amazon. The voyages are all made up, and it hasn't been tried on a real
-boat's log.
+and the estimates, calls that begin and end anywhere between fixes, late fixes, confluences of many
+shapes, and a week of fixes, one a second, on a chart as long as the Amazon. The voyages are all made
+up, and it hasn't been tried on a real boat's log.
