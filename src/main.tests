@@ -312,3 +312,72 @@ test "a call that only late fixes show doesn't make the next arrival late" with 
     ("09:00", "0.33", "36.69|upstream|Coari|30.36|T11:17:00-04:00"),
   ])
 }
+
+// Each row has a fix's time and place, and the rest of its line. Times are hours and minutes.
+fn expect_trip(chart: Str, rows: [(Str, Str, Str)]) {
+  input = rows.map(((at, place, _)) => "2027-01-07T{at}:00-04:00 {place}\n").join("")
+  lines = rows.map(((at, _, columns)) => {
+    (known, arrival) = columns.cut_last('|')
+    due = if arrival is some(time) and time != "-" { "T{time}:00-04:00" } else { "-" }
+    "T{at}:00-04:00|{known}|{due}"
+  })
+
+  scenarios.run(main, autostart: false, files: [("chart", chart.bytes)], () => {
+    expect run_command("chart", input: input) == CommandResult { stdout: output(lines) }
+  })
+}
+
+const amazonas = """
+  channel Amazonas
+  width 3000
+  point 0 0
+  point 0 1
+  landing 0.013 0.4225 Itacoatiara
+  """
+
+test "crossing the river doesn't make arrivals late" with scenarios {
+  expect_trip(amazonas, [
+    ("06:00", "-0.012 0.1", "ok|Amazonas|11.12|-|-|-|-"),
+    ("06:10", "-0.012 0.12", "ok|Amazonas|13.34|upstream|Itacoatiara|33.64|08:42"),
+    ("06:20", "-0.012 0.14", "ok|Amazonas|15.57|upstream|Itacoatiara|31.41|08:42"),
+    ("06:30", "0 0.142", "ok|Amazonas|15.79|upstream|Itacoatiara|31.19|08:51"),
+    ("06:40", "0.012 0.144", "ok|Amazonas|16.01|upstream|Itacoatiara|30.97|09:00"),
+    ("06:50", "0.012 0.164", "ok|Amazonas|18.24|upstream|Itacoatiara|28.74|09:00"),
+    ("07:00", "0.012 0.184", "ok|Amazonas|20.46|upstream|Itacoatiara|26.52|09:00"),
+  ])
+}
+
+test "a slight slant counts, and a stop after a crossing takes nothing more away" with scenarios {
+  expect_trip(amazonas, [
+    ("06:00", "-0.007 0.1", "ok|Amazonas|11.12|-|-|-|-"),
+    ("06:10", "-0.007 0.124", "ok|Amazonas|13.79|upstream|Itacoatiara|33.19|08:15"),
+    ("06:20", "0.007 0.144", "ok|Amazonas|16.01|upstream|Itacoatiara|30.97|08:27"),
+    ("06:30", "-0.009 0.164", "ok|Amazonas|18.24|upstream|Itacoatiara|28.74|08:28"),
+    ("06:40", "-0.009 0.164", "ok|Amazonas|18.24|stopped|Itacoatiara|28.74|-"),
+    ("06:50", "-0.009 0.171", "ok|Amazonas|19.01|upstream|Itacoatiara|27.97|08:45"),
+    ("07:00", "-0.009 0.192", "ok|Amazonas|21.35|upstream|Itacoatiara|25.63|08:47"),
+  ])
+}
+
+test "a detour off the chart doesn't make arrivals late" with scenarios {
+  expect_trip(amazonas, [
+    ("06:00", "0.012 0.1", "ok|Amazonas|11.12|-|-|-|-"),
+    ("06:10", "0.012 0.12", "ok|Amazonas|13.34|upstream|Itacoatiara|33.64|08:42"),
+    ("06:20", "0.03 0.125", "off-chart|-|-|-|-|-|-"),
+    ("06:30", "0.03 0.13", "off-chart|-|-|-|-|-|-"),
+    ("06:40", "0.012 0.14", "ok|Amazonas|15.57|upstream|Itacoatiara|31.41|09:02"),
+    ("06:50", "0.012 0.16", "ok|Amazonas|17.79|upstream|Itacoatiara|29.19|09:02"),
+  ])
+}
+
+test "one wild fix doesn't make arrivals early" with scenarios {
+  expect_trip(amazonas, [
+    ("06:00", "0 0.1", "ok|Amazonas|11.12|-|-|-|-"),
+    ("06:01", "0 0.102", "ok|Amazonas|11.34|upstream|Itacoatiara|35.64|08:42"),
+    ("06:02", "0 0.104", "ok|Amazonas|11.56|upstream|Itacoatiara|35.42|08:42"),
+    ("06:03", "0 0.126", "ok|Amazonas|14.01|upstream|Itacoatiara|32.97|08:32"),
+    ("06:04", "0 0.108", "ok|Amazonas|12.01|downstream|-|-|-"),
+    ("06:05", "0 0.11", "ok|Amazonas|12.23|upstream|Itacoatiara|34.75|08:42"),
+    ("06:06", "0 0.112", "ok|Amazonas|12.45|upstream|Itacoatiara|34.53|08:42"),
+  ])
+}
