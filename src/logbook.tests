@@ -94,3 +94,40 @@ test "a clock that's set back spoils no arrival when it catches up" (extra: Minu
 
   expect rows_for(fixes)[1..].all(row => has_true_arrival(row))
 }
+
+type Mishap = crossing | detour | detour_among_late_fixes | wild_fix
+
+test "no crossing, detour or wild fix spoils a steady boat's arrivals" (
+  mishaps: List<(Mishap, Count)>,
+) {
+  gap = each(1, 4)
+  (interval, stride) = (1m * gap, F64(gap) * 0.2)
+  var time = 0s, east = -400.0, north = 0.7
+  var fixes: List<Fix> = [fix_at(time, east, north)]
+  for (mishap, count) in mishaps.first_items(20) {
+    for _ in 0..count {
+      time += interval
+      east += stride
+      fixes.push(fix_at(time, east, north))
+    }
+
+    match mishap {
+      :crossing => north = -north
+      :detour => fixes.push(fix_at(time + interval, east, 3.0))
+      :detour_among_late_fixes => {
+        fixes.push(fix_at(time - interval, east - stride, north))
+        fixes.push(fix_at(time + interval, east, 3.0))
+      }
+      :wild_fix => fixes.push(fix_at(time + interval, east + F64(gap) + 0.5, north))
+    }
+
+    // However it went, the boat has made half of its usual way.
+    time += interval * 2
+    east += stride
+    fixes.push(fix_at(time, east, north))
+  }
+
+  for row in rows_for(fixes)[1..] {
+    if row[4] == "upstream" { expect has_true_arrival(row) }
+  }
+}

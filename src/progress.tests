@@ -187,7 +187,7 @@ test "one fix from the far future doesn't spoil the pace" {
 
 // A river with no forks, whose middle is further from its ends than a drawn voyage can go.
 fn long_river() -> Chart {
-  chart_of("channel Long\n{points([(-4000.0, 0.0), (4000.0, 0.0)])}")
+  chart_of("channel Long\n{points([(-5000.0, 0.0), (5000.0, 0.0)])}")
 }
 
 fn fix_on_long_river(time: Duration, meters: Int) -> Fix { fix_at(time, F64(meters) / 1000.0, 0.0) }
@@ -232,9 +232,11 @@ test "no call slows a steady boat's arrivals, whenever it ties up and leaves" (
   }
 }
 
-// A boat that only drifts has stopped.
+// A boat that only drifts has stopped. The top speed is 1,000 meters a minute.
 table Gait   | meters_a_minute: Int {
   still      | 0
+  too_fast   | 1020
+  flat_out   | 990
   fast_up    | 300
   slow_up    | 40
   drift_up   | 15
@@ -244,13 +246,37 @@ table Gait   | meters_a_minute: Int {
 }
 
 type Minutes = Int where 5 <= it <= 40
-data Stretch { gait: Gait, minutes: Minutes }
+
+table Side | north: Int {
+  middle   | 0
+  left     | 705
+  right    | -705
+}
+
+// A fix from off the chart may come during a stretch, and may be dated before it.
+type Stray = no | on_time | late
+
+// A boat that's under way ends the stretch on its `side` of the river.
+data Stretch { gait: Gait, minutes: Minutes, side: Side, stray: Stray }
 
 fn Stretch.climb(self) -> Int { @gait.meters_a_minute * @minutes }
 
 // It's 1 for upstream, -1 for downstream and 0 for a stop.
 fn Stretch.way(self) -> Int {
   if @gait.meters_a_minute.abs() < 20 { 0 } else { @climb().sign() }
+}
+
+fn north_after(log: [Stretch]) -> Int {
+  log.last_where(stretch => stretch.way() != 0)?.side.north else 0
+}
+
+// The log's last stretch didn't go across the river, off the chart or over the top speed.
+fn ends_plainly(log: [Stretch]) -> Bool {
+  [.., last] = log else return true
+  across = north_after(log) - north_after(log[..log.size - 1])
+  F64(last.climb()).hypot(F64(across)) <= 1.25 * F64(last.climb().abs())
+    and last.stray != :on_time
+    and last.gait != :too_fast
 }
 
 // The slow model of `estimates`, for the end of a voyage. It picks what counts from the whole log.
@@ -261,6 +287,7 @@ fn modeled_estimate(log: [Stretch]) -> Text {
     was_under_way = index == 0 or log[index - 1].way() == way
     ran_into_stop = log.get(index + 1)?.way() == 0
     if way == 0 or stretch.way() != way or not was_under_way or ran_into_stop { continue }
+    if not ends_plainly(log[..index + 1]) { continue }
     if minutes > 0 and minutes + stretch.minutes > 30 { break }
     minutes += stretch.minutes
     meters += stretch.climb().abs()
@@ -271,14 +298,20 @@ fn modeled_estimate(log: [Stretch]) -> Text {
 
 test "with fixes minutes apart, the estimates agree with the model" (drawn: List<Stretch>) {
   log = drawn.first_items(100)
-  fixes = List.filled_by(log.size + 1, index => {
-    done = log[..index]
-    fix_on_long_river(
-      1m * done.sum(stretch => stretch.minutes),
-      done.sum(stretch => stretch.climb()),
-    )
-  })
+  var fixes: List<Fix> = [fix_at(0s, 0.0, 0.0)], modeled: List<Text> = ["-"]
+  for index, stretch in log {
+    done = log[..index + 1]
+    end = 1m * done.sum(each_one => each_one.minutes)
+    east = F64(done.sum(each_one => each_one.climb())) / 1000.0
+    if stretch.stray != :no {
+      age = 1m * if stretch.stray == :late { stretch.minutes + 1 } else { 1 }
+      fixes.push(fix_at(end - age, east, 5.0))
+      modeled.push(modeled_estimate(log[..index]))
+    }
 
-  modeled = List.filled_by(log.size + 1, index => modeled_estimate(log[..index]))
+    fixes.push(fix_at(end, east, F64(north_after(done)) / 1000.0))
+    modeled.push(modeled_estimate(done))
+  }
+
   expect estimates(fixes, long_river()) == modeled.join(" ")
 }
