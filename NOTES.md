@@ -14,8 +14,6 @@
   their junction. With a side channel drawn from the middle of a wide river, and a fix every 30
   seconds, a boat in it was kept on the river for 17 minutes and was then `no-route` for 4. Rivers
   that meet at a sharp angle do the same. A longer `--hold` avoided it in that case.
-- Should time spent crossing the river, or off the chart, be left out of the pace? Today it counts as
-  slow travel. After a crossing of 20 minutes, an arrival of 08:00 was given as 10:40.
 
 ## Rules that must always hold
 1. Every fix that I send gets exactly one line, in the order that I sent them.
@@ -28,6 +26,8 @@
 7. The distance to the next landing is by water, and I'm never told that I'll arrive in the past.
 8. Once the boat has shown as stopped, neither the stop nor the stretch that ran into it slows my
    later arrival times.
+9. No stretch that went across the river, off the chart or faster than the top speed is ever in my
+   pace.
 
 ## Other rules
 - Kilometers are true distances along each channel. So where a side channel comes back to the main
@@ -60,11 +60,16 @@
   if that's longer. It leaves out stops, setting off and turning around.
 - A stretch is left out of the pace if the route between two of its fixes goes 100 m or more each way,
   as at a junction. That holds even if it's too little to change the direction that's written.
+- A stretch is also left out if the straight line from its first fix to its last is over 1.25 times its
+  meters along the river, if those meters over its time are above the top speed, or if an `off-chart`
+  fix came during it. It still sets the direction.
+- An `off-chart` fix comes during the stretch that the boat is making when it's read. It's late, and
+  costs nothing, if it's dated up to a week before the last position.
 - A stretch of travel ends at the first fix that's 100 m along the river and 30 seconds from its
   start. So with fixes minutes apart, it's the gap between two of them.
 - When the boat turns to `stopped`, the last stretch no longer counts, and that direction's pace is
-  exactly what it was before it, which may be none. Nothing is taken away if that stretch was setting
-  off or turning around, or for staying stopped.
+  exactly what it was before it, which may be none. Nothing is taken away if that stretch was left
+  out already, or for staying stopped.
 - The gap that first shows as `stopped` is part of the stop, even if the boat drifted back in it. The
   stretch before it is the one that's taken away. A fix that's dated far ahead shows as a stop too.
 - There's no arrival time while the boat is stopped, or before it has a pace in that direction. A

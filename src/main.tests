@@ -26,11 +26,12 @@ fn with_tool(scene: fn()) {
 test "each fix gets a line, and remarks get none" with scenarios {
   input = "# A trip\n" + fix(0, 1.0, 0.1) + "\n" + fix(3, 2.0, 5.0) + fix(6, 3.0, -0.1)
   with_tool(() => {
-    expect run_command("chart", input: input) == CommandResult {
+    expect run_command("chart", input: input + fix(9, 4.0, -0.1)) == CommandResult {
       stdout: output([
         "T06:00:00-04:00|ok|Main|101.00|-|-|-|-",
         "T06:03:00-04:00|off-chart|-|-|-|-|-|-",
-        "T06:06:00-04:00|ok|Main|103.00|upstream|Middle Town|27.00|T07:27:00-04:00",
+        "T06:06:00-04:00|ok|Main|103.00|upstream|Middle Town|27.00|-",
+        "T06:09:00-04:00|ok|Main|104.00|upstream|Middle Town|26.00|T07:27:00-04:00",
       ]),
     }
   })

@@ -5,7 +5,7 @@ import ./fixes { Fix }
 import ./geo { whole_meters }
 import ./pace { Pace, Sample }
 import ./routes { Route, last_direction, water_along, water_going }
-import ./steps { Step }
+import ./steps { Rules, Step }
 
 const min_stride = 100
 const min_stride_time = 30s
@@ -15,13 +15,13 @@ const stop_time = 5m
 
 // The stride that the boat is making.
 type Stride {
-  start: Moment,
+  start: Fix,
   climb: Int = 0,          // meters upstream so far, which are negative going downstream
   last_move: Fix,          // the last time that the boat was seen to have moved, in any direction
-  is_mixed: Bool = false,  // It has gone both ways, or has been discounted.
+  is_mixed: Bool = false,  // It has gone both ways or off the chart, or has been discounted.
 }
 
-fn Stride.new(fix: Fix) -> Stride { Stride { start: fix.time, last_move: fix } }
+fn Stride.new(fix: Fix) -> Stride { Stride { start: fix, last_move: fix } }
 
 fn Stride.extended(self, route: Route) -> Stride {
   climb = route.runs().sum()
@@ -39,6 +39,15 @@ fn Stride.moved(self, fix: Fix) -> Size {
 fn Stride.is_under_way(self, fix: Fix, water: Int) -> Bool {
   moved = @moved(fix)
   moved >= min_stride and fix.time - @last_move.time <= stop_time * max(moved, water) / min_stride
+}
+
+// Ending at this fix, the stride was plain travel along the river, at a speed that the boat can
+// make.
+fn Stride.shows_pace(self, rules: Rules, fix: Fix) -> Bool {
+  straight = whole_meters(@start.place.point().distance_to(fix.place.point()))
+  is_across = straight * 4 > @climb.abs() * 5
+  is_too_fast = @climb.abs() > rules.range_in(fix.time - @start.time)
+  not (@is_mixed or is_across or is_too_fast)
 }
 
 pub type Progress {
@@ -117,7 +126,7 @@ pub fn Progress.discount(edit self) {
 }
 
 // Returns the stride to carry on with, which is a new one if this fix ends it.
-fn Progress.judge(edit self, stride: Stride, fix: Fix) -> Stride {
+fn Progress.judge(edit self, rules: Rules, stride: Stride, fix: Fix) -> Stride {
   moved = stride.moved(fix)
   if moved < min_stride and fix.time - stride.last_move.time < stop_time { return stride }
 
@@ -129,16 +138,17 @@ fn Progress.judge(edit self, stride: Stride, fix: Fix) -> Stride {
     return Stride(fix)
   }
 
-  if not has_climbed or fix.time - stride.start < min_stride_time {
+  if not has_climbed or fix.time - stride.start.time < min_stride_time {
     return Stride { ..stride, last_move: fix }
   }
 
   // A stride in which the boat set off or turned around doesn't show its speed under way.
   direction = direction_of(stride.climb)
   @before_travel = proof_only(@paces())
-  if not @is_stopped and (@heading else direction) == direction and not stride.is_mixed {
+  if not @is_stopped and (@heading else direction) == direction and stride.shows_pace(rules, fix) {
     @earlier_pace = @pace(direction)
-    @pace(direction).record(Sample { meters: stride.climb.abs(), time: fix.time - stride.start })
+    @pace(direction)
+      .record(Sample { meters: stride.climb.abs(), time: fix.time - stride.start.time })
   } else {
     @earlier_pace = none
   }
@@ -152,11 +162,12 @@ fn Progress.judge(edit self, stride: Stride, fix: Fix) -> Stride {
 spec data Movement {
   climb: Int,
   time: Duration,
+  straight: Int,     // meters over the ground from its first fix
   moved: Int,        // meters over the ground from where it last moved
   waited: Duration,  // since it last moved
   water: Int,        // meters of its latest route
   turn: Direction?,
-  is_mixed: Bool,  // One of its routes has 100 m each way, or it has been discounted.
+  is_mixed: Bool,  // A route has 100 m each way, a fix was off the chart, or it was discounted.
 }
 
 // The stride up to the end of this step. It's none if the step isn't a later position.
@@ -171,7 +182,8 @@ spec fn Progress.movement(self, chart: Chart, step: Step) -> Movement? {
     climb: stride.climb
       + water_going(route.stops, :upstream)
       - water_going(route.stops, :downstream),
-    time: fix.time - stride.start,
+    time: fix.time - stride.start.time,
+    straight: whole_meters(stride.start.place.point().distance_to(fix.place.point())),
     moved,
     waited,
     water,
@@ -200,8 +212,13 @@ spec fn Movement.shows(self, direction: Direction) -> Bool {
 
 spec fn Movement.is_travel(self) -> Bool { @shows(:upstream) or @shows(:downstream) }
 
-spec fn Movement.is_one_way(self, direction: Direction) -> Bool {
-  @is_stretch(direction) and not @is_mixed
+// It's a stretch that went one way, not across the river, and no faster than the top speed.
+spec fn Movement.is_plain(self, rules: Rules, direction: Direction) -> Bool {
+  meters = direction.gain(0, @climb)
+  @is_stretch(direction)
+    and not @is_mixed
+    and @straight * 100 <= meters * 125
+    and meters * 3600 <= @time.ms() * rules.top_speed
 }
 
 spec fn Stride.carries_on(self, earlier: Stride?, made: Movement, fix: Fix) -> Bool {
@@ -212,15 +229,21 @@ spec fn Stride.carries_on(self, earlier: Stride?, made: Movement, fix: Fix) -> B
     and @last_move == last_move
 }
 
-pub fn Progress.follow(edit self, chart: Chart, step: Step) {
+pub fn Progress.follow(edit self, chart: Chart, rules: Rules, step: Step) {
   spec movement = (old self).movement(chart, step)
 
   // A stride adds up the routes since the fix at which it started. Travel or a stop ends it.
+  // A fix that's off the chart only marks it, and a late one doesn't even do that.
   claim match (step.outcome, movement) {
     (:placed(fix, _), some(made)) if not made.is_travel() and not made.is_idle() => {
       @stride is some(stride) and stride.carries_on(old @stride, made, fix)
     }
     (:placed(fix, _), _) => @stride == Stride(fix)
+    (:off_chart(fix), _)
+        if step.before is some(last) and not (0s < last.fix.time - fix.time <= 168h) => {
+      identical(self, Progress { ..old self, stride: @stride })
+        and @stride == (old @stride).map(stride => Stride { ..stride, is_mixed: true })
+    }
     else => identical(self, old self)
   }
 
@@ -231,12 +254,12 @@ pub fn Progress.follow(edit self, chart: Chart, step: Step) {
     @is_stopped or @heading == old @heading
   }
 
-  // Under way, a pace takes in each stretch in its own direction, unless the boat set off or turned
-  // around in it. Nothing else changes it.
+  // Under way, a pace takes in each plain stretch in its own direction, unless the boat set off or
+  // turned around in it. Nothing else changes it.
   claim @is_stopped or every way: Direction {
     (now, was) = (@pace(way), (old self).pace(way))
     was_under_way = not old @is_stopped and (old @heading is none or old @heading == way)
-    if was_under_way and movement is some(made) and made.is_one_way(way) {
+    if was_under_way and movement is some(made) and made.is_plain(rules, way) {
       now.adds_to(was, way.gain(0, made.climb), made.time)
     } else {
       now == was
@@ -284,6 +307,12 @@ pub fn Progress.follow(edit self, chart: Chart, step: Step) {
       or (@is_stopped and (old self).is_going(direction))
   }
 
+  if step.outcome is :off_chart(fix)
+      and step.before is some(last)
+      and not steps.is_late(fix, last) {
+    if edit @stride is some(stride) { stride.is_mixed = true }
+  }
+
   :placed(fix, route) = step.outcome else return
   previous = replace(edit @stride, Stride(fix))
   (some(stride), some(before)) = (previous, step.before) else return
@@ -299,7 +328,7 @@ pub fn Progress.follow(edit self, chart: Chart, step: Step) {
     return
   }
 
-  next = @judge(stride.extended(route), fix)
+  next = @judge(rules, stride.extended(route), fix)
   @stride = next
 }
 
@@ -309,8 +338,8 @@ pub fn discounted(take progress: Progress) -> Progress {
   progress
 }
 
-pub fn followed(take progress: Progress, chart: Chart, step: Step) -> Progress {
-  progress.follow(chart, step)
+pub fn followed(take progress: Progress, chart: Chart, rules: Rules, step: Step) -> Progress {
+  progress.follow(chart, rules, step)
   progress
 }
 
@@ -340,14 +369,20 @@ pub proof fn other_pace_is_ignored(one: Progress, other: Progress, now: Moment, 
 
 // If one step changes a pace or sets the boat going another way, and the next shows it stopped,
 // then both paces are exactly what they were before the two. This is only here to be proved.
-pub fn stop_leaves_no_trace(before: Progress, chart: Chart, travel: Step, stop: Step) -> Bool {
+pub fn stop_leaves_no_trace(
+  before: Progress,
+  chart: Chart,
+  rules: Rules,
+  travel: Step,
+  stop: Step,
+) -> Bool {
   claim result
 
   var now = before
-  now.follow(chart, travel)
+  now.follow(chart, rules, travel)
   has_traveled = not now.is_stopped
     and (before.is_stopped or now.heading != before.heading or not now.has_paces_of(before))
-  now.follow(chart, stop)
+  now.follow(chart, rules, stop)
   not (has_traveled and now.is_stopped) or now.has_paces_of(before)
 }
 

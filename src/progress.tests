@@ -171,6 +171,15 @@ test "a stop takes back its stretch past a fix that's off the chart or dated ear
   expect estimates(fixes) == "- 60 360 360 - 60"
 }
 
+test "a fix that's off the chart costs its stretch, unless it's late" {
+  (before, after) = (trip(10m, on_main([1.0, 3.0])), fix_at(20m, 4.0, 0.0))
+  others = List.filled(each(0, 1), fix_at(5m, 2.0, 0.0))  // A late one may be placed first.
+  is_late = each(true, false)
+  stray = fix_at(if is_late { each(-167h, 9m) } else { each(-169h, 10m, 15m) }, 3.5, 9.0)
+  expect estimates(before + others + [stray, after]).words().last()
+    == if is_late { "80" } else { "60" }
+}
+
 test "fixes with the same time don't make the boat infinitely fast" {
   expect estimates(trip(0s, on_main([1.0, 1.5, 2.0]))) == "- - -"
 }

@@ -8,8 +8,16 @@ import ./routes { Route }
 pub type Speed = Int where 1 <= it <= 1000  // in kilometers an hour
 pub data Rules { margin: Meters, top_speed: Speed }
 
+// The most meters that the boat can cover in this time.
+pub fn Rules.range_in(self, time: Duration) -> Int { time.ms().abs() * @top_speed / 3600 }
+
 // A fix, and the spot at which it's been placed.
 pub data Position { fix: Fix, spot: Spot }
+
+// If the clock goes back by more than a week, it's taken to have been wrong.
+const max_delay = 168h
+
+pub fn is_late(fix: Fix, last: Position) -> Bool { 0s < last.fix.time - fix.time <= max_delay }
 
 pub type Outcome =
   | unreadable
@@ -99,8 +107,7 @@ pub proof fn status_follows_the_chart(chart: Chart, rules: Rules, step: Step, fi
 // far from its spot as its channel's reach, so that much is allowed on top of the boat's speed.
 // The limit is the same whichever came first, so one wrong time can't strand the boat.
 pub fn allowance(chart: Chart, rules: Rules, from: Position, to: Position) -> Int {
-  traveled = (to.fix.time - from.fix.time).ms().abs() * rules.top_speed / 3600
-  traveled
+  rules.range_in(to.fix.time - from.fix.time)
     + chart.channels[from.spot.channel].reach(rules.margin)
     + chart.channels[to.spot.channel].reach(rules.margin)
 }

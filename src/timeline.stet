@@ -4,9 +4,6 @@ import ./charts { Chart }
 import ./progress { Progress, discounted, followed }
 import ./steps { Position, Rules, Step }
 
-// If the clock goes back by more than a week, it's taken to have been wrong.
-const max_delay = 168h
-
 const jitter = 100  // meters
 
 // How things stood at the last position before the clock went back.
@@ -24,7 +21,7 @@ fn is_much_shorter(one: Step, other: Step) -> Bool {
 pub fn Timeline.follow(edit self, chart: Chart, rules: Rules, step: Step) {
   // With no late fix to undo, it just follows the step, and marks its place if this one is late.
   claim if old @bookmark is none {
-    identical(@progress, followed(old @progress, chart, step))
+    identical(@progress, followed(old @progress, chart, rules, step))
       and match (step.before, step.outcome) {
         (some(position), :placed(fix, _)) if 0s < position.fix.time - fix.time <= 168h => {
           @bookmark == Bookmark { position, progress: old @progress }
@@ -40,24 +37,32 @@ pub fn Timeline.follow(edit self, chart: Chart, rules: Rules, step: Step) {
     direct = steps.move_to(chart, rules, mark.position, Position { fix, spot: route.end() })
     @bookmark is none and match direct {
       some(move) if is_much_shorter(step, move.step) => {
-        identical(@progress, followed(discounted(mark.progress), chart, move.step))
+        identical(@progress, followed(discounted(mark.progress), chart, rules, move.step))
       }
-      some(move) => identical(@progress, followed(mark.progress, chart, move.step))
-      none => identical(@progress, followed(old @progress, chart, step))
+      some(move) => identical(@progress, followed(mark.progress, chart, rules, move.step))
+      none => identical(@progress, followed(old @progress, chart, rules, step))
     }
   } else if old @bookmark is some(mark) {
-    // Until then, nothing but a stop changes what it will go back to.
-    identical(@progress, followed(old @progress, chart, step))
+    // Until then, only a stop or a fix that's off the chart changes what it will go back to.
+    identical(@progress, followed(old @progress, chart, rules, step))
       and @bookmark is some(kept)
       and kept.position == mark.position
       and if @progress.is_stopped and not old @progress.is_stopped {
         kept.progress == discounted(mark.progress)
+      } else if step.outcome is :off_chart(_) {
+        kept.progress
+          == followed(mark.progress, chart, rules, Step { ..step, before: mark.position })
       } else {
         kept.progress == mark.progress
       }
   }
 
-  :placed(fix, route) = step.outcome else return
+  // A fix that's off the chart doesn't catch up, but may have come during the mark's stride.
+  if step.outcome is :off_chart(_) and edit @bookmark is some(mark) {
+    mark.progress.follow(chart, rules, Step { ..step, before: mark.position })
+  }
+
+  :placed(fix, route) = step.outcome else return @progress.follow(chart, rules, step)
   if @bookmark.take() is some(mark) {
     here = Position { fix, spot: route.end() }
     if fix.time < mark.position.fix.time {
@@ -67,16 +72,16 @@ pub fn Timeline.follow(edit self, chart: Chart, rules: Rules, step: Step) {
 
       // If the late fixes led here, the boat may have carried on after its clock was set back.
       if is_much_shorter(step, move.step) { @progress.discount() }
-      @progress.follow(chart, move.step)
+      @progress.follow(chart, rules, move.step)
       return
     }
-  } else if step.before is some(position) and 0s < position.fix.time - fix.time <= max_delay {
+  } else if step.before is some(position) and steps.is_late(fix, position) {
     @bookmark = Bookmark { position, progress: @progress }
   }
 
   // A stop that late fixes show may be in the mark's last stride, or run on into its next.
   was_stopped = @progress.is_stopped
-  @progress.follow(chart, step)
+  @progress.follow(chart, rules, step)
   if @progress.is_stopped and not was_stopped {
     if edit @bookmark is some(mark) { mark.progress.discount() }
   }
