@@ -382,3 +382,75 @@ test "one wild fix doesn't make arrivals early" with scenarios {
     ("06:06", "0 0.112", "ok|Amazonas|12.45|upstream|Itacoatiara|34.53|08:42"),
   ])
 }
+
+const sharp_fork = """
+  channel Amazonas
+  width 3000
+  point 0 0
+  point 0 1
+  landing 0.013 0.581 Itacoatiara
+  channel Paraná
+  width 400
+  flows-into Amazonas
+  point 0 0.2
+  point 0.054 0.4
+  landing 0.0486 0.382 Silves
+  """
+
+const sharp_confluence = """
+  channel Amazonas
+  width 3000
+  point 0 0
+  point 0 0.2
+  channel Negro
+  width 3000
+  flows-into Amazonas
+  point 0 0.2
+  point 0.053 0.5
+  landing 0.0371 0.4 Manaus
+  channel Solimões
+  width 2500
+  flows-into Amazonas
+  point 0 0.2
+  point -0.053 0.5
+  landing -0.0477 0.461 Iranduba
+  """
+
+test "a boat that leaves the river by a sharp fork is followed there" with scenarios {
+  expect_trip(sharp_fork, [
+    ("06:00", "0 0.227", "ok|Amazonas|25.24|-|-|-|-"),
+    ("06:05", "0 0.239", "ok|Amazonas|26.58|upstream|Itacoatiara|38.03|08:28"),
+    ("06:10", "0.004 0.251", "ok|Amazonas|27.91|upstream|Itacoatiara|36.69|08:28"),
+    ("06:15", "0.019 0.27", "ok|Paraná|30.30|upstream|Silves|12.88|07:04"),
+    ("06:20", "0.0227 0.284", "ok|Paraná|31.91|upstream|Silves|11.27|07:00"),
+    ("06:25", "0.0265 0.298", "ok|Paraná|33.53|upstream|Silves|9.66|06:58"),
+  ])
+}
+
+test "a boat passes between two rivers that meet at a sharp angle" with scenarios {
+  expect_trip(sharp_confluence, [
+    ("06:00", "0.0125 0.23", "ok|Negro|25.77|-|-|-|-"),
+    ("06:05", "0.011 0.244", "ok|Negro|27.27|upstream|Manaus|17.59|07:04"),
+    ("06:10", "0.0102 0.258", "ok|Negro|28.79|upstream|Manaus|16.07|07:04"),
+    ("06:15", "-0.0127 0.272", "ok|Solimões|30.37|upstream|Iranduba|21.37|07:26"),
+    ("06:20", "-0.0152 0.286", "ok|Solimões|31.95|upstream|Iranduba|19.79|07:25"),
+  ])
+}
+
+test "a boat can't cross the land between a river and its side channel" with scenarios {
+  expect_trip(sharp_fork, [
+    ("06:00", "0 0.32", "ok|Amazonas|35.58|-|-|-|-"),
+    ("06:02", "0 0.325", "ok|Amazonas|36.14|upstream|Itacoatiara|28.47|07:45"),
+    ("06:04", "0.0351 0.33", "no-route|-|-|-|-|-|-"),
+    ("06:06", "0 0.335", "ok|Amazonas|37.25|upstream|Itacoatiara|27.35|07:45"),
+  ])
+}
+
+test "a boat can't pass to a channel that overlaps its own but isn't joined to it" with scenarios {
+  expect_trip(sharp_fork.replace("flows-into Amazonas", ""), [
+    ("06:00", "0 0.227", "ok|Amazonas|25.24|-|-|-|-"),
+    ("06:05", "0 0.239", "ok|Amazonas|26.58|upstream|Itacoatiara|38.03|08:28"),
+    ("06:10", "0.004 0.251", "ok|Amazonas|27.91|upstream|Itacoatiara|36.69|08:28"),
+    ("06:15", "0.019 0.27", "no-route|-|-|-|-|-|-"),
+  ])
+}
