@@ -1,0 +1,107 @@
+// Trips through forks of many shapes, judged by their lines. Whose water a fix is in is worked out
+// on a flat map, and not by the program's own geometry.
+import ./fixes { Fix }
+import ./logbook { Logbook }
+import ./samples { chart_of, fix_at, points }
+import ./steps { Rules }
+
+fn rows_for(chart: Str, fixes: [Fix], max_held: Size) -> List<List<Text>> {
+  var logbook = Logbook(chart_of(chart), Rules { margin: 500, top_speed: 80 }, max_held)
+  lines = fixes.flat_map(fix => logbook.add(fix)) + logbook.finish()
+  lines.map(line => line.split('\t').map(column => "{column}"))
+}
+
+type Width = Int where 60 <= it <= 4000
+type Angle = Int where 3 <= it <= 50      // in degrees
+type Percent = Int where -95 <= it <= 95  // of the way from midstream to the northern bank
+type Seconds = Int where 20 <= it <= 600
+type Hold = Int where 0 <= it <= 10
+
+// Side is joined to River at its foot or its head, or they both flow into Trunk.
+type Joint = foot | head | confluence
+
+// River runs east and west. Side starts in the middle of it, and leads away to the north of east.
+data Fork { river: Width, side: Width, angle: Angle, joint: Joint }
+
+// The place that's this far out along Side, and this far to the north of its middle, in kilometers.
+fn Fork.on_side(self, out: F64, across: F64) -> (F64, F64) {
+  angle = F64(@angle).to_radians()
+  (out * angle.cos() - across * angle.sin(), out * angle.sin() + across * angle.cos())
+}
+
+fn Fork.chart(self) -> Text {
+  river: List<(F64, F64)> = [(if @joint == :confluence { 0.0 } else { -99.0 }, 0.0), (150.0, 0.0)]
+  side: List<(F64, F64)> = [(0.0, 0.0), @on_side(150.0, 0.0)]
+  (river_lines, side_lines) = match @joint {
+    :foot => (points(river), "flows-into River\n{points(side)}")
+    :head => (points(river.reversed()), "flows-from River\n{points(side.reversed())}")
+    :confluence => ("flows-into Trunk\n{points(river)}", "flows-into Trunk\n{points(side)}")
+  }
+
+  trunk = "channel Trunk\nwidth {@river}\n{points([(-99.0, 0.0), (0.0, 0.0)])}"
+  """
+    {if @joint == :confluence { trunk } else { "" }}
+    channel River
+    width {@river}
+    {river_lines}
+    channel Side
+    width {@side}
+    {side_lines}
+    """
+}
+
+// The meters by which a place is beyond River's banks, and Side's. They're negative on the water.
+fn Fork.ashore(self, place: (F64, F64)) -> (F64, F64) {
+  (east, north) = place
+  middle = @on_side(max(east * @on_side(1.0, 0.0).0 + north * @on_side(1.0, 0.0).1, 0.0), 0.0)
+  (
+    north.abs() * 1000.0 - F64(@river) / 2.0,
+    (east - middle.0).hypot(north - middle.1) * 1000.0 - F64(@side) / 2.0,
+  )
+}
+
+// The boat goes east in its lane of River, turns into its lane of Side where the two cross, and
+// follows that until it's well clear of River. It makes 4 meters a second.
+fn Fork.course(self, lanes: (Percent, Percent), gap: Seconds) -> List<(F64, F64)> {
+  (north, across) = (F64(@river * lanes.0) / 200_000.0, F64(@side * lanes.1) / 200_000.0)
+  angle = F64(@angle).to_radians()
+  turn = max((north - across * angle.cos()) / angle.sin(), 0.0)
+  corner = @on_side(turn, across)
+  var places = List<(F64, F64)>(), km = -8.0 - turn
+  while places.size < 3 or @ashore(places[places.size - 3]).0 < 100.0 {
+    places.push(if km < 0.0 { (corner.0 + km, corner.1) } else { @on_side(turn + km, across) })
+    km += F64(gap) * 0.004
+  }
+
+  places
+}
+
+fn expect_to_follow(fork: Fork, lanes: (Percent, Percent), gap: Seconds, max_held: Hold) {
+  is_outward = each(true, false)
+  course = fork.course(lanes, gap)
+  places = if is_outward { course } else { course.reversed() }
+  if fork.ashore(course[0]).0 > 0.0 { return }  // The lane of Side starts beyond River's banks.
+
+  fixes = List.filled_by(places.size, index => {
+    fix_at(1s * gap * index, places[index].0, places[index].1)
+  })
+
+  for index, row in rows_for(fork.chart(), fixes, max_held) {
+    expect row[1] is "ok" | "guess"
+    (from_river, from_side) = fork.ashore(places[index])
+    if from_river > 2.0 { expect row[2] == "Side" }
+    if from_side > 2.0 { expect row[2] is "River" | "Trunk" }
+    if index * gap >= 60 {
+      expect row[4] == if is_outward == (fork.joint != :head) { "upstream" } else { "downstream" }
+    }
+  }
+}
+
+test "a boat that never leaves the water is on its channel and keeps its direction, at any fork" (
+  fork: Fork,
+  lanes: (Percent, Percent),
+  gap: Seconds,
+  max_held: Hold,
+) {
+  expect_to_follow(fork, lanes, gap, max_held)
+}
