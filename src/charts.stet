@@ -1,6 +1,7 @@
 // The network of channels, the junctions that connect them and the landings on their banks.
 import ./channels { Approach, Channel, Meters }
 import ./geo { Point }
+import ./links { Links }
 
 pub type ChannelId = index of Chart.channels
 
@@ -18,23 +19,9 @@ pub data Landing { name: Text, along: Size }
 
 pub type Chart {
   pub readonly channels: List<Channel> = [],
-  lower_ends: Map<ChannelId, Size> = Map(),       // the river distance at which each channel starts
-  junctions: Map<ChannelId, List<Size>> = Map(),  // how far along each channel they are, in order
-  crossings: Map<Spot, List<Spot>> = Map(),       // the other sides of the junctions at each spot
+  pub readonly junctions: Links = Links(),
+  lower_ends: Map<ChannelId, Size> = Map(),  // the river distance at which each channel starts
   landings: Map<ChannelId, List<Landing>> = Map(),
-}
-  claim every _, alongs in @junctions { is_in_order(alongs) }
-  claim every spot, _ in @crossings {
-    @junctions.get(spot.channel) is some(alongs) and alongs.has(spot.along)
-  }
-  claim every spot, others in @crossings {
-    every other in others { other.channel != spot.channel }
-  }
-
-spec fn is_in_order(alongs: [Size]) -> Bool {
-  every later in 0..alongs.size {
-    every earlier in 0..later { alongs[earlier] <= alongs[later] }
-  }
 }
 
 pub fn Chart.new() -> Chart { Chart {} }
@@ -46,68 +33,10 @@ pub fn Chart.add_channel(edit self, take channel: Channel, lower_end: Size) -> C
   id
 }
 
-// Connects two channels. The two spots count as one place, so crossing takes no distance.
 pub fn Chart.add_junction(edit self, one: Spot, other: Spot) {
   require one.channel != other.channel
-  claim every from: Spot {
-    every to: Spot {
-      @has_junction(from, to)
-        == ((old self).has_junction(from, to)
-          or (from == one and to == other)
-          or (from == other and to == one))
-    }
-  }
 
-  @add_crossing(one, other)
-  @add_crossing(other, one)
-}
-
-fn Chart.add_crossing(edit self, here: Spot, there: Spot) {
-  require here.channel != there.channel
-
-  @crossings.get_or_insert(here, []).push(there)
-  add_in_order(edit @junctions.get_or_insert(here.channel, []), here.along)
-}
-
-fn add_in_order(edit alongs: List<Size>, added: Size) {
-  claim if is_in_order(old alongs) { is_in_order(alongs) }
-  claim alongs.has(added) and every along in old alongs { alongs.has(along) }
-
-  if not alongs.has(added) {
-    alongs.insert(alongs.partition_point(along => along < added), added)
-  }
-}
-
-pub spec fn Chart.has_junction(self, one: Spot, other: Spot) -> Bool {
-  @crossings.get(one) is some(others) and others.has(other)
-}
-
-pub spec fn Chart.is_junction(self, spot: Spot) -> Bool { @crossings.has(spot) }
-
-pub fn Chart.crossings_from(self, spot: Spot) -> [Spot] { @crossings.get(spot) else [] }
-
-// Returns the nearest junction on the spot's channel that's strictly ahead of it.
-pub fn Chart.next_junction(self, spot: Spot, direction: Direction) -> Spot? {
-  claim if result is some(next) {
-    next.channel == spot.channel and direction.gain(spot.along, next.along) > 0
-  }
-
-  // It never passes over a junction.
-  claim every other: Spot {
-    if @is_junction(other)
-        and other.channel == spot.channel
-        and direction.gain(spot.along, other.along) > 0 {
-      result is some(next) and direction.gain(next.along, other.along) >= 0
-    }
-  }
-
-  alongs = try @junctions.get(spot.channel)
-  index = match direction {
-    :upstream => alongs.partition_point(along => along <= spot.along)
-    :downstream => alongs.partition_point(along => along < spot.along) - 1
-  }
-
-  Spot { ..spot, along: try alongs.get(index) }
+  @junctions.add(one, other)
 }
 
 pub fn Chart.add_landing(edit self, name: Str, spot: Spot) {

@@ -44,18 +44,18 @@ test "a branch carries on from the kilometer at which it joins" {
 
 test "a junction can be crossed both ways" {
   chart = river()
-  expect chart.crossings_from(spot(chart, "Main", 26_000)) == [spot(chart, "Arm", 18_000)]
-  expect chart.crossings_from(spot(chart, "Arm", 18_000)) == [spot(chart, "Main", 26_000)]
-  expect chart.crossings_from(spot(chart, "Lake", 0)).is_empty()
+  expect chart.junctions.crossings_from(spot(chart, "Main", 26_000)) == [spot(chart, "Arm", 18_000)]
+  expect chart.junctions.crossings_from(spot(chart, "Arm", 18_000)) == [spot(chart, "Main", 26_000)]
+  expect chart.junctions.crossings_from(spot(chart, "Lake", 0)).is_empty()
 }
 
 test "the next junction is strictly ahead" {
   chart = river()
   fork = spot(chart, "Main", 26_000)
-  expect chart.next_junction(fork, :upstream) == spot(chart, "Main", 40_000)
-  expect chart.next_junction(fork, :downstream) == spot(chart, "Main", 10_000)
-  expect chart.next_junction(spot(chart, "Main", 40_000), :upstream) is none
-  expect chart.next_junction(spot(chart, "Main", 10_000), :downstream) is none
+  expect chart.junctions.next(fork, :upstream) == spot(chart, "Main", 40_000)
+  expect chart.junctions.next(fork, :downstream) == spot(chart, "Main", 10_000)
+  expect chart.junctions.next(spot(chart, "Main", 40_000), :upstream) is none
+  expect chart.junctions.next(spot(chart, "Main", 10_000), :downstream) is none
 }
 
 type Coordinate = Int where -40 <= it <= 40  // in hundreds of meters

@@ -52,8 +52,8 @@ fn ways_on(chart: Chart, spot: Spot, direction: Direction) -> List<Spot> {
     return [Spot { ..spot, along: landing.along }]
   }
 
-  var ways = copy chart.crossings_from(spot)
-  if chart.next_junction(spot, direction) is some(junction) { ways.push(junction) }
+  var ways = copy chart.junctions.crossings_from(spot)
+  if chart.junctions.next(spot, direction) is some(junction) { ways.push(junction) }
   ways
 }
 
@@ -92,7 +92,7 @@ spec fn is_landing(chart: Chart, spot: Spot) -> Bool {
 // The leg carries on along its channel, or turns off one that has no landing ahead.
 spec fn is_onward(chart: Chart, direction: Direction, from: Spot, to: Spot) -> Bool {
   if from.channel == to.channel { return direction.gain(from.along, to.along) >= 0 }
-  chart.has_junction(from, to) and not has_landing_ahead(chart, from, direction, 0)
+  chart.junctions.has(from, to) and not has_landing_ahead(chart, from, direction, 0)
 }
 
 // The route goes by charted water from the spot to a landing, and never turns around.

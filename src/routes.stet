@@ -1,10 +1,11 @@
 // Ways over the water from one spot to another.
-import ./charts { Chart, Direction, Spot }
+import ./charts { Direction, Spot }
+import ./links { Links }
 import ./search { Settled, is_settled_within }
 
 part proofs/routes
 
-// From each stop to the next, a route either follows a channel or crosses a junction.
+// From each stop to the next, a route either follows a channel or crosses a link.
 pub data Route { stops: List<Spot> } where stops.size > 0
 
 pub fn Route.end(self) -> Spot { @stops[@stops.size - 1] }
@@ -14,7 +15,7 @@ pub fn climb(from: Spot, to: Spot) -> Int {
   if from.channel == to.channel { to.along - from.along } else { 0 }
 }
 
-// The meters of channel between two stops. Crossing a junction takes none.
+// The meters of channel between two stops. Crossing a link takes none.
 pub spec fn water_between(from: Spot, to: Spot) -> Int {
   if from.channel == to.channel { max(to.along - from.along, from.along - to.along) } else { 0 }
 }
@@ -43,18 +44,18 @@ pub spec fn last_direction(stops: [Spot]) -> Direction? {
   if to.along > from.along { Direction.upstream } else { Direction.downstream }
 }
 
-// The route starts at the spot, and changes channel only at the chart's junctions.
-pub spec fn is_charted(chart: Chart, from: Spot, route: Route) -> Bool {
+// The route starts at the spot, and changes channel only at the links.
+pub spec fn is_charted(links: Links, from: Spot, route: Route) -> Bool {
   route.stops[0] == from and every index in 1..route.stops.size {
     route.stops[index - 1].channel == route.stops[index].channel
-      or chart.has_junction(route.stops[index - 1], route.stops[index])
+      or links.has(route.stops[index - 1], route.stops[index])
   }
 }
 
-// Some route on the chart joins the two spots, and is at most `limit` long.
-pub spec fn is_within(chart: Chart, from: Spot, to: Spot, limit: Int) -> Bool {
+// Some such route joins the two spots, and is at most `limit` long.
+pub spec fn is_within(links: Links, from: Spot, to: Spot, limit: Int) -> Bool {
   any route: Route {
-    is_charted(chart, from, route)
+    is_charted(links, from, route)
       and route.stops.last() == to
       and water_along(route.stops) <= limit
   }
@@ -101,30 +102,30 @@ pub fn Route.runs(self) -> List<Int> {
 
 // Returns a route that's at most `limit` long, if there is one. Between two spots on one channel,
 // it keeps to that channel if it can, since nothing suggests that the boat took a shortcut.
-pub fn between(chart: Chart, from: Spot, to: Spot, limit: Int) -> Route? {
+pub fn between(links: Links, from: Spot, to: Spot, limit: Int) -> Route? {
   claim if result is some(route) {
-    is_charted(chart, from, route) and route.end() == to and water_along(route.stops) <= limit
+    is_charted(links, from, route) and route.end() == to and water_along(route.stops) <= limit
   }
 
-  // No route on the chart is missed, whichever way it goes.
-  claim if result is none { not is_within(chart, from, to, limit) }
+  // No route is missed, whichever way it goes.
+  claim if result is none { not is_within(links, from, to, limit) }
 
   direct = Route { stops: [from, to] }
   if from.channel == to.channel and direct.length() <= limit { return direct }
 
-  found = search.shortest(from, limit, spot => ways_toward(chart, spot, to), spot => spot == to)
-  proof if found.route is none { no_route_is_missed(chart, found.settled, from, to, limit) }
+  found = search.shortest(from, limit, spot => ways_toward(links, spot, to), spot => spot == to)
+  proof if found.route is none { no_route_is_missed(links, found.settled, from, to, limit) }
   found.route
 }
 
-fn ways_toward(chart: Chart, spot: Spot, goal: Spot) -> List<Spot> {
-  claim every way in result { way.channel == spot.channel or chart.has_junction(spot, way) }
+fn ways_toward(links: Links, spot: Spot, goal: Spot) -> List<Spot> {
+  claim every way in result { way.channel == spot.channel or links.has(spot, way) }
   claim every way: Spot {
-    if is_way_toward(chart, spot, goal, way) { result.has(way) }
+    if is_way_toward(links, spot, goal, way) { result.has(way) }
   }
 
-  var ways = Direction.all.filter_map(direction => chart.next_junction(spot, direction))
-  ways.extend(chart.crossings_from(spot))
+  var ways = Direction.all.filter_map(direction => links.next(spot, direction))
+  ways.extend(links.crossings_from(spot))
   if spot.channel == goal.channel { ways.push(goal) }
   ways
 }

@@ -3,22 +3,24 @@ import ./samples { Node, network, node_spot, river, spot }
 test "a route goes around an island, and not across it" {
   chart = river()
   (from, to) = (spot(chart, "Main", 16_000), spot(chart, "Arm", 7000))
-  route = between(chart, from, to, 13_000) else panic("there's a way by the island's foot")
+  route =
+    between(chart.junctions, from, to, 13_000) else panic("there's a way by the island's foot")
   expect route.stops == [from, spot(chart, "Main", 10_000), spot(chart, "Arm", 0), to]
   expect route.length() == 13_000 and route.runs() == [-6000, 7000]
-  expect between(chart, from, to, 12_999) is none
+  expect between(chart.junctions, from, to, 12_999) is none
 }
 
 test "no route leads to a channel that isn't connected" {
   chart = river()
-  expect between(chart, spot(chart, "Main", 50_000), spot(chart, "Lake", 5000), 1 << 50) is none
+  expect between(chart.junctions, spot(chart, "Main", 50_000), spot(chart, "Lake", 5000), 1 << 50)
+    is none
 }
 
 test "a route keeps to its channel, unless only a shortcut is short enough" {
   chart = river()
   (foot, head) = (spot(chart, "Arm", 0), spot(chart, "Arm", 18_000))
-  expect between(chart, foot, head, 18_000)?.length() == 18_000
-  expect between(chart, foot, head, 17_999)?.length() == 16_000
+  expect between(chart.junctions, foot, head, 18_000)?.length() == 18_000
+  expect between(chart.junctions, foot, head, 17_999)?.length() == 16_000
 }
 
 type Limit = Int where 0 <= it <= 12
@@ -49,7 +51,7 @@ test "routes match a plain model" (drawn: List<(Node, Node)>, from: Node, limit:
   junctions = drawn.filter(((a, b)) => a / 6 != b / 6)  // A channel can't join itself.
   chart = network(junctions, 1)
   for to, distance in all_distances(junctions)[from] {
-    found = between(chart, node_spot(chart, from, 1), node_spot(chart, to, 1), limit)
+    found = between(chart.junctions, node_spot(chart, from, 1), node_spot(chart, to, 1), limit)
     expect (found is not none) == (distance <= limit)
     if found is some(route) and from / 6 != to / 6 { expect route.length() == distance }
   }

@@ -54,7 +54,7 @@ spec fn half_width(chart: Chart, spot: Spot) -> Int {
 pub spec fn is_no_hop(chart: Chart, rules: Rules, step: Step) -> Bool {
   (some(from), :placed(fix, route)) = (step.before, step.outcome) else return true
   leeway = half_width(chart, from.spot) + half_width(chart, route.end()) + 2 * rules.margin
-  routes.is_charted(chart, from.spot, route)
+  routes.is_charted(chart.junctions, from.spot, route)
     and (routes.water_along(route.stops) - leeway) * 3600
       <= (fix.time - from.fix.time).ms().abs() * rules.top_speed
 }
@@ -167,7 +167,7 @@ pub fn move_to(chart: Chart, rules: Rules, before: Position?, to: Position) -> C
     return Choice { step: Step { before, outcome }, cost: 0 }
   }
 
-  route = try routes.between(chart, from.spot, to.spot, allowance(chart, rules, from, to))
+  route = try routes.between(chart.junctions, from.spot, to.spot, allowance(chart, rules, from, to))
   cost = route_cost(from, to.fix, route)
   Choice { step: Step { before, outcome: :placed(to.fix, route) }, cost }
 }

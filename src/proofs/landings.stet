@@ -3,7 +3,7 @@ part of landings
 
 spec fn is_branching(chart: Chart, direction: Direction, spot: Spot, way: Spot) -> Bool {
   not has_landing_ahead(chart, spot, direction, 0)
-    and (chart.has_junction(spot, way) or chart.next_junction(spot, direction) == way)
+    and (chart.junctions.has(spot, way) or chart.junctions.next(spot, direction) == way)
 }
 
 // Every landing that's ahead on the spot's channel is more than this far off.
@@ -44,14 +44,14 @@ proof fn junction_is_settled(
   distance: Int,
 ) {
   require is_exhausted(chart, direction, settled, radius), distance <= radius
-  require chart.is_junction(junction), not has_landing_ahead(chart, junction, direction, 0)
+  require chart.junctions.is_linked(junction), not has_landing_ahead(chart, junction, direction, 0)
   require settled.get(near) is some(visit)
     and leads_to(direction, near, junction, distance - visit.distance)
   decreases water_between(near, junction)
   claim is_settled_within(settled, junction, distance)
 
   if near == junction { return }
-  if chart.next_junction(near, direction) is some(ahead) {
+  if chart.junctions.next(near, direction) is some(ahead) {
     junction_is_settled(chart, direction, settled, radius, ahead, junction, distance)
   }
 }

@@ -1,19 +1,19 @@
-// Why a search that stops at every junction misses no route, though a route may stop anywhere.
+// Why a search that stops at every link misses no route, though a route may stop anywhere.
 part of routes
 
-spec fn is_way_toward(chart: Chart, spot: Spot, goal: Spot, way: Spot) -> Bool {
-  chart.has_junction(spot, way)
+spec fn is_way_toward(links: Links, spot: Spot, goal: Spot, way: Spot) -> Bool {
+  links.has(spot, way)
     or (way == goal and spot.channel == goal.channel)
-    or chart.next_junction(spot, :upstream) == way
-    or chart.next_junction(spot, :downstream) == way
+    or links.next(spot, :upstream) == way
+    or links.next(spot, :downstream) == way
 }
 
 // The search has taken every way that's within the limit, and hasn't come to the goal.
-spec fn is_exhausted(chart: Chart, settled: Settled, goal: Spot, limit: Int) -> Bool {
+spec fn is_exhausted(links: Links, settled: Settled, goal: Spot, limit: Int) -> Bool {
   not settled.has(goal) and every spot, visit in settled {
     every way: Spot {
       distance = visit.distance + water_between(spot, way)
-      if is_way_toward(chart, spot, goal, way) and distance <= limit {
+      if is_way_toward(links, spot, goal, way) and distance <= limit {
         is_settled_within(settled, way, distance)
       }
     }
@@ -27,30 +27,30 @@ spec fn is_covered(settled: Settled, spot: Spot, distance: Int) -> Bool {
   }
 }
 
-proof fn junction_is_settled(
-  chart: Chart,
+proof fn link_is_settled(
+  links: Links,
   settled: Settled,
   goal: Spot,
   limit: Int,
   near: Spot,
-  junction: Spot,
+  link: Spot,
   distance: Int,
 ) {
-  require is_exhausted(chart, settled, goal, limit), distance <= limit
-  require chart.is_junction(junction), near.channel == junction.channel
-  require is_settled_within(settled, near, distance - water_between(near, junction))
-  decreases water_between(near, junction)
-  claim is_settled_within(settled, junction, distance)
+  require is_exhausted(links, settled, goal, limit), distance <= limit
+  require links.is_linked(link), near.channel == link.channel
+  require is_settled_within(settled, near, distance - water_between(near, link))
+  decreases water_between(near, link)
+  claim is_settled_within(settled, link, distance)
 
-  if near == junction { return }
-  direction = if near.along < junction.along { Direction.upstream } else { Direction.downstream }
-  if chart.next_junction(near, direction) is some(next) {
-    junction_is_settled(chart, settled, goal, limit, next, junction, distance)
+  if near == link { return }
+  direction = if near.along < link.along { Direction.upstream } else { Direction.downstream }
+  if links.next(near, direction) is some(next) {
+    link_is_settled(links, settled, goal, limit, next, link, distance)
   }
 }
 
 proof fn leg_is_covered(
-  chart: Chart,
+  links: Links,
   settled: Settled,
   goal: Spot,
   limit: Int,
@@ -58,9 +58,9 @@ proof fn leg_is_covered(
   there: Spot,
   distance: Int,
 ) {
-  require is_exhausted(chart, settled, goal, limit), distance <= limit
+  require is_exhausted(links, settled, goal, limit), distance <= limit
   require is_covered(settled, here, distance)
-  require here.channel == there.channel or chart.has_junction(here, there)
+  require here.channel == there.channel or links.has(here, there)
   claim is_covered(settled, there, distance + water_between(here, there))
 
   if here.channel == there.channel { return }
@@ -69,12 +69,12 @@ proof fn leg_is_covered(
       is_settled_within(settled, here, distance)
     }
   } by {
-    junction_is_settled(chart, settled, goal, limit, near, here, distance)
+    link_is_settled(links, settled, goal, limit, near, here, distance)
   }
 }
 
 proof fn route_is_covered(
-  chart: Chart,
+  links: Links,
   settled: Settled,
   from: Spot,
   goal: Spot,
@@ -82,8 +82,8 @@ proof fn route_is_covered(
   route: Route,
   count: Int,
 ) {
-  require is_exhausted(chart, settled, goal, limit), is_settled_within(settled, from, 0)
-  require is_charted(chart, from, route), 1 <= count <= route.stops.size
+  require is_exhausted(links, settled, goal, limit), is_settled_within(settled, from, 0)
+  require is_charted(links, from, route), 1 <= count <= route.stops.size
   require water_along(route.stops[..count]) <= limit
   decreases count
   claim is_covered(settled, route.stops[count - 1], water_along(route.stops[..count]))
@@ -91,22 +91,22 @@ proof fn route_is_covered(
   if count == 1 { return }
   (here, there) = (route.stops[count - 2], route.stops[count - 1])
   distance = water_along(route.stops[..count - 1])
-  route_is_covered(chart, settled, from, goal, limit, route, count - 1)
-  leg_is_covered(chart, settled, goal, limit, here, there, distance)
+  route_is_covered(links, settled, from, goal, limit, route, count - 1)
+  leg_is_covered(links, settled, goal, limit, here, there, distance)
 }
 
-proof fn no_route_is_missed(chart: Chart, settled: Settled, from: Spot, goal: Spot, limit: Int) {
-  require is_exhausted(chart, settled, goal, limit)
+proof fn no_route_is_missed(links: Links, settled: Settled, from: Spot, goal: Spot, limit: Int) {
+  require is_exhausted(links, settled, goal, limit)
   require limit < 0 or is_settled_within(settled, from, 0)
-  claim not is_within(chart, from, goal, limit)
+  claim not is_within(links, from, goal, limit)
 
   // The goal isn't covered, but the end of any route that's short enough is.
   prove not is_covered(settled, goal, limit)
   prove every route: Route {
-    if is_charted(chart, from, route) and water_along(route.stops) <= limit {
+    if is_charted(links, from, route) and water_along(route.stops) <= limit {
       route.stops.last() != goal
     }
   } by {
-    route_is_covered(chart, settled, from, goal, limit, route, route.stops.size)
+    route_is_covered(links, settled, from, goal, limit, route, route.stops.size)
   }
 }
