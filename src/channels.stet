@@ -30,6 +30,17 @@ pub fn Channel.new(name: Str, width: Meters, segments: [Segment]) -> Channel {
 // How far from the middle line a point may be, and still count as on this channel.
 pub fn Channel.reach(self, margin: Meters) -> Size { @width / 2 + margin }
 
+fn Channel.stretch_at(self, along: Size) -> read Stretch? {
+  @stretches.get(@stretches.partition_point(stretch => stretch.start <= F64(along)) - 1)
+}
+
+// The points in the middle of the water and on each bank, this far along.
+pub fn Channel.cross_section(self, along: Size) -> List<Point> {
+  stretch = @stretch_at(along) else return []
+  half = F64(@width) / 2.0
+  [0.0, half, -half].map(offset => stretch.segment.point_beside(F64(along) - stretch.start, offset))
+}
+
 // Where a channel passes a point.
 pub data Approach {
   along: Size,

@@ -2,6 +2,7 @@
 import ./channels { Approach, Channel, Meters }
 import ./geo { Point }
 import ./links { Links }
+import ./shared_water { SharedWater, Span }
 
 pub type ChannelId = index of Chart.channels
 
@@ -20,8 +21,31 @@ pub data Landing { name: Text, along: Size }
 pub type Chart {
   pub readonly channels: List<Channel> = [],
   pub readonly junctions: Links = Links(),
+  pub readonly ways: Links = Links(),  // the junctions, and the passages through shared water
+  shared: ProofOnly<List<SharedWater>> = proof_only([]),
+  spans: Map<(ChannelId, ChannelId), List<Span>> = Map(),  // where the first shares the second's
   lower_ends: Map<ChannelId, Size> = Map(),  // the river distance at which each channel starts
   landings: Map<ChannelId, List<Landing>> = Map(),
+}
+  // A boat can change channel at any junction. Elsewhere it can only in shared water, which runs
+  // unbroken from a place where the two channels are joined to each other, or both to a third.
+  claim every one: Spot {
+    every other: Spot {
+      if @junctions.has(one, other) {
+        @ways.has(one, other)
+      } else if @ways.has(one, other) {
+        any water in @shared { water.has_passage(one, other) }
+      }
+    }
+  }
+  claim every water in @shared {
+    water.is_unbroken(@channels) and are_joined(@junctions, water.narrow, water.wide)
+  }
+
+spec fn are_joined(junctions: Links, one: Spot, other: Spot) -> Bool {
+  junctions.has(one, other)
+    or junctions.has(other, one)
+    or any third: Spot { junctions.has(third, one) and junctions.has(third, other) }
 }
 
 pub fn Chart.new() -> Chart { Chart {} }
@@ -33,10 +57,38 @@ pub fn Chart.add_channel(edit self, take channel: Channel, lower_end: Size) -> C
   id
 }
 
+// Joins the end of a channel to a spot on another, where it meets any that are joined there
+// already.
 pub fn Chart.add_junction(edit self, one: Spot, other: Spot) {
   require one.channel != other.channel
 
+  siblings = copy @junctions.crossings_from(other)
   @junctions.add(one, other)
+  @ways.add(one, other)
+  @share_water(one, other)
+  for sibling in siblings {
+    if sibling.channel != one.channel { @share_water(one, sibling) }
+  }
+}
+
+fn Chart.share_water(edit self, one: Spot, other: Spot) {
+  proved require one.channel != other.channel and are_joined(@junctions, one, other)
+  claim identical(self, Chart { ..old self, ways: @ways, shared: @shared, spans: @spans })
+
+  for direction in Direction.all {
+    water = shared_water.find(@channels, one, other, direction) else continue
+    water.add_passages(edit @ways)
+    (narrow, wide) = (water.narrow.channel, water.wide.channel)
+    @spans.get_or_insert((narrow, wide), []).push(water.narrow_span)
+    @spans.get_or_insert((wide, narrow), []).push(water.wide_span)
+    @shared = proof_only(@shared + [water])
+  }
+}
+
+// The spot is abreast of water in which a boat may pass between its channel and the other.
+pub fn Chart.shares_water(self, spot: Spot, other: ChannelId) -> Bool {
+  spans = @spans.get((spot.channel, other)) else return false
+  spans.any(span => span.low <= spot.along <= span.high)
 }
 
 pub fn Chart.add_landing(edit self, name: Str, spot: Spot) {

@@ -56,6 +56,12 @@ fn Segment.point_at(self, along: F64) -> Point {
   Point { vector: @start.vector.scale(angle.cos()) + @heading.scale(angle.sin()) }
 }
 
+// The point that's this far to one side of the segment, or to the other if it's negative.
+pub fn Segment.point_beside(self, along: F64, offset: F64) -> Point {
+  (side, angle) = (@start.vector.cross(@heading), offset / earth_radius)
+  Point { vector: @point_at(along).vector.scale(angle.cos()) + side.scale(angle.sin()) }
+}
+
 // How a point lies relative to a segment.
 pub data Projection {
   along: F64,     // from the segment's start to its nearest part

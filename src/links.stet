@@ -48,9 +48,8 @@ fn add_in_order(edit alongs: List<Size>, added: Size) {
   claim if is_in_order(old alongs) { is_in_order(alongs) }
   claim alongs.has(added) and every along in old alongs { alongs.has(along) }
 
-  if not alongs.has(added) {
-    alongs.insert(alongs.partition_point(along => along < added), added)
-  }
+  index = alongs.partition_point(along => along < added)
+  if alongs.get(index) != added { alongs.insert(index, added) }
 }
 
 pub spec fn Links.has(self, one: Spot, other: Spot) -> Bool {
