@@ -10,10 +10,6 @@
   the top speed, which is looser than rule 2 sounds. On a river 3 km wide, one that's 3 km ahead is
   `ok`, the next says `downstream`, and an arrival of 07:40 is given as 06:35. Telling would mean
   holding every fix for the next, and not just those near forks. Today it's placed.
-- May a boat cross between two connected channels wherever their water overlaps? Today it has to go by
-  their junction. With a side channel drawn from the middle of a wide river, and a fix every 30
-  seconds, a boat in it was kept on the river for 17 minutes and was then `no-route` for 4. Rivers
-  that meet at a sharp angle do the same. A longer `--hold` avoided it in that case.
 
 ## Rules that must always hold
 1. Every fix that I send gets exactly one line, in the order that I sent them.
@@ -35,6 +31,10 @@
 - In water that two channels share, the boat stays on the one that it's on. A channel's water reaches
   half its width past each end, so the kilometer may pause while the boat crosses a confluence.
   It leaves that pool by a river that it's going along, rather than one whose end it's only passing.
+- Passing over isn't a turn. Its direction is the way that the boat went along the two channels, or
+  the way that it came out beyond their shared water. Going around the land between them is a turn.
+- A stretch in which the boat passed over is left out of the pace if the way by the junction turns
+  back at all, or is too long for the time. Otherwise it counts, with that way's meters.
 - The very first fix waits for a second, since receivers often start with a stale position. If the
   next few contradict it, it's marked `no-route`. If the hold runs out with no other on the chart, it
   stands.

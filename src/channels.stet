@@ -41,6 +41,12 @@ pub fn Channel.cross_section(self, along: Size) -> List<Point> {
   [0.0, half, -half].map(offset => stretch.segment.point_beside(F64(along) - stretch.start, offset))
 }
 
+// How much of the way from one point to another is upstream, as the channel runs this far along.
+pub fn Channel.headway(self, along: Size, from: Point, to: Point) -> Int {
+  stretch = @stretch_at(along) else panic("a channel with a boat on it has a line")
+  stretch.segment.headway(F64(along) - stretch.start, from, to)
+}
+
 // Where a channel passes a point.
 pub data Approach {
   along: Size,

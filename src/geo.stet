@@ -62,6 +62,13 @@ pub fn Segment.point_beside(self, along: F64, offset: F64) -> Point {
   Point { vector: @point_at(along).vector.scale(angle.cos()) + side.scale(angle.sin()) }
 }
 
+// How much of the way from one point to another is in the segment's direction, this far along it.
+pub fn Segment.headway(self, along: F64, from: Point, to: Point) -> Int {
+  ahead = @start.vector.cross(@heading).cross(@point_at(along).vector)
+  meters = (to.vector - from.vector).dot(ahead) * earth_radius
+  if meters < 0.0 { -whole_meters(-meters) } else { whole_meters(meters) }
+}
+
 // How a point lies relative to a segment.
 pub data Projection {
   along: F64,     // from the segment's start to its nearest part

@@ -4,6 +4,7 @@ import ./charts { Chart, Direction }
 import ./fixes { Fix }
 import ./geo { whole_meters }
 import ./pace { Pace, Sample }
+import ./passages
 import ./routes { Route, last_direction, water_along, water_going }
 import ./steps { Rules, Step }
 
@@ -18,7 +19,7 @@ type Stride {
   start: Fix,
   climb: Int = 0,          // meters upstream so far, which are negative going downstream
   last_move: Fix,          // the last time that the boat was seen to have moved, in any direction
-  is_mixed: Bool = false,  // It has gone both ways or off the chart, or has been discounted.
+  is_mixed: Bool = false,  // It went both ways or off the chart, passed over, or was discounted.
 }
 
 fn Stride.new(fix: Fix) -> Stride { Stride { start: fix, last_move: fix } }
@@ -27,6 +28,10 @@ fn Stride.extended(self, route: Route) -> Stride {
   climb = route.runs().sum()
   lesser_way = (route.length() - climb.abs()) / 2
   Stride { ..self, climb: @climb + climb, is_mixed: @is_mixed or lesser_way >= min_stride }
+}
+
+fn Stride.passed_over(self, headway: Int) -> Stride {
+  Stride { ..self, climb: @climb + headway, is_mixed: true }
 }
 
 // Movement is measured over the ground, since a fix can stay at one spot as the boat rounds the
@@ -167,7 +172,9 @@ spec data Movement {
   waited: Duration,  // since it last moved
   water: Int,        // meters of its latest route
   turn: Direction?,
-  is_mixed: Bool,  // A route has 100 m each way, a fix was off the chart, or it was discounted.
+
+  // A route passed over or has 100 m each way, a fix was off the chart, or it was discounted.
+  is_mixed: Bool,
 }
 
 // The stride up to the end of this step. It's none if the step isn't a later position.
@@ -177,11 +184,16 @@ spec fn Progress.movement(self, chart: Chart, step: Step) -> Movement? {
   if fix.time < before.fix.time { return none }
   moved = whole_meters(stride.last_move.place.point().distance_to(fix.place.point()))
   (waited, water) = (fix.time - stride.last_move.time, water_along(route.stops))
-  could_turn = moved >= 100 and waited <= 5m * max(moved, water) / 100
+  has_passed = passages.is_passage(chart, route)
+  could_turn = not has_passed and moved >= 100 and waited <= 5m * max(moved, water) / 100
+  climb = if has_passed {
+    passages.headway(chart, route, before.fix.place.point(), fix.place.point())
+  } else {
+    water_going(route.stops, :upstream) - water_going(route.stops, :downstream)
+  }
+
   Movement {
-    climb: stride.climb
-      + water_going(route.stops, :upstream)
-      - water_going(route.stops, :downstream),
+    climb: stride.climb + climb,
     time: fix.time - stride.start.time,
     straight: whole_meters(stride.start.place.point().distance_to(fix.place.point())),
     moved,
@@ -189,6 +201,7 @@ spec fn Progress.movement(self, chart: Chart, step: Step) -> Movement? {
     water,
     turn: if could_turn { turn_on(chart, route) } else { none },
     is_mixed: stride.is_mixed
+      or has_passed
       or (water_going(route.stops, :upstream) >= 100
         and water_going(route.stops, :downstream) >= 100),
   }
@@ -319,6 +332,13 @@ pub fn Progress.follow(edit self, chart: Chart, rules: Rules, step: Step) {
 
   // A clock that has gone back says nothing about the boat, so the stride starts again.
   if fix.time < before.fix.time { return }
+
+  if passages.is_passage(chart, route) {
+    headway = passages.headway(chart, route, before.fix.place.point(), fix.place.point())
+    next = @judge(rules, stride.passed_over(headway), fix)
+    @stride = next
+    return
+  }
 
   if turn_on(chart, route) is some(direction) and stride.is_under_way(fix, route.length()) {
     @before_travel = proof_only(@paces())

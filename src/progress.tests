@@ -152,6 +152,39 @@ test "a boat that swings at anchor by a fork stays stopped" {
   expect motions(trip(30m, on_main([3.0, 9.0]) + at_anchor), sharp_fork()) == "-uusssssssss"
 }
 
+// Side is drawn from the middle of River. Their banks part 5.9 km up River and 6 km up Side.
+fn long_fork() -> Chart {
+  chart_of("""
+    channel River
+    width 3000
+    {points([(-30.0, 0.0), (30.0, 0.0)])}
+    channel Side
+    width 400
+    flows-into River
+    {points([(0.0, 0.0), (24.0, 7.0)])}
+    """)
+}
+
+test "passing over is left out of the pace just if the way by the junction turns back" {
+  // The boat is on the far side of River, out of Side's reach, and then 7.5 km up Side.
+  start = each(-1.0, 0.0, 0.03, 1.0)
+  fixes = trip(30m, [(start - 3.0, -1.0), (start, -1.0), (7.2, 2.1)])
+  expect motions(fixes, long_fork()) == "-uu"
+  minutes = if start < 0.0 { 43 } else if start == 0.0 { 48 } else { 120 }
+  expect estimates(fixes, long_fork()) == "- 120 {minutes}"
+}
+
+test "passing over on the way down isn't a turn, and a stop just after it takes nothing away" {
+  fixes = trip(30m, [(14.4, 4.2), (9.6, 2.8)] + on_main([5.0, 5.0, 3.0]))
+  expect motions(fixes, long_fork()) == "-ddsd"
+  expect estimates(fixes, long_fork()) == "- 72 72 - 72"
+}
+
+test "rounding the land at a fork is a turn, even with no time to have gone by the junction" {
+  fixes = trip(each(4m, 30m), [(14.4, 4.2), (9.6, 2.8), (7.7, 0.0)])
+  expect motions(fixes, long_fork()) == "-du"
+}
+
 test "a night in which the boat only shifts around a corner is a stop" {
   down_the_creek = trip(30m, [(40.0, 13.5), (40.0, 7.5), (40.0, 1.5), (40.0, 0.5)])
   fixes = down_the_creek + [fix_at(12h, 40.5, 0.0), fix_at(13h, 40.5, 0.0), fix_at(14h, 35.0, 0.0)]

@@ -3,6 +3,7 @@ import ./channels { Meters }
 import ./charts { Candidate, Chart, Spot }
 import ./fixes { Fix }
 import ./geo { whole_meters }
+import ./passages
 import ./routes { Route }
 
 pub type Speed = Int where 1 <= it <= 1000  // in kilometers an hour
@@ -54,7 +55,7 @@ spec fn half_width(chart: Chart, spot: Spot) -> Int {
 pub spec fn is_no_hop(chart: Chart, rules: Rules, step: Step) -> Bool {
   (some(from), :placed(fix, route)) = (step.before, step.outcome) else return true
   leeway = half_width(chart, from.spot) + half_width(chart, route.end()) + 2 * rules.margin
-  routes.is_charted(chart.junctions, from.spot, route)
+  routes.is_charted(chart.ways, from.spot, route)
     and (routes.water_along(route.stops) - leeway) * 3600
       <= (fix.time - from.fix.time).ms().abs() * rules.top_speed
 }
@@ -131,9 +132,21 @@ pub spec fn Choice.has_fair_cost(self) -> Bool {
 }
 
 // A route is less likely the longer it is than the straight line between its fixes.
-fn route_cost(from: Position, fix: Fix, route: Route) -> Int {
+fn detour_cost(from: Position, fix: Fix, route: Route) -> Int {
   straight = whole_meters(from.fix.place.point().distance_to(fix.place.point()))
-  detour = ((route.length() - straight) / 5).clamp(0, max_detour_cost)
+  ((route.length() - straight) / 5).clamp(0, max_detour_cost)
+}
+
+// Passing over costs as much as the way by the junction, so that one wild fix doesn't lead there.
+fn route_cost(chart: Chart, from: Position, fix: Fix, route: Route, limit: Int) -> Int {
+  detour = if not passages.is_passage(chart, route) {
+    detour_cost(from, fix, route)
+  } else if routes.between(chart.junctions, from.spot, route.end(), limit) is some(around) {
+    detour_cost(from, fix, around)
+  } else {
+    max_detour_cost
+  }
+
   if route.end().channel == from.spot.channel { detour } else { detour + crossing_cost }
 }
 
@@ -167,8 +180,9 @@ pub fn move_to(chart: Chart, rules: Rules, before: Position?, to: Position) -> C
     return Choice { step: Step { before, outcome }, cost: 0 }
   }
 
-  route = try routes.between(chart.junctions, from.spot, to.spot, allowance(chart, rules, from, to))
-  cost = route_cost(from, to.fix, route)
+  limit = allowance(chart, rules, from, to)
+  route = try passages.route_between(chart, from.spot, to.spot, limit)
+  cost = route_cost(chart, from, to.fix, route, limit)
   Choice { step: Step { before, outcome: :placed(to.fix, route) }, cost }
 }
 

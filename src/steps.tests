@@ -30,9 +30,10 @@ test "a nearer channel that isn't connected is never chosen" {
 }
 
 test "the far side of an island takes as long to reach as the way around it" {
-  // The route is 13 km, of which the two channels' reaches allow 1.3.
-  expect outcomes(("Main", 16_000), 16.0, fix_at(701s, 16.0, 3.0)) == ["no route"]
-  expect outcomes(("Main", 16_000), 16.0, fix_at(each(702s, -702s), 16.0, 3.0)) == ["Arm"]
+  // The last passage before the banks part is 420 m up Main and 450 m up Arm. So the route is
+  // 12.13 km, of which the two channels' reaches allow 1.3.
+  expect outcomes(("Main", 16_000), 16.0, fix_at(649s, 16.0, 3.0)) == ["no route"]
+  expect outcomes(("Main", 16_000), 16.0, fix_at(each(650s, -650s), 16.0, 3.0)) == ["Arm"]
 }
 
 test "a fix that's far from every channel is off the chart" {

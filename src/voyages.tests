@@ -105,7 +105,10 @@ fn ways_to_main(row: [Text]) -> List<(F64, F64)> {
   km = number(row[3])
   match row[2] {
     "Main" => [(km, 0.0)]
-    "Arm" => [(110.0, km - 110.0), (126.0, 128.0 - km)]
+    // At each end, the banks part 467 m along Arm and 433 m along Main.
+    "Arm" => [(110.0, 110.0), (110.433, 110.467), (125.567, 127.533), (126.0, 128.0)].map(
+      ((on_main, on_arm)) => (on_main, (km - on_arm).abs())
+    )
     "Creek" => [(140.0, km - 140.0)]
     else => []
   }
