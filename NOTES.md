@@ -31,6 +31,8 @@
 - In water that two channels share, the boat stays on the one that it's on. A channel's water reaches
   half its width past each end, so the kilometer may pause while the boat crosses a confluence.
   It leaves that pool by a river that it's going along, rather than one whose end it's only passing.
+- The boat is followed from its first fix that's out of its channel's water and in a joined one's.
+  But if the next held fix is back, the first may be taken for a wild one.
 - Passing over isn't a turn. Its direction is the way that the boat went along the two channels, or
   the way that it came out beyond their shared water. Going around the land between them is a turn.
 - A stretch in which the boat passed over is left out of the pace if the way by the junction turns

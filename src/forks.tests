@@ -60,6 +60,12 @@ fn Fork.ashore(self, place: (F64, F64)) -> (F64, F64) {
   )
 }
 
+// The place is well past the junction along both channels, so the way by it would turn back.
+fn Fork.is_past(self, place: (F64, F64)) -> Bool {
+  ahead = @on_side(1.0, 0.0)
+  place.0 > 0.11 and place.0 * ahead.0 + place.1 * ahead.1 > 0.11
+}
+
 // The boat goes east in its lane of River, turns into its lane of Side where the two cross, and
 // follows that until it's well clear of River. It makes 4 meters a second.
 fn Fork.course(self, lanes: (Percent, Percent), gap: Seconds) -> List<(F64, F64)> {
@@ -86,11 +92,17 @@ fn expect_to_follow(fork: Fork, lanes: (Percent, Percent), gap: Seconds, max_hel
     fix_at(1s * gap * index, places[index].0, places[index].1)
   })
 
-  for index, row in rows_for(fork.chart(), fixes, max_held) {
+  rows = rows_for(fork.chart(), fixes, max_held)
+  for index, row in rows {
     expect row[1] is "ok" | "guess"
     (from_river, from_side) = fork.ashore(places[index])
     if from_river > 2.0 { expect row[2] == "Side" }
     if from_side > 2.0 { expect row[2] is "River" | "Trunk" }
+    is_in_both = from_river < -2.0 and from_side < -2.0
+    if is_in_both and index > 0 and places[index - 1..=index].all(place => fork.is_past(place)) {
+      expect row[2] == rows[index - 1][2] or row[2] == "Trunk" or rows[index - 1][2] == "Trunk"
+    }
+
     if index * gap >= 60 {
       expect row[4] == if is_outward == (fork.joint != :head) { "upstream" } else { "downstream" }
     }
@@ -104,4 +116,19 @@ test "a boat that never leaves the water is on its channel and keeps its directi
   max_held: Hold,
 ) {
   expect_to_follow(fork, lanes, gap, max_held)
+}
+
+test "a boat is followed into the pool at a confluence, and onto its seam" {
+  expect_to_follow(Fork { river: 1274, side: 426, angle: 46, joint: :confluence }, (80, -13), 20, 0)
+  expect_to_follow(Fork { river: 1038, side: 61, angle: 34, joint: :confluence }, (14, 14), 34, 0)
+}
+
+test "a boat on the water isn't put on the bank of the river that it's about to enter" {
+  expect_to_follow(Fork { river: 2283, side: 60, angle: 31, joint: :confluence }, (28, -45), 516, 1)
+  expect_to_follow(Fork { river: 76, side: 60, angle: 3, joint: :confluence }, (89, 0), 251, 1)
+  expect_to_follow(Fork { river: 2688, side: 60, angle: 46, joint: :confluence }, (77, 0), 45, 3)
+}
+
+test "a boat stays on a narrow river while that runs through a wide one's mouth" {
+  expect_to_follow(Fork { river: 60, side: 3024, angle: 39, joint: :head }, (0, -75), 387, 1)
 }

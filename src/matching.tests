@@ -140,3 +140,7 @@ test "at any confluence, a boat in midstream is put on just the two rivers that 
 test "a guess in the pool doesn't leave only the wrong river to go on by" {
   expect_two_rivers((100, 1626, 1510), (79, 90), 2)
 }
+
+test "a boat that turns between two narrow rivers isn't put on the wide one that they join" {
+  expect_two_rivers((1970, 100, 220), (75, 75), 26)
+}

@@ -1,7 +1,9 @@
 // Routes that pass from one channel to another in the water that they share, and not at a junction.
-import ./charts { Chart, Spot }
+import ./charts { Chart, Direction, Spot }
 import ./geo { Point }
 import ./routes { Route, is_charted, is_within, water_along }
+
+const jitter = 100  // meters
 
 pub fn is_passage(chart: Chart, route: Route) -> Bool {
   claim result == not is_charted(chart.junctions, route.stops[0], route)
@@ -11,6 +13,16 @@ pub fn is_passage(chart: Chart, route: Route) -> Bool {
     if from.channel != to.channel and not chart.junctions.crossings_from(from).has(to) {
       return true
     }
+  }
+
+  false
+}
+
+// One of the route's ends is so near to a junction that the boat may as well have gone by that.
+pub fn is_at_junction(chart: Chart, route: Route) -> Bool {
+  for end in [route.stops[0], route.end()] {
+    nearest = Direction.all.filter_map(direction => chart.junctions.next(end, direction))
+    if nearest.any(junction => (junction.along - end.along).abs() < jitter) { return true }
   }
 
   false

@@ -118,7 +118,8 @@ pub fn allowance(chart: Chart, rules: Rules, from: Position, to: Position) -> In
 const max_misfit_cost = 300
 const max_detour_cost = 200
 const crossing_cost = 40  // keeps the boat in its channel while it's in the water of two
-const max_placed_cost = max_misfit_cost + max_detour_cost + crossing_cost
+const max_route_cost = max_detour_cost + crossing_cost
+const max_placed_cost = max_misfit_cost + max_route_cost
 pub const no_route_cost = 600  // more than any placed fix costs
 
 pub data Choice { step: Step, cost: Int }
@@ -150,14 +151,16 @@ fn route_cost(chart: Chart, from: Position, fix: Fix, route: Route, limit: Int) 
   if route.end().channel == from.spot.channel { detour } else { detour + crossing_cost }
 }
 
+fn from_end(chart: Chart, spot: Spot) -> Int {
+  min(spot.along, chart.channels[spot.channel].length - spot.along)
+}
+
 // The pool at a confluence is the water of all of its rivers, but a boat that enters one goes along
 // it. So this is how much further the fix is from a new channel's middle line than from its end.
 fn entry_cost(chart: Chart, before: Position?, candidate: Candidate) -> Int {
   from = before else return 0
-  spot = candidate.spot
-  if spot.channel == from.spot.channel { return 0 }
-  from_end = min(spot.along, chart.channels[spot.channel].length - spot.along)
-  max(candidate.distance - from_end, 0)
+  if candidate.spot.channel == from.spot.channel { return 0 }
+  max(candidate.distance - from_end(chart, candidate.spot), 0)
 }
 
 // Returns none if the boat couldn't have got there.
@@ -204,6 +207,46 @@ pub fn sight(chart: Chart, rules: Rules, reading: Fix?) -> Sighting {
 
 fn unplaced(before: Position?, outcome: Outcome, cost: Int) -> Choice {
   Choice { step: Step { before, outcome }, cost }
+}
+
+// Whose water a fix is in, for a boat that has a channel.
+type Water =
+  | own
+  | another(cost: Int)  // what it costs to get to the likeliest such channel
+  | neither
+
+// Another channel counts only if there's no land to go around on the way to it.
+fn whose_water(chart: Chart, rules: Rules, before: Position?, sighting: Sighting) -> Water {
+  (some(from), some(fix)) = (before, sighting.fix) else return :neither
+  afloat = sighting.candidates.filter(candidate => candidate.outside == 0)
+  if afloat.any(candidate => candidate.spot.channel == from.spot.channel) { return :own }
+
+  // A boat that's just in the pool past one river's end may only be passing it.
+  if afloat is [only] and from_end(chart, only.spot) == 0 { return :neither }
+
+  costs = afloat.filter_map(candidate => {
+    move = try move_to(chart, rules, from, Position { fix, spot: candidate.spot })
+    if move.step.outcome is :placed(_, route) and passages.rounds_land(chart, route) { return none }
+    some(move.cost + entry_cost(chart, from, candidate))
+  })
+
+  if costs.min() is some(cost) { :another(cost) } else { :neither }
+}
+
+// The boat doesn't pass over while it's in its own channel's water, or change to a channel's bank
+// while it's in any. Once it's in another's, following it costs less than keeping it on a bank.
+fn Water.adjust(self, chart: Chart, step: Step, candidate: Candidate, cost: Int) -> Int {
+  :placed(_, route) = step.outcome else return cost
+  is_ashore = candidate.outside > 0
+  is_leaving = route.stops[0].channel != candidate.spot.channel
+  is_passing = passages.is_passage(chart, route) and not passages.is_at_junction(chart, route)
+  match self {
+    :own if is_leaving and is_passing => max_placed_cost + 1
+    :own | :another(_) if is_leaving and is_ashore => max_placed_cost + 1
+    :another(following) if is_ashore => max(cost, min(following, max_route_cost) + 1)
+    :another(following) if cost == following => min(cost, max_route_cost)
+    else => min(cost, max_placed_cost)
+  }
 }
 
 // One of the choices places the fix at the spot, unless the boat couldn't have got there.
@@ -258,6 +301,7 @@ pub fn choices(chart: Chart, rules: Rules, before: Position?, sighting: Sighting
   best_fit = sighting.candidates.min_by(candidate => candidate.outside)
     else return [unplaced(before, :off_chart(fix), 0)]
 
+  water = whose_water(chart, rules, before, sighting)
   var found = List<Choice>()
   for index, candidate in sighting.candidates {
     invariant every tried in sighting.candidates[..index] {
@@ -271,7 +315,7 @@ pub fn choices(chart: Chart, rules: Rules, before: Position?, sighting: Sighting
     move = move_to(chart, rules, before, Position { fix, spot: candidate.spot }) else continue
     misfit = min(candidate.outside - best_fit.outside, max_misfit_cost)
     cost = move.cost + misfit + entry_cost(chart, before, candidate)
-    found.push(Choice { step: move.step, cost: min(cost, max_placed_cost) })
+    found.push(Choice { step: move.step, cost: water.adjust(chart, move.step, candidate, cost) })
   }
 
   // A receiver's first fix is often stale, so until the boat is placed, any fix may be wrong.
