@@ -77,7 +77,7 @@ fn Chart.share_water(edit self, one: Spot, other: Spot) {
 
   for direction in Direction.all {
     water = shared_water.find(@channels, one, other, direction) else continue
-    water.add_passages(edit @ways)
+    if not water.is_pool(@channels) { water.add_passages(edit @ways) }
     (narrow, wide) = (water.narrow.channel, water.wide.channel)
     @spans.get_or_insert((narrow, wide), []).push(water.narrow_span)
     @spans.get_or_insert((wide, narrow), []).push(water.wide_span)

@@ -86,7 +86,9 @@ fn expect_to_follow(fork: Fork, lanes: (Percent, Percent), gap: Seconds, max_hel
   is_outward = each(true, false)
   course = fork.course(lanes, gap)
   places = if is_outward { course } else { course.reversed() }
-  if fork.ashore(course[0]).0 > 0.0 { return }  // The lane of Side starts beyond River's banks.
+
+  // The lane of Side may start beyond River's banks, which are only known to a meter.
+  if fork.ashore(course[0]).0 > -1.0 { return }
 
   fixes = List.filled_by(places.size, index => {
     fix_at(1s * gap * index, places[index].0, places[index].1)
@@ -131,4 +133,28 @@ test "a boat on the water isn't put on the bank of the river that it's about to 
 
 test "a boat stays on a narrow river while that runs through a wide one's mouth" {
   expect_to_follow(Fork { river: 60, side: 3024, angle: 39, joint: :head }, (0, -75), 387, 1)
+}
+
+type Beyond = Int where 0 <= it <= 5000  // meters
+
+test "a boat never gets across the land at a fork faster than it could go around" (
+  fork: Fork,
+  gap: Seconds,
+  beyond: Beyond,
+  max_held: Hold,
+) {
+  // How far out along Side, and how far east, the banks part.
+  (angle, half) = (F64(fork.angle).to_radians(), F64(fork.side) / 2000.0)
+  out = (F64(fork.river) / 2000.0 + half * angle.cos()) / angle.sin()
+  east = fork.on_side(out, -half).0
+
+  // Each place is over half of the allowance from there, and beyond the other channel's margin.
+  allowance = gap * 80_000 / 3600 + (fork.river + fork.side) / 2 + 1000
+  km = (max(F64(allowance / 2), 500.0 / angle.sin()) + F64(50 + beyond)) / 1000.0
+  on_river = (east + km, 0.0)
+  on_side = fork.on_side(out + km, 0.0)
+  (from, to, name) = each((on_river, on_side, "Side"), (on_side, on_river, "River"))
+  places = List.filled(12, from) + [to]
+  fixes = List.filled_by(13, index => fix_at(1s * gap * index, places[index].0, places[index].1))
+  expect rows_for(fork.chart(), fixes, max_held).all(row => row[2] != name)
 }

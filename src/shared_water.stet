@@ -119,6 +119,13 @@ pub fn find(channels: [Channel], one: Spot, other: Spot, direction: Direction) -
   }
 }
 
+// The narrow channel's middle only runs through the pool past the wide one's end. The junction is
+// way enough there, and passages would let a route skip the pool's whole width.
+pub fn SharedWater.is_pool(self, channels: [Channel]) -> Bool {
+  is_end = @wide.along == 0 or @wide.along == channels[Int(@wide.channel)].length
+  is_end and @sections.all(section => section.meets[0] == @wide.along)
+}
+
 // The two spots between which a boat may pass at this section.
 fn SharedWater.passage(self, section: Section) -> (Spot, Spot) {
   (Spot { ..@narrow, along: section.along }, Spot { ..@wide, along: section.meets[0] })

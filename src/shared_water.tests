@@ -1,4 +1,5 @@
 import ./charts { Chart }
+import ./routes
 import ./samples { chart_of, points, spot }
 
 // River is 3 km wide, and runs east. The chart's other channels are 400 m wide.
@@ -88,4 +89,10 @@ test "shared water follows a bend, but doesn't cross the neck of a meander" {
     """)
   expect runs(chart, "Inside", "River") == [(0, 19)]
   expect runs(chart, "River", "Cut") == [(9, 36)]  // The banks part at 3,572 m.
+}
+
+test "a route can't skip the pool past a river's end" {
+  chart = with_river([("Upper", "flows-into River", [(60.0, 0.0), (70.0, 0.0)])])
+  (from, to) = (spot(chart, "River", 59_000), spot(chart, "Upper", 3000))
+  expect routes.between(chart.ways, from, to, 9000)?.length() == 4000
 }
