@@ -4,7 +4,11 @@ import ./charts { ChannelId, Direction, Spot }
 pub type Links {
   alongs: Map<ChannelId, List<Size>> = Map(),  // how far along each channel they are, in order
   crossings: Map<Spot, List<Spot>> = Map(),    // the other sides of the links at each spot
+  basins: Map<ChannelId, ChannelId> = Map(),
 }
+  claim every spot, others in @crossings {
+    every other in others { @basin(other.channel) == @basin(spot.channel) }
+  }
   claim every _, alongs in @alongs { is_in_order(alongs) }
   claim every spot, _ in @crossings {
     @alongs.get(spot.channel) is some(alongs) and alongs.has(spot.along)
@@ -21,6 +25,9 @@ spec fn is_in_order(alongs: [Size]) -> Bool {
 
 pub fn Links.new() -> Links { Links {} }
 
+// One channel stands for all of those that are linked to it, by however long a way.
+pub fn Links.basin(self, channel: ChannelId) -> ChannelId { @basins.get(channel) else channel }
+
 // Connects two channels. The two spots count as one place, so crossing takes no distance.
 pub fn Links.add(edit self, one: Spot, other: Spot) {
   require one.channel != other.channel
@@ -33,12 +40,25 @@ pub fn Links.add(edit self, one: Spot, other: Spot) {
     }
   }
 
+  @merge_basins(one.channel, other.channel)
   @add_crossing(one, other)
   @add_crossing(other, one)
 }
 
+fn Links.merge_basins(edit self, one: ChannelId, other: ChannelId) {
+  claim @basin(one) == @basin(other)
+
+  (lost, kept) = (@basin(one), @basin(other))
+  if lost == kept { return }
+  _ = @basins.get_or_insert(lost, lost)
+  for _, edit basin in @basins {
+    if basin == lost { basin = kept }
+  }
+}
+
 fn Links.add_crossing(edit self, here: Spot, there: Spot) {
   require here.channel != there.channel
+  proved require @basin(here.channel) == @basin(there.channel)
 
   @crossings.get_or_insert(here, []).push(there)
   add_in_order(edit @alongs.get_or_insert(here.channel, []), here.along)

@@ -113,6 +113,11 @@ pub fn between(links: Links, from: Spot, to: Spot, limit: Int) -> Route? {
   direct = Route { stops: [from, to] }
   if from.channel == to.channel and direct.length() <= limit { return direct }
 
+  if links.basin(from.channel) != links.basin(to.channel) {
+    proof no_route_leaves_its_basin(links, from, to, limit)
+    return none
+  }
+
   found = search.shortest(from, limit, spot => ways_toward(links, spot, to), spot => spot == to)
   proof if found.route is none { no_route_is_missed(links, found.settled, from, to, limit) }
   found.route

@@ -110,3 +110,22 @@ proof fn no_route_is_missed(links: Links, settled: Settled, from: Spot, goal: Sp
     route_is_covered(links, settled, from, goal, limit, route, route.stops.size)
   }
 }
+
+proof fn stop_is_in_basin(links: Links, from: Spot, route: Route, index: Int) {
+  require is_charted(links, from, route), 0 <= index < route.stops.size
+  decreases index
+  claim links.basin(route.stops[index].channel) == links.basin(from.channel)
+
+  if index > 0 { stop_is_in_basin(links, from, route, index - 1) }
+}
+
+proof fn no_route_leaves_its_basin(links: Links, from: Spot, goal: Spot, limit: Int) {
+  require links.basin(from.channel) != links.basin(goal.channel)
+  claim not is_within(links, from, goal, limit)
+
+  prove every route: Route {
+    if is_charted(links, from, route) { route.stops.last() != goal }
+  } by {
+    stop_is_in_basin(links, from, route, route.stops.size - 1)
+  }
+}
