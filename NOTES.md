@@ -1,24 +1,22 @@
 # Notes
 
 ## Open questions
-- Should the stretch that ran into a turn be taken back, as one that ran into a stop is? A boat that
-  goes up one channel for 20 minutes and back for 10, between two fixes, looks like one that went up
-  slowly. That goes against rule 6: its next arrival upstream, of 11:02, was given as 17:05. But a boat
-  that really slowed down and then turned sends the same fixes, and taking its stretch back would let
-  travel downstream change the pace upstream, which rule 6 forbids too. Today it counts.
-- Should one wild fix along the river be refused? Each fix is allowed a width and two margins on top of
-  the top speed, which is looser than rule 2 sounds. On a river 3 km wide, one that's 3 km ahead is
-  `ok`, the next says `downstream`, and an arrival of 07:40 is given as 06:35. Telling would mean
-  holding every fix for the next, and not just those near forks. Today it's placed.
+- Should held fixes in shared water always stay on the old channel? If the boat goes by the junction,
+  or within 100 m of it, and comes out by the other channel before the hold is full, they're put on
+  that one from the junction on. That's what holding them is for, so today it stays.
+- How near is "the same place" on a third channel? Today it's the same meter along it. Two rivers that
+  are drawn from points a little apart can only be passed between through the third's water.
 
 ## Rules that must always hold
 1. Every fix that I send gets exactly one line, in the order that I sent them.
-2. My boat never hops. Each position is joined to the one before by charted water, and by no more
-   of it than the boat could have covered.
+2. My boat never hops. It changes channel only at a junction, or in shared water that runs unbroken
+   from one. Each position is joined to the one before by no more water than its allowance: what the
+   top speed covers in the time, plus the margin and half of the channel's width at each end.
 3. A channel that has been written is never taken back. Later lines carry on from it.
 4. I never wait more than a few fixes for a line.
 5. A fix that's far from every channel is called off the chart, and no other fix is.
-6. Travel in one direction, or a stop that ends it, never changes my pace in the other.
+6. Travel that the fixes show in one direction, or a stop that ends it, never changes my pace in the
+   other.
 7. The distance to the next landing is by water, and I'm never told that I'll arrive in the past.
 8. Once the boat has shown as stopped, neither the stop nor the stretch that ran into it slows my
    later arrival times.
@@ -32,7 +30,8 @@
   half its width past each end, so the kilometer may pause while the boat crosses a confluence.
   It leaves that pool by a river that it's going along, rather than one whose end it's only passing.
 - The boat is followed from its first fix that's out of its channel's water and in a joined one's.
-  But if the next held fix is back, the first may be taken for a wild one.
+  But if the next held fix is back, the first may be taken for a wild one. And the pool past one
+  river's end isn't enough by itself, since the boat may only be passing.
 - Passing over isn't a turn. Its direction is the way that the boat went along the two channels, or
   the way that it came out beyond their shared water. Going around the land between them is a turn.
 - A stretch in which the boat passed over is left out of the pace if the way by the junction turns

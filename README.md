@@ -41,8 +41,18 @@ leaves no pace, the arrival is a dash until there is one. **A call that's too sh
 the boat lies still for five minutes plus two gaps between fixes, which is 65 minutes with a fix
 every 30, as long as those fixes are placed and come in order.
 
+A stretch that went across the river, off the chart or faster than the top speed is left out of the
+pace, though it still sets the direction. It went across if its straight line is over 1.25 times its
+meters along the river. **A turn that falls between two fixes still counts as slow travel,** if the
+boat ends up further on.
+
+The boat's allowance between two fixes is what the top speed covers, plus the margin and half of the
+channel's width at each end. **A wild fix that's within the allowance is placed at once,** and may
+show a wrong direction for a line.
+
 A fix that's up to a week late, or is sent again, gets its line. When the fixes catch up, the direction
-and the pace carry on from the last one that was on time.
+and the pace carry on from the last one that was on time. A call that only late fixes show may still
+count as slow travel.
 
 | Option | Default | Meaning |
 |-|-|-|
@@ -68,9 +78,13 @@ A chart is a text file, such as [examples/manaus.chart](examples/manaus.chart). 
 | `landing LAT LON NAME` | A landing on this channel. |
 
 Channels are connected only where the chart says so, however close they come. A joining end, or a
-landing, has to be within 500 m of the channel's banks. Draw a side channel from the bank of a wide
-river and not from its middle, since that's where boats turn in. Where two channels share their water
-for longer than the hold, the boat may be kept on the wrong one, and then be `no-route` for a while.
+landing, has to be within 500 m of the channel's banks.
+
+Where two channels are joined, or are both joined to a third at the same place, a boat may pass between
+them in the water that they share, from their junction to where their banks first part. It stays on its
+channel while it's in the water of both, and is followed when it leaves by the other. That isn't a turn,
+but the stretch is left out of the pace if the way by the junction would have turned back. Start rivers
+that meet at the very same point. The banks are compared every 50 m, so a shorter islet may be missed.
 
 ## What's proved, and what's tested
 The proofs are for any chart and any fixes. They don't rule out a panic, a kill or an endless run.
@@ -90,15 +104,17 @@ The proofs are for any chart and any fixes. They don't rule out a panic, a kill 
   is rests on one fact of geometry, which is only tested: a channel that's some distance out of reach
   has to run at least that far to come within it.
 - The boat never hops. Each position is joined to the one before by a route that changes channel only
-  at the chart's junctions. That route is no longer than the top speed allows, plus the margin and
-  half of the channel's width at each end. That much is allowed again at every fix, so with frequent
-  fixes the top speed limits little.
+  at the chart's junctions, or in shared water. That route is no longer than the allowance, which is
+  given again at every fix, so with frequent fixes the top speed limits little.
+- Shared water starts where its two channels are joined, to each other or to one spot on a third. At
+  least every 50 m from there, the middle or a bank of one is in the other's water.
 - Once the boat has a position, a fix is `no-route` only if no such route leads to any of its spots.
   By the same fact of geometry, its spots include the nearest point of each channel that's within
   reach. A point is left out only for one that's as near, and at most a width and two margins along.
 - The first fixes may be given up as stale. But no fix is `no-route` while each one's spots could all
   be reached from all those of the last fix on the chart. And if any fix is on the chart, one is placed.
-- Only tested: distances on the earth, and the kilometer that a spot is given.
+- Only tested: distances on the earth, where the banks are, that shared water runs all the way to where
+  they part, and the kilometer that a spot is given.
 
 **`ok` and `guess`**
 - The program keeps the best account of the held fixes for each place where the boat may be, unless
@@ -109,7 +125,8 @@ The proofs are for any chart and any fixes. They don't rule out a panic, a kill 
 - Nothing is guessed until the hold is full or the input ends.
 - If the boat has a position and nothing is held, a fix that it could have reached at just one spot is
   `ok` at once. One that it could have reached at two never is.
-- Only tested: that the scores favor the channel that the boat really took.
+- Only tested: that the scores favor the channel that the boat really took, keep it on its own in
+  shared water, and follow it out by the other.
 
 **The next landing**
 - If the boat's own channel has landings that it isn't over 200 m past, the nearest of them is next.
@@ -117,10 +134,13 @@ The proofs are for any chart and any fixes. They don't rule out a panic, a kill 
   a landing ahead. There's only a dash if there's no such landing, or no direction yet.
 - The distance is the length of that way by water.
 
-**Direction, pace and arrival.** Here the boat's movement means the routes between its positions.
+**Direction, pace and arrival.** Here the boat's movement means the routes between its positions, or its
+headway along the two channels where it passes over.
 - Under way, the direction is that of the boat's last stretch, or of its last turn at a junction.
 - A pace takes in just the stretches that went its own way, each with its meters and its time. It leaves
-  out those in which the boat set off or was seen to turn. An estimate ignores the other pace.
+  out those in which the boat set off, was seen to turn or took a route that passes over, and those
+  that went across the river or over the top speed, or had an `off-chart` fix that wasn't late.
+  An estimate ignores the other pace.
 - 100 m in one direction between two fixes adds nothing to the pace in the other. The exception is
   jitter: if a stretch has already got 100 m without ending, going back is subtracted from it.
 - The boat turns to `stopped` just if it has made under 1.2 km/h, over five minutes or more, since it
@@ -136,10 +156,10 @@ The proofs are for any chart and any fixes. They don't rule out a panic, a kill 
   on, and take away at most the two stretches next to that fix. So a call that only late fixes show
   still counts as slow travel if it was in an older stretch. Among the late fixes, one that goes back
   again only starts a new stretch.
-- Only tested: how far past a junction makes a turn, how long a call has to be to show, and how good
-  the estimates are.
+- Only tested: how far past a junction makes a turn, when a route passes over instead of going by the
+  junction, its headway when it does, how long a call has to be to show, and how good the estimates are.
 
 The tests include noisy and wild voyages, plain models of the routes, the next landing, the geometry
-and the estimates, calls that begin and end anywhere between fixes, late fixes, confluences of many
-shapes, and a week of fixes, one a second, on a chart as long as the Amazon. The voyages are all made
-up, and it hasn't been tried on a real boat's log.
+and the estimates, calls that begin and end anywhere between fixes, late fixes, forks and confluences of
+many shapes, and a week of fixes, one a second, on a chart as long as the Amazon. The voyages are all
+made up, and it hasn't been tried on a real boat's log.
