@@ -61,6 +61,14 @@ pub fn Chart.add_channel(edit self, take channel: Channel, lower_end: Size) -> C
 // already.
 pub fn Chart.add_junction(edit self, one: Spot, other: Spot) {
   require one.channel != other.channel
+  claim every from: Spot {
+    every to: Spot {
+      @junctions.has(from, to)
+        == ((old @junctions).has(from, to)
+          or (from == one and to == other)
+          or (from == other and to == one))
+    }
+  }
 
   siblings = copy @junctions.crossings_from(other)
   @junctions.add(one, other)

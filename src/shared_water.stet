@@ -97,6 +97,7 @@ pub fn find(channels: [Channel], one: Spot, other: Spot, direction: Direction) -
   step = ((narrow.width + wide.width) / 4).clamp(1, max_step)
   var sections = List<Section>(), along: Size = start.along, last_met: Size = across.along
   while section_at(narrow, wide, along, last_met) is some(section) {
+    // The water is unbroken so far, and this section is a step on from the last.
     invariant are_unbroken(sections, narrow, wide, (start.along, across.along))
     invariant match sections.last() {
       some(last) => last_met == last.meets[0] and (along - last.along).abs() <= 50

@@ -304,6 +304,7 @@ pub fn choices(chart: Chart, rules: Rules, before: Position?, sighting: Sighting
   water = whose_water(chart, rules, before, sighting)
   var found = List<Choice>()
   for index, candidate in sighting.candidates {
+    // No candidate that the boat could have reached has been skipped.
     invariant every tried in sighting.candidates[..index] {
       is_offered(chart, rules, before, fix, tried.spot, found)
     }
