@@ -1,11 +1,9 @@
 # Notes
 
 ## Open questions
-- Should held fixes in shared water always stay on the old channel? If the boat goes by the junction,
-  or within 100 m of it, and comes out by the other channel before the hold is full, they're put on
-  that one from the junction on. That's what holding them is for, so today it stays.
-- How near is "the same place" on a third channel? Today it's the same meter along it. Two rivers that
-  are drawn from points a little apart can only be passed between through the third's water.
+- What if the fix that catches up is further from the last one on time than the boat could have gone,
+  as it is after a clock was set back? There's then no route to judge it by. Today it makes a call only
+  if it's at it, since a call that's made wrongly never comes back, and one that's missed can be skipped.
 
 ## Rules that must always hold
 1. Every fix that I send gets exactly one line, in the order that I sent them.
@@ -22,6 +20,9 @@
    later arrival times.
 9. No stretch that went across the river, off the chart or faster than the top speed is ever in my
    pace.
+10. My calls are made in order, and one that's made or dropped never comes back.
+11. My destination's arrival is never before the next call's, and neither is in the past.
+12. A trip never changes the first eight columns, or when a line is written.
 
 ## Other rules
 - Kilometers are true distances along each channel. So where a side channel comes back to the main
@@ -29,6 +30,10 @@
 - In water that two channels share, the boat stays on the one that it's on. A channel's water reaches
   half its width past each end, so the kilometer may pause while the boat crosses a confluence.
   It leaves that pool by a river that it's going along, rather than one whose end it's only passing.
+- If the boat goes by a junction, or within 100 m of it, and comes out by the other channel before the
+  hold is full, its held fixes in shared water are put on that one from the junction on.
+- "The same place" on a third channel is the same meter along it. Two rivers that are drawn from points
+  a little apart can only be passed between through the third's water.
 - The boat is followed from its first fix that's out of its channel's water and in a joined one's.
   But if the next held fix is back, the first may be taken for a wild one. And the pool past one
   river's end isn't enough by itself, since the boat may only be passing.
@@ -76,3 +81,10 @@
 - There's no arrival time while the boat is stopped, or before it has a pace in that direction. A
   stopped boat keeps the next landing of the way that it was going.
 - Arrival times are rounded up to the minute. All times are written with their fix's offset from UTC.
+- For a trip, a fix is late if it's dated up to a week before the last placed one that was on time. So
+  after a fix that's dated a day ahead, no call is made for a day.
+- A fix first makes the calls that its route meets, and only then is a stop judged. If the boat stops
+  at two later calls at once, it skips to the earlier, and makes any that follow it there.
+- A boat that stops before it has had a direction skips nothing.
+- The stay at the call last made holds whenever the boat is at it, even if it has left and come back.
+- A trip with no calls is refused at line 1.
