@@ -30,11 +30,11 @@ pub table Problem  | message: Str {
 pub data ChartError { line: Int, problem: Problem }
 
 // A line that isn't blank or a comment.
-type Statement { line: Int, keyword: Str, rest: List<Str> }
+pub data Statement { line: Int, keyword: Str, rest: List<Str> }
 
 fn Statement.error(self, problem: Problem) -> ChartError { ChartError { line: @line, problem } }
 
-fn statements(text: Str) -> List<Statement> {
+pub fn statements(text: Str) -> List<Statement> {
   var found = List<Statement>()
   for index, line in text.trim_prefix("\u{feff}").lines() {
     words = line.words().list()
@@ -47,7 +47,7 @@ fn statements(text: Str) -> List<Statement> {
 }
 
 // Names are written to the output, so they can't hold anything that would break a line there.
-fn parse_name(words: [Str]) -> Text? {
+pub fn parse_name(words: [Str]) -> Text? {
   name = words.join(" ")
   if name.is_empty() or name.chars.any(c => c.is_unsafe_to_print()) { none } else { name }
 }

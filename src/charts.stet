@@ -116,6 +116,17 @@ pub fn Chart.find_channel(self, name: Str) -> ChannelId? {
   ChannelId.at(@channels, try @channels.find_where(channel => channel.name == name))
 }
 
+pub fn Chart.find_landings(self, name: Str) -> List<Spot> {
+  var found = List<Spot>()
+  for channel, landings in @landings {
+    for landing in landings {
+      if landing.name == name { found.push(Spot { channel, along: landing.along }) }
+    }
+  }
+
+  found
+}
+
 // The spot's river kilometer, in meters.
 pub fn Chart.river_distance(self, spot: Spot) -> Size {
   (@lower_ends.get(spot.channel) else panic("every channel has a lower end")) + spot.along

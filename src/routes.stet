@@ -112,6 +112,18 @@ pub fn between(links: Links, from: Spot, to: Spot, limit: Int) -> Route? {
 
   direct = Route { stops: [from, to] }
   if from.channel == to.channel and direct.length() <= limit { return direct }
+  shortest(links, from, to, limit)
+}
+
+// Returns the shortest route, if it's at most `limit` long. It takes any shortcut.
+pub fn shortest(links: Links, from: Spot, to: Spot, limit: Int) -> Route? {
+  claim match result {
+    some(route) => is_charted(links, from, route)
+      and route.end() == to
+      and water_along(route.stops) <= limit
+      and not is_within(links, from, to, water_along(route.stops) - 1)
+    none => not is_within(links, from, to, limit)
+  }
 
   if links.basin(from.channel) != links.basin(to.channel) {
     proof no_route_leaves_its_basin(links, from, to, limit)
@@ -119,7 +131,8 @@ pub fn between(links: Links, from: Spot, to: Spot, limit: Int) -> Route? {
   }
 
   found = search.shortest(from, limit, spot => ways_toward(links, spot, to), spot => spot == to)
-  proof if found.route is none { no_route_is_missed(links, found.settled, from, to, limit) }
+  spec radius = if found.route is some(best) { water_along(best.stops) - 1 } else { limit }
+  proof no_route_is_missed(links, found.settled, from, to, radius)
   found.route
 }
 

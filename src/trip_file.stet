@@ -1,0 +1,69 @@
+// Reads a trip's plan from its text, whose format is in README.md.
+import ./chart_file { Statement, parse_name, statements }
+import ./charts { Chart }
+import ./plans { Call, Minutes, Plan, PlannedSpeed }
+import ./ways { Way }
+
+pub table Problem | message: Str {
+  no_calls        | "the trip has no calls"
+  unknown_word    | "expected call, upstream or downstream"
+  said_twice      | "the trip already has one of these"
+  bad_speed       | "expected a speed in whole km/h, from 1 to 200"
+  bad_stay        | "expected a stay in whole minutes, from 0 to 10080"
+  bad_name        | "expected a name, with no control characters"
+  unknown_landing | "no landing on the chart has that name"
+  unclear_landing | "several landings on the chart have that name"
+  repeated_call   | "this is the same landing as the call before it"
+  no_way          | "no water joins this call to the one before it"
+}
+
+pub data TripError { line: Int, problem: Problem }
+
+fn refusal(statement: Statement, problem: Problem) -> TripError {
+  TripError { line: statement.line, problem }
+}
+
+fn parse_speed(words: [Str]) -> PlannedSpeed? {
+  [speed] = words else return none
+  PlannedSpeed.of(try speed.to_int())
+}
+
+fn parse_stay(words: [Str]) -> Minutes? { Minutes.of(try (try words.first()).to_int()) }
+
+fn set_speed(edit speed: PlannedSpeed?, statement: Statement) {
+  if speed is not none { fail refusal(statement, :said_twice) }
+  speed = some(parse_speed(statement.rest) else fail refusal(statement, :bad_speed))
+}
+
+fn add_call(edit calls: List<Call>, chart: Chart, statement: Statement) {
+  stay = parse_stay(statement.rest) else fail refusal(statement, :bad_stay)
+  name = parse_name(statement.rest[1..]) else fail refusal(statement, :bad_name)
+  spot = match chart.find_landings(name) {
+    [] => fail refusal(statement, :unknown_landing)
+    [only] => only
+    else => fail refusal(statement, :unclear_landing)
+  }
+
+  var way = Way {}
+  if calls.last() is some(before) {
+    if before.name == name { fail refusal(statement, :repeated_call) }
+    way = ways.between(chart.junctions, before.spot, spot) else fail refusal(statement, :no_way)
+  }
+
+  calls.push(Call { name, spot, stay, way })
+}
+
+pub fn parse(chart: Chart, text: Str) -> Plan {
+  var plan = Plan {}
+  for statement in statements(text) {
+    match statement.keyword {
+      "call" => add_call(edit plan.calls, chart, statement)
+      "upstream" => set_speed(edit plan.upstream, statement)
+      "downstream" => set_speed(edit plan.downstream, statement)
+      else => fail refusal(statement, :unknown_word)
+    }
+  }
+
+  if plan.calls.is_empty() { fail TripError { line: 1, problem: :no_calls } }
+  plan
+}

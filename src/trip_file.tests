@@ -1,0 +1,66 @@
+import ./samples { river, spot }
+
+// Returns the line and the problem for which the trip is refused.
+fn refused(text: Str, chart: Chart = river()) -> (Int, Problem)? {
+  _ = parse(chart, text) catch e { return (e.line, e.problem) }
+  none
+}
+
+test "a trip may have comments, indents, CR LF and a byte-order mark" {
+  chart = river()
+  text = "\u{feff}# A note\r\n\r\n  call 0 Middle \t Town\r\ndownstream 200\r\ncall 10080 Island"
+  expect parse(chart, text) == Plan {
+    calls: [
+      Call { name: "Middle Town", spot: spot(chart, "Main", 30_000), stay: 0, way: Way {} },
+      Call {
+        name: "Island",
+        spot: spot(chart, "Arm", 9000),
+        stay: 10_080,
+        way: Way { downstream: 4000 + 9000 },
+      },
+    ],
+    downstream: 200,
+  }
+}
+
+test "mistakes in a trip are refused, with their line" {
+  expect refused(each("", "# nothing\n\n", "\nupstream 1")) == (1, :no_calls)
+  expect refused("call 0 Top\n{each("stop 0 Port", "Call 0 Port")}") == (2, :unknown_word)
+  expect refused("upstream 1\ndownstream 1\n{each("up", "down")}stream 1") == (3, :said_twice)
+  expect refused(each("call 5", "call 5 Top\u{1b}[2J")) == (1, :bad_name)
+}
+
+test "a trip's numbers are whole, and in range" {
+  bad = each("", "-1", "1.5", "1e1", "nan", "99999999999999999999")
+  expect refused("call {each(bad, "10081")} Top") == (1, :bad_stay)
+  expect refused("upstream {each(bad, "0", "201", "12 km/h")}") == (1, :bad_speed)
+  expect refused("call") == (1, :bad_stay)
+}
+
+test "a call names just one landing" {
+  var chart = river()
+  chart.add_landing("Port", spot(chart, each("Main", "Lake"), 500))
+  expect refused("call 0 {each("top", "Main", "Top # a note")}", chart) == (1, :unknown_landing)
+  expect refused("call 0 Top\ncall 0 Port", chart) == (2, :unclear_landing)
+  expect refused("call 0 Top", chart) is none
+}
+
+test "a landing may come again, but not twice in a row" {
+  expect refused("call 0 Top\ncall 0 Port\ncall 0 Top") is none
+  expect refused("call 0 Top\nupstream 9\ncall 5 Top") == (3, :repeated_call)
+}
+
+test "water has to join each call to the one before" {
+  var chart = river()
+  chart.add_landing("Lodge", spot(chart, "Lake", 500))
+  expect refused("call 0 Lodge", chart) is none
+  expect refused("call 0 Top\n\ncall 0 Lodge", chart) == (3, :no_way)
+}
+
+test "the way between two calls on one channel takes a shortcut" {
+  var chart = river()
+  chart.add_landing("Foot", spot(chart, "Arm", 100))
+  chart.add_landing("Head", spot(chart, "Arm", 17_800))
+  expect parse(chart, "call 0 Foot\ncall 0 Head").calls[1].way
+    == Way { upstream: 16_000, downstream: 100 + 200 }
+}
