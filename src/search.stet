@@ -8,8 +8,9 @@ pub data Visit { spot: Spot, distance: Int, came_from: Spot? }
 // The best way to each spot that the search has dealt with.
 pub type Settled = Map<Spot, Visit>
 
-// `settled` is the evidence that no shorter route was missed.
-pub data Found { route: Route?, settled: ProofOnly<Settled> }
+// `settled` is the evidence that no shorter route was missed. Its spots are in the order in which
+// they were reached.
+pub data Found { route: Route?, settled: Settled }
 
 fn is_nearer(a: Visit, b: Visit) -> Bool { a.distance < b.distance }
 
@@ -141,14 +142,14 @@ pub fn shortest(
     if visit.distance > limit { break }
     if settled.has(visit.spot) { continue }
     if is_goal(visit.spot) {
-      return Found { route: retrace(settled, visit, from, onward), settled: proof_only(settled) }
+      return Found { route: retrace(settled, visit, from, onward), settled }
     }
 
     settled[visit.spot] = visit
     push_legs(edit frontier, visit, legs_from(onward, visit.spot))
   }
 
-  Found { route: none, settled: proof_only(settled) }
+  Found { route: none, settled }
 }
 
 fn push_legs(edit frontier: Heap<Visit>, start: Visit, ends: [Spot]) {
