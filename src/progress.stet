@@ -90,6 +90,11 @@ fn Progress.pace(self, direction: Direction) -> edit Pace {
   if direction == :upstream { @upstream } else { @downstream }
 }
 
+// The direction that the boat's line gives, unless that's `stopped` or a dash.
+pub fn Progress.going(self) -> Direction? {
+  if @is_stopped { none } else { @heading }
+}
+
 spec fn Progress.is_going(self, direction: Direction) -> Bool {
   @heading == direction and not @is_stopped
 }

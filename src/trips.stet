@@ -1,0 +1,88 @@
+// Keeps track of which of a plan's calls the boat has made.
+import ./charts { Chart }
+import ./plans { Plan }
+import ./progress { Progress }
+import ./routes { Route }
+import ./steps { Position, Rules, Step }
+
+pub type Trip {
+  pub readonly plan: Plan,
+  pub readonly done: Size = 0,                    // how many calls have been made or dropped
+  pub readonly made_at: Moment = Moment.epoch(),  // when the last of those was made
+  pub readonly on_time: Position? = none,         // the last position that wasn't late
+  pub readonly was_under_way: Bool = false,       // Its line said `upstream` or `downstream`.
+}
+  claim @done <= @plan.calls.size
+
+pub fn Trip.new(take plan: Plan) -> Trip {
+  claim result.plan == old plan and result.done == 0
+
+  Trip { plan }
+}
+
+// The step's position, unless its fix is late or isn't placed.
+fn Trip.timely(self, step: Step) -> Position? {
+  claim result == match step.outcome {
+    :placed(fix, _) if @on_time is some(last) and 0s < last.fix.time - fix.time <= 168h => none
+    :placed(fix, route) => some(Position { fix, spot: route.end() })
+    else => none
+  }
+
+  :placed(fix, route) = step.outcome else return none
+  if @on_time is some(last) and steps.is_late(fix, last) { return none }
+  Position { fix, spot: route.end() }
+}
+
+// After late fixes, the step's own route starts from one of them. If the boat couldn't have come
+// from the last position on time either, all that's known is where it is.
+fn Trip.route_to(self, chart: Chart, rules: Rules, step: Step, here: Position) -> Route {
+  if step.before == @on_time and step.outcome is :placed(_, route) { return route }
+  if steps.move_to(chart, rules, @on_time, here) is some(move)
+      and move.step.outcome is :placed(_, route) {
+    return route
+  }
+
+  Route { stops: [here.spot] }
+}
+
+// `progress` has to include this step.
+pub fn Trip.follow(edit self, chart: Chart, rules: Rules, step: Step, progress: Progress) {
+  // The calls stay in their order, and one that's done never comes back.
+  claim @plan == old @plan and @done >= old @done
+
+  claim match (old self).timely(step) {
+    none => identical(self, old self)
+    some(here) => @on_time == here
+      and @was_under_way == (progress.heading is not none and not progress.is_stopped)
+      and @made_at == if @done > old @done { here.fix.time } else { old @made_at }
+  }
+
+  claim if (old self).timely(step) is some(here) {
+    route = (old self).route_to(chart, rules, step, here)
+    has_stopped = old @was_under_way and progress.is_stopped
+
+    // The next call is made if the route meets it. One that it doesn't meet is only given up as the
+    // boat stops at a later one.
+    (if @plan.calls.get(old @done) is some(next) and next.is_met_by(route.stops) {
+      @done > old @done
+    })
+      and every index in old @done..@done {
+        @plan.calls[index].is_met_by(route.stops)
+          or (has_stopped and @plan.calls[@done - 1].is_at(here.spot))
+      }
+  }
+
+  here = @timely(step) else return
+  var done = @plan.done_after_route(@done, @route_to(chart, rules, step, here))
+  if @was_under_way and progress.is_stopped and @plan.skip_to(done, here.spot) is some(first) {
+    done = @plan.done_after_route(first, Route { stops: [here.spot] })
+  }
+
+  if done > @done {
+    @done = done
+    @made_at = here.fix.time
+  }
+
+  @on_time = here
+  @was_under_way = progress.going() is not none
+}

@@ -1,0 +1,118 @@
+import ./fixes { Fix }
+import ./matching { Matcher }
+import ./plans { Call }
+import ./samples { Node, fix_at, network, node_spot, river, spot }
+import ./timeline { Timeline }
+import ./trip_file
+import ./ways { Way }
+
+// Has a digit for each fix, which is how many calls are done. Each fix is a minute, and a kilometer
+// of Main. Port is at 0.5, Middle Town at 30, Pier at 30.3 and Top at 58.
+fn calls_done(names: [Str], log: [(Int, F64)]) -> Text {
+  var chart = river()
+  chart.add_landing("Pier", spot(chart, "Main", 30_300))
+  text = names.map(name => "call 10 {name}\n").join("")
+  var trip = Trip(trip_file.parse(chart, text) catch e { panic("{e.problem.message}") })
+  var matcher = Matcher(chart, Rules { margin: 500, top_speed: 60 }, 8), timeline = Timeline()
+  fixes: List<Fix> = log.map(((minute, east)) => fix_at(1m * minute, east, 0.0))
+  decisions = fixes.flat_map(fix => matcher.add(fix)) + matcher.finish()
+  digits = decisions.map(decision => {
+    timeline.follow(chart, matcher.rules, decision.step)
+    trip.follow(chart, matcher.rules, decision.step, timeline.progress)
+    "{trip.done}"
+  })
+
+  digits.join("")
+}
+
+test "a call is made within 200 m of its landing, even by the first fix" {
+  expect calls_done(["Top"], [(0, 57.0), (5, 57.799), (6, 57.8), (9, 57.0)]) == "0011"
+  expect calls_done(["Top"], [(0, 59.0), (5, 58.201), (6, 58.2)]) == "001"
+  expect calls_done(["Port", "Top", "Port"], [(0, 0.5), (10, 0.5), (20, 3.0)]) == "111"
+}
+
+test "one fix makes the calls that its route meets in order" {
+  log: List<(Int, F64)> = [(0, 2.0), (120, 59.0)]
+  expect calls_done(["Middle Town", "Top", "Port"], log) == "02"
+  expect calls_done(["Top", "Middle Town"], log) == "01"
+  expect calls_done(["Middle Town", "Top", "Middle Town"], log) == "02"
+}
+
+test "a stop at a later call skips to the first one there, and passing it does nothing" {
+  names: List<Str> = ["Island", "Top", "Port", "Top"]
+  expect calls_done(names, [(0, 50.0), (20, 58.0), (25, 59.0), (35, 59.0)]) == "0000"
+  expect calls_done(names, [(0, 50.0), (20, 58.0), (30, 58.0), (40, 58.0)]) == "0022"
+}
+
+test "a stop between two later calls makes both" {
+  log: List<(Int, F64)> = [(0, 28.0), (10, 30.15), (20, 30.15)]
+  expect calls_done(["Port", "Middle Town", "Pier", "Top"], log) == "003"
+  expect calls_done(["Port", "Pier", "Top", "Middle Town"], log) == "002"
+}
+
+test "a stop at the call last made drops nothing" {
+  log: List<(Int, F64)> = [(0, 0.5), (10, 3.0), (20, 0.5), (30, 0.5)]
+  expect calls_done(["Port", "Top", "Port"], log) == "1111"
+}
+
+test "lying at the destination before setting off drops nothing" {
+  expect calls_done(["Top", "Port"], [(0, 0.5), (10, 0.5), (20, 0.5), (30, 3.0)]) == "0000"
+}
+
+test "a late fix makes and drops no calls" {
+  expect calls_done(["Port", "Top"], [(60, 5.0), (70, 7.0), (30, 0.5), (80, 9.0)]) == "0000"
+  late_stop: List<(Int, F64)> = [(60, 5.0), (70, 7.0), (30, 0.5), (40, 0.5), (80, 9.0)]
+  expect calls_done(["Top", "Port"], late_stop) == "00000"
+}
+
+test "the fix that catches up is judged from the last that was on time" {
+  // The route from the late fix wouldn't pass Middle Town.
+  expect calls_done(["Middle Town"], [(50, 27.0), (60, 29.0), (55, 31.0), (70, 32.0)]) == "0001"
+
+  // The late fixes have stopped already, but the last on time was under way.
+  log: List<(Int, F64)> = [(0, 50.0), (60, 58.0), (30, 58.0), (40, 58.0), (70, 58.0)]
+  expect calls_done(["Port", "Top"], log) == "00002"
+}
+
+test "with no route from the last fix on time, only a call that the boat is at is made" {
+  log: List<(Int, F64)> = [(60, 27.0), (65, 28.0), (10, 29.0), (60, 57.0)]
+  expect calls_done(["Top"], log + [(66, 58.0)]) == "00001"
+  expect calls_done(["Top"], log + [(66, 59.0)]) == "00000"
+}
+
+test "a clock that goes back by over a week isn't late" {
+  expect calls_done(["Top"], [(10_080, 56.0), (10_085, 57.0), (5, 58.0)]) == "000"
+  expect calls_done(["Top"], [(10_080, 56.0), (10_085, 57.0), (4, 58.0)]) == "001"
+}
+
+// The slow model moves the boat 50 m at a time, and looks for the next call at each move.
+test "on any route, the calls that are made match a plain model" (
+  sites: List<Node>,
+  start: Node,
+  stops: List<Node>,
+) {
+  // With only two channels, most routes meet several calls.
+  chart = network([], 1)
+  spacing = each(100, 150, 450)
+  calls = sites.map(node => {
+    Call { name: "", spot: node_spot(chart, node % 12, spacing), stay: 0, way: Way {} }
+  })
+
+  route = Route { stops: ([start] + stops).map(node => node_spot(chart, node % 12, spacing)) }
+  var boat = copy route.stops[0], made = 0
+  for stop in route.stops {
+    if stop.channel != boat.channel { boat = copy stop }
+    loop {
+      while calls.get(made) is some(next)
+          and next.spot.channel == boat.channel
+          and (next.spot.along - boat.along).abs() <= 200 {
+        made += 1
+      }
+
+      if boat == stop { break }
+      boat.along += 50 * (stop.along - boat.along).sign()
+    }
+  }
+
+  expect Plan { calls }.done_after_route(0, route) == made
+}
