@@ -38,6 +38,40 @@ pub fn Pace.record(edit self, sample: Sample) {
   while @samples.size > 1 and @total_ms() > window.ms() { _ = @samples.remove(0) }
 }
 
+// A speed, as the meters that are covered in some milliseconds.
+pub data Rate { meters: Size, ms: Size } where meters > 0
+
+// It's none if there's no pace yet.
+pub fn Pace.rate(self) -> Rate? {
+  claim match result {
+    some(rate) => rate.meters == @samples.sum(sample => sample.meters)
+      and rate.ms == @samples.sum(sample => sample.time.ms())
+    none => @samples.is_empty()
+  }
+
+  if @samples.is_empty() { return none }
+  Rate { meters: @samples.sum(sample => sample.meters), ms: @total_ms() }
+}
+
+pub fn Rate.time_for(self, distance: Size) -> Duration? {
+  Duration.from_ms(try @ms.mul_div(distance, @meters, :half_even))
+}
+
+pub proof fn further_takes_longer(rate: Rate, near: Size, far: Size) {
+  require near <= far
+  claim if rate.time_for(far) is some(long) {
+    rate.time_for(near) is some(short) and 0s <= short <= long
+  }
+
+  mul_monotonic(near, far, rate.ms)
+}
+
+// Rounds an arrival up to a whole minute. It's none after the year 9999, which can't be written.
+pub fn as_written(due: Moment) -> Moment? {
+  arrival = due.round_up(1m)
+  if arrival.ms() > time.max_millis { none } else { arrival }
+}
+
 // The arrival is the distance over the samples' speed, give or take a millisecond, and up to a
 // minute more. There's none only with no samples, or at the end of the calendar.
 pub spec fn Pace.predicts(self, now: Moment, distance: Int, arrival: Moment?) -> Bool {
@@ -50,14 +84,12 @@ pub spec fn Pace.predicts(self, now: Moment, distance: Int, arrival: Moment?) ->
   }
 }
 
-// Returns when the boat would have covered the distance, rounded up to a whole minute. It's none
-// if there's no pace yet, or if that's after the year 9999, which can't be written.
+// Returns when the boat would have covered the distance, as it's written. It's none if there's no
+// pace yet.
 pub fn Pace.arrival(self, now: Moment, distance: Size) -> Moment? {
   claim if result is some(arrival) { arrival >= now }
   claim @predicts(now, distance, result)
 
-  if @samples.is_empty() { return none }
-  ms = try @total_ms().mul_div(distance, @samples.sum(sample => sample.meters), :half_even)
-  arrival = (now + Duration.from_ms(ms)).round_up(1m)
-  if arrival.ms() > time.max_millis { none } else { arrival }
+  rate = try @rate()
+  as_written(now + try rate.time_for(distance))
 }

@@ -3,7 +3,7 @@
 import ./charts { Chart, Direction }
 import ./fixes { Fix }
 import ./geo { whole_meters }
-import ./pace { Pace, Sample }
+import ./pace { Pace, Rate, Sample }
 import ./passages
 import ./routes { Route, last_direction, water_along, water_going }
 import ./steps { Rules, Step }
@@ -89,6 +89,8 @@ pub fn Progress.new() -> Progress { Progress {} }
 fn Progress.pace(self, direction: Direction) -> edit Pace {
   if direction == :upstream { @upstream } else { @downstream }
 }
+
+pub fn Progress.rate(self, direction: Direction) -> Rate? { @pace(direction).rate() }
 
 // The direction that the boat's line gives, unless that's `stopped` or a dash.
 pub fn Progress.going(self) -> Direction? {

@@ -1,4 +1,5 @@
-// Keeps track of which of a plan's calls the boat has made.
+// Keeps track of which of a plan's calls the boat has made, and looks ahead to the rest.
+import ./arrivals { Outlook, Rates, Remainder }
 import ./charts { Chart }
 import ./plans { Plan }
 import ./progress { Progress }
@@ -11,13 +12,17 @@ pub type Trip {
   pub readonly made_at: Moment = Moment.epoch(),  // when the last of those was made
   pub readonly on_time: Position? = none,         // the last position that wasn't late
   pub readonly was_under_way: Bool = false,       // Its line said `upstream` or `downstream`.
+  remainder: Remainder?,
 }
-  claim @done <= @plan.calls.size
+  claim @done <= @plan.calls.size and match @remainder {
+    some(remainder) => remainder.is_for(@plan.calls[@done..])
+    none => @done == @plan.calls.size
+  }
 
-pub fn Trip.new(take plan: Plan) -> Trip {
+pub fn Trip.new(chart: Chart, take plan: Plan) -> Trip {
   claim result.plan == old plan and result.done == 0
 
-  Trip { plan }
+  Trip { remainder: Remainder.of(chart, plan.calls), plan }
 }
 
 // The step's position, unless its fix is late or isn't placed.
@@ -81,8 +86,26 @@ pub fn Trip.follow(edit self, chart: Chart, rules: Rules, step: Step, progress: 
   if done > @done {
     @done = done
     @made_at = here.fix.time
+    @remainder = Remainder.of(chart, @plan.calls[done..])
   }
 
   @on_time = here
   @was_under_way = progress.going() is not none
+}
+
+// When the boat is taken to leave this position.
+fn Trip.leaving(self, here: Position) -> Moment {
+  if @plan.calls.get(@done - 1) is some(last_made) and last_made.is_at(here.spot) {
+    max(@made_at + 1m * last_made.stay, here.fix.time)
+  } else {
+    here.fix.time
+  }
+}
+
+// It's none if no call remains, or no water leads to the next.
+pub fn Trip.outlook(self, chart: Chart, progress: Progress, here: Position) -> Outlook? {
+  claim if result is some(outlook) { outlook.is_in_order(here.fix.time) }
+
+  some(remainder) = @remainder else return none
+  remainder.outlook(chart, here.spot, progress.going(), @leaving(here), Rates(progress, @plan))
 }

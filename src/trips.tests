@@ -1,3 +1,4 @@
+import time
 import ./fixes { Fix }
 import ./matching { Matcher }
 import ./plans { Call }
@@ -6,23 +7,26 @@ import ./timeline { Timeline }
 import ./trip_file
 import ./ways { Way }
 
-// Has a digit for each fix, which is how many calls are done. Each fix is a minute, and a kilometer
-// of Main. Port is at 0.5, Middle Town at 30, Pier at 30.3 and Top at 58.
-fn calls_done(names: [Str], log: [(Int, F64)]) -> Text {
+// Returns how many calls are done after each fix, and the outlook. Each fix is a minute, and a
+// kilometer of Main. Port is at 0.5, Middle Town at 30, Pier at 30.3 and Top at 58.
+fn sail(text: Str, log: [(Int, F64)]) -> List<(Int, Outlook?)> {
   var chart = river()
   chart.add_landing("Pier", spot(chart, "Main", 30_300))
-  text = names.map(name => "call 10 {name}\n").join("")
-  var trip = Trip(trip_file.parse(chart, text) catch e { panic("{e.problem.message}") })
+  var trip = Trip(chart, trip_file.parse(chart, text) catch e { panic("{e.problem.message}") })
   var matcher = Matcher(chart, Rules { margin: 500, top_speed: 60 }, 8), timeline = Timeline()
   fixes: List<Fix> = log.map(((minute, east)) => fix_at(1m * minute, east, 0.0))
   decisions = fixes.flat_map(fix => matcher.add(fix)) + matcher.finish()
-  digits = decisions.map(decision => {
+  decisions.map(decision => {
     timeline.follow(chart, matcher.rules, decision.step)
     trip.follow(chart, matcher.rules, decision.step, timeline.progress)
-    "{trip.done}"
+    here = decision.step.after() else panic("the first fix is placed")
+    (Int(trip.done), trip.outlook(chart, timeline.progress, here))
   })
+}
 
-  digits.join("")
+// Has a digit for each fix.
+fn calls_done(names: [Str], log: [(Int, F64)]) -> Text {
+  sail(names.map(name => "call 10 {name}\n").join(""), log).map(((done, _)) => "{done}").join("")
 }
 
 test "a call is made within 200 m of its landing, even by the first fix" {
@@ -115,4 +119,44 @@ test "on any route, the calls that are made match a plain model" (
   }
 
   expect Plan { calls }.done_after_route(0, route) == made
+}
+
+// For each fix, the minutes of arrival at the next call and at the destination.
+fn arrivals_on(text: Str, log: [(Int, F64)]) -> List<Text> {
+  sail(text, log).map(((_, outlook)) => {
+    both = [outlook?.next.arrival, outlook?.destination.arrival]
+    both.map(due => due.map(at => "{at.seconds() / 60}") else "-").join(" ")
+  })
+}
+
+test "a planned speed stands in only while that pace is missing" {
+  // The stop takes away the only stretch.
+  log: List<(Int, F64)> = [(0, 2.0), (10, 6.0), (20, 6.0)]
+  expect arrivals_on("upstream 12\ncall 0 Top", log) == ["280 280", "140 140", "280 280"]
+}
+
+test "an arrival is a dash only if it needs a direction that has no speed" {
+  calls = "call 5 Middle Town\ncall 9 Port"
+  expect arrivals_on("upstream 12\n{calls}", [(0, 28.0)]) == ["10 -"]
+  expect arrivals_on("downstream 30\n{calls}", [(0, 28.0)]) == ["- -"]
+  expect arrivals_on("downstream 30\n{calls}", [(0, 32.0)]) == ["4 68"]
+}
+
+test "the boat leaves its last call when the stay is up, and anywhere else at once" {
+  text = "upstream 12\ncall 60 Middle Town\ncall 0 Top"
+  expect arrivals_on(text, [(0, 30.0), (50, 30.2), (70, 30.0)]) == ["200 200", "199 199", "210 210"]
+  expect arrivals_on(text, [(0, 30.0), (2, 30.4), (4, 30.0)]) == ["200 200", "140 140", "200 200"]
+}
+
+test "only the written times are rounded" {
+  // The first leg and the last each have a fraction of a minute, and together they make one.
+  text = "upstream 7\ndownstream 7\ncall 1 Middle Town\ncall 2 Top\ncall 4 Port"
+  expect arrivals_on(text, [(0, 28.7)]) == ["12 747"]
+}
+
+test "there's no arrival beyond the calendar" {
+  last_minute = time.max_millis / 60_000
+  text = "upstream 12\ncall 10080 Middle Town\ncall 0 Top"
+  expect arrivals_on(text, [(last_minute - 10, 28.0)]) == ["{last_minute} -"]
+  expect arrivals_on(text, [(last_minute - 9, 28.0)]) == ["- -"]
 }

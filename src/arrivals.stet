@@ -1,0 +1,135 @@
+// Estimates when the boat will reach its next call and its destination.
+import time
+import ./charts { Chart, Direction, Spot }
+import ./pace { Rate }
+import ./plans { Call, Plan }
+import ./progress { Progress }
+import ./ways { Guide, Way }
+
+pub data Estimate { distance: Int, arrival: Moment? }
+pub data Outlook { next: Estimate, destination: Estimate }
+
+// The speed to expect in each direction, if one is known.
+pub data Rates { upstream: Rate?, downstream: Rate? }
+
+fn planned_rate(speed: Size?) -> Rate? { Rate { meters: try speed * 1000, ms: 3_600_000 } }
+
+// A planned speed stands in only while that pace is missing.
+spec fn is_expected(rate: Rate?, measured: Rate?, planned: Int?) -> Bool {
+  if measured is not none { return rate == measured }
+  speed = planned else return rate is none
+  rate is some(known) and known.meters * 3600 == known.ms * speed
+}
+
+pub fn Rates.new(progress: Progress, plan: Plan) -> Rates {
+  claim is_expected(result.upstream, progress.rate(:upstream), plan.upstream)
+  claim is_expected(result.downstream, progress.rate(:downstream), plan.downstream)
+
+  Rates {
+    upstream: progress.rate(:upstream) else planned_rate(plan.upstream),
+    downstream: progress.rate(:downstream) else planned_rate(plan.downstream),
+  }
+}
+
+fn time_for(rate: Rate?, meters: Size) -> Duration? {
+  if meters == 0 { 0s } else { (try rate).time_for(meters) }
+}
+
+spec fn ms_for(rate: Rate?, meters: Int) -> Int? {
+  if meters == 0 { return 0 }
+  known = try rate
+  known.ms * meters / known.meters
+}
+
+// The arrival is each direction's meters over its speed, give or take a millisecond, and up to a
+// minute more. There's none only if it needs a speed that isn't known, or at the calendar's end.
+spec fn Rates.predicts(self, leaving: Moment, way: Way, arrival: Moment?) -> Bool {
+  (some(up), some(down)) = (ms_for(@upstream, way.upstream), ms_for(@downstream, way.downstream))
+    else return arrival is none
+  due = leaving.ms() + up + down
+  match arrival {
+    some(moment) => due <= moment.ms() <= due + 60_002
+    none => due + 60_002 > time.max_millis
+  }
+}
+
+fn Rates.arrival(self, leaving: Moment, way: Way) -> Moment? {
+  claim @predicts(leaving, way, result)
+  claim if result is some(arrival) { arrival >= leaving }
+
+  up = try time_for(@upstream, way.upstream)
+  down = try time_for(@downstream, way.downstream)
+  pace.as_written(leaving + up + down)
+}
+
+fn Rates.estimate(self, leaving: Moment, way: Way) -> Estimate {
+  Estimate { distance: way.length(), arrival: @arrival(leaving, way) }
+}
+
+proof fn further_is_later(rates: Rates, early: Moment, late: Moment, near: Way, far: Way) {
+  require early <= late, near.upstream <= far.upstream, near.downstream <= far.downstream
+  claim if rates.arrival(late, far) is some(last) {
+    rates.arrival(early, near) is some(first) and first <= last
+  }
+
+  if rates.upstream is some(rate) { pace.further_takes_longer(rate, near.upstream, far.upstream) }
+  if rates.downstream is some(rate) {
+    pace.further_takes_longer(rate, near.downstream, far.downstream)
+  }
+}
+
+// What's left of a trip. It's worked out once for each call, and not for each fix.
+pub type Remainder {
+  guide: Guide,  // to the next call
+  onward: Way,   // from there to the destination, by the calls between
+  stays: Size,   // minutes at the calls before the destination
+}
+
+pub spec fn Remainder.is_for(self, calls: [Call]) -> Bool {
+  not calls.is_empty()
+    and @guide.goal == calls[0].spot
+    and @onward.upstream == calls[1..].sum(call => call.way.upstream)
+    and @onward.downstream == calls[1..].sum(call => call.way.downstream)
+    and @stays == calls[..calls.size - 1].sum(call => call.stay)
+}
+
+// `calls` are those that remain.
+pub fn Remainder.of(chart: Chart, calls: [Call]) -> Remainder? {
+  claim if result is some(remainder) { remainder.is_for(calls) } else { calls.is_empty() }
+
+  next = try calls.first()
+  Remainder {
+    guide: Guide(chart.junctions, next.spot),
+    onward: Way {
+      upstream: calls[1..].sum(call => call.way.upstream),
+      downstream: calls[1..].sum(call => call.way.downstream),
+    },
+    stays: calls[..calls.size - 1].sum(call => call.stay),
+  }
+}
+
+// Neither arrival is before this time, and the destination's is never before the next call's.
+pub spec fn Outlook.is_in_order(self, earliest: Moment) -> Bool {
+  (if @next.arrival is some(first) { first >= earliest })
+    and if @destination.arrival is some(last) { @next.arrival is some(first) and first <= last }
+}
+
+// It's none if no water leads to the next call.
+pub fn Remainder.outlook(
+  self,
+  chart: Chart,
+  from: Spot,
+  going: Direction?,
+  leaving: Moment,
+  rates: Rates,
+) -> Outlook? {
+  claim if result is some(outlook) { outlook.is_in_order(leaving) }
+
+  way = try @guide.way_from(chart.junctions, from, going)
+  (after_stays, whole_way) = (leaving + 1m * @stays, way.plus(@onward))
+  proof further_is_later(rates, leaving, after_stays, way, whole_way)
+  Outlook {
+    next: rates.estimate(leaving, way),
+    destination: rates.estimate(after_stays, whole_way),
+  }
+}
