@@ -1,4 +1,4 @@
-// riverkm CHART [FIXES]
+// riverkm CHART [FIXES] [--trip FILE]
 //
 // Reads the chart, and then writes a line for each position fix as it arrives.
 import cli
@@ -11,12 +11,15 @@ import ./charts { Chart }
 import ./fixes { Fix }
 import ./logbook { Logbook }
 import ./steps { Rules, Speed }
+import ./trip_file { TripError }
+import ./trips { Trip }
 
 // Rewrites a boat's position fixes as river kilometers. A fix is a line such as
 // "2027-01-07T06:00:00-04:00 -3.1450 -60.0270". They're read from FIXES, or from standard input.
 data Options {
   chart: cli.File,
   fixes: cli.FileOrDash?,
+  trip: cli.File?,        // the calls to make, for six more columns
   margin: Meters = 500,   // how far beyond a channel's banks a fix is still on the chart
   top_speed: Speed = 80,  // the fastest that the boat can go, in km/h
   hold: Size = 8,         // the most fixes to hold while the channel isn't clear
@@ -25,6 +28,7 @@ data Options {
 Options is cli.Cli {
   chart as "CHART",
   fixes as "FIXES",
+  trip as "--trip FILE",
   margin as "--margin METERS",
   top_speed as "--top-speed KMH",
   hold as "--hold FIXES"
@@ -47,7 +51,7 @@ fn print_lines(lines: [Text]) {
 }
 
 // Returns the exit code.
-fn filter(take chart: Chart, options: Options) -> u8 {
+fn filter(take chart: Chart, take trip: Trip?, options: Options) -> u8 {
   // Each fix that's read gets exactly one line, which is a logbook's, however the input ends.
   claim lines_printed().size == fixes_read().size
   claim any book: Logbook {
@@ -55,6 +59,7 @@ fn filter(take chart: Chart, options: Options) -> u8 {
       old chart,
       Rules { margin: options.margin, top_speed: options.top_speed },
       options.hold,
+      old trip,
     )
       and book.readings == fixes_read()
       and book.lines() == lines_printed()
@@ -73,11 +78,11 @@ fn filter(take chart: Chart, options: Options) -> u8 {
   }
 
   rules = Rules { margin: options.margin, top_speed: options.top_speed }
-  var logbook = Logbook(chart, rules, options.hold), line_number = 0, exit_code: u8 = 0
+  var logbook = Logbook(chart, rules, options.hold, trip), line_number = 0, exit_code: u8 = 0
   {
     var input = io.reader_or_stdin(options.fixes?.path())
     while input.read_line() is some(line) {
-      invariant logbook.is_for(old chart, rules, options.hold)
+      invariant logbook.is_for(old chart, rules, options.hold, old trip)
       invariant logbook.readings == fixes_read() and logbook.lines() == lines_printed()
       invariant logbook.readings.size <= logbook.lines().size + options.hold
 
@@ -115,9 +120,23 @@ fn main() -> u8 {
     return 2
   }
 
+  var trip: Trip? = none
+  if options.trip is some(file) {
+    plan = trip_file.parse(chart, io.read_text(file.path())) catch e {
+      match e {
+        TripError(error) => complain("{file.text()}:{error.line}: {error.problem.message}")
+        io.Error(error) => complain("{error}")
+      }
+
+      return 2
+    }
+
+    trip = Trip(chart, plan)
+  }
+
   // Ctrl-C is the usual way to end a live feed, so it only cancels the reading.
   (exit_code, received) =
-    sockets.until_signal([:int, :term, :hup], 5s, () => filter(chart, options))
+    sockets.until_signal([:int, :term, :hup], 5s, () => filter(chart, trip, options))
   if received is some(signal) { Signals.exit_with_signal(signal) }
   exit_code
 }

@@ -454,3 +454,270 @@ test "a boat can't pass to a channel that overlaps its own but isn't joined to i
     ("06:15", "0.019 0.27", "no-route|-|-|-|-|-|-"),
   ])
 }
+
+const calls_chart = """
+  channel Amazonas
+  km 1000
+  point 0 0
+  point 0 0.503619
+  landing 0.001799 0.098925 Itacoatiara
+  landing 0.001799 0.161878 Novo Remanso
+  landing -0.001799 0.25181 Santa Rosa
+  landing 0.001799 0.422681 Jatuarana
+  channel Paraná
+  width 200
+  flows-into Amazonas
+  flows-from Amazonas
+  point 0 0.19785
+  point 0.098925 0.19785
+  point 0.098925 0.296776
+  point 0 0.296776
+  landing 0.098925 0.247313 Careiro
+  channel Negro
+  flows-into Amazonas
+  point 0 0.503619
+  point 0.296776 0.503619
+  landing 0.179864 0.505418 Manaus
+  channel Solimões
+  flows-into Amazonas
+  point 0 0.503619
+  point 0 0.89932
+  landing 0.001799 0.602545 Iranduba
+  channel Lago
+  point 0.179864 0
+  point 0.179864 0.089932
+  """
+
+fn with_plan(chart: Str, plan: Str, scene: fn()) {
+  files = [("chart", chart.bytes), ("plan.trip", plan.bytes)]
+  scenarios.run(main, autostart: false, files: files, scene)
+}
+
+// Each fix has three lines in `log`: the fix, its first eight columns, and the six that the trip
+// adds. Times are hours and minutes. Without the trip, the output has to be just those eight.
+fn expect_calls(plan: Str, log: Str) {
+  var input = "", plain = "", whole = ""
+  for row in log.lines().chunks(3) {
+    input.add("2027-01-07T{row[0].replace(" at", ":00-04:00")}\n")
+    plain.add("{in_full(row[1])}\n")
+    whole.add("{in_full(row[1])}\t{in_full(row[2])}\n")
+  }
+
+  with_plan(calls_chart, plan, () => {
+    expect run_command("chart --trip plan.trip", input: input) == CommandResult { stdout: whole }
+    expect run_command("chart", input: input) == CommandResult { stdout: plain }
+  })
+}
+
+fn in_full(columns: Str) -> Text {
+  cells = columns.trim().split('|')
+  cells.map(cell => if cell.has(':') { "2027-01-07T{cell}:00-04:00" } else { "{cell}" }).join("\t")
+}
+
+test "a trip up to Manaus gives the next call and the destination" with scenarios {
+  plan = "# Up to Manaus\ncall 30 Itacoatiara\ncall 20 Jatuarana\n\ncall 45 Manaus\n"
+  expect_calls(plan, """
+    06:00 at 0.000000 0.019875
+      06:00|ok|Amazonas|1002.21|-|-|-|-
+      Itacoatiara|8.79|-|Manaus|73.79|-
+    06:20 at 0.000000 0.057107
+      06:20|ok|Amazonas|1006.35|upstream|Itacoatiara|4.65|06:43
+      Itacoatiara|4.65|06:43|Manaus|69.65|12:47
+    06:40 at 0.000000 0.098026
+      06:40|ok|Amazonas|1010.90|upstream|Itacoatiara|0.10|06:41
+      Jatuarana|36.10|09:49|Manaus|65.10|12:17
+    06:50 at 0.000000 0.098026
+      06:50|ok|Amazonas|1010.90|stopped|Itacoatiara|0.10|-
+      Jatuarana|36.10|10:05|Manaus|65.10|12:45
+    07:20 at 0.000000 0.098026
+      07:20|ok|Amazonas|1010.90|stopped|Itacoatiara|0.10|-
+      Jatuarana|36.10|10:15|Manaus|65.10|12:55
+    07:40 at 0.000000 0.127793
+      07:40|ok|Amazonas|1014.21|upstream|Novo Remanso|3.79|07:59
+      Jatuarana|32.79|10:19|Manaus|61.79|12:59
+    07:50 at 0.060000 0.140000
+      07:50|off-chart|-|-|-|-|-|-
+      -|-|-|-|-|-
+    08:00 at 0.000000 0.172130
+      08:00|ok|Amazonas|1019.14|upstream|Santa Rosa|8.86|08:43
+      Jatuarana|27.86|10:15|Manaus|56.86|12:55
+    08:20 at 0.000000 0.217815
+      08:20|ok|Amazonas|1024.22|upstream|Santa Rosa|3.78|08:35
+      Jatuarana|22.78|09:50|Manaus|51.78|12:04
+    """)
+}
+
+test "planned speeds stand in until there's a pace, and the columns end with the last call"
+    with scenarios {
+  plan = "upstream 13\ndownstream 19\ncall 15 Iranduba\ncall 0 Manaus\n"
+  expect_calls(plan, """
+    06:00 at 0.000000 0.690408
+      06:00|ok|Solimões|1076.77|-|-|-|-
+      Iranduba|9.77|06:31|Manaus|40.77|08:53
+    06:15 at 0.000000 0.640406
+      06:15|ok|Solimões|1071.21|downstream|Iranduba|4.21|06:27
+      Iranduba|4.21|06:27|Manaus|35.21|08:44
+    06:30 at 0.000000 0.588875
+      06:30|ok|Solimões|1065.48|downstream|Jatuarana|18.48|07:20
+      Manaus|29.48|08:28|Manaus|29.48|08:28
+    06:45 at 0.000000 0.534016
+      06:45|ok|Solimões|1059.38|downstream|Jatuarana|12.38|07:17
+      Manaus|23.38|08:26|Manaus|23.38|08:26
+    07:05 at 0.023382 0.503619
+      07:05|ok|Negro|1058.60|upstream|Manaus|17.40|-
+      Manaus|17.40|08:26|Manaus|17.40|08:26
+    07:25 at 0.066640 0.503619
+      07:25|ok|Negro|1063.41|upstream|Manaus|12.59|08:18
+      Manaus|12.59|08:18|Manaus|12.59|08:18
+    08:20 at 0.178965 0.503619
+      08:20|ok|Negro|1075.90|upstream|Manaus|0.10|08:21
+      -|-|-|-|-|-
+    08:30 at 0.197311 0.503619
+      08:30|ok|Negro|1077.94|upstream|-|-|-
+      -|-|-|-|-|-
+    """)
+}
+
+test "the way keeps on behind an island until the boat stops" with scenarios {
+  plan = "downstream 19\ncall 0 Jatuarana\n"
+  expect_calls(plan, """
+    06:00 at 0.000000 0.132920
+      06:00|ok|Amazonas|1014.78|-|-|-|-
+      Jatuarana|32.22|-|Jatuarana|32.22|-
+    06:20 at 0.000000 0.175907
+      06:20|ok|Amazonas|1019.56|upstream|Santa Rosa|8.44|06:56
+      Jatuarana|27.44|08:15|Jatuarana|27.44|08:15
+    06:45 at 0.029138 0.197850
+      06:45|ok|Paraná|1025.24|upstream|Careiro|13.26|07:44
+      Jatuarana|43.76|09:58|Jatuarana|43.76|09:58
+    07:05 at 0.062952 0.197850
+      07:05|ok|Paraná|1029.00|upstream|Careiro|9.50|07:56
+      Jatuarana|40.00|10:38|Jatuarana|40.00|10:38
+    07:20 at 0.062952 0.197850
+      07:20|ok|Paraná|1029.00|stopped|Careiro|9.50|-
+      Jatuarana|32.00|09:33|Jatuarana|32.00|09:33
+    """)
+}
+
+test "passing a later call does nothing, and one fix makes two calls" with scenarios {
+  plan = "call 10 Novo Remanso\ncall 20 Santa Rosa\ncall 0 Itacoatiara\n"
+  expect_calls(plan, """
+    06:00 at 0.000000 0.044966
+      06:00|ok|Amazonas|1005.00|-|-|-|-
+      Novo Remanso|13.00|-|Itacoatiara|40.00|-
+    06:20 at 0.000000 0.084536
+      06:20|ok|Amazonas|1009.40|upstream|Itacoatiara|1.60|06:28
+      Novo Remanso|8.60|07:00|Itacoatiara|35.60|-
+    06:40 at 0.000000 0.125905
+      06:40|ok|Amazonas|1014.00|upstream|Novo Remanso|4.00|06:58
+      Novo Remanso|4.00|06:58|Itacoatiara|31.00|-
+    07:45 at 0.000000 0.252709
+      07:45|ok|Amazonas|1028.10|upstream|Santa Rosa|0.00|07:45
+      Itacoatiara|17.10|-|Itacoatiara|17.10|-
+    08:00 at 0.000000 0.252709
+      08:00|ok|Amazonas|1028.10|stopped|Santa Rosa|0.00|-
+      Itacoatiara|17.10|-|Itacoatiara|17.10|-
+    08:20 at 0.000000 0.215837
+      08:20|ok|Amazonas|1024.00|downstream|Novo Remanso|6.00|-
+      Itacoatiara|13.00|-|Itacoatiara|13.00|-
+    08:33 at 0.000000 0.175367
+      08:33|ok|Amazonas|1019.50|downstream|Novo Remanso|1.50|08:38
+      Itacoatiara|8.50|08:58|Itacoatiara|8.50|08:58
+    """)
+}
+
+test "a stop at a later call drops the one that was missed" with scenarios {
+  plan = "downstream 19\ncall 30 Santa Rosa\ncall 20 Jatuarana\ncall 0 Manaus\n"
+  expect_calls(plan, """
+    06:00 at 0.074734 0.296776
+      06:00|ok|Paraná|1046.69|-|-|-|-
+      Santa Rosa|13.31|-|Manaus|61.31|-
+    06:20 at 0.038671 0.296776
+      06:20|ok|Paraná|1050.70|upstream|Jatuarana|18.30|07:52
+      Santa Rosa|9.30|06:58|Manaus|57.30|11:47
+    06:50 at 0.000000 0.325014
+      06:50|ok|Amazonas|1036.14|upstream|Jatuarana|10.86|07:34
+      Santa Rosa|8.14|07:16|Manaus|56.14|11:20
+    07:15 at 0.000000 0.377535
+      07:15|ok|Amazonas|1041.98|upstream|Jatuarana|5.02|07:37
+      Santa Rosa|13.98|08:00|Manaus|61.98|12:15
+    07:40 at 0.000000 0.423580
+      07:40|ok|Amazonas|1047.10|upstream|Jatuarana|0.00|07:40
+      Santa Rosa|19.10|08:41|Manaus|67.10|13:25
+    07:50 at 0.000000 0.423580
+      07:50|ok|Amazonas|1047.10|stopped|Jatuarana|0.00|-
+      Manaus|28.90|10:14|Manaus|28.90|10:14
+    08:20 at 0.000000 0.448491
+      08:20|ok|Amazonas|1049.87|upstream|Iranduba|17.13|09:34
+      Manaus|26.13|10:12|Manaus|26.13|10:12
+    """)
+}
+
+test "a late fix at the next call doesn't make it" with scenarios {
+  plan = "downstream 19\ncall 10 Novo Remanso\ncall 0 Itacoatiara\n"
+  expect_calls(plan, """
+    06:00 at 0.000000 0.080939
+      06:00|ok|Amazonas|1009.00|-|-|-|-
+      Novo Remanso|9.00|-|Itacoatiara|16.00|-
+    06:20 at 0.000000 0.117631
+      06:20|ok|Amazonas|1013.08|upstream|Novo Remanso|4.92|06:45
+      Novo Remanso|4.92|06:45|Itacoatiara|11.92|07:17
+    06:42 at 0.000000 0.160978
+      06:42|ok|Amazonas|1017.90|upstream|Novo Remanso|0.10|06:43
+      Itacoatiara|6.90|07:14|Itacoatiara|6.90|07:14
+    06:00 at 0.000000 0.080939
+      06:00|ok|Amazonas|1009.00|upstream|Itacoatiara|2.00|06:10
+      Itacoatiara|2.00|06:10|Itacoatiara|2.00|06:10
+    07:02 at 0.000000 0.130941
+      07:02|ok|Amazonas|1014.56|downstream|Itacoatiara|3.56|-
+      Itacoatiara|3.56|07:14|Itacoatiara|3.56|07:14
+    """)
+}
+
+test "only the names are given on water that doesn't lead to the next call" with scenarios {
+  plan = "upstream 13\ncall 30 Itacoatiara\ncall 0 Manaus\n"
+  expect_calls(plan, """
+    06:00 at 0.179864 0.017986
+      06:00|ok|Lago|2.00|-|-|-|-
+      Itacoatiara|-|-|Manaus|-|-
+    06:20 at 0.179864 0.053959
+      06:20|ok|Lago|6.00|upstream|-|-|-
+      Itacoatiara|-|-|Manaus|-|-
+    """)
+}
+
+test "a trip that's refused or can't be read exits with 2, before any output" with scenarios {
+  with_plan(calls_chart, "# Up to Manaus\ncall 30 Itacoatiara\ncall 0 Manaos\n", () => {
+    expect run_command("chart --trip plan.trip", input: fix(0, 1.0, 0.0)) == CommandResult {
+      exit_code: 2,
+      stderr: "riverkm: plan.trip:3: no landing on the chart has that name\n",
+    }
+
+    expect run_command("chart --trip x", input: fix(0, 1.0, 0.0))
+      == CommandResult { exit_code: 2, stderr: "riverkm: \"x\": no such file or folder\n" }
+  })
+}
+
+test "with a trip, a fix that isn't placed has six more dashes" with scenarios {
+  input = fix(0, 1.0, 0.0) + fix(1, 1.0, 0.0) + "static\n" + fix(2, 58.0, 0.0)
+  with_plan(river_text(), "call 0 Top", () => {
+    expect run_command("chart --trip plan.trip", input: input).stdout == output([
+      "T06:00:00-04:00|ok|Main|101.00|-|-|-|-|Top|57.00|-|Top|57.00|-",
+      "T06:01:00-04:00|ok|Main|101.00|-|-|-|-|Top|57.00|-|Top|57.00|-",
+      "-|unreadable|-|-|-|-|-|-|-|-|-|-|-|-",
+      "T06:02:00-04:00|no-route|-|-|-|-|-|-|-|-|-|-|-|-",
+    ])
+  })
+}
+
+test "a trip doesn't change when lines are written" with scenarios {
+  command = each("chart", "chart --trip plan.trip")
+  with_plan(river_text(), "call 0 Island", () => {
+    process = start_command(command)
+    process.type_text(fix(0, 8.0, 0.0) + fix(3, 9.0, 0.0) + fix(6, 10.1, 0.075))
+    expect becomes_true(1s, () => process.stdout().lines().size == 2)
+    expect not becomes_true(1s, () => process.stdout().lines().size > 2)
+    process.close_input()
+    expect process.wait_for_exit(1s) == 0 and process.stdout().lines().size == 3
+  })
+}

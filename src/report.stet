@@ -1,10 +1,13 @@
 // The lines of output. Each has the same columns, between tabs, with a dash for what isn't known.
 import time
+import ./arrivals { Estimate }
 import ./charts { Chart, Spot }
 import ./fixes { Fix }
 import ./landings
 import ./matching { Decision }
 import ./progress { Progress }
+import ./steps { Position, Step }
+import ./trips { Trip }
 
 const column_count = 8
 
@@ -91,8 +94,40 @@ spec fn are_dashes(cells: [Text]) -> Bool {
   every cell in cells { cell == "-" }
 }
 
-pub fn line(chart: Chart, progress: Progress, decision: Decision) -> Text {
-  claim result == columns(chart, progress, decision).join("\t")
+fn call_columns(name: Str, estimate: Estimate?, fix: Fix) -> List<Text> {
+  claim result.size == 3
 
-  columns(chart, progress, decision).join("\t")
+  known = estimate else return [name, "-", "-"]
+  [name, kilometers(known.distance), known.arrival.map(moment => local_time(moment, fix)) else "-"]
+}
+
+// The next call and the destination. `trip` and `progress` have to include this step.
+fn trip_columns(chart: Chart, progress: Progress, trip: Trip, step: Step) -> List<Text> {
+  claim result.size == 6
+
+  calls = trip.plan.calls[trip.done..]
+  (:placed(fix, route), some(next), some(destination)) =
+    (step.outcome, calls.first(), calls.last()) else return ["-", "-", "-", "-", "-", "-"]
+  outlook = trip.outlook(chart, progress, Position { fix, spot: route.end() })
+  call_columns(next.name, outlook?.next, fix)
+    + call_columns(destination.name, outlook?.destination, fix)
+}
+
+pub fn line(chart: Chart, progress: Progress, decision: Decision, trip: Trip? = none) -> Text {
+  // A trip only adds columns at the end.
+  claim result == match trip {
+    some(known) => {
+      (
+        columns(chart, progress, decision) + trip_columns(chart, progress, known, decision.step)
+      ).join("\t")
+    }
+    none => columns(chart, progress, decision).join("\t")
+  }
+
+  var cells = columns(chart, progress, decision)
+  if trip is some(known) {
+    cells.append(trip_columns(chart, progress, known, decision.step))
+  }
+
+  cells.join("\t")
 }
