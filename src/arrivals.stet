@@ -124,6 +124,14 @@ pub fn Remainder.outlook(
   rates: Rates,
 ) -> Outlook? {
   claim if result is some(outlook) { outlook.is_in_order(leaving) }
+  claim match (@guide.way_from(chart.junctions, from, going), result) {
+    (some(first), some(outlook)) => outlook.next.distance == first.length()
+      and outlook.destination.distance == first.length() + @onward.length()
+      and rates.predicts(leaving, first, outlook.next.arrival)
+      and rates.predicts(leaving + 1m * @stays, first.plus(@onward), outlook.destination.arrival)
+    (none, none) => true
+    else => false
+  }
 
   way = try @guide.way_from(chart.junctions, from, going)
   (after_stays, whole_way) = (leaving + 1m * @stays, way.plus(@onward))

@@ -1,6 +1,7 @@
 import time
 import ./charts { Direction }
-import ./samples { chart_of, degrees, fix_at, points }
+import ./samples { chart_of, degrees, fix_at, points, river }
+import ./trip_file
 
 // Returns the columns of each line, on a river whose two landings are beyond any drawn voyage.
 fn rows_for(fixes: [Fix]) -> List<List<Text>> {
@@ -129,5 +130,59 @@ test "no crossing, detour or wild fix spoils a steady boat's arrivals" (
 
   for row in rows_for(fixes)[1..] {
     if row[4] == "upstream" { expect has_true_arrival(row) }
+  }
+}
+
+type Town = Int where 0 <= it < 4
+type Gap = Int where -60 <= it <= 120  // minutes since the fix before
+type Site = Int where 0 <= it < 8
+
+test "however the fixes go, a trip only adds its columns, and its calls and arrivals are in order" (
+  towns: List<(Town, Minutes)>,
+  log: List<(Gap, Site)>,
+) {
+  var calls = copy towns.first_items(8)
+  calls.dedup_by(((town, _)) => town)
+  if calls.is_empty() { calls.push((0, 1)) }
+  names = calls.map(((town, _)) => ["Port", "Island", "Middle Town", "Top"][town])
+  plan = List.filled_by(calls.size, index => "call {calls[index].1} {names[index]}\n").join("")
+
+  chart = river()
+  rules = Rules { margin: 500, top_speed: 200 }
+  trip = Trip(chart, trip_file.parse(chart, each("", "upstream 9\ndownstream 20\n") + plan))
+  var plain = Logbook(chart, rules, 8), planned = Logbook(chart, rules, 8, trip)
+  var now = 0s, pairs = List<(List<Text>, List<Text>)>()
+
+  // The four landings, a fork, Creek, Lake, and a place that's off the chart.
+  sites = [
+    (0.5, 0.0),
+    (18.0, 3.0),
+    (30.0, 0.0),
+    (58.0, 0.0),
+    (10.1, 0.07),
+    (40.0, 9.0),
+    (50.0, -1.0),
+    (5.0, 9.0),
+  ]
+  for (gap, site) in log {
+    now += 1m * gap
+    fix = fix_at(now, sites[site].0, sites[site].1)
+    pairs.push((plain.add(fix), planned.add(fix)))
+  }
+
+  pairs.push((plain.finish(), planned.finish()))
+  var next = 0
+  for (short, long) in pairs {
+    expect short.size == long.size
+    for index, line in long {
+      row = line.split('\t').list()
+      expect row.size == 14 and row[..8].join("\t") == short[index]
+      if row[1] is not "ok" | "guess" { continue }
+      while next < names.size and names[next] != row[8] { next += 1 }
+      expect (row[8], row[11])
+        == if next < names.size { (names[next], names[names.size - 1]) } else { ("-", "-") }
+      known = [row[0], row[10], row[13]].filter_map(cell => time.parse(cell))
+      expect known.is_sorted() and (row[10] != "-" or row[13] == "-")
+    }
   }
 }

@@ -94,8 +94,18 @@ spec fn are_dashes(cells: [Text]) -> Bool {
   every cell in cells { cell == "-" }
 }
 
-fn call_columns(name: Str, estimate: Estimate?, fix: Fix) -> List<Text> {
-  claim result.size == 3
+// The three columns about one call have its name, and as much of its estimate as is known.
+spec fn tells_of(cells: [Text], name: Text, estimate: Estimate?, fix: Fix) -> Bool {
+  [title, distance, arrival] = cells else return false
+  known = estimate else return title == name and distance == "-" and arrival == "-"
+  title == name and distance == kilometers(known.distance) and match known.arrival {
+    some(moment) => arrival == local_time(moment, fix)
+    none => arrival == "-"
+  }
+}
+
+fn call_columns(name: Text, estimate: Estimate?, fix: Fix) -> List<Text> {
+  claim tells_of(result, name, estimate, fix)
 
   known = estimate else return [name, "-", "-"]
   [name, kilometers(known.distance), known.arrival.map(moment => local_time(moment, fix)) else "-"]
@@ -104,6 +114,18 @@ fn call_columns(name: Str, estimate: Estimate?, fix: Fix) -> List<Text> {
 // The next call and the destination. `trip` and `progress` have to include this step.
 fn trip_columns(chart: Chart, progress: Progress, trip: Trip, step: Step) -> List<Text> {
   claim result.size == 6
+  claim if step.outcome is :placed(fix, route) and trip.done < trip.plan.calls.size {
+    ahead = trip.outlook(chart, progress, Position { fix, spot: route.end() })
+    tells_of(result[..3], trip.plan.calls[trip.done].name, ahead?.next, fix)
+      and tells_of(
+        result[3..],
+        trip.plan.calls[trip.plan.calls.size - 1].name,
+        ahead?.destination,
+        fix,
+      )
+  } else {
+    are_dashes(result)
+  }
 
   calls = trip.plan.calls[trip.done..]
   (:placed(fix, route), some(next), some(destination)) =
