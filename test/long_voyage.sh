@@ -21,7 +21,9 @@ awk 'BEGIN {
   }
 }' > fixes
 
+times > before
 "$PROGRAM" chart fixes > out
+times > between
 
 cut -d ' ' -f 1 fixes > times
 cut -f 1 out | cmp - times
@@ -29,3 +31,22 @@ cut -f 1 out | cmp - times
 
 printf '2027-01-07T23:59:59Z\tok\tMain\t3026.28\tupstream\tTown 544\t3.23\t2027-01-08T00:11:00Z\n' > last
 tail -n 1 out | diff last -
+
+# The same week, with calls 1,000 km apart.
+printf 'call 60 Town 179\ncall 60 Town 359\ncall 60 Town 539\ncall 0 Town 599\n' > trip
+times > again
+"$PROGRAM" chart fixes --trip trip > planned
+times > after
+
+cut -f 1-8 planned | cmp - out
+[ "$(cut -f 9 planned | uniq | tr '\n' ,)" = 'Town 179,Town 359,Town 539,Town 599,' ]
+printf 'Town 599\t309.02\t2027-01-08T17:10:00Z\n' > last
+tail -n 1 planned | cut -f 12- | diff last -
+
+# It takes at most twice as long. Processor time is compared, since the machine may be busy.
+awk -F '[ms ]' 'FNR == 2 { used[FILENAME] = ($1 + $4) * 60 + $2 + $5 } END {
+  plain = used["between"] - used["before"]
+  planned = used["after"] - used["again"]
+  printf "%.1f s without a trip, and %.1f s with one\n", plain, planned
+  exit !(0 < planned && planned <= 2 * plain)
+}' before between again after
