@@ -1,7 +1,7 @@
 # riverkm
 
 Rewrites a riverboat's position fixes as distances along a branching river. It decides which channel
-the boat took, and estimates when it will reach the next landing.
+the boat took, and estimates when it will reach the next landing, and the calls of a [trip](#trips).
 
     stet release -o out/riverkm
     out/riverkm examples/manaus.chart examples/trip.fixes
@@ -59,8 +59,9 @@ count as slow travel.
 | `--hold FIXES` | 8 | The most fixes to hold. With a fix every few seconds, raise it to get fewer guesses. |
 | `--margin METERS` | 500 | How far beyond a channel's banks a fix is still on the chart. |
 | `--top-speed KMH` | 80 | The fastest that the boat can go. |
+| `--trip FILE` | | The calls to make, for six more columns. See [Trips](#trips). |
 
-It exits with 1 if a line was unreadable, with 2 for a bad option, a bad chart or a file that it can't
+It exits with 1 if a line was unreadable, with 2 for a bad option, chart or trip, or a file that it can't
 read, with 101 if it can't write its output, and with 141 if its reader goes away.
 
 ## Charts
@@ -85,6 +86,55 @@ them in the water that they share, from their junction to where their banks firs
 channel while it's in the water of both, and is followed when it leaves by the other. That isn't a turn,
 but the stretch is left out of the pace if the way by the junction would have turned back. Start rivers
 that meet at the very same point. The banks are compared every 50 m, so a shorter islet may be missed.
+
+## Trips
+A trip lists the boat's own calls in order, and the last is its destination. Its file has blank lines,
+comments and names as a chart does, and its numbers are whole. This is
+[examples/manaus.trip](examples/manaus.trip):
+
+    upstream 15
+    downstream 22
+
+    call 20 Careiro da Várzea
+    call 0 Manaus
+
+| Line | Meaning |
+|-|-|
+| `call MINUTES NAME` | A landing, and the stay there, from 0 to 10080. A landing may come again, but not twice in a row. |
+| `upstream KMH`, `downstream KMH` | Optional planned speeds, once each, from 1 to 200. |
+
+Anything else is refused, with its file and line, before any output. So is a name that no landing has
+or several have, a call that no water joins to the one before, and a file with no calls.
+
+    out/riverkm examples/manaus.chart examples/trip.fixes --trip examples/manaus.trip
+
+Every line then ends with six more columns: the next call, kilometers to it and arrival, and then the
+destination, kilometers to it by way of the remaining calls, and arrival. At 07:30, they are:
+
+    Careiro da Várzea  26.80  2027-01-07T09:10:00-04:00  Manaus  57.38  2027-01-07T11:17:00-04:00
+
+All are dashes if the fix isn't placed, or once the last call is made. If no water leads to the next
+call, only the names are given.
+
+The way to each call is the shortest by the chart's junctions, and may turn around anywhere. But if the
+line says `upstream` or `downstream`, and the next call can be reached going only that way, it's the
+shortest such way.
+
+Arrivals are given even while the boat is stopped. Each direction's meters go at that direction's pace,
+or at its planned speed while there's no pace. An arrival that needs a direction with neither is a dash.
+The destination's includes the stays at the remaining calls before it. While the boat is at the call last
+made, it's taken to leave when that stay is up, counted from the fix that made it. Once that has passed,
+or anywhere else, it leaves at the fix's time. Only the written times are rounded up to the minute.
+
+The boat is at a landing within 200 m along its channel. The next call is made by the first placed fix
+that's at it, or whose route from the last position comes that near, whether the boat stops or not. That
+line already names the following call, and one fix makes several if its route meets them in order. A late
+fix makes and drops none, and the one that catches up is judged from the last that was on time.
+
+Passing a later call does nothing. But if the direction turns from `upstream` or `downstream` to `stopped`
+at one, the first call remaining at that landing is made, and those before it are dropped. A stop at the
+call last made drops nothing. **A call that the fixes never show stays next until the boat stops at a
+later one,** and until then the distances and arrivals go back by way of it.
 
 ## What's proved, and what's tested
 The proofs are for any chart and any fixes. They don't rule out a panic, a kill or an endless run.
@@ -159,7 +209,22 @@ headway along the two channels where it passes over.
 - Only tested: how far past a junction makes a turn, when a route passes over instead of going by the
   junction, its headway when it does, how long a call has to be to show, and how good the estimates are.
 
-The tests include noisy and wild voyages, plain models of the routes, the next landing, the geometry
-and the estimates, calls that begin and end anywhere between fixes, late fixes, forks and confluences of
-many shapes, and a week of fixes, one a second, on a chart as long as the Amazon. The voyages are all
-made up, and it hasn't been tried on a real boat's log.
+**Trips**
+- A trip never changes the first eight columns, or when a line is written.
+- Calls are made in order, and one that's made or dropped never comes back. A fix that's late or isn't
+  placed makes and drops none.
+- Any other fix makes the next call if its route comes within 200 m of it. A call that the route doesn't
+  come that near is only given up as the boat turns to `stopped` at a later one.
+- The destination's arrival is never before the next call's, and neither is before the line's own time.
+- Given the way and when the boat leaves, an arrival is each direction's meters over its pace, or failing
+  that its planned speed, plus the stays, rounded up by at most a minute. It's only a dash if it needs a
+  speed that isn't known, or at the end of the year 9999.
+- The distance from each call to the one after is the shortest by the junctions.
+- Only tested: reading the trip, the way from the boat to the next call, how much of a way goes in each
+  direction, when the boat leaves, that one route makes all of the calls that it meets in order and no
+  others, that a stop does skip, and the route by which a fix that catches up is judged.
+
+The tests include noisy and wild voyages, plain models of the routes, the next landing, the geometry,
+the estimates and a trip's ways and calls, calls that begin and end anywhere between fixes, late fixes,
+forks and confluences of many shapes, and a week of fixes, one a second, on a chart as long as the Amazon,
+with a trip and without. The voyages are all made up, and it hasn't been tried on a real boat's log.

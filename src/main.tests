@@ -150,6 +150,16 @@ test "the example trip gives the example output" with scenarios {
   )
 }
 
+const example_trip: [u8] = embed "../examples/manaus.trip"
+
+test "the example's calls give the columns that README.md shows" with scenarios {
+  files = [("chart", example_chart), ("fixes", example_fixes), ("trip", example_trip)]
+  scenarios.run(main, autostart: false, files: files, () => {
+    line = run_command("chart fixes --trip trip").stdout.lines()[3]
+    expect line.ends_with(in_full("Careiro da Várzea|26.80|09:10|Manaus|57.38|11:17"))
+  })
+}
+
 test "a boat that comes down the Solimões into the Amazonas isn't put on the Negro" with scenarios {
   // It keeps to midstream, and sends a fix every 5 seconds.
   var input = ""
