@@ -1,9 +1,10 @@
 # Notes
 
 ## Open questions
-- What if the fix that catches up is further from the last one on time than the boat could have gone,
-  as it is after a clock was set back? There's then no route to judge it by. Today it makes a call only
-  if it's at it, since a call that's made wrongly never comes back, and one that's missed can be skipped.
+- Should a sailing time give way as soon as the boat is late for it? The ticket counts from the posted
+  time with no exception, so today it gives way only where that would break rule 11. Short of that, a
+  boat that's an hour late for its sailing is given arrivals that are an hour too early, and they jump
+  when rule 11 steps in. Always leaving at the later of the two times would mend both.
 
 ## Rules that must always hold
 1. Every fix that I send gets exactly one line, in the order that I sent them.
@@ -23,6 +24,8 @@
 10. My calls are made in order, and one that's made or dropped never comes back.
 11. My destination's arrival is never before the next call's, and neither is in the past.
 12. A trip never changes the first eight columns, or when a line is written.
+13. A sailing time changes only the trip's two arrivals, and never a name, a distance or which calls
+    are made. With no `leave` line, the arrivals come from the travel and the stays alone.
 
 ## Other rules
 - Kilometers are true distances along each channel. So where a side channel comes back to the main
@@ -83,8 +86,16 @@
 - Arrival times are rounded up to the minute. All times are written with their fix's offset from UTC.
 - For a trip, a fix is late if it's dated up to a week before the last placed one that was on time. So
   after a fix that's dated a day ahead, no call is made for a day.
+- If the fix that catches up is further from the last one on time than the boat could have gone, it
+  makes a call only if it's at it.
 - A fix first makes the calls that its route meets, and only then is a stop judged. If the boat stops
   at two later calls at once, it skips to the earlier, and makes any that follow it there.
 - A boat that stops before it has had a direction skips nothing.
-- The stay at the call last made holds whenever the boat is at it, even if it has left and come back.
+- The stay or the sailing time at the call last made holds whenever the boat is at it, even if it has
+  left and come back.
+- If the sailing time of the call last made would put the next arrival in the past, the boat leaves at
+  the fix's time. If a remaining call's would put the destination before the next call, the boat stays no
+  time at the remaining calls that have one. Both are judged by the arrivals as they'd be written.
+- A `leave` for the destination is only refused once the rest of the file has been read, so any other
+  mistake is reported first.
 - A trip with no calls is refused at line 1.
