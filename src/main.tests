@@ -731,3 +731,27 @@ test "a trip doesn't change when lines are written" with scenarios {
     expect process.wait_for_exit(1s) == 0 and process.stdout().lines().size == 3
   })
 }
+
+test "a bad sailing time is refused at its own line" with scenarios {
+  nine = "leave 2027-01-07T09:00:00-04:00"
+  start = "call 30 Itacoatiara\n{nine}"
+  (plan, message) = each(
+    ("{nine}\ncall 30 Itacoatiara\ncall 0 Manaus\n", "1: there's no call above this to leave"),
+    (
+      "{start}\ncall 20 Jatuarana\nleave 14:00\ncall 0 Manaus\n",
+      "4: expected an RFC 3339 time, and nothing after it",
+    ),
+    (
+      "{start}\ncall 0 Manaus\nleave 2027-01-07T18:00:00-04:00\nupstream 14\n",
+      "4: the destination can't have a sailing time",
+    ),
+    (
+      "{start}\ncall 20 Jatuarana\nleave 2027-01-07T13:00:00Z\ncall 0 Manaus\n",
+      "4: this sailing time isn't later than the one before it",
+    ),
+  )
+  with_plan(calls_chart, plan, () => {
+    expect run_command("chart --trip plan.trip", input: fix(0, 2.21, 0.0))
+      == CommandResult { exit_code: 2, stderr: "riverkm: plan.trip:{message}\n" }
+  })
+}

@@ -12,7 +12,8 @@ pub data Call {
   name: Text,
   spot: Spot,
   stay: Minutes,
-  way: Way,  // from the call before, if there's one
+  way: Way,                 // from the call before, if there's one
+  sailing: Moment? = none,  // a posted time to leave, which takes the place of the stay
 }
 
 pub fn Call.is_at(self, spot: Spot) -> Bool {

@@ -1,20 +1,26 @@
 // Reads a trip's plan from its text, whose format is in README.md.
+import time
 import ./chart_file { Statement, parse_name, statements }
 import ./charts { Chart }
 import ./plans { Call, Minutes, Plan, PlannedSpeed }
 import ./ways { Way }
 
-pub table Problem | message: Str {
-  no_calls        | "the trip has no calls"
-  unknown_word    | "expected call, upstream or downstream"
-  said_twice      | "the trip already has one of these"
-  bad_speed       | "expected a speed in whole km/h, from 1 to 200"
-  bad_stay        | "expected a stay in whole minutes, from 0 to 10080"
-  bad_name        | "expected a name, with no control characters"
-  unknown_landing | "no landing on the chart has that name"
-  unclear_landing | "several landings on the chart have that name"
-  repeated_call   | "this is the same landing as the call before it"
-  no_way          | "no water joins this call to the one before it"
+pub table Problem  | message: Str {
+  no_calls         | "the trip has no calls"
+  unknown_word     | "expected call, leave, upstream or downstream"
+  said_twice       | "the trip already has one of these"
+  bad_speed        | "expected a speed in whole km/h, from 1 to 200"
+  bad_stay         | "expected a stay in whole minutes, from 0 to 10080"
+  bad_name         | "expected a name, with no control characters"
+  unknown_landing  | "no landing on the chart has that name"
+  unclear_landing  | "several landings on the chart have that name"
+  repeated_call    | "this is the same landing as the call before it"
+  no_way           | "no water joins this call to the one before it"
+  bad_time         | "expected an RFC 3339 time, and nothing after it"
+  nothing_to_leave | "there's no call above this to leave"
+  left_twice       | "this call already has a sailing time"
+  left_destination | "the destination can't have a sailing time"
+  left_too_soon    | "this sailing time isn't later than the one before it"
 }
 
 pub data TripError { line: Int, problem: Problem }
@@ -29,6 +35,11 @@ fn parse_speed(words: [Str]) -> PlannedSpeed? {
 }
 
 fn parse_stay(words: [Str]) -> Minutes? { Minutes.of(try (try words.first()).to_int()) }
+
+fn parse_time(words: [Str]) -> Moment? {
+  [when] = words else return none
+  time.parse(when)
+}
 
 fn set_speed(edit speed: PlannedSpeed?, statement: Statement) {
   if speed is not none { fail refusal(statement, :said_twice) }
@@ -53,17 +64,37 @@ fn add_call(edit calls: List<Call>, chart: Chart, statement: Statement) {
   calls.push(Call { name, spot, stay, way })
 }
 
+fn set_sailing(edit calls: List<Call>, statement: Statement) {
+  sailing = parse_time(statement.rest) else fail refusal(statement, :bad_time)
+  above = calls.last() else fail refusal(statement, :nothing_to_leave)
+  if above.sailing is not none { fail refusal(statement, :left_twice) }
+  if calls.last_where(call => call.sailing is not none)?.sailing is some(before)
+      and sailing <= before {
+    fail refusal(statement, :left_too_soon)
+  }
+
+  calls[calls.size - 1].sailing = sailing
+}
+
 pub fn parse(chart: Chart, text: Str) -> Plan {
-  var plan = Plan {}
+  var plan = Plan {}, last_leave_line = 0
   for statement in statements(text) {
     match statement.keyword {
       "call" => add_call(edit plan.calls, chart, statement)
+      "leave" => {
+        set_sailing(edit plan.calls, statement)
+        last_leave_line = statement.line
+      }
       "upstream" => set_speed(edit plan.upstream, statement)
       "downstream" => set_speed(edit plan.downstream, statement)
       else => fail refusal(statement, :unknown_word)
     }
   }
 
-  if plan.calls.is_empty() { fail TripError { line: 1, problem: :no_calls } }
+  destination = plan.calls.last() else fail TripError { line: 1, problem: :no_calls }
+  if destination.sailing is not none {
+    fail TripError { line: last_leave_line, problem: :left_destination }
+  }
+
   plan
 }

@@ -64,3 +64,42 @@ test "the way between two calls on one channel takes a shortcut" {
   expect parse(chart, "call 0 Foot\ncall 0 Head").calls[1].way
     == Way { upstream: 16_000, downstream: 100 + 200 }
 }
+
+const at_nine = "leave 1970-01-01T09:00:00Z"
+
+test "a sailing time belongs to the nearest call above it, and may have any offset" {
+  when = each("09:00:00Z", "05:00:00-04:00", "14:30:00.000+05:30")
+  text = "call 1 Port\ncall 2 Top\n\n# A note\nupstream 9\n  leave 1970-01-01T{when}\ncall 3 Port"
+  expect parse(river(), text).calls.map(call => call.sailing) == [none, Moment.epoch() + 9h, none]
+}
+
+test "a sailing time is written as a fix's is, with nothing after it" {
+  line = each(
+    "leave",
+    "leave 09:00",
+    "leave 1970-01-01T09:00:00",
+    "leave 1970-01-01 09:00:00Z",
+    "leave 1970-02-30T09:00:00Z",
+    "{at_nine},",
+    "{at_nine} # sharp",
+  )
+  expect refused("call 0 Port\n{line}\ncall 0 Top") == (2, :bad_time)
+}
+
+test "only a call before the destination has a sailing time, and only one" {
+  expect refused("upstream 9\n{at_nine}{each("", "\ncall 0 Top")}") == (2, :nothing_to_leave)
+  expect refused("call 0 Port\n{at_nine}\nleave 1970-01-02T09:00:00Z\ncall 0 Top")
+    == (3, :left_twice)
+  expect refused("call 0 Port\n{at_nine}\nupstream 9") == (2, :left_destination)
+  expect refused("call 0 Port\nleave 1970-01-01T08:00:00Z\ncall 0 Top\n{at_nine}")
+    == (4, :left_destination)
+}
+
+test "each sailing time is later than the one before, whatever their offsets" {
+  start = "call 0 Port\n{at_nine}\ncall 0 Island\ncall 0 Top\nleave 1970-01-01T"
+  too_soon = each("09:00:00Z", "08:59:59Z", "10:00:00+01:00")
+  expect refused("{start}{too_soon}\ncall 0 Port") == (5, :left_too_soon)
+  expect refused("{start}{each("09:00:01Z", "06:00:00-04:00")}\ncall 0 Port") is none
+  expect refused("{start}11:00:00Z\ncall 0 Port\nleave 1970-01-01T10:00:00Z\ncall 0 Top")
+    == (7, :left_too_soon)
+}
