@@ -62,10 +62,6 @@ fn Rates.arrival(self, leaving: Moment, way: Way) -> Moment? {
   pace.as_written(leaving + up + down)
 }
 
-fn Rates.estimate(self, leaving: Moment, way: Way) -> Estimate {
-  Estimate { distance: way.length(), arrival: @arrival(leaving, way) }
-}
-
 proof fn further_is_later(rates: Rates, early: Moment, late: Moment, near: Way, far: Way) {
   require early <= late, near.upstream <= far.upstream, near.downstream <= far.downstream
   claim if rates.arrival(late, far) is some(last) {
@@ -76,6 +72,21 @@ proof fn further_is_later(rates: Rates, early: Moment, late: Moment, near: Way, 
   if rates.downstream is some(rate) {
     pace.further_takes_longer(rate, near.downstream, far.downstream)
   }
+}
+
+// What decides when the boat leaves its position.
+pub data Departure {
+  now: Moment,
+  after_stay: Moment,  // when it would leave with no sailing time
+  sailing: Moment?,    // that of the call last made, while the boat is at it
+} where now <= after_stay
+
+// A sailing time holds even once it has passed, until it would put the next arrival in the past.
+fn Departure.time(self, rates: Rates, way: Way) -> Moment {
+  claim if rates.arrival(result, way) is some(arrival) { arrival >= @now }
+
+  sailing = @sailing else return @after_stay
+  if rates.arrival(sailing, way) is some(arrival) and arrival < @now { @now } else { sailing }
 }
 
 // What's left of a trip. It's worked out once for each call, and not for each fix.
@@ -114,30 +125,53 @@ pub spec fn Outlook.is_in_order(self, earliest: Moment) -> Bool {
     and if @destination.arrival is some(last) { @next.arrival is some(first) and first <= last }
 }
 
+// `way` leads from the boat to the next call.
+fn Remainder.outlook_by(self, way: Way, departure: Departure, rates: Rates) -> Outlook {
+  claim result.is_in_order(departure.now)
+  claim result.next.distance == way.length()
+    and result.destination.distance == way.length() + @onward.length()
+
+  // With no sailing time, the arrivals come from the travel and the stays alone.
+  claim if departure.sailing is none {
+    rates.predicts(departure.after_stay, way, result.next.arrival)
+      and rates.predicts(
+        departure.after_stay + 1m * @stays,
+        way.plus(@onward),
+        result.destination.arrival,
+      )
+  }
+
+  (leaving, whole_way) = (departure.time(rates, way), way.plus(@onward))
+  after_stays = departure.after_stay + 1m * @stays
+  proof further_is_later(rates, departure.after_stay, after_stays, way, whole_way)
+  proof further_is_later(rates, leaving, leaving + 1m * @stays, way, whole_way)
+
+  // An arrival that would be a dash without the sailing times is still a dash.
+  has_next = rates.arrival(departure.after_stay, way) is not none
+  has_last = rates.arrival(after_stays, whole_way) is not none
+  next = if has_next { rates.arrival(leaving, way) } else { none }
+  last = if has_last { rates.arrival(leaving + 1m * @stays, whole_way) } else { none }
+  Outlook {
+    next: Estimate { distance: way.length(), arrival: next },
+    destination: Estimate { distance: whole_way.length(), arrival: last },
+  }
+}
+
 // It's none if no water leads to the next call.
 pub fn Remainder.outlook(
   self,
   chart: Chart,
   from: Spot,
   going: Direction?,
-  leaving: Moment,
+  departure: Departure,
   rates: Rates,
 ) -> Outlook? {
-  claim if result is some(outlook) { outlook.is_in_order(leaving) }
+  claim if result is some(outlook) { outlook.is_in_order(departure.now) }
   claim match (@guide.way_from(chart.junctions, from, going), result) {
-    (some(first), some(outlook)) => outlook.next.distance == first.length()
-      and outlook.destination.distance == first.length() + @onward.length()
-      and rates.predicts(leaving, first, outlook.next.arrival)
-      and rates.predicts(leaving + 1m * @stays, first.plus(@onward), outlook.destination.arrival)
+    (some(way), some(outlook)) => outlook == @outlook_by(way, departure, rates)
     (none, none) => true
     else => false
   }
 
-  way = try @guide.way_from(chart.junctions, from, going)
-  (after_stays, whole_way) = (leaving + 1m * @stays, way.plus(@onward))
-  proof further_is_later(rates, leaving, after_stays, way, whole_way)
-  Outlook {
-    next: rates.estimate(leaving, way),
-    destination: rates.estimate(after_stays, whole_way),
-  }
+  @outlook_by(try @guide.way_from(chart.junctions, from, going), departure, rates)
 }

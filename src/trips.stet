@@ -1,5 +1,5 @@
 // Keeps track of which of a plan's calls the boat has made, and looks ahead to the rest.
-import ./arrivals { Outlook, Rates, Remainder }
+import ./arrivals { Departure, Outlook, Rates, Remainder }
 import ./charts { Chart }
 import ./plans { Plan }
 import ./progress { Progress }
@@ -93,12 +93,13 @@ pub fn Trip.follow(edit self, chart: Chart, rules: Rules, step: Step, progress: 
   @was_under_way = progress.going() is not none
 }
 
-// When the boat is taken to leave this position.
-fn Trip.leaving(self, here: Position) -> Moment {
+fn Trip.departure(self, here: Position) -> Departure {
+  now = here.fix.time
   if @plan.calls.get(@done - 1) is some(last_made) and last_made.is_at(here.spot) {
-    max(@made_at + 1m * last_made.stay, here.fix.time)
+    after_stay = max(@made_at + 1m * last_made.stay, now)
+    Departure { now, after_stay, sailing: last_made.sailing }
   } else {
-    here.fix.time
+    Departure { now, after_stay: now, sailing: none }
   }
 }
 
@@ -107,5 +108,5 @@ pub fn Trip.outlook(self, chart: Chart, progress: Progress, here: Position) -> O
   claim if result is some(outlook) { outlook.is_in_order(here.fix.time) }
 
   some(remainder) = @remainder else return none
-  remainder.outlook(chart, here.spot, progress.going(), @leaving(here), Rates(progress, @plan))
+  remainder.outlook(chart, here.spot, progress.going(), @departure(here), Rates(progress, @plan))
 }

@@ -160,3 +160,25 @@ test "there's no arrival beyond the calendar" {
   expect arrivals_on(text, [(last_minute - 10, 28.0)]) == ["{last_minute} -"]
   expect arrivals_on(text, [(last_minute - 9, 28.0)]) == ["- -"]
 }
+
+fn leave(minute: Int) -> Text { "leave {Moment.epoch() + 1m * minute}" }
+
+// Top is 140 minutes from Middle Town.
+fn leaving_middle_town(minute: Int) -> Text {
+  "upstream 12\ncall 60 Middle Town\n{leave(minute)}\ncall 0 Top"
+}
+
+test "the boat leaves its last call at the sailing time, whether the stay is longer or shorter" {
+  expect arrivals_on(leaving_middle_town(20), [(0, 30.0), (10, 30.0)]) == ["160 160", "160 160"]
+  expect arrivals_on(leaving_middle_town(90), [(0, 30.0), (70, 30.0)]) == ["230 230", "230 230"]
+}
+
+test "the last call's sailing time holds only while the boat is there" {
+  expect arrivals_on(leaving_middle_town(90), [(0, 30.0), (2, 30.4), (4, 30.0)])
+    == ["230 230", "140 140", "230 230"]
+}
+
+test "a sailing time that has passed holds until it would put an arrival in the past" {
+  expect arrivals_on(leaving_middle_town(20), [(30, 30.0), (160, 30.0), (161, 30.0)])
+    == ["160 160", "160 160", "301 301"]
+}
