@@ -89,12 +89,52 @@ fn Departure.time(self, rates: Rates, way: Way) -> Moment {
   if rates.arrival(sailing, way) is some(arrival) and arrival < @now { @now } else { sailing }
 }
 
+// A call's sailing time, and the part of the trip that's counted from it.
+data Sailing {
+  time: Moment,
+  onward: Way,  // from that call to the destination
+  stays: Size,  // minutes at the calls between
+}
+
+// It's the last sailing time among the calls before the destination.
+spec fn is_last_sailing(sailing: Sailing?, calls: [Call]) -> Bool {
+  index = calls[..calls.size - 1].find_last_where(call => call.sailing is not none)
+    else return sailing is none
+  sailing is some(last)
+    and calls[index].sailing == last.time
+    and last.onward.upstream == calls[index + 1..].sum(call => call.way.upstream)
+    and last.onward.downstream == calls[index + 1..].sum(call => call.way.downstream)
+    and last.stays == calls[index + 1..calls.size - 1].sum(call => call.stay)
+}
+
+fn way_through(calls: [Call]) -> Way {
+  Way {
+    upstream: calls.sum(call => call.way.upstream),
+    downstream: calls.sum(call => call.way.downstream),
+  }
+}
+
+fn last_sailing(calls: [Call]) -> Sailing? {
+  require not calls.is_empty()
+  claim is_last_sailing(result, calls)
+
+  index = try calls[..calls.size - 1].find_last_where(call => call.sailing is not none)
+  Sailing {
+    time: try calls[index].sailing,
+    onward: way_through(calls[index + 1..]),
+    stays: calls[index + 1..calls.size - 1].sum(call => call.stay),
+  }
+}
+
 // What's left of a trip. It's worked out once for each call, and not for each fix.
 pub type Remainder {
-  guide: Guide,  // to the next call
-  onward: Way,   // from there to the destination, by the calls between
-  stays: Size,   // minutes at the calls before the destination
+  guide: Guide,       // to the next call
+  onward: Way,        // from there to the destination, by the calls between
+  stays: Size,        // minutes at the calls before the destination
+  plain_stays: Size,  // the same, at just those that have no sailing time
+  sailing: Sailing?,  // the last, if there are several
 }
+  claim if @sailing is none { @plain_stays == @stays }
 
 pub spec fn Remainder.is_for(self, calls: [Call]) -> Bool {
   not calls.is_empty()
@@ -102,6 +142,9 @@ pub spec fn Remainder.is_for(self, calls: [Call]) -> Bool {
     and @onward.upstream == calls[1..].sum(call => call.way.upstream)
     and @onward.downstream == calls[1..].sum(call => call.way.downstream)
     and @stays == calls[..calls.size - 1].sum(call => call.stay)
+    and @plain_stays
+      == calls[..calls.size - 1].sum(call => if call.sailing is none { call.stay } else { 0 })
+    and is_last_sailing(@sailing, calls)
 }
 
 // `calls` are those that remain.
@@ -111,11 +154,14 @@ pub fn Remainder.of(chart: Chart, calls: [Call]) -> Remainder? {
   next = try calls.first()
   Remainder {
     guide: Guide(chart.junctions, next.spot),
-    onward: Way {
-      upstream: calls[1..].sum(call => call.way.upstream),
-      downstream: calls[1..].sum(call => call.way.downstream),
-    },
+    onward: way_through(calls[1..]),
     stays: calls[..calls.size - 1].sum(call => call.stay),
+    plain_stays: calls[..calls.size - 1].sum(call => if call.sailing is none {
+      call.stay
+    } else {
+      0
+    }),
+    sailing: last_sailing(calls),
   }
 }
 
@@ -125,6 +171,22 @@ pub spec fn Outlook.is_in_order(self, earliest: Moment) -> Bool {
     and if @destination.arrival is some(last) { @next.arrival is some(first) and first <= last }
 }
 
+// The arrival at the destination, if the boat leaves then and takes that way to the next call.
+fn Remainder.last_arrival(self, rates: Rates, leaving: Moment, way: Way) -> Moment? {
+  claim if result is some(last) { rates.arrival(leaving, way) is some(next) and next <= last }
+
+  if @sailing is some(sailing) {
+    next = try rates.arrival(leaving, way)
+    last = try rates.arrival(sailing.time + 1m * sailing.stays, sailing.onward)
+    if last >= next { return last }
+  }
+
+  // Any sailing times will all have passed before the next call, so the boat waits for none.
+  (after_stays, whole_way) = (leaving + 1m * @plain_stays, way.plus(@onward))
+  proof further_is_later(rates, leaving, after_stays, way, whole_way)
+  rates.arrival(after_stays, whole_way)
+}
+
 // `way` leads from the boat to the next call.
 fn Remainder.outlook_by(self, way: Way, departure: Departure, rates: Rates) -> Outlook {
   claim result.is_in_order(departure.now)
@@ -132,7 +194,7 @@ fn Remainder.outlook_by(self, way: Way, departure: Departure, rates: Rates) -> O
     and result.destination.distance == way.length() + @onward.length()
 
   // With no sailing time, the arrivals come from the travel and the stays alone.
-  claim if departure.sailing is none {
+  claim if departure.sailing is none and @sailing is none {
     rates.predicts(departure.after_stay, way, result.next.arrival)
       and rates.predicts(
         departure.after_stay + 1m * @stays,
@@ -144,13 +206,12 @@ fn Remainder.outlook_by(self, way: Way, departure: Departure, rates: Rates) -> O
   (leaving, whole_way) = (departure.time(rates, way), way.plus(@onward))
   after_stays = departure.after_stay + 1m * @stays
   proof further_is_later(rates, departure.after_stay, after_stays, way, whole_way)
-  proof further_is_later(rates, leaving, leaving + 1m * @stays, way, whole_way)
 
   // An arrival that would be a dash without the sailing times is still a dash.
   has_next = rates.arrival(departure.after_stay, way) is not none
   has_last = rates.arrival(after_stays, whole_way) is not none
   next = if has_next { rates.arrival(leaving, way) } else { none }
-  last = if has_last { rates.arrival(leaving + 1m * @stays, whole_way) } else { none }
+  last = if has_last { @last_arrival(rates, leaving, way) } else { none }
   Outlook {
     next: Estimate { distance: way.length(), arrival: next },
     destination: Estimate { distance: whole_way.length(), arrival: last },

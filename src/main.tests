@@ -521,7 +521,9 @@ fn expect_calls(plan: Str, log: Str) {
 
 fn in_full(columns: Str) -> Text {
   cells = columns.trim().split('|')
-  cells.map(cell => if cell.has(':') { "2027-01-07T{cell}:00-04:00" } else { "{cell}" }).join("\t")
+  cells
+    .map(cell => if cell.count(":") == 1 { "2027-01-07T{cell}:00-04:00" } else { "{cell}" })
+    .join("\t")
 }
 
 test "a trip up to Manaus gives the next call and the destination" with scenarios {
@@ -730,6 +732,108 @@ test "a trip doesn't change when lines are written" with scenarios {
     process.close_input()
     expect process.wait_for_exit(1s) == 0 and process.stdout().lines().size == 3
   })
+}
+
+test "a sailing time takes the place of the stay, before the call and at it" with scenarios {
+  plan = """
+    upstream 14
+    call 30 Itacoatiara
+    leave 2027-01-07T09:00:00-04:00
+    call 20 Jatuarana
+    call 0 Manaus
+    """
+  expect_calls(plan, """
+    06:00 at 0.000000 0.019875
+      06:00|ok|Amazonas|1002.21|-|-|-|-
+      Itacoatiara|8.79|06:38|Manaus|73.79|13:59
+    06:20 at 0.000000 0.057377
+      06:20|ok|Amazonas|1006.38|upstream|Itacoatiara|4.62|06:43
+      Itacoatiara|4.62|06:43|Manaus|69.62|14:32
+    06:40 at 0.000000 0.098026
+      06:40|ok|Amazonas|1010.90|upstream|Itacoatiara|0.10|06:41
+      Jatuarana|36.10|11:40|Manaus|65.10|14:09
+    06:50 at 0.000000 0.098026
+      06:50|ok|Amazonas|1010.90|stopped|Itacoatiara|0.10|-
+      Jatuarana|36.10|11:54|Manaus|65.10|14:33
+    08:50 at 0.000000 0.098026
+      08:50|ok|Amazonas|1010.90|stopped|Itacoatiara|0.10|-
+      Jatuarana|36.10|11:54|Manaus|65.10|14:33
+    09:20 at 0.000000 0.127793
+      09:20|ok|Amazonas|1014.21|upstream|Novo Remanso|3.79|09:39
+      Jatuarana|32.79|11:58|Manaus|61.79|14:37
+    """)
+}
+
+test "the destination is counted from the last of several sailing times" with scenarios {
+  plan = """
+    upstream 14
+    call 10 Itacoatiara
+      leave 2027-01-07T08:30:00-03:00
+    call 600 Novo Remanso
+
+      # The mail goes at ten.
+      leave 2027-01-07T14:00:00Z
+    call 25 Jatuarana
+    call 0 Manaus
+    """
+  expect_calls(plan, """
+    06:00 at 0.000000 0.019875
+      06:00|ok|Amazonas|1002.21|-|-|-|-
+      Itacoatiara|8.79|06:38|Manaus|73.79|14:34
+    06:20 at 0.000000 0.057377
+      06:20|ok|Amazonas|1006.38|upstream|Itacoatiara|4.62|06:43
+      Itacoatiara|4.62|06:43|Manaus|69.62|15:04
+    06:40 at 0.000000 0.098026
+      06:40|ok|Amazonas|1010.90|upstream|Itacoatiara|0.10|06:41
+      Novo Remanso|7.10|08:02|Manaus|65.10|14:42
+    07:00 at 0.000000 0.098026
+      07:00|ok|Amazonas|1010.90|stopped|Itacoatiara|0.10|-
+      Novo Remanso|7.10|08:05|Manaus|65.10|15:04
+    """)
+}
+
+test "a sailing time counts for nothing once the boat has left its call" with scenarios {
+  plan = """
+    call 0 Itacoatiara
+    leave 2027-01-08T05:00:00-04:00
+    upstream 14
+    call 0 Manaus
+    """
+  expect_calls(plan, """
+    06:00 at 0.000000 0.019875
+      06:00|ok|Amazonas|1002.21|-|-|-|-
+      Itacoatiara|8.79|06:38|Manaus|73.79|2027-01-08T09:39:00-04:00
+    06:20 at 0.000000 0.057377
+      06:20|ok|Amazonas|1006.38|upstream|Itacoatiara|4.62|06:43
+      Itacoatiara|4.62|06:43|Manaus|69.62|2027-01-08T10:12:00-04:00
+    06:40 at 0.000000 0.098026
+      06:40|ok|Amazonas|1010.90|upstream|Itacoatiara|0.10|06:41
+      Manaus|65.10|2027-01-08T09:49:00-04:00|Manaus|65.10|2027-01-08T09:49:00-04:00
+    07:00 at 0.000000 0.136966
+      07:00|ok|Amazonas|1015.23|upstream|Novo Remanso|2.77|07:13
+      Manaus|60.77|11:41|Manaus|60.77|11:41
+    """)
+}
+
+test "a sailing time isn't rounded, and fills no dash" with scenarios {
+  plan = """
+    call 15 Itacoatiara
+    call 15 Novo Remanso
+    leave 2027-01-07T10:00:50-04:00
+    call 0 Jatuarana
+    upstream 14
+    """
+  expect_calls(plan, """
+    06:00 at 0.000000 0.148118
+      06:00|ok|Amazonas|1016.47|-|-|-|-
+      Itacoatiara|5.47|-|Jatuarana|41.47|-
+    06:10 at 0.000000 0.117991
+      06:10|ok|Amazonas|1013.12|downstream|Itacoatiara|2.12|06:17
+      Itacoatiara|2.12|06:17|Jatuarana|38.12|12:06
+    06:17 at 0.000000 0.099375
+      06:17|ok|Amazonas|1011.05|downstream|Itacoatiara|0.05|06:18
+      Novo Remanso|6.95|07:02|Jatuarana|35.95|12:06
+    """)
 }
 
 test "a bad sailing time is refused at its own line" with scenarios {

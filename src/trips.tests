@@ -182,3 +182,47 @@ test "a sailing time that has passed holds until it would put an arrival in the 
   expect arrivals_on(leaving_middle_town(20), [(30, 30.0), (160, 30.0), (161, 30.0)])
     == ["160 160", "160 160", "301 301"]
 }
+
+test "the destination is counted from the last sailing time, with the stays after it" {
+  calls = "call 500 Middle Town\n{leave(each(10, 250))}\ncall 500 Top\n{leave(300)}\ncall 7 Middle Town\ncall 9 Port"
+  expect arrivals_on("upstream 12\ndownstream 30\n{calls}", [(0, 28.0)]) == ["10 422"]
+}
+
+test "a sailing time that the boat will miss holds until it would put the destination first" {
+  expect arrivals_on(leaving_middle_town(20), [(30, 28.0), (150, 28.0), (151, 28.0)])
+    == ["40 160", "160 160", "161 301"]
+}
+
+test "with yesterday's sailing times, the boat stays only at the calls that have none" {
+  calls = "call 5 Middle Town\ncall 500 Top\n{leave(-1440)}\ncall 7 Middle Town\ncall 9 Port"
+  expect arrivals_on("upstream 12\ndownstream 30\n{calls}", [(0, 28.0)]) == ["10 277"]
+}
+
+test "a dropped call's sailing time counts for nothing" {
+  calls = "call 0 Port\n{leave(1000)}\ncall 60 Middle Town\ncall 0 Top"
+  log: List<(Int, F64)> = [(0, 28.0), (10, 30.0), (20, 30.0)]
+  expect arrivals_on("upstream 12\ndownstream 30\n{calls}", log)
+    == ["55 1348", "69 1348", "220 220"]
+}
+
+test "an arrival that would be a dash without the sailing times is still a dash" {
+  // The way after the sailing time is all upstream, but some before it isn't.
+  expect arrivals_on(leaving_middle_town(20), [(0, 32.0)]) == ["- -"]
+  text = "upstream 12\ncall 0 Middle Town\ncall 0 Port\n{leave(500)}\ncall 0 Top"
+  expect arrivals_on(text, [(0, 28.0)]) == ["10 -"]
+}
+
+test "a sailing time gives no arrival beyond the calendar, nor one whose stay would be" {
+  last_minute = time.max_millis / 60_000
+  expect arrivals_on(leaving_middle_town(last_minute - 140), [(0, 28.0)]) == ["10 {last_minute}"]
+  expect arrivals_on(leaving_middle_town(last_minute - 139), [(0, 28.0), (10, 30.0)])
+    == ["10 -", "- -"]
+  expect arrivals_on(leaving_middle_town(last_minute - 140), [(last_minute - 150, 30.0)]) == ["- -"]
+}
+
+test "a sailing time's seconds aren't rounded before the travel is added" {
+  // Top is 138 minutes and 30 seconds from Pier.
+  start = "upstream 12\ncall 0 Pier\nleave 1970-01-01T00:20"
+  expect arrivals_on("{start}:30Z\ncall 0 Top", [(0, 28.3), (10, 30.3)]) == ["10 159", "159 159"]
+  expect arrivals_on("{start}:31Z\ncall 0 Top", [(0, 28.3), (10, 30.3)]) == ["10 160", "160 160"]
+}
