@@ -137,6 +137,18 @@ type Town = Int where 0 <= it < 4
 type Gap = Int where -60 <= it <= 120  // minutes since the fix before
 type Site = Int where 0 <= it < 8
 
+// The four landings, a fork, Creek, Lake, and a place that's off the chart.
+const sites = [
+  (0.5, 0.0),
+  (18.0, 3.0),
+  (30.0, 0.0),
+  (58.0, 0.0),
+  (10.1, 0.07),
+  (40.0, 9.0),
+  (50.0, -1.0),
+  (5.0, 9.0),
+]
+
 test "however the fixes go, a trip only adds its columns, and its calls and arrivals are in order" (
   towns: List<(Town, Minutes)>,
   log: List<(Gap, Site)>,
@@ -153,17 +165,6 @@ test "however the fixes go, a trip only adds its columns, and its calls and arri
   var plain = Logbook(chart, rules, 8), planned = Logbook(chart, rules, 8, trip)
   var now = 0s, pairs = List<(List<Text>, List<Text>)>()
 
-  // The four landings, a fork, Creek, Lake, and a place that's off the chart.
-  sites = [
-    (0.5, 0.0),
-    (18.0, 3.0),
-    (30.0, 0.0),
-    (58.0, 0.0),
-    (10.1, 0.07),
-    (40.0, 9.0),
-    (50.0, -1.0),
-    (5.0, 9.0),
-  ]
   for (gap, site) in log {
     now += 1m * gap
     fix = fix_at(now, sites[site].0, sites[site].1)
@@ -185,4 +186,50 @@ test "however the fixes go, a trip only adds its columns, and its calls and arri
       expect known.is_sorted() and (row[10] != "-" or row[13] == "-")
     }
   }
+}
+
+test "however the fixes go, sailing times change only the two arrivals, which stay in order" (
+  towns: List<(Town, Minutes, Gap?)>,
+  log: List<(Gap, Site)>,
+) {
+  var calls = copy towns.first_items(8)
+  calls.push((3, 1, none))
+  calls.dedup_by(((town, _, _)) => town)
+  var plan: List<Text> = [each("", "upstream 9", "upstream 9\ndownstream 20")]
+  var posted = Moment.epoch() - each(0h, 6h)
+  for index, (town, stay, wait) in calls {
+    plan.push("call {stay} {["Port", "Island", "Middle Town", "Top"][town]}")
+    if wait is some(minutes) and index < calls.size - 1 {
+      posted += 1s + 1m * minutes.abs()
+      plan.push("leave {posted}")
+    }
+  }
+
+  plain = trip_rows(plan.filter(line => not line.starts_with("leave")), log)
+  timed = trip_rows(plan, log)
+  expect timed.size == plain.size
+  for index, row in timed {
+    for column, cell in plain[index] {
+      expect if column is 10 | 13 {
+        (row[column] == "-") == (cell == "-")
+      } else {
+        row[column] == cell
+      }
+    }
+
+    expect [row[0], row[10], row[13]].filter_map(cell => time.parse(cell)).is_sorted()
+  }
+}
+
+fn trip_rows(plan: [Text], log: [(Gap, Site)]) -> List<List<Text>> {
+  chart = river()
+  trip = Trip(chart, trip_file.parse(chart, plan.join("\n")))
+  var logbook = Logbook(chart, Rules { margin: 500, top_speed: 200 }, 8, trip)
+  var now = 0s, lines = List<Text>()
+  for (gap, site) in log {
+    now += 1m * gap
+    lines.append(logbook.add(fix_at(now, sites[site].0, sites[site].1)))
+  }
+
+  (lines + logbook.finish()).map(line => line.split('\t').map(cell => "{cell}"))
 }

@@ -226,3 +226,76 @@ test "a sailing time's seconds aren't rounded before the travel is added" {
   expect arrivals_on("{start}:30Z\ncall 0 Top", [(0, 28.3), (10, 30.3)]) == ["10 159", "159 159"]
   expect arrivals_on("{start}:31Z\ncall 0 Top", [(0, 28.3), (10, 30.3)]) == ["10 160", "160 160"]
 }
+
+type Town = Int where 0 <= it < 3
+type Wait = Int where 0 <= it <= 400  // minutes
+
+// At 12 km/h upstream, and 30 downstream.
+fn travel(from: Int, to: Int) -> Duration {
+  if to > from { 300ms * (to - from) } else { 120ms * (from - to) }
+}
+
+// The slow model goes from call to call, and returns each arrival. A call is a meter of Main, a
+// stay and perhaps a sailing time. With `can_miss`, the boat leaves no call before it has got
+// there.
+fn model_arrivals(
+  start: Int,
+  leaving: Moment,
+  calls: [(Int, Duration, Moment?)],
+  can_miss: Bool,
+) -> List<Moment> {
+  var boat = start, clock = leaving, written = List<Moment>()
+  for (along, stay, sailing) in calls {
+    clock += travel(boat, along)
+    boat = along
+    written.push(clock.round_up(1m))
+    clock = match sailing {
+      none => clock + stay
+      some(posted) if can_miss => max(posted, clock)
+      some(posted) => posted
+    }
+  }
+
+  written
+}
+
+test "with any sailing times, the arrivals of a boat that lies still match a plain model" (
+  drawn: List<(Town, Wait, Wait?)>,
+  gaps: List<Wait>,
+) {
+  var towns = copy drawn.first_items(6)
+  towns.push((2, 0, none))
+  towns.dedup_by(((town, _, _)) => town)
+  var text = "upstream 12\ndownstream 30\n", calls = List<(Int, Duration, Moment?)>(), posted = 0
+  for index, (town, stay, wait) in towns {
+    (name, along) = [("Port", 500), ("Middle Town", 30_000), ("Top", 58_000)][town]
+    text.add("call {stay} {name}\n")
+    calls.push((along, 1m * stay, none))
+    if wait is some(minutes) and index < towns.size - 1 {
+      posted += 1 + minutes
+      text.add("{leave(posted)}\n")
+      calls[index].2 = Moment.epoch() + 1m * posted
+    }
+  }
+
+  boat = each(500, 28_000, 30_000)
+  log = List.filled_by(
+    gaps.size + 1,
+    index => (gaps[..index].sum(gap => Int(gap)), F64(boat) / 1000.0),
+  )
+  is_at_call = calls[0].0 == boat
+  ahead = calls[if is_at_call { 1 } else { 0 }..]
+  for index, (_, outlook) in sail(text, log) {
+    now = Moment.epoch() + 1m * log[index].0
+    var leaving = if is_at_call {
+      calls[0].2 else max(Moment.epoch() + calls[0].1, now)
+    } else {
+      now
+    }
+
+    if model_arrivals(boat, leaving, ahead, false)[0] < now { leaving = now }
+    var due = model_arrivals(boat, leaving, ahead, false)
+    if due[due.size - 1] < due[0] { due = model_arrivals(boat, leaving, ahead, true) }
+    expect (outlook?.next.arrival, outlook?.destination.arrival) == (due.first(), due.last())
+  }
+}
