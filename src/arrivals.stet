@@ -84,6 +84,11 @@ pub data Departure {
 // A sailing time holds even once it has passed, until it would put the next arrival in the past.
 fn Departure.time(self, rates: Rates, way: Way) -> Moment {
   claim if rates.arrival(result, way) is some(arrival) { arrival >= @now }
+  claim result == match @sailing {
+    none => @after_stay
+    some(posted) if rates.arrival(posted, way) is some(arrival) and arrival < @now => @now
+    some(posted) => posted
+  }
 
   sailing = @sailing else return @after_stay
   if rates.arrival(sailing, way) is some(arrival) and arrival < @now { @now } else { sailing }
@@ -175,6 +180,16 @@ pub spec fn Outlook.is_in_order(self, earliest: Moment) -> Bool {
 fn Remainder.last_arrival(self, rates: Rates, leaving: Moment, way: Way) -> Moment? {
   claim if result is some(last) { rates.arrival(leaving, way) is some(next) and next <= last }
 
+  // It's counted from the last sailing time, unless that would put it before the next call.
+  claim if @sailing is some(sailing) and rates.arrival(leaving, way) is some(next) {
+    posted = sailing.time + 1m * sailing.stays
+    if rates.arrival(posted, sailing.onward) is some(last) and last < next {
+      rates.predicts(leaving + 1m * @plain_stays, way.plus(@onward), result)
+    } else {
+      rates.predicts(posted, sailing.onward, result)
+    }
+  }
+
   if @sailing is some(sailing) {
     next = try rates.arrival(leaving, way)
     last = try rates.arrival(sailing.time + 1m * sailing.stays, sailing.onward)
@@ -203,11 +218,21 @@ fn Remainder.outlook_by(self, way: Way, departure: Departure, rates: Rates) -> O
       )
   }
 
+  // An arrival that would be a dash without the sailing times is still a dash.
+  claim match rates.arrival(departure.after_stay, way) {
+    none => result.next.arrival is none
+    some(_) => rates.predicts(departure.time(rates, way), way, result.next.arrival)
+  }
+
+  claim match rates.arrival(departure.after_stay + 1m * @stays, way.plus(@onward)) {
+    none => result.destination.arrival is none
+    some(_) => result.destination.arrival == @last_arrival(rates, departure.time(rates, way), way)
+  }
+
   (leaving, whole_way) = (departure.time(rates, way), way.plus(@onward))
   after_stays = departure.after_stay + 1m * @stays
   proof further_is_later(rates, departure.after_stay, after_stays, way, whole_way)
 
-  // An arrival that would be a dash without the sailing times is still a dash.
   has_next = rates.arrival(departure.after_stay, way) is not none
   has_last = rates.arrival(after_stays, whole_way) is not none
   next = if has_next { rates.arrival(leaving, way) } else { none }
