@@ -32,8 +32,14 @@ cut -f 1 out | cmp - times
 printf '2027-01-07T23:59:59Z\tok\tMain\t3026.28\tupstream\tTown 544\t3.23\t2027-01-08T00:11:00Z\n' > last
 tail -n 1 out | diff last -
 
-# The same week, with calls 1,000 km apart.
-printf 'call 60 Town 179\ncall 60 Town 359\ncall 60 Town 539\ncall 0 Town 599\n' > trip
+# The same week, with calls 1,000 km apart. The boat is days late for the first one's sailing time.
+cat > trip <<END
+call 60 Town 179
+leave 2026-12-25T00:00:00Z
+call 60 Town 359
+call 60 Town 539
+call 0 Town 599
+END
 times > again
 "$PROGRAM" chart fixes --trip trip > planned
 times > after
@@ -42,6 +48,7 @@ cut -f 1-8 planned | cmp - out
 [ "$(cut -f 9 planned | uniq | tr '\n' ,)" = 'Town 179,Town 359,Town 539,Town 599,' ]
 printf 'Town 599\t309.02\t2027-01-08T17:10:00Z\n' > last
 tail -n 1 planned | cut -f 12- | diff last -
+awk -F '\t' '$14 != "-" && !($1 <= $11 && $11 <= $14) { exit 1 }' planned
 
 # It takes at most twice as long. Processor time is compared, since the machine may be busy.
 awk -F '[ms ]' 'FNR == 2 { used[FILENAME] = ($1 + $4) * 60 + $2 + $5 } END {
