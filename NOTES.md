@@ -93,9 +93,7 @@
 - A boat that stops before it has had a direction skips nothing.
 - The stay or the sailing time at the call last made holds whenever the boat is at it, even if it has
   left and come back.
-- If the sailing time of the call last made would put the next arrival in the past, the boat leaves at
-  the fix's time. If a remaining call's would put the destination before the next call, the boat stays no
-  time at the remaining calls that have one. Both are judged by the arrivals as they'd be written.
+- Whether a sailing time would break rule 11 is judged by the arrivals as they'd be written, rounded up.
 - A `leave` for the destination is only refused once the rest of the file has been read, so any other
   mistake is reported first.
 - A trip with no calls is refused at line 1.

@@ -101,6 +101,7 @@ comments and names as a chart does, and its numbers are whole. This is
 | Line | Meaning |
 |-|-|
 | `call MINUTES NAME` | A landing, and the stay there, from 0 to 10080. A landing may come again, but not twice in a row. |
+| `leave TIME` | An optional [sailing time](#sailing-times) for the nearest `call` above it, in place of that call's stay. |
 | `upstream KMH`, `downstream KMH` | Optional planned speeds, once each, from 1 to 200. |
 
 Anything else is refused, with its file and line, before any output. So is a name that no landing has
@@ -135,6 +136,28 @@ Passing a later call does nothing. But if the direction turns from `upstream` or
 at one, the first call remaining at that landing is made, and those before it are dropped. A stop at the
 call last made drops nothing. **A call that the fixes never show stays next until the boat stops at a
 later one,** and until then the distances and arrivals go back by way of it.
+
+### Sailing times
+If the boat sails from a call at a posted hour, however early it got in, add a `leave` line. Its time is
+written as a fix's is, with any offset from UTC:
+
+    call 20 Careiro da Várzea
+    leave 2027-01-07T09:45:00-04:00
+    call 0 Manaus
+
+At 07:30, the arrival at Manaus is then 11:32. The time takes the place of the call's stay, whether that
+makes it longer or shorter:
+- The destination's arrival is the last sailing time among the remaining calls, plus the travel and the
+  stays after that call. A dropped call's time counts for nothing.
+- While the boat is at the call last made, it leaves at that call's sailing time.
+- An arrival that would be a dash without the `leave` lines is still a dash.
+
+A `leave` is refused if its time can't be read or has anything after it, if it has no call above it, if
+it's a call's second or the destination's, or if it isn't later than the `leave` before it.
+
+**A sailing time still counts when the boat is late for it, so the arrivals are then too early.** It gives
+way in just two cases. If the next arrival would be in the past, the boat leaves at the fix's time. If the
+destination's would be before the next call's, the boat stays no time at the calls that have a sailing time.
 
 ## What's proved, and what's tested
 The proofs are for any chart and any fixes. They don't rule out a panic, a kill or an endless run.
@@ -216,15 +239,21 @@ headway along the two channels where it passes over.
 - Any other fix makes the next call if its route comes within 200 m of it. A call that the route doesn't
   come that near is only given up as the boat turns to `stopped` at a later one.
 - The destination's arrival is never before the next call's, and neither is before the line's own time.
-- Given the way and when the boat leaves, an arrival is each direction's meters over its pace, or failing
-  that its planned speed, plus the stays, rounded up by at most a minute. It's only a dash if it needs a
-  speed that isn't known, or at the end of the year 9999.
+- With no sailing time, and given the way and when the boat leaves, an arrival is each direction's meters
+  over its pace, or failing that its planned speed, plus the stays, rounded up by at most a minute. It's
+  only a dash if it needs a speed that isn't known, or at the end of the year 9999.
+- The destination's arrival is counted in that way from the last remaining sailing time, unless it would
+  be before the next call's. Given that the boat is at the call last made, it leaves at that call's
+  sailing time, unless the next arrival would be in the past.
+- Given the way and the calls that remain, a sailing time changes no distance, and fills no dash.
 - The distance from each call to the one after is the shortest by the junctions.
 - Only tested: reading the trip, the way from the boat to the next call, how much of a way goes in each
-  direction, when the boat leaves, that one route makes all of the calls that it meets in order and no
-  others, that a stop does skip, and the route by which a fix that catches up is judged.
+  direction, which stay or sailing time holds where the boat is, that one route makes all of the calls
+  that it meets in order and no others, that a stop does skip, that a sailing time never changes which
+  calls are made, and the route by which a fix that catches up is judged.
 
 The tests include noisy and wild voyages, plain models of the routes, the next landing, the geometry,
-the estimates and a trip's ways and calls, calls that begin and end anywhere between fixes, late fixes,
-forks and confluences of many shapes, and a week of fixes, one a second, on a chart as long as the Amazon,
-with a trip and without. The voyages are all made up, and it hasn't been tried on a real boat's log.
+the estimates and a trip's ways, calls and sailing times, calls that begin and end anywhere between fixes,
+late fixes, forks and confluences of many shapes, and a week of fixes, one a second, on a chart as long as
+the Amazon, with a trip and without. The voyages are all made up, and it hasn't been tried on a real
+boat's log.

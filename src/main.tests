@@ -160,6 +160,15 @@ test "the example's calls give the columns that README.md shows" with scenarios 
   })
 }
 
+test "the example's sailing time gives the arrival that README.md shows" with scenarios {
+  trip = example_trip.replace("call 0", "leave 2027-01-07T09:45:00-04:00\ncall 0")
+  files = [("chart", example_chart), ("fixes", example_fixes), ("trip", trip[..])]
+  scenarios.run(main, autostart: false, files: files, () => {
+    line = run_command("chart fixes --trip trip").stdout.lines()[3]
+    expect line.ends_with(in_full("Careiro da Várzea|26.80|09:10|Manaus|57.38|11:32"))
+  })
+}
+
 test "a boat that comes down the Solimões into the Amazonas isn't put on the Negro" with scenarios {
   // It keeps to midstream, and sends a fix every 5 seconds.
   var input = ""
