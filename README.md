@@ -243,8 +243,8 @@ headway along the two channels where it passes over.
   over its pace, or failing that its planned speed, plus the stays, rounded up by at most a minute. It's
   only a dash if it needs a speed that isn't known, or at the end of the year 9999.
 - The destination's arrival is counted in that way from the last remaining sailing time, unless it would
-  be before the next call's. Given that the boat is at the call last made, it leaves at that call's
-  sailing time, unless the next arrival would be in the past.
+  be before the next call's. Given the sailing time that holds where the boat is, it leaves then,
+  unless the next arrival would be in the past.
 - Given the way and the calls that remain, a sailing time changes no distance, and fills no dash.
 - The distance from each call to the one after is the shortest by the junctions.
 - Only tested: reading the trip, the way from the boat to the next call, how much of a way goes in each
