@@ -1,0 +1,118 @@
+# Reviews
+
+## 2027-01-08, at d5a66eb
+
+**Tried, with nothing else found:**
+- 1,200 noisy voyages on the Manaus chart, with fixes from 5 seconds to 30 minutes apart. None lost the
+  boat or left a call unmade.
+- 1,811 random networks with wild, late and repeated fixes, each with sailing times, without them and
+  with no trip. None panicked, lost a line or broke rules 11 to 13 of NOTES.md.
+- Odd `leave` times and offsets, CR LF and a byte-order mark, a log sent twice, a file cut short, a link,
+  pipes, Ctrl-C, a full disk, and the output piped back in.
+- A week of fixes, one a second, on the whole Amazon: 10 s, or 11 s with 600 calls and 599 sailing times.
+
+### Bugs, worst first
+Each follows the letter of a ticket, but gives an answer that no captain could use, with no warning.
+Unless another is named, the chart is this one:
+
+    channel Rio
+    width 3000
+    point 0 0
+    point 0 2
+    landing 0 0.1 A
+    landing 0 0.4 B
+    landing 0 0.7 C
+    landing 0 1 D
+
+**1. A boat that's late for a sailing time is given arrivals that it can't make.** This is the open
+question in NOTES.md, but the error isn't just an hour or so. It grows to the whole time of the leg.
+
+    upstream 13
+    call 30 A
+    leave 2027-01-07T09:00:00Z
+    call 0 D
+
+    2027-01-07T06:00:00Z 0 0.1
+    2027-01-07T16:30:00Z 0 0.1
+    2027-01-07T16:50:00Z 0 0.1
+
+At 16:30 the boat is still at A, and D is 100.08 km off at 13 km/h, so the right arrival is 00:12 the next
+day. The program says 16:42, which takes 500 km/h. On the next line it says 00:32.
+
+A remaining call's time does the same:
+
+    upstream 13
+    call 0 B
+    call 0 C
+    leave 2027-01-07T07:00:00Z
+    call 0 D
+
+    2027-01-07T09:00:00Z 0 0.36
+
+The boat can't leave C before it gets there, so D, 71.17 km off, is at 14:29. The program gives B at 09:21,
+and D, 67 km beyond it, at 09:34.
+
+**2. A boat that's tied up 135 m from the Manaus landing isn't at it.** The chart is examples/manaus.chart.
+
+    upstream 15
+    downstream 22
+    call 30 Manaus
+    leave 2027-01-07T18:00:00-04:00
+    call 0 Iranduba
+
+    2027-01-07T06:00:00-04:00 -3.1420 -60.0270
+    2027-01-07T06:10:00-04:00 -3.1422 -60.0260
+    2027-01-07T06:20:00-04:00 -3.1422 -60.0258
+    2027-01-07T06:30:00-04:00 -3.1422 -60.0260
+
+The 06:20 fix is 22 m from its neighbors, and 135 m along the bank from the landing. Like them, it should
+give Manaus as the next landing, and Iranduba at about 21:33. But its kilometer jumps by 0.66, its next
+landing is Jatuarana, 79 km off, and Iranduba is at 09:51, eight hours before the boat sails.
+
+A boat that comes up the Negro and ties up there never makes the call. Run examples/manaus.trip, with
+`2027-01-07T11:05:00-04:00 -3.1422 -60.0258` added to examples/trip.fixes, and the same place at 15:00.
+The trip should be over, but the last line still has Manaus 0.76 km ahead, due at 15:03.
+
+**3. A boat that lies exactly on a landing at a tributary's mouth never makes that call.** Add the first
+block to the chart.
+
+    channel Arm
+    width 400
+    flows-into Rio
+    point 0 0.2
+    point 0.1 0.3
+    landing 0.012 0.212 Mouth
+
+    upstream 13
+    downstream 20
+    call 20 Mouth
+    call 0 D
+
+    2027-01-07T06:00:00Z 0 0.12
+    2027-01-07T06:20:00Z 0.012 0.17
+    2027-01-07T06:40:00Z 0.012 0.212
+    2027-01-07T07:00:00Z 0.012 0.212
+    2027-01-07T07:20:00Z 0.012 0.25
+    2027-01-07T07:50:00Z 0 0.31
+
+The boat comes along Rio's bank, and lies for 20 minutes on the landing's own coordinates, which are in the
+water of both channels. So the call is made at 06:40, and at 07:50 D is next, 76.72 km off. The program says
+that Mouth is 3.22 km away while the boat is `stopped` on it. At 07:50 Mouth is still next, and D is
+104.96 km off by way of it.
+
+### For the owner to decide
+These are as the tickets or the notes have them, but could hurt. Each was seen, on a straight river.
+- **Shifting berth can end a round trip before it starts.** With `call 30 D` and `call 0 A`, a boat at A
+  that moves 130 m and stops again drops D, and the trip's columns are dashes from then on. One stray fix
+  does that too. Starting the trip with `call 0 A` avoids it.
+- **Mooring 220 m past a landing loses its sailing time.** With bug 1's first trip, a boat that's `stopped`
+  there at 06:40 is told D at 14:09, and not about 16:40.
+- **One wild fix makes a call for good.** With that trip, a fix that's 8 km ahead, beyond A, is within the
+  allowance for ten minutes. It loses A's sailing time and enters the pace, so D goes from 16:30 to 09:02.
+- **Crossing the river and back counts as slow travel,** since the stretch's straight line is short. With
+  a fix a minute, after 20 minutes over and back with no stop, an arrival of 08:45 is given as 12:33, and
+  is hours late for ten lines. Rule 9 reads as if that couldn't happen.
+- **One fix with a wrong date spoils the trip.** After one that's a day ahead, the boat stops at A and at B,
+  and A stays next. If one that's a year ahead makes a call, the good fixes at that call get arrivals in 2028.
+- **A restart forgets the calls made.** Started again while the boat lies at B, the program sends it back
+  to A, which adds 67 km, until it stops at a later call.
