@@ -162,6 +162,13 @@ destination's would be before the next call's, the boat stays no time at the cal
 ## What's proved, and what's tested
 The proofs are for any chart and any fixes. They don't rule out a panic, a kill or an endless run.
 
+A *spot* is a place on a channel's middle line, and a *route* is the way by water from one spot to the
+next. A route *passes over* if it changes channel in shared water, and not at a junction.
+
+**The proofs about landings and calls measure between spots, and not over the ground.** So a boat that's
+tied up by a landing may not count as at it, on the inside of a wide bend, or in water that two channels
+share. [REVIEWS.md](REVIEWS.md) has a case of each.
+
 **Lines**
 - Each fix that's read gets exactly one line, in order, even if reading then fails or is interrupted.
   The program never waits for input with more than `--hold` fixes unanswered.
@@ -190,9 +197,10 @@ The proofs are for any chart and any fixes. They don't rule out a panic, a kill 
   they part, and the kilometer that a spot is given.
 
 **`ok` and `guess`**
-- The program keeps the best account of the held fixes for each place where the boat may be, unless
-  its score is far behind. A line is a `guess` just if, as it's released, one of those differs from
-  the best about that fix, or about an earlier one that's released with it.
+- An *account* is one way to place all of the held fixes, with a score for how likely it is. The program
+  keeps the best one for each spot where the boat may be, unless its score is far behind.
+- A line is a `guess` just if, as it's written, those accounts disagree about its fix, or about an earlier
+  one that's written with it.
 - A guess drops the accounts that disagree with it. So the next lines may be `ok` on the guessed
   channel, though the boat is still in the water of two.
 - Nothing is guessed until the hold is full or the input ends.
@@ -207,8 +215,8 @@ The proofs are for any chart and any fixes. They don't rule out a panic, a kill 
   a landing ahead. There's only a dash if there's no such landing, or no direction yet.
 - The distance is the length of that way by water.
 
-**Direction, pace and arrival.** Here the boat's movement means the routes between its positions, or its
-headway along the two channels where it passes over.
+**Direction, pace and arrival.** A *stretch* of travel ends once the boat has gone 100 m along the river,
+over at least 30 seconds. That's measured along its routes, or along the two channels where it passes over.
 - Under way, the direction is that of the boat's last stretch, or of its last turn at a junction.
 - A pace takes in just the stretches that went its own way, each with its meters and its time. It leaves
   out those in which the boat set off, was seen to turn or took a route that passes over, and those
@@ -222,11 +230,11 @@ headway along the two channels where it passes over.
 - While it's stopped, both paces are exactly what they were before its last stretch, however many
   fixes the stop took to show. Only the direction that it was going loses anything.
 - An arrival is the distance over the pace, rounded up by at most a minute, and is never in the past.
-- The proofs can't see what the fixes don't show. **If the boat turns around on one channel between two
-  fixes, and still ends up further on, that counts as slow travel.**
+- **Two detours still count as slow travel:** turning around on one channel between two fixes, if the boat
+  ends up further on, and crossing the river and back within one stretch.
 - The fix that catches up after late ones carries on from the last that was on time, if the boat could
-  have, and if the clock went back by at most a week. The late ones add nothing to either pace from then
-  on, and take away at most the two stretches next to that fix. So a call that only late fixes show
+  have, and if the clock went back by at most a week. If so, the late ones no longer add to either
+  pace, and take away at most the two stretches next to that fix. So a call that only late fixes show
   still counts as slow travel if it was in an older stretch. Among the late fixes, one that goes back
   again only starts a new stretch.
 - Only tested: how far past a junction makes a turn, when a route passes over instead of going by the
@@ -234,23 +242,26 @@ headway along the two channels where it passes over.
 
 **Trips**
 - A trip never changes the first eight columns, or when a line is written.
-- Calls are made in order, and one that's made or dropped never comes back. A fix that's late or isn't
-  placed makes and drops none.
-- Any other fix makes the next call if its route comes within 200 m of it. A call that the route doesn't
-  come that near is only given up as the boat turns to `stopped` at a later one.
-- The destination's arrival is never before the next call's, and neither is before the line's own time.
-- With no sailing time, and given the way and when the boat leaves, an arrival is each direction's meters
-  over its pace, or failing that its planned speed, plus the stays, rounded up by at most a minute. It's
-  only a dash if it needs a speed that isn't known, or at the end of the year 9999.
-- The destination's arrival is counted in that way from the last remaining sailing time, unless it would
-  be before the next call's. Given the sailing time that holds where the boat is, it leaves then,
-  unless the next arrival would be in the past.
-- Given the way and the calls that remain, a sailing time changes no distance, and fills no dash.
+- Calls are made in order, and one that's made or dropped never comes back.
+- A fix that's late or isn't placed makes and drops no calls. After a fix that's dated a day ahead, the
+  good ones count as late for a day.
+- Any other fix makes the next call if its route comes within 200 m of it, on the landing's own channel.
+  Otherwise a call is only given up as the boat turns to `stopped` at a later one.
 - The distance from each call to the one after is the shortest by the junctions.
-- Only tested: reading the trip, the way from the boat to the next call, how much of a way goes in each
-  direction, which stay or sailing time holds where the boat is, that one route makes all of the calls
-  that it meets in order and no others, that a stop does skip, that a sailing time never changes which
-  calls are made, and the route by which a fix that catches up is judged.
+- The destination's arrival is never before the next call's, and neither is before the line's own time.
+- With no sailing time, an arrival is when the boat leaves, plus the travel and the stays, rounded up by at
+  most a minute. Each direction goes at its pace, or failing that its planned speed. If there's a way by
+  water, it's only a dash if it needs a speed that isn't known, or at the end of the year 9999.
+- At the call last made, the boat leaves at the sailing time, unless the next arrival would be in the past.
+- The destination's arrival is counted from the last remaining sailing time, unless it would be before the
+  next call's. **Nothing says that the boat can make an arrival that's counted from a sailing time.**
+- A sailing time changes no distance, and fills no dash.
+- Only tested: **what those rules are given to work from.** That's the trip as it's read, the route by which
+  each fix is judged, the way to the next call, how much of a way goes in each direction, that the paces are
+  the boat's latest, and which stay or sailing time holds where the boat is.
+- Also only tested: that distances and arrivals are written whenever they're known, that one route makes
+  all of the calls that it meets in order and no others, that a stop does skip, and that a sailing time never
+  changes which calls are made.
 
 The tests include noisy and wild voyages, plain models of the routes, the next landing, the geometry,
 the estimates and a trip's ways, calls and sailing times, calls that begin and end anywhere between fixes,
