@@ -514,7 +514,7 @@ fn with_plan(chart: Str, plan: Str, scene: fn()) {
 
 // Each fix has three lines in `log`: the fix, its first eight columns, and the six that the trip
 // adds. Times are hours and minutes. Without the trip, the output has to be just those eight.
-fn expect_calls(plan: Str, log: Str) {
+fn expect_calls_on(chart: Str, plan: Str, log: Str) {
   var input = "", plain = "", whole = ""
   for row in log.lines().chunks(3) {
     input.add("2027-01-07T{row[0].replace(" at", ":00-04:00")}\n")
@@ -522,11 +522,13 @@ fn expect_calls(plan: Str, log: Str) {
     whole.add("{in_full(row[1])}\t{in_full(row[2])}\n")
   }
 
-  with_plan(calls_chart, plan, () => {
+  with_plan(chart, plan, () => {
     expect run_command("chart --trip plan.trip", input: input) == CommandResult { stdout: whole }
     expect run_command("chart", input: input) == CommandResult { stdout: plain }
   })
 }
+
+fn expect_calls(plan: Str, log: Str) { expect_calls_on(calls_chart, plan, log) }
 
 fn in_full(columns: Str) -> Text {
   cells = columns.trim().split('|')
@@ -867,4 +869,66 @@ test "a bad sailing time is refused at its own line" with scenarios {
     expect run_command("chart --trip plan.trip", input: fix(0, 2.21, 0.0))
       == CommandResult { exit_code: 2, stderr: "riverkm: plan.trip:{message}\n" }
   })
+}
+
+const rio = """
+  channel Rio
+  width 3000
+  point 0 0
+  point 0 1.798641
+  landing 0 0.098925 Alva
+  landing 0 0.395701 Barra
+  landing 0 0.701470 Coari
+  landing 0 0.998246 Tefé
+  """
+
+test "a boat that's still tied up after its sailing time leaves now" with scenarios {
+  plan = """
+    upstream 13
+    call 30 Alva
+    leave 2027-01-07T09:00:00-04:00
+    call 0 Tefé
+    """
+  expect_calls_on(rio, plan, """
+    06:00 at 0.000000 0.098925
+      06:00|ok|Rio|11.00|-|-|-|-
+      Tefé|100.00|16:42|Tefé|100.00|16:42
+    09:00 at 0.000000 0.098925
+      09:00|ok|Rio|11.00|stopped|-|-|-
+      Tefé|100.00|16:42|Tefé|100.00|16:42
+    09:10 at 0.000000 0.098925
+      09:10|ok|Rio|11.00|stopped|-|-|-
+      Tefé|100.00|16:52|Tefé|100.00|16:52
+    16:30 at 0.000000 0.098925
+      16:30|ok|Rio|11.00|stopped|-|-|-
+      Tefé|100.00|2027-01-08T00:12:00-04:00|Tefé|100.00|2027-01-08T00:12:00-04:00
+    16:50 at 0.000000 0.098925
+      16:50|ok|Rio|11.00|stopped|-|-|-
+      Tefé|100.00|2027-01-08T00:32:00-04:00|Tefé|100.00|2027-01-08T00:32:00-04:00
+    """)
+}
+
+test "lateness for a sailing time carries on down the trip" with scenarios {
+  plan = """
+    upstream 13
+    call 30 Barra
+    leave 2027-01-07T07:00:00-04:00
+    call 30 Coari
+    leave 2027-01-07T11:00:00-04:00
+    call 0 Tefé
+    """
+  expect_calls_on(rio, plan, """
+    06:00 at 0.000000 0.359728
+      06:00|ok|Rio|40.00|-|-|-|-
+      Barra|4.00|06:19|Tefé|71.00|13:33
+    07:30 at 0.000000 0.359728
+      07:30|ok|Rio|40.00|stopped|-|-|-
+      Barra|4.00|07:49|Tefé|71.00|13:33
+    09:00 at 0.000000 0.359728
+      09:00|ok|Rio|40.00|stopped|-|-|-
+      Barra|4.00|09:19|Tefé|71.00|14:28
+    12:00 at 0.000000 0.359728
+      12:00|ok|Rio|40.00|stopped|-|-|-
+      Barra|4.00|12:19|Tefé|71.00|17:28
+    """)
 }
