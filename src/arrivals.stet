@@ -53,6 +53,14 @@ spec fn Rates.predicts(self, leaving: Moment, way: Way, arrival: Moment?) -> Boo
   }
 }
 
+// The boat could make the arrival at these speeds, if it left now and stopped nowhere.
+spec fn Rates.can_make(self, now: Moment, way: Way, arrival: Moment?) -> Bool {
+  moment = arrival else return true
+  ms_for(@upstream, way.upstream) is some(up)
+    and ms_for(@downstream, way.downstream) is some(down)
+    and moment.ms() >= now.ms() + up + down
+}
+
 fn Rates.arrival(self, leaving: Moment, way: Way) -> Moment? {
   claim @predicts(leaving, way, result)
   claim if result is some(arrival) { arrival >= leaving }
@@ -207,6 +215,10 @@ fn Remainder.outlook_by(self, way: Way, departure: Departure, rates: Rates) -> O
   claim result.is_in_order(departure.now)
   claim result.next.distance == way.length()
     and result.destination.distance == way.length() + @onward.length()
+
+  // Whatever the sailing times, no arrival is earlier than the boat could get there.
+  claim rates.can_make(departure.now, way, result.next.arrival)
+  claim rates.can_make(departure.now, way.plus(@onward), result.destination.arrival)
 
   // With no sailing time, the arrivals come from the travel and the stays alone.
   claim if departure.sailing is none and @sailing is none {

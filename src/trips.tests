@@ -236,14 +236,8 @@ fn travel(from: Int, to: Int) -> Duration {
 }
 
 // The slow model goes from call to call, and returns each arrival. A call is a meter of Main, a
-// stay and perhaps a sailing time. With `can_miss`, the boat leaves no call before it has got
-// there.
-fn model_arrivals(
-  start: Int,
-  leaving: Moment,
-  calls: [(Int, Duration, Moment?)],
-  can_miss: Bool,
-) -> List<Moment> {
+// stay and perhaps a sailing time.
+fn model_arrivals(start: Int, leaving: Moment, calls: [(Int, Duration, Moment?)]) -> List<Moment> {
   var boat = start, clock = leaving, written = List<Moment>()
   for (along, stay, sailing) in calls {
     clock += travel(boat, along)
@@ -251,8 +245,7 @@ fn model_arrivals(
     written.push(clock.round_up(1m))
     clock = match sailing {
       none => clock + stay
-      some(posted) if can_miss => max(posted, clock)
-      some(posted) => posted
+      some(posted) => max(posted, clock)
     }
   }
 
@@ -287,15 +280,8 @@ test "with any sailing times, the arrivals of a boat that lies still match a pla
   ahead = calls[if is_at_call { 1 } else { 0 }..]
   for index, (_, outlook) in sail(text, log) {
     now = Moment.epoch() + 1m * log[index].0
-    var leaving = if is_at_call {
-      calls[0].2 else max(Moment.epoch() + calls[0].1, now)
-    } else {
-      now
-    }
-
-    if model_arrivals(boat, leaving, ahead, false)[0] < now { leaving = now }
-    var due = model_arrivals(boat, leaving, ahead, false)
-    if due[due.size - 1] < due[0] { due = model_arrivals(boat, leaving, ahead, true) }
+    leaving = if is_at_call { max(calls[0].2 else (Moment.epoch() + calls[0].1), now) } else { now }
+    due = model_arrivals(boat, leaving, ahead)
     expect (outlook?.next.arrival, outlook?.destination.arrival) == (due.first(), due.last())
   }
 }
