@@ -1,11 +1,5 @@
 # Notes
 
-## Open questions
-- Should a sailing time give way as soon as the boat is late for it? The ticket counts from the posted
-  time with no exception, so today it gives way only where that would break rule 11. Short of that, a
-  boat that's an hour late for its sailing is given arrivals that are an hour too early, and they jump
-  when rule 11 steps in. Always leaving at the later of the two times would mend both.
-
 ## Rules that must always hold
 1. Every fix that I send gets exactly one line, in the order that I sent them.
 2. My boat never hops. It changes channel only at a junction, or in shared water that runs unbroken
@@ -26,6 +20,7 @@
 12. A trip never changes the first eight columns, or when a line is written.
 13. A sailing time changes only the trip's two arrivals, and never a name, a distance or which calls
     are made. With no `leave` line, the arrivals come from the travel and the stays alone.
+14. A sailing time never gives me an arrival that's earlier than I could get there.
 
 ## Other rules
 - Kilometers are true distances along each channel. So where a side channel comes back to the main
@@ -93,7 +88,6 @@
 - A boat that stops before it has had a direction skips nothing.
 - The stay or the sailing time at the call last made holds whenever the boat is at it, even if it has
   left and come back.
-- Whether a sailing time would break rule 11 is judged by the arrivals as they'd be written, rounded up.
 - A `leave` for the destination is only refused once the rest of the file has been read, so any other
   mistake is reported first.
 - A trip with no calls is refused at line 1.

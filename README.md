@@ -147,17 +147,13 @@ written as a fix's is, with any offset from UTC:
 
 At 07:30, the arrival at Manaus is then 11:32. The time takes the place of the call's stay, whether that
 makes it longer or shorter:
-- The destination's arrival is the last sailing time among the remaining calls, plus the travel and the
-  stays after that call. A dropped call's time counts for nothing.
-- While the boat is at the call last made, it leaves at that call's sailing time.
+- The boat leaves each remaining call at the later of its sailing time and its unrounded arrival there. So
+  lateness carries on down the trip. A dropped call's time counts for nothing.
+- While the boat is at the call last made, it leaves at the later of that call's sailing time and the fix's.
 - An arrival that would be a dash without the `leave` lines is still a dash.
 
 A `leave` is refused if its time can't be read or has anything after it, if it has no call above it, if
 it's a call's second or the destination's, or if it isn't later than the `leave` before it.
-
-**A sailing time still counts when the boat is late for it, so the arrivals are then too early.** It gives
-way in just two cases. If the next arrival would be in the past, the boat leaves at the fix's time. If the
-destination's would be before the next call's, the boat stays no time at the calls that have a sailing time.
 
 ## What's proved, and what's tested
 The proofs are for any chart and any fixes. They don't rule out a panic, a kill or an endless run.
@@ -252,13 +248,14 @@ over at least 30 seconds. That's measured along its routes, or along the two cha
 - With no sailing time, an arrival is when the boat leaves, plus the travel and the stays, rounded up by at
   most a minute. Each direction goes at its pace, or failing that its planned speed. If there's a way by
   water, it's only a dash if it needs a speed that isn't known, or at the end of the year 9999.
-- At the call last made, the boat leaves at the sailing time, unless the next arrival would be in the past.
-- The destination's arrival is counted from the last remaining sailing time, unless it would be before the
-  next call's. **Nothing says that the boat can make an arrival that's counted from a sailing time.**
+- Whatever the sailing times, no arrival is earlier than the boat could get there at those speeds.
+- At the call last made, the boat leaves at the sailing time, or at once if that has passed.
+- The destination's arrival is the latest of these: the one with no waiting for a sailing time, and the one
+  that's counted from each remaining sailing time.
 - A sailing time changes no distance, and fills no dash.
 - Only tested: **what those rules are given to work from.** That's the trip as it's read, the route by which
-  each fix is judged, the way to the next call, how much of a way goes in each direction, that the paces are
-  the boat's latest, and which stay or sailing time holds where the boat is.
+  each fix is judged, the way to the next call, how much of a way goes in each direction, and which
+  stay or sailing time holds where the boat is.
 - Also only tested: that distances and arrivals are written whenever they're known, that one route makes
   all of the calls that it meets in order and no others, that a stop does skip, and that a sailing time never
   changes which calls are made.

@@ -89,65 +89,78 @@ pub data Departure {
   sailing: Moment?,    // that of the call last made, while the boat is at it
 } where now <= after_stay
 
-// A sailing time holds even once it has passed, until it would put the next arrival in the past.
-fn Departure.time(self, rates: Rates, way: Way) -> Moment {
-  claim if rates.arrival(result, way) is some(arrival) { arrival >= @now }
+fn Departure.time(self) -> Moment {
+  // The boat leaves at its sailing time, or at once if that has passed.
   claim result == match @sailing {
     none => @after_stay
-    some(posted) if rates.arrival(posted, way) is some(arrival) and arrival < @now => @now
+    some(posted) if posted < @now => @now
     some(posted) => posted
   }
 
-  sailing = @sailing else return @after_stay
-  if rates.arrival(sailing, way) is some(arrival) and arrival < @now { @now } else { sailing }
+  if @sailing is some(posted) { max(posted, @now) } else { @after_stay }
 }
 
-// A call's sailing time, and the part of the trip that's counted from it.
+// A call's sailing time, and the part of the trip that comes after it.
 data Sailing {
   time: Moment,
   onward: Way,  // from that call to the destination
-  stays: Size,  // minutes at the calls between
+  stays: Size,  // minutes at those of the calls between that have no sailing time
 }
 
-// It's the last sailing time among the calls before the destination.
-spec fn is_last_sailing(sailing: Sailing?, calls: [Call]) -> Bool {
-  index = calls[..calls.size - 1].find_last_where(call => call.sailing is not none)
-    else return sailing is none
-  sailing is some(last)
-    and calls[index].sailing == last.time
-    and last.onward.upstream == calls[index + 1..].sum(call => call.way.upstream)
-    and last.onward.downstream == calls[index + 1..].sum(call => call.way.downstream)
-    and last.stays == calls[index + 1..calls.size - 1].sum(call => call.stay)
+// The arrival at the destination, if the boat sails on time and waits for no later sailing time.
+fn Sailing.arrival(self, rates: Rates) -> Moment? { rates.arrival(@time + 1m * @stays, @onward) }
+
+spec fn Sailing.is_from(self, calls: [Call], index: Int) -> Bool {
+  0 <= index < calls.size - 1
+    and calls[index].sailing == @time
+    and @onward.upstream == calls[index + 1..].sum(call => call.way.upstream)
+    and @onward.downstream == calls[index + 1..].sum(call => call.way.downstream)
+    and @stays == plain_stays_at(calls[index + 1..calls.size - 1])
 }
 
-fn way_through(calls: [Call]) -> Way {
-  Way {
-    upstream: calls.sum(call => call.way.upstream),
-    downstream: calls.sum(call => call.way.downstream),
+spec fn plain_stays_at(calls: [Call]) -> Int {
+  calls.sum(call => if call.sailing is none { call.stay } else { 0 })
+}
+
+// They're just the sailing times of the calls before the destination, from `first` on.
+spec fn are_sailings(sailings: [Sailing], calls: [Call], first: Int) -> Bool {
+  (every sailing in sailings {
+    any index in first..calls.size - 1 { sailing.is_from(calls, index) }
+  })
+    and every index in first..calls.size - 1 {
+      calls.get(index)?.sailing is none or any sailing in sailings { sailing.is_from(calls, index) }
+    }
+}
+
+// No sailing time gives a later arrival than the one that's chosen. A dash counts as the latest.
+spec fn is_binding(chosen: Sailing?, sailings: [Sailing], rates: Rates) -> Bool {
+  binding = chosen else return sailings.is_empty()
+  sailings.has(binding) and every sailing in sailings {
+    if binding.arrival(rates) is some(latest) {
+      sailing.arrival(rates) is some(arrival) and arrival <= latest
+    }
   }
 }
 
-fn last_sailing(calls: [Call]) -> Sailing? {
-  require not calls.is_empty()
-  claim is_last_sailing(result, calls)
+// Returns the sailing time that holds the boat back the most.
+fn binding_sailing(sailings: [Sailing], rates: Rates) -> Sailing? {
+  claim is_binding(result, sailings, rates)
 
-  index = try calls[..calls.size - 1].find_last_where(call => call.sailing is not none)
-  Sailing {
-    time: try calls[index].sailing,
-    onward: way_through(calls[index + 1..]),
-    stays: calls[index + 1..calls.size - 1].sum(call => call.stay),
-  }
+  sailings.max_by(sailing => sailing.arrival(rates)?.micros() else Int.max_value())
 }
 
-// What's left of a trip. It's worked out once for each call, and not for each fix.
+// What's left of a trip. It's worked out for each call and each change of pace, and not each fix.
 pub type Remainder {
   guide: Guide,       // to the next call
   onward: Way,        // from there to the destination, by the calls between
   stays: Size,        // minutes at the calls before the destination
   plain_stays: Size,  // the same, at just those that have no sailing time
-  sailing: Sailing?,  // the last, if there are several
+  sailings: List<Sailing>,
+  pub readonly rates: Rates,
+  binding: Sailing?,
 }
-  claim if @sailing is none { @plain_stays == @stays }
+  claim if @sailings.is_empty() { @plain_stays == @stays }
+  claim is_binding(@binding, @sailings, @rates)
 
 pub spec fn Remainder.is_for(self, calls: [Call]) -> Bool {
   not calls.is_empty()
@@ -155,27 +168,43 @@ pub spec fn Remainder.is_for(self, calls: [Call]) -> Bool {
     and @onward.upstream == calls[1..].sum(call => call.way.upstream)
     and @onward.downstream == calls[1..].sum(call => call.way.downstream)
     and @stays == calls[..calls.size - 1].sum(call => call.stay)
-    and @plain_stays
-      == calls[..calls.size - 1].sum(call => if call.sailing is none { call.stay } else { 0 })
-    and is_last_sailing(@sailing, calls)
+    and @plain_stays == plain_stays_at(calls[..calls.size - 1])
+    and are_sailings(@sailings, calls, 0)
 }
 
-// `calls` are those that remain.
+// `calls` are those that remain. It knows no speeds until it's given some.
 pub fn Remainder.of(chart: Chart, calls: [Call]) -> Remainder? {
   claim if result is some(remainder) { remainder.is_for(calls) } else { calls.is_empty() }
 
   next = try calls.first()
-  Remainder {
-    guide: Guide(chart.junctions, next.spot),
-    onward: way_through(calls[1..]),
-    stays: calls[..calls.size - 1].sum(call => call.stay),
-    plain_stays: calls[..calls.size - 1].sum(call => if call.sailing is none {
-      call.stay
-    } else {
-      0
-    }),
-    sailing: last_sailing(calls),
+  var onward = Way {}, stays: Size = 0, plain_stays: Size = 0, sailings = List<Sailing>()
+  for index in reverse 0..calls.size - 1 {
+    invariant onward.upstream == calls[index + 1..].sum(call => call.way.upstream)
+    invariant onward.downstream == calls[index + 1..].sum(call => call.way.downstream)
+    invariant stays == calls[index..calls.size - 1].sum(call => call.stay)
+    invariant plain_stays == plain_stays_at(calls[index..calls.size - 1])
+    invariant are_sailings(sailings, calls, index)
+    invariant if sailings.is_empty() { plain_stays == stays }
+
+    onward = onward.plus(calls[index + 1].way)
+    stays += calls[index].stay
+    match calls[index].sailing {
+      some(posted) => sailings.push(Sailing { time: posted, onward, stays: plain_stays })
+      none => plain_stays += calls[index].stay
+    }
   }
+
+  (guide, rates) = (Guide(chart.junctions, next.spot), Rates { upstream: none, downstream: none })
+  binding = binding_sailing(sailings, rates)
+  Remainder { guide, onward, stays, plain_stays, sailings, rates, binding }
+}
+
+pub fn Remainder.set_rates(edit self, rates: Rates) {
+  claim identical(self, Remainder { ..old self, rates, binding: @binding })
+
+  if rates == @rates { return }
+  @rates = rates
+  @binding = binding_sailing(@sailings, rates)
 }
 
 // Neither arrival is before this time, and the destination's is never before the next call's.
@@ -184,46 +213,41 @@ pub spec fn Outlook.is_in_order(self, earliest: Moment) -> Bool {
     and if @destination.arrival is some(last) { @next.arrival is some(first) and first <= last }
 }
 
-// The arrival at the destination, if the boat leaves then and takes that way to the next call.
-fn Remainder.last_arrival(self, rates: Rates, leaving: Moment, way: Way) -> Moment? {
-  claim if result is some(last) { rates.arrival(leaving, way) is some(next) and next <= last }
+// The arrival at the destination, if the boat leaves then and takes that way to the next call. It
+// runs on from the last sailing time that it has to wait for, if there's one.
+fn Remainder.last_arrival(self, leaving: Moment, way: Way) -> Moment? {
+  claim if result is some(last) { @rates.arrival(leaving, way) is some(next) and next <= last }
 
-  // It's counted from the last sailing time, unless that would put it before the next call.
-  claim if @sailing is some(sailing) and rates.arrival(leaving, way) is some(next) {
-    posted = sailing.time + 1m * sailing.stays
-    if rates.arrival(posted, sailing.onward) is some(last) and last < next {
-      rates.predicts(leaving + 1m * @plain_stays, way.plus(@onward), result)
-    } else {
-      rates.predicts(posted, sailing.onward, result)
-    }
+  // It's the latest of the arrival with no waiting, and those from each of the sailing times.
+  claim match (@rates.arrival(leaving + 1m * @plain_stays, way.plus(@onward)), result) {
+    (some(soonest), some(last)) => soonest <= last
+      and (every sailing in @sailings { sailing.arrival(@rates) is some(due) and due <= last })
+      and (last == soonest or any sailing in @sailings { sailing.arrival(@rates) == last })
+    (some(_), none) => any sailing in @sailings { sailing.arrival(@rates) is none }
+    (none, _) => result is none
   }
 
-  if @sailing is some(sailing) {
-    next = try rates.arrival(leaving, way)
-    last = try rates.arrival(sailing.time + 1m * sailing.stays, sailing.onward)
-    if last >= next { return last }
-  }
-
-  // Any sailing times will all have passed before the next call, so the boat waits for none.
   (after_stays, whole_way) = (leaving + 1m * @plain_stays, way.plus(@onward))
-  proof further_is_later(rates, leaving, after_stays, way, whole_way)
-  rates.arrival(after_stays, whole_way)
+  proof further_is_later(@rates, leaving, after_stays, way, whole_way)
+  unhindered = try @rates.arrival(after_stays, whole_way)
+  binding = @binding else return unhindered
+  max(unhindered, try binding.arrival(@rates))
 }
 
 // `way` leads from the boat to the next call.
-fn Remainder.outlook_by(self, way: Way, departure: Departure, rates: Rates) -> Outlook {
+fn Remainder.outlook_by(self, way: Way, departure: Departure) -> Outlook {
   claim result.is_in_order(departure.now)
   claim result.next.distance == way.length()
     and result.destination.distance == way.length() + @onward.length()
 
   // Whatever the sailing times, no arrival is earlier than the boat could get there.
-  claim rates.can_make(departure.now, way, result.next.arrival)
-  claim rates.can_make(departure.now, way.plus(@onward), result.destination.arrival)
+  claim @rates.can_make(departure.now, way, result.next.arrival)
+  claim @rates.can_make(departure.now, way.plus(@onward), result.destination.arrival)
 
   // With no sailing time, the arrivals come from the travel and the stays alone.
-  claim if departure.sailing is none and @sailing is none {
-    rates.predicts(departure.after_stay, way, result.next.arrival)
-      and rates.predicts(
+  claim if departure.sailing is none and @sailings.is_empty() {
+    @rates.predicts(departure.after_stay, way, result.next.arrival)
+      and @rates.predicts(
         departure.after_stay + 1m * @stays,
         way.plus(@onward),
         result.destination.arrival,
@@ -231,24 +255,24 @@ fn Remainder.outlook_by(self, way: Way, departure: Departure, rates: Rates) -> O
   }
 
   // An arrival that would be a dash without the sailing times is still a dash.
-  claim match rates.arrival(departure.after_stay, way) {
+  claim match @rates.arrival(departure.after_stay, way) {
     none => result.next.arrival is none
-    some(_) => rates.predicts(departure.time(rates, way), way, result.next.arrival)
+    some(_) => @rates.predicts(departure.time(), way, result.next.arrival)
   }
 
-  claim match rates.arrival(departure.after_stay + 1m * @stays, way.plus(@onward)) {
+  claim match @rates.arrival(departure.after_stay + 1m * @stays, way.plus(@onward)) {
     none => result.destination.arrival is none
-    some(_) => result.destination.arrival == @last_arrival(rates, departure.time(rates, way), way)
+    some(_) => result.destination.arrival == @last_arrival(departure.time(), way)
   }
 
-  (leaving, whole_way) = (departure.time(rates, way), way.plus(@onward))
+  (leaving, whole_way) = (departure.time(), way.plus(@onward))
   after_stays = departure.after_stay + 1m * @stays
-  proof further_is_later(rates, departure.after_stay, after_stays, way, whole_way)
+  proof further_is_later(@rates, departure.after_stay, after_stays, way, whole_way)
 
-  has_next = rates.arrival(departure.after_stay, way) is not none
-  has_last = rates.arrival(after_stays, whole_way) is not none
-  next = if has_next { rates.arrival(leaving, way) } else { none }
-  last = if has_last { @last_arrival(rates, leaving, way) } else { none }
+  has_next = @rates.arrival(departure.after_stay, way) is not none
+  has_last = @rates.arrival(after_stays, whole_way) is not none
+  next = if has_next { @rates.arrival(leaving, way) } else { none }
+  last = if has_last { @last_arrival(leaving, way) } else { none }
   Outlook {
     next: Estimate { distance: way.length(), arrival: next },
     destination: Estimate { distance: whole_way.length(), arrival: last },
@@ -262,14 +286,13 @@ pub fn Remainder.outlook(
   from: Spot,
   going: Direction?,
   departure: Departure,
-  rates: Rates,
 ) -> Outlook? {
   claim if result is some(outlook) { outlook.is_in_order(departure.now) }
   claim match (@guide.way_from(chart.junctions, from, going), result) {
-    (some(way), some(outlook)) => outlook == @outlook_by(way, departure, rates)
+    (some(way), some(outlook)) => outlook == @outlook_by(way, departure)
     (none, none) => true
     else => false
   }
 
-  @outlook_by(try @guide.way_from(chart.junctions, from, going), departure, rates)
+  @outlook_by(try @guide.way_from(chart.junctions, from, going), departure)
 }

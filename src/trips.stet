@@ -50,8 +50,7 @@ fn Trip.route_to(self, chart: Chart, rules: Rules, step: Step, here: Position) -
   Route { stops: [here.spot] }
 }
 
-// `progress` has to include this step.
-pub fn Trip.follow(edit self, chart: Chart, rules: Rules, step: Step, progress: Progress) {
+fn Trip.make_calls(edit self, chart: Chart, rules: Rules, step: Step, progress: Progress) {
   // The calls stay in their order, and one that's done never comes back.
   claim @plan == old @plan and @done >= old @done
 
@@ -93,6 +92,17 @@ pub fn Trip.follow(edit self, chart: Chart, rules: Rules, step: Step, progress: 
   @was_under_way = progress.going() is not none
 }
 
+// `progress` has to include this step.
+pub fn Trip.follow(edit self, chart: Chart, rules: Rules, step: Step, progress: Progress) {
+  claim @plan == old @plan and @done >= old @done
+
+  // Even a late fix's arrivals come from the latest paces.
+  claim if @remainder is some(remainder) { remainder.rates == Rates(progress, @plan) }
+
+  @make_calls(chart, rules, step, progress)
+  if edit @remainder is some(remainder) { remainder.set_rates(Rates(progress, @plan)) }
+}
+
 fn Trip.departure(self, here: Position) -> Departure {
   now = here.fix.time
   if @plan.calls.get(@done - 1) is some(last_made) and last_made.is_at(here.spot) {
@@ -108,5 +118,5 @@ pub fn Trip.outlook(self, chart: Chart, progress: Progress, here: Position) -> O
   claim if result is some(outlook) { outlook.is_in_order(here.fix.time) }
 
   some(remainder) = @remainder else return none
-  remainder.outlook(chart, here.spot, progress.going(), @departure(here), Rates(progress, @plan))
+  remainder.outlook(chart, here.spot, progress.going(), @departure(here))
 }

@@ -178,19 +178,27 @@ test "the last call's sailing time holds only while the boat is there" {
     == ["230 230", "140 140", "230 230"]
 }
 
-test "a sailing time that has passed holds until it would put an arrival in the past" {
-  expect arrivals_on(leaving_middle_town(20), [(30, 30.0), (160, 30.0), (161, 30.0)])
-    == ["160 160", "160 160", "301 301"]
+test "once its sailing time has passed, the boat leaves at the fix's time" {
+  expect arrivals_on(leaving_middle_town(20), [(20, 30.0), (30, 30.0), (160, 30.0), (161, 30.0)])
+    == ["160 160", "170 170", "300 300", "301 301"]
 }
 
-test "the destination is counted from the last sailing time, with the stays after it" {
-  calls = "call 500 Middle Town\n{leave(each(10, 250))}\ncall 500 Top\n{leave(300)}\ncall 7 Middle Town\ncall 9 Port"
-  expect arrivals_on("upstream 12\ndownstream 30\n{calls}", [(0, 28.0)]) == ["10 422"]
+test "the destination is counted from the last sailing time that the boat has to wait for" {
+  (first, due) = each((10, 422), (160, 422), (161, 423), (250, 512))
+  calls = "call 500 Middle Town\n{leave(first)}\ncall 500 Top\n{leave(300)}\ncall 7 Middle Town\ncall 9 Port"
+  expect arrivals_on("upstream 12\ndownstream 30\n{calls}", [(0, 28.0)]) == ["10 {due}"]
 }
 
-test "a sailing time that the boat will miss holds until it would put the destination first" {
-  expect arrivals_on(leaving_middle_town(20), [(30, 28.0), (150, 28.0), (151, 28.0)])
-    == ["40 160", "160 160", "161 301"]
+test "a change of pace changes which sailing time that is, even among late fixes" {
+  calls = "call 0 Middle Town\n{leave(200)}\ncall 0 Top\n{leave(300)}\ncall 0 Port"
+  log: List<(Int, F64)> = [(60, 20.0), (70, 24.0), (0, 12.0), (30, 18.0), (80, 28.0)]
+  expect arrivals_on("upstream 12\ndownstream 30\n{calls}", log)
+    == ["110 455", "85 415", "45 415", "90 455", "85 415"]
+}
+
+test "a boat that will miss a sailing time leaves that call as soon as it gets there" {
+  expect arrivals_on(leaving_middle_town(20), [(10, 28.0), (30, 28.0), (150, 28.0), (151, 28.0)])
+    == ["20 160", "40 180", "160 300", "161 301"]
 }
 
 test "with yesterday's sailing times, the boat stays only at the calls that have none" {

@@ -50,10 +50,24 @@ printf 'Town 599\t309.02\t2027-01-08T17:10:00Z\n' > last
 tail -n 1 planned | cut -f 12- | diff last -
 awk -F '\t' '$14 != "-" && !($1 <= $11 && $11 <= $14) { exit 1 }' planned
 
-# It takes at most twice as long. Processor time is compared, since the machine may be busy.
+# And with a sailing time at every town, each ten minutes after the last, which the boat can't keep to.
+awk 'BEGIN {
+  for (i = 0; i < 599; i++) {
+    printf "call 60 Town %d\nleave 2027-01-%02dT%02d:%d0:00Z\n", i, 1 + i / 144, i / 6 % 24, i % 6
+  }
+  print "call 0 Town 599"
+}' > timetable
+times > once_more
+"$PROGRAM" chart fixes --trip timetable > timed
+times > at_last
+
+tail -n 1 timed | cut -f 12- | diff last -
+
+# Each takes at most twice as long. Processor time is compared, since the machine may be busy.
 awk -F '[ms ]' 'FNR == 2 { used[FILENAME] = ($1 + $4) * 60 + $2 + $5 } END {
   plain = used["between"] - used["before"]
   planned = used["after"] - used["again"]
-  printf "%.1f s without a trip, and %.1f s with one\n", plain, planned
-  exit !(0 < planned && planned <= 2 * plain)
-}' before between again after
+  timed = used["at_last"] - used["once_more"]
+  printf "%.1f s without a trip, %.1f s with one, and %.1f s with a timetable\n", plain, planned, timed
+  exit !(0 < planned && planned <= 2 * plain && 0 < timed && timed <= 2 * plain)
+}' before between again after once_more at_last
