@@ -932,3 +932,66 @@ test "lateness for a sailing time carries on down the trip" with scenarios {
       Barra|4.00|12:19|Tefé|71.00|17:28
     """)
 }
+
+test "a boat that lies 135 m from the Manaus landing keeps its sailing time" with scenarios {
+  plan = """
+    upstream 15
+    downstream 22
+    call 30 Manaus
+    leave 2027-01-07T18:00:00-04:00
+    call 0 Iranduba
+    """
+  expect_calls_on(example_chart.utf8_lossy(), plan, """
+    06:00 at -3.142000 -60.027000
+      06:00|ok|Negro|1522.21|-|-|-|-
+      Iranduba|58.03|21:33|Iranduba|58.03|21:33
+    06:10 at -3.142200 -60.026000
+      06:10|ok|Negro|1522.10|stopped|Manaus|0.00|-
+      Iranduba|57.93|21:33|Iranduba|57.93|21:33
+    06:20 at -3.142200 -60.025800
+      06:20|ok|Negro|1521.44|stopped|Manaus|0.00|-
+      Iranduba|57.27|21:31|Iranduba|57.27|21:31
+    06:30 at -3.142200 -60.026000
+      06:30|ok|Negro|1522.10|stopped|Manaus|0.00|-
+      Iranduba|57.93|21:33|Iranduba|57.93|21:33
+    """)
+}
+
+const rio_and_arm = """
+  {rio}
+  channel Arm
+  width 400
+  flows-into Rio
+  point 0 0.197850
+  point 0.107918 0.278789
+  landing 0.011871 0.206754 Boca
+  """
+
+test "a boat that lies on a landing at a tributary's mouth makes that call" with scenarios {
+  plan = """
+    upstream 13
+    downstream 20
+    call 30 Boca
+    call 0 Tefé
+    """
+  expect_calls_on(rio_and_arm, plan, """
+    06:00 at 0.000000 0.119879
+      06:00|ok|Rio|13.33|-|-|-|-
+      Boca|10.32|06:48|Tefé|100.97|14:14
+    06:20 at 0.011871 0.164576
+      06:20|ok|Rio|18.30|upstream|Barra|25.70|08:04
+      Boca|5.35|06:42|Tefé|96.00|13:15
+    06:40 at 0.011871 0.206754
+      06:40|ok|Rio|22.99|upstream|Boca|0.00|06:40
+      Tefé|88.01|13:26|Tefé|88.01|13:26
+    07:00 at 0.011871 0.206754
+      07:00|ok|Rio|22.99|stopped|Boca|0.00|-
+      Tefé|88.01|13:05|Tefé|88.01|13:05
+    07:30 at 0.011871 0.247943
+      07:30|ok|Rio|27.57|upstream|Barra|16.43|08:37
+      Tefé|83.43|13:06|Tefé|83.43|13:06
+    08:00 at 0.000000 0.311075
+      08:00|ok|Rio|34.59|upstream|Barra|9.41|08:41
+      Tefé|76.41|13:27|Tefé|76.41|13:27
+    """)
+}
