@@ -10,7 +10,8 @@
 5. A fix that's far from every channel is called off the chart, and no other fix is.
 6. Travel that the fixes show in one direction, or a stop that ends it, never changes my pace in the
    other.
-7. The distance to the next landing is by water, and I'm never told that I'll arrive in the past.
+7. The distance to the next landing is by water, unless I'm at it, and I'm never told that I'll
+   arrive in the past.
 8. Once the boat has shown as stopped, neither the stop nor the stretch that ran into it slows my
    later arrival times.
 9. No stretch that went across the river, off the chart or faster than the top speed is ever in my
@@ -21,6 +22,7 @@
 13. A sailing time changes only the trip's two arrivals, and never a name, a distance or which calls
     are made. With no `leave` line, the arrivals come from the travel and the stays alone.
 14. A sailing time never gives me an arrival that's earlier than I could get there.
+15. A placed fix that's on time, and within 200 m of my next call, always makes it.
 
 ## Other rules
 - Kilometers are true distances along each channel. So where a side channel comes back to the main
@@ -60,6 +62,8 @@
   may be on a branch that it won't take.
 - A landing on the boat's channel is still the next one, at 0.00 km, until the boat is 200 m past it,
   or is nearer to another.
+- The 200 m over the ground are measured to the nearest meter, and only from a fix, not from the route
+  between two. A call that's made that way comes at the end of its fix's route.
 - A pace covers up to the last 30 minutes of travel in its direction, or the latest gap between fixes
   if that's longer. It leaves out stops, setting off and turning around.
 - A stretch is left out of the pace if the route between two of its fixes goes 100 m or more each way,

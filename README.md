@@ -34,6 +34,13 @@ direction, next landing, kilometers to it by water, and arrival time. A dash mea
 The direction is `upstream`, `downstream` or `stopped`. Near a fork, fixes are held until the channel
 is clear. Any that are still held at the end of the input, or at Ctrl-C, are written then.
 
+The boat is **at a landing** within 200 m along the landing's channel. It's also at one if its placed fix is
+within 200 m, over the ground, of the landing's own coordinates, whichever channel it's placed on. Once the
+boat has gone either way, the nearest such landing is its next, at 0.00 km, unless it's at one along its own
+channel. Its channel and kilometer don't change for that, and other distances are still measured from there.
+**This reaches across narrow land,** so passing within 200 m of a landing on other water counts as being at
+it, and can make a call.
+
 An arrival time comes from the boat's recent pace in that direction. The fixes can't show just when it
 tied up, so once it shows as `stopped`, the stretch that ran into the stop no longer counts. If that
 leaves no pace, the arrival is a dash until there is one. **A call that's too short to show as
@@ -127,10 +134,10 @@ The destination's includes the stays at the remaining calls before it. While the
 made, it's taken to leave when that stay is up, counted from the fix that made it. Once that has passed,
 or anywhere else, it leaves at the fix's time. Only the written times are rounded up to the minute.
 
-The boat is at a landing within 200 m along its channel. The next call is made by the first placed fix
-that's at it, or whose route from the last position comes that near, whether the boat stops or not. That
-line already names the following call, and one fix makes several if its route meets them in order. A late
-fix makes and drops none, and the one that catches up is judged from the last that was on time.
+The next call is made by the first placed fix that's [at its landing](#output), or whose route from the last
+position comes within 200 m along its channel, whether the boat stops or not. That line already names the
+following call, and one fix makes several if its route meets them in order. A late fix makes and drops none,
+and the one that catches up is judged from the last that was on time.
 
 Passing a later call does nothing. But if the direction turns from `upstream` or `downstream` to `stopped`
 at one, the first call remaining at that landing is made, and those before it are dropped. A stop at the
@@ -161,9 +168,8 @@ The proofs are for any chart and any fixes. They don't rule out a panic, a kill 
 A *spot* is a place on a channel's middle line, and a *route* is the way by water from one spot to the
 next. A route *passes over* if it changes channel in shared water, and not at a junction.
 
-**The proofs about landings and calls measure between spots, and not over the ground.** So a boat that's
-tied up by a landing may not count as at it, on the inside of a wide bend, or in water that two channels
-share. [REVIEWS.md](REVIEWS.md) has a case of each.
+A fix is *beside* a landing if it's within 200 m of it over the ground. Like every distance on the earth,
+that one is only tested.
 
 **Lines**
 - Each fix that's read gets exactly one line, in order, even if reading then fails or is interrupted.
@@ -206,7 +212,9 @@ share. [REVIEWS.md](REVIEWS.md) has a case of each.
   shared water, and follow it out by the other.
 
 **The next landing**
-- If the boat's own channel has landings that it isn't over 200 m past, the nearest of them is next.
+- If the fix is beside any landings, the nearest is next, at 0.00 km, unless the boat is within 200 m of one
+  along its own channel.
+- Failing that, if its own channel has landings that it isn't over 200 m past, the nearest of them is next.
 - Otherwise it's the nearest that can be reached without turning around, or leaving a channel that has
   a landing ahead. There's only a dash if there's no such landing, or no direction yet.
 - The distance is the length of that way by water.
@@ -241,8 +249,8 @@ over at least 30 seconds. That's measured along its routes, or along the two cha
 - Calls are made in order, and one that's made or dropped never comes back.
 - A fix that's late or isn't placed makes and drops no calls. After a fix that's dated a day ahead, the
   good ones count as late for a day.
-- Any other fix makes the next call if its route comes within 200 m of it, on the landing's own channel.
-  Otherwise a call is only given up as the boat turns to `stopped` at a later one.
+- Any other fix makes the next call if it's beside it, or if its route comes within 200 m of it on the
+  landing's own channel. Otherwise a call is only given up as the boat turns to `stopped` at a later one.
 - The distance from each call to the one after is the shortest by the junctions.
 - The destination's arrival is never before the next call's, and neither is before the line's own time.
 - With no sailing time, an arrival is when the boat leaves, plus the travel and the stays, rounded up by at

@@ -132,7 +132,7 @@ fn add_landing(edit chart: Chart, channel: ChannelId, statement: Statement) {
   point = parse_point(statement.rest.first_items(2)) else fail statement.error(:bad_place)
   name = parse_name(statement.rest[2..]) else fail statement.error(:bad_name)
   spot = attach(chart, channel, point) else fail statement.error(:landing_astray)
-  chart.add_landing(name, spot)
+  chart.add_landing(name, spot, point)
 }
 
 fn add_channel(edit chart: Chart, heading: Statement, body: [Statement]) {

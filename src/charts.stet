@@ -16,7 +16,8 @@ pub spec fn Direction.gain(self, from: Int, to: Int) -> Int {
   if self == :upstream { to - from } else { from - to }
 }
 
-pub data Landing { name: Text, along: Size }
+// `point` is where the chart draws it, and `along` is the nearest part of its channel.
+pub data Landing { name: Text, along: Size, point: Point }
 
 pub type Chart {
   pub readonly channels: List<Channel> = [],
@@ -25,7 +26,7 @@ pub type Chart {
   shared: ProofOnly<List<SharedWater>> = proof_only([]),
   spans: Map<(ChannelId, ChannelId), List<Span>> = Map(),  // where the first shares the second's
   lower_ends: Map<ChannelId, Size> = Map(),  // the river distance at which each channel starts
-  landings: Map<ChannelId, List<Landing>> = Map(),
+  pub readonly landings: Map<ChannelId, List<Landing>> = Map(),
 }
   // A boat can change channel at any junction. Elsewhere it can only in shared water, which runs
   // unbroken from a place where the two channels are joined to each other, or both to a third.
@@ -99,15 +100,17 @@ pub fn Chart.shares_water(self, spot: Spot, other: ChannelId) -> Bool {
   spans.any(span => span.low <= spot.along <= span.high)
 }
 
-pub fn Chart.add_landing(edit self, name: Str, spot: Spot) {
+pub fn Chart.add_landing(edit self, name: Str, spot: Spot, point: Point) {
   claim @landings_on(spot.channel).last() is some(added)
     and added.name == name
     and added.along == spot.along
+    and identical(added.point, point)
   claim every channel: ChannelId {
-    (old self).landings_on(channel).is_prefix_of(@landings_on(channel))
+    earlier = (old self).landings_on(channel)
+    identical(@landings_on(channel).first_items(earlier.size), earlier)
   }
 
-  @landings.get_or_insert(spot.channel, []).push(Landing { name, along: spot.along })
+  @landings.get_or_insert(spot.channel, []).push(Landing { name, along: spot.along, point })
 }
 
 pub fn Chart.landings_on(self, channel: ChannelId) -> [Landing] { @landings.get(channel) else [] }
@@ -116,11 +119,13 @@ pub fn Chart.find_channel(self, name: Str) -> ChannelId? {
   ChannelId.at(@channels, try @channels.find_where(channel => channel.name == name))
 }
 
-pub fn Chart.find_landings(self, name: Str) -> List<Spot> {
-  var found = List<Spot>()
+pub fn Chart.find_landings(self, name: Str) -> List<(Spot, Point)> {
+  var found = List<(Spot, Point)>()
   for channel, landings in @landings {
     for landing in landings {
-      if landing.name == name { found.push(Spot { channel, along: landing.along }) }
+      if landing.name == name {
+        found.push((Spot { channel, along: landing.along }, landing.point))
+      }
     }
   }
 

@@ -39,6 +39,12 @@ pub fn Point.chord_to(self, other: Point) -> F64 {
   (@vector - other.vector).length() * earth_radius
 }
 
+// The chord is at most this long, to the nearest meter. It's quick enough to try on every landing.
+pub fn Point.is_within(self, other: Point, meters: Size) -> Bool {
+  (chord, limit) = (@vector - other.vector, (F64(meters) + 0.5) / earth_radius)
+  chord.dot(chord) < limit * limit
+}
+
 // The shortest line between two points.
 pub type Segment { pub readonly start: Point, heading: Vec3<F64>, pub readonly length: F64 }
 

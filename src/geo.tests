@@ -39,3 +39,12 @@ test "a segment's own points are on it" (start: Place, end: Place, part: u8) {
   expect projection.distance < 0.1 and projection.along.is_near(along, 0.1)
   expect segment.point_at(segment.length).distance_to(end.point()) < 0.1
 }
+
+test "anywhere on the earth, a point is within 200 m to the nearest meter" (
+  start: Place,
+  end: Place,
+) {
+  segment = Segment.between(start.point(), end.point()) else return
+  expect start.point().is_within(segment.point_at(each(0.0, 200.4)), 200)
+  expect not start.point().is_within(segment.point_at(each(200.6, 20_000_000.0)), 200)
+}

@@ -1,7 +1,9 @@
 // Finds the landing that the boat will come to next.
 import ./charts { Chart, Direction, Landing, Spot }
+import ./geo { Point, whole_meters }
 import ./routes { Route, water_along, water_between }
 import ./search { Settled, is_settled_within }
+import ./steps { Position }
 
 part proofs/landings
 
@@ -108,7 +110,7 @@ spec fn has_course_within(chart: Chart, from: Spot, direction: Direction, limit:
   }
 }
 
-pub fn next(chart: Chart, from: Spot, direction: Direction) -> NextLanding? {
+fn next_by_water(chart: Chart, from: Spot, direction: Direction) -> NextLanding? {
   spec stays_in_channel = has_landing_ahead(chart, from, direction, 200)
 
   // If the boat's own channel has landings that it isn't 200 m past, this is the nearest of them.
@@ -172,4 +174,68 @@ pub fn next(chart: Chart, from: Spot, direction: Direction) -> NextLanding? {
   prove is_course(chart, from, direction, route)
   landing = landing_at(chart, route.end()) else panic("the route ends at a landing")
   NextLanding { name: landing.name, distance: route.length() }
+}
+
+// A landing, and the meters to it over the ground.
+data Neighbor { name: Text, distance: Size }
+
+fn as_neighbor(landing: Landing, point: Point) -> Neighbor? {
+  claim match result {
+    some(near) => landing.point.is_within(point, 200)
+      and near.name == landing.name
+      and near.distance == whole_meters(landing.point.distance_to(point))
+    none => not landing.point.is_within(point, 200)
+  }
+
+  if not landing.point.is_within(point, alongside) { return none }
+  Neighbor { name: landing.name, distance: whole_meters(landing.point.distance_to(point)) }
+}
+
+// Returns the landings that are within 200 m over the ground, whichever channel they're on.
+fn all_beside(chart: Chart, point: Point) -> List<Neighbor> {
+  claim every near in result {
+    any _, landings in chart.landings {
+      any landing in landings { as_neighbor(landing, point) == near }
+    }
+  }
+
+  claim every _, landings in chart.landings {
+    every landing in landings {
+      if as_neighbor(landing, point) is some(near) { result.has(near) }
+    }
+  }
+
+  var found = List<Neighbor>()
+  for _, landings in chart.landings {
+    for landing in landings {
+      if as_neighbor(landing, point) is some(near) { found.push(near) }
+    }
+  }
+
+  found
+}
+
+pub fn next(chart: Chart, here: Position, direction: Direction) -> NextLanding? {
+  spec beside = all_beside(chart, here.fix.place.point())
+  spec is_at_one_by_water = any landing in chart.landings_on(here.spot.channel) {
+    (landing.along - here.spot.along).abs() <= 200
+  }
+
+  // The nearest that the boat is beside comes first, unless it's at one along its own channel.
+  claim if beside.is_empty() or is_at_one_by_water {
+    result == next_by_water(chart, here.spot, direction)
+  } else {
+    result is some(answer) and answer.distance == 0 and any near in beside {
+      near.name == answer.name and every other in beside { near.distance <= other.distance }
+    }
+  }
+
+  nearby = all_beside(chart, here.fix.place.point())
+  own = chart.landings_on(here.spot.channel)
+  if nearby.min_by(near => near.distance) is some(closest)
+      and own.all(landing => lead(here.spot, direction, landing).abs() > alongside) {
+    return NextLanding { name: closest.name, distance: 0 }
+  }
+
+  next_by_water(chart, here.spot, direction)
 }

@@ -1,7 +1,7 @@
-import ./samples { Node, chart_of, degrees, network, node_spot, points, river, spot }
+import ./samples { Node, chart_of, degrees, fix_at, network, node_spot, point, points, river, spot }
 
 fn ahead(chart: Chart, channel: Str, along: Size, direction: Direction) -> (Text, Int)? {
-  landing = try next(chart, spot(chart, channel, along), direction)
+  landing = try next_by_water(chart, spot(chart, channel, along), direction)
   (landing.name, landing.distance)
 }
 
@@ -52,12 +52,23 @@ test "where a river splits, the nearest landing on either branch is next" {
 
 test "of two landings that are alongside, the nearer is next" {
   var chart = river()
-  chart.add_landing("Fuel Dock", spot(chart, "Main", 30_250))
+  chart.add_landing("Fuel Dock", spot(chart, "Main", 30_250), point(30.25, 0.0))
   expect ahead(chart, "Main", 30_100, :upstream) == ("Middle Town", 0)
   expect ahead(chart, "Main", 30_150, :upstream) == ("Fuel Dock", 100)
 }
 
-// The slow model of `next`, in which a boat moves a node at a time. `way` is 1 or -1.
+test "the nearest landing over the ground is next, unless the boat is at one along its channel" {
+  var chart = river()
+  chart.add_landing("Ramp", spot(chart, "Main", 48_000), point(48.0, 0.2))
+  chart.add_landing("Hut", spot(chart, "Lake", 2700), point(47.7, -0.5))
+  chart.add_landing("Lodge", spot(chart, "Lake", 2850), point(47.85, -0.5))
+  (along, name, distance) =
+    each((47_400, "Ramp", 600), (47_750, "Hut", 0), (47_799, "Lodge", 0), (47_800, "Ramp", 200))
+  here = Position { fix: fix_at(0s, F64(along) / 1000.0, -0.4), spot: spot(chart, "Main", along) }
+  expect next(chart, here, :upstream) == NextLanding { name, distance }
+}
+
+// The slow model of `next_by_water`, in which a boat moves a node at a time. `way` is 1 or -1.
 data Model { junctions: List<(Node, Node)>, landings: List<Node>, spacing: Size, way: Int }
 
 // The landings on the node's channel, each with the meters by which it's ahead.
@@ -107,12 +118,14 @@ test "on any network, the next landing matches a plain model" (
   landings = [some(sites.0), some(sites.1), sites.2, sites.3, sites.4].filter_map(site => site)
   spacing = each(100, 201)
   var chart = network(junctions, spacing)
-  for node in landings { chart.add_landing("{node}", node_spot(chart, node, spacing)) }
+  for node in landings {
+    chart.add_landing("{node}", node_spot(chart, node, spacing), point(0.0, 0.0))
+  }
 
   for (direction, way) in [(Direction.upstream, 1), (Direction.downstream, -1)] {
     model = Model { junctions, landings, spacing, way }
     for from in 0..24 {
-      match next(chart, node_spot(chart, from, spacing), direction) {
+      match next_by_water(chart, node_spot(chart, from, spacing), direction) {
         some(landing) => expect model.answers(from).has(landing)
         none => expect model.answers(from).is_empty()
       }

@@ -4,13 +4,15 @@ import ./channels { Channel }
 import ./chart_file
 import ./charts { ChannelId, Chart, Spot }
 import ./fixes { Fix }
-import ./geo { Place }
+import ./geo { Place, Point }
 
 const km_per_degree = 111.19508
 
 pub fn place(east: F64, north: F64) -> Place {
   Place.from_degrees(north / km_per_degree, east / km_per_degree) else panic("it's on the earth")
 }
+
+pub fn point(east: F64, north: F64) -> Point { place(east, north).point() }
 
 pub fn fix_at(time: Duration, east: F64, north: F64) -> Fix {
   Fix { time: Moment.epoch() + time, utc_offset: 0, place: place(east, north) }

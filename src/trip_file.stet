@@ -49,7 +49,7 @@ fn set_speed(edit speed: PlannedSpeed?, statement: Statement) {
 fn add_call(edit calls: List<Call>, chart: Chart, statement: Statement) {
   stay = parse_stay(statement.rest) else fail refusal(statement, :bad_stay)
   name = parse_name(statement.rest[1..]) else fail refusal(statement, :bad_name)
-  spot = match chart.find_landings(name) {
+  (spot, point) = match chart.find_landings(name) {
     [] => fail refusal(statement, :unknown_landing)
     [only] => only
     else => fail refusal(statement, :unclear_landing)
@@ -61,7 +61,7 @@ fn add_call(edit calls: List<Call>, chart: Chart, statement: Statement) {
     way = ways.between(chart.junctions, before.spot, spot) else fail refusal(statement, :no_way)
   }
 
-  calls.push(Call { name, spot, stay, way })
+  calls.push(Call { name, spot, point, stay, way })
 }
 
 fn set_sailing(edit calls: List<Call>, statement: Statement) {

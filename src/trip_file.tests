@@ -1,4 +1,4 @@
-import ./samples { river, spot }
+import ./samples { point, river, spot }
 
 // Returns the line and the problem for which the trip is refused.
 fn refused(text: Str, chart: Chart = river()) -> (Int, Problem)? {
@@ -11,10 +11,17 @@ test "a trip may have comments, indents, CR LF and a byte-order mark" {
   text = "\u{feff}# A note\r\n\r\n  call 0 Middle \t Town\r\ndownstream 200\r\ncall 10080 Island"
   expect parse(chart, text) == Plan {
     calls: [
-      Call { name: "Middle Town", spot: spot(chart, "Main", 30_000), stay: 0, way: Way {} },
+      Call {
+        name: "Middle Town",
+        spot: spot(chart, "Main", 30_000),
+        point: point(30.0, -0.2),
+        stay: 0,
+        way: Way {},
+      },
       Call {
         name: "Island",
         spot: spot(chart, "Arm", 9000),
+        point: point(18.0, 3.1),
         stay: 10_080,
         way: Way { downstream: 4000 + 9000 },
       },
@@ -39,7 +46,8 @@ test "a trip's numbers are whole, and in range" {
 
 test "a call names just one landing" {
   var chart = river()
-  chart.add_landing("Port", spot(chart, each("Main", "Lake"), 500))
+  (channel, place) = each(("Main", point(0.5, 0.0)), ("Lake", point(45.5, -1.0)))
+  chart.add_landing("Port", spot(chart, channel, 500), place)
   expect refused("call 0 {each("top", "Main", "Top # a note")}", chart) == (1, :unknown_landing)
   expect refused("call 0 Top\ncall 0 Port", chart) == (2, :unclear_landing)
   expect refused("call 0 Top", chart) is none
@@ -52,15 +60,15 @@ test "a landing may come again, but not twice in a row" {
 
 test "water has to join each call to the one before" {
   var chart = river()
-  chart.add_landing("Lodge", spot(chart, "Lake", 500))
+  chart.add_landing("Lodge", spot(chart, "Lake", 500), point(45.5, -1.0))
   expect refused("call 0 Lodge", chart) is none
   expect refused("call 0 Top\n\ncall 0 Lodge", chart) == (3, :no_way)
 }
 
 test "the way between two calls on one channel takes a shortcut" {
   var chart = river()
-  chart.add_landing("Foot", spot(chart, "Arm", 100))
-  chart.add_landing("Head", spot(chart, "Arm", 17_800))
+  chart.add_landing("Foot", spot(chart, "Arm", 100), point(10.08, 0.06))
+  chart.add_landing("Head", spot(chart, "Arm", 17_800), point(25.84, 0.12))
   expect parse(chart, "call 0 Foot\ncall 0 Head").calls[1].way
     == Way { upstream: 16_000, downstream: 100 + 200 }
 }

@@ -20,7 +20,7 @@ pub type Trip {
   }
 
 pub fn Trip.new(chart: Chart, take plan: Plan) -> Trip {
-  claim result.plan == old plan and result.done == 0
+  claim identical(result.plan, old plan) and result.done == 0
 
   Trip { remainder: Remainder.of(chart, plan.calls), plan }
 }
@@ -52,7 +52,7 @@ fn Trip.route_to(self, chart: Chart, rules: Rules, step: Step, here: Position) -
 
 fn Trip.make_calls(edit self, chart: Chart, rules: Rules, step: Step, progress: Progress) {
   // The calls stay in their order, and one that's done never comes back.
-  claim @plan == old @plan and @done >= old @done
+  claim identical(@plan, old @plan) and @done >= old @done
 
   claim match (old self).timely(step) {
     none => identical(self, old self)
@@ -65,21 +65,23 @@ fn Trip.make_calls(edit self, chart: Chart, rules: Rules, step: Step, progress: 
     route = (old self).route_to(chart, rules, step, here)
     has_stopped = old @was_under_way and progress.is_stopped
 
-    // The next call is made if the route meets it. One that it doesn't meet is only given up as the
-    // boat stops at a later one.
-    (if @plan.calls.get(old @done) is some(next) and next.is_met_by(route.stops) {
+    // The next call is made if the route meets it or the fix is beside it. Any other is only given
+    // up as the boat stops at a later one.
+    (if @plan.calls.get(old @done) is some(next)
+        and (next.is_met_by(route.stops) or next.is_beside(here.fix.place)) {
       @done > old @done
     })
       and every index in old @done..@done {
         @plan.calls[index].is_met_by(route.stops)
-          or (has_stopped and @plan.calls[@done - 1].is_at(here.spot))
+          or @plan.calls[index].is_beside(here.fix.place)
+          or (has_stopped and @plan.calls[@done - 1].is_at(here))
       }
   }
 
   here = @timely(step) else return
-  var done = @plan.done_after_route(@done, @route_to(chart, rules, step, here))
-  if @was_under_way and progress.is_stopped and @plan.skip_to(done, here.spot) is some(first) {
-    done = @plan.done_after_route(first, Route { stops: [here.spot] })
+  var done = @plan.done_after_route(@done, @route_to(chart, rules, step, here), here.fix.place)
+  if @was_under_way and progress.is_stopped and @plan.skip_to(done, here) is some(first) {
+    done = @plan.done_after_route(first, Route { stops: [here.spot] }, here.fix.place)
   }
 
   if done > @done {
@@ -94,7 +96,7 @@ fn Trip.make_calls(edit self, chart: Chart, rules: Rules, step: Step, progress: 
 
 // `progress` has to include this step.
 pub fn Trip.follow(edit self, chart: Chart, rules: Rules, step: Step, progress: Progress) {
-  claim @plan == old @plan and @done >= old @done
+  claim identical(@plan, old @plan) and @done >= old @done
 
   // Even a late fix's arrivals come from the latest paces.
   claim if @remainder is some(remainder) { remainder.rates == Rates(progress, @plan) }
@@ -105,7 +107,7 @@ pub fn Trip.follow(edit self, chart: Chart, rules: Rules, step: Step, progress: 
 
 fn Trip.departure(self, here: Position) -> Departure {
   now = here.fix.time
-  if @plan.calls.get(@done - 1) is some(last_made) and last_made.is_at(here.spot) {
+  if @plan.calls.get(@done - 1) is some(last_made) and last_made.is_at(here) {
     after_stay = max(@made_at + 1m * last_made.stay, now)
     Departure { now, after_stay, sailing: last_made.sailing }
   } else {

@@ -1,8 +1,9 @@
 import time
+import ./charts { Spot }
 import ./fixes { Fix }
 import ./matching { Matcher }
 import ./plans { Call }
-import ./samples { Node, fix_at, network, node_spot, river, spot }
+import ./samples { Node, fix_at, network, node_spot, place, point, river, spot }
 import ./timeline { Timeline }
 import ./trip_file
 import ./ways { Way }
@@ -11,7 +12,7 @@ import ./ways { Way }
 // kilometer of Main. Port is at 0.5, Middle Town at 30, Pier at 30.3 and Top at 58.
 fn sail(text: Str, log: [(Int, F64)]) -> List<(Int, Outlook?)> {
   var chart = river()
-  chart.add_landing("Pier", spot(chart, "Main", 30_300))
+  chart.add_landing("Pier", spot(chart, "Main", 30_300), point(30.3, 0.0))
   var trip = Trip(chart, trip_file.parse(chart, text) catch e { panic("{e.problem.message}") })
   var matcher = Matcher(chart, Rules { margin: 500, top_speed: 60 }, 8), timeline = Timeline()
   fixes: List<Fix> = log.map(((minute, east)) => fix_at(1m * minute, east, 0.0))
@@ -89,17 +90,22 @@ test "a clock that goes back by over a week isn't late" {
   expect calls_done(["Top"], [(10_080, 56.0), (10_085, 57.0), (4, 58.0)]) == "001"
 }
 
-// The slow model moves the boat 50 m at a time, and looks for the next call at each move.
+// The slow model moves the boat 50 m at a time, and looks for the next call at each move. Some of
+// the sites are beside the fix, which only counts once the boat has come to the end.
 test "on any route, the calls that are made match a plain model" (
-  sites: List<Node>,
+  sites: List<(Node, Bool)>,
   start: Node,
   stops: List<Node>,
 ) {
   // With only two channels, most routes meet several calls.
   chart = network([], 1)
   spacing = each(100, 150, 450)
-  calls = sites.map(node => {
-    Call { name: "", spot: node_spot(chart, node % 12, spacing), stay: 0, way: Way {} }
+  calls = sites.map(((node, is_beside)) => Call {
+    name: "",
+    spot: node_spot(chart, node % 12, spacing),
+    point: point(if is_beside { 0.2 } else { 0.201 }, 0.0),
+    stay: 0,
+    way: Way {},
   })
 
   route = Route { stops: ([start] + stops).map(node => node_spot(chart, node % 12, spacing)) }
@@ -107,18 +113,20 @@ test "on any route, the calls that are made match a plain model" (
   for stop in route.stops {
     if stop.channel != boat.channel { boat = copy stop }
     loop {
-      while calls.get(made) is some(next)
-          and next.spot.channel == boat.channel
-          and (next.spot.along - boat.along).abs() <= 200 {
-        made += 1
-      }
+      while calls.get(made) is some(next) and is_abreast(next, boat) { made += 1 }
 
       if boat == stop { break }
       boat.along += 50 * (stop.along - boat.along).sign()
     }
   }
 
-  expect Plan { calls }.done_after_route(0, route) == made
+  while calls.get(made) is some(next) and (sites[made].1 or is_abreast(next, boat)) { made += 1 }
+
+  expect Plan { calls }.done_after_route(0, route, place(0.0, 0.0)) == made
+}
+
+fn is_abreast(call: Call, boat: Spot) -> Bool {
+  call.spot.channel == boat.channel and (call.spot.along - boat.along).abs() <= 200
 }
 
 // For each fix, the minutes of arrival at the next call and at the destination.
