@@ -995,3 +995,30 @@ test "a boat that lies on a landing at a tributary's mouth makes that call" with
       Tefé|76.41|13:27|Tefé|76.41|13:27
     """)
 }
+
+test "taking a cut-off between two fixes doesn't make arrivals early" with scenarios {
+  chart = """
+    channel Rio
+    width 300
+    point 0 0
+    point 0 0.197850
+    point 0.098925 0.197850
+    point 0.098925 0.215837
+    point 0 0.215837
+    point 0 0.989252
+    landing 0.098925 0.206844 Volta
+    landing 0 0.800395 Tefé
+    channel Furo
+    width 100
+    flows-into Rio
+    flows-from Rio
+    point 0 0.197850
+    point 0 0.215837
+    """
+  expect_trip(chart, [
+    ("06:00", "0.000000 0.116912", "ok|Rio|13.00|-|-|-|-"),
+    ("06:30", "0.000000 0.177346", "ok|Rio|19.72|upstream|Volta|14.28|07:34"),
+    ("07:00", "0.000000 0.237780", "ok|Rio|48.44|upstream|Tefé|62.56|11:40"),
+    ("07:30", "0.000000 0.298215", "ok|Rio|55.16|upstream|Tefé|55.84|11:40"),
+  ])
+}
