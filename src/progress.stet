@@ -180,8 +180,18 @@ spec data Movement {
   water: Int,        // meters of its latest route
   turn: Direction?,
 
-  // A route passed over or has 100 m each way, a fix was off the chart, or it was discounted.
+  // A route passed over, was roundabout or has 100 m each way, a fix was off the chart, or it was
+  // discounted.
   is_mixed: Bool,
+}
+
+// The route is over 1.25 times as long as some way between its ends by the junctions.
+spec fn is_roundabout(chart: Chart, route: Route) -> Bool {
+  any way: Route {
+    routes.is_charted(chart.junctions, route.stops[0], way)
+      and way.stops.last() == route.end()
+      and water_along(route.stops) * 100 > water_along(way.stops) * 125
+  }
 }
 
 // The stride up to the end of this step. It's none if the step isn't a later position.
@@ -209,6 +219,7 @@ spec fn Progress.movement(self, chart: Chart, step: Step) -> Movement? {
     turn: if could_turn { turn_on(chart, route) } else { none },
     is_mixed: stride.is_mixed
       or has_passed
+      or is_roundabout(chart, route)
       or (water_going(route.stops, :upstream) >= 100
         and water_going(route.stops, :downstream) >= 100),
   }

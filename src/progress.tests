@@ -227,6 +227,54 @@ test "one fix from the far future doesn't spoil the pace" {
     == "- 60 60 - - 60"
 }
 
+type BendDepth = Int where 700 <= it <= 8000  // meters
+type Offing = Int where 1000 <= it <= 9000    // meters from the bend
+
+// Cut takes 2 km to cross the foot of a bend in River. It may be drawn as two channels.
+fn bend_and_cut(depth: BendDepth, is_in_two: Bool) -> Chart {
+  north = F64(depth) / 1000.0
+  cut = if is_in_two {
+    "{points([(0.0, 0.0), (1.0, 0.0)])}\nchannel Upper Cut\nflows-into Cut\n{points([(1.0, 0.0), (2.0, 0.0)])}"
+  } else {
+    points([(0.0, 0.0), (2.0, 0.0)])
+  }
+
+  chart_of("""
+    channel River
+    {points([(-30.0, 0.0), (0.0, 0.0), (0.0, north), (2.0, north), (2.0, 0.0), (30.0, 0.0)])}
+    channel Cut
+    flows-into River
+    {cut}
+    flows-from River
+    """)
+}
+
+// A boat that makes 200 m a minute takes the cut-off between its second fix and its third.
+fn expect_pace_past_cut(depth: BendDepth, below: Offing, above: Offing) {
+  chart = bend_and_cut(depth, each(false, true))
+  (start, way, letters) = each((-Int(below), 1, "-uu"), (2000 + above, -1, "-dd"))
+  by_cut = below + 2000 + above
+  fixes =
+    [-2000, 0, by_cut].map(made => fix_at(300ms * made, F64(start + way * made) / 1000.0, 0.0))
+  expect motions(fixes, chart) == letters
+
+  minutes = estimates(fixes, chart).words().last()?.to_int() else panic("there's a pace")
+  expect 48 <= minutes <= 60
+  expect (minutes == 60) == (F64(by_cut + 2 * depth) > 1.25 * F64(by_cut))
+}
+
+test "no cut-off makes a steady boat look more than a quarter faster" (
+  depth: BendDepth,
+  below: Offing,
+  above: Offing,
+) {
+  expect_pace_past_cut(depth, below, above)
+}
+
+test "a route that's just 1.25 times the shortest way still counts" {
+  expect_pace_past_cut(each(1000, 1001), 3000, 3000)
+}
+
 // A river with no forks, whose middle is further from its ends than a drawn voyage can go.
 fn long_river() -> Chart {
   chart_of("channel Long\n{points([(-5000.0, 0.0), (5000.0, 0.0)])}")
