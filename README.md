@@ -53,6 +53,9 @@ pace, though it still sets the direction. It went across if its straight line is
 meters along the river. **A turn that falls between two fixes still counts as slow travel,** if the
 boat ends up further on.
 
+The fixes can't say whether the boat took a cut-off between two of them. So a stretch is also left out if
+the route between two of its fixes is over 1.25 times the shortest way between them by the junctions.
+
 The boat's allowance between two fixes is what the top speed covers, plus the margin and half of the
 channel's width at each end. **A wild fix that's within the allowance is placed at once,** and may
 show a wrong direction for a line.
@@ -138,6 +141,9 @@ The next call is made by the first placed fix that's [at its landing](#output), 
 position comes within 200 m along its channel, whether the boat stops or not. That line already names the
 following call, and one fix makes several if its route meets them in order. A late fix makes and drops none,
 and the one that catches up is judged from the last that was on time.
+
+A route between two fixes on one channel keeps to that channel, if the allowance lets it. **So a boat that
+takes a cut-off between two fixes may make a call on the bend that it never went around.**
 
 Passing a later call does nothing. But if the direction turns from `upstream` or `downstream` to `stopped`
 at one, the first call remaining at that landing is made, and those before it are dropped. A stop at the
@@ -225,6 +231,7 @@ over at least 30 seconds. That's measured along its routes, or along the two cha
 - A pace takes in just the stretches that went its own way, each with its meters and its time. It leaves
   out those in which the boat set off, was seen to turn or took a route that passes over, and those
   that went across the river or over the top speed, or had an `off-chart` fix that wasn't late.
+  It also leaves out those with a route that's over 1.25 times the shortest way by the junctions.
   An estimate ignores the other pace.
 - 100 m in one direction between two fixes adds nothing to the pace in the other. The exception is
   jitter: if a stretch has already got 100 m without ending, going back is subtracted from it.

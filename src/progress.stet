@@ -17,17 +17,28 @@ const stop_time = 5m
 // The stride that the boat is making.
 type Stride {
   start: Fix,
-  climb: Int = 0,          // meters upstream so far, which are negative going downstream
-  last_move: Fix,          // the last time that the boat was seen to have moved, in any direction
-  is_mixed: Bool = false,  // It went both ways or off the chart, passed over, or was discounted.
+  climb: Int = 0,  // meters upstream so far, which are negative going downstream
+  last_move: Fix,  // the last time that the boat was seen to have moved, in any direction
+
+  // It went both ways or off the chart, passed over, may have taken a shortcut, or was discounted.
+  is_mixed: Bool = false,
 }
 
 fn Stride.new(fix: Fix) -> Stride { Stride { start: fix, last_move: fix } }
 
-fn Stride.extended(self, route: Route) -> Stride {
+// The boat may have gone a much shorter way, such as a cut-off, and the fixes can't say which.
+fn has_shortcut(chart: Chart, route: Route) -> Bool {
+  claim result == is_roundabout(chart, route)
+
+  longest = (route.length() * 4 - 1).floor_div(5)
+  routes.shortest(chart.junctions, route.stops[0], route.end(), longest) is not none
+}
+
+fn Stride.extended(self, chart: Chart, route: Route) -> Stride {
   climb = route.runs().sum()
   lesser_way = (route.length() - climb.abs()) / 2
-  Stride { ..self, climb: @climb + climb, is_mixed: @is_mixed or lesser_way >= min_stride }
+  is_mixed = @is_mixed or lesser_way >= min_stride or has_shortcut(chart, route)
+  Stride { ..self, climb: @climb + climb, is_mixed }
 }
 
 fn Stride.passed_over(self, headway: Int) -> Stride {
@@ -366,7 +377,7 @@ pub fn Progress.follow(edit self, chart: Chart, rules: Rules, step: Step) {
     return
   }
 
-  next = @judge(rules, stride.extended(route), fix)
+  next = @judge(rules, stride.extended(chart, route), fix)
   @stride = next
 }
 
