@@ -1022,3 +1022,34 @@ test "taking a cut-off between two fixes doesn't make arrivals early" with scena
     ("07:30", "0.000000 0.298215", "ok|Rio|55.16|upstream|Tefé|55.84|11:40"),
   ])
 }
+
+test "a stale first position that's sent twice doesn't lose the boat" with scenarios {
+  chart = """
+    {rio}
+    channel Lago
+    point 0.269796 0
+    point 0.269796 0.089932
+    """
+  input = """
+    2027-01-07T06:00:00-04:00 0.269796 0.017986
+    2027-01-07T06:00:10-04:00 0.269796 0.017986
+    2027-01-07T06:01:00-04:00 0.000000 0.179864
+    2027-01-07T06:11:00-04:00 0.000000 0.199919
+    2027-01-07T06:21:00-04:00 0.000000 0.219974
+    2027-01-07T06:31:00-04:00 0.000000 0.240029
+    2027-01-07T06:41:00-04:00 0.000000 0.260083
+    """
+  scenarios.run(main, autostart: false, files: [("chart", chart.bytes)], () => {
+    expect run_command("chart", input: input) == CommandResult {
+      stdout: output([
+        "T06:00:00-04:00|no-route|-|-|-|-|-|-",
+        "T06:00:10-04:00|no-route|-|-|-|-|-|-",
+        "T06:01:00-04:00|ok|Rio|20.00|-|-|-|-",
+        "T06:11:00-04:00|ok|Rio|22.23|upstream|Barra|21.77|T07:49:00-04:00",
+        "T06:21:00-04:00|ok|Rio|24.46|upstream|Barra|19.54|T07:49:00-04:00",
+        "T06:31:00-04:00|ok|Rio|26.69|upstream|Barra|17.31|T07:49:00-04:00",
+        "T06:41:00-04:00|ok|Rio|28.92|upstream|Barra|15.08|T07:49:00-04:00",
+      ]),
+    }
+  })
+}
