@@ -60,6 +60,88 @@ test "a stale first fix doesn't strand the boat" {
   expect releases(places) == ["", "", "", "no-route Main Main Main", "Main", ""]
 }
 
+// Lake, Main beside it, the shore between them, two places far from those, a fork, and the bank
+// beside one of its arms.
+const haunts = [
+  (50.0, -1.0),
+  (50.0, 0.0),
+  (50.0, -0.68),
+  (1.0, 0.0),
+  (1.3, 0.0),
+  (10.1, 0.075),
+  (10.9, 0.68),
+]
+
+type Haunt = Int where 0 <= it < 7
+type Delay = Int where -300 <= it <= 300  // seconds
+type Between = nothing | off_chart | unreadable
+
+// Returns what each reading released, and then what the end did. The hold never runs out.
+fn batches_for(readings: [Fix?]) -> List<List<Text>> {
+  var matcher = Matcher(river(), rules, readings.size)
+  batches = readings.map(reading => matcher.add(reading)) + [matcher.finish()]
+  batches.map(batch => batch.map(decision => describe(matcher.chart, decision)))
+}
+
+test "repeats of the first fix share its fate, and change no other fix's" (
+  first: Haunt,
+  repeats: List<(Between, Delay)>,
+  later: List<Haunt>,
+) {
+  (east, north) = haunts[first]
+  start: List<Fix?> = [none, fix_at(0s, 5.0, 9.0), fix_at(0s, east, north)]
+  var rest = List<Fix?>()
+  for index, haunt in later.first_items(12) {
+    rest.push(fix_at(24h * (index + 1), haunts[haunt].0, haunts[haunt].1))
+  }
+
+  var expected = batches_for(start + rest), extra = List<Fix?>()
+  decided =
+    2 + (expected[2..].find_where(batch => not batch.is_empty()) else panic("it gets a line"))
+  fate = copy expected[decided][0]
+  for (between, delay) in repeats.first_items(12) {
+    if between != :nothing {
+      extra.push(if between == :off_chart { fix_at(0s, 5.0, 9.0) } else { none })
+      expected[decided].insert(extra.size, between.name.replace("_", "-"))
+    }
+
+    extra.push(fix_at(1s * delay, east, north))
+    expected[decided].insert(extra.size, fate)
+  }
+
+  for _ in extra { expected.insert(2, []) }
+
+  expect batches_for(start + extra + rest) == expected
+}
+
+// The first fix is on Lake. Returns what becomes of it and of these, once the boat is seen on Main.
+fn stale_start(others: [Fix]) -> Text {
+  good = List.filled_by(9, index => fix_at(10m + 1m * index, 1.0, 0.0))
+  fixes = [fix_at(0s, 50.0, -1.0)] + others + good
+  batches_for(fixes.map(fix => some(fix))).flat_map(batch => batch)[..others.size + 1].join(" ")
+}
+
+test "a repeat is exact, within five minutes, and has no other fix on the chart before it" {
+  again = fix_at(5m, 50.0, -1.0)
+  expect stale_start([again]) == "no-route no-route"
+  expect stale_start([fix_at(each(301s, -301s), 50.0, -1.0)]) == "Lake Lake"
+  expect stale_start([again, fix_at(301s, 50.0, -1.0)]) == "Lake Lake Lake"
+  expect stale_start([fix_at(10s, 50.0001, -1.0)]) == "Lake Lake"
+
+  // The third fix counts here, so it outvotes the second.
+  expect releases([(50.0, -1.0), (1.0, 0.0), (50.0, -1.0), (50.0, -1.0)])
+    == ["", "", "", "Lake no-route Lake Lake", ""]
+}
+
+test "if the hold runs out first, the repeats stand" {
+  places = List.filled(3, (50.0, -1.0)) + [(1.0, 0.0), (1.3, 0.0)]
+  expect releases(places, max_held: 2) == ["", "", "Lake Lake Lake", "no-route", "no-route", ""]
+  expect releases(places, max_held: 3) == ["", "", "", "Lake? Lake? Lake? no-route", "no-route", ""]
+
+  // Two fixes against them are enough, as they are against one alone.
+  expect releases(places, max_held: 4)[4] == "no-route no-route no-route"
+}
+
 test "a trip off the chart doesn't lead to a channel that isn't connected" {
   expect releases([(48.0, 0.0), (48.1, 0.0), (48.0, -3.0), (48.0, -1.0)])
     == ["", "Main Main", "off-chart", "no-route", ""]
