@@ -1,5 +1,10 @@
 # Notes
 
+## Open questions
+- Should repeats of the first fix stand if the boat could have reached the next fixes from the first
+  one's time, but not from the last repeat's? That one alone would stand, but placing the next fix
+  after the repeats would be a hop. Today such fixes contradict them, so they may be given up.
+
 ## Rules that must always hold
 1. Every fix that I send gets exactly one line, in the order that I sent them.
 2. My boat never hops. It changes channel only at a junction, or in shared water that runs unbroken
@@ -44,6 +49,8 @@
 - The very first fix waits for a second, since receivers often start with a stale position. If the
   next few contradict it, it's marked `no-route`. If the hold runs out with no other on the chart, it
   stands.
+- A repeat of that fix may be dated up to five minutes before it too. It doesn't help to choose a
+  channel either. If two fixes have contradicted them when the hold runs out, they're given up.
 - A boat that leaves the chart and comes back on unconnected water is `no-route`, until the program is
   started again or the missing channel is drawn.
 - If the channel still isn't clear after the hold, the likeliest one is written as a `guess`, which

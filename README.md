@@ -34,6 +34,12 @@ direction, next landing, kilometers to it by water, and arrival time. A dash mea
 The direction is `upstream`, `downstream` or `stopped`. Near a fork, fixes are held until the channel
 is clear. Any that are still held at the end of the input, or at Ctrl-C, are written then.
 
+The first fix on the chart waits too, since receivers often start with a stale position, and it's `no-route`
+if the next few contradict it. Fixes that repeat its latitude and longitude exactly, within five minutes of it
+and with no other charted fix between, don't confirm it. They wait with it, and stand or are given up
+together. **If the hold runs out first, they stand,** and the good fixes are then `no-route` until the boat
+could have got there. So for a receiver that repeats a stale position many times, raise `--hold`.
+
 The boat is **at a landing** within 200 m along the landing's channel. It's also at one if its placed fix is
 within 200 m, over the ground, of the landing's own coordinates, whichever channel it's placed on. Once the
 boat has gone either way, the nearest such landing is its next, at 0.00 km, unless it's at one along its own
@@ -201,6 +207,9 @@ that one is only tested.
   reach. A point is left out only for one that's as near, and at most a width and two margins along.
 - The first fixes may be given up as stale. But no fix is `no-route` while each one's spots could all
   be reached from all those of the last fix on the chart. And if any fix is on the chart, one is placed.
+- While the first fix waits, a repeat of it changes no account's score, and each account puts it where it
+  has the boat, or gives it up if it has it nowhere. That the other fixes then fare as they would after one
+  alone is only tested.
 - Only tested: distances on the earth, where the banks are, that shared water runs all the way to where
   they part, and the kilometer that a spot is given.
 

@@ -725,8 +725,8 @@ test "with a trip, a fix that isn't placed has six more dashes" with scenarios {
   input = fix(0, 1.0, 0.0) + fix(1, 1.0, 0.0) + "static\n" + fix(2, 58.0, 0.0)
   with_plan(river_text(), "call 0 Top", () => {
     expect run_command("chart --trip plan.trip", input: input).stdout == output([
-      "T06:00:00-04:00|ok|Main|101.00|-|-|-|-|Top|57.00|-|Top|57.00|-",
-      "T06:01:00-04:00|ok|Main|101.00|-|-|-|-|Top|57.00|-|Top|57.00|-",
+      "T06:00:00-04:00|guess|Main|101.00|-|-|-|-|Top|57.00|-|Top|57.00|-",
+      "T06:01:00-04:00|guess|Main|101.00|-|-|-|-|Top|57.00|-|Top|57.00|-",
       "-|unreadable|-|-|-|-|-|-|-|-|-|-|-|-",
       "T06:02:00-04:00|no-route|-|-|-|-|-|-|-|-|-|-|-|-",
     ])

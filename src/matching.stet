@@ -10,6 +10,9 @@ part proofs/matching
 // An account is given up when it costs this much more than the best. That takes more than one fix.
 const beam = steps.no_route_cost + 100
 
+// A receiver may go on sending a stale first position for this long.
+const repeat_window = 5m
+
 // One account of the held fixes, with a step for each. `end` is where it leaves the boat.
 type Track { steps: List<Step>, end: Position?, cost: Int }
 
@@ -41,6 +44,9 @@ pub spec fn is_voyage(
 // A step that's final. It's a guess if it had to be chosen while another was still likely.
 pub data Decision { step: Step, is_guess: Bool }
 
+// The fixes that have been on the chart so far, apart from repeats of the first while it waits.
+type Charted = nothing | only(Sighting) | several
+
 pub type Matcher {
   pub readonly chart: Chart,
   pub readonly rules: Rules,
@@ -48,6 +54,7 @@ pub type Matcher {
   pub readonly held: List<Fix?> = [],
   pub readonly written: Position? = none,  // where the released steps have left the boat
   tracks: List<Track> = [Track { steps: [], end: none, cost: 0 }],  // the best comes first
+  charted: Charted = :nothing,
   pub readonly evidence: ProofOnly<Evidence> = proof_only(Evidence {}),
 }
   claim not @tracks.is_empty() and every track in @tracks { @tracks[0].cost <= track.cost }
@@ -55,6 +62,14 @@ pub type Matcher {
     is_voyage(@chart, @rules, @written, @held, track.steps, track.end)
   }
   claim every track in @tracks { track.suits(@evidence, @tracks[0].cost) }
+  claim match @charted {
+    :nothing => @evidence.latest is none
+    :only(first) => @evidence.latest is not none
+      and first.is_on(@chart, @rules)
+      and not first.candidates.is_empty()
+      and every track in @tracks { first.is_at(track.end) }
+    :several => true
+  }
 
 pub fn Matcher.new(take chart: Chart, rules: Rules, max_held: Size) -> Matcher {
   claim identical(result.chart, old chart) and result.rules == rules and result.max_held == max_held
@@ -234,6 +249,7 @@ spec fn Matcher.has_released(
     held: @held,
     written: @written,
     tracks: @tracks,
+    charted: @charted,
     evidence: @evidence,
   })
     and decisions.size <= waiting.size
@@ -292,12 +308,34 @@ spec fn is_ambiguous(chart: Chart, rules: Rules, from: Position, sighting: Sight
   }
 }
 
+// The fix only repeats the first one on the chart, which is still waiting to be confirmed.
+fn Matcher.is_repeat(self, fix: Fix) -> Bool {
+  @written is none
+    and @charted is :only(sighting)
+    and sighting.fix is some(first)
+    and fix.place == first.place
+    and (fix.time - first.time).abs() <= repeat_window
+}
+
+fn Track.repeated(self, fix: Fix) -> Track {
+  // A repeat makes no account more or less likely. It's placed just where the first fix is, if that
+  // is.
+  claim result.cost == @cost and result.end?.spot == @end?.spot
+
+  step = steps.repeat(@end, fix)
+  Track { steps: @steps + [step], end: step.after(), cost: @cost }
+}
+
 // Takes the next fix, or none for a line that couldn't be read. Returns the decisions that are now
 // final, oldest first.
 pub fn Matcher.add(edit self, reading: Fix?) -> List<Decision> {
   claim @held.size <= @max_held and not @is_oldest_clear()
   claim @has_released(old self, old @held + [reading], result)
-  claim are_chosen_from(result, prune((old self).extended(steps.sight(@chart, @rules, reading))))
+  claim if reading is some(fix) and (old self).is_repeat(fix) {
+    are_chosen_from(result, (old @tracks).map(track => track.repeated(fix)))
+  } else {
+    are_chosen_from(result, prune((old self).extended(steps.sight(@chart, @rules, reading))))
+  }
 
   // While the fixes agree, none is marked `no-route`, not even the first.
   claim @evidence == (old @evidence).after(@chart, @rules, steps.sight(@chart, @rules, reading))
@@ -316,14 +354,31 @@ pub fn Matcher.add(edit self, reading: Fix?) -> List<Decision> {
   }
 
   sighting = steps.sight(@chart, @rules, reading)
-  longer = @extended(sighting)
-  proof if @held.is_empty() and @written is some(from) {
-    rivals_are_reachable_spots(self, from, sighting, longer, prune(longer))
+  spec seen = @evidence.after(@chart, @rules, sighting)
+  if reading is some(fix) and @is_repeat(fix) {
+    longer = @tracks.map(track => track.repeated(fix))
+    prove every index, track in longer {
+      track.suits(seen, @tracks[0].cost)
+        and is_voyage(@chart, @rules, @written, @held + [reading], track.steps, track.end)
+    } by {
+      repeat_carries_on(self, sighting, fix, @tracks[index], track)
+    }
+
+    @tracks = longer
+  } else {
+    longer = @extended(sighting)
+    proof if @held.is_empty() and @written is some(from) {
+      rivals_are_reachable_spots(self, from, sighting, longer, prune(longer))
+    }
+
+    proof kept_tracks_suit(self, sighting, longer, prune(longer))
+    @tracks = prune(longer)
+    if not sighting.candidates.is_empty() {
+      @charted = if @charted is :nothing { :only(sighting) } else { :several }
+    }
   }
 
-  proof kept_tracks_suit(self, sighting, longer, prune(longer))
-  @evidence = proof_only(@evidence.after(@chart, @rules, sighting))
-  @tracks = prune(longer)
+  @evidence = proof_only(seen)
   @held.push(reading)
   @release(@max_held)
 }

@@ -133,13 +133,20 @@ test "a repeat is exact, within five minutes, and has no other fix on the chart 
     == ["", "", "", "Lake no-route Lake Lake", ""]
 }
 
+test "a fix that the boat could only have reached from before the repeats doesn't confirm them" {
+  under_way = [(7.0, 0.0), (7.9, 0.0), (8.8, 0.0)]
+  expect releases(List.filled(5, (1.0, 0.0)) + under_way)[7]
+    == "no-route ".repeat(5) + "Main Main Main"
+}
+
 test "if the hold runs out first, the repeats stand" {
   places = List.filled(3, (50.0, -1.0)) + [(1.0, 0.0), (1.3, 0.0)]
   expect releases(places, max_held: 2) == ["", "", "Lake Lake Lake", "no-route", "no-route", ""]
   expect releases(places, max_held: 3) == ["", "", "", "Lake? Lake? Lake? no-route", "no-route", ""]
 
   // Two fixes against them are enough, as they are against one alone.
-  expect releases(places, max_held: 4)[4] == "no-route no-route no-route"
+  expect releases(places[2..], max_held: 2)[2] == "no-route Main? Main?"
+  expect releases(places, max_held: 4)[4] == "no-route no-route no-route Main? Main?"
 }
 
 test "a trip off the chart doesn't lead to a channel that isn't connected" {

@@ -209,6 +209,32 @@ fn unplaced(before: Position?, outcome: Outcome, cost: Int) -> Choice {
   Choice { step: Step { before, outcome }, cost }
 }
 
+// Returns the step for a fix that says nothing new. The boat stays where it is, if it has a
+// position, and otherwise the fix is given up.
+pub fn repeat(before: Position?, fix: Fix) -> Step {
+  from = before else return Step { before, outcome: :no_route(fix) }
+  Step { before, outcome: :placed(fix, Route { stops: [from.spot] }) }
+}
+
+pub spec fn Sighting.is_at(self, position: Position?) -> Bool {
+  if position is some(known) {
+    any candidate in @candidates { candidate.spot == known.spot }
+  }
+}
+
+pub proof fn repeat_is_allowed(
+  chart: Chart,
+  rules: Rules,
+  before: Position?,
+  sighting: Sighting,
+  fix: Fix,
+) {
+  require sighting.fix == fix, sighting.is_on(chart, rules)
+  require not sighting.candidates.is_empty(), sighting.is_at(before)
+  claim is_no_hop(chart, rules, repeat(before, fix))
+  claim fits_its_fix(chart, rules, repeat(before, fix))
+}
+
 // Whose water a fix is in, for a boat that has a channel.
 type Water =
   | own

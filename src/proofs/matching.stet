@@ -122,3 +122,30 @@ proof fn kept_tracks_suit(matcher: Matcher, sighting: Sighting, longer: [Track],
     kept_track_suits(matcher, sighting, longer, kept, parent, choice, track)
   }
 }
+
+proof fn repeat_carries_on(
+  matcher: Matcher,
+  sighting: Sighting,
+  fix: Fix,
+  track: Track,
+  longer: Track,
+) {
+  require matcher.is_repeat(fix), sighting.fix == fix, sighting.is_on(matcher.chart, matcher.rules)
+  require matcher.tracks.has(track)
+  require longer.extends(track, Choice { step: steps.repeat(track.end, fix), cost: 0 })
+
+  spec next = matcher.evidence.after(matcher.chart, matcher.rules, sighting)
+  claim longer.suits(next, matcher.tracks[0].cost)
+  claim is_voyage(
+    matcher.chart,
+    matcher.rules,
+    matcher.written,
+    matcher.held + [sighting.fix],
+    longer.steps,
+    longer.end,
+  )
+
+  // The same place has the same candidates.
+  prove matcher.charted is :only(first) and first.candidates == sighting.candidates
+  steps.repeat_is_allowed(matcher.chart, matcher.rules, track.end, sighting, fix)
+}
