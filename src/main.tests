@@ -513,11 +513,12 @@ fn with_plan(chart: Str, plan: Str, scene: fn()) {
 }
 
 // Each fix has three lines in `log`: the fix, its first eight columns, and the six that the trip
-// adds. Times are hours and minutes. Without the trip, the output has to be just those eight.
+// adds. Times are hours and minutes, or else in full. Without the trip, the output has to be just
+// those eight.
 fn expect_calls_on(chart: Str, plan: Str, log: Str) {
   var input = "", plain = "", whole = ""
   for row in log.lines().chunks(3) {
-    input.add("2027-01-07T{row[0].replace(" at", ":00-04:00")}\n")
+    input.add("{in_full(row[0].replace(" at ", "|"))}\n")
     plain.add("{in_full(row[1])}\n")
     whole.add("{in_full(row[1])}\t{in_full(row[2])}\n")
   }
@@ -1052,4 +1053,61 @@ test "a stale first position that's sent twice doesn't lose the boat" with scena
       ]),
     }
   })
+}
+
+test "a fix that's dated a day ahead doesn't stop calls from being made" with scenarios {
+  plan = """
+    upstream 13
+    downstream 20
+    call 30 Alva
+    call 20 Barra
+    call 0 Tefé
+    """
+  expect_calls_on(rio, plan, """
+    06:00 at 0.000000 0.040200
+      06:00|ok|Rio|4.47|-|-|-|-
+      Alva|6.53|06:31|Tefé|106.53|15:02
+    06:10 at 0.000000 0.060344
+      06:10|ok|Rio|6.71|upstream|Alva|4.29|06:30
+      Alva|4.29|06:30|Tefé|104.29|14:46
+    2027-01-08T06:20:00-04:00 at 0.000000 0.078241
+      2027-01-08T06:20:00-04:00|ok|Rio|8.70|stopped|Alva|2.30|-
+      Alva|2.30|2027-01-08T06:31:00-04:00|Tefé|102.30|2027-01-08T15:03:00-04:00
+    06:30 at 0.000000 0.098925
+      06:30|ok|Rio|11.00|stopped|Alva|0.00|-
+      Barra|33.00|09:33|Tefé|100.00|15:02
+    06:50 at 0.000000 0.098925
+      06:50|ok|Rio|11.00|stopped|Alva|0.00|-
+      Barra|33.00|09:33|Tefé|100.00|15:02
+    08:00 at 0.000000 0.197850
+      08:00|ok|Rio|22.00|upstream|Barra|22.00|-
+      Barra|22.00|09:42|Tefé|89.00|15:11
+    """)
+}
+
+test "a stay that's begun by a fix dated a year ahead doesn't last a year" with scenarios {
+  plan = """
+    upstream 13
+    downstream 20
+    call 30 Alva
+    call 20 Barra
+    call 0 Tefé
+    """
+  expect_calls_on(rio, plan, """
+    06:00 at 0.000000 0.040200
+      06:00|ok|Rio|4.47|-|-|-|-
+      Alva|6.53|06:31|Tefé|106.53|15:02
+    06:10 at 0.000000 0.060344
+      06:10|ok|Rio|6.71|upstream|Alva|4.29|06:30
+      Alva|4.29|06:30|Tefé|104.29|14:46
+    2028-01-07T06:30:00-04:00 at 0.000000 0.098925
+      2028-01-07T06:30:00-04:00|ok|Rio|11.00|stopped|Alva|0.00|-
+      Barra|33.00|2028-01-07T09:33:00-04:00|Tefé|100.00|2028-01-07T15:02:00-04:00
+    06:40 at 0.000000 0.098925
+      06:40|ok|Rio|11.00|stopped|Alva|0.00|-
+      Barra|33.00|09:43|Tefé|100.00|15:12
+    06:50 at 0.000000 0.098925
+      06:50|ok|Rio|11.00|stopped|Alva|0.00|-
+      Barra|33.00|09:43|Tefé|100.00|15:12
+    """)
 }
