@@ -301,3 +301,59 @@ test "with any sailing times, the arrivals of a boat that lies still match a pla
     expect (outlook?.next.arrival, outlook?.destination.arrival) == (due.first(), due.last())
   }
 }
+
+type Error = Int where 1 <= it <= 100_000  // minutes
+
+// Moves the dates of some fixes ahead, to over 12 hours after the next fix, which is left alone.
+// Returns the new log, and which fixes those are.
+fn misdate(log: [(Int, F64)], errors: [Error?]) -> (List<(Int, F64)>, List<Int>) {
+  var sent = copy log, wrong = List<Int>()
+  for index, error in errors.first_items(log.size - 1) {
+    if error is some(minutes) and wrong.last() != index - 1 {
+      sent[index].0 = log[index + 1].0 + 720 + minutes
+      wrong.push(index)
+    }
+  }
+
+  (sent, wrong)
+}
+
+type Milepost = Int where 0 <= it < 8
+
+test "whichever fixes have wrong dates, a boat makes the same calls on its way upriver" (
+  drawn: List<(Milepost, Error?)>,
+) {
+  kms = [0.0]
+    + drawn.map(((post, _)) => [0.0, 0.5, 5.0, 30.0, 30.3, 35.0, 58.0, 59.0][post]).sorted()
+  log = List.filled_by(kms.size, index => (60 * index, kms[index]))
+  (sent, _) = misdate(log, drawn.map(((_, error)) => error))
+  names: List<Str> = ["Port", "Middle Town", "Pier", "Top"]
+  expect calls_done(names, sent) == calls_done(names, log)
+}
+
+test "at a call, a fix with a wrong date counts on later lines as having the next one's time" (
+  drawn: List<(Wait, Error?)>,
+  stay: Wait,
+) {
+  var log =
+    List.filled_by(drawn.size + 1, index => (drawn[..index].sum(((gap, _)) => Int(gap)), 30.0))
+  (sent, wrong) = misdate(log, drawn.map(((_, error)) => error))
+  for index in wrong { log[index].0 = log[index + 1].0 }
+
+  text = "upstream 12\ncall {stay} Middle Town\ncall 0 Top"
+  expected = arrivals_on(text, log)
+  for index, found in arrivals_on(text, sent) {
+    if not wrong.has(index) { expect found == expected[index] }
+  }
+}
+
+test "a date is wrong only if the next placed fix is over 12 hours earlier, and otherwise on time" {
+  expect calls_done(["Top"], [(0, 56.0), (730, 57.0), (10, 58.0)]) == "000"
+  expect calls_done(["Top"], [(0, 56.0), (731, 57.0), (10, 58.0)]) == "001"
+  expect calls_done(["Top"], [(10, 56.0), (1440, 57.0), (10, 58.0)]) == "001"
+  expect calls_done(["Top"], [(11, 56.0), (1440, 57.0), (10, 58.0), (20, 58.0)]) == "0000"
+  expect calls_done(["Top"], [(0, 56.0), (1440, 57.0), (1441, 57.0), (10, 58.0)]) == "0000"
+
+  // The third fix is off the chart.
+  expect calls_done(["Top"], [(0, 56.0), (1440, 57.0), (5, 70.0), (10, 58.0)]) == "0001"
+}
