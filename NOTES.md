@@ -4,6 +4,9 @@
 - Should repeats of the first fix stand if the boat could have reached the next fixes from the first
   one's time, but not from the last repeat's? That one alone would stand, but placing the next fix
   after the repeats would be a hop. Today such fixes contradict them, so they may be given up.
+- Should a good fix's date be taken as wrong when it's the next one that's odd? The rule as given does
+  that if the next is dated over a week behind, or is an old fix from early in a gap of over 12 hours.
+  A stay that the good fix began is then counted from the earlier time, so arrivals leave it out.
 
 ## Rules that must always hold
 1. Every fix that I send gets exactly one line, in the order that I sent them.
@@ -90,8 +93,9 @@
 - There's no arrival time while the boat is stopped, or before it has a pace in that direction. A
   stopped boat keeps the next landing of the way that it was going.
 - Arrival times are rounded up to the minute. All times are written with their fix's offset from UTC.
-- For a trip, a fix is late if it's dated up to a week before the last placed one that was on time. So
-  after a fix that's dated a day ahead, no call is made for a day.
+- For a trip, a fix is late if it's dated up to a week before the last placed one that was on time.
+- Only the very next placed fix can show that a date was wrong. If that one is late anyway, the date
+  stands. Otherwise it makes calls by its own route, from where the wrong one was placed.
 - If the fix that catches up is further from the last one on time than the boat could have gone, it
   makes a call only if it's at it.
 - A fix first makes the calls that its route meets, and only then is a stop judged. If the boat stops

@@ -156,6 +156,11 @@ at one, the first call remaining at that landing is made, and those before it ar
 call last made drops nothing. **A call that the fixes never show stays next until the boat stops at a
 later one,** and until then the distances and arrivals go back by way of it.
 
+A placed fix's date is taken as wrong if the next placed fix is over 12 hours earlier, and wouldn't be late
+without it. From then on, the trip treats it as having that next fix's time, also for a stay that it began.
+Its own line and the calls that it made stand, and the first eight columns still go by the date that was sent.
+**Two fixes in a row with a wrong date aren't put right.** If they're a day ahead, no call is made for a day.
+
 ### Sailing times
 If the boat sails from a call at a posted hour, however early it got in, add a `leave` line. Its time is
 written as a fix's is, with any offset from UTC:
@@ -263,8 +268,8 @@ over at least 30 seconds. That's measured along its routes, or along the two cha
 **Trips**
 - A trip never changes the first eight columns, or when a line is written.
 - Calls are made in order, and one that's made or dropped never comes back.
-- A fix that's late or isn't placed makes and drops no calls. After a fix that's dated a day ahead, the
-  good ones count as late for a day.
+- A fix that's late or isn't placed makes and drops no calls. A fix isn't late for following one whose date
+  it shows to be wrong, and a stay that the wrong one began is counted from it.
 - Any other fix makes the next call if it's beside it, or if its route comes within 200 m of it on the
   landing's own channel. Otherwise a call is only given up as the boat turns to `stopped` at a later one.
 - The distance from each call to the one after is the shortest by the junctions.

@@ -1,10 +1,14 @@
 // Keeps track of which of a plan's calls the boat has made, and looks ahead to the rest.
 import ./arrivals { Departure, Outlook, Rates, Remainder }
 import ./charts { Chart }
+import ./fixes { Fix }
 import ./plans { Plan }
 import ./progress { Progress }
 import ./routes { Route }
 import ./steps { Position, Rules, Step }
+
+// A fix that's further than this ahead of the next may have a wrong date.
+const max_lead = 12h
 
 pub type Trip {
   pub readonly plan: Plan,
@@ -13,6 +17,10 @@ pub type Trip {
   pub readonly on_time: Position? = none,         // the last position that wasn't late
   pub readonly was_under_way: Bool = false,       // Its line said `upstream` or `downstream`.
   remainder: Remainder?,
+
+  // These are for when the date of `on_time` turns out to be wrong.
+  earlier: Position? = none,     // the one on time before it, with its own date put right
+  has_begun_stay: Bool = false,  // It made a call.
 }
   claim @done <= @plan.calls.size and match @remainder {
     some(remainder) => remainder.is_for(@plan.calls[@done..])
@@ -25,16 +33,35 @@ pub fn Trip.new(chart: Chart, take plan: Plan) -> Trip {
   Trip { remainder: Remainder.of(chart, plan.calls), plan }
 }
 
+// The fix shows that the last placed one, which is `before`, had a wrong date.
+fn Trip.is_misdated(self, before: Position?, fix: Fix) -> Bool {
+  claim result
+    == (before is some(last)
+      and @on_time == last
+      and last.fix.time - fix.time > 12h
+      and not (@earlier is some(other) and 0s < other.fix.time - fix.time <= 168h))
+
+  last = @on_time else return false
+  if @earlier is some(earlier) and steps.is_late(fix, earlier) { return false }
+  before == last and last.fix.time - fix.time > max_lead
+}
+
 // The step's position, unless its fix is late or isn't placed.
 fn Trip.timely(self, step: Step) -> Position? {
   claim result == match step.outcome {
-    :placed(fix, _) if @on_time is some(last) and 0s < last.fix.time - fix.time <= 168h => none
+    :placed(fix, _)
+      if @on_time is some(last)
+        and 0s < last.fix.time - fix.time <= 168h
+        and not @is_misdated(step.before, fix) => none
     :placed(fix, route) => some(Position { fix, spot: route.end() })
     else => none
   }
 
   :placed(fix, route) = step.outcome else return none
-  if @on_time is some(last) and steps.is_late(fix, last) { return none }
+  if @on_time is some(last) and steps.is_late(fix, last) and not @is_misdated(step.before, fix) {
+    return none
+  }
+
   Position { fix, spot: route.end() }
 }
 
@@ -58,7 +85,16 @@ fn Trip.make_calls(edit self, chart: Chart, rules: Rules, step: Step, progress: 
     none => identical(self, old self)
     some(here) => @on_time == here
       and @was_under_way == (progress.heading is not none and not progress.is_stopped)
-      and @made_at == if @done > old @done { here.fix.time } else { old @made_at }
+      and @has_begun_stay == (@done > old @done)
+  }
+
+  // A fix with a wrong date takes the next one's time, and so does a stay that it began.
+  claim if (old self).timely(step) is some(here) {
+    was_wrong = (old self).is_misdated(step.before, here.fix)
+    is_new_stay = @done > old @done or (was_wrong and old @has_begun_stay)
+    @made_at == (if is_new_stay { here.fix.time } else { old @made_at })
+      and @earlier?.fix.time
+        == if was_wrong { some(here.fix.time) } else { (old @on_time)?.fix.time }
   }
 
   claim if (old self).timely(step) is some(here) {
@@ -79,12 +115,20 @@ fn Trip.make_calls(edit self, chart: Chart, rules: Rules, step: Step, progress: 
   }
 
   here = @timely(step) else return
+  is_misdated = @is_misdated(step.before, here.fix)
+  @earlier = @on_time
+  if is_misdated and edit @earlier is some(wrong) {
+    wrong.fix.time = here.fix.time
+    if @has_begun_stay { @made_at = here.fix.time }
+  }
+
   var done = @plan.done_after_route(@done, @route_to(chart, rules, step, here), here.fix.place)
   if @was_under_way and progress.is_stopped and @plan.skip_to(done, here) is some(first) {
     done = @plan.done_after_route(first, Route { stops: [here.spot] }, here.fix.place)
   }
 
-  if done > @done {
+  @has_begun_stay = done > @done
+  if @has_begun_stay {
     @done = done
     @made_at = here.fix.time
     @remainder = Remainder.of(chart, @plan.calls[done..])
