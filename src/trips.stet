@@ -78,11 +78,37 @@ fn Trip.route_to(self, chart: Chart, rules: Rules, step: Step, here: Position) -
 }
 
 fn Trip.make_calls(edit self, chart: Chart, rules: Rules, step: Step, progress: Progress) {
+  here = @timely(step) else return
+  is_misdated = @is_misdated(step.before, here.fix)
+  @earlier = @on_time
+  if is_misdated and edit @earlier is some(wrong) {
+    wrong.fix.time = here.fix.time
+    if @has_begun_stay { @made_at = here.fix.time }
+  }
+
+  var done = @plan.done_after_route(@done, @route_to(chart, rules, step, here), here.fix.place)
+  if @was_under_way and progress.is_stopped and @plan.skip_to(done, here) is some(first) {
+    done = @plan.done_after_route(first, Route { stops: [here.spot] }, here.fix.place)
+  }
+
+  @has_begun_stay = done > @done
+  if @has_begun_stay {
+    @done = done
+    @made_at = here.fix.time
+    @remainder = Remainder.of(chart, @plan.calls[done..])
+  }
+
+  @on_time = here
+  @was_under_way = progress.going() is not none
+}
+
+// `progress` has to include this step.
+pub fn Trip.follow(edit self, chart: Chart, rules: Rules, step: Step, progress: Progress) {
   // The calls stay in their order, and one that's done never comes back.
   claim identical(@plan, old @plan) and @done >= old @done
 
   claim match (old self).timely(step) {
-    none => identical(self, old self)
+    none => identical(self, Trip { ..old self, remainder: @remainder })
     some(here) => @on_time == here
       and @was_under_way == (progress.heading is not none and not progress.is_stopped)
       and @has_begun_stay == (@done > old @done)
@@ -113,34 +139,6 @@ fn Trip.make_calls(edit self, chart: Chart, rules: Rules, step: Step, progress: 
           or (has_stopped and @plan.calls[@done - 1].is_at(here))
       }
   }
-
-  here = @timely(step) else return
-  is_misdated = @is_misdated(step.before, here.fix)
-  @earlier = @on_time
-  if is_misdated and edit @earlier is some(wrong) {
-    wrong.fix.time = here.fix.time
-    if @has_begun_stay { @made_at = here.fix.time }
-  }
-
-  var done = @plan.done_after_route(@done, @route_to(chart, rules, step, here), here.fix.place)
-  if @was_under_way and progress.is_stopped and @plan.skip_to(done, here) is some(first) {
-    done = @plan.done_after_route(first, Route { stops: [here.spot] }, here.fix.place)
-  }
-
-  @has_begun_stay = done > @done
-  if @has_begun_stay {
-    @done = done
-    @made_at = here.fix.time
-    @remainder = Remainder.of(chart, @plan.calls[done..])
-  }
-
-  @on_time = here
-  @was_under_way = progress.going() is not none
-}
-
-// `progress` has to include this step.
-pub fn Trip.follow(edit self, chart: Chart, rules: Rules, step: Step, progress: Progress) {
-  claim identical(@plan, old @plan) and @done >= old @done
 
   // Even a late fix's arrivals come from the latest paces.
   claim if @remainder is some(remainder) { remainder.rates == Rates(progress, @plan) }
