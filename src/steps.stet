@@ -216,23 +216,11 @@ pub fn repeat(before: Position?, fix: Fix) -> Step {
   Step { before, outcome: :placed(fix, Route { stops: [from.spot] }) }
 }
 
+// The position, if there's one, is at one of the sighting's spots.
 pub spec fn Sighting.is_at(self, position: Position?) -> Bool {
   if position is some(known) {
     any candidate in @candidates { candidate.spot == known.spot }
   }
-}
-
-pub proof fn repeat_is_allowed(
-  chart: Chart,
-  rules: Rules,
-  before: Position?,
-  sighting: Sighting,
-  fix: Fix,
-) {
-  require sighting.fix == fix, sighting.is_on(chart, rules)
-  require not sighting.candidates.is_empty(), sighting.is_at(before)
-  claim is_no_hop(chart, rules, repeat(before, fix))
-  claim fits_its_fix(chart, rules, repeat(before, fix))
 }
 
 // Whose water a fix is in, for a boat that has a channel.

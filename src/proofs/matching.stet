@@ -147,5 +147,4 @@ proof fn repeat_carries_on(
 
   // The same place has the same candidates.
   prove matcher.charted is :only(first) and first.candidates == sighting.candidates
-  steps.repeat_is_allowed(matcher.chart, matcher.rules, track.end, sighting, fix)
 }
