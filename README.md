@@ -213,8 +213,8 @@ that one is only tested.
 - The first fixes may be given up as stale. But no fix is `no-route` while each one's spots could all
   be reached from all those of the last fix on the chart. And if any fix is on the chart, one is placed.
 - While the first fix waits, a repeat of it changes no account's score, and each account puts it where it
-  has the boat, or gives it up if it has it nowhere. That the other fixes then fare as they would after one
-  alone is only tested.
+  has the boat, or gives it up if it has it nowhere. Telling which fixes are repeats is only tested, and so is
+  that the others then fare as they would after one alone.
 - Only tested: distances on the earth, where the banks are, that shared water runs all the way to where
   they part, and the kilometer that a spot is given.
 
@@ -268,8 +268,9 @@ over at least 30 seconds. That's measured along its routes, or along the two cha
 **Trips**
 - A trip never changes the first eight columns, or when a line is written.
 - Calls are made in order, and one that's made or dropped never comes back.
-- A fix that's late or isn't placed makes and drops no calls. A fix isn't late for following one whose date
-  it shows to be wrong, and a stay that the wrong one began is counted from it.
+- A fix that's late or isn't placed makes and drops no calls.
+- A fix that shows the last one's date to be wrong is on time, and becomes the start of a stay that the
+  wrong one began.
 - Any other fix makes the next call if it's beside it, or if its route comes within 200 m of it on the
   landing's own channel. Otherwise a call is only given up as the boat turns to `stopped` at a later one.
 - The distance from each call to the one after is the shortest by the junctions.
@@ -291,6 +292,6 @@ over at least 30 seconds. That's measured along its routes, or along the two cha
 
 The tests include noisy and wild voyages, plain models of the routes, the next landing, the geometry,
 the estimates and a trip's ways, calls and sailing times, calls that begin and end anywhere between fixes,
-late fixes, forks and confluences of many shapes, and a week of fixes, one a second, on a chart as long as
-the Amazon, with a trip and without. The voyages are all made up, and it hasn't been tried on a real
-boat's log.
+late fixes, wrong dates, stale starts, moorings on every side of a landing, cut-offs, forks and confluences
+of many shapes, and a week of fixes, one a second, on a chart as long as the Amazon, with a trip and without.
+The voyages are all made up, and it hasn't been tried on a real boat's log.

@@ -1,4 +1,7 @@
 # Reviews
+Each review describes the program at its own commit. Since then, these have been mended: the first review's
+three bugs and its wrong date, and the second's cut-off and its stale position that's sent twice. The owner
+has settled their other findings as built.
 
 ## 2027-01-08, at d5a66eb
 
