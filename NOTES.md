@@ -1,13 +1,5 @@
 # Notes
 
-## Open questions
-- Should repeats of the first fix stand if the boat could have reached the next fixes from the first
-  one's time, but not from the last repeat's? That one alone would stand, but placing the next fix
-  after the repeats would be a hop. Today such fixes contradict them, so they may be given up.
-- Should a good fix's date be taken as wrong when it's the next one that's odd? The rule as given does
-  that if the next is dated over a week behind, or is an old fix from early in a gap of over 12 hours.
-  A stay that the good fix began is then counted from the earlier time, so arrivals leave it out.
-
 ## Rules that must always hold
 1. Every fix that I send gets exactly one line, in the order that I sent them.
 2. My boat never hops. It changes channel only at a junction, or in shared water that runs unbroken
@@ -23,7 +15,8 @@
 8. Once the boat has shown as stopped, neither the stop nor the stretch that ran into it slows my
    later arrival times.
 9. No stretch that went across the river, off the chart or faster than the top speed is ever in my
-   pace.
+   pace. It went across if the straight line from its first fix to its last is over 1.25 times its
+   meters along the river. So crossing and coming back within one stretch still counts.
 10. My calls are made in order, and one that's made or dropped never comes back.
 11. My destination's arrival is never before the next call's, and neither is in the past.
 12. A trip never changes the first eight columns, or when a line is written.

@@ -179,6 +179,11 @@ makes it longer or shorter:
 A `leave` is refused if its time can't be read or has anything after it, if it has no call above it, if
 it's a call's second or the destination's, or if it isn't later than the `leave` before it.
 
+## Limits
+- Repeats of the first fix may be given up where one alone would stand. That happens if the boat could
+  have reached the next fixes from the first one's time, but not from the last repeat's.
+- A fix that's dated far behind can leave a stay out of the arrivals, if it makes the call or comes next.
+
 ## What's proved, and what's tested
 The proofs are for any chart and any fixes. They don't rule out a panic, a kill or an endless run.
 
