@@ -2,7 +2,7 @@
 // Those in runs/ check its answers, with a file for each subject. To add one, copy a call of
 // `expect_run`, whose form is explained in runs/transcripts.tests.
 import server/scenarios { CommandResult, becomes_true, run_command, start_command }
-import ./runs/rivers { basin }
+import ./runs/rivers { basin, rio_and_jurua }
 import ./runs/transcripts { Run, expect_run }
 import ./samples { degrees, river_text }
 
@@ -43,6 +43,23 @@ test "an unreadable fix keeps its place in the output, and the run carries on" w
 
     static => unreadable|-|-|-|-|-|-
     06:03 {degrees(2.0, 0.0)} => ok|Main|102.00|upstream|Middle Town|28.00|07:27
+    """)
+}
+
+test "remarks, static and all three separators may be mixed" with scenarios {
+  stderr = "riverkm: line 5: expected an RFC 3339 time, a latitude and a longitude\n"
+  expect_run(Run { chart: rio_and_jurua, exit_code: 1, stderr }, """
+    # Up from Alva
+    06:00 0.0000000 0.0449660 => ok|Rio|105.00|-|-|-|-
+
+    06:10,0.0000000,0.0656504 => ok|Rio|107.30|upstream|Barra|36.70|08:50
+    no signal => unreadable|-|-|-|-|-|-
+    06:20\t0.0000000\t0.0863348 => ok|Rio|109.60|upstream|Barra|34.40|08:50
+    """)
+}
+
+test "each line's times have its own fix's offset from UTC" with scenarios {
+  expect_run(Run { chart: rio_and_jurua }, """
     """)
 }
 
@@ -127,6 +144,15 @@ test "a run that can't start exits with 2" with scenarios {
     }
 
     expect run_command("chart --margin=-1").exit_code == 2
+  })
+}
+
+test "a channel can't flow into one that comes later in the chart" with scenarios {
+  with_files([("river.chart", rio_and_jurua.replace("flows-into Rio", "flows-into Lago"))], () => {
+    expect run_command("river.chart", input: fix(0, 55.8, 0.0)) == CommandResult {
+      exit_code: 2,
+      stderr: "riverkm: river.chart:12: no channel above this one has that name\n",
+    }
   })
 }
 

@@ -1,7 +1,7 @@
 // Runs of the command with a trip that has no sailing times.
 import server/scenarios
 import ../samples { degrees, river_text }
-import ./rivers { basin, rio, rio_and_arm }
+import ./rivers { basin, rio, rio_and_arm, rio_and_jurua }
 import ./transcripts { Run, expect_run }
 
 // The six columns
@@ -155,6 +155,19 @@ test "a boat that lies on a landing at a tributary's mouth makes that call" with
       Tefé|83.43|13:06|Tefé|83.43|13:06
     08:00 0.000000 0.311075 => ok|Rio|34.59|upstream|Barra|9.41|08:41
       Tefé|76.41|13:27|Tefé|76.41|13:27
+    """)
+}
+
+test "a call is made across narrow land, though no water leads to it" with scenarios {
+  expect_run(Run { chart: rio_and_jurua, trip: "call 0 Sítio\n" }, """
+    06:00 0.0000000 0.5018208 => ok|Rio|155.80|-|-|-|-
+      Sítio|-|-|Sítio|-|-
+    06:10 0.0000000 0.5225051 => ok|Rio|158.10|upstream|Tefé|24.90|07:59
+      Sítio|-|-|Sítio|-|-
+    06:40 -0.0012590 0.5845582 => ok|Rio|165.00|upstream|Tefé|18.00|07:59
+      Sítio|-|-|Sítio|-|-
+    06:50 -0.0014389 0.5845582 => ok|Rio|165.00|stopped|Sítio|0.00|-
+      -|-|-|-|-|-
     """)
 }
 

@@ -1,7 +1,7 @@
 // Runs of the command that show where a fix is placed, and with what status.
 import server/scenarios { run_command }
 import ../main { fix, with_files, with_river }
-import ./rivers { manaus, rio_and_lake, sharp_confluence, sharp_fork }
+import ./rivers { manaus, rio_and_jurua, rio_and_lake, sharp_confluence, sharp_fork }
 import ./transcripts { Run, expect_run }
 
 test "--margin says where the chart ends" with scenarios {
@@ -11,12 +11,47 @@ test "--margin says where the chart ends" with scenarios {
   })
 }
 
+test "with a narrow margin, a fix that's 110 m from the bank is off the chart" with scenarios {
+  expect_run(Run { chart: rio_and_jurua, options: "--margin 100" }, """
+    06:00 0.0000000 0.0449660 => ok|Rio|105.00|-|-|-|-
+    06:10 0.0026080 0.0656504 => ok|Rio|107.30|upstream|Barra|36.70|08:50
+    06:20 0.0027879 0.0863348 => off-chart|-|-|-|-|-|-
+    06:30 0.0000000 0.1070191 => ok|Rio|111.90|upstream|Barra|32.10|08:50
+    """)
+}
+
 test "--top-speed says how far the boat can get" with scenarios {
   input = fix(0, 1.0, 0.0) + fix(1, 1.3, 0.0) + fix(10, 21.0, 0.0)
   with_river(() => {
     expect run_command("chart", input: input).stdout.lines()[2].contains("\tno-route\t")
     expect run_command("chart --top-speed 130", input: input).stdout.lines()[2].contains("\tok\t")
   })
+}
+
+test "with a low top speed, a fix that's too far ahead has no route" with scenarios {
+  expect_run(Run { chart: rio_and_jurua, options: "--top-speed 18" }, """
+    06:00 0.0000000 0.0449660 => ok|Rio|105.00|-|-|-|-
+    06:10 0.0000000 0.0656504 => ok|Rio|107.30|upstream|Barra|36.70|08:50
+    06:20 0.0000000 0.1061198 => no-route|-|-|-|-|-|-
+    06:30 0.0000000 0.1070191 => ok|Rio|111.90|upstream|Barra|32.10|08:50
+    """)
+}
+
+test "a fix that's at a fork when the input ends is a guess" with scenarios {
+  expect_run(Run { chart: rio_and_jurua }, """
+    06:00 0.0000000 0.1380457 => ok|Rio|115.35|-|-|-|-
+    06:10 0.0000000 0.1587300 => ok|Rio|117.65|upstream|Barra|26.35|08:05
+    06:20 0.0004497 0.1794144 => guess|Rio|119.95|upstream|Barra|24.05|08:05
+    """)
+}
+
+test "a boat is followed down a tributary that counts its own kilometers" with scenarios {
+  expect_run(Run { chart: rio_and_jurua }, """
+    06:00 0.0818382 0.1798641 => ok|Juruá|9.10|-|-|-|-
+    06:10 0.0485633 0.1798641 => ok|Juruá|5.40|downstream|Alva|23.40|07:14
+    06:20 0.0152884 0.1798641 => ok|Juruá|1.70|downstream|Alva|19.70|07:14
+    06:30 0.0000000 0.1618777 => ok|Rio|118.00|downstream|Alva|16.00|07:14
+    """)
 }
 
 test "a boat that leaves the river by a sharp fork is followed there" with scenarios {

@@ -141,3 +141,27 @@ pub const rio_and_lake = """
   point 0.269796 0
   point 0.269796 0.089932
   """
+
+// Juruá counts its own kilometers. Lago isn't connected, but its landing is 150 m from Rio's bank.
+pub const rio_and_jurua = """
+  channel Rio
+  width 400
+  km 100
+  point 0.0000000 0.0000000
+  point 0.0000000 0.8093883
+  landing 0.0017986 0.0179864 Alva
+  landing 0.0017986 0.3957010 Barra
+  landing 0.0017986 0.7464359 Tefé
+  channel Juruá
+  width 200
+  km 0
+  flows-into Rio
+  point 0.0000000 0.1798641
+  point 0.2697961 0.1798641
+  landing 0.1528845 0.1798641 Carauari
+  channel Lago
+  width 100
+  point -0.0040469 0.5395922
+  point -0.0040469 0.6295243
+  landing -0.0031476 0.5845582 Sítio
+  """
