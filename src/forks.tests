@@ -1,15 +1,8 @@
 // Trips through forks of many shapes, judged by their lines. Whose water a fix is in is worked out
 // on a flat map, and not by the program's own geometry.
-import ./fixes { Fix }
-import ./logbook { Logbook }
+import ./boats { Boat }
 import ./samples { chart_of, fix_at, points }
-import ./steps { Rules }
-
-fn rows_for(chart: Str, fixes: [Fix], max_held: Size) -> List<List<Text>> {
-  var logbook = Logbook(chart_of(chart), Rules { margin: 500, top_speed: 80 }, max_held)
-  lines = fixes.flat_map(fix => logbook.add(fix)) + logbook.finish()
-  lines.map(line => line.split('\t').map(column => "{column}"))
-}
+import ./fixes { Fix }
 
 type Width = Int where 60 <= it <= 4000
 type Angle = Int where 3 <= it <= 50      // in degrees
@@ -48,6 +41,10 @@ fn Fork.chart(self) -> Text {
     width {@side}
     {side_lines}
     """
+}
+
+fn Fork.boat(self, max_held: Hold) -> Boat {
+  Boat { chart: chart_of(@chart()), top_speed: 80, max_held }
 }
 
 // The meters by which a place is beyond River's banks, and Side's. They're negative on the water.
@@ -90,11 +87,11 @@ fn expect_to_follow(fork: Fork, lanes: (Percent, Percent), gap: Seconds, max_hel
   // The lane of Side may start beyond River's banks, which are only known to a meter.
   if fork.ashore(course[0]).0 > -1.0 { return }
 
-  fixes = List.filled_by(places.size, index => {
+  fixes: List<Fix?> = List.filled_by(places.size, index => {
     fix_at(1s * gap * index, places[index].0, places[index].1)
   })
 
-  rows = rows_for(fork.chart(), fixes, max_held)
+  rows = fork.boat(max_held).rows_for(fixes)
   for index, row in rows {
     expect row[1] is "ok" | "guess"
     (from_river, from_side) = fork.ashore(places[index])
@@ -155,6 +152,7 @@ test "a boat never gets across the land at a fork faster than it could go around
   on_side = fork.on_side(out + km, 0.0)
   (from, to, name) = each((on_river, on_side, "Side"), (on_side, on_river, "River"))
   places = List.filled(12, from) + [to]
-  fixes = List.filled_by(13, index => fix_at(1s * gap * index, places[index].0, places[index].1))
-  expect rows_for(fork.chart(), fixes, max_held).all(row => row[2] != name)
+  fixes: List<Fix?> =
+    List.filled_by(13, index => fix_at(1s * gap * index, places[index].0, places[index].1))
+  expect fork.boat(max_held).rows_for(fixes).all(row => row[2] != name)
 }

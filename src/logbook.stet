@@ -2,8 +2,9 @@
 import ./charts { Chart }
 import ./fixes { Fix }
 import ./matching { Decision, Matcher }
+import ./progress { Progress }
 import ./report
-import ./steps { Rules }
+import ./steps { Rules, Step }
 import ./timeline { Timeline }
 import ./trips { Trip }
 
@@ -112,6 +113,7 @@ fn write_lines(
   edit trip: Trip?,
   edit entries: ProofOnly<List<Entry>>,
   decisions: [Decision],
+  watch: fn(Step, Progress, Trip?),
 ) -> List<Text> {
   proved require are_written(chart, rules, first_trip, entries, timeline, trip)
   claim are_written(chart, rules, first_trip, entries, timeline, trip)
@@ -125,14 +127,21 @@ fn write_lines(
     line = report.line(chart, timeline.progress, decision, trip)
     entries = proof_only(entries + [Entry { decision, timeline, trip, line }])
     lines.push(line)
+    watch(decision.step, timeline.progress, trip)
   }
 
   lines
 }
 
+pub fn unwatched(_step: Step, _progress: Progress, _trip: Trip?) {}
+
 // Takes the next fix, or none for a line that couldn't be read. Returns the lines that are now
-// final.
-pub fn Logbook.add(edit self, reading: Fix?) -> List<Text> {
+// final. A test can `watch` what each one is written from.
+pub fn Logbook.add(
+  edit self,
+  reading: Fix?,
+  watch: fn(Step, Progress, Trip?) = unwatched,
+) -> List<Text> {
   claim @is_for(old @matcher.chart, old @matcher.rules, old @matcher.max_held, old @first_trip)
   claim @readings == old @readings + [reading] and @lines() == (old self).lines() + result
   claim @readings.size <= @lines().size + @matcher.max_held
@@ -150,11 +159,12 @@ pub fn Logbook.add(edit self, reading: Fix?) -> List<Text> {
     edit @trip,
     edit @entries,
     decisions,
+    watch,
   )
 }
 
 // Returns the lines of every fix that's still held.
-pub fn Logbook.finish(edit self) -> List<Text> {
+pub fn Logbook.finish(edit self, watch: fn(Step, Progress, Trip?) = unwatched) -> List<Text> {
   claim @is_for(old @matcher.chart, old @matcher.rules, old @matcher.max_held, old @first_trip)
   claim @readings == old @readings and @lines() == (old self).lines() + result
   claim @lines().size == @readings.size
@@ -171,5 +181,6 @@ pub fn Logbook.finish(edit self) -> List<Text> {
     edit @trip,
     edit @entries,
     decisions,
+    watch,
   )
 }

@@ -1,19 +1,16 @@
 import time
+import ./boats { Boat }
 import ./charts { Direction }
 import ./samples { chart_of, degrees, fix_at, points, river }
-import ./trip_file
 
-// Returns the columns of each line, on a river whose two landings are beyond any drawn voyage.
-fn rows_for(fixes: [Fix]) -> List<List<Text>> {
-  chart = chart_of("""
+// The two landings are beyond any drawn voyage.
+fn long_river() -> Chart {
+  chart_of("""
     channel Long
     {points([(-500.0, 0.0), (500.0, 0.0)])}
     landing {degrees(-500.0, 0.0)} Low
     landing {degrees(500.0, 0.0)} High
     """)
-  var logbook = Logbook(chart, Rules { margin: 500, top_speed: 60 }, 8)
-  lines = fixes.flat_map(fix => logbook.add(fix)) + logbook.finish()
-  lines.map(line => line.split('\t').map(column => "{column}"))
 }
 
 // The boat makes 200 m a minute upstream, and 500 downstream.
@@ -60,8 +57,9 @@ test "late fixes change no other line's direction, and spoil no arrival" (
     (fix_at(1m * minute, F64(speeds[..minute].sum()) / 1000.0, 0.0), is_late)
   })
 
-  in_order = rows_for(fixes.filter(fix => not fix.1).map(fix => fix.0))
-  rows = rows_for(fixes.map(fix => fix.0))
+  boat = Boat { chart: long_river() }
+  in_order = boat.rows_for(fixes.filter(fix => not fix.1).map(fix => fix.0))
+  rows = boat.rows_for(fixes.map(fix => fix.0))
   var may_lose_stretches = false
   for index, (minute, is_late) in sent {
     (row, plain) = (rows[index], in_order[minute / gap])
@@ -88,12 +86,13 @@ test "late fixes change no other line's direction, and spoil no arrival" (
 test "a clock that's set back spoils no arrival when it catches up" (extra: Minutes) {
   gap = each(1, 7, 30)
   set_back = gap + 5 + extra  // Much less than this only looks like a faster boat.
-  fixes = List.filled_by(130, index => {
+  fixes: List<Fix?> = List.filled_by(130, index => {
     minute = index * gap
     fix_at(1m * if index > 5 { minute - set_back } else { minute }, F64(minute) * 0.2 - 400.0, 0.0)
   })
 
-  expect rows_for(fixes)[1..].all(row => has_true_arrival(row))
+  boat = Boat { chart: long_river() }
+  expect boat.rows_for(fixes)[1..].all(row => has_true_arrival(row))
 }
 
 type Mishap = crossing | detour | detour_among_late_fixes | wild_fix
@@ -104,7 +103,7 @@ test "no crossing, detour or wild fix spoils a steady boat's arrivals" (
   gap = each(1, 4)
   (interval, stride) = (1m * gap, F64(gap) * 0.2)
   var time = 0s, east = -400.0, north = 0.7
-  var fixes: List<Fix> = [fix_at(time, east, north)]
+  var fixes: List<Fix?> = [fix_at(time, east, north)]
   for (mishap, count) in mishaps.first_items(20) {
     for _ in 0..count {
       time += interval
@@ -128,7 +127,8 @@ test "no crossing, detour or wild fix spoils a steady boat's arrivals" (
     fixes.push(fix_at(time, east, north))
   }
 
-  for row in rows_for(fixes)[1..] {
+  boat = Boat { chart: long_river() }
+  for row in boat.rows_for(fixes)[1..] {
     if row[4] == "upstream" { expect has_true_arrival(row) }
   }
 }
@@ -149,6 +149,18 @@ const sites = [
   (5.0, 9.0),
 ]
 
+fn fixes_for(log: [(Gap, Site)]) -> List<Fix?> {
+  var now = 0s, fixes = List<Fix?>()
+  for (gap, site) in log {
+    now += 1m * gap
+    fixes.push(fix_at(now, sites[site].0, sites[site].1))
+  }
+
+  fixes
+}
+
+fn fast_boat(take trip: Text?) -> Boat { Boat { chart: river(), top_speed: 200, trip } }
+
 test "however the fixes go, a trip only adds its columns, and its calls and arrivals are in order" (
   towns: List<(Town, Minutes)>,
   log: List<(Gap, Site)>,
@@ -159,32 +171,19 @@ test "however the fixes go, a trip only adds its columns, and its calls and arri
   names = calls.map(((town, _)) => ["Port", "Island", "Middle Town", "Top"][town])
   plan = List.filled_by(calls.size, index => "call {calls[index].1} {names[index]}\n").join("")
 
-  chart = river()
-  rules = Rules { margin: 500, top_speed: 200 }
-  trip = Trip(chart, trip_file.parse(chart, each("", "upstream 9\ndownstream 20\n") + plan))
-  var plain = Logbook(chart, rules, 8), planned = Logbook(chart, rules, 8, trip)
-  var now = 0s, pairs = List<(List<Text>, List<Text>)>()
-
-  for (gap, site) in log {
-    now += 1m * gap
-    fix = fix_at(now, sites[site].0, sites[site].1)
-    pairs.push((plain.add(fix), planned.add(fix)))
-  }
-
-  pairs.push((plain.finish(), planned.finish()))
+  plain = fast_boat(none).sail(fixes_for(log))
+  planned = fast_boat(each("", "upstream 9\ndownstream 20\n") + plan).sail(fixes_for(log))
   var next = 0
-  for (short, long) in pairs {
-    expect short.size == long.size
-    for index, line in long {
-      row = line.split('\t').list()
-      expect row.size == 14 and row[..8].join("\t") == short[index]
-      if row[1] is not "ok" | "guess" { continue }
-      while next < names.size and names[next] != row[8] { next += 1 }
-      expect (row[8], row[11])
-        == if next < names.size { (names[next], names[names.size - 1]) } else { ("-", "-") }
-      known = [row[0], row[10], row[13]].filter_map(cell => time.parse(cell))
-      expect known.is_sorted() and (row[10] != "-" or row[13] == "-")
-    }
+  for index, line in planned {
+    expect line.released_by == plain[index].released_by
+    row = line.columns
+    expect row.size == 14 and row[..8] == plain[index].columns
+    if row[1] is not "ok" | "guess" { continue }
+    while next < names.size and names[next] != row[8] { next += 1 }
+    expect (row[8], row[11])
+      == if next < names.size { (names[next], names[names.size - 1]) } else { ("-", "-") }
+    known = [row[0], row[10], row[13]].filter_map(cell => time.parse(cell))
+    expect known.is_sorted() and (row[10] != "-" or row[13] == "-")
   }
 }
 
@@ -205,8 +204,9 @@ test "however the fixes go, sailing times change only the two arrivals, which st
     }
   }
 
-  plain = trip_rows(plan.filter(line => not line.starts_with("leave")), log)
-  timed = trip_rows(plan, log)
+  untimed = plan.filter(line => not line.starts_with("leave"))
+  plain = fast_boat(untimed.join("\n")).rows_for(fixes_for(log))
+  timed = fast_boat(plan.join("\n")).rows_for(fixes_for(log))
   expect timed.size == plain.size
   for index, row in timed {
     for column, cell in plain[index] {
@@ -219,17 +219,4 @@ test "however the fixes go, sailing times change only the two arrivals, which st
 
     expect [row[0], row[10], row[13]].filter_map(cell => time.parse(cell)).is_sorted()
   }
-}
-
-fn trip_rows(plan: [Text], log: [(Gap, Site)]) -> List<List<Text>> {
-  chart = river()
-  trip = Trip(chart, trip_file.parse(chart, plan.join("\n")))
-  var logbook = Logbook(chart, Rules { margin: 500, top_speed: 200 }, 8, trip)
-  var now = 0s, lines = List<Text>()
-  for (gap, site) in log {
-    now += 1m * gap
-    lines.append(logbook.add(fix_at(now, sites[site].0, sites[site].1)))
-  }
-
-  (lines + logbook.finish()).map(line => line.split('\t').map(cell => "{cell}"))
 }

@@ -1,17 +1,5 @@
-import ./matching { Matcher }
+import ./boats { Boat }
 import ./samples { chart_of, fix_at, points, river }
-import ./steps { Rules }
-import ./timeline { Timeline }
-
-// Returns the progress after each fix.
-fn sail(chart: Chart, fixes: [Fix]) -> List<Progress> {
-  var matcher = Matcher(chart, Rules { margin: 500, top_speed: 60 }, 8), timeline = Timeline()
-  decisions = fixes.flat_map(fix => matcher.add(fix)) + matcher.finish()
-  decisions.map(decision => {
-    timeline.follow(chart, matcher.rules, decision.step)
-    timeline.progress
-  })
-}
 
 // Fixes at even intervals.
 fn trip(interval: Duration, places: [(F64, F64)]) -> List<Fix> {
@@ -20,9 +8,9 @@ fn trip(interval: Duration, places: [(F64, F64)]) -> List<Fix> {
 
 // Has a letter for each fix: up, down, stopped or a dash.
 fn motions(fixes: [Fix], chart: Chart = river()) -> Text {
-  sail(chart, fixes)
-    .map(progress => match progress.heading {
-      _ if progress.is_stopped => "s"
+  Boat { chart }.sail(fixes.map(fix => some(fix)))
+    .map(line => match line.progress.heading {
+      _ if line.progress.is_stopped => "s"
       some(:upstream) => "u"
       some(:downstream) => "d"
       none => "-"
@@ -72,9 +60,9 @@ test "a bend in a wide river neither stops a moving boat nor moves a moored one"
 
 // The minutes that 12 km would take, as estimated after each fix.
 fn estimates(fixes: [Fix], chart: Chart = river()) -> Text {
-  sail(chart, fixes)
-    .map(progress => {
-      arrival = progress.arrival(Moment.epoch(), 12_000) else return "-"
+  Boat { chart }.sail(fixes.map(fix => some(fix)))
+    .map(line => {
+      arrival = line.progress.arrival(Moment.epoch(), 12_000) else return "-"
       "{arrival.seconds() / 60}"
     })
     .join(" ")

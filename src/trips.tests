@@ -1,33 +1,35 @@
 import time
+import ./boats { Boat }
 import ./charts { Spot }
 import ./fixes { Fix }
-import ./matching { Matcher }
 import ./plans { Call }
 import ./samples { Node, fix_at, network, node_spot, place, point, river, spot }
-import ./timeline { Timeline }
-import ./trip_file
 import ./ways { Way }
 
-// Returns how many calls are done after each fix, and the outlook. Each fix is a minute, and a
-// kilometer of Main. Port is at 0.5, Middle Town at 30, Pier at 30.3 and Top at 58.
-fn sail(text: Str, log: [(Int, F64)]) -> List<(Int, Outlook?)> {
+// On Main, Port is at 0.5 km, Middle Town at 30, Pier at 30.3 and Top at 58.
+fn boat_on(trip: Str) -> Boat {
   var chart = river()
   chart.add_landing("Pier", spot(chart, "Main", 30_300), point(30.3, 0.0))
-  var trip = Trip(chart, trip_file.parse(chart, text) catch e { panic("{e.problem.message}") })
-  var matcher = Matcher(chart, Rules { margin: 500, top_speed: 60 }, 8), timeline = Timeline()
-  fixes: List<Fix> = log.map(((minute, east)) => fix_at(1m * minute, east, 0.0))
-  decisions = fixes.flat_map(fix => matcher.add(fix)) + matcher.finish()
-  decisions.map(decision => {
-    timeline.follow(chart, matcher.rules, decision.step)
-    trip.follow(chart, matcher.rules, decision.step, timeline.progress)
-    here = decision.step.after() else panic("the first fix is placed")
-    (Int(trip.done), trip.outlook(chart, timeline.progress, here))
-  })
+  Boat { chart, trip }
 }
 
-// Has a digit for each fix.
+// Each fix of a log is a minute, and a kilometer of Main.
+fn fixes_for(log: [(Int, F64)]) -> List<Fix?> {
+  log.map(((minute, east)) => some(fix_at(1m * minute, east, 0.0)))
+}
+
+// Has a digit for each fix, which is how many calls are done after it.
 fn calls_done(names: [Str], log: [(Int, F64)]) -> Text {
-  sail(names.map(name => "call 10 {name}\n").join(""), log).map(((done, _)) => "{done}").join("")
+  boat = boat_on(names.map(name => "call 10 {name}\n").join(""))
+  boat.sail(fixes_for(log)).map(line => "{line.trip?.done else panic("it has a trip")}").join("")
+}
+
+fn outlooks_on(trip: Str, log: [(Int, F64)]) -> List<Outlook?> {
+  boat = boat_on(trip)
+  boat.sail(fixes_for(log)).map(line => {
+    here = line.position else panic("the first fix is placed")
+    line.trip?.outlook(boat.chart, line.progress, here)
+  })
 }
 
 test "a call is made within 200 m of its landing, even by the first fix" {
@@ -131,7 +133,7 @@ fn is_abreast(call: Call, boat: Spot) -> Bool {
 
 // For each fix, the minutes of arrival at the next call and at the destination.
 fn arrivals_on(text: Str, log: [(Int, F64)]) -> List<Text> {
-  sail(text, log).map(((_, outlook)) => {
+  outlooks_on(text, log).map(outlook => {
     both = [outlook?.next.arrival, outlook?.destination.arrival]
     both.map(due => due.map(at => "{at.seconds() / 60}") else "-").join(" ")
   })
@@ -294,7 +296,7 @@ test "with any sailing times, the arrivals of a boat that lies still match a pla
   )
   is_at_call = calls[0].0 == boat
   ahead = calls[if is_at_call { 1 } else { 0 }..]
-  for index, (_, outlook) in sail(text, log) {
+  for index, outlook in outlooks_on(text, log) {
     now = Moment.epoch() + 1m * log[index].0
     leaving = if is_at_call { max(calls[0].2 else (Moment.epoch() + calls[0].1), now) } else { now }
     due = model_arrivals(boat, leaving, ahead)

@@ -2,30 +2,9 @@
 // out from the river's drawing, and not by the program's own geometry or routes.
 import random
 import time
+import ./boats { Boat }
 import ./fixes { Fix }
-import ./matching { Decision, Matcher }
-import ./report
 import ./samples { fix_at, river }
-import ./steps { Rules }
-import ./timeline { Timeline }
-
-// Returns the columns of each line, and checks that the lines keep up with the fixes.
-fn rows_for(readings: [Fix?], max_held: Size) -> List<List<Text>> {
-  chart = river()
-  var matcher = Matcher(chart, Rules { margin: 500, top_speed: 60 }, max_held)
-  var decisions = List<Decision>(), timeline = Timeline()
-  for index, reading in readings {
-    decisions.append(matcher.add(reading))
-    expect index + 1 - max_held <= decisions.size <= index + 1
-  }
-
-  decisions.append(matcher.finish())
-  expect decisions.size == readings.size
-  decisions.map(decision => {
-    timeline.follow(chart, matcher.rules, decision.step)
-    report.line(chart, timeline.progress, decision).split('\t').map(column => "{column}")
-  })
-}
 
 fn number(text: Str) -> F64 { text.to_float() else panic("{text} isn't a number") }
 
@@ -54,7 +33,8 @@ test "a noisy trip around the island is followed, however often the fixes come" 
     kms.push(km)
   }
 
-  for index, row in rows_for(readings, 8) {
+  rows = Boat { chart: river() }.rows_for(readings)
+  for index, row in rows {
     km = kms[index]
     expect row[1] is "ok" | "guess"
     if index * seconds >= 60 {
@@ -133,7 +113,7 @@ test "the rules hold on any voyage, however wild" (legs: List<(Gap, Haunt?)>, ma
     readings.push(haunt.map(place => fix_at(elapsed, place.east, place.north)))
   }
 
-  rows = rows_for(readings, max_held)
+  rows = Boat { chart: river(), max_held }.rows_for(readings)
   var last_placed: Size? = none
   for index, row in rows {
     expect row.size == 8
