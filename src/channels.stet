@@ -5,46 +5,47 @@ import ./geo { Point, Segment, whole_meters }
 // Half of the earth's circumference is more than any width or margin can mean.
 pub type Meters = Int where 0 <= it <= 20_000_000
 
-type Stretch { segment: Segment, start: F64 }
+// A straight piece of the line, which starts this many meters along it.
+type Piece { segment: Segment, start: F64 }
 
-fn Stretch.end(self) -> F64 { @start + @segment.length }
+fn Piece.end(self) -> F64 { @start + @segment.length }
 
 pub type Channel {
   pub readonly name: Text,
   pub readonly width: Meters,
   pub readonly length: Size,
-  stretches: List<Stretch>,
+  pieces: List<Piece>,
 }
 
 // Each segment starts where the one before it ends.
 pub fn Channel.new(name: Str, width: Meters, segments: [Segment]) -> Channel {
-  var stretches = List<Stretch>(), start = 0.0
+  var pieces = List<Piece>(), start = 0.0
   for segment in segments {
-    stretches.push(Stretch { segment, start })
+    pieces.push(Piece { segment, start })
     start += segment.length
   }
 
-  Channel { name, width, length: whole_meters(start), stretches }
+  Channel { name, width, length: whole_meters(start), pieces }
 }
 
 // How far from the middle line a point may be, and still count as on this channel.
 pub fn Channel.reach(self, margin: Meters) -> Size { @width / 2 + margin }
 
-fn Channel.stretch_at(self, along: Size) -> read Stretch? {
-  @stretches.get(@stretches.partition_point(stretch => stretch.start <= F64(along)) - 1)
+fn Channel.piece_at(self, along: Size) -> read Piece? {
+  @pieces.get(@pieces.partition_point(piece => piece.start <= F64(along)) - 1)
 }
 
 // The points in the middle of the water and on each bank, this far along.
 pub fn Channel.cross_section(self, along: Size) -> List<Point> {
-  stretch = @stretch_at(along) else return []
+  piece = @piece_at(along) else return []
   half = F64(@width) / 2.0
-  [0.0, half, -half].map(offset => stretch.segment.point_beside(F64(along) - stretch.start, offset))
+  [0.0, half, -half].map(offset => piece.segment.point_beside(F64(along) - piece.start, offset))
 }
 
 // How much of the way from one point to another is upstream, as the channel runs this far along.
 pub fn Channel.headway(self, along: Size, from: Point, to: Point) -> Int {
-  stretch = @stretch_at(along) else panic("a channel with a boat on it has a line")
-  stretch.segment.headway(F64(along) - stretch.start, from, to)
+  piece = @piece_at(along) else panic("a channel with a boat on it has a line")
+  piece.segment.headway(F64(along) - piece.start, from, to)
 }
 
 // Where a channel passes a point.
@@ -54,8 +55,8 @@ pub data Approach {
   outside: Size,   // how far the point is beyond the banks, or 0 if it's on the water
 }
 
-// The approach is to the part of this stretch that's nearest to the point.
-spec fn Stretch.has_approach(self, point: Point, approach: Approach) -> Bool {
+// The approach is to the part of this piece that's nearest to the point.
+spec fn Piece.has_approach(self, point: Point, approach: Approach) -> Bool {
   opaque
 
   @segment.project(point) returns _
@@ -67,19 +68,19 @@ spec fn is_rounded(length: F64, meters: Int) -> Bool {
   whole_meters(length) returns _ and whole_meters(length) == meters
 }
 
-// One of the channel's stretches has this approach, at most `margin` beyond the banks.
+// One of the channel's pieces has this approach, at most `margin` beyond the banks.
 pub spec fn Channel.passes(self, point: Point, margin: Int, approach: Approach) -> Bool {
   approach.outside == max(approach.distance - @width / 2, 0)
     and approach.outside <= margin
-    and any stretch in @stretches { stretch.has_approach(point, approach) }
+    and any piece in @pieces { piece.has_approach(point, approach) }
 }
 
-// What the proofs take from geometry, which is only tested. The stretches follow one another, and
+// What the proofs take from geometry, which is only tested. The pieces follow one another, and
 // a channel that's some distance out of reach has to run at least that far to come within it.
 pub spec fn Channel.obeys_geometry(self, point: Point, reach: Size) -> Bool {
-  every last in 0..@stretches.size {
+  every last in 0..@pieces.size {
     every first in 0..=last {
-      (earlier, later) = (@stretches[first], @stretches[last])
+      (earlier, later) = (@pieces[first], @pieces[last])
       out_of_reach = earlier.segment.start.chord_to(point) - F64(reach + 1)
       earlier.end() <= later.end()
         and (later.end() >= earlier.start + out_of_reach or later.is_beyond(point, reach))
@@ -87,54 +88,54 @@ pub spec fn Channel.obeys_geometry(self, point: Point, reach: Size) -> Bool {
   }
 }
 
-spec fn Stretch.is_beyond(self, point: Point, reach: Int) -> Bool {
+spec fn Piece.is_beyond(self, point: Point, reach: Int) -> Bool {
   whole_meters(@segment.project(point).distance) > reach
 }
 
 // The water reaches half a width past each end too. So the pool at a confluence belongs to all of
 // its rivers, and a boat that cuts across it isn't put on one that it never goes up.
-fn Channel.approach(self, stretch: Stretch, point: Point) -> Approach {
-  claim stretch.has_approach(point, result)
+fn Channel.approach(self, piece: Piece, point: Point) -> Approach {
+  claim piece.has_approach(point, result)
   claim result.outside == max(result.distance - @width / 2, 0)
 
-  projection = stretch.segment.project(point)
+  projection = piece.segment.project(point)
   distance = whole_meters(projection.distance)
   Approach {
-    along: whole_meters(stretch.start + projection.along),
+    along: whole_meters(piece.start + projection.along),
     distance,
     outside: max(distance - @width / 2, 0),
   }
 }
 
-spec fn Stretch.is_accounted_for(self, point: Point, reach: Int, near: [Approach]) -> Bool {
+spec fn Piece.is_accounted_for(self, point: Point, reach: Int, near: [Approach]) -> Bool {
   @is_beyond(point, reach) or any approach in near { @has_approach(point, approach) }
 }
 
-// Returns the approach of every stretch that's within reach. A channel that's some distance out of
-// reach has to run at least that far to come within it, so most stretches are skipped.
+// Returns the approach of every piece that's within reach. A channel that's some distance out of
+// reach has to run at least that far to come within it, so most pieces are skipped.
 fn Channel.approaches_within(self, point: Point, reach: Size) -> List<Approach> {
   claim every approach in result {
     approach.distance <= reach and @passes(point, reach, approach)
   }
 
   claim if @obeys_geometry(point, reach) {
-    every stretch in @stretches { stretch.is_accounted_for(point, reach, result) }
+    every piece in @pieces { piece.is_accounted_for(point, reach, result) }
   }
 
-  var near = List<Approach>(), rest = @stretches[..]
-  while rest.first() is some(stretch) {
-    spec done = @stretches.size - rest.size
+  var near = List<Approach>(), rest = @pieces[..]
+  while rest.first() is some(piece) {
+    spec done = @pieces.size - rest.size
 
-    invariant 0 <= done and identical(rest, @stretches[done..])
+    invariant 0 <= done and identical(rest, @pieces[done..])
 
     invariant if @obeys_geometry(point, reach) {
-      every index in 0..done { @stretches[index].is_accounted_for(point, reach, near) }
+      every index in 0..done { @pieces[index].is_accounted_for(point, reach, near) }
     }
 
-    out_of_reach = stretch.segment.start.chord_to(point) - F64(reach + 1)  // 1 covers rounding
-    clear_until = stretch.start + out_of_reach
-    if stretch.end() >= clear_until {
-      approach = @approach(stretch, point)
+    out_of_reach = piece.segment.start.chord_to(point) - F64(reach + 1)  // 1 covers rounding
+    clear_until = piece.start + out_of_reach
+    if piece.end() >= clear_until {
+      approach = @approach(piece, point)
       if approach.distance <= reach { near.push(approach) }
     }
 

@@ -7,7 +7,7 @@ fn point_of(corner: (Coordinate, Coordinate)) -> Point {
   place(F64(corner.0) / 10.0, F64(corner.1) / 10.0).point()
 }
 
-test "skipping stretches finds the same ones as trying them all" (
+test "skipping pieces finds the same ones as trying them all" (
   corners: List<(Coordinate, Coordinate)>,
   fix: (Coordinate, Coordinate),
   hundreds: u8,
@@ -19,7 +19,7 @@ test "skipping stretches finds the same ones as trying them all" (
   }
 
   (channel, point, reach) = (Channel("Tangle", 0, segments), point_of(fix), Int(hundreds) * 100)
-  all = channel.stretches.map(stretch => channel.approach(stretch, point))
+  all = channel.pieces.map(piece => channel.approach(piece, point))
   expect channel.approaches_within(point, reach) == all.filter(one => one.distance <= reach)
 }
 
@@ -41,8 +41,8 @@ test "channels anywhere on the earth obey the geometry that the proofs rely on" 
 
   (channel, point) = (Channel("Tangle", 0, segments), shifted(origin, fix, unit))
 
-  // A skip is likeliest to be wrong when a stretch is only just within reach.
-  reaches = channel.stretches.map(stretch => channel.approach(stretch, point).distance)
+  // A skip is likeliest to be wrong when a piece is only just within reach.
+  reaches = channel.pieces.map(piece => channel.approach(piece, point).distance)
   claim every reach in reaches { channel.obeys_geometry(point, reach) }
 }
 

@@ -155,7 +155,7 @@ pub spec fn Chart.covers(self, point: Point, margin: Meters) -> Bool {
   }
 }
 
-// The spot is where one of its channel's stretches comes nearest to the point, within the margin.
+// The spot is where one of its channel's pieces comes nearest to the point, within the margin.
 pub spec fn Chart.is_abreast(self, point: Point, margin: Meters, spot: Spot) -> Bool {
   @channels.get(Int(spot.channel)) is some(channel) and any approach: Approach {
     channel.passes(point, margin, approach) and approach.along == spot.along

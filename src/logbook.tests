@@ -101,13 +101,13 @@ test "no crossing, detour or wild fix spoils a steady boat's arrivals" (
   mishaps: List<(Mishap, Count)>,
 ) {
   gap = each(1, 4)
-  (interval, stride) = (1m * gap, F64(gap) * 0.2)
+  (interval, km_per_fix) = (1m * gap, F64(gap) * 0.2)
   var time = 0s, east = -400.0, north = 0.7
   var fixes: List<Fix?> = [fix_at(time, east, north)]
   for (mishap, count) in mishaps.first_items(20) {
     for _ in 0..count {
       time += interval
-      east += stride
+      east += km_per_fix
       fixes.push(fix_at(time, east, north))
     }
 
@@ -115,7 +115,7 @@ test "no crossing, detour or wild fix spoils a steady boat's arrivals" (
       :crossing => north = -north
       :detour => fixes.push(fix_at(time + interval, east, 3.0))
       :detour_among_late_fixes => {
-        fixes.push(fix_at(time - interval, east - stride, north))
+        fixes.push(fix_at(time - interval, east - km_per_fix, north))
         fixes.push(fix_at(time + interval, east, 3.0))
       }
       :wild_fix => fixes.push(fix_at(time + interval, east + F64(gap) + 0.5, north))
@@ -123,7 +123,7 @@ test "no crossing, detour or wild fix spoils a steady boat's arrivals" (
 
     // However it went, the boat has made half of its usual way.
     time += interval * 2
-    east += stride
+    east += km_per_fix
     fixes.push(fix_at(time, east, north))
   }
 

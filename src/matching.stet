@@ -13,8 +13,8 @@ const beam = steps.no_route_cost + 100
 // A receiver may go on sending a stale first position for this long.
 const repeat_window = 5m
 
-// One account of the held fixes, with a step for each. `end` is where it leaves the boat.
-type Track { steps: List<Step>, end: Position?, cost: Int }
+// One way to place the held fixes, with a step for each. `end` is where it leaves the boat.
+type Account { steps: List<Step>, end: Position?, cost: Int }
 
 // Each step starts where the one before it left the boat, from `start` to `end`.
 spec fn is_chain(start: Position?, chain: [Step], end: Position?) -> Bool {
@@ -53,21 +53,22 @@ pub type Matcher {
   pub readonly max_held: Size,
   pub readonly held: List<Fix?> = [],
   pub readonly written: Position? = none,  // where the released steps have left the boat
-  tracks: List<Track> = [Track { steps: [], end: none, cost: 0 }],  // the best comes first
+  accounts: List<Account> = [Account { steps: [], end: none, cost: 0 }],  // the best comes first
   charted: Charted = :nothing,
   pub readonly evidence: ProofOnly<Evidence> = proof_only(Evidence {}),
 }
-  claim not @tracks.is_empty() and every track in @tracks { @tracks[0].cost <= track.cost }
-  claim every track in @tracks {
-    is_voyage(@chart, @rules, @written, @held, track.steps, track.end)
+  claim not @accounts.is_empty()
+    and every account in @accounts { @accounts[0].cost <= account.cost }
+  claim every account in @accounts {
+    is_voyage(@chart, @rules, @written, @held, account.steps, account.end)
   }
-  claim every track in @tracks { track.suits(@evidence, @tracks[0].cost) }
+  claim every account in @accounts { account.suits(@evidence, @accounts[0].cost) }
   claim match @charted {
     :nothing => @evidence.latest is none
     :only(first) => @evidence.latest is not none
       and first.is_on(@chart, @rules)
       and not first.candidates.is_empty()
-      and every track in @tracks { first.is_at(track.end) }
+      and every account in @accounts { first.is_at(account.end) }
     :several => true
   }
 
@@ -78,51 +79,51 @@ pub fn Matcher.new(take chart: Chart, rules: Rules, max_held: Size) -> Matcher {
   Matcher { chart, rules, max_held }
 }
 
-spec fn Track.extends(self, shorter: Track, choice: Choice) -> Bool {
+spec fn Account.extends(self, shorter: Account, choice: Choice) -> Bool {
   @steps == shorter.steps + [choice.step]
     and @end == choice.step.after()
     and @cost == shorter.cost + choice.cost
 }
 
-// The track is one of the matcher's, with one more step that the sighting allows.
-spec fn Matcher.leads_to(self, sighting: Sighting, longer: Track) -> Bool {
-  any track in @tracks {
-    steps.choices(@chart, @rules, track.end, sighting) returns _
-      and any choice in steps.choices(@chart, @rules, track.end, sighting) {
-        longer.extends(track, choice)
+// The account is one of the matcher's, with one more step that the sighting allows.
+spec fn Matcher.leads_to(self, sighting: Sighting, longer: Account) -> Bool {
+  any account in @accounts {
+    steps.choices(@chart, @rules, account.end, sighting) returns _
+      and any choice in steps.choices(@chart, @rules, account.end, sighting) {
+        longer.extends(account, choice)
       }
   }
 }
 
-// Each step that the sighting allows after the track is in one of the longer ones.
-spec fn Matcher.has_tried(self, track: Track, sighting: Sighting, longer: [Track]) -> Bool {
-  steps.choices(@chart, @rules, track.end, sighting) returns _
-    and every choice in steps.choices(@chart, @rules, track.end, sighting) {
-      any next in longer { next.extends(track, choice) }
+// Each step that the sighting allows after the account is in one of the longer ones.
+spec fn Matcher.has_tried(self, account: Account, sighting: Sighting, longer: [Account]) -> Bool {
+  steps.choices(@chart, @rules, account.end, sighting) returns _
+    and every choice in steps.choices(@chart, @rules, account.end, sighting) {
+      any next in longer { next.extends(account, choice) }
     }
 }
 
-spec fn Matcher.grows_into(self, sighting: Sighting, longer: [Track]) -> Bool {
-  (every track in longer { @leads_to(sighting, track) })
-    and every track in @tracks { @has_tried(track, sighting, longer) }
+spec fn Matcher.grows_into(self, sighting: Sighting, longer: [Account]) -> Bool {
+  (every account in longer { @leads_to(sighting, account) })
+    and every account in @accounts { @has_tried(account, sighting, longer) }
 }
 
-// Returns every way to carry on one of the tracks with this fix.
-fn Matcher.extended(self, sighting: Sighting) -> List<Track> {
+// Returns every way to carry on one of the accounts with this fix.
+fn Matcher.extended(self, sighting: Sighting) -> List<Account> {
   proved require sighting.is_on(@chart, @rules)
   claim @grows_into(sighting, result)
   claim not result.is_empty()
-  claim every track in result {
-    is_voyage(@chart, @rules, @written, @held + [sighting.fix], track.steps, track.end)
+  claim every account in result {
+    is_voyage(@chart, @rules, @written, @held + [sighting.fix], account.steps, account.end)
   }
 
-  var longer = List<Track>()
-  for track in @tracks {
-    for choice in steps.choices(@chart, @rules, track.end, sighting) {
-      longer.push(Track {
-        steps: track.steps + [choice.step],
+  var longer = List<Account>()
+  for account in @accounts {
+    for choice in steps.choices(@chart, @rules, account.end, sighting) {
+      longer.push(Account {
+        steps: account.steps + [choice.step],
         end: choice.step.after(),
-        cost: track.cost + choice.cost,
+        cost: account.cost + choice.cost,
       })
     }
   }
@@ -130,110 +131,116 @@ fn Matcher.extended(self, sighting: Sighting) -> List<Track> {
   longer
 }
 
-// `kept` has the best track to each position, for just those that are within the beam.
-spec fn are_likeliest(kept: [Track], tracks: [Track]) -> Bool {
+// `kept` has the best account to each position, for just those that are within the beam.
+spec fn are_likeliest(kept: [Account], accounts: [Account]) -> Bool {
   not kept.is_empty()
-    and (every track in kept { tracks.has(track) and track.cost <= kept[0].cost + beam })
+    and (every account in kept {
+      accounts.has(account) and account.cost <= kept[0].cost + beam
+    })
     and (every later in 0..kept.size {
       every earlier in 0..later { kept[earlier].end != kept[later].end }
     })
-    and every track in tracks {
-      kept[0].cost <= track.cost
-        and (track.cost > kept[0].cost + beam
-          or any best in kept { best.end == track.end and best.cost <= track.cost })
+    and every account in accounts {
+      kept[0].cost <= account.cost
+        and (account.cost > kept[0].cost + beam
+          or any best in kept { best.end == account.end and best.cost <= account.cost })
     }
 }
 
-// Keeps the likely tracks, best first. Of those that end in the same position, only the best can
+// Keeps the likely accounts, best first. Of those that end in the same position, only the best can
 // ever win.
-fn prune(take tracks: List<Track>) -> List<Track> {
-  require not tracks.is_empty()
-  claim not result.is_empty() and every track in result { (old tracks).has(track) }
-  claim are_likeliest(result, old tracks)
+fn prune(take accounts: List<Account>) -> List<Account> {
+  require not accounts.is_empty()
+  claim not result.is_empty() and every account in result { (old accounts).has(account) }
+  claim are_likeliest(result, old accounts)
 
-  tracks.sort_by(track => track.cost)
-  worst = tracks[0].cost + beam
-  var kept = List<Track>()
-  spec sorted = tracks
-  for index, track in take tracks {
+  accounts.sort_by(account => account.cost)
+  worst = accounts[0].cost + beam
+  var kept = List<Account>()
+  spec sorted = accounts
+  for index, account in take accounts {
     invariant every best in kept { sorted[..index].has(best) }
     invariant index == 0 or kept.first() == sorted[0]
     invariant every seen in sorted[..index] {
       seen.cost > worst or any best in kept { best.end == seen.end and best.cost <= seen.cost }
     }
 
-    if track.cost <= worst and kept.all(better => better.end != track.end) { kept.push(track) }
+    if account.cost <= worst and kept.all(better => better.end != account.end) {
+      kept.push(account)
+    }
   }
 
   kept
 }
 
-// A track that has placed the boat differs from the best one in its first `count` steps.
-spec fn has_rival(tracks: [Track], count: Int) -> Bool {
-  any track in tracks {
-    track.end is not none
-      and any index in 0..count { track.steps.get(index) != tracks[0].steps.get(index) }
+// An account that has placed the boat differs from the best one in its first `count` steps.
+spec fn has_rival(accounts: [Account], count: Int) -> Bool {
+  any account in accounts {
+    account.end is not none
+      and any index in 0..count { account.steps.get(index) != accounts[0].steps.get(index) }
   }
 }
 
-// The decisions are the best track's, and each is a guess just if that had a rival by then.
-spec fn are_chosen_from(decisions: [Decision], tracks: [Track]) -> Bool {
-  not tracks.is_empty() and every index, decision in decisions {
-    tracks[0].steps.get(index) == decision.step
-      and decision.is_guess == has_rival(tracks, index + 1)
+// The decisions are the best account's, and each is a guess just if that had a rival by then.
+spec fn are_chosen_from(decisions: [Decision], accounts: [Account]) -> Bool {
+  not accounts.is_empty() and every index, decision in decisions {
+    accounts[0].steps.get(index) == decision.step
+      and decision.is_guess == has_rival(accounts, index + 1)
   }
 }
 
-spec fn Track.is_rest_of(self, whole: Track, count: Int) -> Bool {
+spec fn Account.is_rest_of(self, whole: Account, count: Int) -> Bool {
   0 <= count <= whole.steps.size
     and @steps == whole.steps[count..]
     and @end == whole.end
     and @cost == whole.cost
 }
 
-spec fn Track.starts_like(self, other: Track, count: Int) -> Bool {
+spec fn Account.starts_like(self, other: Account, count: Int) -> Bool {
   every index in 0..count { @steps.get(index) == other.steps.get(index) }
 }
 
-// `left` is the rest of those tracks whose first `count` steps are the best one's.
-spec fn are_left_of(left: [Track], tracks: [Track], count: Int) -> Bool {
+// `left` is the rest of those accounts whose first `count` steps are the best one's.
+spec fn are_left_of(left: [Account], accounts: [Account], count: Int) -> Bool {
   not left.is_empty()
-    and not tracks.is_empty()
-    and left[0].is_rest_of(tracks[0], count)
+    and not accounts.is_empty()
+    and left[0].is_rest_of(accounts[0], count)
     and (every rest in left {
-      any track in tracks {
-        track.starts_like(tracks[0], count) and rest.is_rest_of(track, count)
+      any account in accounts {
+        account.starts_like(accounts[0], count) and rest.is_rest_of(account, count)
       }
     })
-    and every track in tracks {
-      not track.starts_like(tracks[0], count) or any rest in left { rest.is_rest_of(track, count) }
+    and every account in accounts {
+      not account.starts_like(accounts[0], count)
+        or any rest in left { rest.is_rest_of(account, count) }
     }
 }
 
-// Makes the best track's oldest step final, and gives up every track that disagrees with it.
+// Makes the best account's oldest step final, and gives up every account that disagrees with it.
 fn Matcher.decide_oldest(edit self) -> Decision {
   require not @held.is_empty()
-  claim identical(self, Matcher { ..old self, held: @held, written: @written, tracks: @tracks })
+  claim identical(self, Matcher { ..old self, held: @held, written: @written, accounts: @accounts })
   claim old @held == [result.step.reading()] + @held
   claim result.step.before == old @written and result.step.after() == @written
   claim steps.is_no_hop(@chart, @rules, result.step)
   claim steps.fits_its_fix(@chart, @rules, result.step)
-  claim result.step == (old @tracks)[0].steps[0] and result.is_guess == has_rival(old @tracks, 1)
-  claim are_left_of(@tracks, old @tracks, 1)
+  claim result.step == (old @accounts)[0].steps[0]
+    and result.is_guess == has_rival(old @accounts, 1)
+  claim are_left_of(@accounts, old @accounts, 1)
 
-  step = @tracks[0].steps[0]
+  step = @accounts[0].steps[0]
 
-  // A track that hasn't placed the boat anywhere isn't a rival choice of channel.
-  is_guess = @tracks.any(track => track.steps[0] != step and track.end is not none)
-  @tracks.retain(track => track.steps[0] == step)
-  for edit track in @tracks { _ = track.steps.remove(0) }
+  // An account that hasn't placed the boat anywhere isn't a rival choice of channel.
+  is_guess = @accounts.any(account => account.steps[0] != step and account.end is not none)
+  @accounts.retain(account => account.steps[0] == step)
+  for edit account in @accounts { _ = account.steps.remove(0) }
   _ = @held.remove(0)
   @written = step.after()
   Decision { step, is_guess }
 }
 
 fn Matcher.is_oldest_clear(self) -> Bool {
-  not @held.is_empty() and @tracks.all(track => track.steps[0] == @tracks[0].steps[0])
+  not @held.is_empty() and @accounts.all(account => account.steps[0] == @accounts[0].steps[0])
 }
 
 // Of the readings that were waiting, the oldest have each been given a decision, and the rest are
@@ -248,7 +255,7 @@ spec fn Matcher.has_released(
     ..earlier,
     held: @held,
     written: @written,
-    tracks: @tracks,
+    accounts: @accounts,
     charted: @charted,
     evidence: @evidence,
   })
@@ -271,7 +278,8 @@ spec fn has_no_refusal(decisions: [Decision]) -> Bool {
 // Releases the fixes that are clear, and as many more as it takes to hold at most `keep`.
 fn Matcher.release(edit self, keep: Size) -> List<Decision> {
   claim @held.size <= keep and not @is_oldest_clear()
-  claim are_chosen_from(result, old @tracks) and are_left_of(@tracks, old @tracks, result.size)
+  claim are_chosen_from(result, old @accounts)
+    and are_left_of(@accounts, old @accounts, result.size)
   claim if old @held.size <= keep {
     every decision in result { not decision.is_guess }
   }
@@ -281,13 +289,13 @@ fn Matcher.release(edit self, keep: Size) -> List<Decision> {
 
   var released = List<Decision>(), has_guessed = false
   while @held.size > keep or @is_oldest_clear() {
-    invariant are_chosen_from(released, old @tracks)
-    invariant has_guessed == has_rival(old @tracks, released.size)
+    invariant are_chosen_from(released, old @accounts)
+    invariant has_guessed == has_rival(old @accounts, released.size)
     invariant @held.size <= old @held.size and (old @held.size > keep or not has_guessed)
 
-    spec left = @tracks
+    spec left = @accounts
     decision = @decide_oldest()
-    proof one_more_is_decided(old @tracks, left, @tracks, released.size)
+    proof one_more_is_decided(old @accounts, left, @accounts, released.size)
 
     // The fixes after a guess are clear only because the guess has removed their rivals.
     has_guessed = has_guessed or decision.is_guess
@@ -317,13 +325,13 @@ fn Matcher.is_repeat(self, fix: Fix) -> Bool {
     and (fix.time - first.time).abs() <= repeat_window
 }
 
-fn Track.repeated(self, fix: Fix) -> Track {
+fn Account.repeated(self, fix: Fix) -> Account {
   // A repeat makes no account more or less likely. It's placed just where the first fix is, if that
   // is.
   claim result.cost == @cost and result.end?.spot == @end?.spot
 
   step = steps.repeat(@end, fix)
-  Track { steps: @steps + [step], end: step.after(), cost: @cost }
+  Account { steps: @steps + [step], end: step.after(), cost: @cost }
 }
 
 // Takes the next fix, or none for a line that couldn't be read. Returns the decisions that are now
@@ -332,7 +340,7 @@ pub fn Matcher.add(edit self, reading: Fix?) -> List<Decision> {
   claim @held.size <= @max_held and not @is_oldest_clear()
   claim @has_released(old self, old @held + [reading], result)
   claim if reading is some(fix) and (old self).is_repeat(fix) {
-    are_chosen_from(result, (old @tracks).map(track => track.repeated(fix)))
+    are_chosen_from(result, (old @accounts).map(account => account.repeated(fix)))
   } else {
     are_chosen_from(result, prune((old self).extended(steps.sight(@chart, @rules, reading))))
   }
@@ -356,23 +364,23 @@ pub fn Matcher.add(edit self, reading: Fix?) -> List<Decision> {
   sighting = steps.sight(@chart, @rules, reading)
   spec seen = @evidence.after(@chart, @rules, sighting)
   if reading is some(fix) and @is_repeat(fix) {
-    longer = @tracks.map(track => track.repeated(fix))
-    prove every index, track in longer {
-      track.suits(seen, @tracks[0].cost)
-        and is_voyage(@chart, @rules, @written, @held + [reading], track.steps, track.end)
+    longer = @accounts.map(account => account.repeated(fix))
+    prove every index, account in longer {
+      account.suits(seen, @accounts[0].cost)
+        and is_voyage(@chart, @rules, @written, @held + [reading], account.steps, account.end)
     } by {
-      repeat_carries_on(self, sighting, fix, @tracks[index], track)
+      repeat_carries_on(self, sighting, fix, @accounts[index], account)
     }
 
-    @tracks = longer
+    @accounts = longer
   } else {
     longer = @extended(sighting)
     proof if @held.is_empty() and @written is some(from) {
       rivals_are_reachable_spots(self, from, sighting, longer, prune(longer))
     }
 
-    proof kept_tracks_suit(self, sighting, longer, prune(longer))
-    @tracks = prune(longer)
+    proof kept_accounts_suit(self, sighting, longer, prune(longer))
+    @accounts = prune(longer)
     if not sighting.candidates.is_empty() {
       @charted = if @charted is :nothing { :only(sighting) } else { :several }
     }
@@ -386,7 +394,7 @@ pub fn Matcher.add(edit self, reading: Fix?) -> List<Decision> {
 // Decides every fix that's still held.
 pub fn Matcher.finish(edit self) -> List<Decision> {
   claim @held.is_empty()
-  claim are_chosen_from(result, old @tracks)
+  claim are_chosen_from(result, old @accounts)
   claim @has_released(old self, old @held, result)
   claim @evidence == old @evidence and (@evidence.is_disputed or has_no_refusal(result))
 

@@ -1,5 +1,5 @@
-// Which way the boat is going and how fast, judged over strides that are long enough to outweigh a
-// fix's jitter.
+// Which way the boat is going and how fast, judged over stretches that are long enough to outweigh
+// a fix's jitter.
 import ./charts { Chart, Direction }
 import ./fixes { Fix }
 import ./geo { whole_meters }
@@ -8,14 +8,14 @@ import ./passages
 import ./routes { Route, last_direction, water_along, water_going }
 import ./steps { Rules, Step }
 
-const min_stride = 100
-const min_stride_time = 30s
+const min_stretch = 100
+const min_stretch_time = 30s
 
-// The boat has stopped if it takes this long to move `min_stride`, which is 1.2 km/h.
+// The boat has stopped if it takes this long to move `min_stretch`, which is 1.2 km/h.
 const stop_time = 5m
 
-// The stride that the boat is making.
-type Stride {
+// The stretch that the boat is making.
+type Stretch {
   start: Fix,
   climb: Int = 0,  // meters upstream so far, which are negative going downstream
   last_move: Fix,  // the last time that the boat was seen to have moved, in any direction
@@ -24,7 +24,7 @@ type Stride {
   is_mixed: Bool = false,
 }
 
-fn Stride.new(fix: Fix) -> Stride { Stride { start: fix, last_move: fix } }
+fn Stretch.new(fix: Fix) -> Stretch { Stretch { start: fix, last_move: fix } }
 
 // The boat may have gone a much shorter way, such as a cut-off, and the fixes can't say which.
 fn has_shortcut(chart: Chart, route: Route) -> Bool {
@@ -34,32 +34,32 @@ fn has_shortcut(chart: Chart, route: Route) -> Bool {
   routes.shortest(chart.junctions, route.stops[0], route.end(), longest) is not none
 }
 
-fn Stride.extended(self, chart: Chart, route: Route) -> Stride {
+fn Stretch.extended(self, chart: Chart, route: Route) -> Stretch {
   climb = route.runs().sum()
   lesser_way = (route.length() - climb.abs()) / 2
-  is_mixed = @is_mixed or lesser_way >= min_stride or has_shortcut(chart, route)
-  Stride { ..self, climb: @climb + climb, is_mixed }
+  is_mixed = @is_mixed or lesser_way >= min_stretch or has_shortcut(chart, route)
+  Stretch { ..self, climb: @climb + climb, is_mixed }
 }
 
-fn Stride.passed_over(self, headway: Int) -> Stride {
-  Stride { ..self, climb: @climb + headway, is_mixed: true }
+fn Stretch.passed_over(self, headway: Int) -> Stretch {
+  Stretch { ..self, climb: @climb + headway, is_mixed: true }
 }
 
 // Movement is measured over the ground, since a fix can stay at one spot as the boat rounds the
 // outside of a bend, and can jump between two as it lies still on the inside, or by a fork.
-fn Stride.moved(self, fix: Fix) -> Size {
+fn Stretch.moved(self, fix: Fix) -> Size {
   whole_meters(@last_move.place.point().distance_to(fix.place.point()))
 }
 
 // The boat has moved, and too fast for a stop, either over the ground or over this much water.
-fn Stride.is_under_way(self, fix: Fix, water: Int) -> Bool {
+fn Stretch.is_under_way(self, fix: Fix, water: Int) -> Bool {
   moved = @moved(fix)
-  moved >= min_stride and fix.time - @last_move.time <= stop_time * max(moved, water) / min_stride
+  moved >= min_stretch and fix.time - @last_move.time <= stop_time * max(moved, water) / min_stretch
 }
 
-// Ending at this fix, the stride was plain travel along the river, at a speed that the boat can
+// Ending at this fix, the stretch was plain travel along the river, at a speed that the boat can
 // make.
-fn Stride.shows_pace(self, rules: Rules, fix: Fix) -> Bool {
+fn Stretch.shows_pace(self, rules: Rules, fix: Fix) -> Bool {
   straight = whole_meters(@start.place.point().distance_to(fix.place.point()))
   is_across = straight * 4 > @climb.abs() * 5
   is_too_fast = @climb.abs() > rules.range_in(fix.time - @start.time)
@@ -69,12 +69,12 @@ fn Stride.shows_pace(self, rules: Rules, fix: Fix) -> Bool {
 pub type Progress {
   pub readonly heading: Direction? = none,  // It's kept while the boat is stopped.
   pub readonly is_stopped: Bool = false,
-  stride: Stride? = none,
+  stretch: Stretch? = none,
   upstream: Pace = Pace(),
   downstream: Pace = Pace(),
 
-  // The heading's pace as it was before the last stride, if that counted. It's kept whole, since
-  // the stride may have pushed older samples out.
+  // The heading's pace as it was before the last stretch, if that counted. It's kept whole, since
+  // the stretch may have pushed older samples out.
   earlier_pace: Pace? = none,
 
   // Both paces as they were before the boat's latest travel, however many fixes ago that ended.
@@ -126,62 +126,62 @@ fn turn_on(chart: Chart, route: Route) -> Direction? {
   }
 
   [_, .., last] = route.runs() else return none
-  corner = chart.channels[route.end().channel].width / 2 + min_stride
+  corner = chart.channels[route.end().channel].width / 2 + min_stretch
   if last.abs() > corner { direction_of(last) } else { none }
 }
 
-// The boat may have tied up at any time in the last stride, so that no longer counts.
-fn Progress.take_back_stride(edit self) {
+// The boat may have tied up at any time in the last stretch, so that no longer counts.
+fn Progress.take_back_stretch(edit self) {
   if @earlier_pace.take() is some(earlier) and @heading is some(heading) {
     @pace(heading) = earlier
   }
 }
 
-// Leaves out the last stride and the one that the boat is making, for when later fixes suggest that
-// they hold part of a stop, or a wrong time.
+// Leaves out the last stretch and the one that the boat is making, for when later fixes suggest
+// that they hold part of a stop, or a wrong time.
 pub fn Progress.discount(edit self) {
   claim @paces() == old @before_travel and @before_travel == old @before_travel
   claim @heading == old @heading and @is_stopped == old @is_stopped
-  claim @stride == (old @stride).map(stride => Stride { ..stride, is_mixed: true })
+  claim @stretch == (old @stretch).map(stretch => Stretch { ..stretch, is_mixed: true })
 
-  @take_back_stride()
-  if edit @stride is some(stride) { stride.is_mixed = true }
+  @take_back_stretch()
+  if edit @stretch is some(stretch) { stretch.is_mixed = true }
 }
 
-// Returns the stride to carry on with, which is a new one if this fix ends it.
-fn Progress.judge(edit self, rules: Rules, stride: Stride, fix: Fix) -> Stride {
-  moved = stride.moved(fix)
-  if moved < min_stride and fix.time - stride.last_move.time < stop_time { return stride }
+// Returns the stretch to carry on with, which is a new one if this fix ends it.
+fn Progress.judge(edit self, rules: Rules, stretch: Stretch, fix: Fix) -> Stretch {
+  moved = stretch.moved(fix)
+  if moved < min_stretch and fix.time - stretch.last_move.time < stop_time { return stretch }
 
-  has_climbed = moved >= min_stride and stride.climb.abs() >= min_stride
-  if not stride.is_under_way(fix, stride.climb.abs()) {
-    @take_back_stride()
-    if has_climbed { @heading = direction_of(stride.climb) }
+  has_climbed = moved >= min_stretch and stretch.climb.abs() >= min_stretch
+  if not stretch.is_under_way(fix, stretch.climb.abs()) {
+    @take_back_stretch()
+    if has_climbed { @heading = direction_of(stretch.climb) }
     @is_stopped = true
-    return Stride(fix)
+    return Stretch(fix)
   }
 
-  if not has_climbed or fix.time - stride.start.time < min_stride_time {
-    return Stride { ..stride, last_move: fix }
+  if not has_climbed or fix.time - stretch.start.time < min_stretch_time {
+    return Stretch { ..stretch, last_move: fix }
   }
 
-  // A stride in which the boat set off or turned around doesn't show its speed under way.
-  direction = direction_of(stride.climb)
+  // A stretch in which the boat set off or turned around doesn't show its speed under way.
+  direction = direction_of(stretch.climb)
   @before_travel = proof_only(@paces())
-  if not @is_stopped and (@heading else direction) == direction and stride.shows_pace(rules, fix) {
+  if not @is_stopped and (@heading else direction) == direction and stretch.shows_pace(rules, fix) {
     @earlier_pace = @pace(direction)
     @pace(direction)
-      .record(Sample { meters: stride.climb.abs(), time: fix.time - stride.start.time })
+      .record(Sample { meters: stretch.climb.abs(), time: fix.time - stretch.start.time })
   } else {
     @earlier_pace = none
   }
 
   @heading = direction
   @is_stopped = false
-  Stride(fix)
+  Stretch(fix)
 }
 
-// What the boat has really done in a stride, going by its routes and its fixes.
+// What the boat has really done in a stretch, going by its routes and its fixes.
 spec data Movement {
   climb: Int,
   time: Duration,
@@ -205,13 +205,13 @@ spec fn is_roundabout(chart: Chart, route: Route) -> Bool {
   }
 }
 
-// The stride up to the end of this step. It's none if the step isn't a later position.
+// The stretch up to the end of this step. It's none if the step isn't a later position.
 spec fn Progress.movement(self, chart: Chart, step: Step) -> Movement? {
-  (some(stride), some(before), :placed(fix, route)) =
-    (@stride, step.before, step.outcome) else return none
+  (some(stretch), some(before), :placed(fix, route)) =
+    (@stretch, step.before, step.outcome) else return none
   if fix.time < before.fix.time { return none }
-  moved = whole_meters(stride.last_move.place.point().distance_to(fix.place.point()))
-  (waited, water) = (fix.time - stride.last_move.time, water_along(route.stops))
+  moved = whole_meters(stretch.last_move.place.point().distance_to(fix.place.point()))
+  (waited, water) = (fix.time - stretch.last_move.time, water_along(route.stops))
   has_passed = passages.is_passage(chart, route)
   could_turn = not has_passed and moved >= 100 and waited <= 5m * max(moved, water) / 100
   climb = if has_passed {
@@ -221,14 +221,14 @@ spec fn Progress.movement(self, chart: Chart, step: Step) -> Movement? {
   }
 
   Movement {
-    climb: stride.climb + climb,
-    time: fix.time - stride.start.time,
-    straight: whole_meters(stride.start.place.point().distance_to(fix.place.point())),
+    climb: stretch.climb + climb,
+    time: fix.time - stretch.start.time,
+    straight: whole_meters(stretch.start.place.point().distance_to(fix.place.point())),
     moved,
     waited,
     water,
     turn: if could_turn { turn_on(chart, route) } else { none },
-    is_mixed: stride.is_mixed
+    is_mixed: stretch.is_mixed
       or has_passed
       or is_roundabout(chart, route)
       or (water_going(route.stops, :upstream) >= 100
@@ -263,7 +263,7 @@ spec fn Movement.is_plain(self, rules: Rules, direction: Direction) -> Bool {
     and meters * 3600 <= @time.ms() * rules.top_speed
 }
 
-spec fn Stride.carries_on(self, earlier: Stride?, made: Movement, fix: Fix) -> Bool {
+spec fn Stretch.carries_on(self, earlier: Stretch?, made: Movement, fix: Fix) -> Bool {
   last_move = if made.moved >= 100 { some(fix) } else { earlier?.last_move }
   @start == earlier?.start
     and @climb == made.climb
@@ -274,17 +274,17 @@ spec fn Stride.carries_on(self, earlier: Stride?, made: Movement, fix: Fix) -> B
 pub fn Progress.follow(edit self, chart: Chart, rules: Rules, step: Step) {
   spec movement = (old self).movement(chart, step)
 
-  // A stride adds up the routes since the fix at which it started. Travel or a stop ends it.
+  // A stretch adds up the routes since the fix at which it started. Travel or a stop ends it.
   // A fix that's off the chart only marks it, and a late one doesn't even do that.
   claim match (step.outcome, movement) {
     (:placed(fix, _), some(made)) if not made.is_travel() and not made.is_idle() => {
-      @stride is some(stride) and stride.carries_on(old @stride, made, fix)
+      @stretch is some(stretch) and stretch.carries_on(old @stretch, made, fix)
     }
-    (:placed(fix, _), _) => @stride == Stride(fix)
+    (:placed(fix, _), _) => @stretch == Stretch(fix)
     (:off_chart(fix), _)
         if step.before is some(last) and not (0s < last.fix.time - fix.time <= 168h) => {
-      identical(self, Progress { ..old self, stride: @stride })
-        and @stride == (old @stride).map(stride => Stride { ..stride, is_mixed: true })
+      identical(self, Progress { ..old self, stretch: @stretch })
+        and @stretch == (old @stretch).map(stretch => Stretch { ..stretch, is_mixed: true })
     }
     else => identical(self, old self)
   }
@@ -309,11 +309,11 @@ pub fn Progress.follow(edit self, chart: Chart, rules: Rules, step: Step) {
   }
 
   // A route with 100 m in one direction adds nothing to the pace in the other.
-  // - A stride that has got 100 m without ending is left out. It did that in under 30 seconds, or
+  // - A stretch that has got 100 m without ending is left out. It did that in under 30 seconds, or
   //   without moving over the ground, so going back is taken for jitter, and is subtracted.
   claim if step.outcome is :placed(_, route)
       and not @is_stopped
-      and ((old @stride)?.climb else 0).abs() < 100 {
+      and ((old @stretch)?.climb else 0).abs() < 100 {
     (water_going(route.stops, :upstream) < 100 or @downstream == old @downstream)
       and (water_going(route.stops, :downstream) < 100 or @upstream == old @upstream)
   }
@@ -352,24 +352,24 @@ pub fn Progress.follow(edit self, chart: Chart, rules: Rules, step: Step) {
   if step.outcome is :off_chart(fix)
       and step.before is some(last)
       and not steps.is_late(fix, last) {
-    if edit @stride is some(stride) { stride.is_mixed = true }
+    if edit @stretch is some(stretch) { stretch.is_mixed = true }
   }
 
   :placed(fix, route) = step.outcome else return
-  previous = replace(edit @stride, Stride(fix))
-  (some(stride), some(before)) = (previous, step.before) else return
+  previous = replace(edit @stretch, Stretch(fix))
+  (some(stretch), some(before)) = (previous, step.before) else return
 
-  // A clock that has gone back says nothing about the boat, so the stride starts again.
+  // A clock that has gone back says nothing about the boat, so the stretch starts again.
   if fix.time < before.fix.time { return }
 
   if passages.is_passage(chart, route) {
     headway = passages.headway(chart, route, before.fix.place.point(), fix.place.point())
-    next = @judge(rules, stride.passed_over(headway), fix)
-    @stride = next
+    next = @judge(rules, stretch.passed_over(headway), fix)
+    @stretch = next
     return
   }
 
-  if turn_on(chart, route) is some(direction) and stride.is_under_way(fix, route.length()) {
+  if turn_on(chart, route) is some(direction) and stretch.is_under_way(fix, route.length()) {
     @before_travel = proof_only(@paces())
     @heading = direction
     @is_stopped = false
@@ -377,8 +377,8 @@ pub fn Progress.follow(edit self, chart: Chart, rules: Rules, step: Step) {
     return
   }
 
-  next = @judge(rules, stride.extended(chart, route), fix)
-  @stride = next
+  next = @judge(rules, stretch.extended(chart, route), fix)
+  @stretch = next
 }
 
 // A claim can't edit a value, so it calls these.

@@ -2,7 +2,7 @@ import ./boats { Boat }
 import ./samples { chart_of, fix_at, points, river }
 
 // Fixes at even intervals.
-fn trip(interval: Duration, places: [(F64, F64)]) -> List<Fix> {
+fn fixes_every(interval: Duration, places: [(F64, F64)]) -> List<Fix> {
   List.filled_by(places.size, index => fix_at(interval * index, places[index].0, places[index].1))
 }
 
@@ -21,11 +21,12 @@ fn motions(fixes: [Fix], chart: Chart = river()) -> Text {
 fn on_main(kilometers: [F64]) -> List<(F64, F64)> { kilometers.map(east => (east, 0.0)) }
 
 test "the direction follows the boat up, to a stop and down" {
-  expect motions(trip(3m, on_main([1.0, 2.0, 3.0, 3.02, 2.98, 3.03, 2.5, 2.0]))) == "-uuussdd"
+  expect motions(fixes_every(3m, on_main([1.0, 2.0, 3.0, 3.02, 2.98, 3.03, 2.5, 2.0])))
+    == "-uuussdd"
 }
 
 test "jitter doesn't turn the boat around" {
-  expect motions(trip(1m, on_main([1.0, 1.2, 1.15, 1.4, 1.33, 1.6]))) == "-uuuuu"
+  expect motions(fixes_every(1m, on_main([1.0, 1.2, 1.15, 1.4, 1.33, 1.6]))) == "-uuuuu"
 }
 
 test "a slow boat that reports often is still under way" {
@@ -34,15 +35,15 @@ test "a slow boat that reports often is still under way" {
 }
 
 test "a boat that hardly moves between rare fixes has stopped" {
-  expect motions(trip(1h, on_main([1.0, 5.0, 5.5, 8.0]))) == "-usu"
+  expect motions(fixes_every(1h, on_main([1.0, 5.0, 5.5, 8.0]))) == "-usu"
 }
 
 test "the boat can come down one river and go up another between two fixes" {
-  expect motions(trip(30m, [(40.0, 19.0), (40.0, 10.0), (42.0, 0.0)])) == "-du"
+  expect motions(fixes_every(30m, [(40.0, 19.0), (40.0, 10.0), (42.0, 0.0)])) == "-du"
 }
 
 test "cutting the corner at a junction isn't a turn" {
-  expect motions(trip(1m, [(40.0, 1.5), (40.0, 1.0), (40.1, 0.0), (39.6, 0.0)])) == "-ddd"
+  expect motions(fixes_every(1m, [(40.0, 1.5), (40.0, 1.0), (40.1, 0.0), (39.6, 0.0)])) == "-ddd"
 }
 
 test "a fix from the past doesn't turn the boat around" {
@@ -53,9 +54,9 @@ test "a fix from the past doesn't turn the boat around" {
 test "a bend in a wide river neither stops a moving boat nor moves a moored one" {
   chart = chart_of("channel Wide\nwidth 4000\n{points([(0.0, 0.0), (10.0, 0.0), (10.0, 10.0)])}")
   outside = [(9.5, -1.5), (10.1, -1.5), (10.6, -1.4), (11.1, -1.1), (11.4, -0.6), (11.5, 0.5)]
-  expect motions(trip(3m, outside), chart) == "-uuuuu"
+  expect motions(fixes_every(3m, outside), chart) == "-uuuuu"
   inside = [(9.0, 0.99), (9.0, 1.01), (9.0, 0.99), (9.0, 1.01)]
-  expect motions(trip(3m, inside), chart) == "--ss"
+  expect motions(fixes_every(3m, inside), chart) == "--ss"
 }
 
 // The minutes that 12 km would take, as estimated after each fix.
@@ -70,7 +71,7 @@ fn estimates(fixes: [Fix], chart: Chart = river()) -> Text {
 
 test "upstream and downstream have paces of their own" {
   there_and_back = on_main([30.0, 31.0, 32.0, 29.0, 26.5, 23.5, 24.0, 25.0])
-  expect estimates(trip(5m, there_and_back)) == "- 60 60 - 24 22 60 60"
+  expect estimates(fixes_every(5m, there_and_back)) == "- 60 60 - 24 22 60 60"
 }
 
 // A narrow creek joins a wide river at its bank. Upstream is to the east and the north.
@@ -98,27 +99,28 @@ test "turning up a river never slows the pace downstream, however little of it o
     (33.0 + up, 1.0),
     (27.0 + up, 1.0),
   ]
-  expect estimates(trip(30m, places), creek_and_wide_river()).words().last() == "60"
+  expect estimates(fixes_every(30m, places), creek_and_wide_river()).words().last() == "60"
 }
 
 test "a fix that jumps ahead for a few seconds doesn't change the pace" {
-  expect estimates(trip(10s, on_main([1.0, 1.35, 1.1, 1.15]))) == "- - - -"
-  expect estimates(trip(10s, on_main([1.0, 1.05, 1.4, 1.15]))) == "- - - 40"
+  expect estimates(fixes_every(10s, on_main([1.0, 1.35, 1.1, 1.15]))) == "- - - -"
+  expect estimates(fixes_every(10s, on_main([1.0, 1.05, 1.4, 1.15]))) == "- - - 40"
 }
 
 test "time at a landing doesn't slow the pace" {
-  expect estimates(trip(5m, on_main([1.0, 2.0, 2.0, 2.0, 2.3, 3.3]))) == "- 60 - - - 60"
-  expect estimates(trip(5m, on_main([0.0, 1.0, 2.0, 2.0, 2.0, 2.3, 3.3]))) == "- 60 60 - - 60 60"
+  expect estimates(fixes_every(5m, on_main([1.0, 2.0, 2.0, 2.0, 2.3, 3.3]))) == "- 60 - - - 60"
+  expect estimates(fixes_every(5m, on_main([0.0, 1.0, 2.0, 2.0, 2.0, 2.3, 3.3])))
+    == "- 60 60 - - 60 60"
 }
 
 test "a stop just after turning around takes nothing away" {
-  fixes = trip(5m, on_main([30.0, 31.0, 33.0, 32.0, 32.0, 33.0, 32.0]))
+  fixes = fixes_every(5m, on_main([30.0, 31.0, 33.0, 32.0, 32.0, 33.0, 32.0]))
   expect estimates(fixes) == "- 60 40 - - 40 -"
 }
 
 test "a stop just after a turn at a junction takes nothing away" {
   down_the_creek = [(40.0, 19.0), (40.0, 13.0), (40.0, 1.0)]
-  fixes = trip(30m, down_the_creek + [(42.0, 0.0), (42.0, 0.0), (44.0, 0.0), (41.0, 0.0)])
+  fixes = fixes_every(30m, down_the_creek + [(42.0, 0.0), (42.0, 0.0), (44.0, 0.0), (41.0, 0.0)])
   expect estimates(fixes) == "- 60 30 - - - 30"
 }
 
@@ -137,7 +139,7 @@ fn sharp_fork() -> Chart {
 
 test "a boat that swings at anchor by a fork stays stopped" {
   at_anchor = List.filled(5, (10.5, 0.55)) + List.filled(5, (10.5, 0.64))
-  expect motions(trip(30m, on_main([3.0, 9.0]) + at_anchor), sharp_fork()) == "-uusssssssss"
+  expect motions(fixes_every(30m, on_main([3.0, 9.0]) + at_anchor), sharp_fork()) == "-uusssssssss"
 }
 
 // Side is drawn from the middle of River. Their banks part 5.9 km up River and 6 km up Side.
@@ -156,44 +158,45 @@ fn long_fork() -> Chart {
 test "passing over is left out of the pace just if the way by the junction turns back" {
   // The boat is on the far side of River, out of Side's reach, and then 7.5 km up Side.
   start = each(-1.0, 0.0, 0.03, 1.0)
-  fixes = trip(30m, [(start - 3.0, -1.0), (start, -1.0), (7.2, 2.1)])
+  fixes = fixes_every(30m, [(start - 3.0, -1.0), (start, -1.0), (7.2, 2.1)])
   expect motions(fixes, long_fork()) == "-uu"
   minutes = if start < 0.0 { 43 } else if start == 0.0 { 48 } else { 120 }
   expect estimates(fixes, long_fork()) == "- 120 {minutes}"
 }
 
 test "passing over on the way down isn't a turn, and a stop just after it takes nothing away" {
-  fixes = trip(30m, [(14.4, 4.2), (9.6, 2.8)] + on_main([5.0, 5.0, 3.0]))
+  fixes = fixes_every(30m, [(14.4, 4.2), (9.6, 2.8)] + on_main([5.0, 5.0, 3.0]))
   expect motions(fixes, long_fork()) == "-ddsd"
   expect estimates(fixes, long_fork()) == "- 72 72 - 72"
 }
 
 test "rounding the land at a fork is a turn, even with no time to have gone by the junction" {
-  fixes = trip(each(4m, 30m), [(14.4, 4.2), (9.6, 2.8), (7.7, 0.0)])
+  fixes = fixes_every(each(4m, 30m), [(14.4, 4.2), (9.6, 2.8), (7.7, 0.0)])
   expect motions(fixes, long_fork()) == "-du"
 }
 
 test "a night in which the boat only shifts around a corner is a stop" {
-  down_the_creek = trip(30m, [(40.0, 13.5), (40.0, 7.5), (40.0, 1.5), (40.0, 0.5)])
+  down_the_creek = fixes_every(30m, [(40.0, 13.5), (40.0, 7.5), (40.0, 1.5), (40.0, 0.5)])
   fixes = down_the_creek + [fix_at(12h, 40.5, 0.0), fix_at(13h, 40.5, 0.0), fix_at(14h, 35.0, 0.0)]
   expect estimates(fixes) == "- 60 60 360 - - 60"
   expect motions(fixes) == "-dddssd"
 }
 
 test "a boat that drifts back as it stops loses a stretch only from the way that it came" {
-  fixes = trip(30m, on_main([42.0, 30.0, 31.0, 37.0, 38.0, 37.7, 39.0, 35.0]))
+  fixes = fixes_every(30m, on_main([42.0, 30.0, 31.0, 37.0, 38.0, 37.7, 39.0, 35.0]))
   expect motions(fixes) == "-duuusud"
   expect estimates(fixes) == "- 30 - 60 360 - 60 30"
 }
 
 test "a stop takes back its stretch past a fix that's off the chart or dated earlier" {
   odd = each(fix_at(75m, 8.0, 9.0), fix_at(50m, 8.0, 0.0))
-  fixes = trip(30m, on_main([1.0, 7.0, 8.0])) + [odd, fix_at(90m, 8.0, 0.0), fix_at(2h, 9.0, 0.0)]
+  fixes =
+    fixes_every(30m, on_main([1.0, 7.0, 8.0])) + [odd, fix_at(90m, 8.0, 0.0), fix_at(2h, 9.0, 0.0)]
   expect estimates(fixes) == "- 60 360 360 - 60"
 }
 
 test "a fix that's off the chart costs its stretch, unless it's late" {
-  (before, after) = (trip(10m, on_main([1.0, 3.0])), fix_at(20m, 4.0, 0.0))
+  (before, after) = (fixes_every(10m, on_main([1.0, 3.0])), fix_at(20m, 4.0, 0.0))
   others = List.filled(each(0, 1), fix_at(5m, 2.0, 0.0))  // A late one may be placed first.
   is_late = each(true, false)
   stray = fix_at(if is_late { each(-167h, 9m) } else { each(-169h, 10m, 15m) }, 3.5, 9.0)
@@ -202,7 +205,7 @@ test "a fix that's off the chart costs its stretch, unless it's late" {
 }
 
 test "fixes with the same time don't make the boat infinitely fast" {
-  expect estimates(trip(0s, on_main([1.0, 1.5, 2.0]))) == "- - -"
+  expect estimates(fixes_every(0s, on_main([1.0, 1.5, 2.0]))) == "- - -"
 }
 
 test "one fix from the far future doesn't spoil the pace" {
@@ -240,10 +243,10 @@ fn bend_and_cut(depth: BendDepth, is_in_two: Bool) -> Chart {
 // A boat that makes 200 m a minute takes the cut-off between its second fix and its third.
 fn expect_pace_past_cut(depth: BendDepth, below: Offing, above: Offing) {
   chart = bend_and_cut(depth, each(false, true))
-  (start, way, letters) = each((-Int(below), 1, "-uu"), (2000 + above, -1, "-dd"))
+  (start, sign, letters) = each((-Int(below), 1, "-uu"), (2000 + above, -1, "-dd"))
   by_cut = below + 2000 + above
   fixes =
-    [-2000, 0, by_cut].map(made => fix_at(300ms * made, F64(start + way * made) / 1000.0, 0.0))
+    [-2000, 0, by_cut].map(made => fix_at(300ms * made, F64(start + sign * made) / 1000.0, 0.0))
   expect motions(fixes, chart) == letters
 
   minutes = estimates(fixes, chart).words().last()?.to_int() else panic("there's a pace")
@@ -335,21 +338,21 @@ table Side | north: Int {
 type Stray = no | on_time | late
 
 // A boat that's under way ends the stretch on its `side` of the river.
-data Stretch { gait: Gait, minutes: Minutes, side: Side, stray: Stray }
+data ModelStretch { gait: Gait, minutes: Minutes, side: Side, stray: Stray }
 
-fn Stretch.climb(self) -> Int { @gait.meters_a_minute * @minutes }
+fn ModelStretch.climb(self) -> Int { @gait.meters_a_minute * @minutes }
 
 // It's 1 for upstream, -1 for downstream and 0 for a stop.
-fn Stretch.way(self) -> Int {
+fn ModelStretch.sign(self) -> Int {
   if @gait.meters_a_minute.abs() < 20 { 0 } else { @climb().sign() }
 }
 
-fn north_after(log: [Stretch]) -> Int {
-  log.last_where(stretch => stretch.way() != 0)?.side.north else 0
+fn north_after(log: [ModelStretch]) -> Int {
+  log.last_where(stretch => stretch.sign() != 0)?.side.north else 0
 }
 
 // The log's last stretch didn't go across the river, off the chart or over the top speed.
-fn ends_plainly(log: [Stretch]) -> Bool {
+fn ends_plainly(log: [ModelStretch]) -> Bool {
   [.., last] = log else return true
   across = north_after(log) - north_after(log[..log.size - 1])
   F64(last.climb()).hypot(F64(across)) <= 1.25 * F64(last.climb().abs())
@@ -358,13 +361,13 @@ fn ends_plainly(log: [Stretch]) -> Bool {
 }
 
 // The slow model of `estimates`, for the end of a voyage. It picks what counts from the whole log.
-fn modeled_estimate(log: [Stretch]) -> Text {
-  way = log.last()?.way() else 0
+fn modeled_estimate(log: [ModelStretch]) -> Text {
+  sign = log.last()?.sign() else 0
   var minutes = 0, meters = 0
   for index, stretch in reverse log {
-    was_under_way = index == 0 or log[index - 1].way() == way
-    ran_into_stop = log.get(index + 1)?.way() == 0
-    if way == 0 or stretch.way() != way or not was_under_way or ran_into_stop { continue }
+    was_under_way = index == 0 or log[index - 1].sign() == sign
+    ran_into_stop = log.get(index + 1)?.sign() == 0
+    if sign == 0 or stretch.sign() != sign or not was_under_way or ran_into_stop { continue }
     if not ends_plainly(log[..index + 1]) { continue }
     if minutes > 0 and minutes + stretch.minutes > 30 { break }
     minutes += stretch.minutes
@@ -374,7 +377,7 @@ fn modeled_estimate(log: [Stretch]) -> Text {
   if minutes == 0 { "-" } else { "{(12_000 * minutes).ceil_div(meters)}" }
 }
 
-test "with fixes minutes apart, the estimates agree with the model" (drawn: List<Stretch>) {
+test "with fixes minutes apart, the estimates agree with the model" (drawn: List<ModelStretch>) {
   log = drawn.first_items(100)
   var fixes: List<Fix> = [fix_at(0s, 0.0, 0.0)], modeled: List<Text> = ["-"]
   for index, stretch in log {

@@ -57,7 +57,7 @@ pub fn Timeline.follow(edit self, chart: Chart, rules: Rules, step: Step) {
       }
   }
 
-  // A fix that's off the chart doesn't catch up, but may have come during the mark's stride.
+  // A fix that's off the chart doesn't catch up, but may have come during the mark's stretch.
   if step.outcome is :off_chart(_) and edit @bookmark is some(mark) {
     mark.progress.follow(chart, rules, Step { ..step, before: mark.position })
   }
@@ -79,7 +79,7 @@ pub fn Timeline.follow(edit self, chart: Chart, rules: Rules, step: Step) {
     @bookmark = Bookmark { position, progress: @progress }
   }
 
-  // A stop that late fixes show may be in the mark's last stride, or run on into its next.
+  // A stop that late fixes show may be in the mark's last stretch, or run on into its next.
   was_stopped = @progress.is_stopped
   @progress.follow(chart, rules, step)
   if @progress.is_stopped and not was_stopped {
