@@ -4,7 +4,7 @@ import ./charts { Chart, Direction, Spot }
 import ./pace { Rate }
 import ./plans { Call, Plan }
 import ./progress { Progress }
-import ./ways { Guide, Way }
+import ./distances { Guide, Distance }
 
 pub data Estimate { distance: Int, arrival: Moment? }
 pub data Outlook { next: Estimate, destination: Estimate }
@@ -43,9 +43,11 @@ spec fn ms_for(rate: Rate?, meters: Int) -> Int? {
 
 // The arrival is each direction's meters over its speed, give or take a millisecond, and up to a
 // minute more. There's none only if it needs a speed that isn't known, or at the calendar's end.
-spec fn Rates.predicts(self, leaving: Moment, way: Way, arrival: Moment?) -> Bool {
-  (some(up), some(down)) = (ms_for(@upstream, way.upstream), ms_for(@downstream, way.downstream))
-    else return arrival is none
+spec fn Rates.predicts(self, leaving: Moment, distance: Distance, arrival: Moment?) -> Bool {
+  (some(up), some(down)) = (
+    ms_for(@upstream, distance.upstream),
+    ms_for(@downstream, distance.downstream),
+  ) else return arrival is none
   due = leaving.ms() + up + down
   match arrival {
     some(moment) => due <= moment.ms() <= due + 60_002
@@ -54,23 +56,29 @@ spec fn Rates.predicts(self, leaving: Moment, way: Way, arrival: Moment?) -> Boo
 }
 
 // The boat could make the arrival at these speeds, if it left now and stopped nowhere.
-spec fn Rates.can_make(self, now: Moment, way: Way, arrival: Moment?) -> Bool {
+spec fn Rates.can_make(self, now: Moment, distance: Distance, arrival: Moment?) -> Bool {
   moment = arrival else return true
-  ms_for(@upstream, way.upstream) is some(up)
-    and ms_for(@downstream, way.downstream) is some(down)
+  ms_for(@upstream, distance.upstream) is some(up)
+    and ms_for(@downstream, distance.downstream) is some(down)
     and moment.ms() >= now.ms() + up + down
 }
 
-fn Rates.arrival(self, leaving: Moment, way: Way) -> Moment? {
-  claim @predicts(leaving, way, result)
+fn Rates.arrival(self, leaving: Moment, distance: Distance) -> Moment? {
+  claim @predicts(leaving, distance, result)
   claim if result is some(arrival) { arrival >= leaving }
 
-  up = try time_for(@upstream, way.upstream)
-  down = try time_for(@downstream, way.downstream)
+  up = try time_for(@upstream, distance.upstream)
+  down = try time_for(@downstream, distance.downstream)
   pace.as_written(leaving + up + down)
 }
 
-proof fn further_is_later(rates: Rates, early: Moment, late: Moment, near: Way, far: Way) {
+proof fn further_is_later(
+  rates: Rates,
+  early: Moment,
+  late: Moment,
+  near: Distance,
+  far: Distance,
+) {
   require early <= late, near.upstream <= far.upstream, near.downstream <= far.downstream
   claim if rates.arrival(late, far) is some(last) {
     rates.arrival(early, near) is some(first) and first <= last
@@ -103,8 +111,8 @@ fn Departure.time(self) -> Moment {
 // A call's sailing time, and the part of the trip that comes after it.
 data Sailing {
   time: Moment,
-  onward: Way,  // from that call to the destination
-  stays: Size,  // minutes at those of the calls between that have no sailing time
+  onward: Distance,  // from that call to the destination
+  stays: Size,       // minutes at those of the calls between that have no sailing time
 }
 
 // The arrival at the destination, if the boat sails on time and waits for no later sailing time.
@@ -113,8 +121,8 @@ fn Sailing.arrival(self, rates: Rates) -> Moment? { rates.arrival(@time + 1m * @
 spec fn Sailing.is_from(self, calls: [Call], index: Int) -> Bool {
   0 <= index < calls.size - 1
     and calls[index].sailing == @time
-    and @onward.upstream == calls[index + 1..].sum(call => call.way.upstream)
-    and @onward.downstream == calls[index + 1..].sum(call => call.way.downstream)
+    and @onward.upstream == calls[index + 1..].sum(call => call.distance.upstream)
+    and @onward.downstream == calls[index + 1..].sum(call => call.distance.downstream)
     and @stays == plain_stays_at(calls[index + 1..calls.size - 1])
 }
 
@@ -152,7 +160,7 @@ fn binding_sailing(sailings: [Sailing], rates: Rates) -> Sailing? {
 // What's left of a trip. It's worked out for each call and each change of pace, and not each fix.
 pub type Remainder {
   guide: Guide,       // to the next call
-  onward: Way,        // from there to the destination, by the calls between
+  onward: Distance,   // from there to the destination, by the calls between
   stays: Size,        // minutes at the calls before the destination
   plain_stays: Size,  // the same, at just those that have no sailing time
   sailings: List<Sailing>,
@@ -165,8 +173,8 @@ pub type Remainder {
 pub spec fn Remainder.is_for(self, calls: [Call]) -> Bool {
   not calls.is_empty()
     and @guide.goal == calls[0].spot
-    and @onward.upstream == calls[1..].sum(call => call.way.upstream)
-    and @onward.downstream == calls[1..].sum(call => call.way.downstream)
+    and @onward.upstream == calls[1..].sum(call => call.distance.upstream)
+    and @onward.downstream == calls[1..].sum(call => call.distance.downstream)
     and @stays == calls[..calls.size - 1].sum(call => call.stay)
     and @plain_stays == plain_stays_at(calls[..calls.size - 1])
     and are_sailings(@sailings, calls, 0)
@@ -177,16 +185,16 @@ pub fn Remainder.of(chart: Chart, calls: [Call]) -> Remainder? {
   claim if result is some(remainder) { remainder.is_for(calls) } else { calls.is_empty() }
 
   next = try calls.first()
-  var onward = Way {}, stays: Size = 0, plain_stays: Size = 0, sailings = List<Sailing>()
+  var onward = Distance {}, stays: Size = 0, plain_stays: Size = 0, sailings = List<Sailing>()
   for index in reverse 0..calls.size - 1 {
-    invariant onward.upstream == calls[index + 1..].sum(call => call.way.upstream)
-    invariant onward.downstream == calls[index + 1..].sum(call => call.way.downstream)
+    invariant onward.upstream == calls[index + 1..].sum(call => call.distance.upstream)
+    invariant onward.downstream == calls[index + 1..].sum(call => call.distance.downstream)
     invariant stays == calls[index..calls.size - 1].sum(call => call.stay)
     invariant plain_stays == plain_stays_at(calls[index..calls.size - 1])
     invariant are_sailings(sailings, calls, index)
     invariant if sailings.is_empty() { plain_stays == stays }
 
-    onward = onward.plus(calls[index + 1].way)
+    onward = onward.plus(calls[index + 1].distance)
     stays += calls[index].stay
     match calls[index].sailing {
       some(posted) => sailings.push(Sailing { time: posted, onward, stays: plain_stays })
@@ -213,13 +221,15 @@ pub spec fn Outlook.is_in_order(self, earliest: Moment) -> Bool {
     and if @destination.arrival is some(last) { @next.arrival is some(first) and first <= last }
 }
 
-// The arrival at the destination, if the boat leaves then and takes that way to the next call. It
+// The arrival at the destination, if the boat leaves then and is that far from the next call. It
 // runs on from the last sailing time that it has to wait for, if there's one.
-fn Remainder.last_arrival(self, leaving: Moment, way: Way) -> Moment? {
-  claim if result is some(last) { @rates.arrival(leaving, way) is some(next) and next <= last }
+fn Remainder.last_arrival(self, leaving: Moment, distance: Distance) -> Moment? {
+  claim if result is some(last) {
+    @rates.arrival(leaving, distance) is some(next) and next <= last
+  }
 
   // It's the latest of the arrival with no waiting, and those from each of the sailing times.
-  claim match (@rates.arrival(leaving + 1m * @plain_stays, way.plus(@onward)), result) {
+  claim match (@rates.arrival(leaving + 1m * @plain_stays, distance.plus(@onward)), result) {
     (some(soonest), some(last)) => soonest <= last
       and (every sailing in @sailings { sailing.arrival(@rates) is some(due) and due <= last })
       and (last == soonest or any sailing in @sailings { sailing.arrival(@rates) == last })
@@ -227,55 +237,55 @@ fn Remainder.last_arrival(self, leaving: Moment, way: Way) -> Moment? {
     (none, _) => result is none
   }
 
-  (after_stays, whole_way) = (leaving + 1m * @plain_stays, way.plus(@onward))
-  proof further_is_later(@rates, leaving, after_stays, way, whole_way)
-  unhindered = try @rates.arrival(after_stays, whole_way)
+  (after_stays, whole) = (leaving + 1m * @plain_stays, distance.plus(@onward))
+  proof further_is_later(@rates, leaving, after_stays, distance, whole)
+  unhindered = try @rates.arrival(after_stays, whole)
   binding = @binding else return unhindered
   max(unhindered, try binding.arrival(@rates))
 }
 
-// `way` leads from the boat to the next call.
-fn Remainder.outlook_by(self, way: Way, departure: Departure) -> Outlook {
+// `distance` is from the boat to the next call.
+fn Remainder.outlook_by(self, distance: Distance, departure: Departure) -> Outlook {
   claim result.is_in_order(departure.now)
-  claim result.next.distance == way.length()
-    and result.destination.distance == way.length() + @onward.length()
+  claim result.next.distance == distance.length()
+    and result.destination.distance == distance.length() + @onward.length()
 
   // Whatever the sailing times, no arrival is earlier than the boat could get there.
-  claim @rates.can_make(departure.now, way, result.next.arrival)
-  claim @rates.can_make(departure.now, way.plus(@onward), result.destination.arrival)
+  claim @rates.can_make(departure.now, distance, result.next.arrival)
+  claim @rates.can_make(departure.now, distance.plus(@onward), result.destination.arrival)
 
   // With no sailing time, the arrivals come from the travel and the stays alone.
   claim if departure.sailing is none and @sailings.is_empty() {
-    @rates.predicts(departure.after_stay, way, result.next.arrival)
+    @rates.predicts(departure.after_stay, distance, result.next.arrival)
       and @rates.predicts(
         departure.after_stay + 1m * @stays,
-        way.plus(@onward),
+        distance.plus(@onward),
         result.destination.arrival,
       )
   }
 
   // An arrival that would be a dash without the sailing times is still a dash.
-  claim match @rates.arrival(departure.after_stay, way) {
+  claim match @rates.arrival(departure.after_stay, distance) {
     none => result.next.arrival is none
-    some(_) => @rates.predicts(departure.time(), way, result.next.arrival)
+    some(_) => @rates.predicts(departure.time(), distance, result.next.arrival)
   }
 
-  claim match @rates.arrival(departure.after_stay + 1m * @stays, way.plus(@onward)) {
+  claim match @rates.arrival(departure.after_stay + 1m * @stays, distance.plus(@onward)) {
     none => result.destination.arrival is none
-    some(_) => result.destination.arrival == @last_arrival(departure.time(), way)
+    some(_) => result.destination.arrival == @last_arrival(departure.time(), distance)
   }
 
-  (leaving, whole_way) = (departure.time(), way.plus(@onward))
+  (leaving, whole) = (departure.time(), distance.plus(@onward))
   after_stays = departure.after_stay + 1m * @stays
-  proof further_is_later(@rates, departure.after_stay, after_stays, way, whole_way)
+  proof further_is_later(@rates, departure.after_stay, after_stays, distance, whole)
 
-  has_next = @rates.arrival(departure.after_stay, way) is not none
-  has_last = @rates.arrival(after_stays, whole_way) is not none
-  next = if has_next { @rates.arrival(leaving, way) } else { none }
-  last = if has_last { @last_arrival(leaving, way) } else { none }
+  has_next = @rates.arrival(departure.after_stay, distance) is not none
+  has_last = @rates.arrival(after_stays, whole) is not none
+  next = if has_next { @rates.arrival(leaving, distance) } else { none }
+  last = if has_last { @last_arrival(leaving, distance) } else { none }
   Outlook {
-    next: Estimate { distance: way.length(), arrival: next },
-    destination: Estimate { distance: whole_way.length(), arrival: last },
+    next: Estimate { distance: distance.length(), arrival: next },
+    destination: Estimate { distance: whole.length(), arrival: last },
   }
 }
 
@@ -288,11 +298,11 @@ pub fn Remainder.outlook(
   departure: Departure,
 ) -> Outlook? {
   claim if result is some(outlook) { outlook.is_in_order(departure.now) }
-  claim match (@guide.way_from(chart.junctions, from, going), result) {
-    (some(way), some(outlook)) => outlook == @outlook_by(way, departure)
+  claim match (@guide.distance_from(chart.junctions, from, going), result) {
+    (some(distance), some(outlook)) => outlook == @outlook_by(distance, departure)
     (none, none) => true
     else => false
   }
 
-  @outlook_by(try @guide.way_from(chart.junctions, from, going), departure)
+  @outlook_by(try @guide.distance_from(chart.junctions, from, going), departure)
 }

@@ -22,7 +22,7 @@ pub data Landing { name: Text, along: Size, point: Point }
 pub type Chart {
   pub readonly channels: List<Channel> = [],
   pub readonly junctions: Links = Links(),
-  pub readonly ways: Links = Links(),  // the junctions, and the passages through shared water
+  pub readonly links: Links = Links(),  // the junctions, and the passages through shared water
   shared: ProofOnly<List<SharedWater>> = proof_only([]),
   spans: Map<(ChannelId, ChannelId), List<Span>> = Map(),  // where the first shares the second's
   lower_ends: Map<ChannelId, Size> = Map(),  // the river distance at which each channel starts
@@ -33,8 +33,8 @@ pub type Chart {
   claim every one: Spot {
     every other: Spot {
       if @junctions.has(one, other) {
-        @ways.has(one, other)
-      } else if @ways.has(one, other) {
+        @links.has(one, other)
+      } else if @links.has(one, other) {
         any water in @shared { water.has_passage(one, other) }
       }
     }
@@ -73,7 +73,7 @@ pub fn Chart.add_junction(edit self, one: Spot, other: Spot) {
 
   siblings = copy @junctions.crossings_from(other)
   @junctions.add(one, other)
-  @ways.add(one, other)
+  @links.add(one, other)
   @share_water(one, other)
   for sibling in siblings {
     if sibling.channel != one.channel { @share_water(one, sibling) }
@@ -82,11 +82,11 @@ pub fn Chart.add_junction(edit self, one: Spot, other: Spot) {
 
 fn Chart.share_water(edit self, one: Spot, other: Spot) {
   proved require one.channel != other.channel and are_joined(@junctions, one, other)
-  claim identical(self, Chart { ..old self, ways: @ways, shared: @shared, spans: @spans })
+  claim identical(self, Chart { ..old self, links: @links, shared: @shared, spans: @spans })
 
   for direction in Direction.all {
     water = shared_water.find(@channels, one, other, direction) else continue
-    if not water.is_pool(@channels) { water.add_passages(edit @ways) }
+    if not water.is_pool(@channels) { water.add_passages(edit @links) }
     (narrow, wide) = (water.narrow.channel, water.wide.channel)
     @spans.get_or_insert((narrow, wide), []).push(water.narrow_span)
     @spans.get_or_insert((wide, narrow), []).push(water.wide_span)

@@ -34,19 +34,19 @@ fn nearest(chart: Chart, spot: Spot, direction: Direction, behind: Size) -> read
   if lead(spot, direction, landing) < -behind { none } else { landing }
 }
 
-// The boat is taken to stay in a channel that has a landing ahead. From any other, it may take any
-// branch, but doesn't turn around.
-fn ways_on(chart: Chart, spot: Spot, direction: Direction) -> List<Spot> {
-  claim every way in result { is_onward(chart, direction, spot, way) }
-  claim every way: Spot {
-    if is_branching(chart, direction, spot, way) { result.has(way) }
+// Returns the spots at which the boat's route may stop next. It's taken to stay in a channel that
+// has a landing ahead. From any other, it may take any branch, but doesn't turn around.
+fn stops_onward(chart: Chart, spot: Spot, direction: Direction) -> List<Spot> {
+  claim every stop in result { is_onward(chart, direction, spot, stop) }
+  claim every stop: Spot {
+    if is_branching(chart, direction, spot, stop) { result.has(stop) }
   }
 
   claim if has_landing_ahead(chart, spot, direction, 0) {
-    result is [way]
-      and way.channel == spot.channel
+    result is [stop]
+      and stop.channel == spot.channel
       and any landing in chart.landings_on(spot.channel) {
-        landing.along == way.along and is_nearest(chart, spot, direction, 0, landing)
+        landing.along == stop.along and is_nearest(chart, spot, direction, 0, landing)
       }
   }
 
@@ -54,9 +54,9 @@ fn ways_on(chart: Chart, spot: Spot, direction: Direction) -> List<Spot> {
     return [Spot { ..spot, along: landing.along }]
   }
 
-  var ways = copy chart.junctions.crossings_from(spot)
-  if chart.junctions.next(spot, direction) is some(junction) { ways.push(junction) }
-  ways
+  var stops = copy chart.junctions.crossings_from(spot)
+  if chart.junctions.next(spot, direction) is some(junction) { stops.push(junction) }
+  stops
 }
 
 fn landing_at(chart: Chart, spot: Spot) -> read Landing? {
@@ -148,7 +148,7 @@ fn next_by_water(chart: Chart, from: Spot, direction: Direction) -> NextLanding?
   found = search.shortest(
     from,
     Int.max_value(),
-    spot => ways_on(chart, spot, direction),
+    spot => stops_onward(chart, spot, direction),
     spot => landing_at(chart, spot) is not none,
   )
 
@@ -164,8 +164,8 @@ fn next_by_water(chart: Chart, from: Spot, direction: Direction) -> NextLanding?
     is_clear_for(chart, direction, spot, radius - visit.distance)
   } by {
     if has_landing_ahead(chart, spot, direction, 0) {
-      way = ways_on(chart, spot, direction)[0]
-      prove visit.distance + water_between(spot, way) > radius
+      stop = stops_onward(chart, spot, direction)[0]
+      prove visit.distance + water_between(spot, stop) > radius
     }
   }
 

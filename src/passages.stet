@@ -44,16 +44,16 @@ pub fn rounds_land(chart: Chart, route: Route) -> Bool {
 // that's too far, or would turn back where the boat could pass over instead.
 pub fn route_between(chart: Chart, from: Spot, to: Spot, limit: Int) -> Route? {
   claim if result is some(route) {
-    is_charted(chart.ways, from, route) and route.end() == to and water_along(route.stops) <= limit
+    is_charted(chart.links, from, route) and route.end() == to and water_along(route.stops) <= limit
   }
 
-  claim if result is none { not is_within(chart.ways, from, to, limit) }
+  claim if result is none { not is_within(chart.links, from, to, limit) }
 
   if routes.between(chart.junctions, from, to, limit) is some(route) {
     if route.runs().size <= 1 or rounds_land(chart, route) { return route }
   }
 
-  routes.between(chart.ways, from, to, limit)
+  routes.between(chart.links, from, to, limit)
 }
 
 // The meters upstream that a boat makes as it passes over, from `start` to `end`. The route joins

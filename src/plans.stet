@@ -3,7 +3,7 @@ import ./charts { Spot }
 import ./geo { Place, Point }
 import ./routes { Route }
 import ./steps { Position }
-import ./ways { Way }
+import ./distances { Distance }
 
 const alongside = 200  // meters
 
@@ -15,7 +15,7 @@ pub data Call {
   spot: Spot,
   point: Point,  // the landing's own coordinates
   stay: Minutes,
-  way: Way,                 // from the call before, if there's one
+  distance: Distance,       // from the call before, if there's one
   sailing: Moment? = none,  // a posted time to leave, which takes the place of the stay
 }
 

@@ -36,8 +36,8 @@ fn has_shortcut(chart: Chart, route: Route) -> Bool {
 
 fn Stretch.extended(self, chart: Chart, route: Route) -> Stretch {
   climb = route.runs().sum()
-  lesser_way = (route.length() - climb.abs()) / 2
-  is_mixed = @is_mixed or lesser_way >= min_stretch or has_shortcut(chart, route)
+  lesser_run = (route.length() - climb.abs()) / 2
+  is_mixed = @is_mixed or lesser_run >= min_stretch or has_shortcut(chart, route)
   Stretch { ..self, climb: @climb + climb, is_mixed }
 }
 
@@ -198,10 +198,10 @@ spec data Movement {
 
 // The route is over 1.25 times as long as some way between its ends by the junctions.
 spec fn is_roundabout(chart: Chart, route: Route) -> Bool {
-  any way: Route {
-    routes.is_charted(chart.junctions, route.stops[0], way)
-      and way.stops.last() == route.end()
-      and water_along(route.stops) * 100 > water_along(way.stops) * 125
+  any other: Route {
+    routes.is_charted(chart.junctions, route.stops[0], other)
+      and other.stops.last() == route.end()
+      and water_along(route.stops) * 100 > water_along(other.stops) * 125
   }
 }
 
@@ -298,11 +298,11 @@ pub fn Progress.follow(edit self, chart: Chart, rules: Rules, step: Step) {
 
   // Under way, a pace takes in each plain stretch in its own direction, unless the boat set off or
   // turned around in it. Nothing else changes it.
-  claim @is_stopped or every way: Direction {
-    (now, was) = (@pace(way), (old self).pace(way))
-    was_under_way = not old @is_stopped and (old @heading is none or old @heading == way)
-    if was_under_way and movement is some(made) and made.is_plain(rules, way) {
-      now.adds_to(was, way.gain(0, made.climb), made.time)
+  claim @is_stopped or every direction: Direction {
+    (now, was) = (@pace(direction), (old self).pace(direction))
+    was_under_way = not old @is_stopped and (old @heading is none or old @heading == direction)
+    if was_under_way and movement is some(made) and made.is_plain(rules, direction) {
+      now.adds_to(was, direction.gain(0, made.climb), made.time)
     } else {
       now == was
     }

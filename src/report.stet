@@ -27,7 +27,7 @@ fn motion(progress: Progress) -> Str {
 }
 
 // The columns about the next landing, as many of them as are known.
-fn outlook(chart: Chart, progress: Progress, fix: Fix, spot: Spot) -> List<Text> {
+fn landing_columns(chart: Chart, progress: Progress, fix: Fix, spot: Spot) -> List<Text> {
   direction = progress.heading else return []
   landing = landings.next(chart, Position { fix, spot }, direction) else return []
   arrival = progress.arrival(fix.time, landing.distance).map(moment => local_time(moment, fix))
@@ -42,7 +42,7 @@ fn placed(chart: Chart, progress: Progress, fix: Fix, spot: Spot, is_guess: Bool
     kilometers(chart.river_distance(spot)),
     motion(progress),
   ]
-  row(position + outlook(chart, progress, fix, spot))
+  row(position + landing_columns(chart, progress, fix, spot))
 }
 
 // `progress` has to include this decision's step.

@@ -1,4 +1,4 @@
-// Ways over the water from one spot to another.
+// Routes over the water from one spot to another.
 import ./charts { Direction, Spot }
 import ./links { Links }
 import ./search { Settled, is_settled_within }
@@ -130,20 +130,21 @@ pub fn shortest(links: Links, from: Spot, to: Spot, limit: Int) -> Route? {
     return none
   }
 
-  found = search.shortest(from, limit, spot => ways_toward(links, spot, to), spot => spot == to)
+  found = search.shortest(from, limit, spot => stops_toward(links, spot, to), spot => spot == to)
   spec radius = if found.route is some(best) { water_along(best.stops) - 1 } else { limit }
   proof no_route_is_missed(links, found.settled, from, to, radius)
   found.route
 }
 
-fn ways_toward(links: Links, spot: Spot, goal: Spot) -> List<Spot> {
-  claim every way in result { way.channel == spot.channel or links.has(spot, way) }
-  claim every way: Spot {
-    if is_way_toward(links, spot, goal, way) { result.has(way) }
+// Returns the spots at which a route to the goal may stop next.
+fn stops_toward(links: Links, spot: Spot, goal: Spot) -> List<Spot> {
+  claim every stop in result { stop.channel == spot.channel or links.has(spot, stop) }
+  claim every stop: Spot {
+    if is_stop_toward(links, spot, goal, stop) { result.has(stop) }
   }
 
-  var ways = Direction.all.filter_map(direction => links.next(spot, direction))
-  ways.extend(links.crossings_from(spot))
-  if spot.channel == goal.channel { ways.push(goal) }
-  ways
+  var stops = Direction.all.filter_map(direction => links.next(spot, direction))
+  stops.extend(links.crossings_from(spot))
+  if spot.channel == goal.channel { stops.push(goal) }
+  stops
 }

@@ -94,5 +94,5 @@ test "shared water follows a bend, but doesn't cross the neck of a meander" {
 test "a route can't skip the pool past a river's end" {
   chart = with_river([("Upper", "flows-into River", [(60.0, 0.0), (70.0, 0.0)])])
   (from, to) = (spot(chart, "River", 59_000), spot(chart, "Upper", 3000))
-  expect routes.between(chart.ways, from, to, 9000)?.length() == 4000
+  expect routes.between(chart.links, from, to, 9000)?.length() == 4000
 }

@@ -55,7 +55,7 @@ spec fn half_width(chart: Chart, spot: Spot) -> Int {
 pub spec fn is_no_hop(chart: Chart, rules: Rules, step: Step) -> Bool {
   (some(from), :placed(fix, route)) = (step.before, step.outcome) else return true
   leeway = half_width(chart, from.spot) + half_width(chart, route.end()) + 2 * rules.margin
-  routes.is_charted(chart.ways, from.spot, route)
+  routes.is_charted(chart.links, from.spot, route)
     and (routes.water_along(route.stops) - leeway) * 3600
       <= (fix.time - from.fix.time).ms().abs() * rules.top_speed
 }

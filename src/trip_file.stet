@@ -3,7 +3,7 @@ import time
 import ./chart_file { Statement, parse_name, statements }
 import ./charts { Chart }
 import ./plans { Call, Minutes, Plan, PlannedSpeed }
-import ./ways { Way }
+import ./distances { Distance }
 
 pub table Problem  | message: Str {
   no_calls         | "the trip has no calls"
@@ -55,13 +55,14 @@ fn add_call(edit calls: List<Call>, chart: Chart, statement: Statement) {
     else => fail refusal(statement, :unclear_landing)
   }
 
-  var way = Way {}
+  var distance = Distance {}
   if calls.last() is some(before) {
     if before.name == name { fail refusal(statement, :repeated_call) }
-    way = ways.between(chart.junctions, before.spot, spot) else fail refusal(statement, :no_way)
+    distance =
+      distances.between(chart.junctions, before.spot, spot) else fail refusal(statement, :no_way)
   }
 
-  calls.push(Call { name, spot, point, stay, way })
+  calls.push(Call { name, spot, point, stay, distance })
 }
 
 fn set_sailing(edit calls: List<Call>, statement: Statement) {

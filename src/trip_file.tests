@@ -16,14 +16,14 @@ test "a trip may have comments, indents, CR LF and a byte-order mark" {
         spot: spot(chart, "Main", 30_000),
         point: point(30.0, -0.2),
         stay: 0,
-        way: Way {},
+        distance: Distance {},
       },
       Call {
         name: "Island",
         spot: spot(chart, "Arm", 9000),
         point: point(18.0, 3.1),
         stay: 10_080,
-        way: Way { downstream: 4000 + 9000 },
+        distance: Distance { downstream: 4000 + 9000 },
       },
     ],
     downstream: 200,
@@ -69,8 +69,8 @@ test "the way between two calls on one channel takes a shortcut" {
   var chart = river()
   chart.add_landing("Foot", spot(chart, "Arm", 100), point(10.08, 0.06))
   chart.add_landing("Head", spot(chart, "Arm", 17_800), point(25.84, 0.12))
-  expect parse(chart, "call 0 Foot\ncall 0 Head").calls[1].way
-    == Way { upstream: 16_000, downstream: 100 + 200 }
+  expect parse(chart, "call 0 Foot\ncall 0 Head").calls[1].distance
+    == Distance { upstream: 16_000, downstream: 100 + 200 }
 }
 
 const at_nine = "leave 1970-01-01T09:00:00Z"

@@ -4,7 +4,7 @@ import ./charts { Spot }
 import ./fixes { Fix }
 import ./plans { Call }
 import ./samples { Node, fix_at, network, node_spot, place, point, river, spot }
-import ./ways { Way }
+import ./distances { Distance }
 
 // On Main, Port is at 0.5 km, Middle Town at 30, Pier at 30.3 and Top at 58.
 fn boat_on(trip: Str) -> Boat {
@@ -107,7 +107,7 @@ test "on any route, the calls that are made match a plain model" (
     spot: node_spot(chart, node % 12, spacing),
     point: point(if is_beside { 0.2 } else { 0.201 }, 0.0),
     stay: 0,
-    way: Way {},
+    distance: Distance {},
   })
 
   route = Route { stops: ([start] + stops).map(node => node_spot(chart, node % 12, spacing)) }

@@ -1,9 +1,9 @@
 // Why a search that stops at every junction misses no course, though a course may stop anywhere.
 part of landings
 
-spec fn is_branching(chart: Chart, direction: Direction, spot: Spot, way: Spot) -> Bool {
+spec fn is_branching(chart: Chart, direction: Direction, spot: Spot, stop: Spot) -> Bool {
   not has_landing_ahead(chart, spot, direction, 0)
-    and (chart.junctions.has(spot, way) or chart.junctions.next(spot, direction) == way)
+    and (chart.junctions.has(spot, stop) or chart.junctions.next(spot, direction) == stop)
 }
 
 // Every landing that's ahead on the spot's channel is more than this far off.
@@ -13,13 +13,13 @@ spec fn is_clear_for(chart: Chart, direction: Direction, spot: Spot, distance: I
   }
 }
 
-// The search has taken every way that's within the radius, and hasn't come to a landing.
+// The search has taken every leg that's within the radius, and hasn't come to a landing.
 spec fn is_exhausted(chart: Chart, direction: Direction, settled: Settled, radius: Int) -> Bool {
   every spot, visit in settled {
-    is_clear_for(chart, direction, spot, radius - visit.distance) and every way: Spot {
-      distance = visit.distance + water_between(spot, way)
-      if is_branching(chart, direction, spot, way) and distance <= radius {
-        is_settled_within(settled, way, distance)
+    is_clear_for(chart, direction, spot, radius - visit.distance) and every stop: Spot {
+      distance = visit.distance + water_between(spot, stop)
+      if is_branching(chart, direction, spot, stop) and distance <= radius {
+        is_settled_within(settled, stop, distance)
       }
     }
   }

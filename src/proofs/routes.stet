@@ -1,20 +1,20 @@
 // Why a search that stops at every link misses no route, though a route may stop anywhere.
 part of routes
 
-spec fn is_way_toward(links: Links, spot: Spot, goal: Spot, way: Spot) -> Bool {
-  links.has(spot, way)
-    or (way == goal and spot.channel == goal.channel)
-    or links.next(spot, :upstream) == way
-    or links.next(spot, :downstream) == way
+spec fn is_stop_toward(links: Links, spot: Spot, goal: Spot, stop: Spot) -> Bool {
+  links.has(spot, stop)
+    or (stop == goal and spot.channel == goal.channel)
+    or links.next(spot, :upstream) == stop
+    or links.next(spot, :downstream) == stop
 }
 
-// The search has taken every way that's within the limit, and hasn't come to the goal.
+// The search has taken every leg that's within the limit, and hasn't come to the goal.
 spec fn is_exhausted(links: Links, settled: Settled, goal: Spot, limit: Int) -> Bool {
   not settled.has(goal) and every spot, visit in settled {
-    every way: Spot {
-      distance = visit.distance + water_between(spot, way)
-      if is_way_toward(links, spot, goal, way) and distance <= limit {
-        is_settled_within(settled, way, distance)
+    every stop: Spot {
+      distance = visit.distance + water_between(spot, stop)
+      if is_stop_toward(links, spot, goal, stop) and distance <= limit {
+        is_settled_within(settled, stop, distance)
       }
     }
   }
