@@ -3,7 +3,7 @@ import time
 import ./arrivals { Estimate }
 import ./charts { Chart, Spot }
 import ./fixes { Fix }
-import ./landings
+import ./next_landing
 import ./matching { Decision }
 import ./progress { Progress }
 import ./steps { Position, Step }
@@ -29,7 +29,7 @@ fn motion(progress: Progress) -> Str {
 // The columns about the next landing, as many of them as are known.
 fn landing_columns(chart: Chart, progress: Progress, fix: Fix, spot: Spot) -> List<Text> {
   direction = progress.heading else return []
-  landing = landings.next(chart, Position { fix, spot }, direction) else return []
+  landing = next_landing.find(chart, Position { fix, spot }, direction) else return []
   arrival = progress.arrival(fix.time, landing.distance).map(moment => local_time(moment, fix))
   [landing.name, kilometers(landing.distance), arrival else "-"]
 }
@@ -70,7 +70,8 @@ fn columns(chart: Chart, progress: Progress, decision: Decision) -> List<Text> {
   // The landing is the next one from this spot, and its arrival is estimated from this fix's time.
   claim if decision.step.outcome is :placed(fix, route) {
     if progress.heading is some(heading)
-        and landings.next(chart, Position { fix, spot: route.end() }, heading) is some(landing) {
+        and next_landing.find(chart, Position { fix, spot: route.end() }, heading)
+          is some(landing) {
       result[5] == landing.name
         and result[6] == kilometers(landing.distance)
         and match progress.arrival(fix.time, landing.distance) {

@@ -5,7 +5,7 @@ import ./routes { Route, water_along, water_between }
 import ./search { Settled, is_settled_within }
 import ./steps { Position }
 
-part proofs/landings
+part proofs/next_landing
 
 // A boat this close is at the landing, even if its fix is past it. Otherwise the next landing
 // would flicker while the boat is moored.
@@ -215,7 +215,7 @@ fn all_beside(chart: Chart, point: Point) -> List<Neighbor> {
   found
 }
 
-pub fn next(chart: Chart, here: Position, direction: Direction) -> NextLanding? {
+pub fn find(chart: Chart, here: Position, direction: Direction) -> NextLanding? {
   spec beside = all_beside(chart, here.fix.place.point())
   spec is_at_one_by_water = any landing in chart.landings_on(here.spot.channel) {
     (landing.along - here.spot.along).abs() <= 200

@@ -1,5 +1,5 @@
 // Why a search that stops at every junction misses no course, though a course may stop anywhere.
-part of landings
+part of next_landing
 
 spec fn is_branching(chart: Chart, direction: Direction, spot: Spot, stop: Spot) -> Bool {
   not has_landing_ahead(chart, spot, direction, 0)

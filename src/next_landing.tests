@@ -65,7 +65,7 @@ test "the nearest landing over the ground is next, unless the boat is at one alo
   (along, name, distance) =
     each((47_400, "Ramp", 600), (47_750, "Hut", 0), (47_799, "Lodge", 0), (47_800, "Ramp", 200))
   here = Position { fix: fix_at(0s, F64(along) / 1000.0, -0.4), spot: spot(chart, "Main", along) }
-  expect next(chart, here, :upstream) == NextLanding { name, distance }
+  expect find(chart, here, :upstream) == NextLanding { name, distance }
 }
 
 // The slow model of `next_by_water`, in which a boat moves a node at a time. `way` is 1 or -1.
