@@ -1,10 +1,10 @@
 // Estimates when the boat will reach its next call and its destination.
 import time
 import ./charts { Chart, Direction, Spot }
+import ./distances { Distance, Guide }
 import ./pace { Rate }
 import ./plans { Call, Plan }
 import ./progress { Progress }
-import ./distances { Guide, Distance }
 
 pub data Estimate { distance: Int, arrival: Moment? }
 pub data Outlook { next: Estimate, destination: Estimate }
@@ -172,7 +172,7 @@ pub type Remainder {
 
 pub spec fn Remainder.is_for(self, calls: [Call]) -> Bool {
   not calls.is_empty()
-    and @guide.goal == calls[0].spot
+    and @guide.goal == calls[0].landing.spot
     and @onward.upstream == calls[1..].sum(call => call.distance.upstream)
     and @onward.downstream == calls[1..].sum(call => call.distance.downstream)
     and @stays == calls[..calls.size - 1].sum(call => call.stay)
@@ -202,7 +202,8 @@ pub fn Remainder.of(chart: Chart, calls: [Call]) -> Remainder? {
     }
   }
 
-  (guide, rates) = (Guide(chart.junctions, next.spot), Rates { upstream: none, downstream: none })
+  (guide, rates) =
+    (Guide(chart.junctions, next.landing.spot), Rates { upstream: none, downstream: none })
   binding = binding_sailing(sailings, rates)
   Remainder { guide, onward, stays, plain_stays, sailings, rates, binding }
 }

@@ -1,6 +1,7 @@
 // The network of channels, the junctions that connect them and the landings on their banks.
 import ./channels { Approach, Channel, Meters }
 import ./geo { Point }
+import ./landings { Landing }
 import ./links { Links }
 import ./shared_water { SharedWater, Span }
 
@@ -15,9 +16,6 @@ pub type Direction = upstream | downstream
 pub spec fn Direction.gain(self, from: Int, to: Int) -> Int {
   if self == :upstream { to - from } else { from - to }
 }
-
-// `point` is where the chart draws it, and `along` is the nearest part of its channel.
-pub data Landing { name: Text, along: Size, point: Point }
 
 pub type Chart {
   pub readonly channels: List<Channel> = [],
@@ -41,6 +39,9 @@ pub type Chart {
   }
   claim every water in @shared {
     water.is_unbroken(@channels) and are_joined(@junctions, water.narrow, water.wide)
+  }
+  claim every channel, listed in @landings {
+    every landing in listed { landing.spot.channel == channel }
   }
 
 spec fn are_joined(junctions: Links, one: Spot, other: Spot) -> Bool {
@@ -103,14 +104,14 @@ pub fn Chart.shares_water(self, spot: Spot, other: ChannelId) -> Bool {
 pub fn Chart.add_landing(edit self, name: Str, spot: Spot, point: Point) {
   claim @landings_on(spot.channel).last() is some(added)
     and added.name == name
-    and added.along == spot.along
+    and added.spot == spot
     and identical(added.point, point)
   claim every channel: ChannelId {
     earlier = (old self).landings_on(channel)
     identical(@landings_on(channel).first_items(earlier.size), earlier)
   }
 
-  @landings.get_or_insert(spot.channel, []).push(Landing { name, along: spot.along, point })
+  @landings.get_or_insert(spot.channel, []).push(Landing { name, spot, point })
 }
 
 pub fn Chart.landings_on(self, channel: ChannelId) -> [Landing] { @landings.get(channel) else [] }
@@ -119,16 +120,9 @@ pub fn Chart.find_channel(self, name: Str) -> ChannelId? {
   ChannelId.at(@channels, try @channels.find_where(channel => channel.name == name))
 }
 
-pub fn Chart.find_landings(self, name: Str) -> List<(Spot, Point)> {
-  var found = List<(Spot, Point)>()
-  for channel, landings in @landings {
-    for landing in landings {
-      if landing.name == name {
-        found.push((Spot { channel, along: landing.along }, landing.point))
-      }
-    }
-  }
-
+pub fn Chart.find_landings(self, name: Str) -> List<Landing> {
+  var found = List<Landing>()
+  for _, listed in @landings { found.append(listed.filter(landing => landing.name == name)) }
   found
 }
 

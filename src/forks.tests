@@ -1,8 +1,8 @@
 // Trips through forks of many shapes, judged by their lines. Whose water a fix is in is worked out
 // on a flat map, and not by the program's own geometry.
 import ./boats { Boat }
-import ./samples { chart_of, fix_at, points }
 import ./fixes { Fix }
+import ./samples { chart_of, fix_at, points }
 
 type Width = Int where 60 <= it <= 4000
 type Angle = Int where 3 <= it <= 50      // in degrees

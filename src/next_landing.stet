@@ -1,23 +1,20 @@
 // Finds the landing that the boat will come to next.
-import ./charts { Chart, Direction, Landing, Spot }
+import ./charts { Chart, Direction, Spot }
 import ./geo { Point, whole_meters }
+import ./landings { Landing, alongside }
 import ./routes { Route, water_along, water_between }
 import ./search { Settled, is_settled_within }
 import ./steps { Position }
 
 part proofs/next_landing
 
-// A boat this close is at the landing, even if its fix is past it. Otherwise the next landing
-// would flicker while the boat is moored.
-const alongside = 200
-
 pub data NextLanding { name: Text, distance: Size }
 
 // How far the boat has to go to a landing on its own channel. It's negative for one behind it.
 fn lead(spot: Spot, direction: Direction, landing: Landing) -> Int {
   match direction {
-    :upstream => landing.along - spot.along
-    :downstream => spot.along - landing.along
+    :upstream => landing.spot.along - spot.along
+    :downstream => spot.along - landing.spot.along
   }
 }
 
@@ -46,13 +43,11 @@ fn stops_onward(chart: Chart, spot: Spot, direction: Direction) -> List<Spot> {
     result is [stop]
       and stop.channel == spot.channel
       and any landing in chart.landings_on(spot.channel) {
-        landing.along == stop.along and is_nearest(chart, spot, direction, 0, landing)
+        landing.spot.along == stop.along and is_nearest(chart, spot, direction, 0, landing)
       }
   }
 
-  if nearest(chart, spot, direction, 0) is some(landing) {
-    return [Spot { ..spot, along: landing.along }]
-  }
+  if nearest(chart, spot, direction, 0) is some(landing) { return [landing.spot] }
 
   var stops = copy chart.junctions.crossings_from(spot)
   if chart.junctions.next(spot, direction) is some(junction) { stops.push(junction) }
@@ -62,13 +57,13 @@ fn stops_onward(chart: Chart, spot: Spot, direction: Direction) -> List<Spot> {
 fn landing_at(chart: Chart, spot: Spot) -> read Landing? {
   claim (result is not none) == is_landing(chart, spot)
 
-  chart.landings_on(spot.channel).first_where(landing => landing.along == spot.along)
+  chart.landings_on(spot.channel).first_where(landing => landing.spot.along == spot.along)
 }
 
 // The spot's own channel has a landing ahead, or at most `behind` behind.
 spec fn has_landing_ahead(chart: Chart, spot: Spot, direction: Direction, behind: Int) -> Bool {
   any landing in chart.landings_on(spot.channel) {
-    direction.gain(spot.along, landing.along) >= -behind
+    direction.gain(spot.along, landing.spot.along) >= -behind
   }
 }
 
@@ -80,15 +75,15 @@ spec fn is_nearest(
   behind: Int,
   landing: Landing,
 ) -> Bool {
-  direction.gain(spot.along, landing.along) >= -behind
+  direction.gain(spot.along, landing.spot.along) >= -behind
     and every other in chart.landings_on(spot.channel) {
-      direction.gain(spot.along, other.along) < -behind
-        or (landing.along - spot.along).abs() <= (other.along - spot.along).abs()
+      direction.gain(spot.along, other.spot.along) < -behind
+        or (landing.spot.along - spot.along).abs() <= (other.spot.along - spot.along).abs()
     }
 }
 
 spec fn is_landing(chart: Chart, spot: Spot) -> Bool {
-  any landing in chart.landings_on(spot.channel) { landing.along == spot.along }
+  any landing in chart.landings_on(spot.channel) { landing.spot.along == spot.along }
 }
 
 // The leg carries on along its channel, or turns off one that has no landing ahead.
@@ -118,7 +113,7 @@ fn next_by_water(chart: Chart, from: Spot, direction: Direction) -> NextLanding?
     result is some(answer) and any landing in chart.landings_on(from.channel) {
       is_nearest(chart, from, direction, 200, landing)
         and answer.name == landing.name
-        and answer.distance == max(direction.gain(from.along, landing.along), 0)
+        and answer.distance == max(direction.gain(from.along, landing.spot.along), 0)
     }
   }
 
@@ -128,7 +123,7 @@ fn next_by_water(chart: Chart, from: Spot, direction: Direction) -> NextLanding?
       is_course(chart, from, direction, route)
         and water_along(route.stops) == answer.distance
         and any landing in chart.landings_on(route.end().channel) {
-          landing.along == route.end().along and landing.name == answer.name
+          landing.spot.along == route.end().along and landing.name == answer.name
         }
     }
   }
@@ -187,27 +182,27 @@ fn as_neighbor(landing: Landing, point: Point) -> Neighbor? {
     none => not landing.point.is_within(point, 200)
   }
 
-  if not landing.point.is_within(point, alongside) { return none }
+  if not landing.is_beside(point) { return none }
   Neighbor { name: landing.name, distance: whole_meters(landing.point.distance_to(point)) }
 }
 
 // Returns the landings that are within 200 m over the ground, whichever channel they're on.
 fn all_beside(chart: Chart, point: Point) -> List<Neighbor> {
   claim every near in result {
-    any _, landings in chart.landings {
-      any landing in landings { as_neighbor(landing, point) == near }
+    any _, listed in chart.landings {
+      any landing in listed { as_neighbor(landing, point) == near }
     }
   }
 
-  claim every _, landings in chart.landings {
-    every landing in landings {
+  claim every _, listed in chart.landings {
+    every landing in listed {
       if as_neighbor(landing, point) is some(near) { result.has(near) }
     }
   }
 
   var found = List<Neighbor>()
-  for _, landings in chart.landings {
-    for landing in landings {
+  for _, listed in chart.landings {
+    for landing in listed {
       if as_neighbor(landing, point) is some(near) { found.push(near) }
     }
   }
@@ -218,7 +213,7 @@ fn all_beside(chart: Chart, point: Point) -> List<Neighbor> {
 pub fn find(chart: Chart, here: Position, direction: Direction) -> NextLanding? {
   spec beside = all_beside(chart, here.fix.place.point())
   spec is_at_one_by_water = any landing in chart.landings_on(here.spot.channel) {
-    (landing.along - here.spot.along).abs() <= 200
+    (landing.spot.along - here.spot.along).abs() <= 200
   }
 
   // The nearest that the boat is beside comes first, unless it's at one along its own channel.
@@ -233,7 +228,7 @@ pub fn find(chart: Chart, here: Position, direction: Direction) -> NextLanding? 
   nearby = all_beside(chart, here.fix.place.point())
   own = chart.landings_on(here.spot.channel)
   if nearby.min_by(near => near.distance) is some(closest)
-      and own.all(landing => lead(here.spot, direction, landing).abs() > alongside) {
+      and not own.any(landing => landing.is_near_by_water(here.spot)) {
     return NextLanding { name: closest.name, distance: 0 }
   }
 

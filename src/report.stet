@@ -3,8 +3,8 @@ import time
 import ./arrivals { Estimate }
 import ./charts { Chart, Spot }
 import ./fixes { Fix }
-import ./next_landing
 import ./matching { Decision }
+import ./next_landing
 import ./progress { Progress }
 import ./steps { Position, Step }
 import ./trips { Trip }
@@ -117,10 +117,10 @@ fn trip_columns(chart: Chart, progress: Progress, trip: Trip, step: Step) -> Lis
   claim result.size == 6
   claim if step.outcome is :placed(fix, route) and trip.done < trip.plan.calls.size {
     ahead = trip.outlook(chart, progress, Position { fix, spot: route.end() })
-    tells_of(result[..3], trip.plan.calls[trip.done].name, ahead?.next, fix)
+    tells_of(result[..3], trip.plan.calls[trip.done].landing.name, ahead?.next, fix)
       and tells_of(
         result[3..],
-        trip.plan.calls[trip.plan.calls.size - 1].name,
+        trip.plan.calls[trip.plan.calls.size - 1].landing.name,
         ahead?.destination,
         fix,
       )
@@ -132,8 +132,8 @@ fn trip_columns(chart: Chart, progress: Progress, trip: Trip, step: Step) -> Lis
   (:placed(fix, route), some(next), some(destination)) =
     (step.outcome, calls.first(), calls.last()) else return ["-", "-", "-", "-", "-", "-"]
   outlook = trip.outlook(chart, progress, Position { fix, spot: route.end() })
-  call_columns(next.name, outlook?.next, fix)
-    + call_columns(destination.name, outlook?.destination, fix)
+  call_columns(next.landing.name, outlook?.next, fix)
+    + call_columns(destination.landing.name, outlook?.destination, fix)
 }
 
 pub fn line(chart: Chart, progress: Progress, decision: Decision, trip: Trip? = none) -> Text {

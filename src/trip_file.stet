@@ -2,8 +2,8 @@
 import time
 import ./chart_file { Statement, parse_name, statements }
 import ./charts { Chart }
-import ./plans { Call, Minutes, Plan, PlannedSpeed }
 import ./distances { Distance }
+import ./plans { Call, Minutes, Plan, PlannedSpeed }
 
 pub table Problem  | message: Str {
   no_calls         | "the trip has no calls"
@@ -49,7 +49,7 @@ fn set_speed(edit speed: PlannedSpeed?, statement: Statement) {
 fn add_call(edit calls: List<Call>, chart: Chart, statement: Statement) {
   stay = parse_stay(statement.rest) else fail refusal(statement, :bad_stay)
   name = parse_name(statement.rest[1..]) else fail refusal(statement, :bad_name)
-  (spot, point) = match chart.find_landings(name) {
+  landing = match chart.find_landings(name) {
     [] => fail refusal(statement, :unknown_landing)
     [only] => only
     else => fail refusal(statement, :unclear_landing)
@@ -57,12 +57,12 @@ fn add_call(edit calls: List<Call>, chart: Chart, statement: Statement) {
 
   var distance = Distance {}
   if calls.last() is some(before) {
-    if before.name == name { fail refusal(statement, :repeated_call) }
-    distance =
-      distances.between(chart.junctions, before.spot, spot) else fail refusal(statement, :no_way)
+    if before.landing.name == name { fail refusal(statement, :repeated_call) }
+    distance = distances.between(chart.junctions, before.landing.spot, landing.spot)
+      else fail refusal(statement, :no_way)
   }
 
-  calls.push(Call { name, spot, point, stay, distance })
+  calls.push(Call { landing, stay, distance })
 }
 
 fn set_sailing(edit calls: List<Call>, statement: Statement) {

@@ -1,3 +1,4 @@
+import ./landings { Landing }
 import ./samples { point, river, spot }
 
 // Returns the line and the problem for which the trip is refused.
@@ -12,16 +13,20 @@ test "a trip may have comments, indents, CR LF and a byte-order mark" {
   expect parse(chart, text) == Plan {
     calls: [
       Call {
-        name: "Middle Town",
-        spot: spot(chart, "Main", 30_000),
-        point: point(30.0, -0.2),
+        landing: Landing {
+          name: "Middle Town",
+          spot: spot(chart, "Main", 30_000),
+          point: point(30.0, -0.2),
+        },
         stay: 0,
         distance: Distance {},
       },
       Call {
-        name: "Island",
-        spot: spot(chart, "Arm", 9000),
-        point: point(18.0, 3.1),
+        landing: Landing {
+          name: "Island",
+          spot: spot(chart, "Arm", 9000),
+          point: point(18.0, 3.1),
+        },
         stay: 10_080,
         distance: Distance { downstream: 4000 + 9000 },
       },

@@ -130,13 +130,14 @@ pub fn Trip.follow(edit self, chart: Chart, rules: Rules, step: Step, progress: 
     // The next call is made if the route meets it or the fix is beside it. Any other is only given
     // up as the boat stops at a later one.
     (if @plan.calls.get(old @done) is some(next)
-        and (next.is_met_by(route.stops) or next.is_beside(here.fix.place)) {
+        and (next.landing.is_met_by(route.stops)
+          or next.landing.is_beside(here.fix.place.point())) {
       @done > old @done
     })
       and every index in old @done..@done {
-        @plan.calls[index].is_met_by(route.stops)
-          or @plan.calls[index].is_beside(here.fix.place)
-          or (has_stopped and @plan.calls[@done - 1].is_at(here))
+        @plan.calls[index].landing.is_met_by(route.stops)
+          or @plan.calls[index].landing.is_beside(here.fix.place.point())
+          or (has_stopped and @plan.calls[@done - 1].landing.is_at(here))
       }
   }
 
@@ -149,7 +150,7 @@ pub fn Trip.follow(edit self, chart: Chart, rules: Rules, step: Step, progress: 
 
 fn Trip.departure(self, here: Position) -> Departure {
   now = here.fix.time
-  if @plan.calls.get(@done - 1) is some(last_made) and last_made.is_at(here) {
+  if @plan.calls.get(@done - 1) is some(last_made) and last_made.landing.is_at(here) {
     after_stay = max(@made_at + 1m * last_made.stay, now)
     Departure { now, after_stay, sailing: last_made.sailing }
   } else {

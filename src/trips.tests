@@ -1,10 +1,11 @@
 import time
 import ./boats { Boat }
 import ./charts { Spot }
+import ./distances { Distance }
 import ./fixes { Fix }
+import ./landings { Landing }
 import ./plans { Call }
 import ./samples { Node, fix_at, network, node_spot, place, point, river, spot }
-import ./distances { Distance }
 
 // On Main, Port is at 0.5 km, Middle Town at 30, Pier at 30.3 and Top at 58.
 fn boat_on(trip: Str) -> Boat {
@@ -103,9 +104,11 @@ test "on any route, the calls that are made match a plain model" (
   chart = network([], 1)
   spacing = each(100, 150, 450)
   calls = sites.map(((node, is_beside)) => Call {
-    name: "",
-    spot: node_spot(chart, node % 12, spacing),
-    point: point(if is_beside { 0.2 } else { 0.201 }, 0.0),
+    landing: Landing {
+      name: "",
+      spot: node_spot(chart, node % 12, spacing),
+      point: point(if is_beside { 0.2 } else { 0.201 }, 0.0),
+    },
     stay: 0,
     distance: Distance {},
   })
@@ -128,7 +131,7 @@ test "on any route, the calls that are made match a plain model" (
 }
 
 fn is_abreast(call: Call, boat: Spot) -> Bool {
-  call.spot.channel == boat.channel and (call.spot.along - boat.along).abs() <= 200
+  call.landing.spot.channel == boat.channel and (call.landing.spot.along - boat.along).abs() <= 200
 }
 
 // For each fix, the minutes of arrival at the next call and at the destination.

@@ -9,7 +9,7 @@ spec fn is_branching(chart: Chart, direction: Direction, spot: Spot, stop: Spot)
 // Every landing that's ahead on the spot's channel is more than this far off.
 spec fn is_clear_for(chart: Chart, direction: Direction, spot: Spot, distance: Int) -> Bool {
   every landing in chart.landings_on(spot.channel) {
-    not (0 <= direction.gain(spot.along, landing.along) <= distance)
+    not (0 <= direction.gain(spot.along, landing.spot.along) <= distance)
   }
 }
 
