@@ -2,8 +2,8 @@
 import ./charts { Chart }
 import ./fixes { Fix }
 import ./logbook { Logbook }
+import ./positions { Position, Rules, Speed }
 import ./progress { Progress }
-import ./steps { Position, Rules, Speed }
 import ./trip_file
 import ./trips { Trip }
 

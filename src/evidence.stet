@@ -1,6 +1,7 @@
 // What the fixes so far say about each other, whatever has been decided. Only claims use this.
 import ./charts { Chart }
-import ./steps { Position, Rules, Sighting }
+import ./positions { Position, Rules }
+import ./steps { Sighting }
 
 pub spec data Evidence {
   latest: Sighting? = none,   // the latest fix that was on the chart

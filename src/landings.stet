@@ -2,8 +2,8 @@
 // ground. The next landing and a trip's calls both go by this.
 import ./charts { Spot }
 import ./geo { Point }
+import ./positions { Position }
 import ./routes { Route }
-import ./steps { Position }
 
 // A boat that's within this many meters is at the landing, even if its fix is past it. Otherwise
 // the next landing would flicker while the boat is moored.

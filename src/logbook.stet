@@ -2,9 +2,10 @@
 import ./charts { Chart }
 import ./fixes { Fix }
 import ./matching { Decision, Matcher }
+import ./positions { Rules }
 import ./progress { Progress }
 import ./report
-import ./steps { Rules, Step }
+import ./steps { Step }
 import ./timeline { Timeline }
 import ./trips { Trip }
 

@@ -10,7 +10,7 @@ import ./chart_file { ChartError }
 import ./charts { Chart }
 import ./fixes { Fix }
 import ./logbook { Logbook }
-import ./steps { Rules, Speed }
+import ./positions { Rules, Speed }
 import ./trip_file { TripError }
 import ./trips { Trip }
 

@@ -3,7 +3,8 @@
 import ./charts { Chart }
 import ./evidence { Evidence }
 import ./fixes { Fix }
-import ./steps { Choice, Position, Rules, Sighting, Step }
+import ./positions { Position, Rules }
+import ./steps { Choice, Sighting, Step }
 
 part proofs/matching
 

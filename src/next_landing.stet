@@ -2,9 +2,9 @@
 import ./charts { Chart, Direction, Spot }
 import ./geo { Point, whole_meters }
 import ./landings { Landing, alongside }
+import ./positions { Position }
 import ./routes { Route, water_along, water_between }
 import ./search { Settled, is_settled_within }
-import ./steps { Position }
 
 part proofs/next_landing
 

@@ -2,8 +2,8 @@
 import ./distances { Distance }
 import ./geo { Place }
 import ./landings { Landing }
+import ./positions { Position }
 import ./routes { Route }
-import ./steps { Position }
 
 pub type Minutes = Int where 0 <= it <= 10_080
 pub type PlannedSpeed = Int where 1 <= it <= 200  // in kilometers an hour

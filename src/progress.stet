@@ -3,10 +3,12 @@
 import ./charts { Chart, Direction }
 import ./fixes { Fix }
 import ./geo { whole_meters }
+import ./lateness { is_late }
 import ./pace { Pace, Rate, Sample }
 import ./passages
+import ./positions { Rules }
 import ./routes { Route, last_direction, water_along, water_going }
-import ./steps { Rules, Step }
+import ./steps { Step }
 
 const min_stretch = 100
 const min_stretch_time = 30s
@@ -349,9 +351,7 @@ pub fn Progress.follow(edit self, chart: Chart, rules: Rules, step: Step) {
       or (@is_stopped and (old self).is_going(direction))
   }
 
-  if step.outcome is :off_chart(fix)
-      and step.before is some(last)
-      and not steps.is_late(fix, last) {
+  if step.outcome is :off_chart(fix) and step.before is some(last) and not is_late(fix, last) {
     if edit @stretch is some(stretch) { stretch.is_mixed = true }
   }
 

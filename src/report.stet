@@ -5,8 +5,9 @@ import ./charts { Chart, Spot }
 import ./fixes { Fix }
 import ./matching { Decision }
 import ./next_landing
+import ./positions { Position }
 import ./progress { Progress }
-import ./steps { Position, Step }
+import ./steps { Step }
 import ./trips { Trip }
 
 const column_count = 8

@@ -1,24 +1,10 @@
 // The ways in which one fix can carry on a voyage, and how unlikely each of them is.
-import ./channels { Meters }
 import ./charts { Candidate, Chart, Spot }
 import ./fixes { Fix }
 import ./geo { whole_meters }
 import ./passages
+import ./positions { Position, Rules, allowance }
 import ./routes { Route }
-
-pub type Speed = Int where 1 <= it <= 1000  // in kilometers an hour
-pub data Rules { margin: Meters, top_speed: Speed }
-
-// The most meters that the boat can cover in this time.
-pub fn Rules.range_in(self, time: Duration) -> Int { time.ms().abs() * @top_speed / 3600 }
-
-// A fix, and the spot at which it's been placed.
-pub data Position { fix: Fix, spot: Spot }
-
-// If the clock goes back by more than a week, it's taken to have been wrong.
-const max_delay = 168h
-
-pub fn is_late(fix: Fix, last: Position) -> Bool { 0s < last.fix.time - fix.time <= max_delay }
 
 pub type Outcome =
   | unreadable
@@ -102,15 +88,6 @@ pub proof fn status_follows_the_chart(chart: Chart, rules: Rules, step: Step, fi
   claim if chart.covers(point, rules.margin) and chart.obeys_geometry(point, rules.margin) {
     step.outcome is not :off_chart(_)
   }
-}
-
-// The longest route that the boat could have taken between two positions. Either fix may be as
-// far from its spot as its channel's reach, so that much is allowed on top of the boat's speed.
-// The limit is the same whichever came first, so one wrong time can't strand the boat.
-pub fn allowance(chart: Chart, rules: Rules, from: Position, to: Position) -> Int {
-  rules.range_in(to.fix.time - from.fix.time)
-    + chart.channels[from.spot.channel].reach(rules.margin)
-    + chart.channels[to.spot.channel].reach(rules.margin)
 }
 
 // Costs are on the scale of meters outside a channel's banks. Each has a ceiling, so that one wild

@@ -1,8 +1,10 @@
 // Keeps fixes that arrive late out of the boat's progress. A late fix can't be told from one that
 // follows a wrong time, so it's followed like any other, and undone if the fixes catch up.
 import ./charts { Chart }
+import ./lateness { is_late }
+import ./positions { Position, Rules }
 import ./progress { Progress, discounted, followed }
-import ./steps { Position, Rules, Step }
+import ./steps { Step }
 
 const jitter = 100  // meters
 
@@ -75,7 +77,7 @@ pub fn Timeline.follow(edit self, chart: Chart, rules: Rules, step: Step) {
       @progress.follow(chart, rules, move.step)
       return
     }
-  } else if step.before is some(position) and steps.is_late(fix, position) {
+  } else if step.before is some(position) and is_late(fix, position) {
     @bookmark = Bookmark { position, progress: @progress }
   }
 

@@ -2,10 +2,12 @@
 import ./arrivals { Departure, Outlook, Rates, Remainder }
 import ./charts { Chart }
 import ./fixes { Fix }
+import ./lateness { is_late }
 import ./plans { Plan }
+import ./positions { Position, Rules }
 import ./progress { Progress }
 import ./routes { Route }
-import ./steps { Position, Rules, Step }
+import ./steps { Step }
 
 // A fix that's further than this ahead of the next may have a wrong date.
 const max_lead = 12h
@@ -42,7 +44,7 @@ fn Trip.is_misdated(self, before: Position?, fix: Fix) -> Bool {
       and not (@earlier is some(other) and 0s < other.fix.time - fix.time <= 168h))
 
   last = @on_time else return false
-  if @earlier is some(earlier) and steps.is_late(fix, earlier) { return false }
+  if @earlier is some(earlier) and is_late(fix, earlier) { return false }
   before == last and last.fix.time - fix.time > max_lead
 }
 
@@ -58,7 +60,7 @@ fn Trip.timely(self, step: Step) -> Position? {
   }
 
   :placed(fix, route) = step.outcome else return none
-  if @on_time is some(last) and steps.is_late(fix, last) and not @is_misdated(step.before, fix) {
+  if @on_time is some(last) and is_late(fix, last) and not @is_misdated(step.before, fix) {
     return none
   }
 
