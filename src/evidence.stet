@@ -1,7 +1,8 @@
 // What the fixes so far say about each other, whatever has been decided. Only claims use this.
 import ./charts { Chart }
+import ./choices { Sighting }
 import ./positions { Position, Rules }
-import ./steps { Sighting }
+import ./steps
 
 pub spec data Evidence {
   latest: Sighting? = none,   // the latest fix that was on the chart

@@ -1,15 +1,17 @@
 // Decides which channel the boat took, by the Viterbi algorithm. It keeps every likely account of
 // the fixes that are being held, and releases a fix as soon as they all agree about it.
 import ./charts { Chart }
+import ./choices { Choice, Sighting }
+import ./costs { no_route_cost }
 import ./evidence { Evidence }
 import ./fixes { Fix }
 import ./positions { Position, Rules }
-import ./steps { Choice, Sighting, Step }
+import ./steps { Step }
 
 part proofs/matching
 
 // An account is given up when it costs this much more than the best. That takes more than one fix.
-const beam = steps.no_route_cost + 100
+const beam = no_route_cost + 100
 
 // A receiver may go on sending a stale first position for this long.
 const repeat_window = 5m
@@ -89,8 +91,8 @@ spec fn Account.extends(self, shorter: Account, choice: Choice) -> Bool {
 // The account is one of the matcher's, with one more step that the sighting allows.
 spec fn Matcher.leads_to(self, sighting: Sighting, longer: Account) -> Bool {
   any account in @accounts {
-    steps.choices(@chart, @rules, account.end, sighting) returns _
-      and any choice in steps.choices(@chart, @rules, account.end, sighting) {
+    choices.after(@chart, @rules, account.end, sighting) returns _
+      and any choice in choices.after(@chart, @rules, account.end, sighting) {
         longer.extends(account, choice)
       }
   }
@@ -98,8 +100,8 @@ spec fn Matcher.leads_to(self, sighting: Sighting, longer: Account) -> Bool {
 
 // Each step that the sighting allows after the account is in one of the longer ones.
 spec fn Matcher.has_tried(self, account: Account, sighting: Sighting, longer: [Account]) -> Bool {
-  steps.choices(@chart, @rules, account.end, sighting) returns _
-    and every choice in steps.choices(@chart, @rules, account.end, sighting) {
+  choices.after(@chart, @rules, account.end, sighting) returns _
+    and every choice in choices.after(@chart, @rules, account.end, sighting) {
       any next in longer { next.extends(account, choice) }
     }
 }
@@ -120,7 +122,7 @@ fn Matcher.extended(self, sighting: Sighting) -> List<Account> {
 
   var longer = List<Account>()
   for account in @accounts {
-    for choice in steps.choices(@chart, @rules, account.end, sighting) {
+    for choice in choices.after(@chart, @rules, account.end, sighting) {
       longer.push(Account {
         steps: account.steps + [choice.step],
         end: choice.step.after(),
@@ -343,11 +345,11 @@ pub fn Matcher.add(edit self, reading: Fix?) -> List<Decision> {
   claim if reading is some(fix) and (old self).is_repeat(fix) {
     are_chosen_from(result, (old @accounts).map(account => account.repeated(fix)))
   } else {
-    are_chosen_from(result, prune((old self).extended(steps.sight(@chart, @rules, reading))))
+    are_chosen_from(result, prune((old self).extended(choices.sight(@chart, @rules, reading))))
   }
 
   // While the fixes agree, none is marked `no-route`, not even the first.
-  claim @evidence == (old @evidence).after(@chart, @rules, steps.sight(@chart, @rules, reading))
+  claim @evidence == (old @evidence).after(@chart, @rules, choices.sight(@chart, @rules, reading))
   claim @evidence.is_disputed or has_no_refusal(result)
 
   // Nothing is guessed while there's room to wait.
@@ -359,10 +361,10 @@ pub fn Matcher.add(edit self, reading: Fix?) -> List<Decision> {
   // two spots that the boat could have reached. Then it never is.
   claim if (old @held).is_empty() and old @written is some(from) {
     (result.size == 1 and not result[0].is_guess)
-      != is_ambiguous(@chart, @rules, from, steps.sight(@chart, @rules, reading))
+      != is_ambiguous(@chart, @rules, from, choices.sight(@chart, @rules, reading))
   }
 
-  sighting = steps.sight(@chart, @rules, reading)
+  sighting = choices.sight(@chart, @rules, reading)
   spec seen = @evidence.after(@chart, @rules, sighting)
   if reading is some(fix) and @is_repeat(fix) {
     longer = @accounts.map(account => account.repeated(fix))

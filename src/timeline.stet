@@ -38,10 +38,10 @@ pub fn Timeline.follow(edit self, chart: Chart, rules: Rules, step: Step) {
       and fix.time >= mark.position.fix.time {
     direct = steps.move_to(chart, rules, mark.position, Position { fix, spot: route.end() })
     @bookmark is none and match direct {
-      some(move) if is_much_shorter(step, move.step) => {
-        identical(@progress, followed(discounted(mark.progress), chart, rules, move.step))
+      some(move) if is_much_shorter(step, move) => {
+        identical(@progress, followed(discounted(mark.progress), chart, rules, move))
       }
-      some(move) => identical(@progress, followed(mark.progress, chart, rules, move.step))
+      some(move) => identical(@progress, followed(mark.progress, chart, rules, move))
       none => identical(@progress, followed(old @progress, chart, rules, step))
     }
   } else if old @bookmark is some(mark) {
@@ -73,8 +73,8 @@ pub fn Timeline.follow(edit self, chart: Chart, rules: Rules, step: Step) {
       @progress = mark.progress
 
       // If the late fixes led here, the boat may have carried on after its clock was set back.
-      if is_much_shorter(step, move.step) { @progress.discount() }
-      @progress.follow(chart, rules, move.step)
+      if is_much_shorter(step, move) { @progress.discount() }
+      @progress.follow(chart, rules, move)
       return
     }
   } else if step.before is some(position) and is_late(fix, position) {

@@ -72,7 +72,7 @@ fn Trip.timely(self, step: Step) -> Position? {
 fn Trip.route_to(self, chart: Chart, rules: Rules, step: Step, here: Position) -> Route {
   if step.before == @on_time and step.outcome is :placed(_, route) { return route }
   if steps.move_to(chart, rules, @on_time, here) is some(move)
-      and move.step.outcome is :placed(_, route) {
+      and move.outcome is :placed(_, route) {
     return route
   }
 

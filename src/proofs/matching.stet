@@ -25,21 +25,21 @@ proof fn rivals_are_reachable_spots(
   best = matcher.accounts[0]
   prove every account in matcher.accounts { account.steps.is_empty() and account.end == from }
   prove matcher.has_tried(best, sighting, longer)
-  choices = steps.choices(matcher.chart, matcher.rules, from, sighting)
+  offered = choices.after(matcher.chart, matcher.rules, from, sighting)
 
   prove every account in kept {
-    account.cost >= best.cost and any choice in choices {
+    account.cost >= best.cost and any choice in offered {
       account.steps == [choice.step] and account.end == choice.step.after()
     }
   }
 
   // No one step costs enough to be given up.
-  prove every choice in choices {
+  prove every choice in offered {
     any account in kept { account.end == choice.step.after() }
   }
 
-  spread = any one in choices {
-    any other in choices { one.step.after() != other.step.after() }
+  spread = any one in offered {
+    any other in offered { one.step.after() != other.step.after() }
   }
 
   prove spread == is_ambiguous(matcher.chart, matcher.rules, from, sighting)
@@ -60,7 +60,7 @@ spec fn Account.ends_at(self, sighting: Sighting) -> Bool {
 // best. So while the fixes agree, it can't catch up, and the other accounts have placed every one.
 spec fn Account.suits(self, evidence: Evidence, best_cost: Int) -> Bool {
   latest = evidence.latest else return @end is none and @refuses_nothing()
-  if @end is none { return @cost >= best_cost + steps.no_route_cost }
+  if @end is none { return @cost >= best_cost + no_route_cost }
   evidence.is_disputed or (@refuses_nothing() and @ends_at(latest))
 }
 
@@ -76,17 +76,17 @@ proof fn kept_account_suits(
   require sighting.is_on(matcher.chart, matcher.rules)
   require matcher.grows_into(sighting, longer), are_likeliest(kept, longer)
   require matcher.accounts.has(parent), kept.has(account), account.extends(parent, choice)
-  require steps.choices(matcher.chart, matcher.rules, parent.end, sighting).has(choice)
+  require choices.after(matcher.chart, matcher.rules, parent.end, sighting).has(choice)
   claim account.suits(matcher.evidence.after(matcher.chart, matcher.rules, sighting), kept[0].cost)
 
   best = matcher.accounts[0]
   prove matcher.has_tried(best, sighting, longer) and matcher.has_tried(parent, sighting, longer)
   prove parent.suits(matcher.evidence, best.cost) and best.suits(matcher.evidence, best.cost)
-  best_choices = steps.choices(matcher.chart, matcher.rules, best.end, sighting)
+  best_choices = choices.after(matcher.chart, matcher.rules, best.end, sighting)
   if sighting.candidates.is_empty() {
     prove best_choices[0].cost == 0
   } else if account.end is none {
-    prove account.cost == parent.cost + steps.no_route_cost
+    prove account.cost == parent.cost + no_route_cost
   } else if matcher.evidence.latest is some(latest)
       and sighting.fix is some(fix)
       and not matcher.evidence.after(matcher.chart, matcher.rules, sighting).is_disputed {
@@ -96,11 +96,11 @@ proof fn kept_account_suits(
 
     prove choice.step.outcome is :placed(_, _) and account.ends_at(sighting)
     prove any other in best_choices {
-      other.step.after() == account.end and other.cost < steps.no_route_cost
+      other.step.after() == account.end and other.cost < no_route_cost
     }
 
     // The best account gets to the same spot for less than a refusal, so this one has made none.
-    prove account.cost < best.cost + steps.no_route_cost
+    prove account.cost < best.cost + no_route_cost
     prove parent.end is not none
   }
 }
@@ -119,7 +119,7 @@ proof fn kept_accounts_suit(
 
   prove every account in kept {
     every parent in matcher.accounts {
-      every choice in steps.choices(matcher.chart, matcher.rules, parent.end, sighting) {
+      every choice in choices.after(matcher.chart, matcher.rules, parent.end, sighting) {
         if account.extends(parent, choice) { account.suits(next, kept[0].cost) }
       }
     }

@@ -6,7 +6,7 @@ const rules = Rules { margin: 500, top_speed: 60 }
 fn outcomes(from: (Str, Size), east: F64, fix: Fix) -> List<Text> {
   chart = river()
   before = Position { fix: fix_at(0s, east, 0.0), spot: spot(chart, from.0, from.1) }
-  found = choices(chart, rules, before, sight(chart, rules, fix))
+  found = after(chart, rules, before, sight(chart, rules, fix))
   found.sorted_by(choice => choice.cost).map(choice => match choice.step.outcome {
     :placed(_, route) => chart.channels[route.end().channel].name
     :no_route(_) => "no route"
