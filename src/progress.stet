@@ -6,9 +6,11 @@ import ./geo { whole_meters }
 import ./lateness { is_late }
 import ./pace { Pace, Rate, Sample }
 import ./passages
-import ./positions { Rules }
+import ./positions { Position, Rules }
 import ./routes { Route, last_direction, water_along, water_going }
 import ./steps { Step }
+
+part specs/progress, proofs/progress
 
 const min_stretch = 100
 const min_stretch_time = 30s
@@ -93,10 +95,6 @@ pub type Progress {
     (some(_), none) => false
   }
 
-spec data Paces { upstream: Pace, downstream: Pace }
-
-spec fn Progress.paces(self) -> Paces { Paces { upstream: @upstream, downstream: @downstream } }
-
 pub fn Progress.new() -> Progress { Progress {} }
 
 fn Progress.pace(self, direction: Direction) -> edit Pace {
@@ -108,10 +106,6 @@ pub fn Progress.rate(self, direction: Direction) -> Rate? { @pace(direction).rat
 // The direction that the boat's line gives, unless that's `stopped` or a dash.
 pub fn Progress.going(self) -> Direction? {
   if @is_stopped { none } else { @heading }
-}
-
-spec fn Progress.is_going(self, direction: Direction) -> Bool {
-  @heading == direction and not @is_stopped
 }
 
 fn direction_of(climb: Int) -> Direction {
@@ -183,94 +177,38 @@ fn Progress.judge(edit self, rules: Rules, stretch: Stretch, fix: Fix) -> Stretc
   Stretch(fix)
 }
 
-// What the boat has really done in a stretch, going by its routes and its fixes.
-spec data Movement {
-  climb: Int,
-  time: Duration,
-  straight: Int,     // meters over the ground from its first fix
-  moved: Int,        // meters over the ground from where it last moved
-  waited: Duration,  // since it last moved
-  water: Int,        // meters of its latest route
-  turn: Direction?,
+// Takes in a placed fix, whose route leads from the boat's `last` position.
+fn Progress.advance(
+  edit self,
+  chart: Chart,
+  rules: Rules,
+  last: Position?,
+  fix: Fix,
+  route: Route,
+) {
+  previous = replace(edit @stretch, Stretch(fix))
+  (some(stretch), some(before)) = (previous, last) else return
 
-  // A route passed over, was roundabout or has 100 m each way, a fix was off the chart, or it was
-  // discounted.
-  is_mixed: Bool,
-}
+  // A clock that has gone back says nothing about the boat, so the stretch starts again.
+  if fix.time < before.fix.time { return }
 
-// The route is over 1.25 times as long as some way between its ends by the junctions.
-spec fn is_roundabout(chart: Chart, route: Route) -> Bool {
-  any other: Route {
-    routes.is_charted(chart.junctions, route.stops[0], other)
-      and other.stops.last() == route.end()
-      and water_along(route.stops) * 100 > water_along(other.stops) * 125
-  }
-}
-
-// The stretch up to the end of this step. It's none if the step isn't a later position.
-spec fn Progress.movement(self, chart: Chart, step: Step) -> Movement? {
-  (some(stretch), some(before), :placed(fix, route)) =
-    (@stretch, step.before, step.outcome) else return none
-  if fix.time < before.fix.time { return none }
-  moved = whole_meters(stretch.last_move.place.point().distance_to(fix.place.point()))
-  (waited, water) = (fix.time - stretch.last_move.time, water_along(route.stops))
-  has_passed = passages.is_passage(chart, route)
-  could_turn = not has_passed and moved >= 100 and waited <= 5m * max(moved, water) / 100
-  climb = if has_passed {
-    passages.headway(chart, route, before.fix.place.point(), fix.place.point())
-  } else {
-    water_going(route.stops, :upstream) - water_going(route.stops, :downstream)
+  if passages.is_passage(chart, route) {
+    headway = passages.headway(chart, route, before.fix.place.point(), fix.place.point())
+    next = @judge(rules, stretch.passed_over(headway), fix)
+    @stretch = next
+    return
   }
 
-  Movement {
-    climb: stretch.climb + climb,
-    time: fix.time - stretch.start.time,
-    straight: whole_meters(stretch.start.place.point().distance_to(fix.place.point())),
-    moved,
-    waited,
-    water,
-    turn: if could_turn { turn_on(chart, route) } else { none },
-    is_mixed: stretch.is_mixed
-      or has_passed
-      or is_roundabout(chart, route)
-      or (water_going(route.stops, :upstream) >= 100
-        and water_going(route.stops, :downstream) >= 100),
+  if turn_on(chart, route) is some(direction) and stretch.is_under_way(fix, route.length()) {
+    @before_travel = proof_only(@paces())
+    @heading = direction
+    @is_stopped = false
+    @earlier_pace = none
+    return
   }
-}
 
-// It's a whole stretch of travel that way: 100 m along the river, over at least 30 seconds.
-spec fn Movement.is_stretch(self, direction: Direction) -> Bool {
-  @turn is none and @moved >= 100 and direction.gain(0, @climb) >= 100 and @time >= 30s
-}
-
-// For five minutes or more, it has made under 100 m, or under 1.2 km/h.
-spec fn Movement.is_idle(self) -> Bool {
-  @turn is none
-    and @waited >= 5m
-    and (@moved < 100 or @waited > 5m * max(@moved, @climb.abs()) / 100)
-}
-
-spec fn Movement.shows(self, direction: Direction) -> Bool {
-  @turn == direction or @is_stretch(direction)
-}
-
-spec fn Movement.is_travel(self) -> Bool { @shows(:upstream) or @shows(:downstream) }
-
-// It's a stretch that went one way, not across the river, and no faster than the top speed.
-spec fn Movement.is_plain(self, rules: Rules, direction: Direction) -> Bool {
-  meters = direction.gain(0, @climb)
-  @is_stretch(direction)
-    and not @is_mixed
-    and @straight * 100 <= meters * 125
-    and meters * 3600 <= @time.ms() * rules.top_speed
-}
-
-spec fn Stretch.carries_on(self, earlier: Stretch?, made: Movement, fix: Fix) -> Bool {
-  last_move = if made.moved >= 100 { some(fix) } else { earlier?.last_move }
-  @start == earlier?.start
-    and @climb == made.climb
-    and @is_mixed == made.is_mixed
-    and @last_move == last_move
+  next = @judge(rules, stretch.extended(chart, route), fix)
+  @stretch = next
 }
 
 pub fn Progress.follow(edit self, chart: Chart, rules: Rules, step: Step) {
@@ -351,45 +289,13 @@ pub fn Progress.follow(edit self, chart: Chart, rules: Rules, step: Step) {
       or (@is_stopped and (old self).is_going(direction))
   }
 
-  if step.outcome is :off_chart(fix) and step.before is some(last) and not is_late(fix, last) {
-    if edit @stretch is some(stretch) { stretch.is_mixed = true }
+  match step.outcome {
+    :placed(fix, route) => @advance(chart, rules, step.before, fix, route)
+    :off_chart(fix) => if step.before is some(last) and not is_late(fix, last) {
+      if edit @stretch is some(stretch) { stretch.is_mixed = true }
+    }
+    :no_route(_) | :unreadable => {}
   }
-
-  :placed(fix, route) = step.outcome else return
-  previous = replace(edit @stretch, Stretch(fix))
-  (some(stretch), some(before)) = (previous, step.before) else return
-
-  // A clock that has gone back says nothing about the boat, so the stretch starts again.
-  if fix.time < before.fix.time { return }
-
-  if passages.is_passage(chart, route) {
-    headway = passages.headway(chart, route, before.fix.place.point(), fix.place.point())
-    next = @judge(rules, stretch.passed_over(headway), fix)
-    @stretch = next
-    return
-  }
-
-  if turn_on(chart, route) is some(direction) and stretch.is_under_way(fix, route.length()) {
-    @before_travel = proof_only(@paces())
-    @heading = direction
-    @is_stopped = false
-    @earlier_pace = none
-    return
-  }
-
-  next = @judge(rules, stretch.extended(chart, route), fix)
-  @stretch = next
-}
-
-// A claim can't edit a value, so it calls these.
-pub fn discounted(take progress: Progress) -> Progress {
-  progress.discount()
-  progress
-}
-
-pub fn followed(take progress: Progress, chart: Chart, rules: Rules, step: Step) -> Progress {
-  progress.follow(chart, rules, step)
-  progress
 }
 
 // Estimates when the boat will be this much further on. Nobody knows when a stopped one will leave.
@@ -406,35 +312,4 @@ pub fn Progress.arrival(self, now: Moment, distance: Size) -> Moment? {
     :upstream => @upstream.arrival(now, distance)
     :downstream => @downstream.arrival(now, distance)
   }
-}
-
-// An estimate doesn't depend on the pace in the other direction.
-pub proof fn other_pace_is_ignored(one: Progress, other: Progress, now: Moment, distance: Size) {
-  require one.heading == other.heading, one.is_stopped == other.is_stopped
-  claim if one.heading is some(heading) and one.pace(heading) == other.pace(heading) {
-    one.arrival(now, distance) == other.arrival(now, distance)
-  }
-}
-
-// If one step changes a pace or sets the boat going another way, and the next shows it stopped,
-// then both paces are exactly what they were before the two. This is only here to be proved.
-pub fn stop_leaves_no_trace(
-  before: Progress,
-  chart: Chart,
-  rules: Rules,
-  travel: Step,
-  stop: Step,
-) -> Bool {
-  claim result
-
-  var now = before
-  now.follow(chart, rules, travel)
-  has_traveled = not now.is_stopped
-    and (before.is_stopped or now.heading != before.heading or not now.has_paces_of(before))
-  now.follow(chart, rules, stop)
-  not (has_traveled and now.is_stopped) or now.has_paces_of(before)
-}
-
-fn Progress.has_paces_of(self, other: Progress) -> Bool {
-  @upstream == other.upstream and @downstream == other.downstream
 }
