@@ -180,9 +180,13 @@ pub spec fn Remainder.is_for(self, calls: [Call]) -> Bool {
     and are_sailings(@sailings, calls, 0)
 }
 
-// `calls` are those that remain. It knows no speeds until it's given some.
-pub fn Remainder.of(chart: Chart, calls: [Call]) -> Remainder? {
-  claim if result is some(remainder) { remainder.is_for(calls) } else { calls.is_empty() }
+// `calls` are those that remain.
+pub fn Remainder.of(chart: Chart, calls: [Call], rates: Rates) -> Remainder? {
+  claim if result is some(remainder) {
+    remainder.is_for(calls) and remainder.rates == rates
+  } else {
+    calls.is_empty()
+  }
 
   next = try calls.first()
   var onward = Distance {}, stays: Size = 0, plain_stays: Size = 0, sailings = List<Sailing>()
@@ -202,13 +206,14 @@ pub fn Remainder.of(chart: Chart, calls: [Call]) -> Remainder? {
     }
   }
 
-  (guide, rates) =
-    (Guide(chart.junctions, next.landing.spot), Rates { upstream: none, downstream: none })
+  guide = Guide(chart.junctions, next.landing.spot)
   binding = binding_sailing(sailings, rates)
   Remainder { guide, onward, stays, plain_stays, sailings, rates, binding }
 }
 
-pub fn Remainder.set_rates(edit self, rates: Rates) {
+// A change of pace may change which sailing time binds. There may be hundreds of those, so they're
+// only looked through when the pace changes.
+pub fn Remainder.update_rates(edit self, rates: Rates) {
   claim identical(self, Remainder { ..old self, rates, binding: @binding })
 
   if rates == @rates { return }

@@ -1,5 +1,4 @@
-// Which way the boat is going and how fast, judged over stretches that are long enough to outweigh
-// a fix's jitter.
+// Which way the boat is going and how fast, judged by its stretches of travel.
 import ./charts { Chart, Direction }
 import ./fixes { Fix }
 import ./geo { whole_meters }
@@ -9,66 +8,9 @@ import ./passages
 import ./positions { Position, Rules }
 import ./routes { Route, last_direction, water_along, water_going }
 import ./steps { Step }
+import ./stretches { Stretch, is_roundabout, min_stretch, min_stretch_time, stop_time }
 
 part specs/progress, proofs/progress
-
-const min_stretch = 100
-const min_stretch_time = 30s
-
-// The boat has stopped if it takes this long to move `min_stretch`, which is 1.2 km/h.
-const stop_time = 5m
-
-// The stretch that the boat is making.
-type Stretch {
-  start: Fix,
-  climb: Int = 0,  // meters upstream so far, which are negative going downstream
-  last_move: Fix,  // the last time that the boat was seen to have moved, in any direction
-
-  // It went both ways or off the chart, passed over, may have taken a shortcut, or was discounted.
-  is_mixed: Bool = false,
-}
-
-fn Stretch.new(fix: Fix) -> Stretch { Stretch { start: fix, last_move: fix } }
-
-// The boat may have gone a much shorter way, such as a cut-off, and the fixes can't say which.
-fn has_shortcut(chart: Chart, route: Route) -> Bool {
-  claim result == is_roundabout(chart, route)
-
-  longest = (route.length() * 4 - 1).floor_div(5)
-  routes.shortest(chart.junctions, route.stops[0], route.end(), longest) is not none
-}
-
-fn Stretch.extended(self, chart: Chart, route: Route) -> Stretch {
-  climb = route.runs().sum()
-  lesser_run = (route.length() - climb.abs()) / 2
-  is_mixed = @is_mixed or lesser_run >= min_stretch or has_shortcut(chart, route)
-  Stretch { ..self, climb: @climb + climb, is_mixed }
-}
-
-fn Stretch.passed_over(self, headway: Int) -> Stretch {
-  Stretch { ..self, climb: @climb + headway, is_mixed: true }
-}
-
-// Movement is measured over the ground, since a fix can stay at one spot as the boat rounds the
-// outside of a bend, and can jump between two as it lies still on the inside, or by a fork.
-fn Stretch.moved(self, fix: Fix) -> Size {
-  whole_meters(@last_move.place.point().distance_to(fix.place.point()))
-}
-
-// The boat has moved, and too fast for a stop, either over the ground or over this much water.
-fn Stretch.is_under_way(self, fix: Fix, water: Int) -> Bool {
-  moved = @moved(fix)
-  moved >= min_stretch and fix.time - @last_move.time <= stop_time * max(moved, water) / min_stretch
-}
-
-// Ending at this fix, the stretch was plain travel along the river, at a speed that the boat can
-// make.
-fn Stretch.shows_pace(self, rules: Rules, fix: Fix) -> Bool {
-  straight = whole_meters(@start.place.point().distance_to(fix.place.point()))
-  is_across = straight * 4 > @climb.abs() * 5
-  is_too_fast = @climb.abs() > rules.range_in(fix.time - @start.time)
-  not (@is_mixed or is_across or is_too_fast)
-}
 
 pub type Progress {
   pub readonly heading: Direction? = none,  // It's kept while the boat is stopped.
@@ -138,10 +80,10 @@ fn Progress.take_back_stretch(edit self) {
 pub fn Progress.discount(edit self) {
   claim @paces() == old @before_travel and @before_travel == old @before_travel
   claim @heading == old @heading and @is_stopped == old @is_stopped
-  claim @stretch == (old @stretch).map(stretch => Stretch { ..stretch, is_mixed: true })
+  claim @stretch == (old @stretch).map(stretch => Stretch { ..stretch, flaw: :discounted })
 
   @take_back_stretch()
-  if edit @stretch is some(stretch) { stretch.is_mixed = true }
+  if edit @stretch is some(stretch) { stretch.flaw = :discounted }
 }
 
 // Returns the stretch to carry on with, which is a new one if this fix ends it.
@@ -218,13 +160,13 @@ pub fn Progress.follow(edit self, chart: Chart, rules: Rules, step: Step) {
   // A fix that's off the chart only marks it, and a late one doesn't even do that.
   claim match (step.outcome, movement) {
     (:placed(fix, _), some(made)) if not made.is_travel() and not made.is_idle() => {
-      @stretch is some(stretch) and stretch.carries_on(old @stretch, made, fix)
+      @stretch is some(stretch) and carries_on(stretch, old @stretch, made, fix)
     }
     (:placed(fix, _), _) => @stretch == Stretch(fix)
     (:off_chart(fix), _)
         if step.before is some(last) and not (0s < last.fix.time - fix.time <= 168h) => {
       identical(self, Progress { ..old self, stretch: @stretch })
-        and @stretch == (old @stretch).map(stretch => Stretch { ..stretch, is_mixed: true })
+        and @stretch == (old @stretch).map(stretch => Stretch { ..stretch, flaw: :left_chart })
     }
     else => identical(self, old self)
   }
@@ -291,8 +233,8 @@ pub fn Progress.follow(edit self, chart: Chart, rules: Rules, step: Step) {
 
   match step.outcome {
     :placed(fix, route) => @advance(chart, rules, step.before, fix, route)
-    :off_chart(fix) => if step.before is some(last) and not is_late(fix, last) {
-      if edit @stretch is some(stretch) { stretch.is_mixed = true }
+    :off_chart(fix) => if step.before is some(last) and not is_late(fix, last.fix.time) {
+      if edit @stretch is some(stretch) { stretch.flaw = :left_chart }
     }
     :no_route(_) | :unreadable => {}
   }

@@ -117,7 +117,7 @@ fn call_columns(name: Text, estimate: Estimate?, fix: Fix) -> List<Text> {
 fn trip_columns(chart: Chart, progress: Progress, trip: Trip, step: Step) -> List<Text> {
   claim result.size == 6
   claim if step.outcome is :placed(fix, route) and trip.done < trip.plan.calls.size {
-    ahead = trip.outlook(chart, progress, Position { fix, spot: route.end() })
+    ahead = trip.outlook(chart, Position { fix, spot: route.end() }, progress.going())
     tells_of(result[..3], trip.plan.calls[trip.done].landing.name, ahead?.next, fix)
       and tells_of(
         result[3..],
@@ -132,7 +132,7 @@ fn trip_columns(chart: Chart, progress: Progress, trip: Trip, step: Step) -> Lis
   calls = trip.plan.calls[trip.done..]
   (:placed(fix, route), some(next), some(destination)) =
     (step.outcome, calls.first(), calls.last()) else return ["-", "-", "-", "-", "-", "-"]
-  outlook = trip.outlook(chart, progress, Position { fix, spot: route.end() })
+  outlook = trip.outlook(chart, Position { fix, spot: route.end() }, progress.going())
   call_columns(next.landing.name, outlook?.next, fix)
     + call_columns(destination.landing.name, outlook?.destination, fix)
 }

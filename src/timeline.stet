@@ -8,7 +8,8 @@ import ./steps { Step }
 
 const jitter = 100  // meters
 
-// How things stood at the last position before the clock went back.
+// How things stood at the last position before the clock went back. This goes by the dates that
+// were sent. A trip puts a wrong date right, so its Timekeeper has its own last fix on time.
 data Bookmark { position: Position, progress: Progress }
 
 pub type Timeline { pub readonly progress: Progress = Progress(), bookmark: Bookmark? = none }
@@ -77,7 +78,7 @@ pub fn Timeline.follow(edit self, chart: Chart, rules: Rules, step: Step) {
       @progress.follow(chart, rules, move)
       return
     }
-  } else if step.before is some(position) and is_late(fix, position) {
+  } else if step.before is some(position) and is_late(fix, position.fix.time) {
     @bookmark = Bookmark { position, progress: @progress }
   }
 

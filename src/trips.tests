@@ -29,7 +29,7 @@ fn outlooks_on(trip: Str, log: [(Int, F64)]) -> List<Outlook?> {
   boat = boat_on(trip)
   boat.sail(fixes_for(log)).map(line => {
     here = line.position else panic("the first fix is placed")
-    line.trip?.outlook(boat.chart, line.progress, here)
+    line.trip?.outlook(boat.chart, here, line.progress.going())
   })
 }
 

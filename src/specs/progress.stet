@@ -22,16 +22,7 @@ spec data Movement {
 
   // A route passed over, was roundabout or has 100 m each way, a fix was off the chart, or it was
   // discounted.
-  is_mixed: Bool,
-}
-
-// The route is over 1.25 times as long as some way between its ends by the junctions.
-spec fn is_roundabout(chart: Chart, route: Route) -> Bool {
-  any other: Route {
-    routes.is_charted(chart.junctions, route.stops[0], other)
-      and other.stops.last() == route.end()
-      and water_along(route.stops) * 100 > water_along(other.stops) * 125
-  }
+  is_flawed: Bool,
 }
 
 // The stretch up to the end of this step. It's none if the step isn't a later position.
@@ -57,7 +48,7 @@ spec fn Progress.movement(self, chart: Chart, step: Step) -> Movement? {
     waited,
     water,
     turn: if could_turn { turn_on(chart, route) } else { none },
-    is_mixed: stretch.is_mixed
+    is_flawed: stretch.flaw is not none
       or has_passed
       or is_roundabout(chart, route)
       or (water_going(route.stops, :upstream) >= 100
@@ -87,17 +78,17 @@ spec fn Movement.is_travel(self) -> Bool { @shows(:upstream) or @shows(:downstre
 spec fn Movement.is_plain(self, rules: Rules, direction: Direction) -> Bool {
   meters = direction.gain(0, @climb)
   @is_stretch(direction)
-    and not @is_mixed
+    and not @is_flawed
     and @straight * 100 <= meters * 125
     and meters * 3600 <= @time.ms() * rules.top_speed
 }
 
-spec fn Stretch.carries_on(self, earlier: Stretch?, made: Movement, fix: Fix) -> Bool {
+spec fn carries_on(stretch: Stretch, earlier: Stretch?, made: Movement, fix: Fix) -> Bool {
   last_move = if made.moved >= 100 { some(fix) } else { earlier?.last_move }
-  @start == earlier?.start
-    and @climb == made.climb
-    and @is_mixed == made.is_mixed
-    and @last_move == last_move
+  stretch.start == earlier?.start
+    and stretch.climb == made.climb
+    and (stretch.flaw is not none) == made.is_flawed
+    and stretch.last_move == last_move
 }
 
 // A claim can't edit a value, so it calls these.
