@@ -63,13 +63,33 @@ spec fn Rates.can_make(self, now: Moment, distance: Distance, arrival: Moment?) 
     and moment.ms() >= now.ms() + up + down
 }
 
+fn Rates.travel_time(self, distance: Distance) -> Duration? {
+  up = try time_for(@upstream, distance.upstream)
+  down = try time_for(@downstream, distance.downstream)
+  up + down
+}
+
 fn Rates.arrival(self, leaving: Moment, distance: Distance) -> Moment? {
   claim @predicts(leaving, distance, result)
   claim if result is some(arrival) { arrival >= leaving }
 
-  up = try time_for(@upstream, distance.upstream)
-  down = try time_for(@downstream, distance.downstream)
-  pace.as_written(leaving + up + down)
+  pace.as_written(leaving + try @travel_time(distance))
+}
+
+// The same, where sailing times may have moved the departure from `by_stays` to `leaving`. They
+// never fill a dash, so there's none if the stays alone would put it past the end of the calendar.
+fn Rates.rescheduled_arrival(
+  self,
+  by_stays: Moment,
+  leaving: Moment,
+  distance: Distance,
+) -> Moment? {
+  claim result
+    == if @arrival(by_stays, distance) is none { none } else { @arrival(leaving, distance) }
+
+  travel = try @travel_time(distance)
+  if pace.as_written(by_stays + travel) is none { return none }
+  pace.as_written(leaving + travel)
 }
 
 proof fn further_is_later(
@@ -112,21 +132,23 @@ fn Departure.time(self) -> Moment {
 data Sailing {
   time: Moment,
   onward: Distance,  // from that call to the destination
-  stays: Size,       // minutes at those of the calls between that have no sailing time
+  kept_stays: Size,  // minutes at those of the calls between that have no sailing time
 }
 
 // The arrival at the destination, if the boat sails on time and waits for no later sailing time.
-fn Sailing.arrival(self, rates: Rates) -> Moment? { rates.arrival(@time + 1m * @stays, @onward) }
+fn Sailing.arrival(self, rates: Rates) -> Moment? {
+  rates.arrival(@time + 1m * @kept_stays, @onward)
+}
 
 spec fn Sailing.is_from(self, calls: [Call], index: Int) -> Bool {
   0 <= index < calls.size - 1
     and calls[index].sailing == @time
     and @onward.upstream == calls[index + 1..].sum(call => call.distance.upstream)
     and @onward.downstream == calls[index + 1..].sum(call => call.distance.downstream)
-    and @stays == plain_stays_at(calls[index + 1..calls.size - 1])
+    and @kept_stays == kept_stays_at(calls[index + 1..calls.size - 1])
 }
 
-spec fn plain_stays_at(calls: [Call]) -> Int {
+spec fn kept_stays_at(calls: [Call]) -> Int {
   calls.sum(call => if call.sailing is none { call.stay } else { 0 })
 }
 
@@ -159,15 +181,15 @@ fn binding_sailing(sailings: [Sailing], rates: Rates) -> Sailing? {
 
 // What's left of a trip. It's worked out for each call and each change of pace, and not each fix.
 pub type Remainder {
-  guide: Guide,       // to the next call
-  onward: Distance,   // from there to the destination, by the calls between
-  stays: Size,        // minutes at the calls before the destination
-  plain_stays: Size,  // the same, at just those that have no sailing time
+  guide: Guide,        // to the next call
+  onward: Distance,    // from there to the destination, by the calls between
+  listed_stays: Size,  // minutes at the calls before the destination, as the file gives them
+  kept_stays: Size,    // the same, without those that a sailing time takes the place of
   sailings: List<Sailing>,
   pub readonly rates: Rates,
   binding: Sailing?,
 }
-  claim if @sailings.is_empty() { @plain_stays == @stays }
+  claim if @sailings.is_empty() { @kept_stays == @listed_stays }
   claim is_binding(@binding, @sailings, @rates)
 
 pub spec fn Remainder.is_for(self, calls: [Call]) -> Bool {
@@ -175,8 +197,8 @@ pub spec fn Remainder.is_for(self, calls: [Call]) -> Bool {
     and @guide.goal == calls[0].landing.spot
     and @onward.upstream == calls[1..].sum(call => call.distance.upstream)
     and @onward.downstream == calls[1..].sum(call => call.distance.downstream)
-    and @stays == calls[..calls.size - 1].sum(call => call.stay)
-    and @plain_stays == plain_stays_at(calls[..calls.size - 1])
+    and @listed_stays == calls[..calls.size - 1].sum(call => call.stay)
+    and @kept_stays == kept_stays_at(calls[..calls.size - 1])
     and are_sailings(@sailings, calls, 0)
 }
 
@@ -189,26 +211,26 @@ pub fn Remainder.of(chart: Chart, calls: [Call], rates: Rates) -> Remainder? {
   }
 
   next = try calls.first()
-  var onward = Distance {}, stays: Size = 0, plain_stays: Size = 0, sailings = List<Sailing>()
+  var onward = Distance {}, listed_stays: Size = 0, kept_stays: Size = 0, sailings = List<Sailing>()
   for index in reverse 0..calls.size - 1 {
     invariant onward.upstream == calls[index + 1..].sum(call => call.distance.upstream)
     invariant onward.downstream == calls[index + 1..].sum(call => call.distance.downstream)
-    invariant stays == calls[index..calls.size - 1].sum(call => call.stay)
-    invariant plain_stays == plain_stays_at(calls[index..calls.size - 1])
+    invariant listed_stays == calls[index..calls.size - 1].sum(call => call.stay)
+    invariant kept_stays == kept_stays_at(calls[index..calls.size - 1])
     invariant are_sailings(sailings, calls, index)
-    invariant if sailings.is_empty() { plain_stays == stays }
+    invariant if sailings.is_empty() { kept_stays == listed_stays }
 
     onward = onward.plus(calls[index + 1].distance)
-    stays += calls[index].stay
+    listed_stays += calls[index].stay
     match calls[index].sailing {
-      some(posted) => sailings.push(Sailing { time: posted, onward, stays: plain_stays })
-      none => plain_stays += calls[index].stay
+      some(posted) => sailings.push(Sailing { time: posted, onward, kept_stays })
+      none => kept_stays += calls[index].stay
     }
   }
 
   guide = Guide(chart.junctions, next.landing.spot)
   binding = binding_sailing(sailings, rates)
-  Remainder { guide, onward, stays, plain_stays, sailings, rates, binding }
+  Remainder { guide, onward, listed_stays, kept_stays, sailings, rates, binding }
 }
 
 // A change of pace may change which sailing time binds. There may be hundreds of those, so they're
@@ -227,25 +249,34 @@ pub spec fn Outlook.is_in_order(self, earliest: Moment) -> Bool {
     and if @destination.arrival is some(last) { @next.arrival is some(first) and first <= last }
 }
 
-// The arrival at the destination, if the boat leaves then and is that far from the next call. It
-// runs on from the last sailing time that it has to wait for, if there's one.
-fn Remainder.last_arrival(self, leaving: Moment, distance: Distance) -> Moment? {
+// The arrival at the destination, if the boat is that far from the next call. It runs on from the
+// last sailing time that the boat has to wait for, if there's one.
+fn Remainder.last_arrival(self, departure: Departure, distance: Distance) -> Moment? {
   claim if result is some(last) {
-    @rates.arrival(leaving, distance) is some(next) and next <= last
+    @rates.arrival(departure.time(), distance) is some(next) and next <= last
   }
 
-  // It's the latest of the arrival with no waiting, and those from each of the sailing times.
-  claim match (@rates.arrival(leaving + 1m * @plain_stays, distance.plus(@onward)), result) {
-    (some(soonest), some(last)) => soonest <= last
-      and (every sailing in @sailings { sailing.arrival(@rates) is some(due) and due <= last })
-      and (last == soonest or any sailing in @sailings { sailing.arrival(@rates) == last })
-    (some(_), none) => any sailing in @sailings { sailing.arrival(@rates) is none }
-    (none, _) => result is none
+  // Unless the stays alone give a dash, it's the latest of the arrival with no waiting, and those
+  // from each of the sailing times.
+  claim if @rates.arrival(departure.after_stay + 1m * @listed_stays, distance.plus(@onward))
+      is none {
+    result is none
+  } else {
+    match (@rates.arrival(departure.time() + 1m * @kept_stays, distance.plus(@onward)), result) {
+      (some(soonest), some(last)) => soonest <= last
+        and (every sailing in @sailings { sailing.arrival(@rates) is some(due) and due <= last })
+        and (last == soonest or any sailing in @sailings { sailing.arrival(@rates) == last })
+      (some(_), none) => any sailing in @sailings { sailing.arrival(@rates) is none }
+      (none, _) => result is none
+    }
   }
 
-  (after_stays, whole) = (leaving + 1m * @plain_stays, distance.plus(@onward))
-  proof further_is_later(@rates, leaving, after_stays, distance, whole)
-  unhindered = try @rates.arrival(after_stays, whole)
+  // The stays are counted as if they all came before the travel.
+  whole = distance.plus(@onward)
+  by_stays = departure.after_stay + 1m * @listed_stays
+  leaving = departure.time() + 1m * @kept_stays
+  proof further_is_later(@rates, departure.time(), leaving, distance, whole)
+  unhindered = try @rates.rescheduled_arrival(by_stays, leaving, whole)
   binding = @binding else return unhindered
   max(unhindered, try binding.arrival(@rates))
 }
@@ -264,7 +295,7 @@ fn Remainder.outlook_by(self, distance: Distance, departure: Departure) -> Outlo
   claim if departure.sailing is none and @sailings.is_empty() {
     @rates.predicts(departure.after_stay, distance, result.next.arrival)
       and @rates.predicts(
-        departure.after_stay + 1m * @stays,
+        departure.after_stay + 1m * @listed_stays,
         distance.plus(@onward),
         result.destination.arrival,
       )
@@ -276,22 +307,19 @@ fn Remainder.outlook_by(self, distance: Distance, departure: Departure) -> Outlo
     some(_) => @rates.predicts(departure.time(), distance, result.next.arrival)
   }
 
-  claim match @rates.arrival(departure.after_stay + 1m * @stays, distance.plus(@onward)) {
+  claim match @rates.arrival(departure.after_stay + 1m * @listed_stays, distance.plus(@onward)) {
     none => result.destination.arrival is none
-    some(_) => result.destination.arrival == @last_arrival(departure.time(), distance)
+    some(_) => result.destination.arrival == @last_arrival(departure, distance)
   }
 
-  (leaving, whole) = (departure.time(), distance.plus(@onward))
-  after_stays = departure.after_stay + 1m * @stays
+  whole = distance.plus(@onward)
+  spec after_stays = departure.after_stay + 1m * @listed_stays
   proof further_is_later(@rates, departure.after_stay, after_stays, distance, whole)
 
-  has_next = @rates.arrival(departure.after_stay, distance) is not none
-  has_last = @rates.arrival(after_stays, whole) is not none
-  next = if has_next { @rates.arrival(leaving, distance) } else { none }
-  last = if has_last { @last_arrival(leaving, distance) } else { none }
+  next = @rates.rescheduled_arrival(departure.after_stay, departure.time(), distance)
   Outlook {
     next: Estimate { distance: distance.length(), arrival: next },
-    destination: Estimate { distance: whole.length(), arrival: last },
+    destination: Estimate { distance: whole.length(), arrival: @last_arrival(departure, distance) },
   }
 }
 
