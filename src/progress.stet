@@ -119,40 +119,6 @@ fn Progress.judge(edit self, rules: Rules, stretch: Stretch, fix: Fix) -> Stretc
   Stretch(fix)
 }
 
-// Takes in a placed fix, whose route leads from the boat's `last` position.
-fn Progress.advance(
-  edit self,
-  chart: Chart,
-  rules: Rules,
-  last: Position?,
-  fix: Fix,
-  route: Route,
-) {
-  previous = replace(edit @stretch, Stretch(fix))
-  (some(stretch), some(before)) = (previous, last) else return
-
-  // A clock that has gone back says nothing about the boat, so the stretch starts again.
-  if fix.time < before.fix.time { return }
-
-  if passages.is_passage(chart, route) {
-    headway = passages.headway(chart, route, before.fix.place.point(), fix.place.point())
-    next = @judge(rules, stretch.passed_over(headway), fix)
-    @stretch = next
-    return
-  }
-
-  if turn_on(chart, route) is some(direction) and stretch.is_under_way(fix, route.length()) {
-    @before_travel = proof_only(@paces())
-    @heading = direction
-    @is_stopped = false
-    @earlier_pace = none
-    return
-  }
-
-  next = @judge(rules, stretch.extended(chart, route), fix)
-  @stretch = next
-}
-
 pub fn Progress.follow(edit self, chart: Chart, rules: Rules, step: Step) {
   spec movement = (old self).movement(chart, step)
 
@@ -231,13 +197,36 @@ pub fn Progress.follow(edit self, chart: Chart, rules: Rules, step: Step) {
       or (@is_stopped and (old self).is_going(direction))
   }
 
-  match step.outcome {
-    :placed(fix, route) => @advance(chart, rules, step.before, fix, route)
-    :off_chart(fix) => if step.before is some(last) and not is_late(fix, last.fix.time) {
-      if edit @stretch is some(stretch) { stretch.flaw = :left_chart }
-    }
-    :no_route(_) | :unreadable => {}
+  if step.outcome is :off_chart(fix)
+      and step.before is some(last)
+      and not is_late(fix, last.fix.time) {
+    if edit @stretch is some(stretch) { stretch.flaw = :left_chart }
   }
+
+  :placed(fix, route) = step.outcome else return
+  previous = replace(edit @stretch, Stretch(fix))
+  (some(stretch), some(before)) = (previous, step.before) else return
+
+  // A clock that has gone back says nothing about the boat, so the stretch starts again.
+  if fix.time < before.fix.time { return }
+
+  if passages.is_passage(chart, route) {
+    headway = passages.headway(chart, route, before.fix.place.point(), fix.place.point())
+    next = @judge(rules, stretch.passed_over(headway), fix)
+    @stretch = next
+    return
+  }
+
+  if turn_on(chart, route) is some(direction) and stretch.is_under_way(fix, route.length()) {
+    @before_travel = proof_only(@paces())
+    @heading = direction
+    @is_stopped = false
+    @earlier_pace = none
+    return
+  }
+
+  next = @judge(rules, stretch.extended(chart, route), fix)
+  @stretch = next
 }
 
 // Estimates when the boat will be this much further on. Nobody knows when a stopped one will leave.

@@ -44,16 +44,16 @@ fn has_shortcut(chart: Chart, route: Route) -> Bool {
   routes.shortest(chart.junctions, route.stops[0], route.end(), longest) is not none
 }
 
-// `climb` is the route's meters upstream, less those downstream.
-fn flaw_in(chart: Chart, route: Route, climb: Int) -> Flaw? {
-  each_way = (route.length() - climb.abs()) / 2
-  if each_way >= min_stretch { return :went_both_ways }
-  if has_shortcut(chart, route) { :had_shortcut } else { none }
-}
-
 pub fn Stretch.extended(self, chart: Chart, route: Route) -> Stretch {
   climb = route.runs().sum()
-  Stretch { ..self, climb: @climb + climb, flaw: @flaw else flaw_in(chart, route, climb) }
+  each_way = (route.length() - climb.abs()) / 2
+  flaw: Flaw? = match @flaw {
+    none if each_way >= min_stretch => :went_both_ways
+    none if has_shortcut(chart, route) => :had_shortcut
+    else => @flaw
+  }
+
+  Stretch { ..self, climb: @climb + climb, flaw }
 }
 
 pub fn Stretch.passed_over(self, headway: Int) -> Stretch {
