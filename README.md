@@ -1,75 +1,42 @@
 # riverkm
 
-Rewrites a riverboat's position fixes as distances along a branching river. It decides which channel
-the boat took, and estimates when it will reach the next landing, and the calls of a [trip](#trips).
+On a river like the Amazon, the straight-line distance to a town means little. riverkm reads a boat's
+position fixes as they arrive, and rewrites each one as a river kilometer. It decides which channel the
+boat took, and estimates when it will reach the next landing.
+
+## An example
+From this folder, build the program, and give it a chart of the rivers and a file of fixes:
 
     stet release -o out/riverkm
     out/riverkm examples/manaus.chart examples/trip.fixes
 
-Leave out the second file to read fixes from standard input as they arrive:
+It writes one line for each fix:
+
+    2027-01-07T06:00:00-04:00	ok	Amazonas	1443.45	-	-	-	-
+    2027-01-07T06:30:00-04:00	ok	Amazonas	1451.56	upstream	Careiro da Várzea	42.38	2027-01-07T09:07:00-04:00
+    2027-01-07T07:00:00-04:00	ok	Amazonas	1459.10	upstream	Careiro da Várzea	34.85	2027-01-07T09:19:00-04:00
+    2027-01-07T07:30:00-04:00	ok	Paraná do Careiro	1467.14	upstream	Careiro da Várzea	26.80	2027-01-07T09:10:00-04:00
+    2027-01-07T08:00:00-04:00	off-chart	-	-	-	-	-	-
+    2027-01-07T08:30:00-04:00	ok	Paraná do Careiro	1483.27	upstream	Careiro da Várzea	10.67	2027-01-07T09:10:00-04:00
+    2027-01-07T09:10:00-04:00	ok	Paraná do Careiro	1493.95	upstream	Careiro da Várzea	0.00	2027-01-07T09:10:00-04:00
+    2027-01-07T09:30:00-04:00	ok	Paraná do Careiro	1493.94	stopped	Careiro da Várzea	0.01	-
+    2027-01-07T10:00:00-04:00	ok	Paraná do Careiro	1500.44	upstream	Iranduba	36.85	2027-01-07T12:18:00-04:00
+    2027-01-07T10:10:00-04:00	ok	Solimões	1511.18	downstream	Jatuarana	69.13	-
+    2027-01-07T10:30:00-04:00	ok	Negro	1512.60	upstream	Manaus	9.61	2027-01-07T11:06:00-04:00
+    2027-01-07T10:50:00-04:00	ok	Negro	1518.99	upstream	Manaus	3.21	2027-01-07T11:01:00-04:00
+
+At 07:30, the boat has turned into the Paraná do Careiro, and is going upstream at kilometer 1467.14. Its
+next landing is Careiro da Várzea, which is 26.80 km away by water, and it should be there at 09:10. The
+fix at 08:00 is far from any channel.
+
+To follow a live receiver, leave out the second file, and the fixes are read from standard input:
 
     cat examples/trip.fixes | out/riverkm examples/manaus.chart
 
-## Fixes
-A fix is a line with an RFC 3339 time, a latitude and a longitude in decimal degrees, between spaces,
-tabs or commas. Blank lines, and lines that start with `#`, are skipped.
+For your own river, write a [chart](#charts). For arrivals at your own calls, add a [trip](#trips). Read the
+[limits](#limits) before you rely on the answers. [NOTES.md](NOTES.md) has the finer rules.
 
-    2027-01-07T07:30:00-04:00 -3.1885 -59.5920
-
-## Output
-Each fix gets one line of eight columns, between tabs: time, status, channel, river kilometer,
-direction, next landing, kilometers to it by water, and arrival time. A dash means "not known".
-
-    2027-01-07T07:30:00-04:00  ok         Paraná do Careiro  1467.14  upstream  Careiro da Várzea  26.80  2027-01-07T09:10:00-04:00
-    2027-01-07T08:00:00-04:00  off-chart  -                  -        -         -                  -      -
-
-| Status | Meaning |
-|-|-|
-| `ok` | No other position is likely, given the lines already written. |
-| `guess` | This is the likeliest position, but the fix couldn't be held until it was clear. |
-| `off-chart` | The fix is far from every channel. |
-| `no-route` | It's near a channel, but not one that the boat could have reached by water in the time. |
-| `unreadable` | The line isn't a fix. Its number goes to standard error. |
-
-The direction is `upstream`, `downstream` or `stopped`. Near a fork, fixes are held until the channel
-is clear. Any that are still held at the end of the input, or at Ctrl-C, are written then.
-
-The first fix on the chart waits too, since receivers often start with a stale position, and it's `no-route`
-if the next few contradict it. Fixes that repeat its latitude and longitude exactly, within five minutes of it
-and with no other charted fix between, don't confirm it. They wait with it, and stand or are given up
-together. **If the hold runs out first, they stand,** and the good fixes are then `no-route` until the boat
-could have got there. So for a receiver that repeats a stale position many times, raise `--hold`.
-
-The boat is **at a landing** within 200 m along the landing's channel. It's also at one if its placed fix is
-within 200 m, over the ground, of the landing's own coordinates, whichever channel it's placed on. Once the
-boat has gone either way, the nearest such landing is its next, at 0.00 km, unless it's at one along its own
-channel. Its channel and kilometer don't change for that, and other distances are still measured from there.
-**This reaches across narrow land,** so passing within 200 m of a landing on other water counts as being at
-it, and can make a call.
-
-An arrival time comes from the boat's recent pace in that direction. The fixes can't show just when it
-tied up, so once it shows as `stopped`, the stretch that ran into the stop no longer counts. If that
-leaves no pace, the arrival is a dash until there is one. **A call that's too short to show as
-`stopped` still counts as slow travel,** and makes the next arrivals late. A call is sure to show if
-the boat lies still for five minutes plus two gaps between fixes, which is 65 minutes with a fix
-every 30, as long as those fixes are placed and come in order.
-
-A stretch that went across the river, off the chart or faster than the top speed is left out of the
-pace, though it still sets the direction. It went across if its straight line is over 1.25 times its
-meters along the river. **A turn that falls between two fixes still counts as slow travel,** if the
-boat ends up further on.
-
-The fixes can't say whether the boat took a cut-off between two of them. So a stretch is also left out if
-the route between two of its fixes is over 1.25 times the shortest way between them by the junctions.
-
-The boat's allowance between two fixes is what the top speed covers, plus the margin and half of the
-channel's width at each end. **A wild fix that's within the allowance is placed at once,** and may
-show a wrong direction for a line.
-
-A fix that's up to a week late, or is sent again, gets its line. When the fixes catch up, the direction
-and the pace carry on from the last one that was on time. A call that only late fixes show may still
-count as slow travel.
-
+## Options
 | Option | Default | Meaning |
 |-|-|-|
 | `--hold FIXES` | 8 | The most fixes to hold. With a fix every few seconds, raise it to get fewer guesses. |
@@ -79,6 +46,46 @@ count as slow travel.
 
 It exits with 1 if a line was unreadable, with 2 for a bad option, chart or trip, or a file that it can't
 read, with 101 if it can't write its output, and with 141 if its reader goes away.
+
+## Fixes
+A fix is a line with an RFC 3339 time, a latitude and a longitude in decimal degrees, between spaces,
+tabs or commas. Blank lines, and lines that start with `#`, are skipped.
+
+    2027-01-07T07:30:00-04:00 -3.1885 -59.5920
+
+## Output
+Each line has eight columns, between tabs. They are the time, the status, the channel, the river kilometer,
+the direction, the next landing, the kilometers to it by water, and the arrival time. The direction is
+`upstream`, `downstream` or `stopped`. A dash means that something isn't known.
+
+| Status | Meaning |
+|-|-|
+| `ok` | No other position is likely, given the lines already written. |
+| `guess` | This is the likeliest position, but the fix couldn't be held until it was clear. |
+| `off-chart` | The fix is far from every channel. |
+| `no-route` | It's near a channel, but not one that the boat could have reached by water in the time. |
+| `unreadable` | The line isn't a fix. Its number goes to standard error. |
+
+A fix that's `ok` or a `guess` has been *placed* on a channel. The boat is never placed further from its last
+position than its *allowance*. That's what the top speed covers in the time, plus the margin and half of the
+channel's width at each end.
+
+Near a fork, fixes are held until the channel is clear. The first fix on the chart waits too, since
+receivers often start with a stale position, and it's `no-route` if the next few contradict it. Any fixes
+that are still held at the end of the input, or at Ctrl-C, are written then.
+
+The boat is *at a landing* within 200 m along the landing's channel. It's also at one if its placed fix is
+*beside* it, which means within 200 m of the landing's own coordinates over the ground, whichever channel
+the fix is placed on.
+
+An arrival time comes from the boat's recent *pace*, which is kept separately for upstream and downstream.
+The pace is measured over *stretches* of travel. A stretch ends at the first fix that's 100 m along the
+river and 30 seconds from its start, so with fixes minutes apart, it's the gap between two of them.
+Stretches that don't show plain travel, such as a stop, a turn or a crossing, are left out.
+
+A fix is *late* if it's dated up to a week before the last placed one that was on time, as an old one that's
+sent again is. It still gets its line. When the fixes catch up, the direction and the pace carry on from the
+last one that was on time.
 
 ## Charts
 A chart is a text file, such as [examples/manaus.chart](examples/manaus.chart). Lines that start with
@@ -97,11 +104,9 @@ A chart is a text file, such as [examples/manaus.chart](examples/manaus.chart). 
 Channels are connected only where the chart says so, however close they come. A joining end, or a
 landing, has to be within 500 m of the channel's banks.
 
-Where two channels are joined, or are both joined to a third at the same place, a boat may pass between
-them in the water that they share, from their junction to where their banks first part. It stays on its
-channel while it's in the water of both, and is followed when it leaves by the other. That isn't a turn,
-but the stretch is left out of the pace if the way by the junction would have turned back. Start rivers
-that meet at the very same point. The banks are compared every 50 m, so a shorter islet may be missed.
+Where two channels are joined, or are both joined to a third at the same place, a boat may *pass over* from
+one to the other in the water that they share, from their junction to where their banks first part. So start
+rivers that meet at the very same point.
 
 ## Trips
 A trip lists the boat's own calls in order, and the last is its destination. Its file has blank lines,
@@ -133,33 +138,19 @@ destination, kilometers to it by way of the remaining calls, and arrival. At 07:
 All are dashes if the fix isn't placed, or once the last call is made. If no water leads to the next
 call, only the names are given.
 
-The way to each call is the shortest by the chart's junctions, and may turn around anywhere. But if the
-line says `upstream` or `downstream`, and the next call can be reached going only that way, it's the
-shortest such way.
+The next call is made by the first placed fix that's at its landing, or whose route from the last position
+comes within 200 m along its channel, whether the boat stops or not. That line already names the following
+call, and one fix makes several if its route meets them in order.
+
+Passing a later call does nothing. But if the direction turns from `upstream` or `downstream` to `stopped`
+at one, the first call remaining at that landing is made, and those before it are dropped. A stop at the
+call last made drops nothing.
 
 Arrivals are given even while the boat is stopped. Each direction's meters go at that direction's pace,
 or at its planned speed while there's no pace. An arrival that needs a direction with neither is a dash.
 The destination's includes the stays at the remaining calls before it. While the boat is at the call last
 made, it's taken to leave when that stay is up, counted from the fix that made it. Once that has passed,
 or anywhere else, it leaves at the fix's time. Only the written times are rounded up to the minute.
-
-The next call is made by the first placed fix that's [at its landing](#output), or whose route from the last
-position comes within 200 m along its channel, whether the boat stops or not. That line already names the
-following call, and one fix makes several if its route meets them in order. A late fix makes and drops none,
-and the one that catches up is judged from the last that was on time.
-
-A route between two fixes on one channel keeps to that channel, if the allowance lets it. **So a boat that
-takes a cut-off between two fixes may make a call on the bend that it never went around.**
-
-Passing a later call does nothing. But if the direction turns from `upstream` or `downstream` to `stopped`
-at one, the first call remaining at that landing is made, and those before it are dropped. A stop at the
-call last made drops nothing. **A call that the fixes never show stays next until the boat stops at a
-later one,** and until then the distances and arrivals go back by way of it.
-
-A placed fix's date is taken as wrong if the next placed fix is over 12 hours earlier, and wouldn't be late
-without it. From then on, the trip treats it as having that next fix's time, also for a stay that it began.
-Its own line and the calls that it made stand, and the first eight columns still go by the date that was sent.
-**Two fixes in a row with a wrong date aren't put right.** If they're a day ahead, no call is made for a day.
 
 ### Sailing times
 If the boat sails from a call at a posted hour, however early it got in, add a `leave` line. Its time is
@@ -180,27 +171,65 @@ A `leave` is refused if its time can't be read or has anything after it, if it h
 it's a call's second or the destination's, or if it isn't later than the `leave` before it.
 
 ## Limits
+The program has only been tried on made-up voyages, and never on a real boat's log.
+
+**Input**
+- A last line that's cut inside its longitude is taken as a good fix.
+- A chart point that has lost its minus sign is accepted.
+- The banks of shared water are compared every 50 m, so a shorter islet may be missed.
+
+**Positions**
+- A wild fix that's within the allowance is placed at once, and may show a wrong direction. One such fix
+  can put the boat behind a narrow island for many `ok` lines, or make a call for good.
+- The allowance is given again at every fix, so with frequent fixes the top speed limits little.
+- A wrong guess stands. Later lines can stay `ok` on that channel, even far from shared water. Or they may
+  be `no-route` until the boat could have gone around by water.
+- Sparse fixes can be placed across a meander's neck of about 160 m or less.
+- A boat that leaves the chart and comes back on unconnected water is `no-route`, until the program is
+  started again or the missing channel is drawn.
+- If a stale first position is repeated until the hold runs out, it stands, and the good fixes are `no-route`
+  until the boat could have got there. For a receiver that does that, raise `--hold`.
 - Repeats of the first fix may be given up where one alone would stand. That happens if the boat could
   have reached the next fixes from the first one's time, but not from the last repeat's.
+
+**Arrival times**
+- A call that's too short to show as `stopped` counts as slow travel, and makes the next arrivals late. A
+  call is sure to show if the boat lies still for five minutes plus two gaps between fixes, as long as those
+  fixes are placed and come in order. With a fix every 30 minutes, that's 65 minutes.
+- A call that only late fixes show may count as slow travel too.
+- So does turning around on one channel between two fixes, if the boat ends up further on.
+- So does crossing the river and coming back within one stretch.
+
+**Trips**
+- Being at a landing reaches across narrow land. Passing within 200 m of one on other water counts as being
+  at it, and can make a call.
+- A boat that takes a cut-off between two fixes may make a call on the bend that it never went around.
+- A call that the fixes never show stays next until the boat stops at a later one. Until then, the distances
+  and arrivals go back by way of it.
+- Shifting berth can end a round trip before it starts, since it looks like a stop at the destination. That
+  doesn't happen if the trip begins with a call there.
+- Mooring over 200 m from a landing loses its sailing time.
+- A restart forgets the calls made.
+- One fix that's dated far ahead is put right by the next, but two in a row aren't. If they're a day ahead,
+  no call is made for a day.
 - A fix that's dated far behind can leave a stay out of the arrivals, if it makes the call or comes next.
 
 ## What's proved, and what's tested
-The proofs are for any chart and any fixes. They don't rule out a panic, a kill or an endless run.
+The rules below are proved for any chart and any fixes, except where they say that something is only tested.
+The proofs don't rule out a panic, a kill or an endless run. `stet prove` checks them, and
+`stet test --scripts` runs the tests.
 
-A *spot* is a place on a channel's middle line, and a *route* is the way by water from one spot to the
-next. A route *passes over* if it changes channel in shared water, and not at a junction.
-
-A fix is *beside* a landing if it's within 200 m of it over the ground. Like every distance on the earth,
-that one is only tested.
+A *spot* is a place on a channel's middle line, and a *route* is the way by water from one spot to the next.
+Every distance on the earth is only tested, including the 200 m that put a fix beside a landing.
 
 **Lines**
 - Each fix that's read gets exactly one line, in order, even if reading then fails or is interrupted.
   The program never waits for input with more than `--hold` fixes unanswered.
 - A line is never withdrawn. Each one carries on from the last position that was written, and its
   columns come from its own fix and position.
-- Only tested: reading options, charts and fixes, telling a fix from a comment, how times, numbers
-  and directions are spelled, that no name holds a tab or a line break, and that lines aren't left in
-  a buffer.
+- Reading options, charts and fixes is only tested, as are telling a fix from a comment and the spelling of
+  times, numbers and directions. It's also only tested that no name holds a tab or a line break, and that
+  lines aren't left in a buffer.
 
 **Positions**
 - A fix is only placed where a straight part of a channel comes nearest to it, within the margin.
@@ -208,8 +237,7 @@ that one is only tested.
   is rests on one fact of geometry, which is only tested: a channel that's some distance out of reach
   has to run at least that far to come within it.
 - The boat never hops. Each position is joined to the one before by a route that changes channel only
-  at the chart's junctions, or in shared water. That route is no longer than the allowance, which is
-  given again at every fix, so with frequent fixes the top speed limits little.
+  at the chart's junctions, or in shared water. That route is no longer than the allowance.
 - Shared water starts where its two channels are joined, to each other or to one spot on a third. At
   least every 50 m from there, the middle or a bank of one is in the other's water.
 - Once the boat has a position, a fix is `no-route` only if no such route leads to any of its spots.
@@ -217,23 +245,22 @@ that one is only tested.
   reach. A point is left out only for one that's as near, and at most a width and two margins along.
 - The first fixes may be given up as stale. But no fix is `no-route` while each one's spots could all
   be reached from all those of the last fix on the chart. And if any fix is on the chart, one is placed.
-- While the first fix waits, a repeat of it changes no account's score, and each account puts it where it
-  has the boat, or gives it up if it has it nowhere. Telling which fixes are repeats is only tested, and so is
-  that the others then fare as they would after one alone.
-- Only tested: distances on the earth, where the banks are, that shared water runs all the way to where
-  they part, and the kilometer that a spot is given.
+- Only tests check where the banks are, that shared water runs all the way to where they part, and which
+  kilometer a spot is given.
 
 **`ok` and `guess`**
-- An *account* is one way to place all of the held fixes, with a score for how likely it is. The program
-  keeps the best one for each spot where the boat may be, unless its score is far behind.
+- An *account* is one way to place all of the held fixes, with a cost for how unlikely it is. The program
+  keeps the best one for each spot where the boat may be, unless it costs far more than the best of all.
 - A line is a `guess` just if, as it's written, those accounts disagree about its fix, or about an earlier
   one that's written with it.
-- A guess drops the accounts that disagree with it. So the next lines may be `ok` on the guessed
-  channel, though the boat is still in the water of two.
+- A guess drops the accounts that disagree with it.
 - Nothing is guessed until the hold is full or the input ends.
 - If the boat has a position and nothing is held, a fix that it could have reached at just one spot is
   `ok` at once. One that it could have reached at two never is.
-- Only tested: that the scores favor the channel that the boat really took, keep it on its own in
+- While the first fix waits, a repeat of it changes no account's cost, and each account puts it where it
+  has the boat, or gives it up if it has it nowhere. Telling which fixes are repeats is only tested, and so is
+  that the others then fare as they would after one alone.
+- Only tests check that the costs favor the channel that the boat really took, keep it on its own in
   shared water, and follow it out by the other.
 
 **The next landing**
@@ -244,14 +271,12 @@ that one is only tested.
   a landing ahead. There's only a dash if there's no such landing, or no direction yet.
 - The distance is the length of that way by water.
 
-**Direction, pace and arrival.** A *stretch* of travel ends once the boat has gone 100 m along the river,
-over at least 30 seconds. That's measured along its routes, or along the two channels where it passes over.
+**Direction, pace and arrival**
+- A stretch is measured along the boat's routes, or along the two channels where it passes over.
 - Under way, the direction is that of the boat's last stretch, or of its last turn at a junction.
-- A pace takes in just the stretches that went its own way, each with its meters and its time. It leaves
-  out those in which the boat set off, was seen to turn or took a route that passes over, and those
-  that went across the river or over the top speed, or had an `off-chart` fix that wasn't late.
-  It also leaves out those with a route that's over 1.25 times the shortest way by the junctions.
-  An estimate ignores the other pace.
+- Under way, a pace takes in just the stretches that went in its own direction, each with its meters and its
+  time, apart from those that [NOTES.md](NOTES.md#direction-and-pace) says are left out. An estimate ignores
+  the other pace.
 - 100 m in one direction between two fixes adds nothing to the pace in the other. The exception is
   jitter: if a stretch has already got 100 m without ending, going back is subtracted from it.
 - The boat turns to `stopped` just if it has made under 1.2 km/h, over five minutes or more, since it
@@ -260,14 +285,11 @@ over at least 30 seconds. That's measured along its routes, or along the two cha
 - While it's stopped, both paces are exactly what they were before its last stretch, however many
   fixes the stop took to show. Only the direction that it was going loses anything.
 - An arrival is the distance over the pace, rounded up by at most a minute, and is never in the past.
-- **Two detours still count as slow travel:** turning around on one channel between two fixes, if the boat
-  ends up further on, and crossing the river and back within one stretch.
 - The fix that catches up after late ones carries on from the last that was on time, if the boat could
   have, and if the clock went back by at most a week. If so, the late ones no longer add to either
-  pace, and take away at most the two stretches next to that fix. So a call that only late fixes show
-  still counts as slow travel if it was in an older stretch. Among the late fixes, one that goes back
-  again only starts a new stretch.
-- Only tested: how far past a junction makes a turn, when a route passes over instead of going by the
+  pace, and take away at most the two stretches next to that fix. Among the late fixes, one that goes
+  back again only starts a new stretch.
+- Only tests check how far past a junction makes a turn, when a route passes over instead of going by the
   junction, its headway when it does, how long a call has to be to show, and how good the estimates are.
 
 **Trips**
@@ -288,10 +310,10 @@ over at least 30 seconds. That's measured along its routes, or along the two cha
 - The destination's arrival is the latest of these: the one with no waiting for a sailing time, and the one
   that's counted from each remaining sailing time.
 - A sailing time changes no distance, and fills no dash.
-- Only tested: **what those rules are given to work from.** That's the trip as it's read, the route by which
+- **What those rules are given to work from is only tested.** That's the trip as it's read, the route by which
   each fix is judged, the way to the next call, how much of a way goes in each direction, and which
   stay or sailing time holds where the boat is.
-- Also only tested: that distances and arrivals are written whenever they're known, that one route makes
+- It's also only tested that distances and arrivals are written whenever they're known, that one route makes
   all of the calls that it meets in order and no others, that a stop does skip, and that a sailing time never
   changes which calls are made.
 
@@ -299,4 +321,3 @@ The tests include noisy and wild voyages, plain models of the routes, the next l
 the estimates and a trip's ways, calls and sailing times, calls that begin and end anywhere between fixes,
 late fixes, wrong dates, stale starts, moorings on every side of a landing, cut-offs, forks and confluences
 of many shapes, and a week of fixes, one a second, on a chart as long as the Amazon, with a trip and without.
-The voyages are all made up, and it hasn't been tried on a real boat's log.
