@@ -21,81 +21,87 @@
 11. My destination's arrival is never before the next call's, and neither is in the past.
 12. A trip never changes the first eight columns, or when a line is written.
 13. A sailing time changes only the trip's two arrivals, and never a name, a distance or which calls
-    are made. With no `leave` line, the arrivals come from the travel and the stays alone.
+    are made.
 14. A sailing time never gives me an arrival that's earlier than I could get there.
 15. A placed fix that's on time, and within 200 m of my next call, always makes it.
 
 ## Other rules
+
+### Channels
 - Kilometers are true distances along each channel. So where a side channel comes back to the main
   one at an island's head, the kilometer steps by the difference in their lengths.
-- In water that two channels share, the boat stays on the one that it's on. A channel's water reaches
-  half its width past each end, so the kilometer may pause while the boat crosses a confluence.
-  It leaves that pool by a river that it's going along, rather than one whose end it's only passing.
+- A route between two fixes on one channel keeps to that channel, if the allowance lets it.
+- In water that two channels share, the boat stays on the one that it's on. It's followed from its first
+  fix that's out of that channel's water and in a joined one's. But if the next held fix is back, the
+  first may be taken for a wild one.
 - If the boat goes by a junction, or within 100 m of it, and comes out by the other channel before the
   hold is full, its held fixes in shared water are put on that one from the junction on.
-- "The same place" on a third channel is the same meter along it. Two rivers that are drawn from points
-  a little apart can only be passed between through the third's water.
-- The boat is followed from its first fix that's out of its channel's water and in a joined one's.
-  But if the next held fix is back, the first may be taken for a wild one. And the pool past one
+- A channel's water reaches half its width past each end, so the kilometer may pause while the boat
+  crosses a confluence. It leaves that pool by a river that it's going along. Being in the pool past one
   river's end isn't enough by itself, since the boat may only be passing.
+- Two channels join a third at "the same place" only at the same meter along it. Two that are drawn from
+  points a little apart can only be passed between through the third's water.
+
+### The first fix
+- The first fix on the chart waits for a second. If the hold runs out with no other on the chart, it
+  stands.
+- A repeat of it has exactly its latitude and longitude, is dated within five minutes of it either way,
+  and has no other charted fix between. Repeats neither confirm it nor help to choose a channel. They wait
+  with it, and stand or are given up together. If two fixes have contradicted them when the hold runs
+  out, they're given up.
+
+### Direction and pace
+- The direction is known once the boat has made a stretch, or has clearly turned at a junction. Such a
+  turn takes 100 m over the ground, and at least 1.2 km/h by its route.
 - Passing over isn't a turn. Its direction is the way that the boat went along the two channels, or
   the way that it came out beyond their shared water. Going around the land between them is a turn.
-- A stretch in which the boat passed over is left out of the pace if the way by the junction turns
-  back at all, or is too long for the time. Otherwise it counts, with that way's meters.
-- The very first fix waits for a second, since receivers often start with a stale position. If the
-  next few contradict it, it's marked `no-route`. If the hold runs out with no other on the chart, it
-  stands.
-- A repeat of that fix may be dated up to five minutes before it too. It doesn't help to choose a
-  channel either. If two fixes have contradicted them when the hold runs out, they're given up.
-- A boat that leaves the chart and comes back on unconnected water is `no-route`, until the program is
-  started again or the missing channel is drawn.
-- If the channel still isn't clear after the hold, the likeliest one is written as a `guess`, which
-  stands like any other line.
-- After a wrong guess, fixes may be marked `no-route` until the boat could have gone around by water.
-- A fix that's dated before the one before it is still placed, but changes no direction or pace.
-  Other late fixes carry on from it. The first that isn't late carries on from the last that wasn't,
-  unless the clock went back by over a week, or the boat couldn't have got there in the time.
-- The stretches on both sides of that last fix don't count if the late ones turned to `stopped`, or
-  ended 100 m nearer to the new one, as they do when a clock is set back.
-- The direction is known once the boat has gone 100 m along the river, over at least 30 seconds, or
-  has clearly turned at a junction. It has stopped if it makes less than 1.2 km/h for five minutes.
-  A turn at a junction takes 100 m over the ground too, and at least that speed by its route.
-- The next landing is the next one ahead on the boat's own channel. If there's none, it's the nearest
-  by any branch ahead, again keeping to a channel that has one. The boat's plans aren't known, so that
-  may be on a branch that it won't take.
+- A pace covers up to the last 30 minutes of travel in its direction, or the latest gap between fixes
+  if that's longer.
+- A stretch sets the direction, but is left out of the pace, if:
+  - the boat set off or turned around in it;
+  - rule 9 applies, where its speed is its meters along the river over its time, and it went off the chart
+    if an `off-chart` fix was read during it, unless that's dated up to a week before the last position;
+  - the route between two of its fixes goes 100 m or more each way, as at a junction, even if that's too
+    little to change the direction;
+  - such a route is over 1.25 times the shortest way by the junctions, as where there's a cut-off; or
+  - the boat passed over, and the way by the junction turns back at all, or is too long for the time.
+    Otherwise passing over counts, with that way's meters.
+- When the boat turns to `stopped`, the gap that shows it is part of the stop, even if the boat drifted
+  back in it. The stretch before that gap no longer counts, which may leave no pace. Nothing is taken away
+  if that stretch was left out already, or for staying stopped. A fix that's dated far ahead shows as a
+  stop too.
+
+### The next landing
+- The next landing takes no account of a trip, so it may be on a branch that the boat won't take.
 - A landing on the boat's channel is still the next one, at 0.00 km, until the boat is 200 m past it,
   or is nearer to another.
-- The 200 m over the ground are measured to the nearest meter, and only from a fix, not from the route
-  between two. A call that's made that way comes at the end of its fix's route.
-- A pace covers up to the last 30 minutes of travel in its direction, or the latest gap between fixes
-  if that's longer. It leaves out stops, setting off and turning around.
-- A stretch is left out of the pace if the route between two of its fixes goes 100 m or more each way,
-  as at a junction. That holds even if it's too little to change the direction that's written.
-- A stretch is also left out if the straight line from its first fix to its last is over 1.25 times its
-  meters along the river, if those meters over its time are above the top speed, or if an `off-chart`
-  fix came during it. It still sets the direction.
-- An `off-chart` fix comes during the stretch that the boat is making when it's read. It's late, and
-  costs nothing, if it's dated up to a week before the last position.
-- A stretch of travel ends at the first fix that's 100 m along the river and 30 seconds from its
-  start. So with fixes minutes apart, it's the gap between two of them.
-- When the boat turns to `stopped`, the last stretch no longer counts, and that direction's pace is
-  exactly what it was before it, which may be none. Nothing is taken away if that stretch was left
-  out already, or for staying stopped.
-- The gap that first shows as `stopped` is part of the stop, even if the boat drifted back in it. The
-  stretch before it is the one that's taken away. A fix that's dated far ahead shows as a stop too.
-- There's no arrival time while the boat is stopped, or before it has a pace in that direction. A
-  stopped boat keeps the next landing of the way that it was going.
+- Being beside a landing changes neither the boat's channel nor its kilometer, and other distances are
+  still measured from there. Those 200 m over the ground are measured to the nearest meter, and only from
+  a fix, not from the route between two.
+- A stopped boat keeps the next landing of the way that it was going. There's no arrival time for that
+  landing while the boat is stopped, or has no pace in that direction.
 - Arrival times are rounded up to the minute. All times are written with their fix's offset from UTC.
-- For a trip, a fix is late if it's dated up to a week before the last placed one that was on time.
-- Only the very next placed fix can show that a date was wrong. If that one is late anyway, the date
-  stands. Otherwise it makes calls by its own route, from where the wrong one was placed.
-- If the fix that catches up is further from the last one on time than the boat could have gone, it
-  makes a call only if it's at it.
-- A fix first makes the calls that its route meets, and only then is a stop judged. If the boat stops
-  at two later calls at once, it skips to the earlier, and makes any that follow it there.
-- A boat that stops before it has had a direction skips nothing.
+
+### Late fixes and wrong dates
+- A fix that's dated before the one before it is still placed, but changes no direction or pace. Other
+  late fixes carry on from it.
+- The stretches on both sides of the last fix on time don't count if the late ones turned to `stopped`, or
+  ended 100 m nearer to the fix that catches up, as they do when a clock is set back.
+- The fix that catches up makes calls by its route from the last one on time. If the boat couldn't have
+  gone that far, it makes a call only if it's at it.
+- A placed fix's date is taken as wrong if the very next placed fix is over 12 hours earlier, and wouldn't
+  be late without it. From then on, a trip treats it as having that next fix's time, also for a stay that
+  it began. Its own line and the calls that it made stand, and the next fix makes calls by its route from
+  there. The first eight columns go by the date that was sent.
+
+### Trips
+- The way to each call is the shortest by the chart's junctions, and may turn around anywhere. But if the
+  line says `upstream` or `downstream`, and the next call can be reached going only that way, it's the
+  shortest such way.
+- A fix first makes the calls that its route meets, then those that it's beside, and only then is a stop
+  judged. If the boat stops at two later calls at once, it skips to the earlier, and makes any that follow
+  it there.
 - The stay or the sailing time at the call last made holds whenever the boat is at it, even if it has
   left and come back.
-- A `leave` for the destination is only refused once the rest of the file has been read, so any other
-  mistake is reported first.
-- A trip with no calls is refused at line 1.
+- A trip with no calls is refused at line 1. A `leave` for the destination is only refused once the rest
+  of the file has been read, so any other mistake is reported first.
