@@ -5,7 +5,7 @@ import ./geo { whole_meters }
 import ./lateness { is_late }
 import ./pace { Pace, Rate, Sample }
 import ./passages
-import ./positions { Position, Rules }
+import ./positions { Rules }
 import ./routes { Route, last_direction, water_along, water_going }
 import ./steps { Step }
 import ./stretches { Stretch, is_roundabout, min_stretch, min_stretch_time, stop_time }
