@@ -59,7 +59,11 @@ test "remarks, static and all three separators may be mixed" with scenarios {
 }
 
 test "each line's times have its own fix's offset from UTC" with scenarios {
+  due = "2027-01-07T08:38:00-03:00"
   expect_run(Run { chart: rio_and_jurua }, """
+    2027-01-07T05:00:00-05:00 0.0000000 0.3417417 => ok|Rio|138.00|-|-|-|-
+    06:10 0.0000000 0.3084669 => ok|Rio|134.30|downstream|Alva|32.30|07:38
+    2027-01-07T07:20:00-03:00 0.0000000 0.2751920 => ok|Rio|130.60|downstream|Alva|28.60|{due}
     """)
 }
 

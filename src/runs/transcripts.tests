@@ -53,6 +53,7 @@ fn Transcript.parse(text: Str) -> Transcript {
 // it, which has to give just the first eight columns.
 pub fn expect_run(run: Run, transcript: Str) {
   Transcript { input, output, output_with_trip } = Transcript.parse(transcript)
+  expect not output.is_empty()
   expected = CommandResult { exit_code: run.exit_code, stdout: output, stderr: run.stderr }
   with_files([("chart", run.chart), ("fixes", input), ("trip", run.trip else "")], () => {
     expect run_command("chart {run.options}", input: input) == expected
